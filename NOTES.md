@@ -1,0 +1,35 @@
+# Notes
+
+## Open questions
+The brief leaves these open. Each says what the app does today.
+
+- **Does sitting out a draw end a run of misses?** No. A grower keeps their extra olives until they next get a first choice, even into another season.
+- **Is the partners' average rounded?** No. Partners with one olive and two have an olive and a half, and exactly those odds.
+- **Whose ranking do partners use?** Each ranks for themselves. Their entry has the days that all of them ranked, ordered by the sum of their places, with a tie going to the earlier day. Partners see that shared list, so they learn something of each other's days.
+- **May the manager see rankings before the draw?** No. She sets the days' capacity and may enter her own olives, so she sees no more than a grower does.
+- **What about a small harvest that finds no partners?** It stays out of the jar. That isn't a miss, or entering one kilo a week would earn olives.
+
+## Rules that must always hold
+
+Who may see and do what:
+- A **visitor** can only sign in or join.
+- A **newcomer** has joined, and sees nothing of the mill until the manager lets them in.
+- A **grower** enters, changes and withdraws their own harvest, and agrees to or leaves a partnership. They see who has entered, with their kilos and olives, and every finished draw.
+- A **manager** is a grower who also plans a week, cancels it or draws it, and lets people in. Only a manager sees email addresses.
+
+The draw:
+- No day is given more fruit than the mill can press.
+- Partners are placed together or wait together.
+- Nobody is placed twice in a draw, and nobody who entered is left off its record.
+- Nobody is given a day that they didn't rank, or a day that has already begun.
+- Each entry takes the best of its days that still has room for all of its fruit, and only waits if none has.
+- A week is drawn once. Nobody, even the manager, can rerun, change or remove a draw.
+- An entry has one olive, and one more for each draw in a row in which it missed its first choice. Partners have their average. Only a draw changes anyone's olives.
+
+Before the draw:
+- Nobody sees another grower's ranking, apart from the list that partners share.
+- Nobody enters or changes a harvest for someone else.
+- Nobody gets a partner without agreeing to it, and only harvests that are too small for a batch have partners.
+
+## Other rules
+- A week runs from Monday to Sunday, and one is open for entries at a time.
