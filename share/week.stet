@@ -1,0 +1,49 @@
+// A week at the mill: its days, and how much fruit each can take.
+import json { Json }
+import time { Date, TimeOfDay }
+
+pub table Weekday | label: Str {
+  monday          | "Monday"
+  tuesday         | "Tuesday"
+  wednesday       | "Wednesday"
+  thursday        | "Thursday"
+  friday          | "Friday"
+  saturday        | "Saturday"
+  sunday          | "Sunday"
+}
+
+// A form shows the message that follows each `where`.
+pub type Kilos = Int where 1 <= it <= 1_000_000, "Enter whole kilos, from 1 to 1,000,000."
+pub type Capacity = Int where 0 <= it <= 1_000_000, "Enter whole kilos, or 0 if the mill is shut."
+pub type Notice = Text where it.char_count() <= 300, "Keep the notice to 300 characters."
+
+// One for each day, starting on Monday.
+pub type Capacities = List<Capacity> where it.size == 7, "A week has seven days."
+
+// What the manager decides about a week.
+pub data Plan {
+  capacities: Capacities,
+  smallest_batch: Kilos,
+  opens: TimeOfDay,
+  closes: TimeOfDay,
+  notice: Notice = "",
+}
+
+pub fn Plan.capacity(self, day: Weekday) -> Capacity { @capacities[Int(day)] }
+
+// A week is known by its Monday, so no day can be in two of them.
+pub type Monday = Date where it.weekday() == 1, "A week starts on a Monday."
+
+pub data Week { monday: Monday, plan: Plan }
+
+// Growers may see all of a week, and the manager sets all of it.
+pub Week is Json
+
+pub fn Week.date_of(self, day: Weekday) -> Date {
+  @monday.plus_days(Int(day)) else panic("no week is opened in the year 9999")
+}
+
+// The days that a draw made today could give out. Today isn't one, since nobody could pick in time.
+pub fn Week.days_ahead(self, today: Date) -> List<Weekday> {
+  Weekday.all.filter(day => @plan.capacity(day) > 0 and @date_of(day) > today)
+}

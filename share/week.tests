@@ -1,0 +1,22 @@
+// Scenes start on Monday, March 1, 2027.
+pub fn march(day: Int) -> Date { Date.of(2027, 3, day) else panic("no such day") }
+
+pub fn at_hour(hour: Int) -> TimeOfDay { TimeOfDay.of(hour, 0, 0) else panic("no such hour") }
+
+// The mill presses on Monday, Tuesday and Wednesday, from 8:00 to 18:00.
+pub fn usual_plan() -> Plan {
+  Plan {
+    capacities: [1_000, 1_000, 600, 0, 0, 0, 0],
+    smallest_batch: 300,
+    opens: at_hour(8),
+    closes: at_hour(18),
+  }
+}
+
+pub fn week_of(day: Int) -> Week { Week { monday: march(day), plan: usual_plan() } }
+
+test "the days ahead leave out today, earlier days and those when the mill is shut" {
+  expect week_of(8).days_ahead(march(7)) == [:monday, :tuesday, :wednesday]
+  expect week_of(8).days_ahead(march(9)) == [:wednesday]
+  expect week_of(8).days_ahead(march(10)).is_empty()
+}
