@@ -44,6 +44,7 @@ fn set_up_users(name: Str) -> Customer {
   signed_out = joined("old-{name}")
   expect signed_out.post("/_calls/sign_out", "").status() == 204
   (leaver, leaver_id) = invited("left-{name}", :manager)
+  manager.send(Server.people.invite("late-{name}", "late-{name}@example.com", :grower))
   Customer {
     people: [grower],
     staff: [copy manager],

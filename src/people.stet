@@ -3,6 +3,8 @@
 //
 // Nothing here sets a password or an address, since whoever can do that can sign in as anyone, and
 // read what's private to them. People choose their own passwords, by a link that's mailed to them.
+import calls
+import fields { Fields }
 import server/backend { After, Staff, Tx }
 import server/members
 import server/password_reset
@@ -35,6 +37,8 @@ pub data Person {
   may_change: Bool,
 }
 
+pub Person is Fields
+
 export query list(staff: Staff) -> List<Person> {
   database.members().list().items.map(member => Person {
     id: member.id,
@@ -45,6 +49,11 @@ export query list(staff: Staff) -> List<Person> {
     is_disabled: member.disabled,
     may_change: member.id != staff.id,
   })
+}
+
+export query newcomer_count(_: Staff) -> Int {
+  everyone = database.members().list().items
+  everyone.count(member => roles.with_rank(member.role) is :newcomer and not member.disabled)
 }
 
 // Adds a member, and mails them a link. Until they've used it, inviting them again sends a new one.
@@ -71,7 +80,19 @@ export mutation withdraw(staff: Staff, edit db: State, edit tx: Tx, id: Text) {
   db.names.remove(id)
 }
 
+// This only raises a newcomer, so a press from an old screen can't demote anyone.
+export mutation let_in(staff: Staff, edit _db: State, edit tx: Tx, id: Text) {
+  member = tx.members.get(id) else fail calls.not_found()
+  if roles.with_rank(member.role) is :newcomer {
+    members.set_role(edit tx, id, Role.grower.rank(), members.as_staff(staff), database)
+  }
+}
+
 export mutation set_role(staff: Staff, edit _db: State, edit tx: Tx, id: Text, role: Role) {
+  if role is :newcomer {
+    fail calls.invalid("To keep someone out, disable their account.")
+  }
+
   members.set_role(edit tx, id, role.rank(), members.as_staff(staff), database)
 }
 

@@ -1,6 +1,6 @@
-import test_tabs { open_tab }
-import server/scenarios { TestClient, anonymous, checkpoint }
-import ./account { mailed_code, signed_in }
+import test_tabs { css, open_tab }
+import server/scenarios { TestClient, anonymous, becomes_true, checkpoint }
+import ./account { join_by_form, joined, mailed_code, signed_in }
 import ./main { play }
 import ./people
 import ./reset
@@ -31,9 +31,10 @@ test "a manager invites another, demotes them, and disables them" with scenarios
 
     ann = signed_in("ann")
     expect ann.send(Server.people.list()).size == 2
-    office.click("Make ann@example.com grower")
+    office.click("Make ann@example.com a grower")
     expect ann.send(Server.people.list()) fails e and e.kind is :forbidden
     office.click("Disable ann@example.com")
+    office.click(css("dialog button", text: "Disable"))
     expect ann.send(Server.people.list()) fails e and e.kind is :signed_out
   })
 }
@@ -44,5 +45,32 @@ test "a manager can disable another, even the first, but not themselves" with sc
     ann.send(Server.people.set_disabled(id_of(ann, "manager"), true))
     expect first.send(Server.people.list()) fails e and e.kind is :signed_out
     expect ann.send(Server.people.set_disabled(ann_id, true)) fails e and e.kind is :forbidden
+  })
+}
+
+test "a newcomer waits, and sees the mill once the manager lets them in" with scenarios, test_tabs {
+  play(() => {
+    tab = open_tab("/")
+    join_by_form(tab, "ann")
+    expect tab.is_visible("You're on the list")
+
+    office = signed_in("manager").open_tab("/people")
+    expect office.texts(css("nav .badge")) == ["1"]
+    office.click("Let ann@example.com in")
+    expect office.count(css("nav .badge")) == 0
+    expect becomes_true(15s, () => tab.is_visible("This week"))
+    expect not tab.is_visible("People")
+  })
+}
+
+test "only a manager lets someone in, and doing it late demotes nobody" with scenarios {
+  play(() => {
+    (mal, (ann, _), (bo, bo_id)) = (joined("mal"), invited("ann"), invited("bo", :manager))
+    letting_in = Server.people.let_in(mal.send(Server.account.me()).id)
+    expect mal.send(letting_in) fails e and e.kind is :forbidden
+    expect ann.send(letting_in) fails e and e.kind is :forbidden
+
+    signed_in("manager").send(Server.people.let_in(bo_id))
+    expect bo.send(Server.account.me()).role is :manager
   })
 }

@@ -1,9 +1,9 @@
 // The first screen, with the week that's open for entries.
 import locale
 import ../../src/weeks
-import ./layout { Layout }
+import ./layout { Shell }
 
-view HomeScreen() at "/" in Layout {
+view HomeScreen() at "/" in Shell {
   live current = await Server.weeks.current()
 
   if @current is some(open) {
@@ -11,5 +11,4 @@ view HomeScreen() at "/" in Layout {
   } else {
     <h1>"No week is open"</h1>
   }
-  <button on.click={Server.sign_out("/")}>"Sign out"</button>
 }

@@ -1,4 +1,11 @@
 // What the screens share.
+import avatar { Avatar }
+import icons { Icon }
+import router
+import widgets/dialog
+import widgets/toasts
+import ../../src/account
+import ../../src/people
 import ./sign_in { SignInAgain }
 
 // Goes around every screen.
@@ -6,13 +13,56 @@ pub view Layout(children: view()) {
   <title>"Olive Mill Draw"</title>
   if Server.session_ended { <SignInAgain/> }
 
-  // Put any header in here too. An invisible screen keeps its typing and its scroll position.
-  <div class.signed-out={Server.session_ended}>
-    <main class="flow narrow">children()</main>
-  </div>
+  // An invisible screen keeps its typing and its scroll position.
+  <div class.signed-out={Server.session_ended}>children()</div>
+  <dialog.ConfirmDialog/>
+  <toasts.ToastList/>
 
   // The last title wins, and the screen's may be private.
   if Server.session_ended { <title>"Sign in again"</title> }
+}
+
+// Goes around a form that needs no account.
+pub view NarrowLayout(children: view()) in Layout { <main class="flow narrow">children()</main> }
+
+// Goes around the screens that need an account.
+pub view Shell(children: view()) in Layout {
+  live me = await Server.account.me()
+
+  task live { await Server.follow_changes() }
+
+  <div class="shell">
+    <header>
+      <a class="brand" href="/"><img src="/olive.svg" alt=""/>"Olive Mill Draw"</a>
+      <nav>
+        <a href="/" aria-current={current_if("")}><Icon name={icons.amphora}/>"This week"</a>
+        if @me.role is :manager {
+          <a href="/people" aria-current={current_if("people")}>
+            <Icon name={icons.users}/>
+            <span>"People"</span>
+            <NewcomerCount/>
+          </a>
+        }
+      </nav>
+      <a class="row account-link" href="/account" aria-label="Your account">
+        <Avatar name={@me.name}/>
+        <span class="wide-only">{@me.name}</span>
+      </a>
+    </header>
+    <main class="flow">children()</main>
+  </div>
+}
+
+fn current_if(section: Str) -> Literal? {
+  if (router.segments().first() else "") == section { "page" } else { none }
+}
+
+view NewcomerCount() {
+  live count = Server.people.newcomer_count()
+
+  if @count is some(count) and count > 0 {
+    <span class="badge warning" title="Waiting to be let in">{count}</span>
+  }
 }
 
 // An input and its label. If what's typed is refused, Stet puts the reason after the label, inside

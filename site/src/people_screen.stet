@@ -1,23 +1,125 @@
-// The staff's list of accounts. For anyone else the query is refused, and they get the error page.
+// The manager's list of accounts. For anyone else the query is refused, and they get the error
+// page.
+import extra/data_table { DataTable }
+import widgets/dialog
+import widgets/toasts
 import ../../src/people { Person }
 import ../../src/roles { Role }
-import ./layout { Field, Layout }
+import ./layout { Field, Shell }
 
-view PeopleScreen() at "/people" in Layout {
+view PeopleScreen() at "/people" in Shell {
   live everyone = await Server.people.list()
+  live columns = [
+    data_table.column("name", "Name"),
+    data_table.column("email", "Email"),
+    data_table.column("role", "Role"),
+    data_table.actions_column("Actions", width: 280),
+  ]
+
+  // Newcomers sort first, since they're waiting.
+  live table = data_table.table(@everyone, person => person.id, @columns, default_sort: "role,name")
 
   <title>"People"</title>
-  <nav><a href="/account">"Back"</a></nav>
-  <h1>"People"</h1>
-  <ul class="list">
-    for person in @everyone { <PersonRow person={person}/> }
-  </ul>
-  <h2>"Invite someone"</h2>
+  <header>
+    <hgroup>
+      <h1>"People"</h1>
+      <p>"Anyone can join, but only those you let in can enter. Let each grower in once."</p>
+    </hgroup>
+  </header>
+  <DataTable table={@table} label="People">
+    view cell(person, field) {
+      match field {
+        "role" => <Standing person={person}/>
+        "actions" => if person.may_change { <PersonButtons person={person}/> }
+        else => "{@table.cell_text(person, field)}"
+      }
+    }
+  </DataTable>
+  <section>
+    <h2>"Invite someone"</h2>
+    <InviteForm/>
+  </section>
+}
+
+view Standing(person: Person) {
+  match person.role {
+    _ if person.is_disabled => <span class="badge">"Disabled"</span>
+    :newcomer => <span class="badge warning">"Waiting"</span>
+    :grower => "Grower"
+    :manager => "Manager"
+  }
+  if person.is_invited { <span class="muted">", invited"</span> }
+}
+
+view PersonButtons(person: Person) {
+  <div class="row table-buttons">
+    if person.is_invited {
+      <button
+        class="small"
+        aria-label="Withdraw the invitation to {person.email}"
+        on.click={await Server.people.withdraw(person.id)}
+      >
+        "Withdraw invitation"
+      </button>
+    } else if person.is_disabled {
+      <button
+        class="small"
+        aria-label="Enable {person.email}"
+        on.click={await Server.people.set_disabled(person.id, false)}
+      >
+        "Enable"
+      </button>
+    } else {
+      <RoleButton person={person}/>
+      <button
+        class="small ghost"
+        aria-label="Disable {person.email}"
+        on.click={
+          detail = "They will be signed out, and can't sign in again."
+          if await dialog.confirm(
+            "Disable {person.name}?",
+            detail,
+            "Disable",
+            is_destructive: true,
+          ) {
+            await Server.people.set_disabled(person.id, true)
+          }
+        }
+      >
+        "Disable"
+      </button>
+    }
+  </div>
+}
+
+view RoleButton(person: Person) {
+  if person.role is :newcomer {
+    <button
+      class="small primary"
+      aria-label="Let {person.email} in"
+      on.click={await Server.people.let_in(person.id)}
+    >
+      "Let in"
+    </button>
+  } else {
+    role = if person.role is :grower { Role.manager } else { Role.grower }
+    <button
+      class="small ghost"
+      aria-label="Make {person.email} a {role.name}"
+      on.click={await Server.people.set_role(person.id, role)}
+    >
+      "Make {role.name}"
+    </button>
+  }
+}
+
+view InviteForm() {
   <form
-    class="card"
+    class="card short-form"
     on.submit={
       await Server.people.invite(form)
       form.reset()
+      toasts.show("The invitation is on its way.", kind: :success)
     }
   >
     <Field label="Their name" name="name" required autocomplete="off"/>
@@ -25,49 +127,11 @@ view PeopleScreen() at "/people" in Layout {
     <label>
       "Their role"
       <select name="role">
-        for role in [Role.grower, Role.manager] key role {
-          <option value={role}>{role.name}</option>
-        }
+        <option value="grower">"Grower"</option>
+        <option value="manager">"Manager"</option>
       </select>
     </label>
-    <p class="muted">"A manager can demote or disable any other manager, including you."</p>
+    <small class="muted">"A manager can demote or disable any other manager, including you."</small>
     <button class="primary">"Invite"</button>
   </form>
-}
-
-view PersonRow(person: Person) {
-  <li tabindex="-1">
-    <div>
-      "{person.name} ({person.email})"
-      <small>
-        {person.role.name}
-        if person.is_invited { ", invited" }
-      </small>
-    </div>
-    if person.may_change {
-      for role in Role.all.filter(it => it != person.role) key role {
-        <button
-          aria-label="Make {person.email} {role.name}"
-          on.click={await Server.people.set_role(person.id, role)}
-        >
-          "Make {role.name}"
-        </button>
-      }
-      verb = if person.is_disabled { "Enable" } else { "Disable" }
-      <button
-        aria-label="{verb} {person.email}"
-        on.click={await Server.people.set_disabled(person.id, not person.is_disabled)}
-      >
-        {verb}
-      </button>
-      if person.is_invited {
-        <button
-          aria-label="Delete {person.email}"
-          on.click={await Server.people.withdraw(person.id)}
-        >
-          "Delete"
-        </button>
-      }
-    }
-  </li>
 }

@@ -1,0 +1,29 @@
+// What someone sees before they're in: the sign-in form, and then the wait for the manager.
+import ./sign_in { SignInForm }
+
+pub view Welcome() {
+  <main class="welcome">
+    <div class="stack">
+      <h1>"Olive Mill Draw"</h1>
+      <p>
+        "Everyone's olives ripen at once, so the jar decides who presses when. Rank your days, share a batch if your harvest is small, and get better odds next time if you miss out."
+      </p>
+    </div>
+    <SignInForm/>
+  </main>
+}
+
+pub view WaitingToBeLetIn() {
+  // This opens the mill as soon as they've been let in.
+  task live { await Server.follow_changes() }
+
+  <main class="welcome">
+    <div class="card stack">
+      <h1>"You're on the list"</h1>
+      <p>
+        "The draw is for the cooperative's members, so the manager has to let you in. This page will open as soon as that's done."
+      </p>
+      <button on.click={Server.sign_out("/")}>"Sign out"</button>
+    </div>
+  </main>
+}
