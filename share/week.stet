@@ -29,6 +29,8 @@ pub data Plan {
   notice: Notice = "",
 }
 
+pub Plan is Json
+
 pub fn Plan.capacity(self, day: Weekday) -> Capacity { @capacities[Int(day)] }
 
 // A week is known by its Monday, so no day can be in two of them.

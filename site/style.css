@@ -15,7 +15,8 @@
 }
 
 h1 { font-size: 1.9rem }
-h2 { font-size: 1.3rem }
+h2 { font-size: 1.35rem; font-family: var(--font-heading) }
+main section { border-top: 0 }
 
 /* A strip of painted tiles runs along the top of every screen. */
 body::before {
@@ -28,6 +29,7 @@ body::before {
 
 .brand { font-family: var(--font-heading); font-size: 1.15rem }
 .brand img { width: 1.75rem }
+nav .badge { padding-inline: .5em; border-radius: 1em; background: var(--lemon); color: #3b2f05 }
 .account-link { --gap: .5rem; color: inherit; text-decoration: none }
 .short-form { max-width: 28rem }
 .table-buttons { --gap: .25rem; flex-wrap: nowrap; justify-content: end }

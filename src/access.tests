@@ -4,12 +4,13 @@ import server/two_worlds
 import ./account { joined, signed_in }
 import ./main { play }
 import ./people { invited }
+import ./weeks { open_usual_week }
 
 // This fails if a user can see or change what's another's, or use what's only for a manager. It
 // finds each export by itself. The list has what the cooperative is meant to share.
 test "each route keeps users apart" with scenarios {
   set_time_limit(5m)
-  access_test.run(play, set_up_users, [
+  access_test.run(play_with_open_week, set_up_users, [
     :shared("/_calls/account/join"),
     :shared("/_calls/reset/*"),
     :shared("/_calls/weeks/current"),
@@ -36,7 +37,20 @@ const only_for_growers = """
   /_calls/* except /_calls/account/* /_calls/reset/* /_calls/session /_calls/sign_out
   """
 
-const only_for_managers: List<Text> = ["/_calls/people/*", "/_calls/weeks/open"]
+const only_for_managers: List<Text> = [
+  "/_calls/people/*",
+  "/_calls/weeks/calendar",
+  "/_calls/weeks/open",
+  "/_calls/weeks/change_plan",
+  "/_calls/weeks/cancel",
+]
+
+fn play_with_open_week(scene: fn()) {
+  play(() => {
+    _ = open_usual_week()
+    scene()
+  })
+}
 
 // This is called for each of two users, on one server.
 fn set_up_users(name: Str) -> Customer {

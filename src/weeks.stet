@@ -1,8 +1,8 @@
 // The week that's open for entries, and how the manager plans it.
-import calls
-import time { Date }
+import calls { Edit, Seen }
+import time { Date, TimeOfDay }
 import server/backend { Now, ServerZone, Staff, User }
-import ../share/week { Week, Weekday }
+import ../share/week { Monday, Plan, Week, Weekday }
 import ./access
 import ./state { State }
 
@@ -12,6 +12,23 @@ export query current(user: User, db: State, now: Now, zone: ServerZone) -> OpenW
   _ = access.grower(user)
   week = try db.open_week
   OpenWeek { week, days_ahead: week.days_ahead(zone.to_local(now).date) }
+}
+
+// `suggestion` is what the form for a new week starts with.
+pub data Calendar { mondays: List<Date>, suggestion: Week? }
+
+export query calendar(_: Staff, now: Now, zone: ServerZone) -> Calendar {
+  today = zone.to_local(now).date
+  mondays = free_mondays(today)
+  next = mondays.first_where(monday => monday > today)
+  Calendar { mondays, suggestion: next.map(monday => Week { monday, plan: first_plan }) }
+}
+
+pub const first_plan = Plan {
+  capacities: [2_400, 2_400, 2_400, 2_400, 2_400, 1_200, 0],
+  smallest_batch: 300,
+  opens: TimeOfDay { hour: 8, minute: 0, second: 0, ms: 0 },
+  closes: TimeOfDay { hour: 18, minute: 0, second: 0, ms: 0 },
 }
 
 // allow(mass-assignment): The manager sets all of a week.
@@ -27,6 +44,34 @@ export mutation open(_: Staff, edit db: State, now: Now, zone: ServerZone, week:
 
   check_plan(week, today)
   db.open_week = week
+}
+
+// allow(mass-assignment): The manager sets all of a plan.
+export mutation change_plan(
+  _: Staff,
+  edit db: State,
+  now: Now,
+  zone: ServerZone,
+  monday: Monday,
+  change: Edit<Plan>,
+) -> Plan {
+  plan = change.over(still_open(db, monday).plan)
+  week = Week { monday, plan }
+  check_plan(week, zone.to_local(now).date)
+  db.open_week = week
+  plan
+}
+
+// allow(mass-assignment): `seen` is only compared.
+export mutation cancel(_: Staff, edit db: State, seen: Seen<Week>) {
+  seen.check_unchanged(still_open(db, seen.value.monday))
+  db.open_week = none
+}
+
+// Each change names the week that it's for, since a screen may still be showing an earlier one.
+pub fn still_open(db: State, monday: Date) -> Week {
+  if db.open_week is some(week) and week.monday == monday { return week }
+  fail calls.invalid("That week is no longer taking entries.")
 }
 
 const weeks_offered = 8

@@ -37,6 +37,10 @@ pub view Shell(children: view()) in Layout {
       <nav>
         <a href="/" aria-current={current_if("")}><Icon name={icons.amphora}/>"This week"</a>
         if @me.role is :manager {
+          <a href="/mill" aria-current={current_if("mill")}>
+            <Icon name={icons.calendar_cog}/>
+            "Run the mill"
+          </a>
           <a href="/people" aria-current={current_if("people")}>
             <Icon name={icons.users}/>
             <span>"People"</span>
