@@ -1,0 +1,41 @@
+// An entry is one grower, or partners who press together.
+import ./olives
+import ./olives { Misses, max_partners }
+import ./week { Kilos, Weekday }
+
+// The days on which a grower could bring fruit, best first.
+pub type Ranking = List<Weekday>
+  where not it.is_empty() and Set.of(it).size == it.size, "Choose at least one day, each only once."
+
+// One grower's part in an entry.
+pub data Share { grower_id: Text, name: Text, kilos: Kilos, misses: Misses, ranking: Ranking }
+
+pub data Entry { shares: List<Share> } where 1 <= shares.size <= max_partners
+
+pub fn Entry.kilos(self) -> Int {
+  claim result >= 0
+
+  @shares.sum(share => Int(share.kilos))
+}
+
+pub fn Entry.olives(self) -> Int { olives.for_misses(@shares.map(share => share.misses)) }
+
+pub fn Entry.has_grower(self, id: Str) -> Bool { @shares.any(share => share.grower_id == id) }
+
+pub fn Entry.choices(self) -> List<Weekday> {
+  claim every day in result {
+    every share in @shares { share.ranking.has(day) }
+  }
+
+  shared_days(@shares.map(share => share.ranking))
+}
+
+// The days that everyone has ranked, ordered by the sum of their places. A tie goes to the earlier
+// day.
+pub fn shared_days(rankings: [Ranking]) -> List<Weekday> {
+  claim every day: Weekday { result.has(day) == rankings.all(ranking => ranking.has(day)) }
+
+  Weekday.all
+    .filter(day => rankings.all(ranking => ranking.has(day)))
+    .sorted_by(day => rankings.sum(ranking => Int(ranking.find(day) else 0)))
+}
