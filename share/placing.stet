@@ -44,6 +44,8 @@ pub fn place(capacities: Capacities, order: [Entry]) -> List<Turn> {
 
   var turns = List<Turn>()
   for entry in order {
+    invariant every day: Weekday { load(turns, day) <= capacities[Int(day)] }
+
     turns.push(Turn { entry, day: best_day(capacities, turns, entry) })
   }
 

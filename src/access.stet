@@ -2,7 +2,10 @@
 // themselves. What only a manager may do takes `Staff`.
 import calls
 import server/backend { User }
+import server/private_rows
+import ../share/entry { Ranking }
 import ./roles { Role }
+import ./state { State }
 
 // A caller who has been let in. Only this module can make one.
 pub check Grower { pub readonly id: Text }
@@ -16,4 +19,12 @@ pub fn grower(user: User) -> Grower {
   }
 
   Grower { id: user.id }
+}
+
+// ## Rankings
+// main.stet claims that only the functions below can look inside one.
+
+pub fn own_ranking(db: State, viewer: Grower) -> Ranking? {
+  row = try db.rankings.get(viewer.id)
+  row.read(private_rows.read_as(viewer.id))
 }

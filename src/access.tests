@@ -2,6 +2,7 @@ import server/access_test { Customer }
 import server/scenarios { anonymous }
 import server/two_worlds
 import ./account { joined, signed_in }
+import ./harvests { enter, entering }
 import ./main { play }
 import ./people { invited }
 import ./weeks { open_usual_week }
@@ -28,6 +29,20 @@ test "only a manager can tell what a member's email address is" with scenarios {
       outsiders: [bo, anonymous()],
       () => manager.post_call(Server.people.invite("Ann", "ann@example.com", :grower)),
       () => manager.post_call(Server.people.invite("Ann", "amy@example.com", :grower)),
+    )
+  })
+}
+
+test "neither a grower nor the manager can tell how someone has ranked the days" with scenarios {
+  set_time_limit(5m)
+  two_worlds.run(play_with_open_week, worlds => {
+    ((ann, _), (bo, _)) = (invited("ann"), invited("bo"))
+    enter(bo, 200, [:monday])
+    _ = worlds.secretly_either(
+      owner: ann,
+      outsiders: [bo, signed_in("manager")],
+      () => ann.post_call(entering(200, [:monday, :tuesday])),
+      () => ann.post_call(entering(200, [:wednesday])),
     )
   })
 }
@@ -59,6 +74,7 @@ fn set_up_users(name: Str) -> Customer {
   expect signed_out.post("/_calls/sign_out", "").status() == 204
   (leaver, leaver_id) = invited("left-{name}", :manager)
   manager.send(Server.people.invite("late-{name}", "late-{name}@example.com", :grower))
+  enter(grower, 200, [:monday])
   Customer {
     people: [grower],
     staff: [copy manager],

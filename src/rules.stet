@@ -12,3 +12,34 @@ pub fn keep_roles(before: State, after: State, edit tx: Tx) {
 
   tx.guard_rule("only a manager plans a week", is_manager or after.open_week == before.open_week)
 }
+
+// A manager may remove someone's harvest, by closing the week or disabling their account.
+pub fn keep_harvests(before: State, after: State, edit tx: Tx) {
+  is_manager = tx.role >= Role.manager.rank()
+
+  only_own_kilos = after.harvests.all_changes(before.harvests, (id, was, now) => {
+    id == tx.user_id or was?.kilos == now?.kilos or (is_manager and now is none)
+  })
+
+  only_own_days = after.rankings.all_changes(before.rankings, (id, _, now) => {
+    if now is some(row) {
+      id == tx.user_id and row.owner == id
+    } else {
+      id == tx.user_id or is_manager
+    }
+  })
+
+  tx.guard_rule("nobody enters for someone else", only_own_kilos and only_own_days)
+
+  is_let_in = tx.role >= Role.grower.rank()
+  tx.guard_rule(
+    "a newcomer can't enter",
+    after.harvests.all_changes(before.harvests, (_, _, _) => is_let_in),
+  )
+
+  is_same_week = before.open_week is some(was) and after.open_week?.monday == was.monday
+  tx.guard_rule(
+    "entries belong to the open week",
+    is_same_week or (after.harvests.size() == 0 and after.rankings.size() == 0),
+  )
+}

@@ -1,11 +1,20 @@
 // These tests break each rule on purpose. The mutations never do, so nothing else would notice if a
 // rule were weakened or removed.
+import server/private_rows { Private }
 import server/saved_state
+import ../share/entry { Ranking }
 import ../share/week { week_of }
+import ./state { Harvest }
 
-// Returns the rule that stops this edit, or "" if none does. "boss" is the manager.
+// Returns the rule that stops this edit, or "" if none does. "boss" is the manager, and "mal"
+// hasn't been let in.
 fn broken_rule(before: State, user_id: Str, make_edit: fn(edit State)) -> Text {
-  role = if user_id == "boss" { Role.manager } else { Role.grower }
+  role = match user_id {
+    "boss" => Role.manager
+    "mal" => Role.newcomer
+    else => Role.grower
+  }
+
   var after = copy before, tx = saved_state.fake_tx(user_id, Moment.epoch(), role.rank())
   make_edit(edit after)
   saved_state.run_rules(before, after, edit tx)
@@ -20,4 +29,41 @@ test "only a manager names someone else" {
 test "only a manager plans a week" {
   expect broken_rule(State {}, "boss", db => db.open_week = week_of(8)) == ""
   expect broken_rule(State {}, "ann", db => db.open_week = week_of(8)).contains("plans a week")
+}
+
+// The week of March 8 is open, and Ann has entered.
+fn with_ann_entered() -> State {
+  var db = State { open_week: week_of(8) }
+  put_harvest(edit db, "ann", 200)
+  db
+}
+
+fn put_harvest(edit db: State, id: Str, kilos: Int) {
+  db.harvests.put(id, Harvest { kilos, batch: id })
+  db.rankings.put(id, Private<Ranking>(id, [:monday]))
+}
+
+test "nobody enters for someone else" {
+  (before, rule) = (with_ann_entered(), "nobody enters for someone else")
+  expect broken_rule(before, "ann", db => put_harvest(edit db, "ann", 250)) == ""
+  expect broken_rule(before, "boss", db => db.remove_harvest("ann")) == ""
+  expect broken_rule(before, "bo", db => db.remove_harvest("ann")) == rule
+
+  other = each("bo", "boss")
+  expect broken_rule(before, other, db => put_harvest(edit db, each("ann", "cy"), 250)) == rule
+  expect broken_rule(before, other, db => db.rankings.put("ann", Private<Ranking>("ann", [
+    :friday,
+  ]))) == rule
+}
+
+test "a newcomer can't enter" {
+  expect broken_rule(with_ann_entered(), "mal", db => put_harvest(edit db, "mal", 250))
+    == "a newcomer can't enter"
+}
+
+test "entries belong to the open week" {
+  (before, rule) = (with_ann_entered(), "entries belong to the open week")
+  expect broken_rule(before, "boss", db => db.close_week()) == ""
+  expect broken_rule(before, "boss", db => db.open_week = each(none, some(week_of(15)))) == rule
+  expect broken_rule(State {}, "ann", db => put_harvest(edit db, "ann", 250)) == rule
 }

@@ -1,13 +1,18 @@
 // What the server saves. rules.stet has the rules that every change has to follow.
 import server/members
+import server/private_rows { Private }
 import server/saved_state
 import server/store
-import ../share/week { Week }
+import ../share/entry { Ranking }
+import ../share/week { Kilos, Week }
 import ./roles { Role }
 import ./rules
 
 pub type UserName = Text
   where not it.is_blank() and it.char_count() <= 100, "Enter a name of up to 100 characters."
+
+// What a grower has entered in the open week. Harvests that have the same `batch` are partners.
+pub data Harvest { kilos: Kilos, batch: Text }
 
 pub type State {
   // By user id. Show these to others, and not email addresses.
@@ -15,6 +20,10 @@ pub type State {
 
   // The week that's taking entries.
   pub open_week: Week? = none,
+
+  // These are for the open week. They're by grower, so nobody can be entered twice.
+  pub harvests: store.Table<Text, Harvest> = store.Table(),
+  pub rankings: store.Table<Text, Private<Ranking>> = store.Table(),
 }
 
 pub State is store.Tables
@@ -38,8 +47,19 @@ pub State is saved_state.Stored {
   // This runs after every change. If a rule is broken, nothing is saved.
   fn rules(before: State, after: State, edit tx: saved_state.Tx) {
     // A new table won't compile until it's listed here, as a reminder to give it a rule.
-    State { names: _, open_week: _ } = after
+    State { names: _, open_week: _, harvests: _, rankings: _ } = after
 
     rules.keep_roles(before, after, edit tx)
+    rules.keep_harvests(before, after, edit tx)
   }
+}
+
+pub fn State.remove_harvest(edit self, grower_id: Str) {
+  @harvests.remove(grower_id)
+  @rankings.remove(grower_id)
+}
+
+pub fn State.close_week(edit self) {
+  for grower_id in @harvests.all().keys() { @remove_harvest(grower_id) }
+  @open_week = none
 }

@@ -55,7 +55,14 @@ export mutation change_plan(
   monday: Monday,
   change: Edit<Plan>,
 ) -> Plan {
-  plan = change.over(still_open(db, monday).plan)
+  saved = still_open(db, monday).plan
+  plan = change.over(saved)
+
+  // It decides who may have partners, and growers have gone by it.
+  if plan.smallest_batch != saved.smallest_batch and db.harvests.size() > 0 {
+    fail calls.invalid("The smallest batch can't change once someone has entered.")
+  }
+
   week = Week { monday, plan }
   check_plan(week, zone.to_local(now).date)
   db.open_week = week
@@ -65,7 +72,7 @@ export mutation change_plan(
 // allow(mass-assignment): `seen` is only compared.
 export mutation cancel(_: Staff, edit db: State, seen: Seen<Week>) {
   seen.check_unchanged(still_open(db, seen.value.monday))
-  db.open_week = none
+  db.close_week()
 }
 
 // Each change names the week that it's for, since a screen may still be showing an earlier one.

@@ -75,7 +75,7 @@ view PersonButtons(person: Person) {
         class="small ghost"
         aria-label="Disable {person.email}"
         on.click={
-          detail = "They will be signed out, and can't sign in again."
+          detail = "They'll be signed out, and their entry for the open week will be withdrawn."
           if await dialog.confirm(
             "Disable {person.name}?",
             detail,

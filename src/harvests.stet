@@ -1,0 +1,66 @@
+// A grower's own harvest in the open week.
+import calls { Edit, Seen }
+import server/backend { Now, ServerZone, Tx, User }
+import server/private_rows { Private }
+import ../share/entry { Ranking }
+import ../share/week { Kilos, Monday, Week, Weekday }
+import ./access
+import ./access { Grower }
+import ./state { Harvest, State }
+import ./weeks
+
+pub data Estimate { kilos: Kilos, days: Ranking }
+
+export query mine(user: User, db: State) -> Estimate? { estimate_of(db, access.grower(user)) }
+
+fn estimate_of(db: State, grower: Grower) -> Estimate? {
+  Estimate {
+    kilos: try db.harvests.get(grower.id)?.kilos,
+    days: try access.own_ranking(db, grower),
+  }
+}
+
+// Enters a harvest, or changes it. The Edit starts from none for a new one.
+export mutation save(
+  user: User,
+  edit db: State,
+  edit tx: Tx,
+  now: Now,
+  zone: ServerZone,
+  monday: Monday,
+  change: Edit<Estimate?>,
+) -> Estimate? {
+  grower = access.grower(user)
+  week = weeks.still_open(db, monday)
+  estimate = change.over(estimate_of(db, grower))
+    else fail calls.invalid("Estimate your kilos, and choose at least one day.")
+  check_days(week, week.days_ahead(zone.to_local(now).date), estimate)
+
+  batch = db.harvests.get(grower.id)?.batch else tx.new_id()
+  db.harvests.put(grower.id, Harvest { kilos: estimate.kilos, batch })
+  db.rankings.put(grower.id, Private(grower.id, estimate.days))
+  estimate
+}
+
+// A first choice that could never be had would earn an olive for nothing.
+fn check_days(week: Week, days_ahead: [Weekday], estimate: Estimate) {
+  for day in estimate.days {
+    if not days_ahead.has(day) {
+      fail calls.invalid("{day.label} isn't on offer, so take it off your list.")
+    }
+
+    capacity = week.plan.capacity(day)
+    if estimate.kilos > capacity {
+      fail calls.invalid(
+        "The mill can only press {capacity.with_commas()} kg on {day.label}. Bring less, or take that day off your list."
+      )
+    }
+  }
+}
+
+export mutation withdraw(user: User, edit db: State, monday: Monday, seen: Seen<Estimate>) {
+  grower = access.grower(user)
+  _ = weeks.still_open(db, monday)
+  seen.check_unchanged(estimate_of(db, grower) else return)
+  db.remove_harvest(grower.id)
+}

@@ -1,0 +1,95 @@
+import calls { ExportCall }
+import server/scenarios { TestClient, kill, start, wait }
+import ../share/week { Plan, march, usual_plan, week_of }
+import ./account { joined, signed_in }
+import ./main { play }
+import ./people { invited }
+import ./weeks { open_usual_week }
+
+with scenarios
+
+// The call with which someone enters the week of March 8 for the first time.
+pub fn entering(kilos: Kilos, days: Ranking) -> ExportCall<Estimate?> {
+  Server.harvests.save(march(8), Edit.of(none, some(Estimate { kilos, days })))
+}
+
+// Enters or changes someone's harvest, in whichever week is open.
+pub fn enter(grower: TestClient, kilos: Kilos, days: Ranking) {
+  monday = grower.send(Server.weeks.current())?.week.monday else panic("no week is open")
+  change = Edit.of(grower.send(Server.harvests.mine()), some(Estimate { kilos, days }))
+  _ = grower.send(Server.harvests.save(monday, change))
+}
+
+test "a harvest is saved, changed and withdrawn, and lasts through a restart" {
+  play(() => {
+    (_, (ann, _)) = (open_usual_week(), invited("ann"))
+    enter(ann, 400, [:tuesday, :monday])
+    enter(ann, 450, [:wednesday, :tuesday])
+    kill()
+    start([])
+    saved = Estimate { kilos: 450, days: [:wednesday, :tuesday] }
+    expect ann.send(Server.harvests.mine()) == saved
+
+    ann.send(Server.harvests.withdraw(march(8), Seen.of(saved)))
+    expect ann.send(Server.harvests.mine()) is none
+  })
+}
+
+test "a day that's shut, too small or already here can't be ranked" {
+  play(() => {
+    (_, (ann, _)) = (open_usual_week(), invited("ann"))
+    expect ann.send(entering(400, [:monday, :sunday])) fails e
+      and e.message == "Sunday isn't on offer, so take it off your list."
+    expect ann.send(entering(601, [:monday, :wednesday])) fails e
+      and e.message.starts_with("The mill can only press 600 kg on Wednesday.")
+
+    wait(7 * 24h)
+    expect ann.send(entering(400, [:monday])) fails e and e.message.starts_with("Monday isn't")
+    _ = ann.send(entering(600, [:wednesday]))
+  })
+}
+
+test "a newcomer can't enter, and nobody can enter a week that isn't open" {
+  play(() => {
+    (ann, _) = invited("ann")
+    expect ann.send(entering(400, [:monday])) fails e
+      and e.message == "That week is no longer taking entries."
+    _ = open_usual_week()
+    expect joined("mal").send(entering(400, [:monday])) fails e and e.kind is :forbidden
+  })
+}
+
+test "an entry from a screen that's behind doesn't overwrite a newer one" {
+  play(() => {
+    (_, (ann, _)) = (open_usual_week(), invited("ann"))
+    enter(ann, 400, [:monday])
+    expect ann.send(entering(500, [:tuesday])) fails e and e.code == "changed_elsewhere"
+  })
+}
+
+test "canceling a week, or disabling a grower, removes their harvest" {
+  play(() => {
+    (manager, (ann, ann_id), (bo, _)) = (open_usual_week(), invited("ann"), invited("bo"))
+    enter(ann, 400, [:monday])
+    enter(bo, 400, [:monday])
+    for is_disabled in [true, false] {
+      manager.send(Server.people.set_disabled(ann_id, is_disabled))
+    }
+
+    expect signed_in("ann").send(Server.harvests.mine()) is none
+
+    manager.send(Server.weeks.cancel(Seen.of(week_of(8))))
+    manager.send(Server.weeks.open(week_of(8)))
+    expect bo.send(Server.harvests.mine()) is none
+  })
+}
+
+test "the smallest batch is fixed once someone has entered" {
+  play(() => {
+    manager = open_usual_week()
+    enter(invited("ann").0, 400, [:monday])
+    change = Edit.of(usual_plan(), Plan { ..usual_plan(), smallest_batch: 500 })
+    expect manager.send(Server.weeks.change_plan(march(8), change)) fails e
+      and e.message == "The smallest batch can't change once someone has entered."
+  })
+}
