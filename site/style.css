@@ -31,6 +31,8 @@ body::before {
 .brand img { width: 1.75rem }
 nav .badge { padding-inline: .5em; border-radius: 1em; background: var(--lemon); color: #3b2f05 }
 .account-link { --gap: .5rem; color: inherit; text-decoration: none }
+.note { display: flex; gap: .5rem; max-width: none; font-size: .875rem }
+.note svg { flex: none; margin-top: .15rem }
 .short-form { max-width: 28rem }
 .table-buttons { --gap: .25rem; flex-wrap: nowrap; justify-content: end }
 

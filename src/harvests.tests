@@ -1,4 +1,5 @@
 import calls { ExportCall }
+import test_tabs { css }
 import server/scenarios { TestClient, kill, start, wait }
 import ../share/week { Plan, march, usual_plan, week_of }
 import ./account { joined, signed_in }
@@ -91,5 +92,60 @@ test "the smallest batch is fixed once someone has entered" {
     change = Edit.of(usual_plan(), Plan { ..usual_plan(), smallest_batch: 500 })
     expect manager.send(Server.weeks.change_plan(march(8), change)) fails e
       and e.message == "The smallest batch can't change once someone has entered."
+  })
+}
+
+// ## Through the page
+
+const my_days = `ol[aria-label="Your days"] li`
+
+test "a grower enters, reorders their days, and withdraws" with test_tabs {
+  play(() => {
+    (_, (ann, _)) = (open_usual_week(), invited("ann"))
+    tab = ann.open_tab("/")
+    expect not tab.is_visible("Add Sunday")
+    tab.type("Kilos you expect to pick", "450")
+    for day in ["Tuesday", "Wednesday", "Monday"] { tab.click("Add {day}") }
+    tab.click("Remove Wednesday")
+    tab.click("Enter the draw")
+    expect tab.is_visible("You're bringing 450 kg")
+    expect tab.texts(css(my_days)) == ["1st Tuesday, Mar 9", "2nd Monday, Mar 8"]
+
+    tab.click("Change")
+    tab.focus("Move Monday")
+    for key in ["space", "arrowup", "space"] { tab.press(key) }
+    tab.click("Save")
+    expect ann.send(Server.harvests.mine()) == Estimate { kilos: 450, days: [:monday, :tuesday] }
+
+    tab.click("Withdraw")
+    tab.click("Withdraw my harvest")
+    expect tab.is_visible("Enter your harvest") and tab.value("Kilos you expect to pick") == ""
+  })
+}
+
+test "a mistake in an entry is explained, and what was typed stays" with test_tabs {
+  play(() => {
+    _ = open_usual_week()
+    tab = invited("ann").0.open_tab("/")
+    tab.type("Kilos you expect to pick", "700")
+    tab.click("Enter the draw")
+    expect tab.is_visible("Choose at least one day, each only once.")
+    tab.click("Add Wednesday")
+    tab.click("Enter the draw")
+    expect tab.has_text(css("form"), "The mill can only press 600 kg on Wednesday.")
+    expect tab.value("Kilos you expect to pick") == "700"
+  })
+}
+
+test "an entry is saved once, whatever the network does" with test_tabs {
+  play(() => {
+    _ = open_usual_week()
+    tab = invited("ann").0.open_tab("/")
+    tab.type("Kilos you expect to pick", "450")
+    tab.click("Add Monday")
+    tab.set_network(each(:lost_request(1), :lost_reply(1), :repeat(5s)))
+    tab.click("Enter the draw")
+    wait(45s)
+    expect tab.is_visible("You're bringing 450 kg") and not tab.has_text(css("body"), "changed")
   })
 }

@@ -8,7 +8,7 @@ import ./layout { Field }
 import ./wording
 
 pub view NewWeekForm(mondays: List<Date>, suggestion: Week) {
-  var draft = Draft.of(suggestion)
+  var draft = Draft<Week>.blank().preset((edit new) => new.set(suggestion))
   live week = Week { ..suggestion, monday: @draft.monday.value() else suggestion.monday }
 
   <form class="card" edits={edit @draft} key={1} on.submit={await Server.weeks.open(form)}>

@@ -12,3 +12,18 @@ pub fn short_date(date: Date) -> Text { locale.date(date, :month_and_day) }
 pub fn day(of_week: Week, weekday: Weekday) -> Text {
   "{weekday.label}, {short_date(of_week.date_of(weekday))}"
 }
+
+pub fn ordinal(number: Int) -> Text {
+  suffix = match number % 10 {
+    _ if 11 <= number % 100 <= 13 => "th"
+    1 => "st"
+    2 => "nd"
+    3 => "rd"
+    else => "th"
+  }
+
+  "{number}{suffix}"
+}
+
+expect [1, 2, 3, 4, 11, 13, 21, 112].map(ordinal).join(" ")
+  == "1st 2nd 3rd 4th 11th 13th 21st 112th"

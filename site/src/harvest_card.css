@@ -1,0 +1,2 @@
+form { max-width: none }
+.kilos input { max-width: 10rem }

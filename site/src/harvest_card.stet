@@ -1,0 +1,88 @@
+// A grower's own harvest: what they've entered, or the form for entering it.
+import calls
+import editing { Draft }
+import icons { Icon }
+import widgets/dialog
+import ../../share/week { Week }
+import ../../src/harvests { Estimate }
+import ../../src/weeks { OpenWeek }
+import ./day_picker { DayPicker, RankedDays }
+import ./wording
+
+pub view HarvestCard(open: OpenWeek, saved: Estimate?) {
+  var is_editing = false
+
+  <section class="card stack" aria-label="Your harvest">
+    if saved is some(estimate) and not @is_editing {
+      <Summary week={open.week} estimate={estimate} on.change={@is_editing = true}/>
+    } else {
+      <HarvestForm open={open} saved={saved} on.close={@is_editing = false}/>
+    }
+  </section>
+}
+
+view Summary(week: Week, estimate: Estimate, on.change) {
+  live decision = calls.deciding_on(estimate)
+
+  <header class="row">
+    <h2>"You're bringing {wording.kilos(estimate.kilos)}"</h2>
+    <button class="end" on.click={on.change()}>"Change"</button>
+    <button
+      class="ghost"
+      on.click={
+        detail = "You'll keep your olives for the next draw that you enter."
+        if await dialog.confirm("Withdraw from this week?", detail, "Withdraw my harvest") {
+          await Server.harvests.withdraw(week.monday, @decision.seen)
+        }
+      }
+    >
+      "Withdraw"
+    </button>
+  </header>
+  <RankedDays week={week} days={estimate.days} label="Your days"/>
+  <PrivacyNote/>
+}
+
+view HarvestForm(open: OpenWeek, saved: Estimate?, on.close) {
+  var draft = Draft.of(saved)
+  live week = open.week
+
+  <h2>
+    if saved is none { "Enter your harvest" } else { "Change your harvest" }
+  </h2>
+  <form
+    edits={edit @draft}
+    key={@week.monday}
+    on.submit={
+      await Server.harvests.save(@week.monday, form)
+      on.close()
+    }
+  >
+    <div>
+      <label class="kilos">
+        "Kilos you expect to pick"
+        <input inputmode="numeric" required value={edit @draft.kilos}/>
+      </label>
+      <small class="muted">
+        "The smallest batch is {wording.kilos(@week.plan.smallest_batch)}. With less, enter anyway and then find partners."
+      </small>
+    </div>
+    <DayPicker open={open} days={edit @draft.days}/>
+    <PrivacyNote/>
+    <footer>
+      if saved is not none {
+        <button type="button" on.click={on.close()}>"Cancel"</button>
+      }
+      <button class="primary">
+        if saved is none { "Enter the draw" } else { "Save" }
+      </button>
+    </footer>
+  </form>
+}
+
+view PrivacyNote() {
+  <p class="note muted">
+    <Icon name={icons.lock}/>
+    "Until the draw, your ranking is hidden from everyone, even the manager. Partners see the days that they have in common."
+  </p>
+}

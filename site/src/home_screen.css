@@ -1,0 +1,10 @@
+.notice {
+  display: flex;
+  align-items: center;
+  gap: .75rem;
+  max-width: none;
+  padding: .75rem 1rem;
+  border-radius: var(--radius);
+  background: color-mix(in srgb, var(--lemon) 25%, transparent);
+  overflow-wrap: anywhere;
+}
