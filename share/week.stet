@@ -33,6 +33,8 @@ pub Plan is Json
 
 pub fn Plan.capacity(self, day: Weekday) -> Capacity { @capacities[Int(day)] }
 
+pub fn Plan.is_a_batch(self, kilos: Int) -> Bool { kilos >= @smallest_batch }
+
 // A week is known by its Monday, so no day can be in two of them.
 pub type Monday = Date where it.weekday() == 1, "A week starts on a Monday."
 

@@ -12,11 +12,14 @@
   --cobalt: light-dark(#2456a6, #6c9be6);
   --lemon: #f4c542;
   --terracotta: #cf5f36;
+
+  /* Whatever is the reader's own is the color of a ripe olive. */
+  --my-olive: light-dark(#7b2d6e, #b462a6);
 }
 
 h1 { font-size: 1.9rem }
 h2 { font-size: 1.35rem; font-family: var(--font-heading) }
-main section { border-top: 0 }
+main section:not(.card) { border-top: 0 }
 
 /* A strip of painted tiles runs along the top of every screen. */
 body::before {
@@ -31,6 +34,10 @@ body::before {
 .brand img { width: 1.75rem }
 nav .badge { padding-inline: .5em; border-radius: 1em; background: var(--lemon); color: #3b2f05 }
 .account-link { --gap: .5rem; color: inherit; text-decoration: none }
+.two-columns { display: grid; grid-template-columns: minmax(0, 1fr) 21rem; gap: 2rem 3rem; align-items: start }
+.two-columns section:not(.card) { padding-top: 0 }
+@media (max-width: 56rem) { .two-columns { grid-template-columns: minmax(0, 1fr) } }
+
 .note { display: flex; gap: .5rem; max-width: none; font-size: .875rem }
 .note svg { flex: none; margin-top: .15rem }
 .short-form { max-width: 28rem }

@@ -4,6 +4,7 @@ import server/private_rows { Private }
 import server/saved_state
 import server/store
 import ../share/entry { Ranking }
+import ../share/olives { Misses }
 import ../share/week { Kilos, Week }
 import ./roles { Role }
 import ./rules
@@ -24,6 +25,9 @@ pub type State {
   // These are for the open week. They're by grower, so nobody can be entered twice.
   pub harvests: store.Table<Text, Harvest> = store.Table(),
   pub rankings: store.Table<Text, Private<Ranking>> = store.Table(),
+
+  // By grower. Each miss is an extra olive.
+  pub misses: store.Table<Text, Misses> = store.Table(),
 }
 
 pub State is store.Tables
@@ -47,11 +51,23 @@ pub State is saved_state.Stored {
   // This runs after every change. If a rule is broken, nothing is saved.
   fn rules(before: State, after: State, edit tx: saved_state.Tx) {
     // A new table won't compile until it's listed here, as a reminder to give it a rule.
-    State { names: _, open_week: _, harvests: _, rankings: _ } = after
+    State { names: _, open_week: _, harvests: _, rankings: _, misses: _ } = after
 
     rules.keep_roles(before, after, edit tx)
     rules.keep_harvests(before, after, edit tx)
   }
+}
+
+pub fn State.misses_of(self, grower_id: Str) -> Misses { @misses.get(grower_id) else 0 }
+
+// The growers who have entered, grouped with their partners.
+pub fn State.batches(self) -> List<List<Text>> {
+  var by_batch = Map<Text, List<Text>>()
+  for row in @harvests.all() {
+    by_batch.get_or_insert(row.value().batch, []).push(row.key())
+  }
+
+  by_batch.values()
 }
 
 pub fn State.remove_harvest(edit self, grower_id: Str) {

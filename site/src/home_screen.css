@@ -8,3 +8,5 @@
   background: color-mix(in srgb, var(--lemon) 25%, transparent);
   overflow-wrap: anywhere;
 }
+
+.extra-olives { color: var(--my-olive); font-size: 1rem; font-weight: 600 }

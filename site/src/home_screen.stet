@@ -1,9 +1,11 @@
 // The first screen, with the week that's open for entries.
 import icons { Icon }
 import ../../src/account
+import ../../src/entries
 import ../../src/harvests
 import ../../src/weeks
 import ./harvest_card { HarvestCard }
+import ./jar_panel { JarPanel, PartyList }
 import ./layout { Shell }
 import ./wording
 
@@ -11,6 +13,8 @@ view HomeScreen() at "/" in Shell {
   live me = await Server.account.me()
   live current = await Server.weeks.current()
   live estimate = await Server.harvests.mine()
+  live parties = await Server.entries.list()
+  live misses = await Server.entries.my_misses()
 
   if @current is some(open) {
     <header>
@@ -22,9 +26,17 @@ view HomeScreen() at "/" in Shell {
     if not open.week.plan.notice.is_blank() {
       <p class="notice"><Icon name={icons.megaphone}/>{open.week.plan.notice}</p>
     }
-    <HarvestCard open={open} saved={@estimate} key={open.week.monday}/>
+    <div class="two-columns">
+      <div class="stack">
+        <HarvestCard open={open} saved={@estimate} key={open.week.monday}/>
+        <HowItWorks misses={@misses}/>
+      </div>
+      <JarPanel open={open} parties={@parties} my_id={@me.id}/>
+    </div>
+    <PartyList open={open} parties={@parties} my_id={@me.id}/>
   } else {
     <NoOpenWeek is_manager={@me.role is :manager}/>
+    <HowItWorks misses={@misses}/>
   }
 }
 
@@ -34,4 +46,26 @@ view NoOpenWeek(is_manager: Bool) {
     <p>"No week is open for entries. The next one will appear here as soon as it is."</p>
     if is_manager { <a class="button primary" href="/mill">"Open a week"</a> }
   </div>
+}
+
+view HowItWorks(misses: Int) {
+  if misses > 0 {
+    <p class="note extra-olives">
+      <Icon name={icons.clover}/>
+      "You've earned {misses.with_noun("extra olive", "extra olives")} by missing your first choice."
+    </p>
+  }
+  <details>
+    <summary>"How the draw works"</summary>
+    <ol>
+      <li>
+        "Each entry has one olive in the jar, and one more for each draw in a row in which it missed its first choice. Partners have their average."
+      </li>
+      <li>"When the manager closes entries, the olives come out one by one, at random."</li>
+      <li>
+        "Each entry takes the best of its days that still has room for all its fruit. If none has, it waits for another week."
+      </li>
+      <li>"A week is drawn once. Nobody can rerun it, and everybody can replay it."</li>
+    </ol>
+  </details>
 }

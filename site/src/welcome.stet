@@ -1,9 +1,18 @@
 // What someone sees before they're in: the sign-in form, and then the wait for the manager.
+import ../../share/olives { one_olive }
+import ./olive_heap { Holding }
+import ./painted_jar { PaintedJar }
 import ./sign_in { SignInForm }
+
+const for_show: List<Holding> = [
+  Holding { id: "theirs", parts: 17 * one_olive, is_mine: false },
+  Holding { id: "yours", parts: 2 * one_olive, is_mine: true },
+]
 
 pub view Welcome() {
   <main class="welcome">
     <div class="stack">
+      <PaintedJar holdings={for_show} label="A painted jar of olives"/>
       <h1>"Olive Mill Draw"</h1>
       <p>
         "Everyone's olives ripen at once, so the jar decides who presses when. Rank your days, share a batch if your harvest is small, and get better odds next time if you miss out."

@@ -1,9 +1,22 @@
 // How weights and dates are written, so that every screen says them alike.
 import locale
 import time { Date }
+import ../../share/entrant { Party }
+import ../../share/olives { one_olive }
 import ../../share/week { Week, Weekday }
 
 pub fn kilos(amount: Int) -> Text { "{amount.with_commas()} kg" }
+
+pub fn olives(parts: Int) -> Text {
+  count = locale.number(F64(parts) / F64(one_olive), max_decimals: 2)
+  if parts == one_olive { "1 olive" } else { "{count} olives" }
+}
+
+pub fn chance(parts: Int, total: Int) -> Text {
+  locale.percent(F64(parts) / F64(total), max_decimals: 1)
+}
+
+pub fn party(entered: Party) -> Text { locale.list(entered.growers.map(grower => grower.name)) }
 
 pub fn week(monday: Date) -> Text { "Week of {locale.month_name(monday.month)} {monday.day}" }
 
