@@ -32,4 +32,9 @@ Before the draw:
 - Nobody gets a partner without agreeing to it, and only harvests that are too small for a batch have partners.
 
 ## Other rules
-- A week runs from Monday to Sunday, and one is open for entries at a time.
+- A week runs from Monday to Sunday, and one is open for entries at a time. It can be opened up to eight weeks ahead.
+- A grower can only rank a day that's after today, and that could hold all of their fruit. Today is the date in the server's time zone.
+- The manager can change the open week's plan, but not its smallest batch once someone has entered. Canceling it throws its entries away, and changes nobody's olives.
+- Two parties become one when every grower in both has said yes. Anyone can say no, or leave later. A request lapses when one of its growers leaves, withdraws, joins other partners or gets enough for a batch.
+- Up to ten growers share a batch, with no more than the week's largest day can hold. Partnerships last for one draw.
+- Disabling an account withdraws its harvest.

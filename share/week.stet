@@ -32,7 +32,7 @@ pub data Plan {
 pub Plan is Json
 
 pub fn Plan.capacity(self, day: Weekday) -> Capacity { @capacities[Int(day)] }
-
+pub fn Plan.largest_day(self) -> Int { @capacities.max() else 0 }
 pub fn Plan.is_a_batch(self, kilos: Int) -> Bool { kilos >= @smallest_batch }
 
 // A week is known by its Monday, so no day can be in two of them.

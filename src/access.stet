@@ -3,7 +3,9 @@
 import calls
 import server/backend { User }
 import server/private_rows
+import ../share/entry
 import ../share/entry { Ranking }
+import ../share/week { Weekday }
 import ./roles { Role }
 import ./state { State }
 
@@ -27,4 +29,14 @@ pub fn grower(user: User) -> Grower {
 pub fn own_ranking(db: State, viewer: Grower) -> Ranking? {
   row = try db.rankings.get(viewer.id)
   row.read(private_rows.read_as(viewer.id))
+}
+
+// The days that a grower has in common with their partners, who have all agreed to share a batch.
+pub fn shared_days(db: State, viewer: Grower) -> List<Weekday> {
+  rankings = db.batch_of(viewer.id).filter_map(id => {
+    row = try db.rankings.get(id)
+    row.read(private_rows.read_as(id)).map(ranking => copy ranking)
+  })
+
+  entry.shared_days(rankings)
 }

@@ -4,6 +4,7 @@ import server/two_worlds
 import ./account { joined, signed_in }
 import ./harvests { enter, entering }
 import ./main { play }
+import ./partners { agree_with, entered }
 import ./people { invited }
 import ./weeks { open_usual_week }
 
@@ -16,6 +17,7 @@ test "each route keeps users apart" with scenarios {
     :shared("/_calls/reset/*"),
     :shared("/_calls/weeks/current"),
     :shared("/_calls/entries/list"),
+    :shared("/_calls/partners/*"),
   ])
 }
 
@@ -45,6 +47,9 @@ test "neither a grower nor the manager can tell how someone has ranked the days"
       () => ann.post_call(entering(200, [:monday, :tuesday])),
       () => ann.post_call(entering(200, [:wednesday])),
     )
+
+    // Asking to be her partner doesn't tell him whether they have a day in common.
+    agree_with(bo, "ann")
   })
 }
 
@@ -76,6 +81,8 @@ fn set_up_users(name: Str) -> Customer {
   (leaver, leaver_id) = invited("left-{name}", :manager)
   manager.send(Server.people.invite("late-{name}", "late-{name}@example.com", :grower))
   enter(grower, 200, [:monday])
+  _ = entered("mate-{name}", 100)
+  agree_with(grower, "mate-{name}")
   Customer {
     people: [grower],
     staff: [copy manager],

@@ -3,7 +3,7 @@ import calls { Edit, Seen }
 import server/backend { Now, ServerZone, Tx, User }
 import server/private_rows { Private }
 import ../share/entry { Ranking }
-import ../share/week { Kilos, Monday, Week, Weekday }
+import ../share/week { Kilos, Monday, Plan, Week, Weekday }
 import ./access
 import ./access { Grower }
 import ./state { Harvest, State }
@@ -35,6 +35,10 @@ export mutation save(
   estimate = change.over(estimate_of(db, grower))
     else fail calls.invalid("Estimate your kilos, and choose at least one day.")
   check_days(week, week.days_ahead(zone.to_local(now).date), estimate)
+  check_still_partners(db, week.plan, grower, estimate.kilos)
+  if week.plan.is_a_batch(estimate.kilos) {
+    db.end_proposals(proposal => proposal.growers.has(grower.id))
+  }
 
   batch = db.harvests.get(grower.id)?.batch else tx.new_id()
   db.harvests.put(grower.id, Harvest { kilos: estimate.kilos, batch })
@@ -55,6 +59,18 @@ fn check_days(week: Week, days_ahead: [Weekday], estimate: Estimate) {
         "The mill can only press {capacity.with_commas()} kg on {day.label}. Bring less, or take that day off your list."
       )
     }
+  }
+}
+
+fn check_still_partners(db: State, plan: Plan, grower: Grower, kilos: Kilos) {
+  partners = db.batch_of(grower.id).filter(id => id != grower.id)
+  if partners.is_empty() { return }
+  if plan.is_a_batch(kilos) {
+    fail calls.invalid("That's enough for a batch of your own, so leave your partners first.")
+  }
+
+  if kilos + partners.sum(id => Int(db.harvests.get(id)?.kilos else 0)) > plan.largest_day() {
+    fail calls.invalid("With your partners, that's more than the mill can press in a day.")
   }
 }
 

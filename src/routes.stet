@@ -5,6 +5,7 @@ import ./account
 import ./account_mail
 import ./entries
 import ./harvests
+import ./partners
 import ./people
 import ./reset
 import ./state { database }
@@ -22,6 +23,7 @@ pub fn add(edit router: backend.Router) {
   account.add_routes(edit router)
   entries.add_routes(edit router)
   harvests.add_routes(edit router)
+  partners.add_routes(edit router)
   people.add_routes(edit router)
   reset.add_routes(edit router)
   weeks.add_routes(edit router)

@@ -2,7 +2,7 @@
 // in their own words, so these are for the day that one of them has a bug.
 import server/saved_state { Tx }
 import ./roles { Role }
-import ./state { State }
+import ./state { State, proposal_key }
 
 pub fn keep_roles(before: State, after: State, edit tx: Tx) {
   is_manager = tx.role >= Role.manager.rank()
@@ -40,6 +40,35 @@ pub fn keep_harvests(before: State, after: State, edit tx: Tx) {
   is_same_week = before.open_week is some(was) and after.open_week?.monday == was.monday
   tx.guard_rule(
     "entries belong to the open week",
-    is_same_week or (after.harvests.size() == 0 and after.rankings.size() == 0),
+    is_same_week or after.harvests.size() + after.rankings.size() + after.proposals.size() == 0,
   )
+}
+
+pub fn keep_partners(before: State, after: State, edit tx: Tx) {
+  only_own_yes = after.proposals.all_changes(before.proposals, (_, was, now) => {
+    (now?.agreed else []).all(id => id == tx.user_id or (was?.agreed else []).has(id))
+  })
+
+  tx.guard_rule("nobody agrees for someone else", only_own_yes)
+
+  all_agreed = after.harvests.all_changes(before.harvests, (id, was, now) => {
+    if now is none or was?.batch == now?.batch { return true }
+    growers = after.batch_of(id)
+    agreed = before.proposals.get(proposal_key(growers))?.agreed else []
+    growers.all(grower => grower == tx.user_id or agreed.has(grower))
+  })
+
+  tx.guard_rule("nobody gets a partner without agreeing", all_agreed)
+
+  smallest = after.open_week?.plan.smallest_batch else 0
+  only_small = after.harvests.all_changes(before.harvests, (id, _, _) => {
+    growers = after.batch_of(id)
+    growers.size <= 1
+      or growers.all(grower => (after.harvests.get(grower)?.kilos else 0) < smallest)
+  })
+
+  is_fixed = before.harvests.size() == 0
+    or after.harvests.size() == 0
+    or before.open_week?.plan.smallest_batch == smallest
+  tx.guard_rule("only small harvests have partners", only_small and is_fixed)
 }

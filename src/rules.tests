@@ -4,7 +4,7 @@ import server/private_rows { Private }
 import server/saved_state
 import ../share/entry { Ranking }
 import ../share/week { week_of }
-import ./state { Harvest }
+import ./state { Harvest, Proposal }
 
 // Returns the rule that stops this edit, or "" if none does. "boss" is the manager, and "mal"
 // hasn't been let in.
@@ -66,4 +66,39 @@ test "entries belong to the open week" {
   expect broken_rule(before, "boss", db => db.close_week()) == ""
   expect broken_rule(before, "boss", db => db.open_week = each(none, some(week_of(15)))) == rule
   expect broken_rule(State {}, "ann", db => put_harvest(edit db, "ann", 250)) == rule
+}
+
+// Bo has entered too, and Ann has asked him to press with her.
+fn with_bo_asked() -> State {
+  var db = with_ann_entered()
+  put_harvest(edit db, "bo", 150)
+  db.proposals.put("ann bo", Proposal { growers: ["ann", "bo"], agreed: ["ann"] })
+  db
+}
+
+fn join_ann(edit db: State, id: Str, kilos: Int) {
+  db.harvests.put(id, Harvest { kilos, batch: "ann" })
+}
+
+test "nobody agrees for someone else" {
+  both = Proposal { growers: ["ann", "bo"], agreed: ["ann", "bo"] }
+  expect broken_rule(with_bo_asked(), "bo", db => db.proposals.put("ann bo", both)) == ""
+  expect broken_rule(with_bo_asked(), each("ann", "boss"), db => db.proposals.put("ann bo", both))
+    == "nobody agrees for someone else"
+}
+
+test "nobody gets a partner without agreeing" {
+  (before, rule) = (with_bo_asked(), "nobody gets a partner without agreeing")
+  expect broken_rule(before, "bo", db => join_ann(edit db, "bo", 150)) == ""
+  expect broken_rule(before, each("ann", "boss"), db => join_ann(edit db, "bo", 150)) == rule
+  expect broken_rule(before, "cy", db => join_ann(edit db, "cy", 150)) == rule
+}
+
+test "only small harvests have partners" {
+  (before, rule) = (with_bo_asked(), "only small harvests have partners")
+  expect broken_rule(before, "bo", db => join_ann(edit db, "bo", 300)) == rule
+
+  var lowered = week_of(8)
+  lowered.plan.smallest_batch = 100
+  expect broken_rule(before, "boss", db => db.open_week = lowered) == rule
 }

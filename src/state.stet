@@ -15,6 +15,17 @@ pub type UserName = Text
 // What a grower has entered in the open week. Harvests that have the same `batch` are partners.
 pub data Harvest { kilos: Kilos, batch: Text }
 
+pub data HarvestIndexes { batch: store.Index<Text> }
+
+pub HarvestIndexes is store.Indexes<Text, Harvest> {
+  fn add_keys(edit self, _grower_id: Text, harvest: Harvest) { @batch.add(harvest.batch) }
+}
+
+// Growers who would press together, and those of them who have said yes.
+pub data Proposal { growers: List<Text>, agreed: List<Text> }
+
+pub fn proposal_key(grower_ids: [Text]) -> Text { grower_ids.sorted().join(" ") }
+
 pub type State {
   // By user id. Show these to others, and not email addresses.
   pub names: store.Table<Text, UserName> = store.Table(),
@@ -23,8 +34,11 @@ pub type State {
   pub open_week: Week? = none,
 
   // These are for the open week. They're by grower, so nobody can be entered twice.
-  pub harvests: store.Table<Text, Harvest> = store.Table(),
+  pub harvests: store.Table<Text, Harvest, store.InMemory, HarvestIndexes> = store.Table(),
   pub rankings: store.Table<Text, Private<Ranking>> = store.Table(),
+
+  // By `proposal_key`.
+  pub proposals: store.Table<Text, Proposal> = store.Table(),
 
   // By grower. Each miss is an extra olive.
   pub misses: store.Table<Text, Misses> = store.Table(),
@@ -51,10 +65,11 @@ pub State is saved_state.Stored {
   // This runs after every change. If a rule is broken, nothing is saved.
   fn rules(before: State, after: State, edit tx: saved_state.Tx) {
     // A new table won't compile until it's listed here, as a reminder to give it a rule.
-    State { names: _, open_week: _, harvests: _, rankings: _, misses: _ } = after
+    State { names: _, open_week: _, harvests: _, rankings: _, proposals: _, misses: _ } = after
 
     rules.keep_roles(before, after, edit tx)
     rules.keep_harvests(before, after, edit tx)
+    rules.keep_partners(before, after, edit tx)
   }
 }
 
@@ -70,9 +85,22 @@ pub fn State.batches(self) -> List<List<Text>> {
   by_batch.values()
 }
 
+// A grower and their partners. It's empty if they haven't entered.
+pub fn State.batch_of(self, grower_id: Str) -> List<Text> {
+  harvest = @harvests.get(grower_id) else return []
+  @harvests.all_with_key(it => it.batch, harvest.batch).keys()
+}
+
+pub fn State.end_proposals(edit self, should_end: fn(Proposal) -> Bool) {
+  for key, proposal in @proposals.all().to_map() {
+    if should_end(proposal) { @proposals.remove(key) }
+  }
+}
+
 pub fn State.remove_harvest(edit self, grower_id: Str) {
   @harvests.remove(grower_id)
   @rankings.remove(grower_id)
+  @end_proposals(proposal => proposal.growers.has(grower_id))
 }
 
 pub fn State.close_week(edit self) {

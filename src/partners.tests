@@ -1,0 +1,134 @@
+import calls { ExportCall }
+import tasks
+import server/scenarios { TestClient }
+import ../share/entrant { Entrant }
+import ../share/week { march, usual_plan, week_of }
+import ./account { signed_in }
+import ./harvests { enter }
+import ./main { play }
+import ./people { invited }
+import ./weeks { open_usual_week }
+
+with scenarios
+
+pub fn entered(name: Str, kilos: Int, days: List<Weekday> = [:monday]) -> TestClient {
+  (grower, _) = invited(name)
+  enter(grower, kilos, days)
+  grower
+}
+
+fn party_of(viewer: TestClient, name: Str) -> Party {
+  parties = viewer.send(Server.entries.list())
+  parties.first_where(party => party.growers.any(it => it.name == name)) else panic("not entered")
+}
+
+fn agreeing(grower: TestClient, name: Str) -> ExportCall<()> {
+  monday = grower.send(Server.weeks.current())?.week.monday else panic("no week is open")
+  Server.partners.agree(monday, Seen.of(party_of(grower, name)))
+}
+
+pub fn agree_with(grower: TestClient, name: Str) { grower.send(agreeing(grower, name)) }
+
+// Gives the parties' names, as in ["ann bo", "cy"].
+fn parties(viewer: TestClient) -> List<Text> {
+  listed = viewer.send(Server.entries.list())
+  listed.map(party => party.growers.map(grower => grower.name).sorted().join(" ")).sorted()
+}
+
+test "partners are joined once they've all agreed, and any of them can leave" {
+  play(() => {
+    _ = open_usual_week()
+    (ann, bo, cy) = (entered("ann", 100), entered("bo", 100), entered("cy", 100))
+    for _ in 0..2 { agree_with(ann, "bo") }
+    expect parties(ann) == ["ann", "bo", "cy"]
+    agree_with(bo, "ann")
+    expect parties(ann) == ["ann bo", "cy"]
+
+    agree_with(cy, "ann")
+    agree_with(ann, "cy")
+    expect parties(ann) == ["ann bo", "cy"]
+    agree_with(bo, "cy")
+    expect parties(ann) == ["ann bo cy"]
+
+    ann.send(Server.partners.leave(march(8)))
+    expect parties(ann) == ["ann", "bo cy"]
+  })
+}
+
+test "a yes doesn't count after a no, or for a party that has changed" {
+  play(() => {
+    _ = open_usual_week()
+    (ann, bo, cy) = (entered("ann", 100), entered("bo", 100), entered("cy", 100))
+    agree_with(ann, "bo")
+    cy.send(Server.partners.decline(march(8), party_of(bo, "ann").id()))
+    expect bo.send(Server.partners.mine())?.candidates.count(it => not it.agreed.is_empty()) == 1
+    bo.send(Server.partners.decline(march(8), party_of(bo, "ann").id()))
+    agree_with(bo, "ann")
+    expect parties(ann) == ["ann", "bo", "cy"]
+
+    // Bo joins Cy and leaves again, and his old yes to Ann has lapsed.
+    as_ann_saw_it = agreeing(ann, "bo")
+    agree_with(bo, "cy")
+    agree_with(cy, "bo")
+    expect ann.send(as_ann_saw_it) fails e and e.code == "changed_elsewhere"
+    bo.send(Server.partners.leave(march(8)))
+    agree_with(ann, "bo")
+    expect parties(ann) == ["ann", "bo", "cy"]
+  })
+}
+
+test "of two growers who accept the same request at once, only one becomes a partner" {
+  play(() => {
+    simulate(only: [], () => {
+      _ = open_usual_week()
+      (ann, others) = (entered("ann", 100), [entered("bo", 100), entered("cy", 100)])
+      for name in ["bo", "cy"] { agree_with(ann, name) }
+      accepting = agreeing(ann, "ann")
+      replies = tasks.map_index(2, i => others[i].post_call(accepting))
+      expect replies.count(reply => reply.status() == 200) == 1
+      expect parties(ann) == ["ann bo", "cy"] or parties(ann) == ["ann cy", "bo"]
+    })
+  })
+}
+
+test "a whole batch can't have partners, and a partner can't grow into one" {
+  play(() => {
+    _ = open_usual_week()
+    (ann, bo, cy) = (entered("ann", 299), entered("bo", 100), entered("cy", 300))
+    expect cy.send(Server.partners.mine()) is none
+    expect ann.send(Server.partners.mine())?.candidates.map(it => it.party.kilos()) == some([100])
+    expect agree_with(ann, "cy") fails e
+      and e.message.starts_with("Only harvests that are too small")
+    expect agree_with(cy, "ann") fails e
+      and e.message.starts_with("Only harvests that are too small")
+    expect agree_with(ann, "ann") fails e and e.message == "You're already pressing together."
+    expect agree_with(invited("di").0, "ann") fails e
+      and e.message == "Enter your own harvest first."
+
+    agree_with(ann, "bo")
+    agree_with(bo, "ann")
+    expect enter(ann, 300, [:monday]) fails e and e.message.contains("leave your partners first")
+    enter(ann, 250, [:tuesday])
+    expect parties(ann) == ["ann bo", "cy"]
+  })
+}
+
+test "partners can't add up to more than the largest day" {
+  play(() => {
+    var week = week_of(8)
+    week.plan.capacities = [500, 400, 0, 0, 0, 0, 0]
+    signed_in("manager").send(Server.weeks.open(week))
+    (ann, bo, cy) = (entered("ann", 250), entered("bo", 250), entered("cy", 1))
+    agree_with(ann, "bo")
+    agree_with(bo, "ann")
+    expect agree_with(cy, "ann") fails e and e.message.starts_with("Together you'd have more")
+    expect enter(bo, 251, [:monday]) fails e and e.message.starts_with("With your partners")
+  })
+}
+
+test "an eleventh partner is one too many" {
+  growers = List.filled_by(11, at => Entrant { id: "{at}", name: "", kilos: 10, misses: 0 })
+  five = Party { growers: growers[..5] }
+  expect why_not(usual_plan(), five, Party { growers: growers[5..10] }) is none
+  expect why_not(usual_plan(), five, Party { growers: growers[5..] }) is not none
+}
