@@ -1,6 +1,7 @@
 import calls { ExportCall }
 import tasks
-import server/scenarios { TestClient }
+import test_tabs { css }
+import server/scenarios { TestClient, becomes_true }
 import ../share/entrant { Entrant }
 import ../share/week { march, usual_plan, week_of }
 import ./account { signed_in }
@@ -131,4 +132,55 @@ test "an eleventh partner is one too many" {
   five = Party { growers: growers[..5] }
   expect why_not(usual_plan(), five, Party { growers: growers[5..10] }) is none
   expect why_not(usual_plan(), five, Party { growers: growers[5..] }) is not none
+}
+
+// ## Through the page
+
+test "two growers become partners, see the days that they share, and part again" with test_tabs {
+  play(() => {
+    _ = open_usual_week()
+    ann = entered("ann", 180, [:monday, :wednesday, :tuesday]).open_tab("/")
+    expect ann.is_visible("You're 120 kg short of a batch, so you aren't in the jar yet.")
+    bo = entered("bo", 150, [:wednesday, :tuesday]).open_tab("/")
+    expect bo.is_visible("180 kg. Together you'd have 330 kg and 1 olive.")
+    bo.click("Ask ann")
+    expect bo.is_visible("Waiting for ann") and bo.is_visible("The jar is empty")
+
+    expect becomes_true(15s, () => ann.is_visible("Your answer is needed"))
+    ann.click("Agree to press with bo")
+    expect ann.is_visible("Pressing with bo") and ann.is_visible("1 olive in the jar")
+    expect ann.texts(css(`ol[aria-label="Shared days"] li`))
+      == ["1st Wednesday, Mar 10", "2nd Tuesday, Mar 9"]
+
+    ann.click("Leave")
+    ann.click("Leave the batch")
+    expect becomes_true(15s, () => bo.is_visible("Find partners"))
+  })
+}
+
+test "a request can be turned down" with test_tabs {
+  play(() => {
+    _ = open_usual_week()
+    (ann, bo) = (entered("ann", 180), entered("bo", 150))
+    agree_with(bo, "ann")
+    tab = ann.open_tab("/")
+    tab.click("Don't press with bo")
+    expect tab.is_visible("Ask bo") and bo.open_tab("/").is_visible("Ask ann")
+  })
+}
+
+test "partners are warned when they have no day in common, or one that's too small" with test_tabs {
+  play(() => {
+    _ = open_usual_week()
+    (ann, bo) = (entered("ann", 290, [:wednesday]), entered("bo", 290, [:wednesday]))
+    cy = entered("cy", 50, [:monday])
+    for (grower, other) in [(ann, "bo"), (bo, "ann"), (ann, "cy"), (bo, "cy"), (cy, "ann")] {
+      agree_with(grower, other)
+    }
+
+    tab = ann.open_tab("/")
+    expect tab.has_text(css(".alert"), "You have no day in common")
+    enter(cy, 50, [:wednesday])
+    expect becomes_true(15s, () => tab.is_visible("Your batch won't fit on Wednesday."))
+  })
 }

@@ -3,10 +3,12 @@ import icons { Icon }
 import ../../src/account
 import ../../src/entries
 import ../../src/harvests
+import ../../src/partners
 import ../../src/weeks
 import ./harvest_card { HarvestCard }
 import ./jar_panel { JarPanel, PartyList }
 import ./layout { Shell }
+import ./partners_card { PartnersCard }
 import ./wording
 
 view HomeScreen() at "/" in Shell {
@@ -14,6 +16,7 @@ view HomeScreen() at "/" in Shell {
   live current = await Server.weeks.current()
   live estimate = await Server.harvests.mine()
   live parties = await Server.entries.list()
+  live partnership = await Server.partners.mine()
   live misses = await Server.entries.my_misses()
 
   if @current is some(open) {
@@ -29,6 +32,9 @@ view HomeScreen() at "/" in Shell {
     <div class="two-columns">
       <div class="stack">
         <HarvestCard open={open} saved={@estimate} key={open.week.monday}/>
+        if @partnership is some(partnership) {
+          <PartnersCard week={open.week} partnership={partnership} my_id={@me.id}/>
+        }
         <HowItWorks misses={@misses}/>
       </div>
       <JarPanel open={open} parties={@parties} my_id={@me.id}/>

@@ -1,0 +1,133 @@
+// For a grower with too little for a batch: their partners, and others whom they could join.
+import calls
+import locale
+import widgets/dialog
+import ../../share/entrant { Party }
+import ../../share/week { Week }
+import ../../src/partners { Candidate, Partnership }
+import ./day_picker { RankedDays }
+import ./wording
+
+pub view PartnersCard(week: Week, partnership: Partnership, my_id: Str) {
+  live party = partnership.party
+  live partners = @party.growers.filter(grower => grower.id != my_id)
+  live shortfall = week.plan.smallest_batch - @party.kilos()
+
+  <section class="card stack" aria-label="Partners">
+    <header class="row">
+      if @partners.is_empty() {
+        <h2>"Find partners"</h2>
+      } else {
+        <h2>"Pressing with {locale.list(@partners.map(grower => grower.name))}"</h2>
+        <LeaveButton week={week}/>
+      }
+    </header>
+    if @shortfall > 0 {
+      <p class="alert warning">
+        "You're {wording.kilos(@shortfall)} short of a batch, so you aren't in the jar yet."
+      </p>
+    } else {
+      <p>
+        "Together you have {wording.kilos(@party.kilos())} and {wording.olives(@party.olives())}. You'll be placed together or wait together."
+      </p>
+    }
+    if not @partners.is_empty() { <SharedDays week={week} partnership={partnership}/> }
+    <Candidates week={week} partnership={partnership} my_id={my_id} is_short={@shortfall > 0}/>
+  </section>
+}
+
+view LeaveButton(week: Week) {
+  <button
+    class="ghost end"
+    on.click={
+      detail = "Your harvest stays entered, but it will need new partners to get into the jar."
+      if await dialog.confirm("Leave your partners?", detail, "Leave the batch") {
+        await Server.partners.leave(week.monday)
+      }
+    }
+  >
+    "Leave"
+  </button>
+}
+
+view SharedDays(week: Week, partnership: Partnership) {
+  live days = partnership.shared_days
+  live too_small = @days.filter(day => week.plan.capacity(day) < partnership.party.kilos())
+
+  if @days.is_empty() {
+    <p class="alert danger">
+      "You have no day in common, so you can't be placed. Talk it over, and add a day that suits you all."
+    </p>
+  } else {
+    <h3>"The days you share"</h3>
+    <RankedDays week={week} days={@days} label="Shared days"/>
+  }
+  if not @too_small.is_empty() {
+    <p class="alert warning">
+      "Your batch won't fit on {locale.list(@too_small.map(day => Text(day.label)), :disjunction)}."
+    </p>
+  }
+}
+
+view Candidates(week: Week, partnership: Partnership, my_id: Str, is_short: Bool) {
+  // Those with a request under way come first.
+  live candidates = partnership.candidates.sorted_by(other => {
+    (other.agreed.is_empty(), wording.party(other.party))
+  })
+
+  if not @candidates.is_empty() {
+    <h3>
+      if is_short { "Other small harvests" } else { "Room for more?" }
+    </h3>
+    <ul class="list" aria-label="Possible partners">
+      for other in @candidates key other.party.id() {
+        <CandidateRow week={week} own={partnership.party} other={other} my_id={my_id}/>
+      }
+    </ul>
+  } else if is_short {
+    <p class="muted">
+      "There's no other small harvest to join yet. Any that's entered will show here."
+    </p>
+  }
+}
+
+view CandidateRow(week: Week, own: Party, other: Candidate, my_id: Str) {
+  live decision = calls.deciding_on(other.party)
+  live names = wording.party(other.party)
+  live together = Party { growers: own.growers + other.party.growers }
+  live undecided = @together.growers.filter(grower => not other.agreed.has(grower.id))
+  live is_asked = not other.agreed.is_empty()
+
+  <li>
+    <div>
+      {@names}
+      <small>
+        "{wording.kilos(other.party.kilos())}. Together you'd have {wording.kilos(@together.kilos())} and {wording.olives(@together.olives())}."
+      </small>
+    </div>
+    if other.agreed.has(my_id) {
+      <span class="status warning">
+        "Waiting for {locale.list(@undecided.map(grower => grower.name))}"
+      </span>
+    } else {
+      if @is_asked { <span class="badge primary">"Your answer is needed"</span> }
+      <button
+        class="small"
+        class.primary={@is_asked}
+        aria-label={if @is_asked { "Agree to press with {@names}" } else { "Ask {@names}" }}
+        on.click={await Server.partners.agree(week.monday, @decision.seen)}
+      >
+        if @is_asked { "Agree" } else { "Ask" }
+      </button>
+    }
+    if @is_asked {
+      <button
+        class="small ghost"
+        aria-label="Don't press with {@names}"
+        on.click={await Server.partners.decline(week.monday, other.party.id())}
+      >
+        if other.agreed.has(my_id) { "Take back" } else { "No thanks" }
+      </button>
+    }
+  </li>
+}
