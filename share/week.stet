@@ -51,3 +51,11 @@ pub fn Week.date_of(self, day: Weekday) -> Date {
 pub fn Week.days_ahead(self, today: Date) -> List<Weekday> {
   Weekday.all.filter(day => @plan.capacity(day) > 0 and @date_of(day) > today)
 }
+
+pub fn Week.capacities_after(self, today: Date) -> Capacities {
+  claim every day: Weekday {
+    result[Int(day)] == if @date_of(day) > today { @plan.capacity(day) } else { 0 }
+  }
+
+  Weekday.all.map(day => if @date_of(day) > today { @plan.capacity(day) } else { 0 })
+}

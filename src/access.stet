@@ -4,8 +4,9 @@ import calls
 import server/backend { User }
 import server/private_rows
 import ../share/entry
-import ../share/entry { Ranking }
+import ../share/entry { Entry, Ranking, Share }
 import ../share/week { Weekday }
+import ./account
 import ./roles { Role }
 import ./state { State }
 
@@ -39,4 +40,26 @@ pub fn shared_days(db: State, viewer: Grower) -> List<Weekday> {
   })
 
   entry.shared_days(rankings)
+}
+
+// Returns every entry with its rankings. A query can't call this, and it closes the week first, so
+// nobody can act on what it shows.
+pub fn close_and_unseal(edit db: State) -> List<Entry> {
+  claim db.open_week is none
+
+  entries = db.batches().map(ids => Entry { shares: ids.map(id => unsealed_share(db, id)) })
+  db.close_week()
+  entries
+}
+
+fn unsealed_share(db: State, id: Str) -> Share {
+  harvest = db.harvests.get(id) else panic("a batch only has growers who have entered")
+  row = db.rankings.get(id) else panic("a harvest is saved with its ranking")
+  Share {
+    grower_id: id,
+    name: account.name_of(db, id),
+    kilos: harvest.kilos,
+    misses: db.misses_of(id),
+    ranking: row.read(private_rows.read_as(id)) else panic("a ranking is under its owner's id"),
+  }
 }

@@ -1,12 +1,15 @@
+import calls { Seen }
 import server/access_test { Customer }
 import server/scenarios { anonymous }
 import server/two_worlds
+import ../share/week { week_of }
 import ./account { joined, signed_in }
 import ./harvests { enter, entering }
 import ./main { play }
 import ./partners { agree_with, entered }
 import ./people { invited }
 import ./weeks { open_usual_week }
+import ./draws
 
 // This fails if a user can see or change what's another's, or use what's only for a manager. It
 // finds each export by itself. The list has what the cooperative is meant to share.
@@ -16,6 +19,9 @@ test "each route keeps users apart" with scenarios {
     :shared("/_calls/account/join"),
     :shared("/_calls/reset/*"),
     :shared("/_calls/weeks/current"),
+    :shared("/_calls/draws/one"),
+    :shared("/_calls/draws/list"),
+    :shared("/_calls/draws/current"),
     :shared("/_calls/entries/list"),
     :shared("/_calls/partners/*"),
   ])
@@ -60,6 +66,7 @@ const only_for_growers = """
 
 const only_for_managers: List<Text> = [
   "/_calls/people/*",
+  "/_calls/draws/make",
   "/_calls/weeks/calendar",
   "/_calls/weeks/open",
   "/_calls/weeks/change_plan",
@@ -68,6 +75,12 @@ const only_for_managers: List<Text> = [
 
 fn play_with_open_week(scene: fn()) {
   play(() => {
+    // One week has been drawn already.
+    manager = signed_in("manager")
+    manager.send(Server.weeks.open(week_of(15)))
+    _ = entered("early", 400)
+    manager.send(Server.draws.make(Seen.of(week_of(15))))
+
     _ = open_usual_week()
     scene()
   })

@@ -18,7 +18,11 @@ import ./routes
 import ./state { database }
 
 // Only these functions can read a ranking before it has been drawn.
-claim never uses private_rows.read_as except [access.own_ranking, access.shared_days]
+claim never uses private_rows.read_as except [
+  access.own_ranking,
+  access.shared_days,
+  access.close_and_unseal,
+]
 
 fn main() {
   system.private_file_modes()  // so that this machine's other users can't read what it saves

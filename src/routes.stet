@@ -3,6 +3,7 @@ import server/backend
 import server/http
 import ./account
 import ./account_mail
+import ./draws
 import ./entries
 import ./harvests
 import ./partners
@@ -21,6 +22,7 @@ pub fn config() -> http.Config {
 // A file's add_routes serves its queries and mutations.
 pub fn add(edit router: backend.Router) {
   account.add_routes(edit router)
+  draws.add_routes(edit router)
   entries.add_routes(edit router)
   harvests.add_routes(edit router)
   partners.add_routes(edit router)

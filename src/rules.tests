@@ -8,7 +8,7 @@ import ./state { Harvest, Proposal }
 
 // Returns the rule that stops this edit, or "" if none does. "boss" is the manager, and "mal"
 // hasn't been let in.
-fn broken_rule(before: State, user_id: Str, make_edit: fn(edit State)) -> Text {
+pub fn broken_rule(before: State, user_id: Str, make_edit: fn(edit State)) -> Text {
   role = match user_id {
     "boss" => Role.manager
     "mal" => Role.newcomer
@@ -38,7 +38,7 @@ fn with_ann_entered() -> State {
   db
 }
 
-fn put_harvest(edit db: State, id: Str, kilos: Int) {
+pub fn put_harvest(edit db: State, id: Str, kilos: Int) {
   db.harvests.put(id, Harvest { kilos, batch: id })
   db.rankings.put(id, Private<Ranking>(id, [:monday]))
 }

@@ -1,11 +1,17 @@
-// What the server saves. rules.stet has the rules that every change has to follow.
+// What the server saves. rules.stet and draw_rules.stet have the rules that every change has to
+// follow.
+import calls
+import time { Date }
 import server/members
 import server/private_rows { Private }
 import server/saved_state
 import server/store
+import ../share/draw
+import ../share/draw { Draw }
 import ../share/entry { Ranking }
 import ../share/olives { Misses }
 import ../share/week { Kilos, Week }
+import ./draw_rules
 import ./roles { Role }
 import ./rules
 
@@ -40,6 +46,9 @@ pub type State {
   // By `proposal_key`.
   pub proposals: store.Table<Text, Proposal> = store.Table(),
 
+  // By the week's Monday.
+  pub draws: store.Table<Date, Draw> = store.Table(),
+
   // By grower. Each miss is an extra olive.
   pub misses: store.Table<Text, Misses> = store.Table(),
 }
@@ -65,11 +74,13 @@ pub State is saved_state.Stored {
   // This runs after every change. If a rule is broken, nothing is saved.
   fn rules(before: State, after: State, edit tx: saved_state.Tx) {
     // A new table won't compile until it's listed here, as a reminder to give it a rule.
-    State { names: _, open_week: _, harvests: _, rankings: _, proposals: _, misses: _ } = after
+    State { names: _, open_week: _, harvests: _, rankings: _, proposals: _, draws: _, misses: _ } =
+      after
 
     rules.keep_roles(before, after, edit tx)
     rules.keep_harvests(before, after, edit tx)
     rules.keep_partners(before, after, edit tx)
+    draw_rules.keep(before, after, edit tx)
   }
 }
 
@@ -106,4 +117,13 @@ pub fn State.remove_harvest(edit self, grower_id: Str) {
 pub fn State.close_week(edit self) {
   for grower_id in @harvests.all().keys() { @remove_harvest(grower_id) }
   @open_week = none
+}
+
+pub fn State.record(edit self, take drawn: Draw) {
+  if @draws.has(drawn.week.monday) { fail calls.invalid("That week has already been drawn.") }
+  for turn in drawn.turns {
+    for share in turn.entry.shares { @misses.put(share.grower_id, draw.misses_after(turn, share)) }
+  }
+
+  @draws.insert(drawn.week.monday, drawn)
 }

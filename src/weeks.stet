@@ -17,11 +17,13 @@ export query current(user: User, db: State, now: Now, zone: ServerZone) -> OpenW
 // `suggestion` is what the form for a new week starts with.
 pub data Calendar { mondays: List<Date>, suggestion: Week? }
 
-export query calendar(_: Staff, now: Now, zone: ServerZone) -> Calendar {
+export query calendar(_: Staff, db: State, now: Now, zone: ServerZone) -> Calendar {
   today = zone.to_local(now).date
-  mondays = free_mondays(today)
-  next = mondays.first_where(monday => monday > today)
-  Calendar { mondays, suggestion: next.map(monday => Week { monday, plan: first_plan }) }
+  mondays = free_mondays(db, today)
+  next = mondays.first_where(monday => monday > today) else mondays.first()
+  last_plan = db.draws.all().reversed().limit(1).values().first()?.week.plan else first_plan
+  plan = Plan { ..last_plan, notice: "" }
+  Calendar { mondays, suggestion: next.map(monday => Week { monday, plan }) }
 }
 
 pub const first_plan = Plan {
@@ -38,7 +40,7 @@ export mutation open(_: Staff, edit db: State, now: Now, zone: ServerZone, week:
     fail calls.invalid("A week is already open. Draw it or cancel it first.")
   }
 
-  if not free_mondays(today).has(week.monday) {
+  if not free_mondays(db, today).has(week.monday) {
     fail calls.invalid("Choose one of the coming weeks that hasn't been drawn.", field: "monday")
   }
 
@@ -78,15 +80,17 @@ export mutation cancel(_: Staff, edit db: State, seen: Seen<Week>) {
 // Each change names the week that it's for, since a screen may still be showing an earlier one.
 pub fn still_open(db: State, monday: Date) -> Week {
   if db.open_week is some(week) and week.monday == monday { return week }
+  if db.draws.has(monday) { fail calls.invalid("That week has already been drawn.") }
   fail calls.invalid("That week is no longer taking entries.")
 }
 
 const weeks_offered = 8
 
 // The weeks that could be opened, starting with the one that tomorrow is in.
-fn free_mondays(today: Date) -> List<Date> {
+fn free_mondays(db: State, today: Date) -> List<Date> {
   first = today.plus_days(1)?.monday() else return []
-  List.filled_by(weeks_offered, later => first.plus_days(7 * later)).filter_map(monday => monday)
+  coming = List.filled_by(weeks_offered, later => first.plus_days(7 * later))
+  coming.filter_map(monday => monday).filter(monday => not db.draws.has(monday))
 }
 
 fn check_plan(week: Week, today: Date) {

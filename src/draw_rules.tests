@@ -1,0 +1,81 @@
+// These tests break each rule on purpose, as rules.tests does.
+import ../share/draw { draw_of }
+import ../share/entry { alone, share }
+import ../share/week { march, week_of }
+import ./rules { broken_rule, put_harvest }
+import ./state { Harvest }
+
+// Ann presses alone, and Bo and Cy are partners. Monday can't hold them all.
+fn before_draw() -> State {
+  var db = State { open_week: week_of(8) }
+  for (id, kilos) in [("ann", 700), ("bo", 200), ("cy", 200)] { put_harvest(edit db, id, kilos) }
+  db.harvests.put("cy", Harvest { kilos: 200, batch: "bo" })
+  db
+}
+
+fn ann() -> Entry { alone("ann", 700, [:monday]) }
+
+fn partners() -> Entry {
+  Entry { shares: ["bo", "cy"].map(id => share(id, 200, [:monday])) }
+}
+
+fn fair_draw() -> Draw { draw_of([ann(), partners()]) }
+
+fn rule_against(drawn: Draw, by: Str = "boss") -> Text {
+  broken_rule(before_draw(), by, db => {
+    db.close_week()
+    db.record(drawn)
+  })
+}
+
+test "only a manager draws" {
+  expect rule_against(fair_draw()) == ""
+  expect broken_rule(before_draw(), "ann", db => db.record(fair_draw())) == "only a manager draws"
+}
+
+test "a draw never changes" {
+  var drawn = State {}
+  drawn.record(fair_draw())
+  rerun = draw_of([partners(), ann()])
+  expect broken_rule(drawn, "boss", db => db.draws.put(march(8), rerun)) == "a draw never changes"
+  expect broken_rule(drawn, "boss", db => db.draws.remove(march(8))) == "a draw never changes"
+}
+
+test "no day gets more than the mill can press" {
+  var drawn = fair_draw()
+  drawn.turns[1].day = :monday
+  expect rule_against(drawn) == "no day gets more than the mill can press"
+}
+
+test "nobody gets a day that they didn't rank" {
+  var drawn = fair_draw()
+  drawn.turns[1].day = :tuesday
+  expect rule_against(drawn) == "nobody gets a day that they didn't rank"
+}
+
+test "nobody is placed twice" {
+  expect rule_against(draw_of([partners(), partners()])) == "nobody is placed twice"
+}
+
+test "a draw can't split partners, drop an entry or alter one" {
+  order: List<Entry> = each(
+    [ann(), alone("bo", 200, [:monday]), alone("cy", 200, [:monday])],
+    [partners()],
+    [alone("ann", 600, [:monday]), partners()],
+    [alone("ann", 700, [:tuesday]), partners()],
+    [alone("ann", 700, [:monday], misses: 3), partners()],
+  )
+
+  expect rule_against(draw_of(order)).starts_with("a draw closes the open week")
+}
+
+test "a draw is of the open week, and closes it" {
+  expect rule_against(Draw { ..fair_draw(), week: week_of(15) }).starts_with("a draw closes")
+  expect broken_rule(before_draw(), "boss", db => db.record(fair_draw()))
+    .starts_with("a draw closes")
+}
+
+test "only a draw changes anyone's olives" {
+  expect broken_rule(before_draw(), each("ann", "boss"), db => db.misses.put("ann", 5))
+    == "only a draw changes anyone's olives"
+}

@@ -1,0 +1,76 @@
+// Making the draw, and looking back at it.
+import calls { Seen }
+import time { Date }
+import server/backend { Now, ServerZone, Staff, User }
+import ../share/draw { Draw, Outcome }
+import ../share/placing
+import ../share/week { Week }
+import ./access
+import ./access { Grower }
+import ./account
+import ./jar
+import ./state { State }
+import ./weeks
+
+// Closing the entries, drawing and saving the result are one change. So nobody can see how a draw
+// came out unless it stands.
+// allow(mass-assignment): `seen` is only compared.
+export mutation make(manager: Staff, edit db: State, now: Now, zone: ServerZone, seen: Seen<Week>) {
+  week = weeks.still_open(db, seen.value.monday)
+  seen.check_unchanged(week)
+  today = zone.to_local(now).date
+  if week.days_ahead(today).is_empty() {
+    fail calls.invalid("This week has no pressing days left, so it can only be canceled.")
+  }
+
+  entries = access.close_and_unseal(edit db)
+  in_jar = entries.filter(entry => week.plan.is_a_batch(entry.kilos()))
+  if in_jar.is_empty() {
+    fail calls.invalid("The jar is empty, so there's nothing to draw.")
+  }
+
+  capacities = week.capacities_after(today)
+  db.record(Draw {
+    week,
+    drawn_at: now,
+    drawn_by: account.name_of(db, manager.id),
+    capacities,
+    turns: placing.place(capacities, jar.pull_all(in_jar)),
+    left_out: entries.filter(entry => not week.plan.is_a_batch(entry.kilos())),
+  })
+}
+
+export query one(user: User, db: State, monday: Date) -> Draw {
+  _ = access.grower(user)
+  db.draws.get(monday) else fail calls.not_found("That week hasn't been drawn.")
+}
+
+pub data Summary { week: Week, placed: Int, waiting: Int, kilos: Int, mine: Outcome? }
+
+// The latest week is first.
+export query list(user: User, db: State) -> List<Summary> {
+  grower = access.grower(user)
+  db.draws.all().reversed().map(row => summarize(row.value(), grower))
+}
+
+// The draws whose news is still of use: the grower's day is yet to pass, or else the week is.
+export query current(user: User, db: State, now: Now, zone: ServerZone) -> List<Summary> {
+  grower = access.grower(user)
+  today = zone.to_local(now).date
+  summaries = db.draws.all().from(today.monday()).map(row => summarize(row.value(), grower))
+  summaries.filter(summary => match summary.mine?.placing {
+    some(:placed(slot)) => summary.week.date_of(slot.day) >= today
+    else => true
+  })
+}
+
+fn summarize(drawn: Draw, grower: Grower) -> Summary {
+  placed = drawn.turns.filter(turn => turn.day is not none)
+  Summary {
+    week: drawn.week,
+    placed: placed.size,
+    waiting: drawn.turns.size - placed.size,
+    kilos: placed.sum(turn => turn.entry.kilos()),
+    mine: drawn.outcome_for(grower.id),
+  }
+}

@@ -1,0 +1,137 @@
+import calls { Edit }
+import tasks
+import server/scenarios { TestClient, anonymous, kill, start, wait }
+import ../share/olives { one_olive }
+import ../share/week { Plan, Weekday, march, usual_plan, week_of }
+import ./account { joined, signed_in }
+import ./harvests { enter, entering }
+import ./main { play }
+import ./partners { agree_with, entered }
+import ./people { invited }
+import ./weeks { open_usual_week }
+import ./entries
+
+with scenarios
+
+pub fn draw_week(manager: TestClient, day: Int = 8) -> Draw {
+  manager.send(Server.draws.make(Seen.of(week_of(day))))
+  manager.send(Server.draws.one(march(day)))
+}
+
+fn day_of(drawn: Draw, name: Str) -> Weekday? {
+  try drawn.turns.first_where(turn => turn.entry.shares.any(share => share.name == name))?.day
+}
+
+test "a draw places partners as one, and leaves out a harvest that found none" {
+  play(() => {
+    manager = open_usual_week()
+    (ann, bo) = (entered("ann", 200, [:monday, :tuesday]), entered("bo", 100, [:tuesday]))
+    agree_with(ann, "bo")
+    agree_with(bo, "ann")
+    _ = (entered("cy", 1_000, [:monday]), entered("di", 299, [:wednesday]))
+
+    drawn = draw_week(manager)
+    expect ["ann", "bo", "cy", "di"].map(name => day_of(drawn, name))
+      == [some(:tuesday), some(:tuesday), some(:monday), none]
+    expect drawn.turns.size == 2 and drawn.left_out.map(entry => entry.kilos()) == [299]
+    expect ann.send(Server.draws.one(march(8))) == drawn
+    expect joined("mal").send(Server.draws.one(march(8))) fails e and e.kind is :forbidden
+    expect anonymous().send(Server.draws.list()) fails e and e.kind is :signed_out
+  })
+}
+
+test "misses add up from draw to draw, last through a week off, and end at a first choice" {
+  play(() => {
+    (manager, (ann, _), (bo, _)) = (signed_in("manager"), invited("ann"), invited("bo"))
+    for (day, olives_after) in [(8, 2), (15, 3)] {
+      manager.send(Server.weeks.open(week_of(day)))
+      enter(ann, 400, [:monday, :tuesday])
+      shut = Plan { ..usual_plan(), capacities: [0, 1_000, 600, 0, 0, 0, 0] }
+      _ = manager.send(Server.weeks.change_plan(march(day), Edit.of(usual_plan(), shut)))
+      manager.send(Server.draws.make(Seen.of(Week { monday: march(day), plan: shut })))
+      expect ann.send(Server.entries.my_misses()) + 1 == olives_after
+    }
+
+    manager.send(Server.weeks.open(week_of(22)))
+    enter(bo, 400, [:monday])
+    _ = draw_week(manager, 22)
+
+    manager.send(Server.weeks.open(week_of(29)))
+    enter(ann, 400, [:monday])
+    expect draw_week(manager, 29).turns[0].entry.olives() == 3 * one_olive
+    expect ann.send(Server.entries.my_misses()) == 0
+  })
+}
+
+test "a drawn week can't be redrawn, reopened, canceled or entered, even after a restart" {
+  play(() => {
+    (manager, ann) = (open_usual_week(), entered("ann", 400))
+    drawn = draw_week(manager)
+    kill()
+    start([])
+
+    too_late = "That week has already been drawn."
+    expect draw_week(manager) fails e and e.message == too_late
+    expect manager.send(Server.weeks.cancel(Seen.of(week_of(8)))) fails e and e.message == too_late
+    expect ann.send(entering(500, [:monday])) fails e and e.message == too_late
+    expect manager.send(Server.weeks.open(week_of(8))) fails e
+      and e.message.contains("hasn't been drawn")
+    expect manager.send(Server.draws.one(march(8))) == drawn
+  })
+}
+
+test "only a manager draws, with the plan that she saw, and not from an empty jar" {
+  play(() => {
+    (manager, ann) = (open_usual_week(), entered("ann", 100))
+    expect draw_week(manager) fails e
+      and e.message == "The jar is empty, so there's nothing to draw."
+    enter(ann, 400, [:monday])
+    expect draw_week(ann) fails e and e.kind is :forbidden
+
+    changed = Edit.of(usual_plan(), Plan { ..usual_plan(), notice: "Bring crates" })
+    _ = manager.send(Server.weeks.change_plan(march(8), changed))
+    expect draw_week(manager) fails e and e.code == "changed_elsewhere"
+  })
+}
+
+test "a late draw doesn't give out a day that has begun" {
+  play(() => {
+    (manager, _) = (open_usual_week(), entered("ann", 400, [:monday, :tuesday]))
+    if each(true, false) {
+      wait(7 * 24h)
+      expect day_of(draw_week(manager), "ann") == some(:tuesday)
+    } else {
+      wait(9 * 24h)
+      expect draw_week(manager) fails e and e.message.contains("no pressing days left")
+    }
+  })
+}
+
+test "two managers who draw at once make one draw, and a last-second entry is in it or refused" {
+  play(() => {
+    simulate(only: [], () => {
+      managers = [open_usual_week(), invited("second", :manager).0]
+      (_, (bo, _)) = (entered("ann", 400), invited("bo"))
+      statuses = tasks.map_index(3, i => match managers.get(i) {
+        some(manager) => manager.post_call(Server.draws.make(Seen.of(week_of(8)))).status()
+        none => bo.post_call(entering(400, [:tuesday])).status()
+      })
+
+      expect statuses[..2].count(status => status == 200) == 1
+      drawn = bo.send(Server.draws.one(march(8)))
+      expect (statuses[2] == 200) == (day_of(drawn, "bo") is not none)
+    })
+  })
+}
+
+test "a draw is saved whole and once, even if the server crashes or its disk fails" {
+  play(() => {
+    (manager, growers) = (open_usual_week(), [entered("ann", 600), entered("bo", 600)])
+    same_call = manager.with_header("idempotency-key", "the-draw")
+    _ = simulate(() => same_call.post_call(Server.draws.make(Seen.of(week_of(8)))))
+    same_call.send(Server.draws.make(Seen.of(week_of(8))))
+
+    expect manager.send(Server.draws.list()).map(it => (it.placed, it.waiting)) == [(1, 1)]
+    expect growers.map(grower => grower.send(Server.entries.my_misses())).sorted() == [0, 1]
+  })
+}
