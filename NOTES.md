@@ -42,4 +42,5 @@ Before the draw:
 - A week with an empty jar, or with no pressing day left, can't be drawn. A drawn week can't be opened again, even if it has room left.
 - After the draw, every grower can see every ranking in it.
 - Growers pick on the day before they press. A day's hours are shared out by weight, in the order of the draw, and arrival times are rounded down to a quarter of an hour.
+- A manager can load sample growers while the mill has no weeks. They have no accounts, and say yes to any partner.
 - Disabling an account withdraws its harvest.

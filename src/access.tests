@@ -67,6 +67,7 @@ const only_for_growers = """
 const only_for_managers: List<Text> = [
   "/_calls/people/*",
   "/_calls/draws/make",
+  "/_calls/sample/*",
   "/_calls/weeks/calendar",
   "/_calls/weeks/open",
   "/_calls/weeks/change_plan",

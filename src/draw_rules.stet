@@ -8,7 +8,7 @@ import ../share/week { Weekday }
 import ./roles { Role }
 import ./state { State }
 
-pub fn keep(before: State, after: State, edit tx: Tx) {
+pub fn keep_sound(before: State, after: State, edit tx: Tx) {
   tx.guard_rule("a draw never changes", after.draws.all_old_rows(before.draws, _ => false))
 
   is_manager = tx.role >= Role.manager.rank()
@@ -22,7 +22,9 @@ pub fn keep(before: State, after: State, edit tx: Tx) {
     all_new_draws(before, after, has_ranked_days),
   )
   tx.guard_rule("nobody is placed twice", all_new_draws(before, after, has_nobody_twice))
+}
 
+pub fn keep_as_entered(before: State, after: State, edit tx: Tx) {
   as_entered = after.draws.all_changes(before.draws, (monday, _, now) => {
     drawn = now else return true
     drawn.week.monday == monday and after.open_week is none and is_as_entered(before, drawn)

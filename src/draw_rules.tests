@@ -79,3 +79,11 @@ test "only a draw changes anyone's olives" {
   expect broken_rule(before_draw(), each("ann", "boss"), db => db.misses.put("ann", 5))
     == "only a draw changes anyone's olives"
 }
+
+test "only a manager loads the sample, into an unused mill, with no real grower in it" {
+  made_up = draw_of([alone("sample-1", 400, [:monday])])
+  expect broken_rule(State {}, "boss", db => db.record(made_up)) == ""
+  expect broken_rule(State {}, "ann", db => db.record(made_up)) != ""
+  expect broken_rule(State {}, "boss", db => db.record(fair_draw())) != ""
+  expect rule_against(made_up) != ""
+}

@@ -23,6 +23,10 @@ export mutation make(manager: Staff, edit db: State, now: Now, zone: ServerZone,
     fail calls.invalid("This week has no pressing days left, so it can only be canceled.")
   }
 
+  hold(edit db, week, today, now, account.name_of(db, manager.id))
+}
+
+pub fn hold(edit db: State, week: Week, today: Date, drawn_at: Moment, drawn_by: Str) {
   entries = access.close_and_unseal(edit db)
   in_jar = entries.filter(entry => week.plan.is_a_batch(entry.kilos()))
   if in_jar.is_empty() {
@@ -32,8 +36,8 @@ export mutation make(manager: Staff, edit db: State, now: Now, zone: ServerZone,
   capacities = week.capacities_after(today)
   db.record(Draw {
     week,
-    drawn_at: now,
-    drawn_by: account.name_of(db, manager.id),
+    drawn_at,
+    drawn_by,
     capacities,
     turns: placing.place(capacities, jar.pull_all(in_jar)),
     left_out: entries.filter(entry => not week.plan.is_a_batch(entry.kilos())),

@@ -6,6 +6,7 @@ import ../share/olives { max_partners }
 import ../share/week { Monday, Plan, Weekday }
 import ./access
 import ./entries
+import ./sample { is_sample }
 import ./state { Harvest, Proposal, State, proposal_key }
 import ./weeks
 
@@ -65,7 +66,8 @@ export mutation agree(user: User, edit db: State, edit tx: Tx, monday: Monday, s
   if why_not(plan, own, other) is some(reason) { fail calls.invalid(reason) }
 
   growers = ids_in(own, other)
-  var proposal = db.proposals.get(proposal_key(growers)) else Proposal { growers, agreed: [] }
+  var proposal = db.proposals.get(proposal_key(growers))
+    else Proposal { growers, agreed: growers.filter(id => is_sample(id)) }
   if not proposal.agreed.has(grower.id) { proposal.agreed.push(grower.id) }
   if growers.all(id => proposal.agreed.has(id)) {
     move_to_new_batch(edit db, growers, tx.new_id())

@@ -9,6 +9,7 @@ import ./harvests
 import ./partners
 import ./people
 import ./reset
+import ./sample
 import ./state { database }
 import ./weeks
 
@@ -28,6 +29,7 @@ pub fn add(edit router: backend.Router) {
   partners.add_routes(edit router)
   people.add_routes(edit router)
   reset.add_routes(edit router)
+  sample.add_routes(edit router)
   weeks.add_routes(edit router)
   backend.add_sign_out(edit router, database)
   router.background(() => account_mail.send_codes(database))

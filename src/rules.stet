@@ -2,6 +2,8 @@
 // in their own words, so these are for the day that one of them has a bug.
 import server/saved_state { Tx }
 import ./roles { Role }
+import ./sample
+import ./sample { is_sample }
 import ./state { State, proposal_key }
 
 pub fn keep_roles(before: State, after: State, edit tx: Tx) {
@@ -46,7 +48,9 @@ pub fn keep_harvests(before: State, after: State, edit tx: Tx) {
 
 pub fn keep_partners(before: State, after: State, edit tx: Tx) {
   only_own_yes = after.proposals.all_changes(before.proposals, (_, was, now) => {
-    (now?.agreed else []).all(id => id == tx.user_id or (was?.agreed else []).has(id))
+    (now?.agreed else []).all(
+      id => id == tx.user_id or is_sample(id) or (was?.agreed else []).has(id)
+    )
   })
 
   tx.guard_rule("nobody agrees for someone else", only_own_yes)
@@ -55,7 +59,7 @@ pub fn keep_partners(before: State, after: State, edit tx: Tx) {
     if now is none or was?.batch == now?.batch { return true }
     growers = after.batch_of(id)
     agreed = before.proposals.get(proposal_key(growers))?.agreed else []
-    growers.all(grower => grower == tx.user_id or agreed.has(grower))
+    growers.all(grower => grower == tx.user_id or is_sample(grower) or agreed.has(grower))
   })
 
   tx.guard_rule("nobody gets a partner without agreeing", all_agreed)
@@ -71,4 +75,18 @@ pub fn keep_partners(before: State, after: State, edit tx: Tx) {
     or after.harvests.size() == 0
     or before.open_week?.plan.smallest_batch == smallest
   tx.guard_rule("only small harvests have partners", only_small and is_fixed)
+}
+
+// Loading the sample enters and draws for made-up growers, and touches no real one.
+pub fn is_loading_sample(before: State, after: State, tx: Tx) -> Bool {
+  tx.role >= Role.manager.rank()
+    and sample.is_unused(before)
+    and after.draws.size() > 0
+    and after.proposals.size() == 0
+    and after.harvests.all().keys().all(id => is_sample(id))
+    and after.rankings.all().keys().all(id => is_sample(id))
+    and after.misses.all().keys().all(id => is_sample(id))
+    and after.draws.all().values().all(drawn => {
+      drawn.entries().all(entry => entry.shares.all(share => is_sample(share.grower_id)))
+    })
 }

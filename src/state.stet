@@ -78,9 +78,12 @@ pub State is saved_state.Stored {
       after
 
     rules.keep_roles(before, after, edit tx)
+    draw_rules.keep_sound(before, after, edit tx)
+    if rules.is_loading_sample(before, after, tx) { return }
+
     rules.keep_harvests(before, after, edit tx)
     rules.keep_partners(before, after, edit tx)
-    draw_rules.keep(before, after, edit tx)
+    draw_rules.keep_as_entered(before, after, edit tx)
   }
 }
 

@@ -1,7 +1,9 @@
 // Where the manager opens a week, and looks after it until it's drawn.
 import calls
+import router
 import widgets/dialog
 import ../../share/week { Week }
+import ../../src/sample
 import ../../src/weeks
 import ./layout { Shell }
 import ./plan_forms { NewWeekForm, PlanEditor }
@@ -10,6 +12,7 @@ import ./wording
 view MillScreen() at "/mill" in Shell {
   live calendar = await Server.weeks.calendar()
   live current = await Server.weeks.current()
+  live may_load_sample = await Server.sample.may_load()
 
   <title>"Run the mill"</title>
   if @current is some(open) {
@@ -20,6 +23,7 @@ view MillScreen() at "/mill" in Shell {
         <h1>"Open a week"</h1>
         <p>"Say how much the mill can press. Growers can then enter until you draw."</p>
       </hgroup>
+      if @may_load_sample { <SampleButton/> }
     </header>
     if @calendar.suggestion is some(suggestion) {
       <NewWeekForm mondays={@calendar.mondays} suggestion={suggestion}/>
@@ -27,6 +31,20 @@ view MillScreen() at "/mill" in Shell {
       <p class="empty">"All of the coming weeks have been drawn."</p>
     }
   }
+}
+
+view SampleButton() {
+  <button
+    on.click={
+      detail = "It has 21 made-up growers, two past draws and an open week. Draws can never be removed, so use this to try the app, and not in your real mill."
+      if await dialog.confirm("Load a sample cooperative?", detail, "Load the sample") {
+        await Server.sample.load()
+        router.push("/")
+      }
+    }
+  >
+    "Try it with sample growers"
+  </button>
 }
 
 view OpenWeekPanel(week: Week) {
