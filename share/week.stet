@@ -47,6 +47,11 @@ pub fn Week.date_of(self, day: Weekday) -> Date {
   @monday.plus_days(Int(day)) else panic("no week is opened in the year 9999")
 }
 
+// Olives spoil once they're off the tree, so they're picked on the day before they're pressed.
+pub fn Week.picking_date(self, day: Weekday) -> Date {
+  @date_of(day).plus_days(-1) else panic("no week is opened in the year 0")
+}
+
 // The days that a draw made today could give out. Today isn't one, since nobody could pick in time.
 pub fn Week.days_ahead(self, today: Date) -> List<Weekday> {
   Weekday.all.filter(day => @plan.capacity(day) > 0 and @date_of(day) > today)

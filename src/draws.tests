@@ -1,6 +1,7 @@
 import calls { Edit }
 import tasks
-import server/scenarios { TestClient, anonymous, kill, start, wait }
+import test_tabs { BrowserTab, css }
+import server/scenarios { TestClient, anonymous, becomes_true, kill, start, wait }
 import ../share/olives { one_olive }
 import ../share/week { Plan, Weekday, march, usual_plan, week_of }
 import ./account { joined, signed_in }
@@ -133,5 +134,102 @@ test "a draw is saved whole and once, even if the server crashes or its disk fai
 
     expect manager.send(Server.draws.list()).map(it => (it.placed, it.waiting)) == [(1, 1)]
     expect growers.map(grower => grower.send(Server.entries.my_misses())).sorted() == [0, 1]
+  })
+}
+
+test "a grower's result is news until their day has passed" {
+  play(() => {
+    (manager, ann) = (open_usual_week(), entered("ann", 400, [:tuesday]))
+    _ = draw_week(manager)
+    wait(8 * 24h)
+    expect ann.send(Server.draws.current()).size == 1
+    wait(24h)
+    expect ann.send(Server.draws.current()).is_empty()
+    expect manager.send(Server.draws.current()).size == 1
+    wait(5 * 24h)
+    expect manager.send(Server.draws.current()).is_empty()
+  })
+}
+
+// ## Through the page
+
+// Ann and Bo both want only Monday, which has room for one of them. Returns the winner and the
+// loser.
+pub fn rivals_after_draw(manager: TestClient) -> (TestClient, TestClient) {
+  (ann, bo) = (entered("ann", 600), entered("bo", 600))
+  if day_of(draw_week(manager), "ann") is none { (bo, ann) } else { (ann, bo) }
+}
+
+fn texts_in(tab: BrowserTab, label: Str, parts: Str) -> Text {
+  tab.texts(css("section[aria-label='{label}'] :is({parts})")).join("|").replace("\u{202f}", " ")
+}
+
+test "the manager draws, and a partner's open page says when to pick" with test_tabs {
+  play(() => {
+    office = open_usual_week().open_tab("/mill")
+    expect office.is_disabled("Close entries and draw")
+    (ann, bo) = (entered("ann", 200, [:tuesday]), entered("bo", 150, [:monday, :tuesday]))
+    agree_with(ann, "bo")
+    agree_with(bo, "ann")
+    (tab, cy) = (ann.open_tab("/"), entered("cy", 50))
+
+    expect becomes_true(
+      15s,
+      () => office.is_visible("Short of a batch, and left out if you draw now: cy."),
+    )
+    expect office.is_visible("1 entry is ready")
+    office.click("Close entries and draw")
+    office.click("Draw now")
+    expect office.address().starts_with("/draws/2027-03-08")
+
+    expect becomes_true(15s, () => tab.is_visible("You press on Tuesday, Mar 9, your 1st choice"))
+    expect texts_in(tab, "Your result", "dd") == "Monday, Mar 8|Tuesday at 8:00 AM|200 kg|bo"
+    expect cy.open_tab("/").is_visible("You had too little for a batch, so you weren't in the jar.")
+  })
+}
+
+test "a grower who misses out is told so, and has two olives in the next jar" with test_tabs {
+  play(() => {
+    manager = open_usual_week()
+    (winner, loser) = rivals_after_draw(manager)
+    manager.send(Server.weeks.open(week_of(15)))
+    for grower in [copy winner, copy loser] { enter(grower, 400, [:monday]) }
+
+    tab = loser.open_tab("/")
+    expect tab.is_visible("You wait for another week")
+    expect tab.is_visible("You'll bring 2 olives to your next draw.")
+    expect tab.is_visible("You have 2 olives, in purple: a 66.7% chance of coming out first.")
+    expect tab.count(css(".fruit")) == 3 and tab.count(css(".fruit.mine")) == 2
+
+    tab.click("Draws")
+    expect tab.texts(css("main li :is(a, small, span)"))
+      == ["Week of March 8, 2027", "1 placed with 600 kg, 1 waiting", "You waited"]
+    expect winner.open_tab("/draws").is_visible("You: Monday, 1st choice")
+  })
+}
+
+test "the timetable gives each day's load and arrivals" with test_tabs {
+  play(() => {
+    manager = open_usual_week()
+    _ = (
+      entered("ann", 400),
+      entered("bo", 400),
+      entered("cy", 500, [:wednesday]),
+      entered("di", 9),
+    )
+    mondays = draw_week(manager).turns.filter(turn => turn.day == some(:monday))
+    names = mondays.map(turn => turn.entry.shares[0].name)
+
+    tab = manager.open_tab("/draws/2027-03-08")
+    parts = "small, time, span, p"
+    expect texts_in(tab, "Monday", parts)
+      == "800 of 1,000 kg|8:00 AM|{names[0]}|400 kg|12:00 PM|{names[1]}|400 kg"
+    expect texts_in(tab, "Tuesday", parts) == "0 of 1,000 kg|Nobody presses."
+    expect texts_in(tab, "Wednesday", parts) == "500 of 600 kg|8:00 AM|cy|500 kg"
+    expect texts_in(tab, "Too little for a batch", parts) == "di|9 kg"
+    expect tab.count(css(".timetable section")) == 4
+
+    tab.visit("/draws/2027-03-15")
+    expect tab.is_visible("That week hasn't been drawn.")
   })
 }

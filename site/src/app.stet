@@ -4,6 +4,8 @@ import calls { CallError }
 import site
 import ./layout { Layout }
 import ./account_screen
+import ./draw_screen
+import ./draws_screen
 import ./home_screen
 import ./mill_screen
 import ./people_screen

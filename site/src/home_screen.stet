@@ -1,6 +1,7 @@
 // The first screen, with the week that's open for entries.
 import icons { Icon }
 import ../../src/account
+import ../../src/draws { Summary }
 import ../../src/entries
 import ../../src/harvests
 import ../../src/partners
@@ -8,6 +9,7 @@ import ../../src/weeks
 import ./harvest_card { HarvestCard }
 import ./jar_panel { JarPanel, PartyList }
 import ./layout { Shell }
+import ./outcome_card { OutcomeCard }
 import ./partners_card { PartnersCard }
 import ./wording
 
@@ -18,7 +20,9 @@ view HomeScreen() at "/" in Shell {
   live parties = await Server.entries.list()
   live partnership = await Server.partners.mine()
   live misses = await Server.entries.my_misses()
+  live news = await Server.draws.current()
 
+  for summary in @news key summary.week.monday { <DrawNews summary={summary}/> }
   if @current is some(open) {
     <header>
       <hgroup>
@@ -43,6 +47,24 @@ view HomeScreen() at "/" in Shell {
   } else {
     <NoOpenWeek is_manager={@me.role is :manager}/>
     <HowItWorks misses={@misses}/>
+  }
+}
+
+view DrawNews(summary: Summary) {
+  live monday = summary.week.monday
+
+  if summary.mine is some(outcome) {
+    <OutcomeCard week={summary.week} outcome={outcome}>
+      <a class="button" href="/draws/{@monday}"><Icon name={icons.play}/>"See how it came out"</a>
+    </OutcomeCard>
+  } else {
+    <p class="notice">
+      <Icon name={icons.play}/>
+      <span>
+        "{wording.week(@monday)} has been drawn. "
+        <a href="/draws/{@monday}">"See how it came out"</a>
+      </span>
+    </p>
   }
 }
 

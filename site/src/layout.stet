@@ -36,6 +36,7 @@ pub view Shell(children: view()) in Layout {
       <a class="brand" href="/"><img src="/olive.svg" alt=""/>"Olive Mill Draw"</a>
       <nav>
         <a href="/" aria-current={current_if("")}><Icon name={icons.amphora}/>"This week"</a>
+        <a href="/draws" aria-current={current_if("draws")}><Icon name={icons.history}/>"Draws"</a>
         if @me.role is :manager {
           <a href="/mill" aria-current={current_if("mill")}>
             <Icon name={icons.calendar_cog}/>

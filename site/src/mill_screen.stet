@@ -2,9 +2,14 @@
 import calls
 import router
 import widgets/dialog
+import ../../share/entrant { Party }
 import ../../share/week { Week }
+import ../../src/account
+import ../../src/draws
+import ../../src/entries
 import ../../src/sample
-import ../../src/weeks
+import ../../src/weeks { OpenWeek }
+import ./jar_panel { JarPanel }
 import ./layout { Shell }
 import ./plan_forms { NewWeekForm, PlanEditor }
 import ./wording
@@ -12,11 +17,13 @@ import ./wording
 view MillScreen() at "/mill" in Shell {
   live calendar = await Server.weeks.calendar()
   live current = await Server.weeks.current()
+  live me = await Server.account.me()
+  live parties = await Server.entries.list()
   live may_load_sample = await Server.sample.may_load()
 
   <title>"Run the mill"</title>
   if @current is some(open) {
-    <OpenWeekPanel week={open.week} key={open.week.monday}/>
+    <OpenWeekPanel open={open} parties={@parties} my_id={@me.id} key={open.week.monday}/>
   } else {
     <header>
       <hgroup>
@@ -47,30 +54,68 @@ view SampleButton() {
   </button>
 }
 
-view OpenWeekPanel(week: Week) {
+view OpenWeekPanel(open: OpenWeek, parties: List<Party>, my_id: Str) {
+  <header>
+    <hgroup><h1>{wording.week(open.week.monday)}</h1><p>"Entries are open."</p></hgroup>
+    <CancelButton week={open.week}/>
+  </header>
+  <div class="two-columns">
+    <div class="stack">
+      <DrawCard week={open.week} parties={parties}/>
+      <PlanEditor week={open.week}/>
+    </div>
+    <JarPanel open={open} parties={parties} my_id={my_id}/>
+  </div>
+}
+
+view DrawCard(week: Week, parties: List<Party>) {
+  live decision = calls.deciding_on(week)
+  live in_jar = parties.count(party => party.is_in_jar(week.plan))
+  live short = parties.filter(party => not party.is_in_jar(week.plan))
+
+  <section class="card stack">
+    <h2>"{@in_jar.with_noun("entry is", "entries are")} ready"</h2>
+    if not @short.is_empty() {
+      <p class="alert warning">
+        "Short of a batch, and left out if you draw now: {@short.map(wording.party).join("; ")}."
+      </p>
+    }
+    <div class="row">
+      <button
+        class="primary"
+        disabled={@in_jar == 0}
+        on.click={
+          detail = "A week is drawn once. Nobody can rerun it or change the result, not even you."
+          if await dialog.confirm("Close entries and draw?", detail, "Draw now", "Not yet") {
+            await Server.draws.make(@decision.seen)
+            router.push("/draws/{week.monday}")
+          }
+        }
+      >
+        "Close entries and draw"
+      </button>
+      <small class="muted">"Days up to and including today aren't given out."</small>
+    </div>
+  </section>
+}
+
+view CancelButton(week: Week) {
   live decision = calls.deciding_on(week)
 
-  <header>
-    <hgroup><h1>{wording.week(week.monday)}</h1><p>"Entries are open."</p></hgroup>
-    <button
-      class="ghost"
-      on.click={
-        is_sure = await dialog.confirm(
-          "Cancel this week?",
-          detail: "Every entry will be thrown away. Nobody gains or loses an olive.",
-          accept: "Cancel the week",
-          decline: "Keep it open",
-          is_destructive: true,
-        )
+  <button
+    class="ghost"
+    on.click={
+      is_sure = await dialog.confirm(
+        "Cancel this week?",
+        detail: "Every entry will be thrown away. Nobody gains or loses an olive.",
+        accept: "Cancel the week",
+        decline: "Keep it open",
+        is_destructive: true,
+      )
 
-        if is_sure { await Server.weeks.cancel(@decision.seen) }
-      }
-    >
-      "Cancel this week"
-    </button>
-  </header>
-  <section>
-    <h2>"The plan"</h2>
-    <PlanEditor week={week}/>
-  </section>
+      if is_sure { await Server.weeks.cancel(@decision.seen) }
+    }
+  >
+    "Cancel this week"
+  </button>
 }

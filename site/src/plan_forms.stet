@@ -37,6 +37,7 @@ pub view PlanEditor(week: Week) {
       toasts.show("The plan is saved.", kind: :success)
     }
   >
+    <h2>"The plan"</h2>
     <PlanFields plan={edit @draft} week={week}/>
     <footer><button>"Save the plan"</button></footer>
   </form>

@@ -2,6 +2,7 @@
 import locale
 import time { Date }
 import ../../share/entrant { Party }
+import ../../share/entry { Entry }
 import ../../share/olives { one_olive }
 import ../../share/week { Week, Weekday }
 
@@ -18,13 +19,15 @@ pub fn chance(parts: Int, total: Int) -> Text {
 
 pub fn party(entered: Party) -> Text { locale.list(entered.growers.map(grower => grower.name)) }
 
+pub fn entry(drawn: Entry) -> Text { locale.list(drawn.shares.map(share => share.name)) }
+
 pub fn week(monday: Date) -> Text { "Week of {locale.month_name(monday.month)} {monday.day}" }
 
-pub fn short_date(date: Date) -> Text { locale.date(date, :month_and_day) }
-
-pub fn day(of_week: Week, weekday: Weekday) -> Text {
-  "{weekday.label}, {short_date(of_week.date_of(weekday))}"
+pub fn long_date(date: Date) -> Text {
+  "{Weekday.all[date.weekday() - 1].label}, {locale.date(date, :month_and_day)}"
 }
+
+pub fn day(of_week: Week, weekday: Weekday) -> Text { long_date(of_week.date_of(weekday)) }
 
 pub fn ordinal(number: Int) -> Text {
   suffix = match number % 10 {

@@ -1,0 +1,53 @@
+// What a draw meant for the reader: when to pick and when to come, or why they wait.
+import icons { Icon }
+import locale
+import ../../share/draw { Outcome, Slot }
+import ../../share/week { Week }
+import ./wording
+
+pub view OutcomeCard(week: Week, outcome: Outcome, children: view()) {
+  <section class="outcome" class.placed={outcome.placing is :placed(_)} aria-label="Your result">
+    <hgroup>
+      <p>{wording.week(week.monday)}</p>
+      <h2>{headline(week, outcome)}</h2>
+    </hgroup>
+    match outcome.placing {
+      :placed(slot) => <Instructions week={week} slot={slot} outcome={outcome}/>
+      :waiting => <p>"None of your days had room for your fruit when your olive came out."</p>
+      :no_shared_day => <p>"You and your partners had no day in common."</p>
+      :too_small => <p>"You had too little for a batch, so you weren't in the jar."</p>
+    }
+    <footer class="row">
+      <p>"You'll bring {(outcome.misses + 1).with_noun("olive", "olives")} to your next draw."</p>
+      children()
+    </footer>
+  </section>
+}
+
+fn headline(week: Week, outcome: Outcome) -> Text {
+  :placed(slot) = outcome.placing else return "You wait for another week"
+  "You press on {wording.day(week, slot.day)}, your {wording.ordinal(slot.choice)} choice"
+}
+
+view Instructions(week: Week, slot: Slot, outcome: Outcome) {
+  <dl>
+    <div>
+      <dt><Icon name={icons.leaf}/>"Pick on"</dt>
+      <dd>{wording.long_date(week.picking_date(slot.day))}</dd>
+    </div>
+    <div>
+      <dt><Icon name={icons.clock}/>"Be at the mill"</dt>
+      <dd>"{slot.day.label} at {locale.time(slot.arrival)}"</dd>
+    </div>
+    <div>
+      <dt><Icon name={icons.weight}/>"Bring up to"</dt>
+      <dd>{wording.kilos(outcome.kilos)}</dd>
+    </div>
+    if not outcome.partners.is_empty() {
+      <div>
+        <dt><Icon name={icons.users}/>"Pressing with"</dt>
+        <dd>{locale.list(outcome.partners)}</dd>
+      </div>
+    }
+  </dl>
+}
