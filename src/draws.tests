@@ -221,6 +221,7 @@ test "the timetable gives each day's load and arrivals" with test_tabs {
     names = mondays.map(turn => turn.entry.shares[0].name)
 
     tab = manager.open_tab("/draws/2027-03-08")
+    tab.click("Timetable")
     parts = "small, time, span, p"
     expect texts_in(tab, "Monday", parts)
       == "800 of 1,000 kg|8:00 AM|{names[0]}|400 kg|12:00 PM|{names[1]}|400 kg"
@@ -231,5 +232,69 @@ test "the timetable gives each day's load and arrivals" with test_tabs {
 
     tab.visit("/draws/2027-03-15")
     expect tab.is_visible("That week hasn't been drawn.")
+  })
+}
+
+const story = ".story :is(h2, p, li)"
+
+test "the replay explains each olive in turn, and fills the days as it goes" with test_tabs {
+  play(() => {
+    manager = open_usual_week()
+    (_, loser) = rivals_after_draw(manager)
+
+    // The loser has two olives now, and everyone wants a Monday that only one of them can have.
+    manager.send(Server.weeks.open(week_of(15)))
+    enter(loser, 700, [:monday, :tuesday])
+    _ = entered("cy", 700, [:monday, :tuesday])
+    names = draw_week(manager, 15).turns.map(turn => turn.entry.shares[0].name)
+    is_cy_first = names[0] == "cy"
+
+    tab = loser.open_tab("/draws/2027-03-15")
+    expect tab.is_visible("3 olives for 2 entries") and tab.count(css(".inside")) == 3
+    tab.click("Next olive")
+    expect tab.texts(css(story)) == [
+      "Olive 1 of 2",
+      "{names[0]}, 700 kg",
+      if is_cy_first {
+        "Had 1 of the 3 olives left, a 33.3% chance."
+      } else {
+        "Had 2 of the 3 olives left, a 66.7% chance."
+      },
+      "1st choice, Monday: fits in the 1,000 kg left",
+      "Presses on Monday, Mar 15.",
+    ]
+    expect tab.count(css(".inside")) == if is_cy_first { 2 } else { 1 }
+    expect tab.texts(css(".day small")) == ["300 kg left", "1,000 kg left", "600 kg left"]
+    expect tab.attribute(css(".batch"), "style")?.contains("width: 70%") == true
+
+    tab.click("Next olive")
+    expect tab.texts(css(story))[3..] == [
+      "1st choice, Monday: only 300 kg left",
+      "2nd choice, Tuesday: fits in the 1,000 kg left",
+      "Presses on Tuesday, Mar 16, and gets an extra olive next time.",
+    ]
+    expect tab.texts(css(".batch")) == names and tab.is_disabled("Next olive")
+
+    tab.type("Olives drawn", "0")
+    tab.click("Go to my olive")
+    expect tab.is_visible(if is_cy_first { "Olive 2 of 2" } else { "Olive 1 of 2" })
+  })
+}
+
+test "the replay plays by itself, pauses, and stops at the end" with test_tabs {
+  play(() => {
+    (_, loser) = rivals_after_draw(open_usual_week())
+    tab = loser.open_tab("/")
+    tab.click("Watch the draw")
+    wait(1s)
+    tab.click("Pause")
+    wait(10s)
+    expect tab.is_visible("Olive 1 of 2")
+
+    tab.click("Play")
+    wait(10s)
+    expect tab.is_visible("Waits, and gets an extra olive next time.")
+      and tab.is_visible("Play again")
+    expect tab.texts(css(".waiting span")) == [loser.send(Server.account.me()).name]
   })
 }

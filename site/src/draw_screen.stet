@@ -1,14 +1,26 @@
 // One finished draw.
 import locale
 import time { Date }
+import widgets/tabs
 import ../../src/account
 import ../../src/draws
 import ./layout { Shell }
 import ./outcome_card { OutcomeCard }
+import ./replay { Replay }
 import ./timetable { Timetable }
 import ./wording
 
-view DrawScreen(monday: Date) at "/draws/{monday}" in Shell {
+table Part  | label: Str {
+  replay    | "Replay"
+  timetable | "Timetable"
+}
+
+// With `play`, the replay starts by itself.
+view DrawScreen(
+  monday: Date,
+  edit show: Part = :replay,
+  play: Bool = false,
+) at "/draws/{monday}" in Shell {
   live draw = await Server.draws.one(monday)
   live me = await Server.account.me()
 
@@ -19,8 +31,24 @@ view DrawScreen(monday: Date) at "/draws/{monday}" in Shell {
       <p>"Drawn by {@draw.drawn_by} on {locale.date_time(@draw.drawn_at)}"</p>
     </hgroup>
   </header>
-  if @draw.outcome_for(@me.id) is some(outcome) {
-    <OutcomeCard week={@draw.week} outcome={outcome}/>
-  }
-  <Timetable draw={@draw} my_id={@me.id}/>
+  <tabs.Tabs
+    id="parts"
+    aria-label="Parts of the draw"
+    items={Part.all}
+    selected={@show}
+    on.select={@show = value}
+  >
+    view label(part) { {part.label} }
+  </tabs.Tabs>
+  <tabs.Panel id="parts" class="stack">
+    match @show {
+      :replay => <Replay draw={@draw} my_id={@me.id} starts_playing={play}/>
+      :timetable => {
+        if @draw.outcome_for(@me.id) is some(outcome) {
+          <OutcomeCard week={@draw.week} outcome={outcome}/>
+        }
+        <Timetable draw={@draw} my_id={@me.id}/>
+      }
+    }
+  </tabs.Panel>
 }

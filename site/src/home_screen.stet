@@ -55,14 +55,16 @@ view DrawNews(summary: Summary) {
 
   if summary.mine is some(outcome) {
     <OutcomeCard week={summary.week} outcome={outcome}>
-      <a class="button" href="/draws/{@monday}"><Icon name={icons.play}/>"See how it came out"</a>
+      <a class="button" href="/draws/{@monday}?play=true">
+        <Icon name={icons.play}/>"Watch the draw"
+      </a>
     </OutcomeCard>
   } else {
     <p class="notice">
       <Icon name={icons.play}/>
       <span>
         "{wording.week(@monday)} has been drawn. "
-        <a href="/draws/{@monday}">"See how it came out"</a>
+        <a href="/draws/{@monday}?play=true">"Watch the draw"</a>
       </span>
     </p>
   }

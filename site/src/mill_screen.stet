@@ -88,7 +88,7 @@ view DrawCard(week: Week, parties: List<Party>) {
           detail = "A week is drawn once. Nobody can rerun it or change the result, not even you."
           if await dialog.confirm("Close entries and draw?", detail, "Draw now", "Not yet") {
             await Server.draws.make(@decision.seen)
-            router.push("/draws/{week.monday}")
+            router.push("/draws/{week.monday}?play=true")
           }
         }
       >

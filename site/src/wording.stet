@@ -8,9 +8,12 @@ import ../../share/week { Week, Weekday }
 
 pub fn kilos(amount: Int) -> Text { "{amount.with_commas()} kg" }
 
+pub fn olive_count(parts: Int) -> Text {
+  locale.number(F64(parts) / F64(one_olive), max_decimals: 2)
+}
+
 pub fn olives(parts: Int) -> Text {
-  count = locale.number(F64(parts) / F64(one_olive), max_decimals: 2)
-  if parts == one_olive { "1 olive" } else { "{count} olives" }
+  if parts == one_olive { "1 olive" } else { "{olive_count(parts)} olives" }
 }
 
 pub fn chance(parts: Int, total: Int) -> Text {
@@ -28,6 +31,8 @@ pub fn long_date(date: Date) -> Text {
 }
 
 pub fn day(of_week: Week, weekday: Weekday) -> Text { long_date(of_week.date_of(weekday)) }
+
+pub fn days(ranking: [Weekday]) -> Text { ranking.map(weekday => weekday.label[..3]).join(", ") }
 
 pub fn ordinal(number: Int) -> Text {
   suffix = match number % 10 {

@@ -1,0 +1,63 @@
+// Explains one turn: whose olive it was, what their odds were, and why they got the day that they
+// did.
+import icons { Icon }
+import ../../share/draw { Draw, choice_taken }
+import ../../share/entry { Entry }
+import ../../share/placing
+import ../../share/week { Weekday }
+import ./wording
+
+pub view TurnStory(draw: Draw, at: Int, my_id: Str) {
+  live turn = draw.turns[at]
+  live entry = @turn.entry
+  live in_jar = draw.turns[at..].sum(later => later.entry.olives())
+  live choices = @entry.choices()
+
+  // The choices after the one that was taken were never looked at.
+  live tried = @choices[..choice_taken(@turn) else @choices.size]
+
+  <hgroup>
+    <p>"Olive {at + 1} of {draw.turns.size}"</p>
+    <h2 class.mine={@entry.has_grower(my_id)}>
+      "{wording.entry(@entry)}, {wording.kilos(@entry.kilos())}"
+    </h2>
+  </hgroup>
+  <p class="odds">
+    "Had {wording.olive_count(@entry.olives())} of the {wording.olives(@in_jar)} left, a {wording.chance(@entry.olives(), @in_jar)} chance."
+  </p>
+  <ol>
+    for place, day in @tried key day {
+      <li class.taken={@turn.day == day} style.animation-delay="{300 + 250 * place}ms">
+        <Icon name={if @turn.day == day { icons.circle_check } else { icons.circle_x }}/>
+        <span>"{wording.ordinal(place + 1)} choice, {day.label}: {finding(draw, at, day)}"</span>
+      </li>
+    }
+  </ol>
+  <p class="verdict">{verdict(draw, at)}</p>
+  if @entry.shares.size > 1 { <Partners entry={@entry}/> }
+}
+
+fn finding(draw: Draw, at: Int, day: Weekday) -> Text {
+  room = placing.room_left(draw.capacities, draw.turns[..at], day)
+  if draw.turns[at].day == day { return "fits in the {wording.kilos(room)} left" }
+  if draw.capacities[Int(day)] == 0 { return "no longer on offer" }
+  if room == 0 { "full" } else { "only {wording.kilos(room)} left" }
+}
+
+fn verdict(draw: Draw, at: Int) -> Text {
+  turn = draw.turns[at]
+  if turn.entry.choices().is_empty() { return "Waits, since the partners had no day in common." }
+  day = turn.day else return "Waits, and gets an extra olive next time."
+  extra = if choice_taken(turn) == 1 { "" } else { ", and gets an extra olive next time" }
+  "Presses on {wording.day(draw.week, day)}{extra}."
+}
+
+view Partners(entry: Entry) {
+  <ul class="partners muted">
+    for share in entry.shares key share.grower_id {
+      <li>
+        "{share.name} had {(share.misses + 1).with_noun("olive", "olives")}, and ranked {wording.days(share.ranking)}."
+      </li>
+    }
+  </ul>
+}
