@@ -278,6 +278,14 @@ test "the replay explains each olive in turn, and fills the days as it goes" wit
     tab.type("Olives drawn", "0")
     tab.click("Go to my olive")
     expect tab.is_visible(if is_cy_first { "Olive 2 of 2" } else { "Olive 1 of 2" })
+
+    tab.click("Every entry")
+    olives = if is_cy_first { [1, 2] } else { [2, 1] }
+    expect tab.texts(css("tbody td")).join("|")
+      == [
+        "{names[0]}|1st|700|{olives[0]}|Mon, Tue|Monday, 1st choice",
+        "{names[1]}|2nd|700|{olives[1]}|Mon, Tue|Tuesday, 2nd choice",
+      ].join("|")
   })
 }
 

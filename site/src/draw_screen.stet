@@ -8,11 +8,13 @@ import ./layout { Shell }
 import ./outcome_card { OutcomeCard }
 import ./replay { Replay }
 import ./timetable { Timetable }
+import ./turns_table { TurnsTable }
 import ./wording
 
 table Part  | label: Str {
   replay    | "Replay"
   timetable | "Timetable"
+  entries   | "Every entry"
 }
 
 // With `play`, the replay starts by itself.
@@ -43,6 +45,7 @@ view DrawScreen(
   <tabs.Panel id="parts" class="stack">
     match @show {
       :replay => <Replay draw={@draw} my_id={@me.id} starts_playing={play}/>
+      :entries => <TurnsTable draw={@draw}/>
       :timetable => {
         if @draw.outcome_for(@me.id) is some(outcome) {
           <OutcomeCard week={@draw.week} outcome={outcome}/>
