@@ -149,3 +149,18 @@ test "an entry is saved once, whatever the network does" with test_tabs {
     expect tab.is_visible("You're bringing 450 kg") and not tab.has_text(css("body"), "changed")
   })
 }
+
+test "a grower is warned when the plan takes away one of their days" with test_tabs {
+  play(() => {
+    (manager, (ann, _)) = (open_usual_week(), invited("ann"))
+    enter(ann, 500, [:monday, :tuesday, :wednesday])
+    smaller = Plan { ..usual_plan(), capacities: [0, 500, 499, 0, 0, 0, 0] }
+    _ = manager.send(Server.weeks.change_plan(march(8), Edit.of(usual_plan(), smaller)))
+
+    tab = ann.open_tab("/")
+    expect tab.texts(css(".alert"))
+      == ["The mill can no longer take your fruit on Monday or Wednesday, so check your days."]
+    tab.click("Change")
+    expect tab.count(css(".badge", text: "No longer on offer")) == 1
+  })
+}

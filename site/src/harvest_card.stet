@@ -3,7 +3,6 @@ import calls
 import editing { Draft }
 import icons { Icon }
 import widgets/dialog
-import ../../share/week { Week }
 import ../../src/harvests { Estimate }
 import ../../src/weeks { OpenWeek }
 import ./day_picker { DayPicker, RankedDays }
@@ -14,14 +13,21 @@ pub view HarvestCard(open: OpenWeek, saved: Estimate?) {
 
   <section class="card stack" aria-label="Your harvest">
     if saved is some(estimate) and not @is_editing {
-      <Summary week={open.week} estimate={estimate} on.change={@is_editing = true}/>
+      <Summary open={open} estimate={estimate} on.change={@is_editing = true}/>
     } else {
       <HarvestForm open={open} saved={saved} on.close={@is_editing = false}/>
     }
   </section>
 }
 
-view Summary(week: Week, estimate: Estimate, on.change) {
+view Summary(open: OpenWeek, estimate: Estimate, on.change) {
+  live week = open.week
+
+  // Time may have passed since they entered, or the manager may have changed the plan.
+  live lost_days = estimate.days.filter(day => {
+    not open.days_ahead.has(day) or @week.plan.capacity(day) < estimate.kilos
+  })
+
   live decision = calls.deciding_on(estimate)
 
   <header class="row">
@@ -32,14 +38,19 @@ view Summary(week: Week, estimate: Estimate, on.change) {
       on.click={
         detail = "You'll keep your olives for the next draw that you enter."
         if await dialog.confirm("Withdraw from this week?", detail, "Withdraw my harvest") {
-          await Server.harvests.withdraw(week.monday, @decision.seen)
+          await Server.harvests.withdraw(@week.monday, @decision.seen)
         }
       }
     >
       "Withdraw"
     </button>
   </header>
-  <RankedDays week={week} days={estimate.days} label="Your days"/>
+  <RankedDays week={@week} days={estimate.days} label="Your days"/>
+  if not @lost_days.is_empty() {
+    <p class="alert warning">
+      "The mill can no longer take your fruit on {wording.any_of(@lost_days)}, so check your days."
+    </p>
+  }
   <PrivacyNote/>
 }
 

@@ -63,9 +63,7 @@ view SharedDays(week: Week, partnership: Partnership) {
     <RankedDays week={week} days={@days} label="Shared days"/>
   }
   if not @too_small.is_empty() {
-    <p class="alert warning">
-      "Your batch won't fit on {locale.list(@too_small.map(day => Text(day.label)), :disjunction)}."
-    </p>
+    <p class="alert warning">"Your batch won't fit on {wording.any_of(@too_small)}."</p>
   }
 }
 

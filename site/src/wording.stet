@@ -34,6 +34,10 @@ pub fn day(of_week: Week, weekday: Weekday) -> Text { long_date(of_week.date_of(
 
 pub fn days(ranking: [Weekday]) -> Text { ranking.map(weekday => weekday.label[..3]).join(", ") }
 
+pub fn any_of(weekdays: [Weekday]) -> Text {
+  locale.list(weekdays.map(weekday => Text(weekday.label)), :disjunction)
+}
+
 pub fn ordinal(number: Int) -> Text {
   suffix = match number % 10 {
     _ if 11 <= number % 100 <= 13 => "th"
