@@ -80,3 +80,13 @@ test "nobody joins without the code that was mailed to their address" with scena
     expect anonymous().send(Server.account.sign_in("bo@example.com", "a-password")) fails _
   })
 }
+
+test "the first manager can give herself her own name" with scenarios, test_tabs {
+  play(() => {
+    manager = signed_in("manager")
+    tab = manager.open_tab("/account")
+    tab.type("The name that other growers see", "Lucia Conti")
+    tab.click("Change name")
+    expect manager.send(Server.account.me()).name == "Lucia Conti"
+  })
+}
