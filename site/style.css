@@ -6,7 +6,8 @@
   --radius: 10px;
   --font-size: 16px;
   --font-heading: "Iowan Old Style", "Palatino Linotype", Palatino, Georgia, serif;
-  --background: light-dark(#fcf9f0, #191a13);
+  --background: light-dark(#fcf9f0, #16170f);
+  --card: light-dark(#fff, #202118);
 
   /* The glazes that the jar is painted with. */
   --cobalt: light-dark(#2456a6, #6c9be6);
@@ -14,7 +15,7 @@
   --terracotta: #cf5f36;
 
   /* Whatever is the reader's own is the color of a ripe olive. */
-  --my-olive: light-dark(#7b2d6e, #b462a6);
+  --my-olive: light-dark(#7b2d6e, #d490c8);
 }
 
 h1 { font-size: 1.9rem }
@@ -38,6 +39,7 @@ nav .badge { padding-inline: .5em; border-radius: 1em; background: var(--lemon);
 .two-columns section:not(.card) { padding-top: 0 }
 @media (max-width: 56rem) { .two-columns { grid-template-columns: minmax(0, 1fr) } }
 
+.card.stack > :is(h2, header) { margin-block: 0 }
 .note { display: flex; gap: .5rem; max-width: none; font-size: .875rem }
 .note svg { flex: none; margin-top: .15rem }
 .short-form { max-width: 28rem }

@@ -197,13 +197,15 @@ test "a grower who misses out is told so, and has two olives in the next jar" wi
 
     tab = loser.open_tab("/")
     expect tab.is_visible("You wait for another week")
-    expect tab.is_visible("You'll bring 2 olives to your next draw.")
+    expect tab.is_visible("That left you with 2 olives for your next draw.")
     expect tab.is_visible("You have 2 olives, in purple: a 66.7% chance of coming out first.")
     expect tab.count(css(".fruit")) == 3 and tab.count(css(".fruit.mine")) == 2
 
     tab.click("Draws")
-    expect tab.texts(css("main li :is(a, small, span)"))
-      == ["Week of March 8, 2027", "1 placed with 600 kg, 1 waiting", "You waited"]
+    expect tab.texts(css("main li :is(h2, p, span)"))
+      == ["Week of March 8, 2027", "1 entry placed with 600 kg, and 1 waiting", "You waited"]
+    tab.click("Timetable for Week of March 8")
+    expect tab.is_visible("Waiting for another week")
     expect winner.open_tab("/draws").is_visible("You: Monday, 1st choice")
   })
 }
@@ -279,7 +281,7 @@ test "the replay explains each olive in turn, and fills the days as it goes" wit
     tab.click("Go to my olive")
     expect tab.is_visible(if is_cy_first { "Olive 2 of 2" } else { "Olive 1 of 2" })
 
-    tab.click("Every entry")
+    tab.click("Order of the draw")
     olives = if is_cy_first { [1, 2] } else { [2, 1] }
     expect tab.texts(css("tbody td")).join("|")
       == [

@@ -81,7 +81,7 @@ const growers: List<(UserName, Kilos, Int?)> = [
 const rankings: List<Ranking> = [
   [:monday, :tuesday, :wednesday],
   [:tuesday, :monday, :thursday, :friday],
-  [:monday, :wednesday],
+  [:monday, :wednesday, :friday],
   [:wednesday, :tuesday, :thursday],
   [:monday, :tuesday, :friday, :thursday],
   [:tuesday, :wednesday, :friday],

@@ -14,7 +14,7 @@ import ./wording
 table Part  | label: Str {
   replay    | "Replay"
   timetable | "Timetable"
-  entries   | "Every entry"
+  order     | "Order of the draw"
 }
 
 // With `play`, the replay starts by itself.
@@ -45,7 +45,7 @@ view DrawScreen(
   <tabs.Panel id="parts" class="stack">
     match @show {
       :replay => <Replay draw={@draw} my_id={@me.id} starts_playing={play}/>
-      :entries => <TurnsTable draw={@draw}/>
+      :order => <TurnsTable draw={@draw}/>
       :timetable => {
         if @draw.outcome_for(@me.id) is some(outcome) {
           <OutcomeCard week={@draw.week} outcome={outcome}/>

@@ -1,4 +1,5 @@
 // Every draw so far.
+import icons { Icon }
 import ../../src/draws { Summary }
 import ./layout { Shell }
 import ./wording
@@ -13,27 +14,38 @@ view DrawsScreen() at "/draws" in Shell {
     </hgroup>
   </header>
   if @summaries.is_empty() { <p class="empty">"No week has been drawn yet."</p> }
-  <ul class="list">
-    for summary in @summaries key summary.week.monday { <DrawRow summary={summary}/> }
+  <ul class="draws">
+    for summary in @summaries key summary.week.monday { <DrawCard summary={summary}/> }
   </ul>
 }
 
-view DrawRow(summary: Summary) {
+view DrawCard(summary: Summary) {
   live monday = summary.week.monday
 
-  <li>
-    <div>
-      <a href="/draws/{@monday}">"{wording.week(@monday)}, {@monday.year}"</a>
-      <small>
-        "{summary.placed} placed with {wording.kilos(summary.kilos)}, {summary.waiting} waiting"
-      </small>
-    </div>
+  <li class="card">
+    <h2>"{wording.week(@monday)}, {@monday.year}"</h2>
+    <p class="muted">
+      "{summary.placed.with_noun("entry", "entries")} placed with {wording.kilos(summary.kilos)}, and {summary.waiting} waiting"
+    </p>
     match summary.mine?.placing {
-      some(:placed(slot)) => <span class="badge success">
+      some(:placed(slot)) => <span class="badge primary">
         "You: {slot.day.label}, {wording.ordinal(slot.choice)} choice"
       </span>
+      some(:too_small) => <span class="badge warning">"You had too little for a batch"</span>
       some(_) => <span class="badge warning">"You waited"</span>
-      none => <small class="muted">"You didn't enter"</small>
+      none => <span class="badge">"You didn't enter"</span>
     }
+    <div class="row">
+      <a class="button" href="/draws/{@monday}" aria-label="Replay {wording.week(@monday)}">
+        <Icon name={icons.play}/>"Replay"
+      </a>
+      <a
+        class="button ghost"
+        href="/draws/{@monday}?show=timetable"
+        aria-label="Timetable for {wording.week(@monday)}"
+      >
+        "Timetable"
+      </a>
+    </div>
   </li>
 }

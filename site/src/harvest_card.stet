@@ -30,9 +30,16 @@ view Summary(open: OpenWeek, estimate: Estimate, on.change) {
 
   live decision = calls.deciding_on(estimate)
 
-  <header class="row">
-    <h2>"You're bringing {wording.kilos(estimate.kilos)}"</h2>
-    <button class="end" on.click={on.change()}>"Change"</button>
+  <h2>"You're bringing {wording.kilos(estimate.kilos)}"</h2>
+  <RankedDays week={@week} days={estimate.days} label="Your days"/>
+  if not @lost_days.is_empty() {
+    <p class="alert warning">
+      "The mill can no longer take your fruit on {wording.any_of(@lost_days)}, so check your days."
+    </p>
+  }
+  <PrivacyNote/>
+  <div class="row">
+    <button on.click={on.change()}>"Change"</button>
     <button
       class="ghost"
       on.click={
@@ -44,14 +51,7 @@ view Summary(open: OpenWeek, estimate: Estimate, on.change) {
     >
       "Withdraw"
     </button>
-  </header>
-  <RankedDays week={@week} days={estimate.days} label="Your days"/>
-  if not @lost_days.is_empty() {
-    <p class="alert warning">
-      "The mill can no longer take your fruit on {wording.any_of(@lost_days)}, so check your days."
-    </p>
-  }
-  <PrivacyNote/>
+  </div>
 }
 
 view HarvestForm(open: OpenWeek, saved: Estimate?, on.close) {

@@ -10,6 +10,7 @@ import ./harvest_card { HarvestCard }
 import ./jar_panel { JarPanel, PartyList }
 import ./layout { Shell }
 import ./outcome_card { OutcomeCard }
+import ./painted_jar { PaintedJar }
 import ./partners_card { PartnersCard }
 import ./wording
 
@@ -55,7 +56,7 @@ view DrawNews(summary: Summary) {
 
   if summary.mine is some(outcome) {
     <OutcomeCard week={summary.week} outcome={outcome}>
-      <a class="button" href="/draws/{@monday}?play=true">
+      <a class="button primary" href="/draws/{@monday}?play=true">
         <Icon name={icons.play}/>"Watch the draw"
       </a>
     </OutcomeCard>
@@ -71,9 +72,10 @@ view DrawNews(summary: Summary) {
 }
 
 view NoOpenWeek(is_manager: Bool) {
-  <div class="empty">
+  <div class="resting">
+    <PaintedJar holdings={[]} label="An empty painted jar"/>
     <h1>"The jar is resting"</h1>
-    <p>"No week is open for entries. The next one will appear here as soon as it is."</p>
+    <p class="muted">"No week is open for entries yet. The next one will appear here."</p>
     if is_manager { <a class="button primary" href="/mill">"Open a week"</a> }
   </div>
 }

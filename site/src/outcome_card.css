@@ -15,3 +15,6 @@ dl div { display: block }
 dt { display: flex; align-items: center; gap: .35rem; font-size: .9rem }
 dd { margin: 0; font-size: 1.2rem; font-weight: 600 }
 footer { justify-content: space-between }
+
+/* A printed timetable is for everyone. */
+@media print { section.outcome { display: none } }

@@ -18,7 +18,9 @@ pub view OutcomeCard(week: Week, outcome: Outcome, children: view()) {
       :too_small => <p>"You had too little for a batch, so you weren't in the jar."</p>
     }
     <footer class="row">
-      <p>"You'll bring {(outcome.misses + 1).with_noun("olive", "olives")} to your next draw."</p>
+      <p>
+        "That left you with {(outcome.misses + 1).with_noun("olive", "olives")} for your next draw."
+      </p>
       children()
     </footer>
   </section>

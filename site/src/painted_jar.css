@@ -16,7 +16,7 @@ svg { display: block; width: 100%; max-width: 19rem; margin-inline: auto }
 .shade-0 { fill: #8a9a2b }
 .shade-1 { fill: #a5b13e }
 .shade-2 { fill: #6e8226 }
-.fruit.mine { fill: var(--my-olive) }
+.fruit.mine { fill: #7b2d6e }
 .shine { fill: #fff; stroke: none; opacity: .5 }
 
 .held { transform: translate(160px, 40px) }

@@ -75,7 +75,7 @@ view Candidates(week: Week, partnership: Partnership, my_id: Str, is_short: Bool
 
   if not @candidates.is_empty() {
     <h3>
-      if is_short { "Other small harvests" } else { "Room for more?" }
+      if is_short { "Other small harvests" } else { "Others who could join you" }
     </h3>
     <ul class="list" aria-label="Possible partners">
       for other in @candidates key other.party.id() {
@@ -98,7 +98,10 @@ view CandidateRow(week: Week, own: Party, other: Candidate, my_id: Str) {
 
   <li>
     <div>
-      {@names}
+      "{@names} "
+      if @is_asked and not other.agreed.has(my_id) {
+        <span class="badge primary">"Your answer is needed"</span>
+      }
       <small>
         "{wording.kilos(other.party.kilos())}. Together you'd have {wording.kilos(@together.kilos())} and {wording.olives(@together.olives())}."
       </small>
@@ -108,7 +111,6 @@ view CandidateRow(week: Week, own: Party, other: Candidate, my_id: Str) {
         "Waiting for {locale.list(@undecided.map(grower => grower.name))}"
       </span>
     } else {
-      if @is_asked { <span class="badge primary">"Your answer is needed"</span> }
       <button
         class="small"
         class.primary={@is_asked}

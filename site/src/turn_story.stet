@@ -23,7 +23,11 @@ pub view TurnStory(draw: Draw, at: Int, my_id: Str) {
     </h2>
   </hgroup>
   <p class="odds">
-    "Had {wording.olive_count(@entry.olives())} of the {wording.olives(@in_jar)} left, a {wording.chance(@entry.olives(), @in_jar)} chance."
+    if at + 1 == draw.turns.size {
+      "The last entry in the jar, with {wording.olives(@in_jar)}."
+    } else {
+      "Had {wording.olive_count(@entry.olives())} of the {wording.olives(@in_jar)} left, a {wording.chance(@entry.olives(), @in_jar)} chance."
+    }
   </p>
   <ol>
     for place, day in @tried key day {

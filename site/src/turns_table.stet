@@ -20,10 +20,11 @@ pub view TurnsTable(draw: Draw) {
   ]
   live table = data_table.table(@lines, line => "{line.order}", @columns, default_sort: "order")
 
-  <DataTable table={@table} label="Every entry">
+  <DataTable table={@table} label="Order of the draw">
     view cell(line, field) {
       match field {
         "order" => "{wording.ordinal(line.order)}"
+        "kilos" => "{line.kilos.with_commas()}"
         "olives" => "{wording.olive_count(line.olives)}"
         else => "{@table.cell_text(line, field)}"
       }
