@@ -7,35 +7,13 @@ import ./week { Capacities, Weekday }
 // day, so partners can't be split.
 pub data Turn { entry: Entry, day: Weekday? }
 
-// The kilos that these turns bring to a day.
-pub fn load(turns: [Turn], day: Weekday) -> Int {
-  turns.sum(turn => if turn.day == some(day) { turn.entry.kilos() } else { 0 })
-}
-
-pub fn room_left(capacities: Capacities, turns: [Turn], day: Weekday) -> Int {
-  capacities[Int(day)] - load(turns, day)
-}
-
-pub fn best_day(capacities: Capacities, earlier: [Turn], entry: Entry) -> Weekday? {
-  spec choices = entry.choices()
-  claim (result is none) == choices.all(day => room_left(capacities, earlier, day) < entry.kilos())
-  claim if result is some(day) {
-    entry.kilos() <= room_left(capacities, earlier, day) and any at in 0..choices.size {
-      choices[at] == day
-        and choices[..at].all(better => room_left(capacities, earlier, better) < entry.kilos())
-    }
-  }
-
-  entry.choices().first_where(day => entry.kilos() <= room_left(capacities, earlier, day))
-}
-
 pub fn place(capacities: Capacities, order: [Entry]) -> List<Turn> {
   // Each entry has one turn, in which it takes its best remaining day.
   claim result.map(turn => turn.entry) == order
-  claim every at, turn in result { turn.day == best_day(capacities, result[..at], turn.entry) }
+  claim every at, turn in result { is_best(capacities, result[..at], turn.entry, turn.day) }
 
   // No day gets more than the mill can press, and nobody gets a day that they didn't rank.
-  claim every day: Weekday { load(result, day) <= capacities[Int(day)] }
+  claim every day: Weekday { fruit_on(result, day) <= capacities[Int(day)] }
   claim every turn in result {
     if turn.day is some(day) {
       every share in turn.entry.shares { share.ranking.has(day) }
@@ -44,10 +22,51 @@ pub fn place(capacities: Capacities, order: [Entry]) -> List<Turn> {
 
   var turns = List<Turn>()
   for entry in order {
-    invariant every day: Weekday { load(turns, day) <= capacities[Int(day)] }
+    invariant every day: Weekday { fruit_on(turns, day) <= capacities[Int(day)] }
 
     turns.push(Turn { entry, day: best_day(capacities, turns, entry) })
   }
 
   turns
+}
+
+fn best_day(capacities: Capacities, earlier: [Turn], entry: Entry) -> Weekday? {
+  claim is_best(capacities, earlier, entry, result)
+  claim if result is some(day) {
+    every share in entry.shares { share.ranking.has(day) }
+  }
+
+  entry.choices().first_where(day => entry.kilos() <= room_left(capacities, earlier, day))
+}
+
+pub fn room_left(capacities: Capacities, turns: [Turn], day: Weekday) -> Int {
+  capacities[Int(day)] - load(turns, day)
+}
+
+// The kilos that these turns bring to a day.
+pub fn load(turns: [Turn], day: Weekday) -> Int {
+  claim result == fruit_on(turns, day)
+
+  turns.sum(turn => if turn.day == some(day) { turn.entry.kilos() } else { 0 })
+}
+
+// ## What the claims mean
+
+spec fn fruit_of(entry: Entry) -> Int { entry.shares.sum(share => Int(share.kilos)) }
+
+pub spec fn fruit_on(turns: [Turn], day: Weekday) -> Int {
+  turns.sum(turn => if turn.day == some(day) { fruit_of(turn.entry) } else { 0 })
+}
+
+spec fn fits(capacities: Capacities, earlier: [Turn], entry: Entry, day: Weekday) -> Bool {
+  fruit_on(earlier, day) + fruit_of(entry) <= capacities[Int(day)]
+}
+
+// The entry fits on its day and on none that it likes better. It only waits if it fits on none.
+spec fn is_best(capacities: Capacities, earlier: [Turn], entry: Entry, taken: Weekday?) -> Bool {
+  choices = entry.choices()
+  day = taken else return choices.all(choice => not fits(capacities, earlier, entry, choice))
+  fits(capacities, earlier, entry, day) and any at in 0..choices.size {
+    choices[at] == day and choices[..at].all(better => not fits(capacities, earlier, entry, better))
+  }
 }

@@ -9,6 +9,8 @@ pub fn pull_all(entries: [Entry]) -> List<Entry> {
 
   var inside = entries.map(entry => entry), order = List<Entry>()
   while not inside.is_empty() {
+    invariant is_permutation(order + inside, entries)
+
     parts = inside.map(entry => entry.olives())
     order.push(inside.remove(olives.holder(parts, Random.below(parts.sum()))))
   }
