@@ -30,6 +30,11 @@ pub fn Draw.entries(self) -> List<Entry> { @turns.map(turn => turn.entry) + @lef
 pub fn choice_taken(turn: Turn) -> Int? { try turn.entry.choices().find(try turn.day) + 1 }
 
 pub fn misses_after(turn: Turn, share: Share) -> Misses {
+  claim if turn.entry.choices().is_empty() { result == share.misses }
+  claim if turn.entry.choices().first() is some(best) {
+    result == if turn.day == some(best) { 0 } else { share.misses + 1 }
+  }
+
   // Partners with no day in common had no first choice to miss, or that would earn free olives.
   first = turn.entry.choices().first() else return share.misses
   if turn.day == first { 0 } else { share.misses + 1 }

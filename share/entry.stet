@@ -5,26 +5,23 @@ import ./week { Kilos, Weekday }
 
 // The days on which a grower could bring fruit, best first.
 pub type Ranking = List<Weekday>
-  where not it.is_empty() and Set.of(it).size == it.size, "Choose at least one day, each only once."
+  where 1 <= it.size <= 7 and Weekday.all.all(day => it.count(ranked => ranked == day) <= 1),
+    "Choose at least one day, each only once."
 
 // One grower's part in an entry.
 pub data Share { grower_id: Text, name: Text, kilos: Kilos, misses: Misses, ranking: Ranking }
 
 pub data Entry { shares: List<Share> } where 1 <= shares.size <= max_partners
 
-pub fn Entry.kilos(self) -> Int {
-  claim result >= 0
-
-  @shares.sum(share => Int(share.kilos))
-}
+pub fn Entry.kilos(self) -> Int { @shares.sum(share => Int(share.kilos)) }
 
 pub fn Entry.olives(self) -> Int { olives.for_misses(@shares.map(share => share.misses)) }
 
 pub fn Entry.has_grower(self, id: Str) -> Bool { @shares.any(share => share.grower_id == id) }
 
 pub fn Entry.choices(self) -> List<Weekday> {
-  claim every day in result {
-    every share in @shares { share.ranking.has(day) }
+  claim every day: Weekday {
+    result.has(day) == @shares.all(share => share.ranking.has(day))
   }
 
   shared_days(@shares.map(share => share.ranking))

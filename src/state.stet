@@ -1,5 +1,5 @@
-// What the server saves. rules.stet and draw_rules.stet have the rules that every change has to
-// follow.
+// What the server saves, and the rules that every change has to follow. The longer ones are spelled
+// out in rules.stet and draw_rules.stet.
 import calls
 import time { Date }
 import server/members
@@ -12,6 +12,7 @@ import ../share/entry { Ranking }
 import ../share/olives { Misses }
 import ../share/week { Kilos, Week }
 import ./draw_rules
+import ./draw_rules { all_new_draws }
 import ./roles { Role }
 import ./rules
 
@@ -71,19 +72,60 @@ pub State is saved_state.Stored {
   keeps_jobs = true
   staff_role = Role.manager.rank()
 
-  // This runs after every change. If a rule is broken, nothing is saved.
+  // This runs after every change, and nothing is saved if a rule is broken. Mutations refuse first,
+  // in their own words, so these are for the day that one has a bug. A `proved require` has
+  // `stet prove` show that no mutation can break the rule above it.
   fn rules(before: State, after: State, edit tx: saved_state.Tx) {
     // A new table won't compile until it's listed here, as a reminder to give it a rule.
-    State { names: _, open_week: _, harvests: _, rankings: _, proposals: _, draws: _, misses: _ } =
-      after
+    State { names: _, open_week, harvests: _, rankings: _, proposals: _, draws, misses: _ } = after
 
-    rules.keep_roles(before, after, edit tx)
-    draw_rules.keep_sound(before, after, edit tx)
+    tx.guard_rule("only a manager names someone else", rules.only_own_name(before, after, tx))
+
+    is_manager = rules.is_manager(tx)
+    kept_plans =
+      tx.keeps_rule("only a manager plans a week", is_manager or open_week == before.open_week)
+    proved require kept_plans
+
+    kept_draws = tx.keeps_rule("a draw never changes", draws.all_old_rows(before.draws, _ => false))
+    proved require kept_draws
+
+    by_manager = draws.all_changes(before.draws, (_, _, _) => is_manager)
+    kept_by_manager = tx.keeps_rule("only a manager draws", by_manager)
+    proved require kept_by_manager
+
+    fits = all_new_draws(before, after, draw_rules.fits_the_mill)
+    kept_capacity = tx.keeps_rule("no day gets more than the mill can press", fits)
+    proved require kept_capacity
+
+    is_ranked = all_new_draws(before, after, draw_rules.has_ranked_days)
+    kept_rankings = tx.keeps_rule("nobody gets a day that they didn't rank", is_ranked)
+    proved require kept_rankings
+
+    tx.guard_rule(
+      "nobody is placed twice",
+      all_new_draws(before, after, draw_rules.has_nobody_twice),
+    )
+
+    // The rest are about who did what, which nobody has done for the sample.
     if rules.is_loading_sample(before, after, tx) { return }
 
-    rules.keep_harvests(before, after, edit tx)
-    rules.keep_partners(before, after, edit tx)
-    draw_rules.keep_as_entered(before, after, edit tx)
+    tx.guard_rule("nobody enters for someone else", rules.only_own_harvest(before, after, tx))
+    tx.guard_rule("a newcomer can't enter", rules.only_growers_enter(before, after, tx))
+    tx.guard_rule("entries belong to the open week", rules.entries_go_with_week(before, after))
+    tx.guard_rule("nobody agrees for someone else", rules.only_own_yes(before, after, tx))
+    tx.guard_rule(
+      "nobody gets a partner without agreeing",
+      rules.partners_agreed(before, after, tx),
+    )
+    tx.guard_rule("only small harvests have partners", rules.partners_are_small(before, after))
+    tx.guard_rule(
+      "a draw closes the open week, and has just what was entered",
+      draw_rules.closes_the_week(before, after),
+    )
+    tx.guard_rule(
+      "only a draw changes anyone's olives",
+      draw_rules.olives_follow_draws(before, after),
+    )
   }
 }
 
