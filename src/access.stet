@@ -42,8 +42,8 @@ pub fn shared_days(db: State, viewer: Grower) -> List<Weekday> {
   entry.shared_days(rankings)
 }
 
-// Returns every entry with its rankings. A query can't call this, and it closes the week first, so
-// nobody can act on what it shows.
+// Returns every entry with its rankings. It closes the week too, so it's then too late for anyone
+// to act on them.
 pub fn close_and_unseal(edit db: State) -> List<Entry> {
   claim db.open_week is none
 

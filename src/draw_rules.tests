@@ -2,6 +2,7 @@
 import ../share/draw { draw_of }
 import ../share/entry { alone, share }
 import ../share/week { march, week_of }
+import ./draws
 import ./rules { broken_rule, put_harvest }
 import ./state { Harvest }
 
@@ -86,4 +87,12 @@ test "only a manager loads the sample, into an unused mill, with no real grower 
   expect broken_rule(State {}, "ann", db => db.record(made_up)) != ""
   expect broken_rule(State {}, "boss", db => db.record(fair_draw())) != ""
   expect rule_against(made_up) != ""
+}
+
+test "a draw for a thousand growers keeps every rule" {
+  var before = State { open_week: week_of(8) }
+  for number in 0..1_000 { put_harvest(edit before, "grower {number}", 300) }
+  expect broken_rule(before, "boss", db => {
+    draws.hold(edit db, week_of(8), march(1), Moment.epoch(), "Boss")
+  }) == ""
 }

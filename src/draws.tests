@@ -1,7 +1,6 @@
 import calls { Edit }
 import tasks
-import test_tabs { BrowserTab, css }
-import server/scenarios { TestClient, anonymous, becomes_true, kill, start, wait }
+import server/scenarios { TestClient, anonymous, kill, start, wait }
 import ../share/olives { one_olive }
 import ../share/week { Plan, Weekday, march, usual_plan, week_of }
 import ./account { joined, signed_in }
@@ -19,7 +18,7 @@ pub fn draw_week(manager: TestClient, day: Int = 8) -> Draw {
   manager.send(Server.draws.one(march(day)))
 }
 
-fn day_of(drawn: Draw, name: Str) -> Weekday? {
+pub fn day_of(drawn: Draw, name: Str) -> Weekday? {
   try drawn.turns.first_where(turn => turn.entry.shares.any(share => share.name == name))?.day
 }
 
@@ -148,163 +147,5 @@ test "a grower's result is news until their day has passed" {
     expect manager.send(Server.draws.current()).size == 1
     wait(5 * 24h)
     expect manager.send(Server.draws.current()).is_empty()
-  })
-}
-
-// ## Through the page
-
-// Ann and Bo both want only Monday, which has room for one of them. Returns the winner and the
-// loser.
-pub fn rivals_after_draw(manager: TestClient) -> (TestClient, TestClient) {
-  (ann, bo) = (entered("ann", 600), entered("bo", 600))
-  if day_of(draw_week(manager), "ann") is none { (bo, ann) } else { (ann, bo) }
-}
-
-fn texts_in(tab: BrowserTab, label: Str, parts: Str) -> Text {
-  tab.texts(css("section[aria-label='{label}'] :is({parts})")).join("|").replace("\u{202f}", " ")
-}
-
-test "the manager draws, and a partner's open page says when to pick" with test_tabs {
-  play(() => {
-    office = open_usual_week().open_tab("/mill")
-    expect office.is_disabled("Close entries and draw")
-    (ann, bo) = (entered("ann", 200, [:tuesday]), entered("bo", 150, [:monday, :tuesday]))
-    agree_with(ann, "bo")
-    agree_with(bo, "ann")
-    (tab, cy) = (ann.open_tab("/"), entered("cy", 50))
-
-    expect becomes_true(
-      15s,
-      () => office.is_visible("Short of a batch, and left out if you draw now: cy."),
-    )
-    expect office.is_visible("1 entry is ready")
-    office.click("Close entries and draw")
-    office.click("Draw now")
-    expect office.address().starts_with("/draws/2027-03-08")
-
-    expect becomes_true(15s, () => tab.is_visible("You press on Tuesday, Mar 9, your 1st choice"))
-    expect texts_in(tab, "Your result", "dd") == "Monday, Mar 8|Tuesday at 8:00 AM|200 kg|bo"
-    expect cy.open_tab("/").is_visible("You had too little for a batch, so you weren't in the jar.")
-  })
-}
-
-test "a grower who misses out is told so, and has two olives in the next jar" with test_tabs {
-  play(() => {
-    manager = open_usual_week()
-    (winner, loser) = rivals_after_draw(manager)
-    manager.send(Server.weeks.open(week_of(15)))
-    for grower in [copy winner, copy loser] { enter(grower, 400, [:monday]) }
-
-    tab = loser.open_tab("/")
-    expect tab.is_visible("You wait for another week")
-    expect tab.is_visible("That left you with 2 olives for your next draw.")
-    expect tab.is_visible("You have 2 olives, in purple: a 66.7% chance of coming out first.")
-    expect tab.count(css(".fruit")) == 3 and tab.count(css(".fruit.mine")) == 2
-
-    tab.click("Draws")
-    expect tab.texts(css("main li :is(h2, p, span)"))
-      == ["Week of March 8, 2027", "1 entry placed with 600 kg, and 1 waiting", "You waited"]
-    tab.click("Timetable for Week of March 8")
-    expect tab.is_visible("Waiting for another week")
-    expect winner.open_tab("/draws").is_visible("You: Monday, 1st choice")
-  })
-}
-
-test "the timetable gives each day's load and arrivals" with test_tabs {
-  play(() => {
-    manager = open_usual_week()
-    _ = (
-      entered("ann", 400),
-      entered("bo", 400),
-      entered("cy", 500, [:wednesday]),
-      entered("di", 9),
-    )
-    mondays = draw_week(manager).turns.filter(turn => turn.day == some(:monday))
-    names = mondays.map(turn => turn.entry.shares[0].name)
-
-    tab = manager.open_tab("/draws/2027-03-08")
-    tab.click("Timetable")
-    parts = "small, time, span, p"
-    expect texts_in(tab, "Monday", parts)
-      == "800 of 1,000 kg|8:00 AM|{names[0]}|400 kg|12:00 PM|{names[1]}|400 kg"
-    expect texts_in(tab, "Tuesday", parts) == "0 of 1,000 kg|Nobody presses."
-    expect texts_in(tab, "Wednesday", parts) == "500 of 600 kg|8:00 AM|cy|500 kg"
-    expect texts_in(tab, "Too little for a batch", parts) == "di|9 kg"
-    expect tab.count(css(".timetable section")) == 4
-
-    tab.visit("/draws/2027-03-15")
-    expect tab.is_visible("That week hasn't been drawn.")
-  })
-}
-
-const story = ".story :is(h2, p, li)"
-
-test "the replay explains each olive in turn, and fills the days as it goes" with test_tabs {
-  play(() => {
-    manager = open_usual_week()
-    (_, loser) = rivals_after_draw(manager)
-
-    // The loser has two olives now, and everyone wants a Monday that only one of them can have.
-    manager.send(Server.weeks.open(week_of(15)))
-    enter(loser, 700, [:monday, :tuesday])
-    _ = entered("cy", 700, [:monday, :tuesday])
-    names = draw_week(manager, 15).turns.map(turn => turn.entry.shares[0].name)
-    is_cy_first = names[0] == "cy"
-
-    tab = loser.open_tab("/draws/2027-03-15")
-    expect tab.is_visible("3 olives for 2 entries") and tab.count(css(".inside")) == 3
-    tab.click("Next olive")
-    expect tab.texts(css(story)) == [
-      "Olive 1 of 2",
-      "{names[0]}, 700 kg",
-      if is_cy_first {
-        "Had 1 of the 3 olives left, a 33.3% chance."
-      } else {
-        "Had 2 of the 3 olives left, a 66.7% chance."
-      },
-      "1st choice, Monday: fits in the 1,000 kg left",
-      "Presses on Monday, Mar 15.",
-    ]
-    expect tab.count(css(".inside")) == if is_cy_first { 2 } else { 1 }
-    expect tab.texts(css(".day small")) == ["300 kg left", "1,000 kg left", "600 kg left"]
-    expect tab.attribute(css(".batch"), "style")?.contains("width: 70%") == true
-
-    tab.click("Next olive")
-    expect tab.texts(css(story))[3..] == [
-      "1st choice, Monday: only 300 kg left",
-      "2nd choice, Tuesday: fits in the 1,000 kg left",
-      "Presses on Tuesday, Mar 16, and gets an extra olive next time.",
-    ]
-    expect tab.texts(css(".batch")) == names and tab.is_disabled("Next olive")
-
-    tab.type("Olives drawn", "0")
-    tab.click("Go to my olive")
-    expect tab.is_visible(if is_cy_first { "Olive 2 of 2" } else { "Olive 1 of 2" })
-
-    tab.click("Order of the draw")
-    olives = if is_cy_first { [1, 2] } else { [2, 1] }
-    expect tab.texts(css("tbody td")).join("|")
-      == [
-        "{names[0]}|1st|700|{olives[0]}|Mon, Tue|Monday, 1st choice",
-        "{names[1]}|2nd|700|{olives[1]}|Mon, Tue|Tuesday, 2nd choice",
-      ].join("|")
-  })
-}
-
-test "the replay plays by itself, pauses, and stops at the end" with test_tabs {
-  play(() => {
-    (_, loser) = rivals_after_draw(open_usual_week())
-    tab = loser.open_tab("/")
-    tab.click("Watch the draw")
-    wait(1s)
-    tab.click("Pause")
-    wait(10s)
-    expect tab.is_visible("Olive 1 of 2")
-
-    tab.click("Play")
-    wait(10s)
-    expect tab.is_visible("Waits, and gets an extra olive next time.")
-      and tab.is_visible("Play again")
-    expect tab.texts(css(".waiting span")) == [loser.send(Server.account.me()).name]
   })
 }
