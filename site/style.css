@@ -35,11 +35,32 @@ body::before {
 .brand img { width: 1.75rem }
 nav .badge { padding-inline: .5em; border-radius: 1em; background: var(--lemon); color: #3b2f05 }
 .account-link { --gap: .5rem; color: inherit; text-decoration: none }
-.two-columns { display: grid; grid-template-columns: minmax(0, 1fr) 21rem; gap: 2rem 3rem; align-items: start }
+
+.two-columns {
+  display: grid;
+  grid-template-columns: minmax(0, 1fr) 21rem;
+  gap: 2rem 3rem;
+  align-items: start;
+}
+
 .two-columns section:not(.card) { padding-top: 0 }
 @media (max-width: 56rem) { .two-columns { grid-template-columns: minmax(0, 1fr) } }
 
 .card.stack > :is(h2, header) { margin-block: 0 }
+/* A screen with only a few words to say, under the jar or by themselves. */
+.interlude {
+  display: grid;
+  justify-items: center;
+  gap: .75rem;
+  max-width: 30rem;
+  margin-inline: auto;
+  padding: 1rem 1rem 2rem;
+  text-align: center;
+}
+
+.interlude > * { margin-block: 0 }
+.interlude > svg[role=img] { max-width: 13rem }
+
 .note { display: flex; gap: .5rem; max-width: none; font-size: .875rem }
 .note svg { flex: none; margin-top: .15rem }
 .short-form { max-width: 28rem }

@@ -58,7 +58,7 @@ test "a newcomer waits, and sees the mill once the manager lets them in" with sc
     expect office.texts(css("nav .badge")) == ["1"]
     office.click("Let ann@example.com in")
     expect office.count(css("nav .badge")) == 0
-    expect becomes_true(15s, () => tab.is_visible("This week"))
+    expect becomes_true(15s, () => tab.is_visible("The jar is resting"))
     expect not tab.is_visible("People")
   })
 }

@@ -24,9 +24,9 @@ view ErrorPage(error: CallError) at else in Layout {
   } else if error.code == "not_let_in" {
     <WaitingToBeLetIn/>
   } else {
-    <main class="flow narrow">
+    <div class="interlude">
       <h1>{error.message}</h1>
       <p><a href="/">"Go to this week"</a></p>
-    </main>
+    </div>
   }
 }

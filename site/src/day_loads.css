@@ -1,10 +1,23 @@
 .days { display: grid; gap: .5rem }
-.day { display: grid; grid-template-columns: 6rem minmax(0, 1fr) 6rem; align-items: center; gap: .15rem .75rem }
+
+.day {
+  display: grid;
+  grid-template-columns: 6rem minmax(0, 1fr) 6rem;
+  align-items: center;
+  gap: .15rem .75rem;
+}
+
 .day b { font-weight: 600 }
 .day small { text-align: end }
 .waiting span { grid-column: span 2 }
 
-.track { display: flex; height: 2rem; overflow: hidden; border-radius: .5rem; background: color-mix(in srgb, #8a9a2b 18%, transparent) }
+.track {
+  display: flex;
+  height: 2rem;
+  overflow: hidden;
+  border-radius: .5rem;
+  background: color-mix(in srgb, #8a9a2b 18%, transparent);
+}
 
 .batch {
   flex: none;

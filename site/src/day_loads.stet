@@ -20,7 +20,7 @@ pub view DayLoads(draw: Draw, shown: Int, my_id: Str) {
               class.mine={turn.entry.has_grower(my_id)}
               class.latest={at == shown - 1}
               style.width="{percent(turn.entry.kilos(), capacity)}%"
-              title="{wording.entry(turn.entry)}, {wording.kilos(turn.entry.kilos())}"
+              data-tip="{wording.entry(turn.entry)}, {wording.kilos(turn.entry.kilos())}"
             >
               {wording.entry(turn.entry)}
             </div>

@@ -12,7 +12,11 @@
 .chosen { display: flex; flex: 1; align-items: center; gap: .6rem }
 .chosen button { margin-inline-start: auto }
 
-.offers { display: grid; grid-template-columns: repeat(auto-fill, minmax(11.5rem, 1fr)); gap: .5rem }
+.offers {
+  display: grid;
+  grid-template-columns: repeat(auto-fill, minmax(11.5rem, 1fr));
+  gap: .5rem;
+}
 
 .offers button {
   display: grid;

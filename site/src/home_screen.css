@@ -11,7 +11,4 @@
 
 .extra-olives { color: var(--my-olive); font-size: 1rem; font-weight: 600 }
 
-.resting { display: grid; justify-items: center; gap: .75rem; margin-bottom: 1.5rem; text-align: center }
-.resting :global(svg) { max-width: 13rem }
 .notice + .two-columns { margin-top: 1.5rem }
-.resting > * { margin-block: 0 }

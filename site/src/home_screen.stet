@@ -72,7 +72,7 @@ view DrawNews(summary: Summary) {
 }
 
 view NoOpenWeek(is_manager: Bool) {
-  <div class="resting">
+  <div class="interlude">
     <PaintedJar holdings={[]} label="An empty painted jar"/>
     <h1>"The jar is resting"</h1>
     <p class="muted">"No week is open for entries yet. The next one will appear here."</p>

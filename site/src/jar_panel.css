@@ -4,11 +4,24 @@
 .my-odds { max-width: 20rem }
 
 .demand { width: 100%; max-width: 20rem; margin-top: .5rem }
-.track { height: .6rem; margin-bottom: .25rem; overflow: hidden; border-radius: 1rem; background: var(--border) }
+
+.track {
+  height: .6rem;
+  margin-bottom: .25rem;
+  overflow: hidden;
+  border-radius: 1rem;
+  background: var(--border);
+}
+
 .track div { height: 100%; background: var(--primary) }
 .over .track div { background: var(--terracotta) }
 
-.parties { display: grid; grid-template-columns: repeat(auto-fill, minmax(19rem, 1fr)); gap: .5rem; padding: 0 }
+.parties {
+  display: grid;
+  grid-template-columns: repeat(auto-fill, minmax(19rem, 1fr));
+  gap: .5rem;
+  padding: 0;
+}
 
 .parties li {
   display: flex;

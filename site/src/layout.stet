@@ -4,6 +4,7 @@ import icons { Icon }
 import router
 import widgets/dialog
 import widgets/toasts
+import widgets/tooltips
 import ../../src/account
 import ../../src/people
 import ./sign_in { SignInAgain }
@@ -17,6 +18,7 @@ pub view Layout(children: view()) {
   <div class.signed-out={Server.session_ended}>children()</div>
   <dialog.ConfirmDialog/>
   <toasts.ToastList/>
+  <tooltips.Tooltips/>
 
   // The last title wins, and the screen's may be private.
   if Server.session_ended { <title>"Sign in again"</title> }
@@ -66,7 +68,7 @@ view NewcomerCount() {
   live count = Server.people.newcomer_count()
 
   if @count is some(count) and count > 0 {
-    <span class="badge warning" title="Waiting to be let in">{count}</span>
+    <span class="badge warning" data-tip="Waiting to be let in">{count}</span>
   }
 }
 

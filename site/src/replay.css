@@ -16,7 +16,11 @@
 .story > :global(*) { margin-block: 0 }
 
 @media (max-width: 50rem) {
-  .replay { grid-template: "jar controls" auto "story story" auto "loads loads" auto / 7.5rem minmax(0, 1fr); gap: 1rem }
+  .replay {
+    grid-template: "jar controls" auto "story story" auto "loads loads" auto / 7.5rem minmax(0, 1fr);
+    gap: 1rem;
+  }
+
   .controls { align-self: end }
   .play { min-width: 0 }
 }

@@ -1,7 +1,15 @@
 h2 { font-size: 1.6rem; overflow-wrap: anywhere }
 .mine { color: var(--my-olive) }
 ol, ul { padding: 0; list-style: none }
-ol li { display: flex; align-items: center; gap: .5rem; margin-block: .2rem; color: var(--muted-foreground) }
+
+ol li {
+  display: flex;
+  align-items: center;
+  gap: .5rem;
+  margin-block: .2rem;
+  color: var(--muted-foreground);
+}
+
 ol li :global(svg) { flex: none; color: var(--terracotta) }
 ol .taken, ol .taken :global(svg) { color: var(--primary-text) }
 .verdict { font-size: 1.1rem; font-weight: 600 }

@@ -10,6 +10,6 @@
 }
 
 .welcome > .stack { max-width: 26rem; text-align: center }
-h1 { font-size: 2.25rem }
+.welcome h1 { font-size: 2.25rem }
 p { font-size: 1.05rem; color: var(--muted-foreground) }
 .welcome :global(svg[role=img]) { margin-top: -3.5rem }

@@ -23,16 +23,11 @@ pub view Welcome() {
 }
 
 pub view WaitingToBeLetIn() {
-  // This opens the mill as soon as they've been let in.
-  task live { await Server.follow_changes() }
-
-  <main class="welcome">
-    <div class="card stack">
-      <h1>"You're on the list"</h1>
-      <p>
-        "The draw is for the cooperative's members, so the manager has to let you in. This page will open as soon as that's done."
-      </p>
-      <button on.click={Server.sign_out("/")}>"Sign out"</button>
-    </div>
-  </main>
+  <div class="interlude">
+    <PaintedJar holdings={for_show} label="A painted jar of olives"/>
+    <h1>"You're on the list"</h1>
+    <p>
+      "The draw is for the cooperative's members, so the manager has to let you in. This page will open as soon as that's done."
+    </p>
+  </div>
 }
