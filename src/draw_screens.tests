@@ -130,7 +130,8 @@ test "the replay explains each olive in turn, and fills the days as it goes" {
     expect tab.attribute(css(".batch"), "style")?.contains("width: 70%") == true
 
     tab.click("Next olive")
-    expect tab.texts(css(story))[3..] == [
+    expect tab.texts(css(story))[2..] == [
+      "The last entry in the jar, with {if is_cy_first { "2 olives" } else { "1 olive" }}.",
       "1st choice, Monday: only 300 kg left",
       "2nd choice, Tuesday: fits in the 1,000 kg left",
       "Presses on Tuesday, Mar 16, and gets an extra olive next time.",

@@ -8,6 +8,7 @@ import ./harvests { enter, entering }
 import ./main { play }
 import ./partners { agree_with, entered }
 import ./people { invited }
+import ./rules { put_harvest }
 import ./weeks { open_usual_week }
 import ./entries
 
@@ -147,5 +148,34 @@ test "a grower's result is news until their day has passed" {
     expect manager.send(Server.draws.current()).size == 1
     wait(5 * 24h)
     expect manager.send(Server.draws.current()).is_empty()
+  })
+}
+
+// Ann has one olive and Bo has three. The margin is over four standard deviations.
+test "a draw goes by the olives that growers have earned, and not by who entered first" {
+  var entered_week = State { open_week: week_of(8) }
+  for id in ["ann", "bo"] { put_harvest(edit entered_week, id, 600) }
+  entered_week.misses.put("bo", 2)
+
+  var bo_won = 0
+  for _ in 0..1_000 {
+    var db = copy entered_week
+    hold(edit db, week_of(8), march(1), Moment.epoch(), "Boss")
+    if db.misses_of("bo") == 0 { bo_won += 1 }
+  }
+
+  expect 685 < bo_won < 815
+}
+
+test "the form for the next week starts from the last plan, without its notice" {
+  play(() => {
+    manager = signed_in("manager")
+    week = Week { monday: march(8), plan: Plan { ..usual_plan(), notice: "Bring crates" } }
+    manager.send(Server.weeks.open(week))
+    _ = entered("ann", 400)
+    manager.send(Server.draws.make(Seen.of(week)))
+
+    calendar = manager.send(Server.weeks.calendar())
+    expect calendar.suggestion == week_of(15) and not calendar.mondays.has(march(8))
   })
 }

@@ -5,7 +5,7 @@ import server/scenarios { TestClient, becomes_true }
 import ../share/entrant { Entrant }
 import ../share/week { march, usual_plan, week_of }
 import ./account { signed_in }
-import ./harvests { enter }
+import ./harvests { Estimate, enter }
 import ./main { play }
 import ./people { invited }
 import ./weeks { open_usual_week }
@@ -75,6 +75,25 @@ test "a yes doesn't count after a no, or for a party that has changed" {
     bo.send(Server.partners.leave(march(8)))
     agree_with(ann, "bo")
     expect parties(ann) == ["ann", "bo", "cy"]
+  })
+}
+
+test "a yes lapses when its grower withdraws, or has enough for a batch" {
+  play(() => {
+    _ = open_usual_week()
+    (ann, bo) = (entered("ann", 100), entered("bo", 100))
+    agree_with(ann, "bo")
+    if each(true, false) {
+      ann.send(
+        Server.harvests.withdraw(march(8), Seen.of(Estimate { kilos: 100, days: [:monday] }))
+      )
+    } else {
+      enter(ann, 300, [:monday])
+    }
+
+    enter(ann, 100, [:monday])
+    agree_with(bo, "ann")
+    expect parties(ann) == ["ann", "bo"]
   })
 }
 
