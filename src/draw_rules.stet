@@ -14,9 +14,11 @@ pub fn all_new_draws(before: State, after: State, rule: fn(Draw) -> Bool) -> Boo
 }
 
 pub fn fits_the_mill(drawn: Draw) -> Bool {
-  claim result == every day: Weekday { fruit_on(drawn.turns, day) <= drawn.week.plan.capacity(day) }
+  claim result == every day: Weekday {
+    fruit_on(drawn.turns, day) <= drawn.week.plan.capacities[Int(day)]
+  }
 
-  Weekday.all.all(day => kilos_brought(drawn.turns, day) <= drawn.week.plan.capacity(day))
+  Weekday.all.all(day => kilos_brought(drawn.turns, day) <= drawn.week.plan.capacities[Int(day)])
 }
 
 fn kilos_brought(turns: [Turn], day: Weekday) -> i128 {
