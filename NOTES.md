@@ -5,7 +5,8 @@ The brief leaves these open. Each says what the app does today.
 
 - **Does sitting out a draw end a run of misses?** No. A grower keeps their extra olives until they next get a first choice, even into another season.
 - **Is the partners' average rounded?** No. Partners with one olive and two have an olive and a half, and exactly those odds.
-- **Whose ranking do partners use?** Each ranks for themselves. Their entry has the days that all of them ranked, ordered by the sum of their places, with a tie going to the earlier day. Partners see that shared list, so they learn something of each other's days.
+- **Whose ranking do partners use?** Each ranks for themselves. Their entry has the days that all of them ranked, ordered by the sum of their places, with a tie going to the earlier day.
+- **What may partners learn of each other's rankings?** Which days, but not their order. They see the days that they have in common, from Monday to Sunday, or they couldn't know that they have none. So a partner who ranks every day can find out all of the other's days, and if there's only one, that's the whole ranking. To hide even that, the list and its warnings would have to go.
 - **May the manager see rankings before the draw?** No. She sets the days' capacity and may enter her own olives, so she sees no more than a grower does.
 - **What about a small harvest that finds no partners?** It stays out of the jar. That isn't a miss, or entering one kilo a week would earn olives.
 
@@ -27,7 +28,7 @@ The draw:
 - An entry has one olive, and one more for each draw in a row in which it missed its first choice. Partners have their average. Only a draw changes anyone's olives.
 
 Before the draw:
-- Nobody sees another grower's ranking, apart from the list that partners share.
+- Nobody can learn the order of another grower's days. Only their partners can learn which days those are, and only while they're partners.
 - Nobody enters or changes a harvest for someone else.
 - Nobody gets a partner without agreeing to it, and only harvests that are too small for a batch have partners.
 

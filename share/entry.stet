@@ -19,20 +19,21 @@ pub fn Entry.olives(self) -> Int { olives.for_misses(@shares.map(share => share.
 
 pub fn Entry.has_grower(self, id: Str) -> Bool { @shares.any(share => share.grower_id == id) }
 
+// The days that everyone has ranked, ordered by the sum of their places. A tie goes to the earlier
+// day.
 pub fn Entry.choices(self) -> List<Weekday> {
   claim every day: Weekday {
     result.has(day) == @shares.all(share => share.ranking.has(day))
   }
 
   shared_days(@shares.map(share => share.ranking))
+    .sorted_by(day => @shares.sum(share => Int(share.ranking.find(day) else 0)))
 }
 
-// The days that everyone has ranked, ordered by the sum of their places. A tie goes to the earlier
-// day.
+// The days that everyone has ranked, from Monday to Sunday. Partners see these before the draw, so
+// their order mustn't depend on anyone's ranking.
 pub fn shared_days(rankings: [Ranking]) -> List<Weekday> {
   claim every day: Weekday { result.has(day) == rankings.all(ranking => ranking.has(day)) }
 
-  Weekday.all
-    .filter(day => rankings.all(ranking => ranking.has(day)))
-    .sorted_by(day => rankings.sum(ranking => Int(ranking.find(day) else 0)))
+  Weekday.all.filter(day => rankings.all(ranking => ranking.has(day)))
 }

@@ -33,6 +33,8 @@ pub fn own_ranking(db: State, viewer: Grower) -> Ranking? {
 }
 
 // The days that a grower has in common with their partners, who have all agreed to share a batch.
+// A partner can change their own days and look again, so this gives away which days the others
+// chose. It mustn't give away their order too.
 pub fn shared_days(db: State, viewer: Grower) -> List<Weekday> {
   rankings = db.batch_of(viewer.id).filter_map(id => {
     row = try db.rankings.get(id)

@@ -168,8 +168,8 @@ test "two growers become partners, see the days that they share, and part again"
     expect becomes_true(15s, () => ann.is_visible("Your answer is needed"))
     ann.click("Agree to press with bo")
     expect ann.is_visible("Pressing with bo") and ann.is_visible("1 olive in the jar")
-    expect ann.texts(css(`ol[aria-label="Shared days"] li`))
-      == ["1st Wednesday, Mar 10", "2nd Tuesday, Mar 9"]
+    expect ann.texts(css(`ul[aria-label="Shared days"] li`))
+      == ["Tuesday, Mar 9", "Wednesday, Mar 10"]
 
     ann.click("Leave")
     ann.click("Leave the batch")

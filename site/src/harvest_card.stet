@@ -94,6 +94,6 @@ view HarvestForm(open: OpenWeek, saved: Estimate?, on.close) {
 view PrivacyNote() {
   <p class="note muted">
     <Icon name={icons.lock}/>
-    "Until the draw, your ranking is hidden from everyone, even the manager. Partners see the days that they have in common."
+    "Until the draw, your ranking is hidden from everyone, even the manager. Partners can find out which days you chose, but not their order."
   </p>
 }

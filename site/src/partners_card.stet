@@ -5,7 +5,6 @@ import widgets/dialog
 import ../../share/entrant { Party }
 import ../../share/week { Week }
 import ../../src/partners { Candidate, Partnership }
-import ./day_picker { RankedDays }
 import ./wording
 
 pub view PartnersCard(week: Week, partnership: Partnership, my_id: Str) {
@@ -60,7 +59,12 @@ view SharedDays(week: Week, partnership: Partnership) {
     </p>
   } else {
     <h3>"The days you share"</h3>
-    <RankedDays week={week} days={@days} label="Shared days"/>
+    <ul class="shared-days" aria-label="Shared days">
+      for day in @days key day { <li class="badge">{wording.day(week, day)}</li> }
+    </ul>
+    <p class="muted">
+      "The draw tries the day that you like best between you first. Nobody sees that order until then."
+    </p>
   }
   if not @too_small.is_empty() {
     <p class="alert warning">"Your batch won't fit on {wording.any_of(@too_small)}."</p>
