@@ -26,14 +26,92 @@ pub fn Entry.choices(self) -> List<Weekday> {
     result.has(day) == @shares.all(share => share.ranking.has(day))
   }
 
-  shared_days(@shares.map(share => share.ranking))
+  claim is_in_order(@shares, result)
+
+  // A grower who presses alone keeps their own order.
+  claim if @shares.size == 1 { result == @shares[0].ranking }
+
+  // A day is never tried after one that every partner likes less.
+  claim every later in 0..result.size {
+    every at in 0..later {
+      any share in @shares {
+        place_in(share.ranking, result[at]) < place_in(share.ranking, result[later])
+      }
+    }
+  }
+
+  choices = shared_days(@shares.map(share => share.ranking))
     .sorted_by(day => @shares.sum(share => Int(share.ranking.find(day) else 0)))
+  proof keeps_own_order(@shares, choices)
+  proof never_against_everyone(@shares, choices)
+  choices
 }
 
 // The days that everyone has ranked, from Monday to Sunday. Partners see these before the draw, so
 // their order mustn't depend on anyone's ranking.
 pub fn shared_days(rankings: [Ranking]) -> List<Weekday> {
   claim every day: Weekday { result.has(day) == rankings.all(ranking => ranking.has(day)) }
+  claim every later in 0..result.size {
+    every at in 0..later { Int(result[at]) < Int(result[later]) }
+  }
 
   Weekday.all.filter(day => rankings.all(ranking => ranking.has(day)))
+}
+
+// ## What the claims mean
+
+spec fn place_in(ranking: [Weekday], day: Weekday) -> Int { ranking.find(day) else 0 }
+
+spec fn places(shares: [Share], day: Weekday) -> Int {
+  shares.sum(share => place_in(share.ranking, day))
+}
+
+spec fn goes_before(shares: [Share], day: Weekday, other: Weekday) -> Bool {
+  places(shares, day) < places(shares, other)
+    or (places(shares, day) == places(shares, other) and Int(day) < Int(other))
+}
+
+spec fn is_in_order(shares: [Share], days: [Weekday]) -> Bool {
+  every later in 0..days.size {
+    every at in 0..later { goes_before(shares, days[at], days[later]) }
+  }
+}
+
+// ## Lemmas
+
+proof fn finds_own_place(ranking: Ranking, at: Int) {
+  require 0 <= at < ranking.size
+  claim place_in(ranking, ranking[at]) == at
+
+  prove ranking.count(day => day == ranking[at]) <= 1
+
+  count_join(ranking[..at], ranking[at..], day => day == ranking[at])
+}
+
+proof fn keeps_own_order(shares: [Share], days: [Weekday]) {
+  require is_in_order(shares, days)
+  require every day: Weekday { days.has(day) == shares.all(share => share.ranking.has(day)) }
+  claim if shares.size == 1 { days == shares[0].ranking }
+
+  if shares.size == 1 {
+    ranking = shares[0].ranking
+    prove every at in 0..ranking.size { place_in(ranking, ranking[at]) == at } by {
+      finds_own_place(ranking, at)
+    }
+
+    prove every day: Weekday { places(shares, day) == place_in(ranking, day) }
+    same_members_sorted(days, ranking, (a, b) => place_in(ranking, a) < place_in(ranking, b))
+  }
+}
+
+proof fn never_against_everyone(shares: [Share], days: [Weekday]) {
+  require shares.size > 0 and is_in_order(shares, days)
+  require every day in days { shares.all(share => share.ranking.has(day)) }
+  claim every later in 0..days.size {
+    every at in 0..later {
+      any share in shares {
+        place_in(share.ranking, days[at]) < place_in(share.ranking, days[later])
+      }
+    }
+  }
 }
