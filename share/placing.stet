@@ -52,7 +52,7 @@ pub fn load(turns: [Turn], day: Weekday) -> Int {
 
 // ## What the claims mean
 
-spec fn fruit_of(entry: Entry) -> Int { entry.shares.sum(share => Int(share.kilos)) }
+pub spec fn fruit_of(entry: Entry) -> Int { entry.shares.sum(share => Int(share.kilos)) }
 
 pub spec fn fruit_on(turns: [Turn], day: Weekday) -> Int {
   turns.sum(turn => if turn.day == some(day) { fruit_of(turn.entry) } else { 0 })
@@ -63,7 +63,7 @@ spec fn fits(capacities: Capacities, earlier: [Turn], entry: Entry, day: Weekday
 }
 
 // The entry fits on its day and on none that it likes better. It only waits if it fits on none.
-spec fn is_best(capacities: Capacities, earlier: [Turn], entry: Entry, taken: Weekday?) -> Bool {
+pub spec fn is_best(capacities: Capacities, earlier: [Turn], entry: Entry, taken: Weekday?) -> Bool {
   choices = entry.choices()
   day = taken else return choices.all(choice => not fits(capacities, earlier, entry, choice))
   fits(capacities, earlier, entry, day) and any at in 0..choices.size {

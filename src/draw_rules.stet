@@ -3,7 +3,7 @@
 import server/private_rows { Private }
 import ../share/draw { Draw }
 import ../share/entry { Entry }
-import ../share/placing { Turn, fruit_on }
+import ../share/placing { Turn, fruit_of, fruit_on, is_best }
 import ../share/week { Weekday }
 import ./state { State }
 
@@ -39,6 +39,39 @@ pub fn has_ranked_days(drawn: Draw) -> Bool {
     day = turn.day else return true
     turn.entry.shares.all(share => share.ranking.has(day))
   })
+}
+
+pub fn has_best_days(drawn: Draw) -> Bool {
+  claim result == every at, turn in drawn.turns {
+    is_best(drawn.capacities, drawn.turns[..at], turn.entry, turn.day)
+  }
+
+  var brought: [i128; 7] = [0; 7]
+  for at, turn in drawn.turns {
+    invariant every day: Weekday { brought[Int(day)] == fruit_on(drawn.turns[..at], day) }
+    invariant every i in 0..at {
+      is_best(drawn.capacities, drawn.turns[..i], drawn.turns[i].entry, drawn.turns[i].day)
+    }
+
+    kilos = turn.entry.kilos()
+    best = turn.entry.choices()
+      .first_where(day => { brought[Int(day)] + kilos <= drawn.capacities[Int(day)] })
+
+    if turn.day != best { return false }
+    if best is some(day) { brought[Int(day)] += kilos }
+  }
+
+  true
+}
+
+pub fn jar_has_the_batches(drawn: Draw) -> Bool {
+  claim result
+    == (drawn.turns.all(turn => fruit_of(turn.entry) >= drawn.week.plan.smallest_batch)
+      and drawn.left_out.all(entry => fruit_of(entry) < drawn.week.plan.smallest_batch))
+
+  smallest = drawn.week.plan.smallest_batch
+  drawn.turns.all(turn => turn.entry.kilos() >= smallest)
+    and drawn.left_out.all(entry => entry.kilos() < smallest)
 }
 
 pub fn has_nobody_twice(drawn: Draw) -> Bool {

@@ -54,13 +54,37 @@ test "nobody gets a day that they didn't rank" {
   expect rule_against(drawn) == "nobody gets a day that they didn't rank"
 }
 
+test "each entry takes its best remaining day" {
+  // Tuesday has just enough room left for Bo.
+  order = [alone("ann", 700, [:tuesday]), alone("bo", 300, [:tuesday, :monday])]
+  var drawn = draw_of(order)
+  expect has_best_days(drawn)
+  drawn.turns[1].day = each(none, some(Weekday.monday))
+  expect rule_against(drawn) == "each entry takes its best remaining day"
+}
+
+test "an entry can't take the room of one that came out before it" {
+  var drawn = fair_draw()
+  (drawn.turns[0].day, drawn.turns[1].day) = (none, some(:monday))
+  expect rule_against(drawn) == "each entry takes its best remaining day"
+}
+
+test "the jar has just the entries that make a batch" {
+  (whole, short) = (alone("ann", 300, [:monday]), alone("bo", 299, [:monday]))
+  expect jar_has_the_batches(draw_of([whole], left_out: [short]))
+  drawn = each(draw_of([whole, short]), draw_of([], left_out: [whole, short]))
+  expect rule_against(drawn) == "the jar has just the entries that make a batch"
+}
+
 test "nobody is placed twice" {
   expect rule_against(draw_of([partners(), partners()])) == "nobody is placed twice"
 }
 
 test "a draw can't split partners, drop an entry or alter one" {
+  split = draw_of([ann()], left_out: [alone("bo", 200, [:monday]), alone("cy", 200, [:monday])])
+  expect rule_against(split).starts_with("a draw closes the open week")
+
   order: List<Entry> = each(
-    [ann(), alone("bo", 200, [:monday]), alone("cy", 200, [:monday])],
     [partners()],
     [alone("ann", 600, [:monday]), partners()],
     [alone("ann", 700, [:tuesday]), partners()],

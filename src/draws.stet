@@ -3,11 +3,13 @@ import calls { Seen }
 import time { Date }
 import server/backend { Now, ServerZone, Staff, User }
 import ../share/draw { Draw, Outcome }
+import ../share/entry { Entry }
 import ../share/placing
 import ../share/week { Week }
 import ./access
 import ./access { Grower }
 import ./account
+import ./draw_rules
 import ./jar
 import ./state { State }
 import ./weeks
@@ -28,20 +30,28 @@ export mutation make(manager: Staff, edit db: State, now: Now, zone: ServerZone,
 
 pub fn hold(edit db: State, week: Week, today: Date, drawn_at: Moment, drawn_by: Str) {
   entries = access.close_and_unseal(edit db)
+  db.record(draw_from(entries, week, today, drawn_at, drawn_by))
+}
+
+fn draw_from(entries: [Entry], week: Week, today: Date, drawn_at: Moment, drawn_by: Str) -> Draw {
+  // The proofs of `State.rules` rest on these.
+  claim if succeeds { draw_rules.fits_the_mill(result) and draw_rules.has_ranked_days(result) }
+  claim if succeeds { draw_rules.has_best_days(result) and draw_rules.jar_has_the_batches(result) }
+
   in_jar = entries.filter(entry => week.plan.is_a_batch(entry.kilos()))
   if in_jar.is_empty() {
     fail calls.invalid("The jar is empty, so there's nothing to draw.")
   }
 
   capacities = week.capacities_after(today)
-  db.record(Draw {
+  Draw {
     week,
     drawn_at,
     drawn_by,
     capacities,
     turns: placing.place(capacities, jar.pull_all(in_jar)),
     left_out: entries.filter(entry => not week.plan.is_a_batch(entry.kilos())),
-  })
+  }
 }
 
 export query one(user: User, db: State, monday: Date) -> Draw {

@@ -101,6 +101,14 @@ pub State is saved_state.Stored {
     kept_rankings = tx.keeps_rule("nobody gets a day that they didn't rank", is_ranked)
     proved require kept_rankings
 
+    is_best = all_new_draws(before, after, draw_rules.has_best_days)
+    kept_best_days = tx.keeps_rule("each entry takes its best remaining day", is_best)
+    proved require kept_best_days
+
+    has_batches = all_new_draws(before, after, draw_rules.jar_has_the_batches)
+    kept_batches = tx.keeps_rule("the jar has just the entries that make a batch", has_batches)
+    proved require kept_batches
+
     tx.guard_rule(
       "nobody is placed twice",
       all_new_draws(before, after, draw_rules.has_nobody_twice),
