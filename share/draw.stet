@@ -1,6 +1,6 @@
 // The record of a draw. It never changes, and every grower may see all of it.
 import json { Json }
-import time { TimeOfDay }
+import time { Date, TimeOfDay }
 import ./entry { Entry, Share }
 import ./olives { Misses }
 import ./placing
@@ -11,6 +11,9 @@ pub data Draw {
   week: Week,
   drawn_at: Moment,
   drawn_by: Text,
+
+  // The date at the mill, since the rules can't read its time zone. Older draws don't have it.
+  drawn_on: Date? = none,
 
   // These are the plan's, with 0 for each day that had already begun.
   capacities: Capacities,

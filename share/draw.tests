@@ -1,10 +1,18 @@
 import ./entry { alone, share }
-import ./week { at_hour, usual_plan, week_of }
+import ./week { at_hour, march, test_time, usual_plan, week_of }
 
 pub fn draw_of(order: [Entry], left_out: List<Entry> = []) -> Draw {
   capacities = usual_plan().capacities
   turns = placing.place(capacities, order)
-  Draw { week: week_of(8), drawn_at: Moment.epoch(), drawn_by: "Boss", capacities, turns, left_out }
+  Draw {
+    week: week_of(8),
+    drawn_at: test_time(),
+    drawn_by: "Boss",
+    drawn_on: march(1),
+    capacities,
+    turns,
+    left_out,
+  }
 }
 
 // Monday and Tuesday hold 1,000 kg each.

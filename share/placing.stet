@@ -12,11 +12,12 @@ pub fn place(capacities: Capacities, order: [Entry]) -> List<Turn> {
   claim result.map(turn => turn.entry) == order
   claim every at, turn in result { is_best(capacities, result[..at], turn.entry, turn.day) }
 
-  // No day gets more than the mill can press, and nobody gets a day that they didn't rank.
+  // No day gets more than the mill can press, and nobody gets one that's shut or that they didn't
+  // rank.
   claim every day: Weekday { fruit_on(result, day) <= capacities[Int(day)] }
   claim every turn in result {
     if turn.day is some(day) {
-      every share in turn.entry.shares { share.ranking.has(day) }
+      capacities[Int(day)] > 0 and every share in turn.entry.shares { share.ranking.has(day) }
     }
   }
 
@@ -33,7 +34,7 @@ pub fn place(capacities: Capacities, order: [Entry]) -> List<Turn> {
 fn best_day(capacities: Capacities, earlier: [Turn], entry: Entry) -> Weekday? {
   claim is_best(capacities, earlier, entry, result)
   claim if result is some(day) {
-    every share in entry.shares { share.ranking.has(day) }
+    capacities[Int(day)] > 0 and every share in entry.shares { share.ranking.has(day) }
   }
 
   entry.choices().first_where(day => entry.kilos() <= room_left(capacities, earlier, day))
@@ -63,7 +64,12 @@ spec fn fits(capacities: Capacities, earlier: [Turn], entry: Entry, day: Weekday
 }
 
 // The entry fits on its day and on none that it likes better. It only waits if it fits on none.
-pub spec fn is_best(capacities: Capacities, earlier: [Turn], entry: Entry, taken: Weekday?) -> Bool {
+pub spec fn is_best(
+  capacities: Capacities,
+  earlier: [Turn],
+  entry: Entry,
+  taken: Weekday?,
+) -> Bool {
   choices = entry.choices()
   day = taken else return choices.all(choice => not fits(capacities, earlier, entry, choice))
   fits(capacities, earlier, entry, day) and any at in 0..choices.size {

@@ -1,5 +1,6 @@
 // A week at the mill: its days, and how much fruit each can take.
 import json { Json }
+import time
 import time { Date, TimeOfDay }
 
 pub table Weekday | label: Str {
@@ -44,6 +45,8 @@ pub data Week { monday: Monday, plan: Plan }
 pub Week is Json
 
 pub fn Week.date_of(self, day: Weekday) -> Date {
+  claim time.days_between(@monday, result) == Int(day)
+
   @monday.plus_days(Int(day)) else panic("no week is opened in the year 9999")
 }
 
@@ -59,7 +62,8 @@ pub fn Week.days_ahead(self, today: Date) -> List<Weekday> {
 
 pub fn Week.capacities_after(self, today: Date) -> Capacities {
   claim every day: Weekday {
-    result[Int(day)] == if @date_of(day) > today { @plan.capacity(day) } else { 0 }
+    is_ahead = time.days_between(today, @monday) + Int(day) > 0
+    result[Int(day)] == if is_ahead { @plan.capacities[Int(day)] } else { 0 }
   }
 
   Weekday.all.map(day => if @date_of(day) > today { @plan.capacity(day) } else { 0 })

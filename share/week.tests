@@ -1,6 +1,8 @@
 // Scenes start on Monday, March 1, 2027.
 pub fn march(day: Int) -> Date { Date.of(2027, 3, day) else panic("no such day") }
 
+pub fn test_time() -> Moment { march(1).start_of_day() + 9h }
+
 pub fn at_hour(hour: Int) -> TimeOfDay { TimeOfDay.of(hour, 0, 0) else panic("no such hour") }
 
 // The mill presses on Monday, Tuesday and Wednesday, from 8:00 to 18:00.

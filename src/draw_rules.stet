@@ -1,5 +1,6 @@
 // The rules about draws, which `State.rules` tests after every change. They work out their own
 // answers, and don't call the code that makes a draw, so that a bug there can't be here too.
+import time
 import server/private_rows { Private }
 import ../share/draw { Draw }
 import ../share/entry { Entry }
@@ -39,6 +40,28 @@ pub fn has_ranked_days(drawn: Draw) -> Bool {
     day = turn.day else return true
     turn.entry.shares.all(share => share.ranking.has(day))
   })
+}
+
+pub fn has_no_begun_day(drawn: Draw) -> Bool {
+  drawn.turns.all(turn => is_ahead(drawn, turn.day else return true))
+}
+
+// Nor is any room held back, which would make an entry miss a day that it should have had.
+pub fn offers_the_days_ahead(drawn: Draw) -> Bool {
+  Weekday.all.all(day => {
+    planned = drawn.week.plan.capacities[Int(day)]
+    drawn.capacities[Int(day)] == if is_ahead(drawn, day) { planned } else { 0 }
+  })
+}
+
+fn is_ahead(drawn: Draw, day: Weekday) -> Bool {
+  drawn.drawn_on is some(today) and time.days_between(today, drawn.week.monday) + Int(day) > 0
+}
+
+// A time zone's date is never more than a day from UTC's.
+pub fn is_dated_today_somewhere(drawn: Draw) -> Bool {
+  today = drawn.drawn_on else return false
+  -1 <= time.days_between(time.date(drawn.drawn_at), today) <= 1
 }
 
 pub fn has_best_days(drawn: Draw) -> Bool {

@@ -1,7 +1,7 @@
 // These tests break each rule on purpose, as rules.tests does.
 import ../share/draw { draw_of }
 import ../share/entry { alone, share }
-import ../share/week { march, week_of }
+import ../share/week { march, test_time, week_of }
 import ./draws
 import ./rules { broken_rule, put_harvest }
 import ./state { Harvest }
@@ -52,6 +52,28 @@ test "nobody gets a day that they didn't rank" {
   var drawn = fair_draw()
   drawn.turns[1].day = :tuesday
   expect rule_against(drawn) == "nobody gets a day that they didn't rank"
+}
+
+test "nobody gets a day that has begun" {
+  on_sunday = Draw { ..fair_draw(), drawn_on: march(7) }
+  expect has_no_begun_day(on_sunday) and offers_the_days_ahead(on_sunday)
+  drawn = Draw { ..on_sunday, drawn_on: each(some(march(8)), some(march(20)), none) }
+  expect rule_against(drawn) == "nobody gets a day that has begun"
+}
+
+test "a draw offers just the plan's days ahead" {
+  var drawn = fair_draw()
+  drawn.capacities[2] = each(0, 599, 601)
+  expect rule_against(drawn) == "a draw offers just the plan's days ahead"
+}
+
+test "a draw has the time and the date that it was made" {
+  backdated = Draw { ..fair_draw(), drawn_at: test_time() - 1s }
+  expect rule_against(backdated) == "a draw has the time that it was made"
+
+  dated = [-2, -1, 1, 2].map(days => Draw { ..fair_draw(), drawn_on: march(1).plus_days(days) })
+  wrong_date = "a draw has the date that it was made"
+  expect dated.map(drawn => rule_against(drawn)) == [wrong_date, "", "", wrong_date]
 }
 
 test "each entry takes its best remaining day" {
@@ -109,7 +131,8 @@ test "only a manager loads the sample, into an unused mill, with no real grower 
   made_up = draw_of([alone("sample-1", 400, [:monday])])
   expect broken_rule(State {}, "boss", db => db.record(made_up)) == ""
   expect broken_rule(State {}, "ann", db => db.record(made_up)) != ""
-  expect broken_rule(State {}, "boss", db => db.record(fair_draw())) != ""
+  expect broken_rule(State {}, "boss", db => db.record(fair_draw()))
+    == "the sample has no real grower in it"
   expect rule_against(made_up) != ""
 }
 
@@ -117,6 +140,6 @@ test "a draw for a thousand growers keeps every rule" {
   var before = State { open_week: week_of(8) }
   for number in 0..1_000 { put_harvest(edit before, "grower {number}", 300) }
   expect broken_rule(before, "boss", db => {
-    draws.hold(edit db, week_of(8), march(1), Moment.epoch(), "Boss")
+    draws.hold(edit db, week_of(8), march(1), test_time(), "Boss")
   }) == ""
 }

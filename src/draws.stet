@@ -18,6 +18,11 @@ import ./weeks
 // came out unless it stands.
 // allow(mass-assignment): `seen` is only compared.
 export mutation make(manager: Staff, edit db: State, now: Now, zone: ServerZone, seen: Seen<Week>) {
+  // The rules go by this date, but can only tell that it's today somewhere.
+  claim if succeeds {
+    db.draws.row(seen.value.monday)?.drawn_on == zone.to_local(now).date
+  }
+
   week = weeks.still_open(db, seen.value.monday)
   seen.check_unchanged(week)
   today = zone.to_local(now).date
@@ -35,8 +40,21 @@ pub fn hold(edit db: State, week: Week, today: Date, drawn_at: Moment, drawn_by:
 
 fn draw_from(entries: [Entry], week: Week, today: Date, drawn_at: Moment, drawn_by: Str) -> Draw {
   // The proofs of `State.rules` rest on these.
-  claim if succeeds { draw_rules.fits_the_mill(result) and draw_rules.has_ranked_days(result) }
-  claim if succeeds { draw_rules.has_best_days(result) and draw_rules.jar_has_the_batches(result) }
+  claim if succeeds {
+    result.week == week and result.drawn_at == drawn_at and result.drawn_on == today
+  }
+
+  claim if succeeds {
+    draw_rules.offers_the_days_ahead(result) and draw_rules.has_no_begun_day(result)
+  }
+
+  claim if succeeds {
+    draw_rules.fits_the_mill(result) and draw_rules.has_ranked_days(result)
+  }
+
+  claim if succeeds {
+    draw_rules.has_best_days(result) and draw_rules.jar_has_the_batches(result)
+  }
 
   in_jar = entries.filter(entry => week.plan.is_a_batch(entry.kilos()))
   if in_jar.is_empty() {
@@ -48,6 +66,7 @@ fn draw_from(entries: [Entry], week: Week, today: Date, drawn_at: Moment, drawn_
     week,
     drawn_at,
     drawn_by,
+    drawn_on: today,
     capacities,
     turns: placing.place(capacities, jar.pull_all(in_jar)),
     left_out: entries.filter(entry => not week.plan.is_a_batch(entry.kilos())),

@@ -108,6 +108,18 @@ test "a late draw doesn't give out a day that has begun" {
   })
 }
 
+test "a day begins at the mill's midnight, and not at UTC's" {
+  play(() => {
+    // The draw is at 22:00 UTC on Sunday for a mill in the east, and 03:00 on Monday in the west.
+    (zone, hours, day) = each(("EEE-3", 13, Weekday.tuesday), ("WWW+5", 18, Weekday.monday))
+    kill()
+    start(["TZ={zone}"])
+    (manager, _) = (open_usual_week(), entered("ann", 400, [:monday, :tuesday]))
+    wait((6 * 24 + hours) * 1h)
+    expect day_of(draw_week(manager), "ann") == day
+  })
+}
+
 test "two managers who draw at once make one draw, and a last-second entry is in it or refused" {
   play(() => {
     simulate(only: [], () => {

@@ -1,7 +1,6 @@
 // The rules about entering, which `State.rules` tests after every change.
 import server/saved_state { Tx }
 import ./roles { Role }
-import ./sample
 import ./sample { is_sample }
 import ./state { State, proposal_key }
 
@@ -12,11 +11,8 @@ pub fn only_own_name(before: State, after: State, tx: Tx) -> Bool {
 }
 
 // Loading the sample enters and draws for made-up growers, and touches no real one.
-pub fn is_loading_sample(before: State, after: State, tx: Tx) -> Bool {
-  is_manager(tx)
-    and sample.is_unused(before)
-    and after.draws.size() > 0
-    and after.proposals.size() == 0
+pub fn is_all_sample(after: State) -> Bool {
+  after.proposals.size() == 0
     and after.harvests.all().keys().all(id => is_sample(id))
     and after.rankings.all().keys().all(id => is_sample(id))
     and after.misses.all().keys().all(id => is_sample(id))

@@ -3,7 +3,7 @@
 import server/private_rows { Private }
 import server/saved_state
 import ../share/entry { Ranking }
-import ../share/week { week_of }
+import ../share/week { test_time, week_of }
 import ./state { Harvest, Proposal }
 
 // Returns the rule that stops this edit, or "" if none does. "boss" is the manager, and "mal"
@@ -15,7 +15,7 @@ pub fn broken_rule(before: State, user_id: Str, make_edit: fn(edit State)) -> Te
     else => Role.grower
   }
 
-  var after = copy before, tx = saved_state.fake_tx(user_id, Moment.epoch(), role.rank())
+  var after = copy before, tx = saved_state.fake_tx(user_id, test_time(), role.rank())
   make_edit(edit after)
   saved_state.run_rules(before, after, edit tx)
   if tx.broken_rule is some(rule) { "{rule.text()}" } else { "" }

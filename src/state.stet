@@ -15,6 +15,7 @@ import ./draw_rules
 import ./draw_rules { all_new_draws }
 import ./roles { Role }
 import ./rules
+import ./sample
 
 pub type UserName = Text
   where not it.is_blank() and it.char_count() <= 100, "Enter a name of up to 100 characters."
@@ -101,6 +102,14 @@ pub State is saved_state.Stored {
     kept_rankings = tx.keeps_rule("nobody gets a day that they didn't rank", is_ranked)
     proved require kept_rankings
 
+    is_in_time = all_new_draws(before, after, draw_rules.has_no_begun_day)
+    kept_in_time = tx.keeps_rule("nobody gets a day that has begun", is_in_time)
+    proved require kept_in_time
+
+    is_all_offered = all_new_draws(before, after, draw_rules.offers_the_days_ahead)
+    kept_offer = tx.keeps_rule("a draw offers just the plan's days ahead", is_all_offered)
+    proved require kept_offer
+
     is_best = all_new_draws(before, after, draw_rules.has_best_days)
     kept_best_days = tx.keeps_rule("each entry takes its best remaining day", is_best)
     proved require kept_best_days
@@ -114,8 +123,19 @@ pub State is saved_state.Stored {
       all_new_draws(before, after, draw_rules.has_nobody_twice),
     )
 
-    // The rest are about who did what, which nobody has done for the sample.
-    if rules.is_loading_sample(before, after, tx) { return }
+    // An unused mill has no entries, so a draw there has to be the sample's. The other rules are
+    // about who did what, which nobody has done for the sample.
+    if is_manager and sample.is_unused(before) and draws.size() > 0 {
+      tx.guard_rule("the sample has no real grower in it", rules.is_all_sample(after))
+      return
+    }
+
+    is_now = all_new_draws(before, after, drawn => drawn.drawn_at == tx.now)
+    kept_time = tx.keeps_rule("a draw has the time that it was made", is_now)
+    proved require kept_time
+
+    is_today = all_new_draws(before, after, draw_rules.is_dated_today_somewhere)
+    tx.guard_rule("a draw has the date that it was made", is_today)
 
     tx.guard_rule("nobody enters for someone else", rules.only_own_harvest(before, after, tx))
     tx.guard_rule("a newcomer can't enter", rules.only_growers_enter(before, after, tx))
