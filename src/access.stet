@@ -7,6 +7,7 @@ import ../share/entry
 import ../share/entry { Entry, Ranking, Share }
 import ../share/week { Weekday }
 import ./account
+import ./roll_call
 import ./roles { Role }
 import ./state { State }
 
@@ -48,6 +49,7 @@ pub fn shared_days(db: State, viewer: Grower) -> List<Weekday> {
 // to act on them.
 pub fn close_and_unseal(edit db: State) -> List<Entry> {
   claim db.open_week is none
+  claim roll_call.is_roll_call(old db, result)
 
   entries = db.batches().map(ids => Entry { shares: ids.map(id => unsealed_share(db, id)) })
   db.close_week()
@@ -55,6 +57,8 @@ pub fn close_and_unseal(edit db: State) -> List<Entry> {
 }
 
 fn unsealed_share(db: State, id: Str) -> Share {
+  claim result.grower_id == id and roll_call.is_own_share(db, result)
+
   harvest = db.harvests.get(id) else panic("a batch only has growers who have entered")
   row = db.rankings.get(id) else panic("a harvest is saved with its ranking")
   Share {

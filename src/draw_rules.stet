@@ -1,9 +1,7 @@
 // The rules about draws, which `State.rules` tests after every change. They work out their own
 // answers, and don't call the code that makes a draw, so that a bug there can't be here too.
 import time
-import server/private_rows { Private }
 import ../share/draw { Draw }
-import ../share/entry { Entry }
 import ../share/placing { Turn, fruit_of, fruit_on, is_best }
 import ../share/week { Weekday }
 import ./state { State }
@@ -97,35 +95,10 @@ pub fn jar_has_the_batches(drawn: Draw) -> Bool {
     and drawn.left_out.all(entry => entry.kilos() < smallest)
 }
 
-pub fn has_nobody_twice(drawn: Draw) -> Bool {
-  ids = drawn.entries().flat_map(entry => entry.shares.map(share => share.grower_id))
-  Set.of(ids).size == ids.size
-}
-
 pub fn closes_the_week(before: State, after: State) -> Bool {
   after.draws.all_changes(before.draws, (monday, _, now) => {
     drawn = now else return true
-    drawn.week.monday == monday and after.open_week is none and is_as_entered(before, drawn)
-  })
-}
-
-// With nobody there twice, the count shows that nobody is missing.
-fn is_as_entered(before: State, drawn: Draw) -> Bool {
-  before.open_week == drawn.week
-    and drawn.entries().sum(entry => Int(entry.shares.size)) == before.harvests.size()
-    and drawn.entries().all(entry => is_whole_batch(before, entry))
-}
-
-// An entry has all of a batch's partners and nobody else, each with their own kilos, days and
-// olives.
-fn is_whole_batch(before: State, entry: Entry) -> Bool {
-  ids = entry.shares.map(share => share.grower_id).sorted()
-  entry.shares.all(share => {
-    id = share.grower_id
-    before.batch_of(id).sorted() == ids
-      and before.harvests.get(id)?.kilos == share.kilos
-      and before.rankings.get(id) == Private(id, share.ranking)
-      and (before.misses.get(id) else 0) == share.misses
+    drawn.week.monday == monday and before.open_week == drawn.week and after.open_week is none
   })
 }
 

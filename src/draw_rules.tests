@@ -1,6 +1,6 @@
 // These tests break each rule on purpose, as rules.tests does.
 import ../share/draw { draw_of }
-import ../share/entry { alone, share }
+import ../share/entry { Entry, alone, share }
 import ../share/week { march, test_time, week_of }
 import ./draws
 import ./rules { broken_rule, put_harvest }
@@ -99,27 +99,44 @@ test "the jar has just the entries that make a batch" {
 }
 
 test "nobody is placed twice" {
-  expect rule_against(draw_of([partners(), partners()])) == "nobody is placed twice"
-}
-
-test "a draw can't split partners, drop an entry or alter one" {
-  split = draw_of([ann()], left_out: [alone("bo", 200, [:monday]), alone("cy", 200, [:monday])])
-  expect rule_against(split).starts_with("a draw closes the open week")
-
-  order: List<Entry> = each(
-    [partners()],
-    [alone("ann", 600, [:monday]), partners()],
-    [alone("ann", 700, [:tuesday]), partners()],
-    [alone("ann", 700, [:monday], misses: 3), partners()],
+  bo_twice = Entry { shares: ["bo", "cy", "bo"].map(id => share(id, 200, [:monday])) }
+  drawn = each(
+    draw_of([partners(), partners()]),
+    draw_of([ann(), bo_twice]),
+    draw_of([ann(), partners()], left_out: [alone("cy", 200, [:monday])]),
   )
 
-  expect rule_against(draw_of(order)).starts_with("a draw closes the open week")
+  expect rule_against(drawn) == "nobody is placed twice"
+}
+
+test "a draw can't split partners, or give someone a partner" {
+  (bo, cy) = (alone("bo", 200, [:monday]), alone("cy", 200, [:monday]))
+  drawn = each(
+    draw_of([ann()], left_out: [bo, cy]),
+    draw_of([Entry { shares: ann().shares + bo.shares }], left_out: [cy]),
+    draw_of([Entry { shares: ann().shares + partners().shares }]),
+  )
+
+  expect rule_against(drawn) == "partners are drawn as one entry, with nobody else"
+}
+
+test "a draw can't drop an entry, or alter one" {
+  expect rule_against(draw_of([partners()])) == "nobody who entered is left off a draw"
+
+  altered = each(
+    alone("ann", 600, [:monday]),
+    alone("ann", 700, [:tuesday]),
+    alone("ann", 700, [:monday], misses: 3),
+  )
+
+  expect rule_against(draw_of([altered, partners()]))
+    == "a draw has each grower's own kilos, days and olives"
 }
 
 test "a draw is of the open week, and closes it" {
-  expect rule_against(Draw { ..fair_draw(), week: week_of(15) }).starts_with("a draw closes")
-  expect broken_rule(before_draw(), "boss", db => db.record(fair_draw()))
-    .starts_with("a draw closes")
+  rule = "a draw is of the open week, and closes it"
+  expect rule_against(Draw { ..fair_draw(), week: week_of(15) }) == rule
+  expect broken_rule(before_draw(), "boss", db => db.record(fair_draw())) == rule
 }
 
 test "only a draw changes anyone's olives" {

@@ -11,6 +11,7 @@ import ./access { Grower }
 import ./account
 import ./draw_rules
 import ./jar
+import ./roll_call
 import ./state { State }
 import ./weeks
 
@@ -35,11 +36,14 @@ export mutation make(manager: Staff, edit db: State, now: Now, zone: ServerZone,
 
 pub fn hold(edit db: State, week: Week, today: Date, drawn_at: Moment, drawn_by: Str) {
   entries = access.close_and_unseal(edit db)
-  db.record(draw_from(entries, week, today, drawn_at, drawn_by))
+  drawn = draw_from(entries, week, today, drawn_at, drawn_by)
+  proof roll_call.order_is_ignored(old db, drawn.entries(), entries)
+  db.record(drawn)
 }
 
 fn draw_from(entries: [Entry], week: Week, today: Date, drawn_at: Moment, drawn_by: Str) -> Draw {
   // The proofs of `State.rules` rest on these.
+  claim if succeeds { is_permutation(result.entries(), entries) }
   claim if succeeds {
     result.week == week and result.drawn_at == drawn_at and result.drawn_on == today
   }

@@ -13,6 +13,7 @@ import ../share/olives { Misses }
 import ../share/week { Kilos, Week }
 import ./draw_rules
 import ./draw_rules { all_new_draws }
+import ./roll_call
 import ./roles { Role }
 import ./rules
 import ./sample
@@ -118,10 +119,9 @@ pub State is saved_state.Stored {
     kept_batches = tx.keeps_rule("the jar has just the entries that make a batch", has_batches)
     proved require kept_batches
 
-    tx.guard_rule(
-      "nobody is placed twice",
-      all_new_draws(before, after, draw_rules.has_nobody_twice),
-    )
+    is_once = all_new_draws(before, after, drawn => roll_call.has_nobody_twice(drawn.entries()))
+    kept_once = tx.keeps_rule("nobody is placed twice", is_once)
+    proved require kept_once
 
     // An unused mill has no entries, so a draw there has to be the sample's. The other rules are
     // about who did what, which nobody has done for the sample.
@@ -146,10 +146,30 @@ pub State is saved_state.Stored {
       rules.partners_agreed(before, after, tx),
     )
     tx.guard_rule("only small harvests have partners", rules.partners_are_small(before, after))
-    tx.guard_rule(
-      "a draw closes the open week, and has just what was entered",
-      draw_rules.closes_the_week(before, after),
+
+    is_closed = draw_rules.closes_the_week(before, after)
+    kept_closed = tx.keeps_rule("a draw is of the open week, and closes it", is_closed)
+    proved require kept_closed
+
+    are_together = all_new_draws(
+      before,
+      after,
+      drawn => roll_call.keeps_partners_together(before, drawn.entries()),
     )
+    kept_together = tx.keeps_rule("partners are drawn as one entry, with nobody else", are_together)
+    proved require kept_together
+
+    has_everyone =
+      all_new_draws(before, after, drawn => roll_call.has_everyone(before, drawn.entries()))
+    kept_everyone = tx.keeps_rule("nobody who entered is left off a draw", has_everyone)
+    proved require kept_everyone
+
+    is_as_entered =
+      all_new_draws(before, after, drawn => roll_call.is_as_entered(before, drawn.entries()))
+    kept_as_entered =
+      tx.keeps_rule("a draw has each grower's own kilos, days and olives", is_as_entered)
+    proved require kept_as_entered
+
     tx.guard_rule(
       "only a draw changes anyone's olives",
       draw_rules.olives_follow_draws(before, after),
@@ -159,11 +179,50 @@ pub State is saved_state.Stored {
 
 pub fn State.misses_of(self, grower_id: Str) -> Misses { @misses.get(grower_id) else 0 }
 
+// Both have entered, in the same batch. A grower who has entered counts as their own partner.
+pub spec fn State.are_partners(self, a: Str, b: Str) -> Bool {
+  @harvests.row(a) is some(one) and @harvests.row(b) is some(other) and one.batch == other.batch
+}
+
 // The growers who have entered, grouped with their partners.
 pub fn State.batches(self) -> List<List<Text>> {
+  claim every ids in result { ids.size > 0 and ids.all_distinct(id => id) }
+  claim every ids in result {
+    every id in ids {
+      every other: Text { ids.has(other) == @are_partners(id, other) }
+    }
+  }
+
+  claim every j in 0..result.size {
+    every i in 0..j {
+      every id in result[i] { not result[j].has(id) }
+    }
+  }
+
+  claim every id: Text {
+    if @harvests.row(id) is not none { result.any(ids => ids.has(id)) }
+  }
+
+  rows = @harvests.all().to_list()
+  prove rows.all_distinct(row => row.0)
+  prove every id: Text {
+    if @harvests.row(id) is not none { rows.any(row => row.0 == id) }
+  }
+
   var by_batch = Map<Text, List<Text>>()
-  for row in @harvests.all() {
-    by_batch.get_or_insert(row.value().batch, []).push(row.key())
+  for at, (grower_id, harvest) in rows {
+    invariant every _, ids in by_batch { ids.size > 0 and ids.all_distinct(id => id) }
+    invariant every batch, ids in by_batch {
+      every id in ids {
+        @harvests.row(id)?.batch == batch and any i in 0..at { rows[i].0 == id }
+      }
+    }
+
+    invariant every i in 0..at {
+      by_batch.get(rows[i].1.batch) is some(ids) and ids.has(rows[i].0)
+    }
+
+    by_batch.get_or_insert(harvest.batch, []).push(grower_id)
   }
 
   by_batch.values()
@@ -171,6 +230,8 @@ pub fn State.batches(self) -> List<List<Text>> {
 
 // A grower and their partners. It's empty if they haven't entered.
 pub fn State.batch_of(self, grower_id: Str) -> List<Text> {
+  claim every id: Text { result.has(id) == @are_partners(grower_id, id) }
+
   harvest = @harvests.get(grower_id) else return []
   @harvests.all_with_key(it => it.batch, harvest.batch).keys()
 }
