@@ -2,6 +2,7 @@
 // answers, and don't call the code that makes a draw, so that a bug there can't be here too.
 import time
 import ../share/draw { Draw }
+import ../share/olives { Misses }
 import ../share/placing { Turn, fruit_of, fruit_on, is_best }
 import ../share/week { Weekday }
 import ./state { State }
@@ -102,7 +103,47 @@ pub fn closes_the_week(before: State, after: State) -> Bool {
   })
 }
 
-pub fn olives_follow_draws(before: State, after: State) -> Bool {
-  has_new_draw = after.draws.size() > before.draws.size()
-  after.misses.all_changes(before.misses, (id, _, _) => has_new_draw and before.harvests.has(id))
+// ## Olives
+
+pub fn gives_earned_olives(before: State, after: State, drawn: Draw) -> Bool {
+  claim result == every turn in drawn.turns {
+    every share in turn.entry.shares {
+      (after.misses.row(share.grower_id) else 0)
+        == misses_earned(turn, before.misses.row(share.grower_id) else 0)
+    }
+  }
+
+  drawn.turns.all(turn => turn.entry.shares.all(share => {
+    id = share.grower_id
+    (after.misses.get(id) else 0) == misses_earned(turn, before.misses.get(id) else 0)
+  }))
+}
+
+pub fn misses_earned(turn: Turn, earlier: Misses) -> Int {
+  match turn.entry.choices().first() {
+    none => earlier
+    some(first) if turn.day == first => 0
+    some(_) => earlier + 1
+  }
+}
+
+pub fn only_jar_changes_olives(before: State, after: State) -> Bool {
+  in_jar = growers_just_drawn(before, after)
+  after.misses.all_changes(before.misses, (id, _, _) => in_jar.has(id))
+}
+
+// Another rule says that a new draw can only be of the week that was open.
+fn growers_just_drawn(before: State, after: State) -> Set<Text> {
+  claim every id: Text {
+    result.has(id)
+      == (before.open_week is some(open)
+        and before.draws.row(open.monday) is none
+        and after.draws.row(open.monday) is some(saved)
+        and saved.turns.any(turn => turn.entry.has_grower(id)))
+  }
+
+  week = before.open_week else return Set()
+  if before.draws.has(week.monday) { return Set() }
+  drawn = after.draws.get(week.monday) else return Set()
+  Set.of(drawn.turns.flat_map(turn => turn.entry.shares.map(share => share.grower_id)))
 }

@@ -139,9 +139,48 @@ test "a draw is of the open week, and closes it" {
   expect broken_rule(before_draw(), "boss", db => db.record(fair_draw())) == rule
 }
 
-test "only a draw changes anyone's olives" {
-  expect broken_rule(before_draw(), each("ann", "boss"), db => db.misses.put("ann", 5))
-    == "only a draw changes anyone's olives"
+// Ann gets her first choice, Bo and Cy miss theirs, and Di has too little for the jar. Each had two
+// extra olives. Then someone's count is changed, in the same change as the draw.
+fn rule_against_misses(id: Str, misses: Misses) -> Text {
+  var before = before_draw(), drawn = fair_draw()
+  put_harvest(edit before, "di", 50)
+  for grower in ["ann", "bo", "cy", "di", "ed"] { before.misses.put(grower, 2) }
+  for edit turn in drawn.turns {
+    for edit share in turn.entry.shares { share.misses = 2 }
+  }
+
+  drawn.left_out.push(alone("di", 50, [:monday], misses: 2))
+  broken_rule(before, "boss", db => {
+    db.close_week()
+    db.record(drawn)
+    db.misses.put(id, misses)
+  })
+}
+
+test "a draw leaves each grower the olives that they earned" {
+  (id, earned) = each(("ann", 0), ("bo", 3), ("cy", 3))
+  for misses in 0..=4 {
+    rule = if misses == earned {
+      ""
+    } else {
+      "a draw leaves each grower the olives that they earned"
+    }
+
+    expect rule_against_misses(id, misses) == rule
+  }
+}
+
+test "olives only change for those in a draw's jar" {
+  rule = "olives only change for those in a draw's jar"
+  expect broken_rule(before_draw(), each("ann", "boss"), db => db.misses.put("ann", 5)) == rule
+  for id in ["di", "ed"] {
+    expect [0, 2, 3].map(misses => rule_against_misses(id, misses)) == [rule, "", rule]
+  }
+}
+
+test "partners with no day in common have earned nothing, and lost nothing" {
+  apart = Entry { shares: [share("bo", 200, [:monday]), share("cy", 200, [:tuesday])] }
+  expect misses_earned(Turn { entry: apart, day: none }, 2) == 2
 }
 
 test "only a manager loads the sample, into an unused mill, with no real grower in it" {

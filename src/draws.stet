@@ -35,9 +35,20 @@ export mutation make(manager: Staff, edit db: State, now: Now, zone: ServerZone,
 }
 
 pub fn hold(edit db: State, week: Week, today: Date, drawn_at: Moment, drawn_by: Str) {
+  claim if succeeds {
+    db.draws.row(week.monday) is some(saved) and draw_rules.gives_earned_olives(old db, db, saved)
+  }
+
   entries = access.close_and_unseal(edit db)
   drawn = draw_from(entries, week, today, drawn_at, drawn_by)
   proof roll_call.order_is_ignored(old db, drawn.entries(), entries)
+  prove every at, turn in drawn.turns { identical(drawn.entries()[at], turn.entry) }
+  prove every turn in drawn.turns {
+    every share in turn.entry.shares {
+      ((old db).misses.row(share.grower_id) else 0) == share.misses
+    }
+  }
+
   db.record(drawn)
 }
 

@@ -8,8 +8,9 @@ import server/saved_state
 import server/store
 import ../share/draw
 import ../share/draw { Draw }
-import ../share/entry { Ranking }
+import ../share/entry { Ranking, Share }
 import ../share/olives { Misses }
+import ../share/placing { Turn }
 import ../share/week { Kilos, Week }
 import ./draw_rules
 import ./draw_rules { all_new_draws }
@@ -170,10 +171,14 @@ pub State is saved_state.Stored {
       tx.keeps_rule("a draw has each grower's own kilos, days and olives", is_as_entered)
     proved require kept_as_entered
 
-    tx.guard_rule(
-      "only a draw changes anyone's olives",
-      draw_rules.olives_follow_draws(before, after),
-    )
+    is_earned =
+      all_new_draws(before, after, drawn => draw_rules.gives_earned_olives(before, after, drawn))
+    kept_earned = tx.keeps_rule("a draw leaves each grower the olives that they earned", is_earned)
+    proved require kept_earned
+
+    only_jar = draw_rules.only_jar_changes_olives(before, after)
+    kept_olives = tx.keeps_rule("olives only change for those in a draw's jar", only_jar)
+    proved require kept_olives
   }
 }
 
@@ -254,10 +259,44 @@ pub fn State.close_week(edit self) {
 }
 
 pub fn State.record(edit self, take drawn: Draw) {
-  if @draws.has(drawn.week.monday) { fail calls.invalid("That week has already been drawn.") }
-  for turn in drawn.turns {
-    for share in turn.entry.shares { @misses.put(share.grower_id, draw.misses_after(turn, share)) }
+  claim if succeeds and roll_call.is_nobody_twice((old drawn).entries()) {
+    every turn in (old drawn).turns { has_misses_after(@misses, turn, turn.entry.shares) }
   }
 
+  if @draws.has(drawn.week.monday) { fail calls.invalid("That week has already been drawn.") }
+  update_misses(edit @misses, drawn.turns)
   @draws.insert(drawn.week.monday, drawn)
+}
+
+fn update_misses(edit misses: store.Table<Text, Misses>, turns: [Turn]) {
+  spec entries = turns.map(turn => turn.entry)
+  claim if roll_call.is_nobody_twice(entries) {
+    every turn in turns { has_misses_after(misses, turn, turn.entry.shares) }
+  }
+
+  claim every id: Text {
+    turns.any(turn => turn.entry.has_grower(id)) or misses.row(id) == (old misses).row(id)
+  }
+
+  for at, turn in turns {
+    invariant if roll_call.is_nobody_twice(entries) {
+      every done in turns[..at] { has_misses_after(misses, done, done.entry.shares) }
+    }
+
+    for place, share in turn.entry.shares {
+      invariant if roll_call.is_nobody_twice(entries) {
+        has_misses_after(misses, turn, turn.entry.shares[..place])
+          and every done in turns[..at] { has_misses_after(misses, done, done.entry.shares) }
+      }
+
+      misses.put(share.grower_id, draw.misses_after(turn, share))
+    }
+  }
+}
+
+spec fn has_misses_after(misses: store.Table<Text, Misses>, turn: Turn, shares: [Share]) -> Bool {
+  every share in shares {
+    misses.row(share.grower_id) is some(count)
+      and count == draw_rules.misses_earned(turn, share.misses)
+  }
 }
