@@ -51,14 +51,18 @@ pub fn Entry.choices(self) -> List<Weekday> {
 // their order mustn't depend on anyone's ranking.
 pub fn shared_days(rankings: [Ranking]) -> List<Weekday> {
   claim every day: Weekday { result.has(day) == rankings.all(ranking => ranking.has(day)) }
-  claim every later in 0..result.size {
-    every at in 0..later { Int(result[at]) < Int(result[later]) }
-  }
+  claim is_by_calendar(result)
 
   Weekday.all.filter(day => rankings.all(ranking => ranking.has(day)))
 }
 
 // ## What the claims mean
+
+pub spec fn is_by_calendar(days: [Weekday]) -> Bool {
+  every later in 0..days.size {
+    every at in 0..later { Int(days[at]) < Int(days[later]) }
+  }
+}
 
 spec fn place_in(ranking: [Weekday], day: Weekday) -> Int { ranking.find(day) else 0 }
 
@@ -114,4 +118,16 @@ proof fn never_against_everyone(shares: [Share], days: [Weekday]) {
       }
     }
   }
+}
+
+// So such a list tells nothing but which days are in it.
+pub proof fn has_one_order(days: [Weekday], others: [Weekday]) {
+  about is_by_calendar(days), is_by_calendar(others)
+
+  require is_by_calendar(days) and is_by_calendar(others)
+  require every day: Weekday { days.has(day) == others.has(day) }
+
+  claim identical(days, others)
+
+  same_members_sorted(days, others, (a, b) => Int(a) < Int(b))
 }

@@ -37,12 +37,25 @@ pub fn own_ranking(db: State, viewer: Grower) -> Ranking? {
 // A partner can change their own days and look again, so this gives away which days the others
 // chose. It mustn't give away their order too.
 pub fn shared_days(db: State, viewer: Grower) -> List<Weekday> {
+  claim every day: Weekday { result.has(day) == suits_batch(db, viewer.id, day) }
+  claim entry.is_by_calendar(result)
+
   rankings = db.batch_of(viewer.id).filter_map(id => {
     row = try db.rankings.get(id)
     row.read(private_rows.read_as(id)).map(ranking => copy ranking)
   })
 
   entry.shared_days(rankings)
+}
+
+pub spec fn suits_batch(db: State, grower_id: Str, day: Weekday) -> Bool {
+  every id: Text {
+    if db.are_partners(grower_id, id)
+        and db.rankings.row(id) is some(row)
+        and row.read(private_rows.read_as(id)) is some(ranking) {
+      ranking.has(day)
+    }
+  }
 }
 
 // Returns every entry with its rankings. It closes the week too, so it's then too late for anyone

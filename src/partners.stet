@@ -22,13 +22,13 @@ export query mine(user: User, db: State) -> Partnership? {
   if plan.is_a_batch(try db.harvests.get(grower.id)?.kilos) { return none }
 
   own = entries.party(db, db.batch_of(grower.id))
-  var candidates = List<Candidate>()
-  for ids in db.batches() {
-    other = entries.party(db, ids)
-    if why_not(plan, own, other) is not none { continue }
-    agreed = db.proposals.get(proposal_key(ids_in(own, other)))?.agreed else []
-    candidates.push(Candidate { party: other, agreed })
-  }
+  others = db.batches()
+    .map(ids => entries.party(db, ids))
+    .filter(other => why_not(plan, own, other) is none)
+  candidates = others.map(other => Candidate {
+    party: other,
+    agreed: db.proposals.get(proposal_key(ids_in(own, other)))?.agreed else [],
+  })
 
   Partnership { party: own, shared_days: access.shared_days(db, grower), candidates }
 }

@@ -1,0 +1,108 @@
+// Proves that a ranking makes no difference to what anyone else is told before the draw. Each proof
+// makes one call in two mills, which differ only in one grower's ranking. Nothing runs this code.
+import time { Date }
+import server/backend { Now, ServerZone, Staff, User }
+import server/private_rows { Private }
+import ../share/entry { Ranking }
+import ../share/week { Weekday }
+import ./access
+import ./account
+import ./draws
+import ./entries
+import ./harvests
+import ./partners
+import ./sample
+import ./state { State }
+import ./weeks
+
+// Two rankings that a grower might have entered.
+pub data Secret { owner: Text, one: Ranking, other: Ranking }
+
+fn two_mills(db: State, secret: Secret) -> (State, State) {
+  var one = copy db, other = copy db
+  one.rankings.put(secret.owner, Private(secret.owner, secret.one))
+  other.rankings.put(secret.owner, Private(secret.owner, secret.other))
+  (one, other)
+}
+
+// A refusal could give a ranking away too, so it's compared like a reply.
+type Outcome<T, E> = replied(T) | refused(E)
+
+fn outcome<T, E>(call: fn() -> T fails E) -> Outcome<T, E> {
+  :replied(call() catch refusal { return :refused(refusal) })
+}
+
+fn answers_alike<T, E>(
+  db: State,
+  secret: Secret,
+  query: fn(State) -> T fails E,
+) -> ProofOnly<Bool> {
+  (one, other) = two_mills(db, secret)
+  (first, second) = (outcome(() => query(one)), outcome(() => query(other)))
+  proof_only(identical(first, second))
+}
+
+// ## Queries
+
+// Add each new query that takes the State here.
+pub type Query =
+  | me
+  | own_harvest
+  | entries
+  | own_misses
+  | open_week
+  | calendar
+  | may_load_sample
+  | draw(Date)
+  | all_draws
+  | current_draws
+
+pub fn queries_hide_rankings(
+  db: State,
+  secret: Secret,
+  user: User,
+  staff: Staff,
+  now: Now,
+  zone: ServerZone,
+  query: Query,
+) -> ProofOnly<Bool> fails nothing {
+  claim result
+
+  if user.id == secret.owner { return proof_only(true) }
+  match query {
+    :me => answers_alike(db, secret, mill => account.me(user, mill))
+    :own_harvest => answers_alike(db, secret, mill => harvests.mine(user, mill))
+    :entries => answers_alike(db, secret, mill => entries.list(user, mill))
+    :own_misses => answers_alike(db, secret, mill => entries.my_misses(user, mill))
+    :open_week => answers_alike(db, secret, mill => weeks.current(user, mill, now, zone))
+    :calendar => answers_alike(db, secret, mill => weeks.calendar(staff, mill, now, zone))
+    :may_load_sample => answers_alike(db, secret, mill => sample.may_load(staff, mill))
+    :draw(monday) => answers_alike(db, secret, mill => draws.one(user, mill, monday))
+    :all_draws => answers_alike(db, secret, mill => draws.list(user, mill))
+    :current_draws => answers_alike(db, secret, mill => draws.current(user, mill, now, zone))
+  }
+}
+
+// A partner can tell which days were ranked, but not their order. Anyone else can tell nothing,
+// including someone who has asked to be a partner, or has left.
+pub fn partners_only_learn_the_days(db: State, secret: Secret, user: User) -> ProofOnly<Bool>
+    fails nothing {
+  claim result
+
+  spec is_hidden = not db.are_partners(user.id, secret.owner)
+    or every day: Weekday { secret.one.has(day) == secret.other.has(day) }
+  (one, other) = two_mills(db, secret)
+  first = outcome(() => partners.mine(user, one))
+  second = outcome(() => partners.mine(user, other))
+  prove if is_hidden {
+    every day: Weekday {
+      access.suits_batch(one, user.id, day) == access.suits_batch(other, user.id, day)
+    }
+  }
+
+  prove if is_hidden and first is :replied(some(a)) and second is :replied(some(b)) {
+    a.shared_days == b.shared_days
+  }
+
+  proof_only(if is_hidden { identical(first, second) })
+}
