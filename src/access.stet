@@ -3,6 +3,7 @@
 import calls
 import server/backend { User }
 import server/private_rows
+import server/private_rows { Private }
 import ../share/entry
 import ../share/entry { Entry, Ranking, Share }
 import ../share/week { Weekday }
@@ -29,6 +30,8 @@ pub fn grower(user: User) -> Grower {
 // main.stet claims that only the functions below can look inside one.
 
 pub fn own_ranking(db: State, viewer: Grower) -> Ranking? {
+  claim if result is some(ranking) { db.rankings.row(viewer.id) == Private(viewer.id, ranking) }
+
   row = try db.rankings.get(viewer.id)
   row.read(private_rows.read_as(viewer.id))
 }

@@ -10,6 +10,7 @@ import ./access
 import ./access { Grower }
 import ./account
 import ./draw_rules
+import ./entries { party }
 import ./jar
 import ./roll_call
 import ./state { State }
@@ -24,20 +25,31 @@ export mutation make(manager: Staff, edit db: State, now: Now, zone: ServerZone,
     db.draws.row(seen.value.monday)?.drawn_on == zone.to_local(now).date
   }
 
+  // A refusal leaves the week open, so it comes before any ranking is read or any olive is pulled.
+  claim if fails { week_to_draw failed _ and hold never called }
+
+  today = zone.to_local(now).date
+  week = week_to_draw(db, seen, today)
+  hold(edit db, week, today, now, account.name_of(db, manager.id))
+}
+
+pub fn week_to_draw(db: State, seen: Seen<Week>, today: Date) -> Week {
   week = weeks.still_open(db, seen.value.monday)
   seen.check_unchanged(week)
-  today = zone.to_local(now).date
   if week.days_ahead(today).is_empty() {
     fail calls.invalid("This week has no pressing days left, so it can only be canceled.")
   }
 
-  hold(edit db, week, today, now, account.name_of(db, manager.id))
+  if not db.batches().map(ids => party(db, ids)).any(entered => entered.is_in_jar(week.plan)) {
+    fail calls.invalid("The jar is empty, so there's nothing to draw.")
+  }
+
+  week
 }
 
 pub fn hold(edit db: State, week: Week, today: Date, drawn_at: Moment, drawn_by: Str) {
-  claim if succeeds {
-    db.draws.row(week.monday) is some(saved) and draw_rules.gives_earned_olives(old db, db, saved)
-  }
+  claim db.draws.row(week.monday) is some(saved)
+    and draw_rules.gives_earned_olives(old db, db, saved)
 
   entries = access.close_and_unseal(edit db)
   drawn = draw_from(entries, week, today, drawn_at, drawn_by)
@@ -54,28 +66,13 @@ pub fn hold(edit db: State, week: Week, today: Date, drawn_at: Moment, drawn_by:
 
 fn draw_from(entries: [Entry], week: Week, today: Date, drawn_at: Moment, drawn_by: Str) -> Draw {
   // The proofs of `State.rules` rest on these.
-  claim if succeeds { is_permutation(result.entries(), entries) }
-  claim if succeeds {
-    result.week == week and result.drawn_at == drawn_at and result.drawn_on == today
-  }
-
-  claim if succeeds {
-    draw_rules.offers_the_days_ahead(result) and draw_rules.has_no_begun_day(result)
-  }
-
-  claim if succeeds {
-    draw_rules.fits_the_mill(result) and draw_rules.has_ranked_days(result)
-  }
-
-  claim if succeeds {
-    draw_rules.has_best_days(result) and draw_rules.jar_has_the_batches(result)
-  }
+  claim is_permutation(result.entries(), entries)
+  claim result.week == week and result.drawn_at == drawn_at and result.drawn_on == today
+  claim draw_rules.offers_the_days_ahead(result) and draw_rules.has_no_begun_day(result)
+  claim draw_rules.fits_the_mill(result) and draw_rules.has_ranked_days(result)
+  claim draw_rules.has_best_days(result) and draw_rules.jar_has_the_batches(result)
 
   in_jar = entries.filter(entry => week.plan.is_a_batch(entry.kilos()))
-  if in_jar.is_empty() {
-    fail calls.invalid("The jar is empty, so there's nothing to draw.")
-  }
-
   capacities = week.capacities_after(today)
   Draw {
     week,

@@ -13,9 +13,12 @@ import server/http
 import server/private_rows
 import server/saved_state
 import ./access
+import ./draws
+import ./partners
 import ./people
 import ./privacy
 import ./routes
+import ./sample
 import ./state { database }
 
 // Only these functions can read a ranking before it has been drawn.
@@ -24,6 +27,12 @@ claim never uses private_rows.read_as except [
   access.shared_days,
   access.close_and_unseal,
 ]
+
+// The first reads only the caller's own. privacy.stet bounds what the other two give away, so a new
+// export can't use them.
+claim never uses access.shared_days except [partners.mine]
+claim never uses access.close_and_unseal except [draws.hold]
+claim never uses draws.hold except [draws.make, sample.load]
 
 fn main() {
   system.private_file_modes()  // so that this machine's other users can't read what it saves

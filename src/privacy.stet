@@ -1,18 +1,21 @@
 // Proves that a ranking makes no difference to what anyone else is told before the draw. Each proof
 // makes one call in two mills, which differ only in one grower's ranking. Nothing runs this code.
+import calls { Edit, Seen }
 import time { Date }
-import server/backend { Now, ServerZone, Staff, User }
+import server/backend { Now, ServerZone, Staff, Tx, User }
 import server/private_rows { Private }
+import ../share/entrant { Party }
 import ../share/entry { Ranking }
-import ../share/week { Weekday }
+import ../share/week { Monday, Plan, Week, Weekday }
 import ./access
 import ./account
 import ./draws
 import ./entries
 import ./harvests
+import ./harvests { Estimate }
 import ./partners
 import ./sample
-import ./state { State }
+import ./state { State, UserName }
 import ./weeks
 
 // Two rankings that a grower might have entered.
@@ -105,4 +108,83 @@ pub fn partners_only_learn_the_days(db: State, secret: Secret, user: User) -> Pr
   }
 
   proof_only(if is_hidden { identical(first, second) })
+}
+
+// ## Mutations
+
+// Add each new mutation here, unless it's only about accounts.
+pub type Mutation =
+  | save_harvest(Monday, Edit<Estimate?>)
+  | withdraw(Monday, Seen<Estimate>)
+  | agree(Monday, Seen<Party>)
+  | decline(Monday, Text)
+  | leave(Monday)
+  | rename(Edit<UserName>)
+  | open_week(Week)
+  | change_plan(Monday, Edit<Plan>)
+  | cancel(Seen<Week>)
+
+// This compares replies and refusals. That no mutation copies a ranking to another table is only
+// tested, in privacy.tests.
+pub fn mutations_hide_rankings(
+  db: State,
+  secret: Secret,
+  user: User,
+  staff: Staff,
+  edit tx: Tx,
+  now: Now,
+  zone: ServerZone,
+  mutation: Mutation,
+) -> ProofOnly<Bool> fails nothing {
+  claim result
+
+  if user.id == secret.owner { return proof_only(true) }
+  match mutation {
+    :save_harvest(monday, change) => ends_alike(
+      db,
+      secret,
+      (edit mill) => harvests.save(user, edit mill, edit tx, now, zone, monday, change),
+    )
+    :withdraw(monday, seen) =>
+      ends_alike(db, secret, (edit mill) => harvests.withdraw(user, edit mill, monday, seen))
+    :agree(monday, seen) =>
+      ends_alike(db, secret, (edit mill) => partners.agree(user, edit mill, edit tx, monday, seen))
+    :decline(monday, id) =>
+      ends_alike(db, secret, (edit mill) => partners.decline(user, edit mill, monday, id))
+    :leave(monday) =>
+      ends_alike(db, secret, (edit mill) => partners.leave(user, edit mill, edit tx, monday))
+    :rename(change) =>
+      ends_alike(db, secret, (edit mill) => account.rename(user, edit mill, change))
+    :open_week(week) =>
+      ends_alike(db, secret, (edit mill) => weeks.open(staff, edit mill, now, zone, week))
+    :change_plan(monday, change) => ends_alike(
+      db,
+      secret,
+      (edit mill) => weeks.change_plan(staff, edit mill, now, zone, monday, change),
+    )
+    :cancel(seen) => ends_alike(db, secret, (edit mill) => weeks.cancel(staff, edit mill, seen))
+  }
+}
+
+// allow(lost-edit): Both mills are thrown away.
+fn ends_alike<T, E>(
+  db: State,
+  secret: Secret,
+  mutation: fn(edit State) -> T fails E,
+) -> ProofOnly<Bool> {
+  var (one, other) = two_mills(db, secret)
+  (first, second) = (outcome(() => mutation(edit one)), outcome(() => mutation(edit other)))
+  proof_only(identical(first, second))
+}
+
+// These are all the ways that a draw is refused. One that goes ahead makes every ranking public.
+pub fn refused_draws_hide_rankings(
+  db: State,
+  secret: Secret,
+  seen: Seen<Week>,
+  today: Date,
+) -> ProofOnly<Bool> fails nothing {
+  claim result
+
+  answers_alike(db, secret, mill => draws.week_to_draw(mill, seen, today))
 }

@@ -1,6 +1,5 @@
 // What the server saves, and the rules that every change has to follow. The longer ones are spelled
 // out in rules.stet and draw_rules.stet.
-import calls
 import time { Date }
 import server/members
 import server/private_rows { Private }
@@ -259,11 +258,11 @@ pub fn State.close_week(edit self) {
 }
 
 pub fn State.record(edit self, take drawn: Draw) {
-  claim if succeeds and roll_call.is_nobody_twice((old drawn).entries()) {
+  claim identical(@draws.row((old drawn).week.monday), some(old drawn))
+  claim if roll_call.is_nobody_twice((old drawn).entries()) {
     every turn in (old drawn).turns { has_misses_after(@misses, turn, turn.entry.shares) }
   }
 
-  if @draws.has(drawn.week.monday) { fail calls.invalid("That week has already been drawn.") }
   update_misses(edit @misses, drawn.turns)
   @draws.insert(drawn.week.monday, drawn)
 }
