@@ -1,10 +1,10 @@
 import calls { Seen }
 import server/access_test { Customer }
-import server/scenarios { TestClient, anonymous }
+import server/scenarios { anonymous }
 import server/two_worlds
-import ../share/week { Weekday, week_of }
+import ../share/week { week_of }
 import ./account { joined, signed_in }
-import ./harvests { enter, entering }
+import ./harvests { enter }
 import ./main { play }
 import ./partners { agree_with, entered }
 import ./people { invited }
@@ -42,52 +42,6 @@ test "only a manager can tell what a member's email address is" with scenarios {
   })
 }
 
-test "neither a grower nor the manager can tell how someone has ranked the days" with scenarios {
-  set_time_limit(5m)
-  two_worlds.run(play_with_open_week, worlds => {
-    ((ann, _), (bo, _)) = (invited("ann"), invited("bo"))
-    enter(bo, 200, [:monday])
-    _ = worlds.secretly_either(
-      owner: ann,
-      outsiders: [bo, signed_in("manager")],
-      () => ann.post_call(entering(200, [:monday, :tuesday])),
-      () => ann.post_call(entering(200, [:wednesday])),
-    )
-
-    // Asking to be her partner doesn't tell him whether they have a day in common.
-    agree_with(bo, "ann")
-  })
-}
-
-test "a partner can't tell the order of someone's days, however he ranks his own" with scenarios {
-  set_time_limit(5m)
-  two_worlds.run(play_with_open_week, worlds => {
-    ((ann, _), (bo, _)) = (invited("ann"), invited("bo"))
-    enter(bo, 200, [:monday])
-    _ = worlds.secretly_either(
-      owner: ann,
-      outsiders: [bo, signed_in("manager")],
-      () => ann.post_call(entering(200, [:monday, :tuesday, :wednesday])),
-      () => ann.post_call(entering(200, [:wednesday, :monday, :tuesday])),
-    )
-
-    agree_with(bo, "ann")
-    agree_with(ann, "bo")
-    try_other_days(bo)
-  })
-}
-
-// The grower ranks each pair of days both ways, and looks at what their partners share each time.
-fn try_other_days(grower: TestClient) {
-  days: List<Weekday> = [:monday, :tuesday, :wednesday]
-  for first in days {
-    for second in days.filter(day => day != first) {
-      enter(grower, 200, [first, second])
-      _ = grower.send(Server.partners.mine())
-    }
-  }
-}
-
 // This lists what a newcomer may use, so that a route that's added later is refused too.
 const only_for_growers = """
   /_calls/* except /_calls/account/* /_calls/reset/* /_calls/session /_calls/sign_out
@@ -103,7 +57,7 @@ const only_for_managers: List<Text> = [
   "/_calls/weeks/cancel",
 ]
 
-fn play_with_open_week(scene: fn()) {
+pub fn play_with_open_week(scene: fn()) {
   play(() => {
     // One week has been drawn already.
     manager = signed_in("manager")

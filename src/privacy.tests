@@ -1,0 +1,107 @@
+// Each test plays a scene twice, changing only Ann's ranking, and fails if an outsider is sent
+// anything different. Unlike the proofs, they cover whole scenes, and find new routes by
+// themselves.
+import calls { ExportCall }
+import server/scenarios { TestClient }
+import server/two_worlds
+import ../share/week { march, usual_plan }
+import ./access { play_with_open_week }
+import ./account { signed_in }
+import ./harvests { enter, entering }
+import ./partners { agree_with, entered }
+import ./people { invited }
+
+with scenarios
+
+test "neither a grower nor the manager can tell how someone has ranked the days" {
+  set_time_limit(5m)
+  two_worlds.run(play_with_open_week, worlds => {
+    ((ann, _), (bo, _)) = (invited("ann"), invited("bo"))
+    enter(bo, 200, [:monday])
+    _ = worlds.secretly_either(
+      owner: ann,
+      outsiders: [bo, signed_in("manager")],
+      () => ann.post_call(entering(200, [:monday, :tuesday])),
+      () => ann.post_call(entering(200, [:wednesday])),
+    )
+
+    // Asking to be her partner doesn't tell him whether they have a day in common.
+    agree_with(bo, "ann")
+    try_other_plans()
+  })
+}
+
+test "a partner can't tell the order of someone's days, however he ranks his own" {
+  set_time_limit(5m)
+  two_worlds.run(play_with_open_week, worlds => {
+    ((ann, _), (bo, _)) = (invited("ann"), invited("bo"))
+    enter(bo, 200, [:monday])
+    _ = worlds.secretly_either(
+      owner: ann,
+      outsiders: [bo, signed_in("manager")],
+      () => ann.post_call(entering(200, [:monday, :tuesday, :wednesday])),
+      () => ann.post_call(entering(200, [:wednesday, :monday, :tuesday])),
+    )
+
+    agree_with(bo, "ann")
+    agree_with(ann, "bo")
+    try_other_days(bo)
+  })
+}
+
+test "someone who has left a batch can't tell how his old partner ranks her days now" {
+  set_time_limit(5m)
+  withdraws = each(false, true)
+  two_worlds.run(play_with_open_week, worlds => {
+    (ann, bo) = (entered("ann", 200), entered("bo", 200))
+    agree_with(bo, "ann")
+    agree_with(ann, "bo")
+    estimate = Estimate { kilos: 200, days: [:monday] }
+    if withdraws {
+      bo.send(Server.harvests.withdraw(march(8), Seen.of(estimate)))
+    } else {
+      bo.send(Server.partners.leave(march(8)))
+    }
+
+    _ = worlds.secretly_either(
+      owner: ann,
+      outsiders: [bo],
+      () => ann.post_call(changing_days(estimate, [:monday, :tuesday])),
+      () => ann.post_call(changing_days(estimate, [:wednesday])),
+    )
+
+    try_other_days(bo)
+    agree_with(bo, "ann")
+  })
+}
+
+fn changing_days(saved: Estimate, days: Ranking) -> ExportCall<Estimate?> {
+  Server.harvests.save(march(8), Edit.of(some(saved), some(Estimate { ..saved, days })))
+}
+
+// The manager leaves just one day open at a time, and tries to draw from a jar that's empty.
+fn try_other_plans() {
+  manager = signed_in("manager")
+  for open in 0..3 {
+    plan = Plan {
+      ..usual_plan(),
+      capacities: List.filled_by(7, day => if day == open { 300 } else { 0 }),
+    }
+
+    _ = manager.send(Server.weeks.change_plan(march(8), Edit.of(usual_plan(), plan)))
+    drawing = Server.draws.make(Seen.of(Week { monday: march(8), plan }))
+    expect manager.send(drawing) fails e and e.message.starts_with("The jar is empty")
+    _ = manager.send(Server.weeks.change_plan(march(8), Edit.of(plan, usual_plan())))
+  }
+}
+
+// The grower ranks each pair of days both ways, and looks at what their partners share each time.
+fn try_other_days(grower: TestClient) {
+  days: List<Weekday> = [:monday, :tuesday, :wednesday]
+  for first in days {
+    for second in days.filter(day => day != first) {
+      enter(grower, 200, [first, second])
+      _ = grower.send(Server.partners.mine())
+    }
+  }
+}
