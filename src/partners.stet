@@ -95,6 +95,14 @@ export mutation leave(user: User, edit db: State, edit tx: Tx, monday: Monday) {
 
 // Their other proposals lapse, since those were agreed to for a different party.
 fn move_to_new_batch(edit db: State, grower_ids: [Text], batch: Str) {
+  claim every id: Text {
+    db.harvests.row(id)?.kilos == (old db).harvests.row(id)?.kilos
+  }
+
+  claim every key: Text {
+    db.proposals.row(key) is none or identical(db.proposals.row(key), (old db).proposals.row(key))
+  }
+
   for id in grower_ids {
     harvest = db.harvests.get(id) else panic("a party only has growers who have entered")
     db.harvests.put(id, Harvest { ..harvest, batch })

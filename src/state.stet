@@ -81,7 +81,9 @@ pub State is saved_state.Stored {
     // A new table won't compile until it's listed here, as a reminder to give it a rule.
     State { names: _, open_week, harvests: _, rankings: _, proposals: _, draws, misses: _ } = after
 
-    tx.guard_rule("only a manager names someone else", rules.only_own_name(before, after, tx))
+    own_name = rules.only_own_name(before, after, tx)
+    kept_names = tx.keeps_rule("only a manager names someone else", own_name)
+    proved require kept_names
 
     is_manager = rules.is_manager(tx)
     kept_plans =
@@ -137,10 +139,21 @@ pub State is saved_state.Stored {
     is_today = all_new_draws(before, after, draw_rules.is_dated_today_somewhere)
     tx.guard_rule("a draw has the date that it was made", is_today)
 
-    tx.guard_rule("nobody enters for someone else", rules.only_own_harvest(before, after, tx))
-    tx.guard_rule("a newcomer can't enter", rules.only_growers_enter(before, after, tx))
+    own_harvest = rules.only_own_harvest(before, after, tx)
+    kept_own_harvest = tx.keeps_rule("nobody enters for someone else", own_harvest)
+    proved require kept_own_harvest
+
+    kept_growers =
+      tx.keeps_rule("a newcomer can't enter", rules.only_growers_enter(before, after, tx))
+    proved require kept_growers
+
+    kept_own_yes =
+      tx.keeps_rule("nobody agrees for someone else", rules.only_own_yes(before, after, tx))
+    proved require kept_own_yes
+
+    // These three aren't proved. The first rests on how the stored rows agree with each other, and
+    // the others on a new batch's id being new.
     tx.guard_rule("entries belong to the open week", rules.entries_go_with_week(before, after))
-    tx.guard_rule("nobody agrees for someone else", rules.only_own_yes(before, after, tx))
     tx.guard_rule(
       "nobody gets a partner without agreeing",
       rules.partners_agreed(before, after, tx),
@@ -241,6 +254,10 @@ pub fn State.batch_of(self, grower_id: Str) -> List<Text> {
 }
 
 pub fn State.end_proposals(edit self, should_end: fn(Proposal) -> Bool) {
+  claim every key: Text {
+    @proposals.row(key) is none or identical(@proposals.row(key), (old @proposals).row(key))
+  }
+
   for key, proposal in @proposals.all().to_map() {
     if should_end(proposal) { @proposals.remove(key) }
   }
@@ -253,6 +270,15 @@ pub fn State.remove_harvest(edit self, grower_id: Str) {
 }
 
 pub fn State.close_week(edit self) {
+  claim every id: Text { @harvests.row(id) is none }
+  claim every id: Text {
+    @rankings.row(id) is none or identical(@rankings.row(id), (old @rankings).row(id))
+  }
+
+  claim every key: Text {
+    @proposals.row(key) is none or identical(@proposals.row(key), (old @proposals).row(key))
+  }
+
   for grower_id in @harvests.all().keys() { @remove_harvest(grower_id) }
   @open_week = none
 }
