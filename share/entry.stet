@@ -1,6 +1,6 @@
 // An entry is one grower, or partners who press together.
 import ./olives
-import ./olives { Misses, max_partners }
+import ./olives { Misses, max_partners, one_olive }
 import ./week { Kilos, Weekday }
 
 // The days on which a grower could bring fruit, best first.
@@ -15,7 +15,13 @@ pub data Entry { shares: List<Share> } where 1 <= shares.size <= max_partners
 
 pub fn Entry.kilos(self) -> Int { @shares.sum(share => Int(share.kilos)) }
 
-pub fn Entry.olives(self) -> Int { olives.for_misses(@shares.map(share => share.misses)) }
+pub fn Entry.olives(self) -> Int {
+  claim result * @shares.size
+    == (@shares.size + @shares.sum(share => Int(share.misses))) * one_olive
+  claim result >= one_olive
+
+  olives.for_misses(@shares.map(share => share.misses))
+}
 
 pub fn Entry.has_grower(self, id: Str) -> Bool { @shares.any(share => share.grower_id == id) }
 
