@@ -1,5 +1,6 @@
 // The rules about entering, which `State.rules` tests after every change.
 import server/saved_state { Tx }
+import ../share/olives { max_partners }
 import ./roles { Role }
 import ./sample { is_sample }
 import ./state { State, proposal_key }
@@ -78,4 +79,15 @@ pub fn partners_are_small(before: State, after: State) -> Bool {
     growers.size <= 1
       or growers.all(grower => (after.harvests.get(grower)?.kilos else 0) < smallest)
   })
+}
+
+// A single harvest that broke this would make the draw panic, and hold up the whole week.
+pub fn can_be_drawn(before: State, after: State) -> Bool {
+  after.harvests.all_changes(before.harvests, (id, _, _) => {
+    after.rankings.has(id) == after.harvests.has(id) and after.batch_of(id).size <= max_partners
+  })
+    and after.rankings.all_changes(
+      before.rankings,
+      (id, _, _) => after.rankings.has(id) == after.harvests.has(id),
+    )
 }

@@ -102,3 +102,22 @@ test "only small harvests have partners" {
   lowered.plan.smallest_batch = 100
   expect broken_rule(before, "boss", db => db.open_week = lowered) == rule
 }
+
+const drawable = "a harvest has a ranking, and nine partners at most"
+
+test "a harvest has a ranking" {
+  before = with_ann_entered()
+  expect broken_rule(before, "ann", db => db.rankings.remove("ann")) == drawable
+  expect broken_rule(before, "ann", db => db.harvests.remove("ann")) == drawable
+  expect broken_rule(before, "bo", db => db.harvests.put("bo", Harvest { kilos: 9, batch: "bo" }))
+    == drawable
+}
+
+// The sample's growers stand in for partners who have all agreed.
+test "a harvest has nine partners at most" {
+  (partners, rule) = each((9, ""), (10, drawable))
+  var before = with_ann_entered()
+  ids = List.filled_by(partners, number => "sample-{number}")
+  for id in ids { put_harvest(edit before, id, 10) }
+  expect broken_rule(before, "ann", db => for id in ids { join_ann(edit db, id, 10) }) == rule
+}

@@ -151,7 +151,7 @@ pub State is saved_state.Stored {
       tx.keeps_rule("nobody agrees for someone else", rules.only_own_yes(before, after, tx))
     proved require kept_own_yes
 
-    // These three aren't proved. The first rests on how the stored rows agree with each other, and
+    // These four aren't proved. The first rests on how the stored rows agree with each other, and
     // the others on a new batch's id being new.
     tx.guard_rule("entries belong to the open week", rules.entries_go_with_week(before, after))
     tx.guard_rule(
@@ -159,6 +159,7 @@ pub State is saved_state.Stored {
       rules.partners_agreed(before, after, tx),
     )
     tx.guard_rule("only small harvests have partners", rules.partners_are_small(before, after))
+    tx.guard_rule("a harvest has a ranking, and nine partners at most", rules.can_be_drawn(before, after))
 
     is_closed = draw_rules.closes_the_week(before, after)
     kept_closed = tx.keeps_rule("a draw is of the open week, and closes it", is_closed)
