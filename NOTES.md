@@ -25,7 +25,8 @@ The draw:
 - Nobody is given a day that they didn't rank, or a day that has already begun.
 - Each entry takes the best of its days that still has room for all of its fruit, and only waits if none has.
 - A week is drawn once. Nobody, even the manager, can rerun, change or remove a draw.
-- An entry has one olive, and one more for each draw in a row in which it missed its first choice. Partners have their average. Only a draw changes anyone's olives.
+- An entry has one olive, and one more for each draw in a row in which it missed its first choice. Partners have their average. Only a draw changes anyone's olives, and only for those in its jar.
+- An entry is left out of the jar just when it's short of a batch.
 
 Before the draw:
 - Nobody can learn the order of another grower's days. Only their partners can learn which days those are, and only while they're partners.

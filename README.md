@@ -16,32 +16,50 @@ Anyone else joins with a code that's mailed to them, which `stet run` prints, an
 
 ## How sure the rules are
 
-**Proved for every mutation,** including any that's added later:
-- A saved draw is never changed, rerun or removed.
-- Only a manager plans a week or draws one.
-- No day in a draw has more fruit than that draw's plan allows.
-- Nobody in a draw has a day that isn't in their ranking there.
+**Proved for every mutation,** including any that's added later. The server also checks each of these on every change. They're about the changes that this version makes, so draws that were saved earlier aren't checked again.
+- A saved draw is never changed, rerun or removed. Only a manager plans a week or draws one.
+- No day in a draw has more fruit than its plan allows, and nobody is in a draw twice.
+- Each entry took the first of its choices that still had room for all its fruit, and waited only if none had. Nobody has a day that they didn't rank.
+- Nobody has a day that had begun by the draw's date, and every later day was offered in full.
+- The entries that were left out of the jar are exactly those that were short of a batch.
+- Only a manager can change someone else's name.
 
-**Proved for the functions that make a draw.** That they're given the right entries, and that their answers are what's saved and shown, is only tested.
-- Every entry in the jar comes out exactly once. It takes the first of its choices that has room for all its fruit, and waits only if none has.
-- Partners' choices are just the days that all of them ranked. The order of those is only tested.
-- An entry's olives are the exact average of its growers' olives. A first choice ends a run of misses, and missing it adds one.
+**Proved in the same way, except for loading the sample.** That's any change in which a manager draws in a mill that has no weeks. It's checked, when it runs, to have only made-up growers.
+- A draw is of the open week, has its plan, and closes it.
+- A draw has everyone who entered and nobody else, each with the kilos, ranking and olives that were saved for them.
+- Partners are in a draw as one entry, with nobody else, so they're placed together or wait together.
+- A grower who gets their entry's first choice goes back to one olive, and one who misses it gains exactly one. Nothing else changes anyone's olives.
+- Nobody enters or changes kilos or days for someone else, though a manager can remove a harvest. A newcomer can't enter.
+- Nobody's yes to a partner is saved by someone else, apart from the sample's growers'.
 
-**Checked on every change,** which is refused if it breaks one, and tested:
-- A draw has the open week's plan and exactly what was entered. Nobody is in it twice, and partners are in it as one entry with one day.
-- Nobody enters or agrees for someone else, apart from the sample's growers, and only small harvests have partners.
-- Only a draw changes anyone's olives.
+**Proved for the functions that make a draw:**
+- A lone grower's choices are their ranking, in its order. Partners' are the days that all of them ranked, by the sum of their places, with a tie going to the earlier day. So a day is never tried after one that they all like less.
+- An entry's olives are the exact average of its growers'. When the next olive is chosen, each entry holds as many of the tickets as it has parts of an olive. That the draw's order follows those tickets is only tested.
+- The manager's draw is dated by the server's time zone. If it's refused, that's before any ranking is read or any olive is pulled.
+
+**Proved about rankings before the draw,** in src/privacy.stet:
+- To anyone but its grower and their partners, a ranking makes no difference to any reply or refusal. That includes the manager, someone who has asked to be a partner, and someone who has left the batch.
+- To a partner, its order makes no difference. **A partner can find out which days are in it,** by ranking every day themselves. If it has one day, that's all of it. They also keep what they learned if they leave.
+- These proofs take one call at a time, and cover the exports that the file lists. That's all of them but those for signing in, passwords, managing people and loading the sample. They don't cover how long a reply takes, or a panic.
+- The compiler checks that any other export, even a new one, can only read its caller's own ranking. It can't stop one from testing an exact guess at another's.
+
+**Checked on every change,** which is refused if it breaks one, and tested, but not proved:
+- Nobody gets a partner without agreeing. The proofs above take the saved partners as they find them.
+- Only small harvests have partners, and no more than ten share a batch.
+- Each harvest has a ranking, and entries go when their week closes.
+- A draw's date is within a day of UTC's. That's all that the rules can tell, since they can't read the time zone.
 
 **Only tested:**
+- That fair requests are accepted, and saved as they were sent. Generated seasons are played on the server and on a plain model.
 - The odds, by counting thousands of draws.
-- That rankings stay hidden. The compiler checks that only three functions in src/access.stet can read one before the draw. A test compares the replies that another grower and the manager get for two different rankings.
-- Dates, arrival times, accounts, and all that the page shows.
+- That no mutation copies a ranking to where others can see it. Scenes are played twice with different rankings, comparing all that's sent to a grower, the manager, a partner and a former partner.
+- Who may use each route, arrival times, accounts, and all that the page shows, including how a draw's record becomes a grower's result.
 
 The draw's random numbers come from the server, and the replay shows its record. Whoever runs the server has to be trusted not to tamper with either, or to restore an old backup.
 
 ## Finding your way
 - share/ has the lottery's own logic, which both sides use. Start with placing.stet and olives.stet.
-- src/ is the server. state.stet has the data and its rules, access.stet says who may see what, and draws.stet makes the draw.
+- src/ is the server. state.stet has the data and its rules, access.stet says who may see what, draws.stet makes the draw, and privacy.stet proves that rankings stay hidden.
 - site/ is the page, which starts in site/src/app.stet.
 
 The page uses Stet's look, data tables, sortable list, tabs, dialogs, toasts, tooltips and icons. It leaves out the combobox, since choosing a partner means comparing a few harvests' kilos and olives side by side, and menus, since no row has more than two buttons. The timetable's days are short lists on cards, laid out for printing, and not a data table.

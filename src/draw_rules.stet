@@ -1,5 +1,6 @@
 // The rules about draws, which `State.rules` tests after every change. They work out their own
-// answers, and don't call the code that makes a draw, so that a bug there can't be here too.
+// answers, so that a bug in the draw can't be here too. All that they share with it is an entry's
+// kilos and choices, which claims pin down.
 import time
 import ../share/draw { Draw }
 import ../share/olives { Misses }

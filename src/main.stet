@@ -28,8 +28,8 @@ claim never uses private_rows.read_as except [
   access.close_and_unseal,
 ]
 
-// The first reads only the caller's own. privacy.stet bounds what the other two give away, so a new
-// export can't use them.
+// The first reads only the caller's own. The other two are kept to the exports that privacy.stet
+// has proofs about.
 claim never uses access.shared_days except [partners.mine]
 claim never uses access.close_and_unseal except [draws.hold]
 claim never uses draws.hold except [draws.make, sample.load]

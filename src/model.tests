@@ -2,7 +2,6 @@
 // it. The rules only say what mustn't be saved, so this also shows that a fair request is accepted.
 import calls { Seen }
 import server/scenarios { TestClient, kill, start }
-import ../share/draw { Draw }
 import ../share/entry { Entry }
 import ../share/week { Plan, Week, Weekday, march, usual_plan }
 import ./account { signed_in }

@@ -47,7 +47,7 @@ fn answers_alike<T, E>(
 
 // ## Queries
 
-// Add each new query that takes the State here.
+// Add each new query that takes the State here. `partners.mine` has its own proof, below.
 pub type Query =
   | me
   | own_harvest
@@ -112,7 +112,7 @@ pub fn partners_only_learn_the_days(db: State, secret: Secret, user: User) -> Pr
 
 // ## Mutations
 
-// Add each new mutation here, unless it's only about accounts.
+// Add each new mutation here, unless it's only about accounts. The draw has its own proof, below.
 pub type Mutation =
   | save_harvest(Monday, Edit<Estimate?>)
   | withdraw(Monday, Seen<Estimate>)

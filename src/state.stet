@@ -1,5 +1,5 @@
 // What the server saves, and the rules that every change has to follow. The longer ones are spelled
-// out in rules.stet and draw_rules.stet.
+// out in rules.stet, draw_rules.stet and roll_call.stet.
 import time { Date }
 import server/members
 import server/private_rows { Private }
@@ -159,7 +159,10 @@ pub State is saved_state.Stored {
       rules.partners_agreed(before, after, tx),
     )
     tx.guard_rule("only small harvests have partners", rules.partners_are_small(before, after))
-    tx.guard_rule("a harvest has a ranking, and nine partners at most", rules.can_be_drawn(before, after))
+    tx.guard_rule(
+      "a harvest has a ranking, and nine partners at most",
+      rules.can_be_drawn(before, after),
+    )
 
     is_closed = draw_rules.closes_the_week(before, after)
     kept_closed = tx.keeps_rule("a draw is of the open week, and closes it", is_closed)
