@@ -41,7 +41,7 @@ Anyone else joins with a code that's mailed to them, which `stet run` prints, an
 - To anyone but its grower and their partners, a ranking makes no difference to any reply or refusal. That includes the manager, someone who has asked to be a partner, and someone who has left the batch.
 - To a partner, its order makes no difference. **A partner can find out which days are in it,** by ranking every day themselves. If it has one day, that's all of it. They also keep what they learned if they leave.
 - These proofs take one call at a time, and cover the exports that the file lists. That's all of them but those for signing in, passwords, managing people and loading the sample. They don't cover how long a reply takes, or a panic.
-- The compiler checks that any other export, even a new one, can only read its caller's own ranking. It can't stop one from testing an exact guess at another's.
+- The compiler checks that any other export, even a new one, can only read its caller's own ranking. Loading the sample is let off, since it makes draws. It can't stop one from testing an exact guess at another's.
 
 **Checked on every change,** which is refused if it breaks one, and tested, but not proved:
 - Nobody gets a partner without agreeing. The proofs above take the saved partners as they find them.
@@ -50,7 +50,7 @@ Anyone else joins with a code that's mailed to them, which `stet run` prints, an
 - A draw's date is within a day of UTC's. That's all that the rules can tell, since they can't read the time zone.
 
 **Only tested:**
-- That fair requests are accepted, and saved as they were sent. Generated seasons are played on the server and on a plain model.
+- That fair requests are accepted and saved as they were sent, and that leaving a batch ends the partnership. Generated seasons are played on the server and on a plain model.
 - The odds, by counting thousands of draws.
 - That no mutation copies a ranking to where others can see it. Scenes are played twice with different rankings, comparing all that's sent to a grower, the manager, a partner and a former partner.
 - Who may use each route, arrival times, accounts, and all that the page shows, including how a draw's record becomes a grower's result.

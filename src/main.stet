@@ -28,8 +28,11 @@ claim never uses private_rows.read_as except [
   access.close_and_unseal,
 ]
 
-// The first reads only the caller's own. The other two are kept to the exports that privacy.stet
-// has proofs about.
+// This would read one without `read_as`.
+claim never uses private_rows.Private.read_for_index
+
+// `own_ranking` reads only the caller's own. The other two are kept to the exports that
+// privacy.stet has proofs about, and to loading the sample.
 claim never uses access.shared_days except [partners.mine]
 claim never uses access.close_and_unseal except [draws.hold]
 claim never uses draws.hold except [draws.make, sample.load]
