@@ -3,7 +3,7 @@
 import calls { Edit, Seen }
 import test_tabs { BrowserTab, css }
 import server/scenarios { TestClient, becomes_true, wait }
-import ../share/week { Plan, Week, march, usual_plan, week_of }
+import ../share/week { Plan, Week, Weekday, march, usual_plan, week_of }
 import ./account
 import ./draws { day_of, draw_week }
 import ./harvests { enter }
@@ -45,6 +45,22 @@ test "the manager draws, and a partner's open page says when to pick" {
     expect becomes_true(15s, () => tab.is_visible("You press on Tuesday, Mar 9, your 1st choice"))
     expect texts_in(tab, "Your result", "dd") == "Monday, Mar 8|Tuesday at 8:00 AM|200 kg|bo"
     expect cy.open_tab("/").is_visible("You had too little for a batch, so you weren't in the jar.")
+  })
+}
+
+test "the manager can't draw until she has saved or discarded her change to the plan" {
+  play(() => {
+    (manager, _) = (open_usual_week(), entered("ann", 900, [:monday, :tuesday]))
+    office = manager.open_tab("/mill")
+    office.type("Monday, Mar 8", "400")
+    expect office.is_disabled("Close entries and draw")
+    expect office.is_visible("Save or discard your changes to the plan before you draw.")
+
+    (button, day) = each(("Save the plan", Weekday.tuesday), ("Discard changes", Weekday.monday))
+    office.click(button)
+    office.click("Close entries and draw")
+    office.click("Draw now")
+    expect day_of(manager.send(Server.draws.one(march(8))), "ann") == day
   })
 }
 
