@@ -64,6 +64,69 @@ test "the manager can't draw until she has saved or discarded her change to the 
   })
 }
 
+// The mill can't follow the plan after `too_small`, so saving that one is refused.
+table PlanChange | field: Str          | text: Str {
+  smaller        | "Monday, Mar 8"     | "400"
+  as_it_was      | "Monday, Mar 8"     | "1000"
+  too_small      | "Tuesday, Mar 9"    | "100"
+  unreadable     | "Wednesday, Mar 10" | "none"
+  earlier        | "Mill closes"       | "13:00"
+  notice         | "Notice to growers" | "Bring crates"
+}
+
+type PlanStep = change(PlanChange) | save | discard | reload
+type PlanSteps = List<PlanStep> where it.size <= 5
+
+test "a draw goes ahead just when the manager's screen shows the plan that it will follow" (
+  steps: PlanSteps,
+  is_still_saving: Bool,
+) {
+  set_time_limit(5m)
+  play(() => {
+    (manager, _) = (open_usual_week(), entered("ann", 400))
+    office = manager.open_tab("/mill")
+    for step in steps {
+      match step {
+        :change(change) => office.type(change.field, change.text)
+        :save => office.click("Save the plan")
+        :discard => if office.is_visible("Discard changes") { office.click("Discard changes") }
+        :reload => office.reload()
+      }
+    }
+
+    // This comes last, since a form can't be typed in while it's being sent.
+    if is_still_saving {
+      office.set_network(:late_request(20s))
+      office.click("Save the plan")
+      office.set_network(:ok)
+    }
+
+    shown = PlanChange.all.map(change => office.value(change.field))
+    saved = manager.send(Server.weeks.current())?.week.plan else panic("the week is open")
+    may_draw = not office.is_disabled("Close entries and draw")
+    expect may_draw == (shown == as_typed(saved))
+    if may_draw {
+      office.click("Close entries and draw")
+      office.click("Draw now")
+    }
+
+    wait(2m)  // The page sends a draw after any save that's still on its way.
+    followed = manager.send(Server.draws.list()).first().map(drawn => as_typed(drawn.week.plan))
+    expect followed == if may_draw { some(shown) } else { none }
+  })
+}
+
+// What each PlanChange's field holds for this plan.
+fn as_typed(plan: Plan) -> List<Text> {
+  PlanChange.all.map(change => match change {
+    :smaller | :as_it_was => "{plan.capacities[0]}"
+    :too_small => "{plan.capacities[1]}"
+    :unreadable => "{plan.capacities[2]}"
+    :earlier => "{plan.closes.hour}:00"
+    :notice => "{plan.notice}"
+  })
+}
+
 test "a grower who misses out is told so, and has two olives in the next jar" {
   play(() => {
     manager = open_usual_week()
