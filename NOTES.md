@@ -41,7 +41,7 @@ Before the draw:
 - Up to ten growers share a batch, with no more than the week's largest day can hold. Partnerships last for one draw.
 - A day that has begun by the time of the draw, or that the manager has since shut, has no room. An entry that ranked it first has missed its first choice.
 - Partners with no day in common wait, and their olives don't change, since they had no first choice to miss.
-- A week with an empty jar, or with no pressing day left, can't be drawn. A drawn week can't be opened again, even if it has room left.
+- A week with an empty jar, or with no pressing day left, can't be drawn. Nor can the manager draw while her screen has a change to the plan that she hasn't saved or discarded. A drawn week can't be opened again, even if it has room left.
 - After the draw, every grower can see every ranking in it.
 - Growers pick on the day before they press. A day's hours are shared out by weight, in the order of the draw, and arrival times are rounded down to a quarter of an hour.
 - A manager can load sample growers while the mill has no weeks. They have no accounts, and say yes to any partner.

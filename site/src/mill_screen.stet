@@ -1,5 +1,6 @@
 // Where the manager opens a week, and looks after it until it's drawn.
 import calls
+import form_state
 import router
 import widgets/dialog
 import ../../share/entrant { Party }
@@ -73,6 +74,9 @@ view DrawCard(week: Week, parties: List<Party>) {
   live in_jar = parties.count(party => party.is_in_jar(week.plan))
   live short = parties.filter(party => not party.is_in_jar(week.plan))
 
+  // The draw follows the saved plan and can't be undone, so PlanEditor mustn't be showing another.
+  live is_plan_unsaved = form_state.is_dirty("plan")
+
   <section class="card stack">
     <h2>"{@in_jar.with_noun("entry is", "entries are")} ready"</h2>
     if not @short.is_empty() {
@@ -80,10 +84,13 @@ view DrawCard(week: Week, parties: List<Party>) {
         "Short of a batch, and left out if you draw now: {@short.map(wording.party).join("; ")}."
       </p>
     }
+    if @is_plan_unsaved {
+      <p class="alert warning">"Save or discard your changes to the plan before you draw."</p>
+    }
     <div class="row">
       <button
         class="primary"
-        disabled={@in_jar == 0}
+        disabled={@in_jar == 0 or @is_plan_unsaved}
         on.click={
           detail = "A week is drawn once. Nobody can rerun it or change the result, not even you."
           if await dialog.confirm("Close entries and draw?", detail, "Draw now", "Not yet") {

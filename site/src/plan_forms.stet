@@ -1,5 +1,6 @@
 // The manager's forms for a new week and for the open one.
 import editing { Draft }
+import form_state
 import time { Date }
 import widgets/toasts
 import ../../share/week { Plan, Week, Weekday }
@@ -29,6 +30,7 @@ pub view PlanEditor(week: Week) {
   var draft = Draft.of(week.plan)
 
   <form
+    id="plan"
     class="card"
     edits={edit @draft}
     key={week.monday}
@@ -39,7 +41,12 @@ pub view PlanEditor(week: Week) {
   >
     <h2>"The plan"</h2>
     <PlanFields plan={edit @draft} week={week}/>
-    <footer><button>"Save the plan"</button></footer>
+    <footer>
+      if form_state.is_dirty("plan") {
+        <button type="button" class="ghost" on.click={form.reset()}>"Discard changes"</button>
+      }
+      <button>"Save the plan"</button>
+    </footer>
   </form>
 }
 
