@@ -188,6 +188,28 @@ test "a request can be turned down" with test_tabs {
   })
 }
 
+test "a request can still be taken back while the two harvests are too heavy to join"
+    with test_tabs {
+  play(() => {
+    var week = week_of(8)
+    week.plan.capacities = [500, 400, 0, 0, 0, 0, 0]
+    signed_in("manager").send(Server.weeks.open(week))
+    (ann, bo) = (entered("ann", 250), entered("bo", 100))
+    agree_with(ann, "bo")
+    enter(bo, 299, [:monday])
+
+    tab = ann.open_tab("/")
+    expect tab.is_visible("Waiting for bo")
+    expect agree_with(bo, "ann") fails e and e.message.starts_with("Together you'd have more")
+    tab.click("Don't press with bo")
+    expect not tab.is_visible("Ask bo")
+
+    enter(bo, 100, [:monday])
+    agree_with(bo, "ann")
+    expect parties(ann) == ["ann", "bo"]
+  })
+}
+
 test "partners are warned when they have no day in common, or one that's too small" with test_tabs {
   play(() => {
     _ = open_usual_week()
