@@ -1,9 +1,9 @@
 // Plays generated seasons on the server and on a plain model of NOTES.md, which shares no code with
 // it. The rules only say what mustn't be saved, so this also shows that a fair request is accepted.
-import calls { Seen }
+import calls { Edit, Seen }
 import server/scenarios { TestClient, kill, start }
 import ../share/entry { Entry }
-import ../share/week { Plan, Week, Weekday, march, usual_plan }
+import ../share/week { Monday, Plan, Week, Weekday, march, usual_plan }
 import ./account { signed_in }
 import ./harvests { enter }
 import ./main { play }
@@ -15,8 +15,20 @@ import ./weeks
 
 with scenarios
 
-const capacities = [600, 600, 500, 0, 0, 0, 0]
 const smallest_batch = 300
+
+// A week opens with the usual plan, and the manager may change it.
+type Room = usual | tight | roomy
+
+table capacities_of(room: Room) -> List<Int> {
+  :usual => [600, 600, 500, 0, 0, 0, 0]
+  :tight => [300, 350, 300, 0, 0, 0, 0]
+  :roomy => [900, 600, 500, 0, 0, 0, 0]
+}
+
+fn plan_with(room: Room) -> Plan {
+  Plan { ..usual_plan(), capacities: capacities_of(room).map(kilos => kilos), smallest_batch }
+}
 
 type Who = ann | bo | cy | di | ed
 
@@ -44,7 +56,9 @@ type Step =
   | withdraw(Who)
   | agree(Who, Who)
   | team_up(Who, Who)
+  | decline(Who, Who)
   | leave(Who)
+  | change_plan(Room)
   | restart
 
 type Steps = List<Step> where it.size <= 10
@@ -55,11 +69,14 @@ data Round { first_entries: [(Load, Liking); 5], steps: Steps }
 data Harvest { kilos: Int, days: List<Weekday>, party: Int }
 
 type Model {
+  room: Room = :usual,
   harvests: Map<Who, Harvest> = Map(),
   yeses: List<(Who, List<Who>)> = [],  // who said yes, and to which would-be party
   misses: [Int; 5] = [0; 5],
   last_party: Int = 0,
 }
+
+fn Model.largest_day(self) -> Int { capacities_of(@room).max() else panic("a week has days") }
 
 fn Model.party(self, who: Who) -> List<Who> {
   own = @harvests.get(who) else return []
@@ -95,8 +112,9 @@ fn Model.form_party(edit self, party: [Who]) {
 // This and `agree` return false for a request that has to be refused.
 fn Model.enter(edit self, who: Who, kilos: Int, days: List<Weekday>) -> Bool {
   partners = @party(who).filter(other => other != who)
-  if days.any(day => kilos > capacities[Int(day)]) { return false }
-  if not partners.is_empty() and (kilos >= smallest_batch or kilos + @kilos(partners) > 600) {
+  if days.any(day => kilos > capacities_of(@room)[Int(day)]) { return false }
+  if not partners.is_empty()
+      and (kilos >= smallest_batch or kilos + @kilos(partners) > @largest_day()) {
     return false
   }
 
@@ -110,16 +128,24 @@ fn Model.enter(edit self, who: Who, kilos: Int, days: List<Weekday>) -> Bool {
 fn Model.agree(edit self, who: Who, other: Who) -> Bool {
   if not @harvests.has(who) or @party(who).has(other) { return false }
   both = (@party(who) + @party(other)).sorted_by(it => Int(it))
-  if @kilos(both) > 600 or both.any(it => @harvests[it].kilos >= smallest_batch) { return false }
+  if @kilos(both) > @largest_day() or both.any(it => @harvests[it].kilos >= smallest_batch) {
+    return false
+  }
 
   @yeses.push((who, both))
   if both.all(it => @yeses.has((it, both))) { @form_party(both) }
   true
 }
 
+fn Model.decline(edit self, who: Who, other: Who) -> Bool {
+  if @party(who).has(other) { return false }
+  @yeses.retain(yes => not (yes.1.has(who) and yes.1.has(other)))
+  true
+}
+
 // Takes the parties in the order that they came out, and returns their days.
 fn Model.draw(edit self, order: [List<Who>]) -> List<Weekday?> {
-  var room = capacities, days = List<Weekday?>()
+  var room = capacities_of(@room), days = List<Weekday?>()
   for party in order {
     choices = @choices(party)
     day = choices.first_where(choice => @kilos(party) <= room[Int(choice)])
@@ -145,14 +171,18 @@ fn is_accepted(call: fn() fails calls.CallError) -> Bool {
   true
 }
 
-fn take_step(edit model: Model, growers: [TestClient], week: Week, step: Step) {
+// The people in a season. `growers` is in the order of Who.
+data Mill { manager: TestClient, growers: List<TestClient> }
+
+fn take_step(edit model: Model, mill: Mill, monday: Monday, step: Step) {
+  growers = mill.growers
   match step {
     :enter(who, load, liking) => {
       expect is_accepted(() => enter(growers[Int(who)], load.kilos, days_of(liking)))
         == model.enter(who, load.kilos, days_of(liking))
     }
     :withdraw(who) => if growers[Int(who)].send(Server.harvests.mine()) is some(estimate) {
-      growers[Int(who)].send(Server.harvests.withdraw(week.monday, Seen.of(estimate)))
+      growers[Int(who)].send(Server.harvests.withdraw(monday, Seen.of(estimate)))
       _ = model.harvests.swap_remove(who)
       model.lapse(who)
     }
@@ -161,12 +191,21 @@ fn take_step(edit model: Model, growers: [TestClient], week: Week, step: Step) {
     }
     :team_up(one, other) => {
       (own, others) = (model.party(one), model.party(other))
-      for who in own { take_step(edit model, growers, week, :agree(who, other)) }
-      for who in others { take_step(edit model, growers, week, :agree(who, one)) }
+      for who in own { take_step(edit model, mill, monday, :agree(who, other)) }
+      for who in others { take_step(edit model, mill, monday, :agree(who, one)) }
+    }
+    :decline(who, other) => {
+      declining = Server.partners.decline(monday, growers[Int(other)].send(Server.account.me()).id)
+      expect is_accepted(() => growers[Int(who)].send(declining)) == model.decline(who, other)
     }
     :leave(who) => {
-      growers[Int(who)].send(Server.partners.leave(week.monday))
+      growers[Int(who)].send(Server.partners.leave(monday))
       if model.party(who).size > 1 { model.form_party([who]) }
+    }
+    :change_plan(room) => {
+      change = Edit.of(plan_with(model.room), plan_with(room))
+      _ = mill.manager.send(Server.weeks.change_plan(monday, change))
+      model.room = room
     }
     :restart => {
       kill()
@@ -195,13 +234,32 @@ fn compare_entries(model: Model, growers: [TestClient]) {
   }
 }
 
-fn close_week(edit model: Model, manager: TestClient, week: Week) {
+// Every yes that could still count has to be on the screen of everyone it's about, or they couldn't
+// say no. No other yes may be shown.
+fn compare_requests(model: Model, growers: [TestClient]) {
+  for who in Who.all {
+    var shown = Set<(Who, List<Who>)>()
+    if growers[Int(who)].send(Server.partners.mine()) is some(partnership) {
+      for other in partnership.candidates {
+        both = partnership.party.growers + other.party.growers
+        agreed = both.filter(it => other.agreed.has(it.id)).map(it => it.name)
+        for sayer in named(agreed) { shown.add((sayer, named(both.map(it => it.name)))) }
+      }
+    }
+
+    standing = Set.of(model.yeses.filter(yes => yes.1.has(who)))
+    expect shown.size == standing.size and standing.all(yes => shown.has(yes))
+  }
+}
+
+fn close_week(edit model: Model, manager: TestClient, monday: Monday) {
+  week = Week { monday, plan: plan_with(model.room) }
   in_jar = model.parties().filter(party => model.kilos(party) >= smallest_batch)
   expect is_accepted(() => manager.send(Server.draws.make(Seen.of(week)))) == (in_jar.size > 0)
   if in_jar.is_empty() {
     manager.send(Server.weeks.cancel(Seen.of(week)))
   } else {
-    drawn = manager.send(Server.draws.one(week.monday))
+    drawn = manager.send(Server.draws.one(monday))
     order = drawn.turns.map(turn => party_in(turn.entry))
     expect in_order(order) == in_jar
     expect in_order(drawn.left_out.map(party_in))
@@ -216,22 +274,24 @@ test "three weeks at the mill agree with a plain model" (rounds: [Round; 3]) {
   set_time_limit(5m)
   play(() => {
     (manager, growers) = (signed_in("manager"), Who.all.map(who => invited(who.name).0))
-    plan = Plan { ..usual_plan(), capacities: capacities.map(kilos => kilos), smallest_batch }
+    mill = Mill { manager, growers }
     var model = Model {}
     for number, round in rounds {
-      week = Week { monday: march(8 + 7 * number), plan }
-      manager.send(Server.weeks.open(week))
+      monday = march(8 + 7 * number)
+      manager.send(Server.weeks.open(Week { monday, plan: plan_with(:usual) }))
       for at, (load, liking) in round.first_entries {
-        take_step(edit model, growers, week, :enter(Who.all[at], load, liking))
+        take_step(edit model, mill, monday, :enter(Who.all[at], load, liking))
       }
 
-      // Ann and Bo always try to team up, so that partners are often in the jar.
-      for step in [Step.team_up(:ann, :bo)] + round.steps {
-        take_step(edit model, growers, week, step)
+      // Ann and Bo always try to team up, and Cy always asks Di. So partners are often in the jar,
+      // and a request is often waiting.
+      for step in [Step.team_up(:ann, :bo), :agree(:cy, :di)] + round.steps {
+        take_step(edit model, mill, monday, step)
         compare_entries(model, growers)
+        compare_requests(model, growers)
       }
 
-      close_week(edit model, manager, week)
+      close_week(edit model, manager, monday)
       expect growers.map(grower => grower.send(Server.entries.my_misses())) == model.misses
     }
   })
