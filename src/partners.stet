@@ -10,7 +10,8 @@ import ./sample { is_sample }
 import ./state { Harvest, Proposal, State, proposal_key }
 import ./weeks
 
-// Another party that the user's could join. `agreed` has the ids of those who have said yes so far.
+// Another party that the user's could join, or has a request with. `agreed` has the ids of those
+// who have said yes so far.
 pub data Candidate { party: Party, agreed: List<Text> }
 
 pub data Partnership { party: Party, shared_days: List<Weekday>, candidates: List<Candidate> }
@@ -22,15 +23,16 @@ export query mine(user: User, db: State) -> Partnership? {
   if plan.is_a_batch(try db.harvests.get(grower.id)?.kilos) { return none }
 
   own = entries.party(db, db.batch_of(grower.id))
-  others = db.batches()
-    .map(ids => entries.party(db, ids))
-    .filter(other => why_not(plan, own, other) is none)
-  candidates = others.map(other => Candidate {
-    party: other,
-    agreed: db.proposals.get(proposal_key(ids_in(own, other)))?.agreed else [],
-  })
-
+  candidates = db.batches().filter_map(ids => as_candidate(db, plan, own, entries.party(db, ids)))
   Partnership { party: own, shared_days: access.shared_days(db, grower), candidates }
+}
+
+// A request stays listed while the two are too heavy to join. Its yeses count again if that
+// changes, so they have to be where they can be taken back.
+fn as_candidate(db: State, plan: Plan, own: Party, other: Party) -> Candidate? {
+  request = db.proposals.get(proposal_key(ids_in(own, other)))
+  if request is none and why_not(plan, own, other) is not none { return none }
+  Candidate { party: other, agreed: request?.agreed else [] }
 }
 
 // This mustn't depend on anyone's days, or a refusal would give them away.
