@@ -1,4 +1,4 @@
-import calls { ExportCall }
+import calls { Edit, ExportCall }
 import tasks
 import test_tabs { css }
 import server/scenarios { TestClient, becomes_true }
@@ -143,6 +143,23 @@ test "partners can't add up to more than the largest day" {
     agree_with(bo, "ann")
     expect agree_with(cy, "ann") fails e and e.message.starts_with("Together you'd have more")
     expect enter(bo, 251, [:monday]) fails e and e.message.starts_with("With your partners")
+  })
+}
+
+test "partners can bring less, one at a time, after the plan has become too small for them" {
+  play(() => {
+    manager = open_usual_week()
+    (ann, bo, cy) = (entered("ann", 290), entered("bo", 290), entered("cy", 290))
+    for (grower, other) in [(ann, "bo"), (bo, "ann"), (ann, "cy"), (bo, "cy"), (cy, "ann")] {
+      agree_with(grower, other)
+    }
+
+    smaller = Plan { ..usual_plan(), capacities: [500, 500, 500, 0, 0, 0, 0] }
+    _ = manager.send(Server.weeks.change_plan(march(8), Edit.of(usual_plan(), smaller)))
+    expect enter(ann, 291, [:monday]) fails e and e.message.starts_with("With your partners")
+    enter(ann, 290, [:monday, :tuesday])
+    for grower in [copy ann, copy bo, copy cy] { enter(grower, 160, [:monday]) }
+    expect party_of(ann, "ann").kilos() == 480
   })
 }
 
