@@ -53,6 +53,7 @@ table days_of(liking: Liking) -> List<Weekday> {
 // In `team_up`, everyone in both parties says yes. Single answers seldom add up to a partnership.
 type Step =
   | enter(Who, Load, Liking)
+  | all_bring_less
   | withdraw(Who)
   | agree(Who, Who)
   | team_up(Who, Who)
@@ -113,9 +114,10 @@ fn Model.form_party(edit self, party: [Who]) {
 fn Model.enter(edit self, who: Who, kilos: Int, days: List<Weekday>) -> Bool {
   partners = @party(who).filter(other => other != who)
   if days.any(day => kilos > capacities_of(@room)[Int(day)]) { return false }
-  if not partners.is_empty()
-      and (kilos >= smallest_batch or kilos + @kilos(partners) > @largest_day()) {
-    return false
+  if not partners.is_empty() {
+    // The plan may have shrunk under them. Nobody is refused for making that no worse.
+    limit = max(@largest_day(), @kilos(@party(who)))
+    if kilos >= smallest_batch or kilos + @kilos(partners) > limit { return false }
   }
 
   if kilos >= smallest_batch { @lapse(who) }
@@ -180,6 +182,11 @@ fn take_step(edit model: Model, mill: Mill, monday: Monday, step: Step) {
     :enter(who, load, liking) => {
       expect is_accepted(() => enter(growers[Int(who)], load.kilos, days_of(liking)))
         == model.enter(who, load.kilos, days_of(liking))
+    }
+    :all_bring_less => for who, harvest in copy model.harvests {
+      kilos = harvest.kilos - 1
+      expect is_accepted(() => enter(growers[Int(who)], kilos, harvest.days))
+        == model.enter(who, kilos, harvest.days)
     }
     :withdraw(who) => if growers[Int(who)].send(Server.harvests.mine()) is some(estimate) {
       growers[Int(who)].send(Server.harvests.withdraw(monday, Seen.of(estimate)))
