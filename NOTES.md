@@ -38,7 +38,7 @@ Before the draw:
 - A grower can only rank a day that's after today, and that could hold all of their fruit. Today is the date in the server's time zone.
 - The manager can change the open week's plan, but not its smallest batch once someone has entered. Canceling it throws its entries away, and changes nobody's olives.
 - Two parties become one when every grower in both has said yes. Anyone can say no, or leave later. A request lapses when one of its growers leaves, withdraws, joins other partners or gets enough for a batch. Until then they all see it and can say no, even while they have too much fruit to say yes.
-- Up to ten growers share a batch, with no more than the week's largest day can hold. Partnerships last for one draw.
+- Up to ten growers share a batch, with no more than the week's largest day can hold. If the plan shrinks under them they stay partners, and each can bring less but not more. Partnerships last for one draw.
 - A day that has begun by the time of the draw, or that the manager has since shut, has no room. An entry that ranked it first has missed its first choice.
 - Partners with no day in common wait, and their olives don't change, since they had no first choice to miss.
 - A week with an empty jar, or with no pressing day left, can't be drawn. Nor can the manager draw while her screen has a change to the plan that she hasn't saved or discarded. A drawn week can't be opened again, even if it has room left.

@@ -69,7 +69,10 @@ fn check_still_partners(db: State, plan: Plan, grower: Grower, kilos: Kilos) {
     fail calls.invalid("That's enough for a batch of your own, so leave your partners first.")
   }
 
-  if kilos + partners.sum(id => Int(db.harvests.get(id)?.kilos else 0)) > plan.largest_day() {
+  // If the plan has shrunk, it may take several partners bringing less before the batch fits again.
+  is_more = kilos > (db.harvests.get(grower.id)?.kilos else 0)
+  together = kilos + partners.sum(id => Int(db.harvests.get(id)?.kilos else 0))
+  if is_more and together > plan.largest_day() {
     fail calls.invalid("With your partners, that's more than the mill can press in a day.")
   }
 }
