@@ -274,16 +274,12 @@ pub fn State.remove_harvest(edit self, grower_id: Str) {
 }
 
 pub fn State.close_week(edit self) {
-  claim every id: Text { @harvests.row(id) is none }
-  claim every id: Text {
-    @rankings.row(id) is none or identical(@rankings.row(id), (old @rankings).row(id))
-  }
+  claim every id: Text { @harvests.row(id) is none and @rankings.row(id) is none }
+  claim every key: Text { @proposals.row(key) is none }
 
-  claim every key: Text {
-    @proposals.row(key) is none or identical(@proposals.row(key), (old @proposals).row(key))
-  }
-
-  for grower_id in @harvests.all().keys() { @remove_harvest(grower_id) }
+  @harvests.clear()
+  @rankings.clear()
+  @proposals.clear()
   @open_week = none
 }
 
