@@ -23,16 +23,18 @@ export query mine(user: User, db: State) -> Partnership? {
   if plan.is_a_batch(try db.harvests.get(grower.id)?.kilos) { return none }
 
   own = entries.party(db, db.batch_of(grower.id))
-  candidates = db.batches().filter_map(ids => as_candidate(db, plan, own, entries.party(db, ids)))
-  Partnership { party: own, shared_days: access.shared_days(db, grower), candidates }
-}
+  everyone = db.batches().map(ids => entries.party(db, ids)).map(other => Candidate {
+    party: other,
+    agreed: db.proposals.get(proposal_key(ids_in(own, other)))?.agreed else [],
+  })
 
-// A request stays listed while the two are too heavy to join. Its yeses count again if that
-// changes, so they have to be where they can be taken back.
-fn as_candidate(db: State, plan: Plan, own: Party, other: Party) -> Candidate? {
-  request = db.proposals.get(proposal_key(ids_in(own, other)))
-  if request is none and why_not(plan, own, other) is not none { return none }
-  Candidate { party: other, agreed: request?.agreed else [] }
+  // A request stays listed while the two are too heavy to join. Its yeses count again if that
+  // changes, so they have to be where they can be taken back.
+  candidates = everyone.filter(other => {
+    not other.agreed.is_empty() or why_not(plan, own, other.party) is none
+  })
+
+  Partnership { party: own, shared_days: access.shared_days(db, grower), candidates }
 }
 
 // This mustn't depend on anyone's days, or a refusal would give them away.
