@@ -3,12 +3,16 @@
 ## Open questions
 The brief leaves these open. Each says what the app does today.
 
+- **Does a first choice that could never be had earn an olive?** Yes, and that can be abused. Partners can put first a day that's too small for their batch, though a lone grower can't. Anyone can put first a day that will have begun by the draw. Either way they get their second choice as if it were their first, and one more olive every week. The alternative is to count a miss only against the best day that the draw could have given them. Growers whose day the manager shut, or drew too late for, would then earn nothing for it.
 - **Does sitting out a draw end a run of misses?** No. A grower keeps their extra olives until they next get a first choice, even into another season.
 - **Is the partners' average rounded?** No. Partners with one olive and two have an olive and a half, and exactly those odds.
 - **Whose ranking do partners use?** Each ranks for themselves. Their entry has the days that all of them ranked, ordered by the sum of their places, with a tie going to the earlier day.
-- **What may partners learn of each other's rankings?** Which days, but not their order. They see the days that they have in common, from Monday to Sunday, or they couldn't know that they have none. So a partner who ranks every day can find out all of the other's days, and if there's only one, that's the whole ranking. To hide even that, the list and its warnings would have to go.
+- **What may partners learn of each other's rankings?** Which days, but not their order. They see the days that they have in common, from Monday to Sunday, or they couldn't know that they have none. So a partner who ranks every day can find out all of the other's days, and if there's only one, that's the whole ranking. Anyone can try this, even the manager, by entering a small harvest for long enough to be accepted as a partner. The brief says that rankings stay hidden from other growers. If that includes partners, the list and its warnings have to go.
 - **May the manager see rankings before the draw?** No. She sets the days' capacity and may enter her own olives, so she sees no more than a grower does.
 - **What about a small harvest that finds no partners?** It stays out of the jar. That isn't a miss, or entering one kilo a week would earn olives.
+- **How late may the manager draw for tomorrow?** Until midnight. A draw at 23:50 on Sunday can tell a grower to pick on Sunday and come at 8:00 on Monday, and it counts as their first choice. The alternative is an hour after which tomorrow isn't given out.
+- **May two growers have the same name?** Yes, and anyone can change theirs at any time. Growers see nothing else of each other, so one could ask to be a partner under another's name. The alternatives are to refuse a name that's in use, or to have the manager approve each change.
+- **Should it show when the manager removes an entry?** It doesn't. If she disables an account and enables it again, its harvest is gone, and after the draw that grower is only told that they didn't enter. The alternative is to list removed entries in the draw's record.
 
 ## Rules that must always hold
 

@@ -28,7 +28,7 @@ Anyone else joins with a code that's mailed to them, which `stet run` prints, an
 - A draw is of the open week, has its plan, and closes it.
 - A draw has everyone who entered and nobody else, each with the kilos, ranking and olives that were saved for them.
 - Partners are in a draw as one entry, with nobody else, so they're placed together or wait together.
-- A grower who gets their entry's first choice goes back to one olive, and one who misses it gains exactly one. Nothing else changes anyone's olives.
+- A grower who gets their entry's first choice goes back to one olive, and one who misses it gains exactly one, even if that day could never have been theirs. Nothing else changes anyone's olives.
 - Nobody enters or changes kilos or days for someone else, though a manager can remove a harvest. A newcomer can't enter.
 - Nobody's yes to a partner is saved by someone else, apart from the sample's growers'.
 
@@ -50,7 +50,8 @@ Anyone else joins with a code that's mailed to them, which `stet run` prints, an
 - A draw's date is within a day of UTC's. That's all that the rules can tell, since they can't read the time zone.
 
 **Only tested:**
-- That fair requests are accepted and saved as they were sent, and that leaving a batch ends the partnership. Generated seasons are played on the server and on a plain model.
+- That fair requests are accepted and saved as they were sent, that a grower is shown every request to be partners that still stands, that saying no ends a request, and that leaving a batch ends the partnership. Generated seasons are played on the server and on a plain model.
+- That a draw follows the plan that's on the manager's screen. The proofs are about the saved one.
 - The odds, by counting thousands of draws.
 - That no mutation copies a ranking to where others can see it. Scenes are played twice with different rankings, comparing all that's sent to a grower, the manager, a partner and a former partner.
 - Who may use each route, arrival times, accounts, and all that the page shows, including how a draw's record becomes a grower's result.
