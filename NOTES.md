@@ -3,7 +3,7 @@
 ## Open questions
 The brief leaves these open. Each says what the app does today.
 
-- **Does a first choice that could never be had earn an olive?** Yes, and that can be abused. Partners can put first a day that's too small for their batch, though a lone grower can't. Anyone can put first a day that will have begun by the draw. Either way they get their second choice as if it were their first, and one more olive every week. The alternative is to count a miss only against the best day that the draw could have given them. Growers whose day the manager shut, or drew too late for, would then earn nothing for it.
+- **Does a first choice that could never be had earn an olive?** Yes, and that can be abused. Partners can put first a day that's too small for their batch, though a lone grower can't. If the draw is held after the week has started, anyone can put first a day that will have begun by then. Either way they get their second choice as if it were their first, and one more olive every week. The alternative is to count a miss only against the best day that the draw could have given them. Growers whose day the manager shut, or drew too late for, would then earn nothing for it.
 - **Does sitting out a draw end a run of misses?** No. A grower keeps their extra olives until they next get a first choice, even into another season.
 - **Is the partners' average rounded?** No. Partners with one olive and two have an olive and a half, and exactly those odds.
 - **Whose ranking do partners use?** Each ranks for themselves. Their entry has the days that all of them ranked, ordered by the sum of their places, with a tie going to the earlier day.
