@@ -4,12 +4,6 @@
 The brief leaves these open. Each says what the app does today.
 
 - **Does a first choice that could never be had earn an olive?** Yes, and that can be abused. Partners can put first a day that's too small for their batch, though a lone grower can't. If the draw is held after the week has started, anyone can put first a day that will have begun by then. Either way they get their second choice as if it were their first, and one more olive every week. The alternative is to count a miss only against the best day that the draw could have given them. Growers whose day the manager shut, or drew too late for, would then earn nothing for it.
-- **Does sitting out a draw end a run of misses?** No. A grower keeps their extra olives until they next get a first choice, even into another season.
-- **Is the partners' average rounded?** No. Partners with one olive and two have an olive and a half, and exactly those odds.
-- **Whose ranking do partners use?** Each ranks for themselves. Their entry has the days that all of them ranked, ordered by the sum of their places, with a tie going to the earlier day.
-- **What may partners learn of each other's rankings?** Which days, but not their order. They see the days that they have in common, from Monday to Sunday, or they couldn't know that they have none. So a partner who ranks every day can find out all of the other's days, and if there's only one, that's the whole ranking. Anyone can try this, even the manager, by entering a small harvest for long enough to be accepted as a partner. The brief says that rankings stay hidden from other growers. If that includes partners, the list and its warnings have to go.
-- **May the manager see rankings before the draw?** No. She sets the days' capacity and may enter her own olives, so she sees no more than a grower does.
-- **What about a small harvest that finds no partners?** It stays out of the jar. That isn't a miss, or entering one kilo a week would earn olives.
 - **How late may the manager draw for tomorrow?** Until midnight. A draw at 23:50 on Sunday can tell a grower to pick on Sunday and come at 8:00 on Monday, and it counts as their first choice. The alternative is an hour after which tomorrow isn't given out.
 - **May two growers have the same name?** Yes, and anyone can change theirs at any time. Growers see nothing else of each other, so one could ask to be a partner under another's name. The alternatives are to refuse a name that's in use, or to have the manager approve each change.
 - **Should it show when the manager removes an entry?** It doesn't. If she disables an account and enables it again, its harvest is gone, and after the draw that grower is only told that they didn't enter. The alternative is to list removed entries in the draw's record.
@@ -33,7 +27,7 @@ The draw:
 - An entry is left out of the jar just when it's short of a batch.
 
 Before the draw:
-- Nobody can learn the order of another grower's days. Only their partners can learn which days those are, and only while they're partners.
+- Nobody, even the manager, can learn the order of another grower's days. Only their partners can learn which days those are, and only while they're partners.
 - Nobody enters or changes a harvest for someone else.
 - Nobody gets a partner without agreeing to it, and only harvests that are too small for a batch have partners.
 
@@ -43,6 +37,11 @@ Before the draw:
 - The manager can change the open week's plan, but not its smallest batch once someone has entered. Canceling it throws its entries away, and changes nobody's olives.
 - Two parties become one when every grower in both has said yes. Anyone can say no, or leave later. A request lapses when one of its growers leaves, withdraws, joins other partners or gets enough for a batch. Until then they all see it and can say no, even while they have too much fruit to say yes.
 - Up to ten growers share a batch, with no more than the week's largest day can hold. If the plan shrinks under them they stay partners, and each can bring less but not more. Partnerships last for one draw.
+- Partners enter as one, so they see the days that they have in common, from Monday to Sunday. One who ranks every day can find out all of another's days, and if there's only one, that's the whole ranking. The page says so where a grower asks or agrees.
+- Each partner ranks for themselves. Their entry has the days that all of them ranked, ordered by the sum of their places, with a tie going to the earlier day.
+- Partners' average isn't rounded. With one olive and two they have an olive and a half, and exactly those odds.
+- A small harvest that finds no partners stays out of the jar, which isn't a miss.
+- Sitting out a draw doesn't end a run of misses. A grower keeps their extra olives, even into another season.
 - A day that has begun by the time of the draw, or that the manager has since shut, has no room. An entry that ranked it first has missed its first choice.
 - Partners with no day in common wait, and their olives don't change, since they had no first choice to miss.
 - A week with an empty jar, or with no pressing day left, can't be drawn. Nor can the manager draw while her screen has a change to the plan that she hasn't saved or discarded. A drawn week can't be opened again, even if it has room left.

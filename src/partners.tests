@@ -194,6 +194,21 @@ test "two growers become partners, see the days that they share, and part again"
   })
 }
 
+test "a grower who asks or agrees is told what partners can learn" with test_tabs {
+  play(() => {
+    _ = open_usual_week()
+    (ann, bo) = (entered("ann", 180), entered("bo", 150))
+    agree_with(bo, "ann")
+    (grower, button) = each((ann, "Agree to press with bo"), (entered("cy", 100), "Ask bo"))
+
+    tab = grower.open_tab("/")
+    expect tab.is_visible(button)
+    expect tab.texts(css(`section[aria-label="Partners"] .note`)) == [
+      "Partners enter as one, so they can learn which days the others chose, but never their order before the draw.",
+    ]
+  })
+}
+
 test "a request can be turned down" with test_tabs {
   play(() => {
     _ = open_usual_week()

@@ -1,5 +1,6 @@
 // For a grower with too little for a batch: their partners, and others whom they could join.
 import calls
+import icons { Icon }
 import locale
 import widgets/dialog
 import ../../share/entrant { Party }
@@ -81,6 +82,10 @@ view Candidates(week: Week, partnership: Partnership, my_id: Str, is_short: Bool
     <h3>
       if is_short { "Other small harvests" } else { "Others who could join you" }
     </h3>
+    <p class="note muted">
+      <Icon name={icons.eye}/>
+      "Partners enter as one, so they can learn which days the others chose, but never their order before the draw."
+    </p>
     <ul class="list" aria-label="Possible partners">
       for other in @candidates key other.party.id() {
         <CandidateRow week={week} own={partnership.party} other={other} my_id={my_id}/>
