@@ -17,6 +17,12 @@ pub fn usual_plan() -> Plan {
 
 pub fn week_of(day: Int) -> Week { Week { monday: march(day), plan: usual_plan() } }
 
+// The week of March 8, with 2,400 kg from Monday to Friday and 300 kg on Saturday.
+pub fn long_week() -> Week {
+  capacities: Capacities = [2_400, 2_400, 2_400, 2_400, 2_400, 300, 0]
+  Week { monday: march(8), plan: Plan { ..usual_plan(), capacities } }
+}
+
 test "the days ahead leave out today, earlier days and those when the mill is shut" {
   expect week_of(8).days_ahead(march(7)) == [:monday, :tuesday, :wednesday]
   expect week_of(8).days_ahead(march(9)) == [:wednesday]

@@ -20,7 +20,7 @@ fn rivals_after_draw(manager: TestClient) -> (TestClient, TestClient) {
   if day_of(draw_week(manager), "ann") is none { (bo, ann) } else { (ann, bo) }
 }
 
-fn texts_in(tab: BrowserTab, label: Str, parts: Str) -> Text {
+pub fn texts_in(tab: BrowserTab, label: Str, parts: Str) -> Text {
   tab.texts(css("section[aria-label='{label}'] :is({parts})")).join("|").replace("\u{202f}", " ")
 }
 
@@ -176,7 +176,7 @@ test "the timetable gives each day's load and arrivals" {
   })
 }
 
-const story = ".story :is(h2, p, li)"
+pub const story = ".story :is(h2, p, li)"
 
 test "the replay explains each olive in turn, and fills the days as it goes" {
   play(() => {
