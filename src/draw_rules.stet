@@ -5,7 +5,7 @@ import time
 import ../share/draw { Draw }
 import ../share/olives { Misses }
 import ../share/placing { Turn, fruit_of, fruit_on, is_best }
-import ../share/week { Weekday }
+import ../share/week { Capacities, Weekday }
 import ./state { State }
 
 pub fn all_new_draws(before: State, after: State, rule: fn(Draw) -> Bool) -> Bool {
@@ -110,21 +110,39 @@ pub fn gives_earned_olives(before: State, after: State, drawn: Draw) -> Bool {
   claim result == every turn in drawn.turns {
     every share in turn.entry.shares {
       (after.misses.row(share.grower_id) else 0)
-        == misses_earned(turn, before.misses.row(share.grower_id) else 0)
+        == misses_earned(drawn.capacities, turn, before.misses.row(share.grower_id) else 0)
     }
   }
 
   drawn.turns.all(turn => turn.entry.shares.all(share => {
     id = share.grower_id
-    (after.misses.get(id) else 0) == misses_earned(turn, before.misses.get(id) else 0)
+    (after.misses.get(id) else 0)
+      == misses_earned(drawn.capacities, turn, before.misses.get(id) else 0)
   }))
 }
 
-pub fn misses_earned(turn: Turn, earlier: Misses) -> Int {
-  match turn.entry.choices().first() {
+// A miss is counted against the day that the entry would have taken had it come out first.
+pub fn misses_earned(capacities: Capacities, turn: Turn, earlier: Misses) -> Int {
+  match turn.entry.choices().first_where(day => turn.entry.kilos() <= capacities[Int(day)]) {
     none => earlier
-    some(first) if turn.day == first => 0
+    some(best) if turn.day == best => 0
     some(_) => earlier + 1
+  }
+}
+
+// So olives can't be had for nothing. Whoever gains one was kept from a day that they wanted, and
+// that could have held them, by an entry that came out before theirs.
+pub proof fn an_olive_takes_a_loss(drawn: Draw, at: Int, earlier: Misses) {
+  require has_best_days(drawn) and 0 <= at < drawn.turns.size
+
+  spec turn = drawn.turns[at]
+  claim if misses_earned(drawn.capacities, turn, earlier) > earlier {
+    any day: Weekday {
+      turn.day != some(day)
+        and turn.entry.shares.all(share => share.ranking.has(day))
+        and fruit_of(turn.entry) <= drawn.capacities[Int(day)]
+        and drawn.turns[..at].any(rival => rival.day == some(day))
+    }
   }
 }
 

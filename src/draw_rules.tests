@@ -180,7 +180,20 @@ test "olives only change for those in a draw's jar" {
 
 test "partners with no day in common have earned nothing, and lost nothing" {
   apart = Entry { shares: [share("bo", 200, [:monday]), share("cy", 200, [:tuesday])] }
-  expect misses_earned(Turn { entry: apart, day: none }, 2) == 2
+  expect misses_earned(week_of(8).plan.capacities, Turn { entry: apart, day: none }, 2) == 2
+}
+
+// Wednesday holds 600 kg, and the mill is shut on Thursday.
+test "a miss only counts against a day that could have held the entry" {
+  (kilos, day, misses) = each(
+    (601, some(Weekday.monday), 0),
+    (600, some(Weekday.monday), 3),
+    (601, none, 3),
+    (1_001, none, 2),
+  )
+
+  turn = Turn { entry: alone("ann", kilos, [:thursday, :wednesday, :monday]), day }
+  expect misses_earned(week_of(8).plan.capacities, turn, 2) == misses
 }
 
 test "only a manager loads the sample, into an unused mill, with no real grower in it" {

@@ -18,12 +18,13 @@ with scenarios
 const smallest_batch = 300
 
 // A week opens with the usual plan, and the manager may change it.
-type Room = usual | tight | roomy
+type Room = usual | tight | roomy | no_tuesday
 
 table capacities_of(room: Room) -> List<Int> {
-  :usual => [600, 600, 500, 0, 0, 0, 0]
-  :tight => [300, 350, 300, 0, 0, 0, 0]
-  :roomy => [900, 600, 500, 0, 0, 0, 0]
+  :usual      => [600, 600, 500, 0, 0, 0, 0]
+  :tight      => [300, 350, 300, 0, 0, 0, 0]
+  :roomy      => [900, 600, 500, 0, 0, 0, 0]
+  :no_tuesday => [600, 0, 500, 0, 0, 0, 0]
 }
 
 fn plan_with(room: Room) -> Plan {
@@ -145,17 +146,20 @@ fn Model.decline(edit self, who: Who, other: Who) -> Bool {
   true
 }
 
+fn Model.day_for(self, party: [Who], room: [Int]) -> Weekday? {
+  @choices(party).first_where(choice => @kilos(party) <= room[Int(choice)])
+}
+
 // Takes the parties in the order that they came out, and returns their days.
 fn Model.draw(edit self, order: [List<Who>]) -> List<Weekday?> {
   var room = capacities_of(@room), days = List<Weekday?>()
   for party in order {
-    choices = @choices(party)
-    day = choices.first_where(choice => @kilos(party) <= room[Int(choice)])
+    (day, had_it_been_first) = (@day_for(party, room), @day_for(party, capacities_of(@room)))
     if day is some(taken) { room[Int(taken)] -= @kilos(party) }
     days.push(day)
-    if choices.is_empty() { continue }
+    if had_it_been_first is none { continue }
     for who in party {
-      @misses[Int(who)] = if day == choices[0] { 0 } else { @misses[Int(who)] + 1 }
+      @misses[Int(who)] = if day == had_it_been_first { 0 } else { @misses[Int(who)] + 1 }
     }
   }
 

@@ -10,7 +10,7 @@ import ../share/draw { Draw }
 import ../share/entry { Ranking, Share }
 import ../share/olives { Misses }
 import ../share/placing { Turn }
-import ../share/week { Kilos, Week }
+import ../share/week { Capacities, Kilos, Week }
 import ./draw_rules
 import ./draw_rules { all_new_draws }
 import ./roll_call
@@ -286,32 +286,32 @@ pub fn State.close_week(edit self) {
 pub fn State.record(edit self, take drawn: Draw) {
   claim identical(@draws.row((old drawn).week.monday), some(old drawn))
   claim if roll_call.is_nobody_twice((old drawn).entries()) {
-    every turn in (old drawn).turns { has_misses_after(@misses, turn, turn.entry.shares) }
+    every turn in (old drawn).turns { has_misses_after(@misses, (old drawn).capacities, turn, turn.entry.shares) }
   }
 
-  update_misses(edit @misses, drawn.turns)
+  update_misses(edit @misses, drawn)
   @draws.insert(drawn.week.monday, drawn)
 }
 
-fn update_misses(edit misses: store.Table<Text, Misses>, turns: [Turn]) {
-  spec entries = turns.map(turn => turn.entry)
+fn update_misses(edit misses: store.Table<Text, Misses>, drawn: Draw) {
+  spec entries = drawn.turns.map(turn => turn.entry)
   claim if roll_call.is_nobody_twice(entries) {
-    every turn in turns { has_misses_after(misses, turn, turn.entry.shares) }
+    every turn in drawn.turns { has_misses_after(misses, drawn.capacities, turn, turn.entry.shares) }
   }
 
   claim every id: Text {
-    turns.any(turn => turn.entry.has_grower(id)) or misses.row(id) == (old misses).row(id)
+    drawn.turns.any(turn => turn.entry.has_grower(id)) or misses.row(id) == (old misses).row(id)
   }
 
-  for at, turn in turns {
+  for at, turn in drawn.turns {
     invariant if roll_call.is_nobody_twice(entries) {
-      every done in turns[..at] { has_misses_after(misses, done, done.entry.shares) }
+      every done in drawn.turns[..at] { has_misses_after(misses, drawn.capacities, done, done.entry.shares) }
     }
 
     for place, share in turn.entry.shares {
       invariant if roll_call.is_nobody_twice(entries) {
-        has_misses_after(misses, turn, turn.entry.shares[..place])
-          and every done in turns[..at] { has_misses_after(misses, done, done.entry.shares) }
+        has_misses_after(misses, drawn.capacities, turn, turn.entry.shares[..place])
+          and every done in drawn.turns[..at] { has_misses_after(misses, drawn.capacities, done, done.entry.shares) }
       }
 
       misses.put(share.grower_id, draw.misses_after(turn, share))
@@ -319,9 +319,9 @@ fn update_misses(edit misses: store.Table<Text, Misses>, turns: [Turn]) {
   }
 }
 
-spec fn has_misses_after(misses: store.Table<Text, Misses>, turn: Turn, shares: [Share]) -> Bool {
+spec fn has_misses_after(misses: store.Table<Text, Misses>, capacities: Capacities, turn: Turn, shares: [Share]) -> Bool {
   every share in shares {
     misses.row(share.grower_id) is some(count)
-      and count == draw_rules.misses_earned(turn, share.misses)
+      and count == draw_rules.misses_earned(capacities, turn, share.misses)
   }
 }
