@@ -3,7 +3,6 @@
 ## Open questions
 The brief leaves these open. Each says what the app does today.
 
-- **Does a first choice that could never be had earn an olive?** Yes, and that can be abused. Partners can put first a day that's too small for their batch, though a lone grower can't. If the draw is held after the week has started, anyone can put first a day that will have begun by then. Either way they get their second choice as if it were their first, and one more olive every week. The alternative is to count a miss only against the best day that the draw could have given them. Growers whose day the manager shut, or drew too late for, would then earn nothing for it.
 - **How late may the manager draw for tomorrow?** Until midnight. A draw at 23:50 on Sunday can tell a grower to pick on Sunday and come at 8:00 on Monday, and it counts as their first choice. The alternative is an hour after which tomorrow isn't given out.
 - **May two growers have the same name?** Yes, and anyone can change theirs at any time. Growers see nothing else of each other, so one could ask to be a partner under another's name. The alternatives are to refuse a name that's in use, or to have the manager approve each change.
 - **Should it show when the manager removes an entry?** It doesn't. If she disables an account and enables it again, its harvest is gone, and after the draw that grower is only told that they didn't enter. The alternative is to list removed entries in the draw's record.
@@ -23,7 +22,8 @@ The draw:
 - Nobody is given a day that they didn't rank, or a day that has already begun.
 - Each entry takes the best of its days that still has room for all of its fruit, and only waits if none has.
 - A week is drawn once. Nobody, even the manager, can rerun, change or remove a draw.
-- An entry has one olive, and one more for each draw in a row in which it missed its first choice. Partners have their average. Only a draw changes anyone's olives, and only for those in its jar.
+- An entry has one olive, and one more for each draw in a row in which it missed its *best possible day*. That's the day that it would have taken had its olive come out first. Getting it takes its growers back to one olive, and with no possible day their olives don't change. Partners have their average.
+- An olive is only earned by missing a day that the jar could have given. Only a draw changes anyone's olives, and only for those in its jar.
 - An entry is left out of the jar just when it's short of a batch.
 
 Before the draw:
@@ -42,8 +42,9 @@ Before the draw:
 - Partners' average isn't rounded. With one olive and two they have an olive and a half, and exactly those odds.
 - A small harvest that finds no partners stays out of the jar, which isn't a miss.
 - Sitting out a draw doesn't end a run of misses. A grower keeps their extra olives, even into another season.
-- A day that has begun by the time of the draw, or that the manager has since shut, has no room. An entry that ranked it first has missed its first choice.
-- Partners with no day in common wait, and their olives don't change, since they had no first choice to miss.
+- A day that has begun by the time of the draw, or that the manager has since shut, has no room. Like a day that's too small for an entry, it was never possible, but it keeps its number among the entry's choices. The result and the replay say why each better choice was never possible.
+- Older draws counted a miss against the first choice, whatever it was. Their results and replays still say so, and the olives that they gave stand.
+- Partners with no day in common wait, and their olives don't change, since they had no day to miss.
 - A week with an empty jar, or with no pressing day left, can't be drawn. Nor can the manager draw while her screen has a change to the plan that she hasn't saved or discarded. A drawn week can't be opened again, even if it has room left.
 - After the draw, every grower can see every ranking in it.
 - Growers pick on the day before they press. A day's hours are shared out by weight, in the order of the draw, and arrival times are rounded down to a quarter of an hour.

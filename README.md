@@ -1,6 +1,6 @@
 # Olive Mill Draw
 
-A cooperative's weekly lottery for pressing times. Growers estimate their kilos and rank their days, and small harvests agree to share a batch. When the manager closes entries, olives come out of a painted jar one by one, and each entry takes its best remaining day. Whoever misses their first choice gets an extra olive next time. Everyone then sees when to pick, and can replay the draw to see why.
+A cooperative's weekly lottery for pressing times. Growers estimate their kilos and rank their days, and small harvests agree to share a batch. When the manager closes entries, olives come out of a painted jar one by one, and each entry takes its best remaining day. Whoever misses the best day that the jar could have given them gets an extra olive next time. Everyone then sees when to pick, and can replay the draw to see why.
 
 NOTES.md has the rules, and the questions that the brief left open.
 
@@ -28,7 +28,7 @@ Anyone else joins with a code that's mailed to them, which `stet run` prints, an
 - A draw is of the open week, has its plan, and closes it.
 - A draw has everyone who entered and nobody else, each with the kilos, ranking and olives that were saved for them.
 - Partners are in a draw as one entry, with nobody else, so they're placed together or wait together.
-- A grower who gets their entry's first choice goes back to one olive, and one who misses it gains exactly one, even if that day could never have been theirs. Nothing else changes anyone's olives.
+- A grower who gets their entry's best possible day goes back to one olive, and one who misses it gains exactly one. Nothing else changes anyone's olives. So an olive is only gained by losing, to an entry that came out earlier, a ranked day that could have held the batch.
 - Nobody enters or changes kilos or days for someone else, though a manager can remove a harvest. A newcomer can't enter.
 - Nobody's yes to a partner is saved by someone else, apart from the sample's growers'.
 
@@ -54,6 +54,7 @@ Anyone else joins with a code that's mailed to them, which `stet run` prints, an
 - That a draw follows the plan that's on the manager's screen. The proofs are about the saved one.
 - The odds, by counting thousands of draws.
 - That no mutation copies a ranking to where others can see it. Scenes are played twice with different rankings, comparing all that's sent to a grower, the manager, a partner and a former partner.
+- That an older draw's result and replay still say what they did. A scene runs on data that such a version saved, in test/old_data.
 - Who may use each route, arrival times, accounts, and all that the page shows, including how a draw's record becomes a grower's result.
 
 The draw's random numbers come from the server, and the replay shows its record. Whoever runs the server has to be trusted not to tamper with either, or to restore an old backup.

@@ -7,6 +7,9 @@ import ./placing
 import ./placing { Turn }
 import ./week { Capacities, Week, Weekday }
 
+// The day that an entry has to get, or else it gains an olive.
+pub type OliveRule = first_choice | best_possible_day
+
 pub data Draw {
   week: Week,
   drawn_at: Moment,
@@ -14,6 +17,9 @@ pub data Draw {
 
   // The date at the mill, since the rules can't read its time zone. Older draws don't have it.
   drawn_on: Date? = none,
+
+  // Older draws went by first choices, and have to keep showing what happened.
+  olive_rule: OliveRule = :first_choice,
 
   // These are the plan's, with 0 for each day that had already begun.
   capacities: Capacities,
@@ -32,15 +38,49 @@ pub fn Draw.entries(self) -> List<Entry> { @turns.map(turn => turn.entry) + @lef
 // Counts from 1, and is none for an entry that waits.
 pub fn choice_taken(turn: Turn) -> Int? { try turn.entry.choices().find(try turn.day) + 1 }
 
-pub fn misses_after(turn: Turn, share: Share) -> Misses {
-  claim if turn.entry.choices().is_empty() { result == share.misses }
-  claim if turn.entry.choices().first() is some(best) {
-    result == if turn.day == some(best) { 0 } else { share.misses + 1 }
+// The choices after the one that was taken were never looked at.
+pub fn choices_tried(turn: Turn) -> List<Weekday> {
+  choices = turn.entry.choices()
+  choices[..choice_taken(turn) else choices.size]
+}
+
+pub type OliveChange = back_to_one | one_more | unchanged
+
+pub fn Draw.olive_change(self, turn: Turn) -> OliveChange {
+  day_to_get = match @olive_rule {
+    :first_choice => turn.entry.choices().first()
+    :best_possible_day => placing.best_day(@capacities, [], turn.entry)
   }
 
-  // Partners with no day in common had no first choice to miss, or that would earn free olives.
-  first = turn.entry.choices().first() else return share.misses
-  if turn.day == first { 0 } else { share.misses + 1 }
+  if day_to_get is none { return :unchanged }
+  if turn.day == day_to_get { :back_to_one } else { :one_more }
+}
+
+pub fn Draw.misses_after(self, turn: Turn, share: Share) -> Misses {
+  // An older draw still says what it always did.
+  claim if @olive_rule is :first_choice {
+    result == match turn.entry.choices().first() {
+      none => share.misses
+      some(first) => if turn.day == some(first) { 0 } else { share.misses + 1 }
+    }
+  }
+
+  match @olive_change(turn) {
+    :back_to_one => 0
+    :one_more => share.misses + 1
+    :unchanged => share.misses
+  }
+}
+
+// Why an entry couldn't have had a day even if it had come out first.
+pub type Obstacle = shut | too_late | too_small
+
+// This is none for a day that was possible, and in older draws, where it made no difference.
+pub fn Draw.obstacle(self, entry: Entry, day: Weekday) -> Obstacle? {
+  offered = @capacities[Int(day)]
+  if @olive_rule is :first_choice or entry.kilos() <= offered { return none }
+  if @week.plan.capacity(day) == 0 { return :shut }
+  if offered == 0 { :too_late } else { :too_small }
 }
 
 // The day's hours are shared out by weight, in the order of the draw, to the quarter of an hour.
@@ -55,8 +95,18 @@ pub fn Draw.arrival(self, at: Int) -> TimeOfDay? {
 pub data Slot { day: Weekday, arrival: TimeOfDay, choice: Int }
 pub type Placing = placed(Slot) | waiting | no_shared_day | too_small
 
+pub data ImpossibleDay { day: Weekday, obstacle: Obstacle }
+
 // What a draw meant for one grower.
-pub data Outcome { placing: Placing, kilos: Int, partners: List<Text>, misses: Misses }
+pub data Outcome {
+  placing: Placing,
+  kilos: Int,
+  partners: List<Text>,
+  misses: Misses,
+
+  // The better choices that were never possible.
+  impossible_days: List<ImpossibleDay> = [],
+}
 
 // This is none for a grower who didn't enter.
 pub fn Draw.outcome_for(self, grower_id: Str) -> Outcome? {
@@ -66,8 +116,11 @@ pub fn Draw.outcome_for(self, grower_id: Str) -> Outcome? {
 
   at = @turns.find_where(turn => turn.entry.has_grower(grower_id))
     else return Outcome { placing: :too_small, kilos: share.kilos, partners, misses: share.misses }
-  misses = misses_after(@turns[at], share)
-  Outcome { placing: @placing_at(at), kilos: share.kilos, partners, misses }
+  misses = @misses_after(@turns[at], share)
+  impossible_days = choices_tried(@turns[at])
+    .filter_map(day => { ImpossibleDay { day, obstacle: try @obstacle(entry, day) } })
+
+  Outcome { placing: @placing_at(at), kilos: share.kilos, partners, misses, impossible_days }
 }
 
 fn Draw.placing_at(self, at: Int) -> Placing {

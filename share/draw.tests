@@ -9,6 +9,7 @@ pub fn draw_of(order: [Entry], left_out: List<Entry> = []) -> Draw {
     drawn_at: test_time(),
     drawn_by: "Boss",
     drawn_on: march(1),
+    olive_rule: :best_possible_day,
     capacities,
     turns,
     left_out,

@@ -1,6 +1,6 @@
 // How many olives an entry has in the jar.
 
-// The number of draws in a row in which a grower has missed their first choice.
+// The number of draws in a row in which a grower has missed their best possible day.
 pub type Misses = Int where 0 <= it <= 1_000_000
 
 pub const max_partners = 10

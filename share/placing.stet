@@ -31,7 +31,7 @@ pub fn place(capacities: Capacities, order: [Entry]) -> List<Turn> {
   turns
 }
 
-fn best_day(capacities: Capacities, earlier: [Turn], entry: Entry) -> Weekday? {
+pub fn best_day(capacities: Capacities, earlier: [Turn], entry: Entry) -> Weekday? {
   claim is_best(capacities, earlier, entry, result)
   claim if result is some(day) {
     capacities[Int(day)] > 0 and every share in entry.shares { share.ranking.has(day) }

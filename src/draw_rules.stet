@@ -132,16 +132,18 @@ pub fn misses_earned(capacities: Capacities, turn: Turn, earlier: Misses) -> Int
 
 // So olives can't be had for nothing. Whoever gains one was kept from a day that they wanted, and
 // that could have held them, by an entry that came out before theirs.
-pub proof fn an_olive_takes_a_loss(drawn: Draw, at: Int, earlier: Misses) {
-  require has_best_days(drawn) and 0 <= at < drawn.turns.size
-
-  spec turn = drawn.turns[at]
-  claim if misses_earned(drawn.capacities, turn, earlier) > earlier {
-    any day: Weekday {
+pub proof fn an_olive_takes_a_loss(
+  capacities: Capacities,
+  rivals: [Turn],
+  turn: Turn,
+  misses: Misses,
+) {
+  require is_best(capacities, rivals, turn.entry, turn.day)
+  claim if misses_earned(capacities, turn, misses) > misses {
+    any day in turn.entry.choices() {
       turn.day != some(day)
-        and turn.entry.shares.all(share => share.ranking.has(day))
-        and fruit_of(turn.entry) <= drawn.capacities[Int(day)]
-        and drawn.turns[..at].any(rival => rival.day == some(day))
+        and fruit_of(turn.entry) <= capacities[Int(day)]
+        and rivals.any(rival => rival.day == some(day))
     }
   }
 }

@@ -170,6 +170,11 @@ test "a draw leaves each grower the olives that they earned" {
   }
 }
 
+test "a new draw goes by best possible days" {
+  expect rule_against(Draw { ..fair_draw(), olive_rule: :first_choice })
+    == "a new draw goes by best possible days"
+}
+
 test "olives only change for those in a draw's jar" {
   rule = "olives only change for those in a draw's jar"
   expect broken_rule(before_draw(), each("ann", "boss"), db => db.misses.put("ann", 5)) == rule

@@ -176,7 +176,7 @@ test "the timetable gives each day's load and arrivals" {
   })
 }
 
-pub const story = ".story :is(h2, p, li)"
+const story = ".story :is(h2, p, li)"
 
 test "the replay explains each olive in turn, and fills the days as it goes" {
   play(() => {
@@ -270,15 +270,15 @@ test "partners have their average, and the replay shows where it came from" {
     tab.click("Go to my olive")
     expect tab.texts(css(story))[2..6] == [
       "The last entry in the jar, with 1.5 olives.",
-      "1st choice, Monday: no longer on offer",
+      "1st choice, Monday: was never possible, since the mill was shut",
       "2nd choice, Tuesday: fits in the 1,000 kg left",
-      "Presses on Tuesday, Mar 16, and gets an extra olive next time.",
+      "Presses on Tuesday, Mar 16, its best possible day, and has one olive next time.",
     ]
     expect tab.is_visible("{name} had 2 olives, and ranked Mon, Tue.")
     expect tab.is_visible("cy had 1 olive, and ranked Mon, Wed, Tue.")
 
     tab.click("Timetable")
-    expect tab.is_visible("That left you with 3 olives for your next draw.")
+    expect tab.is_visible("That left you with 1 olive for your next draw.")
   })
 }
 

@@ -68,6 +68,7 @@ fn draw_from(entries: [Entry], week: Week, today: Date, drawn_at: Moment, drawn_
   // The proofs of `State.rules` rest on these.
   claim is_permutation(result.entries(), entries)
   claim result.week == week and result.drawn_at == drawn_at and result.drawn_on == today
+  claim result.olive_rule is :best_possible_day
   claim draw_rules.offers_the_days_ahead(result) and draw_rules.has_no_begun_day(result)
   claim draw_rules.fits_the_mill(result) and draw_rules.has_ranked_days(result)
   claim draw_rules.has_best_days(result) and draw_rules.jar_has_the_batches(result)
@@ -79,6 +80,7 @@ fn draw_from(entries: [Entry], week: Week, today: Date, drawn_at: Moment, drawn_
     drawn_at,
     drawn_by,
     drawn_on: today,
+    olive_rule: :best_possible_day,
     capacities,
     turns: placing.place(capacities, jar.pull_all(in_jar)),
     left_out: entries.filter(entry => not week.plan.is_a_batch(entry.kilos())),

@@ -4,6 +4,7 @@ import server/scenarios { TestClient, anonymous, kill, start, wait }
 import ../share/olives { one_olive }
 import ../share/week { Plan, Weekday, march, usual_plan, week_of }
 import ./account { joined, signed_in }
+import ./earning { olives_of, with_olives }
 import ./harvests { enter, entering }
 import ./main { play }
 import ./partners { agree_with, entered }
@@ -43,19 +44,12 @@ test "a draw places partners as one, and leaves out a harvest that found none" {
 
 test "misses add up from draw to draw, last through a week off, and end at a first choice" {
   play(() => {
-    (manager, (ann, _), (bo, _)) = (signed_in("manager"), invited("ann"), invited("bo"))
-    for (day, olives_after) in [(8, 2), (15, 3)] {
-      manager.send(Server.weeks.open(week_of(day)))
-      enter(ann, 400, [:monday, :tuesday])
-      shut = Plan { ..usual_plan(), capacities: [0, 1_000, 600, 0, 0, 0, 0] }
-      _ = manager.send(Server.weeks.change_plan(march(day), Edit.of(usual_plan(), shut)))
-      manager.send(Server.draws.make(Seen.of(Week { monday: march(day), plan: shut })))
-      expect ann.send(Server.entries.my_misses()) + 1 == olives_after
-    }
+    (manager, ann, (bo, _)) = (signed_in("manager"), with_olives(3)[0], invited("bo"))
+    expect olives_of(ann) == 3
 
-    manager.send(Server.weeks.open(week_of(22)))
+    manager.send(Server.weeks.open(week_of(8)))
     enter(bo, 400, [:monday])
-    _ = draw_week(manager, 22)
+    _ = draw_week(manager, 8)
 
     manager.send(Server.weeks.open(week_of(29)))
     enter(ann, 400, [:monday])

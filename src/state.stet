@@ -5,12 +5,11 @@ import server/members
 import server/private_rows { Private }
 import server/saved_state
 import server/store
-import ../share/draw
 import ../share/draw { Draw }
 import ../share/entry { Ranking, Share }
 import ../share/olives { Misses }
 import ../share/placing { Turn }
-import ../share/week { Capacities, Kilos, Week }
+import ../share/week { Kilos, Week }
 import ./draw_rules
 import ./draw_rules { all_new_draws }
 import ./roll_call
@@ -124,6 +123,10 @@ pub State is saved_state.Stored {
     is_once = all_new_draws(before, after, drawn => roll_call.has_nobody_twice(drawn.entries()))
     kept_once = tx.keeps_rule("nobody is placed twice", is_once)
     proved require kept_once
+
+    is_current = all_new_draws(before, after, drawn => drawn.olive_rule is :best_possible_day)
+    kept_olive_rule = tx.keeps_rule("a new draw goes by best possible days", is_current)
+    proved require kept_olive_rule
 
     // An unused mill has no entries, so a draw there has to be the sample's. The other rules are
     // about who did what, which nobody has done for the sample.
@@ -286,7 +289,9 @@ pub fn State.close_week(edit self) {
 pub fn State.record(edit self, take drawn: Draw) {
   claim identical(@draws.row((old drawn).week.monday), some(old drawn))
   claim if roll_call.is_nobody_twice((old drawn).entries()) {
-    every turn in (old drawn).turns { has_misses_after(@misses, (old drawn).capacities, turn, turn.entry.shares) }
+    every turn in (old drawn).turns {
+      has_misses_after(@misses, old drawn, turn, turn.entry.shares)
+    }
   }
 
   update_misses(edit @misses, drawn)
@@ -296,7 +301,7 @@ pub fn State.record(edit self, take drawn: Draw) {
 fn update_misses(edit misses: store.Table<Text, Misses>, drawn: Draw) {
   spec entries = drawn.turns.map(turn => turn.entry)
   claim if roll_call.is_nobody_twice(entries) {
-    every turn in drawn.turns { has_misses_after(misses, drawn.capacities, turn, turn.entry.shares) }
+    every turn in drawn.turns { has_misses_after(misses, drawn, turn, turn.entry.shares) }
   }
 
   claim every id: Text {
@@ -305,23 +310,32 @@ fn update_misses(edit misses: store.Table<Text, Misses>, drawn: Draw) {
 
   for at, turn in drawn.turns {
     invariant if roll_call.is_nobody_twice(entries) {
-      every done in drawn.turns[..at] { has_misses_after(misses, drawn.capacities, done, done.entry.shares) }
+      every done in drawn.turns[..at] { has_misses_after(misses, drawn, done, done.entry.shares) }
     }
 
     for place, share in turn.entry.shares {
       invariant if roll_call.is_nobody_twice(entries) {
-        has_misses_after(misses, drawn.capacities, turn, turn.entry.shares[..place])
-          and every done in drawn.turns[..at] { has_misses_after(misses, drawn.capacities, done, done.entry.shares) }
+        has_misses_after(misses, drawn, turn, turn.entry.shares[..place])
+          and every done in drawn.turns[..at] {
+            has_misses_after(misses, drawn, done, done.entry.shares)
+          }
       }
 
-      misses.put(share.grower_id, draw.misses_after(turn, share))
+      misses.put(share.grower_id, drawn.misses_after(turn, share))
     }
   }
 }
 
-spec fn has_misses_after(misses: store.Table<Text, Misses>, capacities: Capacities, turn: Turn, shares: [Share]) -> Bool {
+spec fn has_misses_after(
+  misses: store.Table<Text, Misses>,
+  drawn: Draw,
+  turn: Turn,
+  shares: [Share],
+) -> Bool {
   every share in shares {
     misses.row(share.grower_id) is some(count)
-      and count == draw_rules.misses_earned(capacities, turn, share.misses)
+      and if drawn.olive_rule is :best_possible_day {
+        count == draw_rules.misses_earned(drawn.capacities, turn, share.misses)
+      }
   }
 }

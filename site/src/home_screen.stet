@@ -91,11 +91,14 @@ view HowItWorks(misses: Int) {
     <summary>"How the draw works"</summary>
     <ol>
       <li>
-        "Each entry has one olive in the jar, and one more for each draw in a row in which it missed its first choice. Partners have their average."
+        "Each entry has one olive in the jar, and one more for each draw in a row in which it missed its best possible day. Partners have their average."
       </li>
       <li>"When the manager closes entries, the olives come out one by one, at random."</li>
       <li>
         "Each entry takes the best of its days that still has room for all its fruit. If none has, it waits for another week."
+      </li>
+      <li>
+        "An entry's best possible day is the one that it would have taken had its olive come out first. So it's never a day that's too small for the batch, shut, or too late to pick for. Getting that day takes its growers back to one olive, and missing it adds one. With no possible day, their olives don't change."
       </li>
       <li>"A week is drawn once. Nobody can rerun it, and everybody can replay it."</li>
     </ol>

@@ -17,6 +17,9 @@ pub view OutcomeCard(week: Week, outcome: Outcome, children: view()) {
       :no_shared_day => <p>"You and your partners had no day in common."</p>
       :too_small => <p>"You had too little for a batch, so you weren't in the jar."</p>
     }
+    for choice in outcome.impossible_days key choice.day {
+      <p>"{choice.day.label} {wording.never_possible(choice.obstacle, "your")}."</p>
+    }
     <footer class="row">
       <p>
         "That left you with {(outcome.misses + 1).with_noun("olive", "olives")} for your next draw."

@@ -1,6 +1,7 @@
 // How weights and dates are written, so that every screen says them alike.
 import locale
 import time { Date }
+import ../../share/draw { Obstacle }
 import ../../share/entrant { Party }
 import ../../share/entry { Entry }
 import ../../share/olives { one_olive }
@@ -36,6 +37,15 @@ pub fn days(ranking: [Weekday]) -> Text { ranking.map(weekday => weekday.label[.
 
 pub fn any_of(weekdays: [Weekday]) -> Text {
   locale.list(weekdays.map(weekday => Text(weekday.label)), :disjunction)
+}
+
+// This follows a day's name. `whose` is "your" or "their".
+pub fn never_possible(obstacle: Obstacle, whose: Str) -> Text {
+  match obstacle {
+    :shut => "was never possible, since the mill was shut"
+    :too_late => "was never possible, since the draw came too late to pick for it"
+    :too_small => "could never have held {whose} batch"
+  }
 }
 
 pub fn ordinal(number: Int) -> Text {

@@ -1,11 +1,11 @@
 // Who earns an olive, and what they're told about it.
 import calls { Edit, Seen }
-import test_tabs { BrowserTab, css }
+import test_tabs { css }
 import server/scenarios { TestClient }
 import ../share/entry { Ranking }
-import ../share/week { Week, long_week, march, week_of }
+import ../share/week { long_week, march, week_of }
 import ./account { signed_in }
-import ./draw_screens { story, texts_in }
+import ./draw_screens { texts_in }
 import ./draws { day_of, draw_week }
 import ./harvests { enter }
 import ./main { play }
@@ -120,5 +120,16 @@ test "a grower whose only day was shut keeps their olives, and isn't promised an
       "1st choice, Wednesday: was never possible, since the mill was shut",
       "Waits with the same olives, since none of its days was possible.",
     ]
+  })
+}
+
+test "the first screen gives the rule" {
+  play(() => {
+    tab = invited("ann").0.open_tab("/")
+    tab.click("How the draw works")
+    expect tab.has_text(
+      css("details"),
+      "best possible day is the one that it would have taken had its olive come out first",
+    )
   })
 }
