@@ -52,6 +52,8 @@ pub fn Week.date_of(self, day: Weekday) -> Date {
 
 // Olives spoil once they're off the tree, so they're picked on the day before they're pressed.
 pub fn Week.picking_date(self, day: Weekday) -> Date {
+  claim time.days_between(@monday, result) == Int(day) - 1
+
   @date_of(day).plus_days(-1) else panic("no week is opened in the year 0")
 }
 

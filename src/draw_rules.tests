@@ -54,11 +54,15 @@ test "nobody gets a day that they didn't rank" {
   expect rule_against(drawn) == "nobody gets a day that they didn't rank"
 }
 
-test "nobody gets a day that has begun" {
-  on_sunday = Draw { ..fair_draw(), drawn_on: march(7) }
-  expect has_no_begun_day(on_sunday) and offers_the_days_ahead(on_sunday)
-  drawn = Draw { ..on_sunday, drawn_on: each(some(march(8)), some(march(20)), none) }
-  expect rule_against(drawn) == "nobody gets a day that has begun"
+test "nobody picks on a day that has begun" {
+  on_saturday = Draw { ..fair_draw(), drawn_on: march(6) }
+  expect has_no_begun_day(on_saturday) and offers_the_days_ahead(on_saturday)
+  drawn = Draw {
+    ..on_saturday,
+    drawn_on: each(some(march(7)), some(march(8)), some(march(20)), none),
+  }
+
+  expect rule_against(drawn) == "nobody picks on a day that has begun"
 }
 
 test "a draw offers just the plan's days ahead" {

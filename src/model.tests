@@ -1,7 +1,7 @@
 // Plays generated seasons on the server and on a plain model of NOTES.md, which shares no code with
 // it. The rules only say what mustn't be saved, so this also shows that a fair request is accepted.
 import calls { Edit, Seen }
-import server/scenarios { TestClient, kill, start }
+import server/scenarios { TestClient, kill, start, wait }
 import ../share/entry { Entry }
 import ../share/week { Monday, Plan, Week, Weekday, march, usual_plan }
 import ./account { signed_in }
@@ -51,6 +51,14 @@ table days_of(liking: Liking) -> List<Weekday> {
   :backward => [:wednesday, :tuesday, :monday]
 }
 
+// Each is so many days after the week's Monday.
+table Lateness    | days: Int {
+  saturday_before | -2
+  sunday_before   | -1
+  monday          | 0
+  tuesday         | 1
+}
+
 // In `team_up`, everyone in both parties says yes. Single answers seldom add up to a partnership.
 type Step =
   | enter(Who, Load, Liking)
@@ -61,6 +69,7 @@ type Step =
   | decline(Who, Who)
   | leave(Who)
   | change_plan(Room)
+  | wait_until(Lateness)
   | restart
 
 type Steps = List<Step> where it.size <= 10
@@ -76,9 +85,18 @@ type Model {
   yeses: List<(Who, List<Who>)> = [],  // who said yes, and to which would-be party
   misses: [Int; 5] = [0; 5],
   last_party: Int = 0,
+
+  // These are days of March.
+  today: Int = 1,
+  monday: Int = 8,
 }
 
 fn Model.largest_day(self) -> Int { capacities_of(@room).max() else panic("a week has days") }
+
+// A day has no room once the day for picking its fruit has begun.
+fn Model.on_offer(self) -> List<Int> {
+  List.filled_by(7, day => if @today >= @monday + day - 1 { 0 } else { capacities_of(@room)[day] })
+}
 
 fn Model.party(self, who: Who) -> List<Who> {
   own = @harvests.get(who) else return []
@@ -114,7 +132,7 @@ fn Model.form_party(edit self, party: [Who]) {
 // This and `agree` return false for a request that has to be refused.
 fn Model.enter(edit self, who: Who, kilos: Int, days: List<Weekday>) -> Bool {
   partners = @party(who).filter(other => other != who)
-  if days.any(day => kilos > capacities_of(@room)[Int(day)]) { return false }
+  if days.any(day => kilos > @on_offer()[Int(day)]) { return false }
   if not partners.is_empty() {
     // The plan may have shrunk under them. Nobody is refused for making that no worse.
     limit = max(@largest_day(), @kilos(@party(who)))
@@ -152,9 +170,9 @@ fn Model.day_for(self, party: [Who], room: [Int]) -> Weekday? {
 
 // Takes the parties in the order that they came out, and returns their days.
 fn Model.draw(edit self, order: [List<Who>]) -> List<Weekday?> {
-  var room = capacities_of(@room), days = List<Weekday?>()
+  var room = @on_offer(), days = List<Weekday?>()
   for party in order {
-    (day, had_it_been_first) = (@day_for(party, room), @day_for(party, capacities_of(@room)))
+    (day, had_it_been_first) = (@day_for(party, room), @day_for(party, @on_offer()))
     if day is some(taken) { room[Int(taken)] -= @kilos(party) }
     days.push(day)
     if had_it_been_first is none { continue }
@@ -215,8 +233,16 @@ fn take_step(edit model: Model, mill: Mill, monday: Monday, step: Step) {
     }
     :change_plan(room) => {
       change = Edit.of(plan_with(model.room), plan_with(room))
-      _ = mill.manager.send(Server.weeks.change_plan(monday, change))
-      model.room = room
+      has_days = model.on_offer().sum() > 0
+      expect is_accepted(() => {
+        _ = mill.manager.send(Server.weeks.change_plan(monday, change))
+      }) == has_days
+
+      if has_days { model.room = room }
+    }
+    :wait_until(lateness) => while model.today < model.monday + lateness.days {
+      wait(24h, jumps: 1)
+      model.today += 1
     }
     :restart => {
       kill()
@@ -266,8 +292,9 @@ fn compare_requests(model: Model, growers: [TestClient]) {
 fn close_week(edit model: Model, manager: TestClient, monday: Monday) {
   week = Week { monday, plan: plan_with(model.room) }
   in_jar = model.parties().filter(party => model.kilos(party) >= smallest_batch)
-  expect is_accepted(() => manager.send(Server.draws.make(Seen.of(week)))) == (in_jar.size > 0)
-  if in_jar.is_empty() {
+  may_draw = in_jar.size > 0 and model.on_offer().sum() > 0
+  expect is_accepted(() => manager.send(Server.draws.make(Seen.of(week)))) == may_draw
+  if not may_draw {
     manager.send(Server.weeks.cancel(Seen.of(week)))
   } else {
     drawn = manager.send(Server.draws.one(monday))
@@ -278,7 +305,7 @@ fn close_week(edit model: Model, manager: TestClient, monday: Monday) {
     expect drawn.turns.map(turn => turn.day) == model.draw(order)
   }
 
-  model = Model { misses: model.misses }
+  model = Model { misses: model.misses, today: model.today, monday: model.monday + 7 }
 }
 
 test "three weeks at the mill agree with a plain model" (rounds: [Round; 3]) {

@@ -105,7 +105,7 @@ pub State is saved_state.Stored {
     proved require kept_rankings
 
     is_in_time = all_new_draws(before, after, draw_rules.has_no_begun_day)
-    kept_in_time = tx.keeps_rule("nobody gets a day that has begun", is_in_time)
+    kept_in_time = tx.keeps_rule("nobody picks on a day that has begun", is_in_time)
     proved require kept_in_time
 
     is_all_offered = all_new_draws(before, after, draw_rules.offers_the_days_ahead)
