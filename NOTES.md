@@ -3,7 +3,6 @@
 ## Open questions
 The brief leaves these open. Each says what the app does today.
 
-- **How late may the manager draw for tomorrow?** Until midnight. A draw at 23:50 on Sunday can tell a grower to pick on Sunday and come at 8:00 on Monday, and it counts as their first choice. The alternative is an hour after which tomorrow isn't given out.
 - **May two growers have the same name?** Yes, and anyone can change theirs at any time. Growers see nothing else of each other, so one could ask to be a partner under another's name. The alternatives are to refuse a name that's in use, or to have the manager approve each change.
 - **Should it show when the manager removes an entry?** It doesn't. If she disables an account and enables it again, its harvest is gone, and after the draw that grower is only told that they didn't enter. The alternative is to list removed entries in the draw's record.
 
@@ -19,7 +18,8 @@ The draw:
 - No day is given more fruit than the mill can press.
 - Partners are placed together or wait together.
 - Nobody is placed twice in a draw, and nobody who entered is left off its record.
-- Nobody is given a day that they didn't rank, or a day that has already begun.
+- Nobody is given a day that they didn't rank.
+- Nobody is told to pick on a day that had begun by the draw.
 - Each entry takes the best of its days that still has room for all of its fruit, and only waits if none has.
 - A week is drawn once. Nobody, even the manager, can rerun, change or remove a draw.
 - An entry has one olive, and one more for each draw in a row in which it missed its *best possible day*. That's the day that it would have taken had its olive come out first. Getting it takes its growers back to one olive, and with no possible day their olives don't change. Partners have their average.
@@ -33,7 +33,8 @@ Before the draw:
 
 ## Other rules
 - A week runs from Monday to Sunday, and one is open for entries at a time. It can be opened up to eight weeks ahead.
-- A grower can only rank a day that's after today, and that could hold all of their fruit. Today is the date in the server's time zone.
+- A day is on offer until its picking day begins, in the server's time zone. A plan needs at least one such day, and a grower can only rank one that could hold all of their fruit.
+- The manager's screen gives the last date on which a draw can give out every pressing day. After that, the confirmation names the days that are lost. If another is lost before she confirms, nothing is drawn until she has been asked again.
 - The manager can change the open week's plan, but not its smallest batch once someone has entered. Canceling it throws its entries away, and changes nobody's olives.
 - Two parties become one when every grower in both has said yes. Anyone can say no, or leave later. A request lapses when one of its growers leaves, withdraws, joins other partners or gets enough for a batch. Until then they all see it and can say no, even while they have too much fruit to say yes.
 - Up to ten growers share a batch, with no more than the week's largest day can hold. If the plan shrinks under them they stay partners, and each can bring less but not more. Partnerships last for one draw.
@@ -42,7 +43,7 @@ Before the draw:
 - Partners' average isn't rounded. With one olive and two they have an olive and a half, and exactly those odds.
 - A small harvest that finds no partners stays out of the jar, which isn't a miss.
 - Sitting out a draw doesn't end a run of misses. A grower keeps their extra olives, even into another season.
-- A day that has begun by the time of the draw, or that the manager has since shut, has no room. Like a day that's too small for an entry, it was never possible, but it keeps its number among the entry's choices. The result and the replay say why each better choice was never possible.
+- A day that's no longer on offer at the draw, or that the manager has since shut, has no room. Like a day that's too small for an entry, it was never possible, but it keeps its number among the entry's choices. The result and the replay say why each better choice was never possible.
 - Older draws counted a miss against the first choice, whatever it was. Their results and replays still say so, and the olives that they gave stand.
 - Partners with no day in common wait, and their olives don't change, since they had no day to miss.
 - A week with an empty jar, or with no pressing day left, can't be drawn. Nor can the manager draw while her screen has a change to the plan that she hasn't saved or discarded. A drawn week can't be opened again, even if it has room left.

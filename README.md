@@ -20,7 +20,7 @@ Anyone else joins with a code that's mailed to them, which `stet run` prints, an
 - A saved draw is never changed, rerun or removed. Only a manager plans a week or draws one.
 - No day in a draw has more fruit than its plan allows, and nobody is in a draw twice.
 - Each entry took the first of its choices that still had room for all its fruit, and waited only if none had. Nobody has a day that they didn't rank.
-- Nobody has a day that had begun by the draw's date, and every later day was offered in full.
+- Nobody has a day whose picking day had begun by the draw's date, and every later day was offered in full.
 - The entries that were left out of the jar are exactly those that were short of a batch.
 - Only a manager can change someone else's name.
 
@@ -51,6 +51,7 @@ Anyone else joins with a code that's mailed to them, which `stet run` prints, an
 
 **Only tested:**
 - That fair requests are accepted and saved as they were sent, that a grower is shown every request to be partners that still stands, that saying no ends a request, and that leaving a batch ends the partnership. Generated seasons are played on the server and on a plain model.
+- That a day can't be ranked once its picking day has begun, and that the manager is told which days a late draw loses.
 - That a draw follows the plan that's on the manager's screen. The proofs are about the saved one.
 - The odds, by counting thousands of draws.
 - That no mutation copies a ranking to where others can see it. Scenes are played twice with different rankings, comparing all that's sent to a grower, the manager, a partner and a former partner.

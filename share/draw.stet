@@ -21,7 +21,7 @@ pub data Draw {
   // Older draws went by first choices, and have to keep showing what happened.
   olive_rule: OliveRule = :first_choice,
 
-  // These are the plan's, with 0 for each day that had already begun.
+  // These are the plan's, with 0 for each day that was no longer on offer.
   capacities: Capacities,
 
   // In the order that the olives came out.

@@ -36,6 +36,8 @@ pub fn Plan.capacity(self, day: Weekday) -> Capacity { @capacities[Int(day)] }
 pub fn Plan.largest_day(self) -> Int { @capacities.max() else 0 }
 pub fn Plan.is_a_batch(self, kilos: Int) -> Bool { kilos >= @smallest_batch }
 
+pub fn Plan.pressing_days(self) -> List<Weekday> { Weekday.all.filter(day => @capacity(day) > 0) }
+
 // A week is known by its Monday, so no day can be in two of them.
 pub type Monday = Date where it.weekday() == 1, "A week starts on a Monday."
 
@@ -57,16 +59,29 @@ pub fn Week.picking_date(self, day: Weekday) -> Date {
   @date_of(day).plus_days(-1) else panic("no week is opened in the year 0")
 }
 
-// The days that a draw made today could give out. Today isn't one, since nobody could pick in time.
+// A day is only on offer until its picking day begins.
+pub fn Week.is_ahead(self, day: Weekday, today: Date) -> Bool { @picking_date(day) > today }
+
+// The days that a draw made today could give out.
 pub fn Week.days_ahead(self, today: Date) -> List<Weekday> {
-  Weekday.all.filter(day => @plan.capacity(day) > 0 and @date_of(day) > today)
+  @plan.pressing_days().filter(day => @is_ahead(day, today))
+}
+
+// The pressing days that it's too late to give out.
+pub fn Week.lost_days(self, today: Date) -> List<Weekday> {
+  @plan.pressing_days().filter(day => not @is_ahead(day, today))
+}
+
+// The last date on which a draw can give out every pressing day.
+pub fn Week.last_date_to_draw(self) -> Date? {
+  @picking_date(try @plan.pressing_days().first()).plus_days(-1)
 }
 
 pub fn Week.capacities_after(self, today: Date) -> Capacities {
   claim every day: Weekday {
-    is_ahead = time.days_between(today, @monday) + Int(day) > 0
+    is_ahead = time.days_between(today, @monday) + Int(day) > 1
     result[Int(day)] == if is_ahead { @plan.capacities[Int(day)] } else { 0 }
   }
 
-  Weekday.all.map(day => if @date_of(day) > today { @plan.capacity(day) } else { 0 })
+  Weekday.all.map(day => if @is_ahead(day, today) { @plan.capacity(day) } else { 0 })
 }

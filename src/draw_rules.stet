@@ -1,6 +1,6 @@
 // The rules about draws, which `State.rules` tests after every change. They work out their own
 // answers, so that a bug in the draw can't be here too. All that they share with it is an entry's
-// kilos and choices, and a day's picking date, which claims pin down.
+// kilos and choices, which claims pin down.
 import time
 import ../share/draw { Draw }
 import ../share/olives { Misses }
@@ -54,9 +54,9 @@ pub fn offers_the_days_ahead(drawn: Draw) -> Bool {
   })
 }
 
-// This goes by the date that a grower is told to pick on, which comes before they press.
+// This goes by the day before, which `Week.picking_date` claims is when a grower is told to pick.
 fn is_ahead(drawn: Draw, day: Weekday) -> Bool {
-  drawn.drawn_on is some(today) and time.days_between(today, drawn.week.picking_date(day)) > 0
+  drawn.drawn_on is some(today) and time.days_between(today, drawn.week.monday) + Int(day) - 1 > 0
 }
 
 // A time zone's date is never more than a day from UTC's.

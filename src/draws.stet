@@ -5,7 +5,7 @@ import server/backend { Now, ServerZone, Staff, User }
 import ../share/draw { Draw, Outcome }
 import ../share/entry { Entry }
 import ../share/placing
-import ../share/week { Week }
+import ../share/week { Week, Weekday }
 import ./access
 import ./access { Grower }
 import ./account
@@ -17,9 +17,16 @@ import ./state { State }
 import ./weeks
 
 // Closing the entries, drawing and saving the result are one change. So nobody can see how a draw
-// came out unless it stands.
+// came out unless it stands. `known_lost` has the days that the manager was told it's too late for.
 // allow(mass-assignment): `seen` is only compared.
-export mutation make(manager: Staff, edit db: State, now: Now, zone: ServerZone, seen: Seen<Week>) {
+export mutation make(
+  manager: Staff,
+  edit db: State,
+  now: Now,
+  zone: ServerZone,
+  seen: Seen<Week>,
+  known_lost: List<Weekday> = [],
+) {
   // The rules go by this date, but can only tell that it's today somewhere.
   claim if succeeds {
     db.draws.row(seen.value.monday)?.drawn_on == zone.to_local(now).date
@@ -29,11 +36,11 @@ export mutation make(manager: Staff, edit db: State, now: Now, zone: ServerZone,
   claim if fails { week_to_draw failed _ and hold never called }
 
   today = zone.to_local(now).date
-  week = week_to_draw(db, seen, today)
+  week = week_to_draw(db, seen, known_lost, today)
   hold(edit db, week, today, now, account.name_of(db, manager.id))
 }
 
-pub fn week_to_draw(db: State, seen: Seen<Week>, today: Date) -> Week {
+pub fn week_to_draw(db: State, seen: Seen<Week>, known_lost: [Weekday], today: Date) -> Week {
   week = weeks.still_open(db, seen.value.monday)
   seen.check_unchanged(week)
   if week.days_ahead(today).is_empty() {
@@ -42,6 +49,13 @@ pub fn week_to_draw(db: State, seen: Seen<Week>, today: Date) -> Week {
 
   if not db.batches().map(ids => party(db, ids)).any(entered => entered.is_in_jar(week.plan)) {
     fail calls.invalid("The jar is empty, so there's nothing to draw.")
+  }
+
+  // Midnight may have passed while she was being asked.
+  if week.lost_days(today).first_where(day => not known_lost.has(day)) is some(day) {
+    fail calls.invalid(
+      "It's now too late to pick for {day.label}, so nothing was drawn. Draw again to go ahead without it."
+    )
   }
 
   week

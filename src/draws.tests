@@ -16,7 +16,8 @@ import ./entries
 with scenarios
 
 pub fn draw_week(manager: TestClient, day: Int = 8) -> Draw {
-  manager.send(Server.draws.make(Seen.of(week_of(day))))
+  lost = manager.send(Server.weeks.current())?.lost_days else []
+  manager.send(Server.draws.make(Seen.of(week_of(day)), lost))
   manager.send(Server.draws.one(march(day)))
 }
 
@@ -89,14 +90,14 @@ test "only a manager draws, with the plan that she saw, and not from an empty ja
   })
 }
 
-test "a late draw doesn't give out a day that has begun" {
+test "a late draw doesn't give out a day whose picking day has begun" {
   play(() => {
     (manager, _) = (open_usual_week(), entered("ann", 400, [:monday, :tuesday]))
     if each(true, false) {
-      wait(7 * 24h)
+      wait(6 * 24h)
       expect day_of(draw_week(manager), "ann") == some(:tuesday)
     } else {
-      wait(9 * 24h)
+      wait(8 * 24h)
       expect draw_week(manager) fails e and e.message.contains("no pressing days left")
     }
   })
@@ -104,12 +105,12 @@ test "a late draw doesn't give out a day that has begun" {
 
 test "a day begins at the mill's midnight, and not at UTC's" {
   play(() => {
-    // The draw is at 22:00 UTC on Sunday for a mill in the east, and 03:00 on Monday in the west.
+    // The draw is at 22:00 UTC on Saturday for a mill in the east, and 03:00 on Sunday in the west.
     (zone, hours, day) = each(("EEE-3", 13, Weekday.tuesday), ("WWW+5", 18, Weekday.monday))
     kill()
     start(["TZ={zone}"])
     (manager, _) = (open_usual_week(), entered("ann", 400, [:monday, :tuesday]))
-    wait((6 * 24 + hours) * 1h)
+    wait((5 * 24 + hours) * 1h)
     expect day_of(draw_week(manager), "ann") == day
   })
 }

@@ -36,7 +36,7 @@ test "a harvest is saved, changed and withdrawn, and lasts through a restart" {
   })
 }
 
-test "a day that's shut, too small or already here can't be ranked" {
+test "a day that's shut, too small or too late to pick for can't be ranked" {
   play(() => {
     (_, (ann, _)) = (open_usual_week(), invited("ann"))
     expect ann.send(entering(400, [:monday, :sunday])) fails e
@@ -44,7 +44,7 @@ test "a day that's shut, too small or already here can't be ranked" {
     expect ann.send(entering(601, [:monday, :wednesday])) fails e
       and e.message.starts_with("The mill can only press 600 kg on Wednesday.")
 
-    wait(7 * 24h)
+    wait(6 * 24h)
     expect ann.send(entering(400, [:monday])) fails e and e.message.starts_with("Monday isn't")
     _ = ann.send(entering(600, [:wednesday]))
   })

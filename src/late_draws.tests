@@ -74,6 +74,22 @@ test "the confirmation names a lost day, even on a screen that was opened before
   })
 }
 
+test "after the last date, the manager is told of every day that's lost" {
+  play(() => {
+    manager = signed_in("manager")
+    manager.send(Server.weeks.open(long_week()))
+    _ = entered("cy", 600, [:friday])
+    wait(7 * 24h)
+    office = manager.open_tab("/mill")
+    expect office.is_visible(last_date.replace(" is ", " was "))
+    office.click("Close entries and draw")
+    expect office.has_text(
+      css("dialog"),
+      "pick for Monday or Tuesday, so this draw won't give those",
+    )
+  })
+}
+
 test "a day that's lost while the manager is being asked stops the draw, until she's told" {
   play(() => {
     (cy, office) = on_the_last_evening()
@@ -81,6 +97,10 @@ test "a day that's lost while the manager is being asked stops the draw, until s
     wait(20m)
     office.click("Draw now")
     expect cy.send(Server.draws.list()).is_empty()
+    expect office.has_text(
+      css("body"),
+      "It's now too late to pick for Monday, so nothing was drawn.",
+    )
 
     office.click("Close entries and draw")
     expect office.has_text(css("dialog"), monday_is_lost)

@@ -182,9 +182,10 @@ pub fn refused_draws_hide_rankings(
   db: State,
   secret: Secret,
   seen: Seen<Week>,
+  known_lost: [Weekday],
   today: Date,
 ) -> ProofOnly<Bool> fails nothing {
   claim result
 
-  answers_alike(db, secret, mill => draws.week_to_draw(mill, seen, today))
+  answers_alike(db, secret, mill => draws.week_to_draw(mill, seen, known_lost, today))
 }

@@ -6,12 +6,13 @@ import ../share/week { Monday, Plan, Week, Weekday }
 import ./access
 import ./state { State }
 
-pub data OpenWeek { week: Week, days_ahead: List<Weekday> }
+pub data OpenWeek { week: Week, days_ahead: List<Weekday>, lost_days: List<Weekday> }
 
 export query current(user: User, db: State, now: Now, zone: ServerZone) -> OpenWeek? {
   _ = access.grower(user)
   week = try db.open_week
-  OpenWeek { week, days_ahead: week.days_ahead(zone.to_local(now).date) }
+  today = zone.to_local(now).date
+  OpenWeek { week, days_ahead: week.days_ahead(today), lost_days: week.lost_days(today) }
 }
 
 // `suggestion` is what the form for a new week starts with.
@@ -20,10 +21,13 @@ pub data Calendar { mondays: List<Date>, suggestion: Week? }
 export query calendar(_: Staff, db: State, now: Now, zone: ServerZone) -> Calendar {
   today = zone.to_local(now).date
   mondays = free_mondays(db, today)
-  next = mondays.first_where(monday => monday > today) else mondays.first()
   last_plan = db.draws.all().reversed().limit(1).values().first()?.week.plan else first_plan
   plan = Plan { ..last_plan, notice: "" }
-  Calendar { mondays, suggestion: next.map(monday => Week { monday, plan }) }
+  weeks = mondays.map(monday => Week { monday, plan })
+  Calendar {
+    mondays,
+    suggestion: weeks.first_where(week => week.is_ahead(:monday, today)) else weeks.first(),
+  }
 }
 
 pub const first_plan = Plan {
@@ -86,9 +90,9 @@ pub fn still_open(db: State, monday: Date) -> Week {
 
 const weeks_offered = 8
 
-// The weeks that could be opened, starting with the one that tomorrow is in.
+// The weeks that could be opened, starting with the one that the day after tomorrow is in.
 fn free_mondays(db: State, today: Date) -> List<Date> {
-  first = today.plus_days(1)?.monday() else return []
+  first = today.plus_days(2)?.monday() else return []
   coming = List.filled_by(weeks_offered, later => first.plus_days(7 * later))
   coming.filter_map(monday => monday).filter(monday => not db.draws.has(monday))
 }
@@ -99,7 +103,7 @@ fn check_plan(week: Week, today: Date) {
 
   days = week.days_ahead(today)
   if days.is_empty() {
-    fail calls.invalid("The mill has to press on at least one day after today.")
+    fail calls.invalid("The mill has to press on at least one day after tomorrow.")
   }
 
   if days.first_where(day => plan.capacity(day) < plan.smallest_batch) is some(day) {

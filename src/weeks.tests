@@ -46,7 +46,7 @@ test "a plan that the mill couldn't follow is refused" {
     manager = signed_in("manager")
     for (plan, reason) in [
       (Plan { ..usual_plan(), closes: at_hour(8) }, "close after it opens"),
-      (Plan { ..usual_plan(), capacities: [900, 0, 0, 0, 0, 0, 0] }, "one day after today"),
+      (Plan { ..usual_plan(), capacities: [900, 0, 0, 0, 0, 0, 0] }, "one day after tomorrow"),
       (Plan { ..usual_plan(), smallest_batch: 601 }, "Wednesday can't hold"),
     ] {
       expect manager.send(Server.weeks.open(Week { monday: march(1), plan })) fails e

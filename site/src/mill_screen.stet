@@ -4,7 +4,7 @@ import form_state
 import router
 import widgets/dialog
 import ../../share/entrant { Party }
-import ../../share/week { Week }
+import ../../share/week { Week, Weekday }
 import ../../src/account
 import ../../src/draws
 import ../../src/entries
@@ -62,17 +62,17 @@ view OpenWeekPanel(open: OpenWeek, parties: List<Party>, my_id: Str) {
   </header>
   <div class="two-columns">
     <div class="stack">
-      <DrawCard week={open.week} parties={parties}/>
+      <DrawCard open={open} parties={parties}/>
       <PlanEditor week={open.week}/>
     </div>
     <JarPanel open={open} parties={parties} my_id={my_id}/>
   </div>
 }
 
-view DrawCard(week: Week, parties: List<Party>) {
-  live decision = calls.deciding_on(week)
-  live in_jar = parties.count(party => party.is_in_jar(week.plan))
-  live short = parties.filter(party => not party.is_in_jar(week.plan))
+view DrawCard(open: OpenWeek, parties: List<Party>) {
+  live decision = calls.deciding_on(open.week)
+  live in_jar = parties.count(party => party.is_in_jar(open.week.plan))
+  live short = parties.filter(party => not party.is_in_jar(open.week.plan))
 
   // The draw follows the saved plan and can't be undone, so PlanEditor mustn't be showing another.
   live is_plan_unsaved = form_state.is_dirty("plan")
@@ -92,18 +92,31 @@ view DrawCard(week: Week, parties: List<Party>) {
         class="primary"
         disabled={@in_jar == 0 or @is_plan_unsaved}
         on.click={
-          detail = "A week is drawn once. Nobody can rerun it or change the result, not even you."
-          if await dialog.confirm("Close entries and draw?", detail, "Draw now", "Not yet") {
-            await Server.draws.make(@decision.seen)
-            router.push("/draws/{week.monday}?play=true")
+          // The screen may have been open since before midnight, so this asks again.
+          lost = (await Server.weeks.current())?.lost_days else []
+          if await dialog.confirm("Close entries and draw?", warning(lost), "Draw now", "Not yet") {
+            await Server.draws.make(@decision.seen, lost)
+            router.push("/draws/{open.week.monday}?play=true")
           }
         }
       >
         "Close entries and draw"
       </button>
-      <small class="muted">"Days up to and including today aren't given out."</small>
+      if open.week.last_date_to_draw() is some(last) {
+        verb = if open.lost_days.is_empty() { "is" } else { "was" }
+        <small class="muted">
+          "{wording.long_date(last)} {verb} the last date for giving out every pressing day."
+        </small>
+      }
     </div>
   </section>
+}
+
+fn warning(lost_days: [Weekday]) -> Text {
+  is_final = "A week is drawn once. Nobody can rerun it or change the result, not even you."
+  if lost_days.is_empty() { return is_final }
+  them = if lost_days.size == 1 { "that" } else { "those" }
+  "It's too late to pick for {wording.any_of(lost_days)}, so this draw won't give {them} out. {is_final}"
 }
 
 view CancelButton(week: Week) {
