@@ -5,10 +5,19 @@ import ./entry { Entry, Share }
 import ./olives { Misses }
 import ./placing
 import ./placing { Turn }
-import ./week { Capacities, Week, Weekday }
+import ./week { Capacities, Kilos, Week, Weekday }
 
 // The day that an entry has to get, or else it gains an olive.
 pub type OliveRule = first_choice | best_possible_day
+
+// A harvest that a manager removed, and that its grower didn't enter again. Its ranking is gone.
+pub data RemovedHarvest {
+  key grower_id: Text,
+  name: Text,
+  kilos: Kilos,
+  misses: Misses,
+  removed_by: Text,
+}
 
 pub data Draw {
   week: Week,
@@ -29,6 +38,8 @@ pub data Draw {
 
   // The entries that had too little for a batch, and so weren't in the jar.
   left_out: List<Entry>,
+
+  removed: List<RemovedHarvest> = [],
 }
 
 pub Draw is Json

@@ -1,10 +1,10 @@
 // These tests break each rule on purpose, as rules.tests does.
-import ../share/draw { draw_of }
+import ../share/draw { RemovedHarvest, draw_of }
 import ../share/entry { Entry, alone, share }
 import ../share/week { march, test_time, week_of }
 import ./draws
 import ./rules { broken_rule, put_harvest }
-import ./state { Harvest }
+import ./state { Harvest, Removal }
 
 // Ann presses alone, and Bo and Cy are partners. Monday can't hold them all.
 fn before_draw() -> State {
@@ -135,6 +135,33 @@ test "a draw can't drop an entry, or alter one" {
 
   expect rule_against(draw_of([altered, partners()]))
     == "a draw has each grower's own kilos, days and olives"
+}
+
+test "a draw lists each removed harvest once" {
+  var before = before_draw()
+  before.removals.put("di", Removal { kilos: 600, manager_id: "boss" })
+  for (id, name) in [("di", "Di"), ("boss", "Boss")] { before.names.put(id, name) }
+
+  di = RemovedHarvest { grower_id: "di", name: "Di", kilos: 600, misses: 0, removed_by: "Boss" }
+  lists: List<List<RemovedHarvest>> = [
+    [di],
+    [],
+    [di, di],
+    [di, RemovedHarvest { ..di, grower_id: "ed" }],
+    [RemovedHarvest { ..di, name: "Ed" }],
+    [RemovedHarvest { ..di, kilos: 60 }],
+    [RemovedHarvest { ..di, misses: 1 }],
+    [RemovedHarvest { ..di, removed_by: "Di" }],
+  ]
+
+  for removed in lists {
+    rule = broken_rule(before, "boss", db => {
+      db.close_week()
+      db.record(Draw { ..fair_draw(), removed })
+    })
+
+    expect rule == if removed == [di] { "" } else { "a draw lists each removed harvest once" }
+  }
 }
 
 test "a draw is of the open week, and closes it" {

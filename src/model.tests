@@ -9,6 +9,7 @@ import ./harvests { enter }
 import ./main { play }
 import ./partners { agree_with }
 import ./people { invited }
+import ./removals { removed }
 import ./draws
 import ./entries
 import ./weeks
@@ -64,6 +65,7 @@ type Step =
   | enter(Who, Load, Liking)
   | all_bring_less
   | withdraw(Who)
+  | disable_and_enable(Who)
   | agree(Who, Who)
   | team_up(Who, Who)
   | decline(Who, Who)
@@ -82,6 +84,7 @@ data Harvest { kilos: Int, days: List<Weekday>, party: Int }
 type Model {
   room: Room = :usual,
   harvests: Map<Who, Harvest> = Map(),
+  removed_kilos: Map<Who, Int> = Map(),
   yeses: List<(Who, List<Who>)> = [],  // who said yes, and to which would-be party
   misses: [Int; 5] = [0; 5],
   last_party: Int = 0,
@@ -143,6 +146,7 @@ fn Model.enter(edit self, who: Who, kilos: Int, days: List<Weekday>) -> Bool {
   @last_party += 1
   party = @harvests.get(who)?.party else @last_party
   @harvests[who] = Harvest { kilos, days, party }
+  _ = @removed_kilos.swap_remove(who)
   true
 }
 
@@ -198,8 +202,8 @@ fn is_accepted(call: fn() fails calls.CallError) -> Bool {
 // The people in a season. `growers` is in the order of Who.
 data Mill { manager: TestClient, growers: List<TestClient> }
 
-fn take_step(edit model: Model, mill: Mill, monday: Monday, step: Step) {
-  growers = mill.growers
+fn take_step(edit model: Model, edit mill: Mill, monday: Monday, step: Step) {
+  growers = copy mill.growers
   match step {
     :enter(who, load, liking) => {
       expect is_accepted(() => enter(growers[Int(who)], load.kilos, days_of(liking)))
@@ -215,13 +219,21 @@ fn take_step(edit model: Model, mill: Mill, monday: Monday, step: Step) {
       _ = model.harvests.swap_remove(who)
       model.lapse(who)
     }
+    :disable_and_enable(who) => {
+      mill.growers[Int(who)] = removed(mill.manager, growers[Int(who)])
+      if model.harvests.swap_remove(who) is some(harvest) {
+        model.removed_kilos[who] = harvest.kilos
+      }
+
+      model.lapse(who)
+    }
     :agree(who, other) => if model.harvests.has(other) {
       expect is_accepted(() => agree_with(growers[Int(who)], other.name)) == model.agree(who, other)
     }
     :team_up(one, other) => {
       (own, others) = (model.party(one), model.party(other))
-      for who in own { take_step(edit model, mill, monday, :agree(who, other)) }
-      for who in others { take_step(edit model, mill, monday, :agree(who, one)) }
+      for who in own { take_step(edit model, edit mill, monday, :agree(who, other)) }
+      for who in others { take_step(edit model, edit mill, monday, :agree(who, one)) }
     }
     :decline(who, other) => {
       declining = Server.partners.decline(monday, growers[Int(other)].send(Server.account.me()).id)
@@ -304,6 +316,8 @@ fn close_week(edit model: Model, manager: TestClient, monday: Monday) {
     expect in_order(order) == in_jar
     expect in_order(drawn.left_out.map(party_in))
       == model.parties().filter(party => not in_jar.has(party))
+    expect drawn.removed.map(harvest => (harvest.name, Int(harvest.kilos))).sorted()
+      == model.removed_kilos.map((who, kilos) => (Text(who.name), kilos)).sorted()
     expect drawn.turns.map(turn => turn.day) == model.draw(order)
   }
 
@@ -313,26 +327,26 @@ fn close_week(edit model: Model, manager: TestClient, monday: Monday) {
 test "three weeks at the mill agree with a plain model" (rounds: [Round; 3]) {
   set_time_limit(5m)
   play(() => {
-    (manager, growers) = (signed_in("manager"), Who.all.map(who => invited(who.name).0))
-    mill = Mill { manager, growers }
+    manager = signed_in("manager")
+    var mill = Mill { manager, growers: Who.all.map(who => invited(who.name).0) }
     var model = Model {}
     for number, round in rounds {
       monday = march(8 + 7 * number)
       manager.send(Server.weeks.open(Week { monday, plan: plan_with(:usual) }))
       for at, (load, liking) in round.first_entries {
-        take_step(edit model, mill, monday, :enter(Who.all[at], load, liking))
+        take_step(edit model, edit mill, monday, :enter(Who.all[at], load, liking))
       }
 
       // Ann and Bo always try to team up, and Cy always asks Di. So partners are often in the jar,
       // and a request is often waiting.
       for step in [Step.team_up(:ann, :bo), :agree(:cy, :di)] + round.steps {
-        take_step(edit model, mill, monday, step)
-        compare_entries(model, growers)
-        compare_requests(model, growers)
+        take_step(edit model, edit mill, monday, step)
+        compare_entries(model, mill.growers)
+        compare_requests(model, mill.growers)
       }
 
       close_week(edit model, manager, monday)
-      expect growers.map(grower => grower.send(Server.entries.my_misses())) == model.misses
+      expect mill.growers.map(grower => grower.send(Server.entries.my_misses())) == model.misses
     }
   })
 }

@@ -1,5 +1,6 @@
 // The rules about who is in a draw, which compare its entries with what had been entered before it.
 import server/private_rows { Private }
+import ../share/draw { RemovedHarvest }
 import ../share/entry { Entry, Share }
 import ./state { State }
 
@@ -57,6 +58,18 @@ pub fn is_own_share(before: State, share: Share) -> Bool {
   before.harvests.get(id)?.kilos == share.kilos
     and before.rankings.get(id) == Private(id, share.ranking)
     and (before.misses.get(id) else 0) == share.misses
+}
+
+pub fn lists_the_removals(before: State, removed: [RemovedHarvest]) -> Bool {
+  removed.map(harvest => harvest.grower_id) == before.removals.all().keys()
+    and removed.all(harvest => {
+      id = harvest.grower_id
+      before.removals.get(id) is some(removal)
+        and harvest.kilos == removal.kilos
+        and harvest.misses == (before.misses.get(id) else 0)
+        and harvest.name == (before.names.get(id) else "")
+        and harvest.removed_by == (before.names.get(removal.manager_id) else "")
+    })
 }
 
 // ## What the claims mean

@@ -13,12 +13,13 @@ pub fn only_own_name(before: State, after: State, tx: Tx) -> Bool {
 
 // Loading the sample enters and draws for made-up growers, and touches no real one.
 pub fn is_all_sample(after: State) -> Bool {
-  after.proposals.size() == 0
+  after.proposals.size() + after.removals.size() == 0
     and after.harvests.all().keys().all(id => is_sample(id))
     and after.rankings.all().keys().all(id => is_sample(id))
     and after.misses.all().keys().all(id => is_sample(id))
     and after.draws.all().values().all(drawn => {
-      drawn.entries().all(entry => entry.shares.all(share => is_sample(share.grower_id)))
+      drawn.removed.is_empty()
+        and drawn.entries().all(entry => entry.shares.all(share => is_sample(share.grower_id)))
     })
 }
 
@@ -42,9 +43,39 @@ pub fn only_growers_enter(before: State, after: State, tx: Tx) -> Bool {
   after.harvests.all_changes(before.harvests, (_, _, _) => tx.role >= Role.grower.rank())
 }
 
+// While the week is open, a harvest is only forgotten if its own grower withdraws it.
+pub fn only_withdrawals_vanish(before: State, after: State, tx: Tx) -> Bool {
+  after.open_week is none
+    or (after.harvests.all_changes(before.harvests, (id, _, now) => {
+      now is not none or id == tx.user_id or after.removals.has(id)
+    })
+      and after.removals.all_changes(before.removals, (id, _, now) => {
+        now is not none or after.harvests.has(id)
+      }))
+}
+
+// Nobody is ever both entered and removed, or they would be on a draw's record twice.
+pub fn removals_are_true(before: State, after: State, tx: Tx) -> Bool {
+  after.removals.all_changes(before.removals, (id, _, now) => {
+    removal = now else return true
+    is_manager(tx)
+      and removal.manager_id == tx.user_id
+      and before.harvests.get(id)?.kilos == removal.kilos
+      and not after.harvests.has(id)
+  })
+    and after.harvests.all_changes(before.harvests, (id, was, now) => {
+      was is not none or now is none or not after.removals.has(id)
+    })
+}
+
 pub fn entries_go_with_week(before: State, after: State) -> Bool {
   is_same_week = before.open_week is some(was) and after.open_week?.monday == was.monday
-  is_same_week or after.harvests.size() + after.rankings.size() + after.proposals.size() == 0
+  is_same_week
+    or after.harvests.size()
+        + after.rankings.size()
+        + after.removals.size()
+        + after.proposals.size()
+      == 0
 }
 
 // ## Partners

@@ -4,7 +4,7 @@ import server/private_rows { Private }
 import server/saved_state
 import ../share/entry { Ranking }
 import ../share/week { test_time, week_of }
-import ./state { Harvest, Proposal }
+import ./state { Harvest, Proposal, Removal }
 
 // Returns the rule that stops this edit, or "" if none does. "boss" is the manager, and "mal"
 // hasn't been let in.
@@ -46,7 +46,7 @@ pub fn put_harvest(edit db: State, id: Str, kilos: Int) {
 test "nobody enters for someone else" {
   (before, rule) = (with_ann_entered(), "nobody enters for someone else")
   expect broken_rule(before, "ann", db => put_harvest(edit db, "ann", 250)) == ""
-  expect broken_rule(before, "boss", db => db.remove_harvest("ann")) == ""
+  expect broken_rule(before, "boss", db => remove_ann(edit db)) == ""
   expect broken_rule(before, "bo", db => db.remove_harvest("ann")) == rule
 
   other = each("bo", "boss")
@@ -54,6 +54,36 @@ test "nobody enters for someone else" {
   expect broken_rule(before, other, db => db.rankings.put("ann", Private<Ranking>("ann", [
     :friday,
   ]))) == rule
+}
+
+fn remove_ann(edit db: State, kilos: Int = 200, by: Str = "boss") {
+  db.remove_harvest("ann")
+  db.removals.put("ann", Removal { kilos, manager_id: by })
+}
+
+fn with_ann_removed() -> State {
+  var db = with_ann_entered()
+  remove_ann(edit db)
+  db
+}
+
+test "a harvest that's removed leaves a trace" {
+  rule = "a harvest that's removed leaves a trace"
+  expect broken_rule(with_ann_entered(), "ann", db => db.remove_harvest("ann")) == ""
+  expect broken_rule(with_ann_entered(), "boss", db => db.remove_harvest("ann")) == rule
+  expect broken_rule(with_ann_removed(), each("ann", "boss"), db => db.removals.clear()) == rule
+}
+
+test "a removal says what happened, until its grower enters again" {
+  (before, rule) =
+    (with_ann_entered(), "a removal says what happened, until its grower enters again")
+  expect broken_rule(before, "boss", db => remove_ann(edit db, kilos: 199)) == rule
+  expect broken_rule(before, "boss", db => remove_ann(edit db, by: "bo")) == rule
+  expect broken_rule(before, "ann", db => remove_ann(edit db, by: each("ann", "boss"))) == rule
+
+  removal = Removal { kilos: 200, manager_id: "boss" }
+  expect broken_rule(before, "boss", db => db.removals.put(each("ann", "bo"), removal)) == rule
+  expect broken_rule(with_ann_removed(), "ann", db => put_harvest(edit db, "ann", 250)) == rule
 }
 
 test "a newcomer can't enter" {
@@ -66,6 +96,7 @@ test "entries belong to the open week" {
   expect broken_rule(before, "boss", db => db.close_week()) == ""
   expect broken_rule(before, "boss", db => db.open_week = each(none, some(week_of(15)))) == rule
   expect broken_rule(State {}, "ann", db => put_harvest(edit db, "ann", 250)) == rule
+  expect broken_rule(with_ann_removed(), "boss", db => db.open_week = none) == rule
 }
 
 // Bo has entered too, and Ann has asked him to press with her.

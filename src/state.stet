@@ -29,6 +29,9 @@ pub HarvestIndexes is store.Indexes<Text, Harvest> {
   fn add_keys(edit self, _grower_id: Text, harvest: Harvest) { @batch.add(harvest.batch) }
 }
 
+// What's kept of a harvest that a manager removed.
+pub data Removal { kilos: Kilos, manager_id: Text }
+
 // Growers who would press together, and those of them who have said yes.
 pub data Proposal { growers: List<Text>, agreed: List<Text> }
 
@@ -44,6 +47,7 @@ pub type State {
   // These are for the open week. They're by grower, so nobody can be entered twice.
   pub harvests: store.Table<Text, Harvest, store.InMemory, HarvestIndexes> = store.Table(),
   pub rankings: store.Table<Text, Private<Ranking>> = store.Table(),
+  pub removals: store.Table<Text, Removal> = store.Table(),
 
   // By `proposal_key`.
   pub proposals: store.Table<Text, Proposal> = store.Table(),
@@ -78,7 +82,7 @@ pub State is saved_state.Stored {
   // `stet prove` show that no mutation can break the rule above it.
   fn rules(before: State, after: State, edit tx: saved_state.Tx) {
     // A new table won't compile until it's listed here, as a reminder to give it a rule.
-    State { names: _, open_week, harvests: _, rankings: _, proposals: _, draws, misses: _ } = after
+    State { names: _, open_week, harvests: _, rankings: _, removals: _, proposals: _, draws, misses: _ } = after
 
     own_name = rules.only_own_name(before, after, tx)
     kept_names = tx.keeps_rule("only a manager names someone else", own_name)
@@ -154,6 +158,14 @@ pub State is saved_state.Stored {
       tx.keeps_rule("nobody agrees for someone else", rules.only_own_yes(before, after, tx))
     proved require kept_own_yes
 
+    is_traced = rules.only_withdrawals_vanish(before, after, tx)
+    kept_trace = tx.keeps_rule("a harvest that's removed leaves a trace", is_traced)
+    proved require kept_trace
+
+    is_true = rules.removals_are_true(before, after, tx)
+    kept_removals = tx.keeps_rule("a removal says what happened, until its grower enters again", is_true)
+    proved require kept_removals
+
     // These four aren't proved. The first rests on how the stored rows agree with each other, and
     // the others on a new batch's id being new.
     tx.guard_rule("entries belong to the open week", rules.entries_go_with_week(before, after))
@@ -183,6 +195,10 @@ pub State is saved_state.Stored {
       all_new_draws(before, after, drawn => roll_call.has_everyone(before, drawn.entries()))
     kept_everyone = tx.keeps_rule("nobody who entered is left off a draw", has_everyone)
     proved require kept_everyone
+
+    has_removals = all_new_draws(before, after, drawn => roll_call.lists_the_removals(before, drawn.removed))
+    kept_listed = tx.keeps_rule("a draw lists each removed harvest once", has_removals)
+    proved require kept_listed
 
     is_as_entered =
       all_new_draws(before, after, drawn => roll_call.is_as_entered(before, drawn.entries()))
