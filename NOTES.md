@@ -4,7 +4,6 @@
 The brief leaves these open. Each says what the app does today.
 
 - **May two growers have the same name?** Yes, and anyone can change theirs at any time. Growers see nothing else of each other, so one could ask to be a partner under another's name. The alternatives are to refuse a name that's in use, or to have the manager approve each change.
-- **Should it show when the manager removes an entry?** It doesn't. If she disables an account and enables it again, its harvest is gone, and after the draw that grower is only told that they didn't enter. The alternative is to list removed entries in the draw's record.
 
 ## Rules that must always hold
 
@@ -17,7 +16,7 @@ Who may see and do what:
 The draw:
 - No day is given more fruit than the mill can press.
 - Partners are placed together or wait together.
-- Nobody is placed twice in a draw, and nobody who entered is left off its record.
+- Nobody is placed twice. Everyone who entered and didn't withdraw is on the draw's record exactly once, even if a manager removed their harvest.
 - Nobody is given a day that they didn't rank.
 - Nobody is told to pick on a day that had begun by the draw.
 - Each entry takes the best of its days that still has room for all of its fruit, and only waits if none has.
@@ -47,7 +46,8 @@ Before the draw:
 - Older draws counted a miss against the first choice, whatever it was. Their results and replays still say so, and the olives that they gave stand.
 - Partners with no day in common wait, and their olives don't change, since they had no day to miss.
 - A week with an empty jar, or with no pressing day left, can't be drawn. Nor can the manager draw while her screen has a change to the plan that she hasn't saved or discarded. A drawn week can't be opened again, even if it has room left.
-- After the draw, every grower can see every ranking in it.
+- After the draw, every grower can see the ranking of every entry in it.
 - Growers pick on the day before they press. A day's hours are shared out by weight, in the order of the draw, and arrival times are rounded down to a quarter of an hour.
 - A manager can load sample growers while the mill has no weeks. They have no accounts, and say yes to any partner.
-- Disabling an account withdraws its harvest.
+- Disabling an account removes its harvest. Once enabled, the grower is told so on their first screen, and may enter again, which clears the removal.
+- A removal that still stands at the draw goes on its record, with the grower's name, the kilos and who removed it, but not the ranking. Both names are those at the time of the draw. The grower's result says so, and their olives don't change. Canceling the week forgets its removals.

@@ -26,7 +26,8 @@ Anyone else joins with a code that's mailed to them, which `stet run` prints, an
 
 **Proved in the same way, except for loading the sample.** That's any change in which a manager draws in a mill that has no weeks. It's checked, when it runs, to have only made-up growers.
 - A draw is of the open week, has its plan, and closes it.
-- A draw has everyone who entered and nobody else, each with the kilos, ranking and olives that were saved for them.
+- A draw has everyone who was still entered and nobody else, each with the kilos, ranking and olives that were saved for them.
+- While a week is open, a harvest only goes if its grower withdraws it, or if a removal is saved with its kilos and the manager who did it. That stays until the grower enters again, and no longer. A draw lists each such removal once.
 - Partners are in a draw as one entry, with nobody else, so they're placed together or wait together.
 - A grower who gets their entry's best possible day goes back to one olive, and one who misses it gains exactly one. Nothing else changes anyone's olives. So an olive is only gained by losing, to an entry that came out earlier, a ranked day that could have held the batch.
 - Nobody enters or changes kilos or days for someone else, though a manager can remove a harvest. A newcomer can't enter.

@@ -104,7 +104,7 @@ pub fn Draw.arrival(self, at: Int) -> TimeOfDay? {
 }
 
 pub data Slot { day: Weekday, arrival: TimeOfDay, choice: Int }
-pub type Placing = placed(Slot) | waiting | no_shared_day | too_small
+pub type Placing = placed(Slot) | waiting | no_shared_day | too_small | removed(by: Text)
 
 pub data ImpossibleDay { day: Weekday, obstacle: Obstacle }
 
@@ -121,6 +121,15 @@ pub data Outcome {
 
 // This is none for a grower who didn't enter.
 pub fn Draw.outcome_for(self, grower_id: Str) -> Outcome? {
+  if @removed.first_where(harvest => harvest.grower_id == grower_id) is some(harvest) {
+    return Outcome {
+      placing: :removed(harvest.removed_by),
+      kilos: harvest.kilos,
+      partners: [],
+      misses: harvest.misses,
+    }
+  }
+
   entry = try @entries().first_where(entry => entry.has_grower(grower_id))
   share = try entry.shares.first_where(share => share.grower_id == grower_id)
   partners = entry.shares.filter(other => other.grower_id != grower_id).map(other => other.name)

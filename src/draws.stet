@@ -2,7 +2,7 @@
 import calls { Seen }
 import time { Date }
 import server/backend { Now, ServerZone, Staff, User }
-import ../share/draw { Draw, Outcome }
+import ../share/draw { Draw, Outcome, RemovedHarvest }
 import ../share/entry { Entry }
 import ../share/placing
 import ../share/week { Week, Weekday }
@@ -65,8 +65,9 @@ pub fn hold(edit db: State, week: Week, today: Date, drawn_at: Moment, drawn_by:
   claim db.draws.row(week.monday) is some(saved)
     and draw_rules.gives_earned_olives(old db, db, saved)
 
+  removed = removed_harvests(db)
   entries = access.close_and_unseal(edit db)
-  drawn = draw_from(entries, week, today, drawn_at, drawn_by)
+  drawn = draw_from(entries, removed, week, today, drawn_at, drawn_by)
   proof roll_call.order_is_ignored(old db, drawn.entries(), entries)
   prove every at, turn in drawn.turns { identical(drawn.entries()[at], turn.entry) }
   prove every turn in drawn.turns {
@@ -78,11 +79,33 @@ pub fn hold(edit db: State, week: Week, today: Date, drawn_at: Moment, drawn_by:
   db.record(drawn)
 }
 
-fn draw_from(entries: [Entry], week: Week, today: Date, drawn_at: Moment, drawn_by: Str) -> Draw {
+fn removed_harvests(db: State) -> List<RemovedHarvest> {
+  claim roll_call.lists_the_removals(db, result)
+
+  db.removals.all().keys().map(id => {
+    removal = db.removals.get(id) else panic("that's one of its keys")
+    RemovedHarvest {
+      grower_id: id,
+      name: account.name_of(db, id),
+      kilos: removal.kilos,
+      misses: db.misses_of(id),
+      removed_by: account.name_of(db, removal.manager_id),
+    }
+  })
+}
+
+fn draw_from(
+  entries: [Entry],
+  removed: [RemovedHarvest],
+  week: Week,
+  today: Date,
+  drawn_at: Moment,
+  drawn_by: Str,
+) -> Draw {
   // The proofs of `State.rules` rest on these.
   claim is_permutation(result.entries(), entries)
   claim result.week == week and result.drawn_at == drawn_at and result.drawn_on == today
-  claim result.olive_rule is :best_possible_day
+  claim result.olive_rule is :best_possible_day and result.removed == removed
   claim draw_rules.offers_the_days_ahead(result) and draw_rules.has_no_begun_day(result)
   claim draw_rules.fits_the_mill(result) and draw_rules.has_ranked_days(result)
   claim draw_rules.has_best_days(result) and draw_rules.jar_has_the_batches(result)
@@ -98,6 +121,7 @@ fn draw_from(entries: [Entry], week: Week, today: Date, drawn_at: Moment, drawn_
     capacities,
     turns: placing.place(capacities, jar.pull_all(in_jar)),
     left_out: entries.filter(entry => not week.plan.is_a_batch(entry.kilos())),
+    removed,
   }
 }
 

@@ -13,6 +13,11 @@ pub data Estimate { kilos: Kilos, days: Ranking }
 
 export query mine(user: User, db: State) -> Estimate? { estimate_of(db, access.grower(user)) }
 
+// This is none unless a manager has removed the user's harvest, and they haven't entered again.
+export query removed_kilos(user: User, db: State) -> Kilos? {
+  db.removals.get(access.grower(user).id)?.kilos
+}
+
 fn estimate_of(db: State, grower: Grower) -> Estimate? {
   Estimate {
     kilos: try db.harvests.get(grower.id)?.kilos,
@@ -43,10 +48,10 @@ export mutation save(
   batch = db.harvests.get(grower.id)?.batch else tx.new_id()
   db.harvests.put(grower.id, Harvest { kilos: estimate.kilos, batch })
   db.rankings.put(grower.id, Private(grower.id, estimate.days))
+  db.removals.remove(grower.id)
   estimate
 }
 
-// A first choice that could never be had would earn an olive for nothing.
 fn check_days(week: Week, days_ahead: [Weekday], estimate: Estimate) {
   for day in estimate.days {
     if not days_ahead.has(day) {

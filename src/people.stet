@@ -13,7 +13,7 @@ import ./account { UserName }
 import ./account_mail
 import ./roles
 import ./roles { Role }
-import ./state { database, State }
+import ./state { database, Removal, State }
 
 // If the role went to whoever joined first, a stranger could take over a new server. If no manager
 // can sign in, a new ADMIN_EMAIL adds another, who can then disable the old ones.
@@ -97,6 +97,7 @@ export mutation set_role(staff: Staff, edit _db: State, edit tx: Tx, id: Text, r
 }
 
 // For someone who has left. They're signed out and can't sign in, and no day is kept for them.
+// The draw's record will say who removed their harvest.
 export mutation set_disabled(
   staff: Staff,
   edit db: State,
@@ -106,7 +107,9 @@ export mutation set_disabled(
 ) {
   if is_disabled {
     members.disable(edit tx, id, members.as_staff(staff), database)
+    harvest = db.harvests.get(id) else return
     db.remove_harvest(id)
+    db.removals.put(id, Removal { kilos: harvest.kilos, manager_id: tx.user_id })
   } else {
     members.enable(edit tx, id, members.as_staff(staff), database)
   }

@@ -51,6 +51,7 @@ fn answers_alike<T, E>(
 pub type Query =
   | me
   | own_harvest
+  | own_removal
   | entries
   | own_misses
   | open_week
@@ -75,6 +76,7 @@ pub fn queries_hide_rankings(
   match query {
     :me => answers_alike(db, secret, mill => account.me(user, mill))
     :own_harvest => answers_alike(db, secret, mill => harvests.mine(user, mill))
+    :own_removal => answers_alike(db, secret, mill => harvests.removed_kilos(user, mill))
     :entries => answers_alike(db, secret, mill => entries.list(user, mill))
     :own_misses => answers_alike(db, secret, mill => entries.my_misses(user, mill))
     :open_week => answers_alike(db, secret, mill => weeks.current(user, mill, now, zone))

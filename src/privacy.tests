@@ -9,6 +9,7 @@ import ./access { play_with_open_week }
 import ./account { signed_in }
 import ./harvests { enter, entering }
 import ./partners { agree_with, entered }
+import ./draws { draw_week }
 import ./people { invited }
 
 with scenarios
@@ -72,6 +73,23 @@ test "someone who has left a batch can't tell how his old partner ranks her days
 
     try_other_days(bo)
     agree_with(bo, "ann")
+  })
+}
+
+test "the draw doesn't give away the ranking of a harvest that was removed" {
+  set_time_limit(5m)
+  two_worlds.run(play_with_open_week, worlds => {
+    (manager, (ann, ann_id), bo) = (signed_in("manager"), invited("ann"), entered("bo", 400))
+    _ = worlds.secretly_either(
+      owner: ann,
+      outsiders: [bo, manager],
+      () => ann.post_call(entering(600, [:monday, :tuesday])),
+      () => ann.post_call(entering(600, [:wednesday])),
+    )
+
+    expect ann.send(Server.harvests.mine())?.kilos == 600
+    manager.send(Server.people.set_disabled(ann_id, true))
+    expect draw_week(manager).removed.size == 1
   })
 }
 

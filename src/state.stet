@@ -29,7 +29,7 @@ pub HarvestIndexes is store.Indexes<Text, Harvest> {
   fn add_keys(edit self, _grower_id: Text, harvest: Harvest) { @batch.add(harvest.batch) }
 }
 
-// What's kept of a harvest that a manager removed.
+// What's kept of a harvest that a manager removed, until its grower enters again.
 pub data Removal { kilos: Kilos, manager_id: Text }
 
 // Growers who would press together, and those of them who have said yes.
@@ -82,7 +82,16 @@ pub State is saved_state.Stored {
   // `stet prove` show that no mutation can break the rule above it.
   fn rules(before: State, after: State, edit tx: saved_state.Tx) {
     // A new table won't compile until it's listed here, as a reminder to give it a rule.
-    State { names: _, open_week, harvests: _, rankings: _, removals: _, proposals: _, draws, misses: _ } = after
+    State {
+      names: _,
+      open_week,
+      harvests: _,
+      rankings: _,
+      removals: _,
+      proposals: _,
+      draws,
+      misses: _,
+    } = after
 
     own_name = rules.only_own_name(before, after, tx)
     kept_names = tx.keeps_rule("only a manager names someone else", own_name)
@@ -163,7 +172,8 @@ pub State is saved_state.Stored {
     proved require kept_trace
 
     is_true = rules.removals_are_true(before, after, tx)
-    kept_removals = tx.keeps_rule("a removal says what happened, until its grower enters again", is_true)
+    kept_removals =
+      tx.keeps_rule("a removal says what happened, until its grower enters again", is_true)
     proved require kept_removals
 
     // These four aren't proved. The first rests on how the stored rows agree with each other, and
@@ -196,7 +206,8 @@ pub State is saved_state.Stored {
     kept_everyone = tx.keeps_rule("nobody who entered is left off a draw", has_everyone)
     proved require kept_everyone
 
-    has_removals = all_new_draws(before, after, drawn => roll_call.lists_the_removals(before, drawn.removed))
+    has_removals =
+      all_new_draws(before, after, drawn => roll_call.lists_the_removals(before, drawn.removed))
     kept_listed = tx.keeps_rule("a draw lists each removed harvest once", has_removals)
     proved require kept_listed
 
@@ -293,11 +304,15 @@ pub fn State.remove_harvest(edit self, grower_id: Str) {
 }
 
 pub fn State.close_week(edit self) {
-  claim every id: Text { @harvests.row(id) is none and @rankings.row(id) is none }
+  claim every id: Text {
+    @harvests.row(id) is none and @rankings.row(id) is none and @removals.row(id) is none
+  }
+
   claim every key: Text { @proposals.row(key) is none }
 
   @harvests.clear()
   @rankings.clear()
+  @removals.clear()
   @proposals.clear()
   @open_week = none
 }

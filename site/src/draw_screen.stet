@@ -33,6 +33,15 @@ view DrawScreen(
       <p>"Drawn by {@draw.drawn_by} on {locale.date_time(@draw.drawn_at)}"</p>
     </hgroup>
   </header>
+  if not @draw.removed.is_empty() {
+    <ul class="alert warning removed" aria-label="Removed harvests">
+      for harvest in @draw.removed {
+        <li>
+          "{harvest.name}'s {wording.kilos(harvest.kilos)} were removed by {harvest.removed_by}."
+        </li>
+      }
+    </ul>
+  }
   <tabs.Tabs
     id="parts"
     aria-label="Parts of the draw"

@@ -32,6 +32,7 @@ view DrawCard(summary: Summary) {
         "You: {slot.day.label}, {wording.ordinal(slot.choice)} choice"
       </span>
       some(:too_small) => <span class="badge warning">"You had too little for a batch"</span>
+      some(:removed(_)) => <span class="badge warning">"Your harvest was removed"</span>
       some(_) => <span class="badge warning">"You waited"</span>
       none => <span class="badge">"You didn't enter"</span>
     }

@@ -18,6 +18,7 @@ view HomeScreen() at "/" in Shell {
   live me = await Server.account.me()
   live current = await Server.weeks.current()
   live estimate = await Server.harvests.mine()
+  live removed_kilos = await Server.harvests.removed_kilos()
   live parties = await Server.entries.list()
   live partnership = await Server.partners.mine()
   live misses = await Server.entries.my_misses()
@@ -36,6 +37,11 @@ view HomeScreen() at "/" in Shell {
     }
     <div class="two-columns">
       <div class="stack">
+        if @removed_kilos is some(kilos) {
+          <p class="alert warning">
+            "A manager removed your harvest of {wording.kilos(kilos)}. You can enter again until the draw."
+          </p>
+        }
         <HarvestCard open={open} saved={@estimate} key={open.week.monday}/>
         if @partnership is some(partnership) {
           <PartnersCard week={open.week} partnership={partnership} my_id={@me.id}/>

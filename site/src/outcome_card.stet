@@ -16,6 +16,9 @@ pub view OutcomeCard(week: Week, outcome: Outcome, children: view()) {
       :waiting => <p>"None of your days had room for your fruit when your olive came out."</p>
       :no_shared_day => <p>"You and your partners had no day in common."</p>
       :too_small => <p>"You had too little for a batch, so you weren't in the jar."</p>
+      :removed(manager) => <p>
+        "{manager} removed your {wording.kilos(outcome.kilos)} before the draw, so you weren't in the jar."
+      </p>
     }
     for choice in outcome.impossible_days key choice.day {
       <p>"{choice.day.label} {wording.never_possible(choice.obstacle, "your")}."</p>
@@ -30,6 +33,7 @@ pub view OutcomeCard(week: Week, outcome: Outcome, children: view()) {
 }
 
 fn headline(week: Week, outcome: Outcome) -> Text {
+  if outcome.placing is :removed(_) { return "Your harvest was removed" }
   :placed(slot) = outcome.placing else return "You wait for another week"
   "You press on {wording.day(week, slot.day)}, your {wording.ordinal(slot.choice)} choice"
 }

@@ -75,7 +75,7 @@ view PersonButtons(person: Person) {
         class="small ghost"
         aria-label="Disable {person.email}"
         on.click={
-          detail = "They'll be signed out, and their entry for the open week will be withdrawn."
+          detail = "They'll be signed out, and any harvest that they've entered will be removed. The draw's record will say that you removed it."
           if await dialog.confirm(
             "Disable {person.name}?",
             detail,

@@ -1,0 +1,2 @@
+.removed { display: block; list-style: none }
+.removed li { margin: 0 }
