@@ -1,11 +1,17 @@
 // Runs this version on the data in test/old_data, which a scene saved with the last version that
 // went by first choices. Ann and Bo were partners with 200 kg each, and ranked a 300 kg Saturday
 // and then Monday. They were the only entry in three draws, and the last was for March 8's week.
+// Cy and Di were both named Upper Grove.
 import test_tabs
-import server/scenarios
+import server/scenarios { wait }
+import ../share/week { week_of }
 import ./account { signed_in }
+import ./draws { draw_week }
 import ./earning { olives_of, replay_of, result_of }
+import ./harvests { enter }
 import ./main { play_on }
+import ./names { is_taken, rename }
+import ./weeks
 
 with scenarios, test_tabs
 
@@ -14,7 +20,11 @@ const log: [u8] = embed "../test/old_data/state.1"
 const end: [u8] = embed "../test/old_data/state.end"
 
 fn play_on_old_data(scene: fn()) {
-  play_on([("data/state.0", header), ("data/state.1", log), ("data/state.end", end)], scene)
+  play_on([("data/state.0", header), ("data/state.1", log), ("data/state.end", end)], () => {
+    // Every scene numbers its requests alike, so the server has to forget the old scene's first.
+    wait(48h)
+    scene()
+  })
 }
 
 test "an older draw still says what it did, and everyone keeps their olives" {
@@ -34,5 +44,20 @@ test "an older draw still says what it did, and everyone keeps their olives" {
       "2nd choice, Monday: fits in the 2,400 kg left",
       "Presses on Monday, Mar 8, and gets an extra olive next time.",
     ]
+  })
+}
+
+test "accounts that already share a name keep working, but can't take it back once they've left it" {
+  play_on_old_data(() => {
+    (manager, cy, di) = (signed_in("manager"), signed_in("cy"), signed_in("di"))
+    manager.send(Server.weeks.open(week_of(29)))
+    for grower in [copy cy, copy di] {
+      rename(grower, "Upper Grove")
+      enter(grower, 400, [:monday])
+    }
+
+    expect draw_week(manager, 29).turns.size == 2
+    rename(di, "Lower Grove")
+    expect rename(di, "Upper Grove") fails e and is_taken(e)
   })
 }

@@ -1,2 +1,2 @@
 
-2860266954 22522 37 2 5093
+2306210626 29195 51 2 5093

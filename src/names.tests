@@ -1,0 +1,113 @@
+import calls { CallError, Edit }
+import tasks
+import test_tabs { open_tab }
+import server/scenarios { TestClient, anonymous, checkpoint, kill, start }
+import ./account { mailed_code, signed_in }
+import ./earning { name_of }
+import ./main { play }
+import ./people { invited }
+
+with scenarios
+
+const refusal = "Someone else has that name, so add something to tell you apart."
+
+pub fn is_taken(error: CallError) -> Bool { error.message == refusal }
+
+pub fn rename(user: TestClient, name: Str) {
+  _ = user.send(Server.account.rename(Edit.of(name_of(user), name)))
+}
+
+fn invite(name: Str, address: Str) {
+  signed_in("manager").send(Server.people.invite(name, "{address}@example.com", :grower))
+}
+
+fn join(name: Str, address: Str) {
+  (email, since) = ("{address}@example.com", checkpoint())
+  anonymous().send(Server.account.join(name, email, "a-password", none))
+  anonymous().send(Server.account.join(name, email, "a-password", mailed_code(address, since)))
+}
+
+test "nobody can change to, join under or be invited under another's name" {
+  play(() => {
+    ((ann, _), (bo, _)) = (invited("ann"), invited("bo"))
+    rename(ann, "Upper Grove")
+    name = each(" upper  GROVE", "UpperGrove", "Upper\u{a0}Grove\t")
+    expect rename(bo, name) fails e and is_taken(e)
+    expect join(name, "cy") fails e and is_taken(e)
+    expect invite(name, "di") fails e and is_taken(e)
+    expect signed_in("manager").send(Server.people.list()).size == 3
+
+    rename(bo, "Upper Grove East")
+    rename(ann, "UPPER GROVE")
+    expect [ann, bo].map(user => name_of(user)) == ["UPPER GROVE", "Upper Grove East"]
+  })
+}
+
+test "someone who joins under a name that's taken can choose another, with the same code"
+    with test_tabs {
+  play(() => {
+    (_, tab, since) = (invited("ann"), open_tab("/"), checkpoint())
+    tab.click("Create an account")
+    for (field, text) in [
+      ("Email", "bo@example.com"), ("Name", "Ann"), ("Password", "a-password"),
+    ] {
+      tab.type(field, text)
+    }
+
+    tab.click("Join")
+    tab.type("Code", mailed_code("bo", since))
+    tab.click("Join")
+    expect tab.is_visible(refusal)
+    tab.type("Name", "Ann B")
+    tab.click("Join")
+    expect tab.is_visible("You're on the list")
+  })
+}
+
+test "the forms for inviting and renaming say when a name is taken" with test_tabs {
+  play(() => {
+    (_, tab) = (invited("ann"), signed_in("manager").open_tab("/people"))
+    tab.type("Their name", "Ann")
+    tab.type("Their email", "bo@example.com")
+    tab.click("Invite")
+    expect tab.is_visible(refusal)
+
+    tab.visit("/account")
+    tab.type("The name that other growers see", "Ann")
+    tab.click("Change name")
+    expect tab.is_visible(refusal)
+  })
+}
+
+test "a disabled account keeps its name, and so does an invitation until it's withdrawn" {
+  play(() => {
+    (manager, (_, ann_id), (bo, _)) = (signed_in("manager"), invited("ann"), invited("bo"))
+    manager.send(Server.people.set_disabled(ann_id, true))
+    for _ in 0..2 { invite("Cy", "cy") }
+    for name in ["Ann", "Cy"] { expect rename(bo, name) fails e and is_taken(e) }
+
+    cy = manager.send(Server.people.list()).first_where(it => it.is_invited) else panic("invited")
+    manager.send(Server.people.withdraw(cy.id))
+    rename(bo, "Cy")
+  })
+}
+
+test "of two growers who take a name at once, only one gets it" {
+  play(() => {
+    simulate(only: [], () => {
+      growers = [invited("ann").0, invited("bo").0]
+      renamings = growers.map(it => Server.account.rename(Edit.of(name_of(it), "Upper Grove")))
+      statuses = tasks.map_index(2, i => growers[i].post_call(renamings[i]).status())
+      expect statuses.count(status => status == 200) == 1
+      expect growers.count(grower => name_of(grower) == "Upper Grove") == 1
+    })
+  })
+}
+
+test "a manager who is added by the settings gets a name of her own" {
+  play(() => {
+    kill()
+    start(["ADMIN_EMAIL=second@example.com"])
+    expect name_of(signed_in("second")) == "Mill manager 2"
+  })
+}
