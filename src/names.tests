@@ -1,6 +1,7 @@
 import calls { CallError, Edit }
 import tasks
 import test_tabs { open_tab }
+import unicode
 import server/scenarios { TestClient, anonymous, checkpoint, kill, start }
 import ./account { mailed_code, signed_in }
 import ./earning { name_of }
@@ -40,6 +41,57 @@ test "nobody can change to, join under or be invited under another's name" {
     rename(bo, "Upper Grove East")
     rename(ann, "UPPER GROVE")
     expect [ann, bo].map(user => name_of(user)) == ["UPPER GROVE", "Upper Grove East"]
+  })
+}
+
+// These are all different names, and no spelling below turns one into another.
+table Name   | text: Str {
+  grove      | "Upper Grove"
+  east       | "Upper Grove East"
+  ines       | "Inês Weiß"
+  plain_ines | "Ines Weiß"
+}
+
+type Spelling = as_it_is | capitals | run_together | spread_out | accents_apart
+
+fn spelled(name: Name, spelling: Spelling) -> Text {
+  match spelling {
+    :as_it_is => name.text
+    :capitals => unicode.upper(name.text)
+    :run_together => name.text.replace(" ", "")
+    :spread_out => " {name.text.replace("e", "e\u{3000} ")}"
+    :accents_apart => unicode.nfd(name.text)
+  }
+}
+
+type Way = ann_renames | bo_renames | join | invite
+type Namings = List<(Way, Name, Spelling)> where it.size <= 6
+
+test "a name is refused just when another account has it, however it's spelled" (namings: Namings) {
+  set_time_limit(2m)
+  play(() => {
+    (ann, bo) = (invited("ann").0, invited("bo").0)
+    var held = Map<Text, Name>()
+    for at, (way, name, spelling) in namings {
+      account: Text = if way is :join | :invite { "new{at}" } else { way.name }
+      is_free = held.all((holder, other) => holder == account or other != name)
+      text = spelled(name, spelling)
+      var was_accepted = true
+      {
+        match way {
+          :ann_renames => rename(ann, text)
+          :bo_renames => rename(bo, text)
+          :join => join(text, account)
+          :invite => invite(text, account)
+        }
+      } catch error {
+        expect is_taken(error)
+        was_accepted = false
+      }
+
+      expect was_accepted == is_free
+      if is_free { held[account] = name }
+    }
   })
 }
 

@@ -3,12 +3,20 @@ import server/saved_state { Tx }
 import ../share/olives { max_partners }
 import ./roles { Role }
 import ./sample { is_sample }
-import ./state { State, proposal_key }
+import ./state { State, name_key, proposal_key }
 
 pub fn is_manager(tx: Tx) -> Bool { tx.role >= Role.manager.rank() }
 
 pub fn only_own_name(before: State, after: State, tx: Tx) -> Bool {
   is_manager(tx) or after.names.all_changes(before.names, (id, _, _) => id == tx.user_id)
+}
+
+pub fn new_names_are_free(before: State, after: State) -> Bool {
+  after.names.all_changes(before.names, (id, was, now) => {
+    key = name_key(now else return true)
+    (was is some(old_name) and name_key(old_name) == key)
+      or after.names.all_with_key(it => it.name_key, key).keys().all(holder => holder == id)
+  })
 }
 
 // Loading the sample enters and draws for made-up growers, and touches no real one.

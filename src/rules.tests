@@ -26,6 +26,15 @@ test "only a manager names someone else" {
   expect broken_rule(State {}, "bo", db => db.names.put("ann", "Ann")).contains("names someone")
 }
 
+test "nobody takes another's name" {
+  var before = State {}
+  for id in ["ann", "bo"] { before.names.put(id, "Upper Grove") }
+  before.names.put("cy", "Cy")
+  expect broken_rule(before, "bo", db => db.names.put("bo", "UPPER GROVE")) == ""
+  expect broken_rule(before, "boss", db => db.names.put(each("bo", "di"), "c y"))
+    == "nobody takes another's name"
+}
+
 test "only a manager plans a week" {
   expect broken_rule(State {}, "boss", db => db.open_week = week_of(8)) == ""
   expect broken_rule(State {}, "ann", db => db.open_week = week_of(8)).contains("plans a week")

@@ -1,6 +1,7 @@
 // What the server saves, and the rules that every change has to follow. The longer ones are spelled
 // out in rules.stet, draw_rules.stet and roll_call.stet.
 import time { Date }
+import unicode
 import server/members
 import server/private_rows { Private }
 import server/saved_state
@@ -19,6 +20,16 @@ import ./sample
 
 pub type UserName = Text
   where not it.is_blank() and it.char_count() <= 100, "Enter a name of up to 100 characters."
+
+// Two names count as the same if they only differ in capitals and spaces.
+pub fn name_key(name: Str) -> Text { unicode.name_key(unicode.words(name).join("")) }
+
+// This isn't a unique index, since some accounts shared a name before that was refused.
+pub data NameIndexes { name_key: store.Index<Text> }
+
+pub NameIndexes is store.Indexes<Text, UserName> {
+  fn add_keys(edit self, _user_id: Text, name: UserName) { @name_key.add(name_key(name)) }
+}
 
 // What a grower has entered in the open week. Harvests that have the same `batch` are partners.
 pub data Harvest { kilos: Kilos, batch: Text }
@@ -39,7 +50,7 @@ pub fn proposal_key(grower_ids: [Text]) -> Text { grower_ids.sorted().join(" ") 
 
 pub type State {
   // By user id. Show these to others, and not email addresses.
-  pub names: store.Table<Text, UserName> = store.Table(),
+  pub names: store.Table<Text, UserName, store.InMemory, NameIndexes> = store.Table(),
 
   // The week that's taking entries.
   pub open_week: Week? = none,
@@ -147,6 +158,9 @@ pub State is saved_state.Stored {
       tx.guard_rule("the sample has no real grower in it", rules.is_all_sample(after))
       return
     }
+
+    kept_names_apart = tx.keeps_rule("nobody takes another's name", rules.new_names_are_free(before, after))
+    proved require kept_names_apart
 
     is_now = all_new_draws(before, after, drawn => drawn.drawn_at == tx.now)
     kept_time = tx.keeps_rule("a draw has the time that it was made", is_now)
