@@ -1,9 +1,7 @@
 # Notes
 
 ## Open questions
-The brief leaves these open. Each says what the app does today.
-
-- **May two growers have the same name?** Yes, and anyone can change theirs at any time. Growers see nothing else of each other, so one could ask to be a partner under another's name. The alternatives are to refuse a name that's in use, or to have the manager approve each change.
+There are none.
 
 ## Rules that must always hold
 
@@ -12,6 +10,7 @@ Who may see and do what:
 - A **newcomer** has joined, and sees nothing of the mill until the manager lets them in.
 - A **grower** enters, changes and withdraws their own harvest, and agrees to or leaves a partnership. They see who has entered, with their kilos and olives, and every finished draw.
 - A **manager** is a grower who also plans a week, cancels it or draws it, and lets people in. Only a manager sees email addresses.
+- Nobody joins, is invited or is renamed under a name that another account has, ignoring capitals and spaces.
 
 The draw:
 - No day is given more fruit than the mill can press.
@@ -48,6 +47,9 @@ Before the draw:
 - A week with an empty jar, or with no pressing day left, can't be drawn. Nor can the manager draw while her screen has a change to the plan that she hasn't saved or discarded. A drawn week can't be opened again, even if it has room left.
 - After the draw, every grower can see the ranking of every entry in it.
 - Growers pick on the day before they press. A day's hours are shared out by weight, in the order of the draw, and arrival times are rounded down to a quarter of an hour.
+- Accounts that already share a name keep it, and can change its capitals and spaces. One that leaves it can't take it back.
+- A name is held by a newcomer, a disabled account, an invitation until it's withdrawn, and a sample grower. Someone who is joining only learns that it's taken once they've given their mailed code.
+- A manager whom ADMIN_EMAIL adds is named "Mill manager", with a number after it if that's taken.
 - A manager can load sample growers while the mill has no weeks. They have no accounts, and say yes to any partner.
 - Disabling an account removes its harvest. Once enabled, the grower is told so on their first screen, and may enter again, which clears the removal.
 - A removal that still stands at the draw goes on its record, with the grower's name, the kilos and who removed it, but not the ranking. Both names are those at the time of the draw. The grower's result says so, and their olives don't change. Canceling the week forgets its removals.

@@ -12,6 +12,8 @@ Open http://127.0.0.1:8081 and sign in with those, as the manager. Under **Run t
 
 Anyone else joins with a code that's mailed to them, which `stet run` prints, and then waits to be let in under **People**. Managers can invite people too, and can demote or disable each other.
 
+Nobody can take a name that another account has, ignoring capitals and spaces. **Look-alike spellings still pass,** such as a zero for an O, a letter from another alphabet, or an added accent or invisible character. So check with a would-be partner before you agree.
+
 `stet test` runs the tests, and `stet prove` the proofs. The tests and `stet run --watch` need Node 22.15 or later.
 
 ## How sure the rules are
@@ -31,6 +33,7 @@ Anyone else joins with a code that's mailed to them, which `stet run` prints, an
 - Partners are in a draw as one entry, with nobody else, so they're placed together or wait together.
 - A grower who gets their entry's best possible day goes back to one olive, and one who misses it gains exactly one. Nothing else changes anyone's olives. So an olive is only gained by losing, to an entry that came out earlier, a ranked day that could have held the batch.
 - Nobody enters or changes kilos or days for someone else, though a manager can remove a harvest. A newcomer can't enter.
+- No account gets a name that counts as the same as another's. Which spellings count as the same is only tested.
 - Nobody's yes to a partner is saved by someone else, apart from the sample's growers'.
 
 **Proved for the functions that make a draw:**

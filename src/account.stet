@@ -1,15 +1,35 @@
 // Joining, signing in, and a user's own account.
 import calls { Edit }
+import error
 import server/backend { Password, Session, User }
 import ../share/joining { anyone_may_join }
 import ./account_mail
 import ./roles
 import ./roles { Role }
-import ./state { database, State }
+import ./state { database, State, name_key }
 
 pub type UserName = state.UserName
 
 pub fn name_of(db: State, user_id: Str) -> Text { db.names.get(user_id) else "" }
+
+// Growers only know each other by name, so nobody may take another's. Accounts that already share
+// one can keep it.
+pub fn may_be_named(db: State, user_id: Str, name: Str) -> Bool {
+  holders = db.names.all_with_key(it => it.name_key, name_key(name)).keys()
+  holders.is_empty() or holders.has(user_id)
+}
+
+pub fn set_name(edit db: State, user_id: Str, name: UserName) {
+  // Joining can't fail with a CallError, and this becomes one.
+  if not may_be_named(db, user_id, name) {
+    fail error.with_sentence(
+      error.bad_request(),
+      "Someone else has that name, so add something to tell you apart.",
+    )
+  }
+
+  db.names.put(user_id, name)
+}
 
 pub data Me { id: Text, name: UserName, role: Role }
 
@@ -24,7 +44,7 @@ export query me(user: User, db: State) -> Me {
 // Finished draws keep the name that someone had then.
 export mutation rename(user: User, edit db: State, change: Edit<UserName>) -> UserName {
   name = change.over(db.names.get(user.id) else fail calls.not_found())
-  db.names.put(user.id, name)
+  set_name(edit db, user.id, name)
   name
 }
 
@@ -44,7 +64,7 @@ export mutation join(
   if not anyone_may_join { fail calls.forbidden("You need an invitation to join.") }
   account_mail.check_can_send()
   backend.sign_up_with_code(edit session, email, password, code, database, (draft, user) => {
-    draft.state.names.insert(user.id, name)
+    set_name(edit draft.state, user.id, name)
   })
 }
 

@@ -23,8 +23,19 @@ pub fn add_first_manager() {
     "ADMIN_PASSWORD",
     database,
     Role.manager.rank(),
-    (draft, manager) => { draft.state.names.insert(manager.id, "Mill manager") },
+    (draft, manager) => name_manager(edit draft.state, manager.id),
   )
+}
+
+// She may be the only way back in, so she gets a number if the name is taken, and isn't refused.
+fn name_manager(edit db: State, id: Str) {
+  var name: UserName = "Mill manager", number = 1
+  while not account.may_be_named(db, id, name) {
+    number += 1
+    name = "Mill manager {number}"
+  }
+
+  db.names.put(id, name)
 }
 
 pub data Person {
@@ -70,7 +81,7 @@ Invitation is backend.Change {
   fn save(self, staff: Staff, edit db: State, edit tx: Tx) {
     member = password_reset.invite(edit tx, @email, members.as_staff(staff), database)
     members.set_role(edit tx, member.id, @role.rank(), members.as_staff(staff), database)
-    db.names.put(member.id, @name)
+    account.set_name(edit db, member.id, @name)
   }
 }
 

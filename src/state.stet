@@ -159,7 +159,8 @@ pub State is saved_state.Stored {
       return
     }
 
-    kept_names_apart = tx.keeps_rule("nobody takes another's name", rules.new_names_are_free(before, after))
+    kept_names_apart =
+      tx.keeps_rule("nobody takes another's name", rules.new_names_are_free(before, after))
     proved require kept_names_apart
 
     is_now = all_new_draws(before, after, drawn => drawn.drawn_at == tx.now)
