@@ -1,9 +1,11 @@
 // These need a layout, so they run in Chromium.
-import test_tabs { css }
+import test_tabs { BrowserTab, css }
 import server/scenarios
+import ./draws { draw_week }
 import ./main { play }
 import ./names { rename }
-import ./partners { entered }
+import ./partners { agree_with, entered }
+import ./removals { removed }
 import ./weeks { open_usual_week }
 
 with scenarios, test_tabs
@@ -17,5 +19,53 @@ test "the longest name stays inside the manager's warning" {
     expect office.has_text(css(".alert"), "Short of a batch")
     expect not office.overflows_horizontally(css(".alert"))
     expect not office.overflows_horizontally(css("html"))
+  })
+}
+
+fn longest(letter: Str) -> Text { letter.repeat(100) }
+
+// A data table scrolls sideways by design, so this looks at the page and the boxes on it.
+fn expect_to_fit(tab: BrowserTab) {
+  for width in [390, 1_280] {
+    tab.resize(width, 800)
+    expect not tab.overflows_horizontally(css("html, .card, .alert, .outcome, .parties li, dialog"))
+  }
+}
+
+test "every screen fits a phone and a desktop when everyone has the longest name" {
+  set_time_limit(5m)
+  play(() => {
+    manager = open_usual_week()
+    (ann, bo, cy, di) =
+      (entered("ann", 200), entered("bo", 200), entered("cy", 50), entered("di", 50))
+    (ed, flo) = (entered("ed", 700), removed(manager, entered("flo", 400)))
+    for at, user in [copy manager, copy ann, copy bo, copy cy, di, ed, copy flo] {
+      rename(user, longest("MWABCDE"[at..at + 1]))
+    }
+
+    for (grower, other) in [(ann, "A"), (bo, "W"), (ann, "B")] {
+      agree_with(grower, longest(other))
+    }
+
+    (office, tab) = (manager.open_tab("/mill"), ann.open_tab("/"))
+    for open in [copy office, copy tab, cy.open_tab("/")] { expect_to_fit(open) }
+    office.visit("/people")
+    office.click("Disable ann@example.com")
+    expect_to_fit(office)
+
+    _ = draw_week(manager)
+    expect_to_fit(flo.open_tab("/"))
+    for path in [
+      "/", "/account", "/draws", "/draws/2027-03-08?show=timetable", "/draws/2027-03-08?show=order",
+      "/draws/2027-03-08",
+    ] {
+      tab.visit(path)
+      expect_to_fit(tab)
+    }
+
+    for _ in 0..2 {
+      tab.click("Next olive")
+      expect_to_fit(tab)
+    }
   })
 }
