@@ -18,6 +18,11 @@
   --my-olive: light-dark(#7b2d6e, #d490c8);
 }
 
+/* A name can be 100 letters with no space in it. */
+body { overflow-wrap: anywhere }
+.shell > header { overflow-wrap: normal }
+.account-link .wide-only { max-width: 12rem; overflow: hidden; text-overflow: ellipsis }
+
 h1 { font-size: 1.9rem }
 h2 { font-size: 1.35rem; font-family: var(--font-heading) }
 main section:not(.card) { border-top: 0 }

@@ -35,7 +35,7 @@
   background: var(--card);
 }
 
-.parties li div { display: grid; overflow-wrap: anywhere }
+.parties li div { display: grid }
 .parties b { font-weight: 600 }
 .parties .mine { --olive: var(--my-olive); border-color: var(--my-olive) }
 

@@ -21,5 +21,5 @@ li {
 
 time { min-width: 4.6rem; font-variant-numeric: tabular-nums; font-weight: 600 }
 time, .kilos { white-space: nowrap }
-.names { flex: 1; overflow-wrap: anywhere }
+.names { flex: 1 }
 .mine { color: var(--my-olive); font-weight: 600 }

@@ -1,4 +1,4 @@
-h2 { font-size: 1.6rem; overflow-wrap: anywhere }
+h2 { font-size: 1.6rem }
 .mine { color: var(--my-olive) }
 ol, ul { padding: 0; list-style: none }
 
