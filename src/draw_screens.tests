@@ -231,6 +231,19 @@ test "the replay explains each olive in turn, and fills the days as it goes" {
   })
 }
 
+test "one olive in twelve is an 8.3% chance, in the jar and in the replay" {
+  play(() => {
+    manager = open_usual_week()
+    tab = List.filled_by(12, number => entered("grower{number}", 300))[0].open_tab("/")
+    expect tab.is_visible("You have 1 olive, in purple: an 8.3% chance of coming out first.")
+
+    _ = draw_week(manager)
+    tab.visit("/draws/2027-03-08")
+    tab.click("Next olive")
+    expect tab.is_visible("Had 1 of the 12 olives left, an 8.3% chance.")
+  })
+}
+
 test "the replay plays by itself, pauses, and stops at the end" {
   play(() => {
     (_, loser) = rivals_after_draw(open_usual_week())
