@@ -21,7 +21,7 @@ pub view JarPanel(open: OpenWeek, parties: List<Party>, my_id: Str) {
     </h2>
     if @mine is some(party) {
       <p class="my-odds">
-        "You have {wording.olives(party.olives())}, in purple: a {wording.chance(party.olives(), @total)} chance of coming out first."
+        "You have {wording.olives(party.olives())}, in purple: {wording.chance(party.olives(), @total)} of coming out first."
       </p>
     }
     <Demand

@@ -22,7 +22,7 @@ pub view TurnStory(draw: Draw, at: Int, my_id: Str) {
     if at + 1 == draw.turns.size {
       "The last entry in the jar, with {wording.olives(@in_jar)}."
     } else {
-      "Had {wording.olive_count(@entry.olives())} of the {wording.olives(@in_jar)} left, a {wording.chance(@entry.olives(), @in_jar)} chance."
+      "Had {wording.olive_count(@entry.olives())} of the {wording.olives(@in_jar)} left, {wording.chance(@entry.olives(), @in_jar)}."
     }
   </p>
   <ol>

@@ -18,7 +18,7 @@ pub fn olives(parts: Int) -> Text {
 }
 
 pub fn chance(parts: Int, total: Int) -> Text {
-  locale.percent(F64(parts) / F64(total), max_decimals: 1)
+  "a {locale.percent(F64(parts) / F64(total), max_decimals: 1)} chance"
 }
 
 pub fn party(entered: Party) -> Text { locale.list(entered.growers.map(grower => grower.name)) }
