@@ -17,8 +17,15 @@ pub fn olives(parts: Int) -> Text {
   if parts == one_olive { "1 olive" } else { "{olive_count(parts)} olives" }
 }
 
+const digits = ascii_set("0123456789")
+
 pub fn chance(parts: Int, total: Int) -> Text {
-  "a {locale.percent(F64(parts) / F64(total), max_decimals: 1)} chance"
+  percent = locale.percent(F64(parts) / F64(total), max_decimals: 1)
+
+  // This goes by the digits that are shown, since 7.96 is rounded to 8.
+  whole = percent[..percent.bytes.skip(0, digits)].to_int()
+  article = if whole is some(8 | 11 | 18 | 80..=89) { "an" } else { "a" }
+  "{article} {percent} chance"
 }
 
 pub fn party(entered: Party) -> Text { locale.list(entered.growers.map(grower => grower.name)) }
