@@ -47,6 +47,8 @@ Nobody can take a name that another account has, ignoring capitals and spaces. *
 - These proofs take one call at a time, and cover the exports that the file lists. That's all of them but those for signing in, passwords, managing people and loading the sample. They don't cover how long a reply takes, or a panic.
 - The compiler checks that any other export, even a new one, can only read its caller's own ranking. Loading the sample is let off, since it makes draws. It can't stop one from testing an exact guess at another's.
 
+**Checked by the compiler about email addresses:** no export about weeks, harvests, partners or draws can look up an account, so none can put an address in a reply or a refusal. That includes one that's added to those files later. The exports for accounts and people are only tested.
+
 **Checked on every change,** which is refused if it breaks one, and tested, but not proved:
 - Nobody gets a partner without agreeing. The proofs above take the saved partners as they find them.
 - Only small harvests have partners, and no more than ten share a batch.
@@ -60,6 +62,8 @@ Nobody can take a name that another account has, ignoring capitals and spaces. *
 - The odds, by counting thousands of draws.
 - That no mutation copies a ranking to where others can see it. Scenes are played twice with different rankings, comparing all that's sent to a grower, the manager, a partner and a former partner.
 - That an older draw's result and replay still say what they did. A scene runs on data that such a version saved, in test/old_data.
+- That nothing sent to a grower depends on another's email address. A scene of their calls and refusals is played twice, with different addresses.
+- That the page fits a phone and a desktop with the longest names.
 - Who may use each route, arrival times, accounts, and all that the page shows, including how a draw's record becomes a grower's result.
 
 The draw's random numbers come from the server, and the replay shows its record. Whoever runs the server has to be trusted not to tamper with either, or to restore an old backup.

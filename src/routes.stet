@@ -1,6 +1,7 @@
 // The server's routes.
 import server/backend
 import server/http
+import server/members
 import ./account
 import ./account_mail
 import ./draws
@@ -23,17 +24,28 @@ pub fn config() -> http.Config {
 // A file's add_routes serves its queries and mutations.
 pub fn add(edit router: backend.Router) {
   account.add_routes(edit router)
+  people.add_routes(edit router)
+  reset.add_routes(edit router)
+  add_mill_routes(edit router)
+  backend.add_sign_out(edit router, database)
+  router.background(() => account_mail.send_codes(database))
+  router.background(() => account_mail.send_links(database))
+}
+
+// Email addresses are kept with the accounts. None of these exports can look one up, so none can
+// put one in a reply or a refusal, or save a copy.
+fn add_mill_routes(edit router: backend.Router) {
+  claim never uses members.Members.get
+  claim never uses members.Members.list
+  claim never uses members.Members.by_name
+  claim never uses members.Members.any_by_name
+
   draws.add_routes(edit router)
   entries.add_routes(edit router)
   harvests.add_routes(edit router)
   partners.add_routes(edit router)
-  people.add_routes(edit router)
-  reset.add_routes(edit router)
   sample.add_routes(edit router)
   weeks.add_routes(edit router)
-  backend.add_sign_out(edit router, database)
-  router.background(() => account_mail.send_codes(database))
-  router.background(() => account_mail.send_links(database))
 }
 
 // Says who sent each request.
