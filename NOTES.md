@@ -1,7 +1,10 @@
 # Notes
 
 ## Open questions
-There are none.
+Each says what the app does today.
+
+- **May partners see each other's order after the draw?** Yes, as every grower can, in the replay. The brief only hides rankings until then, so "never their order" is taken to be about the time before it.
+- **Should a manager be able to free a name?** She can't, except by withdrawing an invitation. So a stranger who joins as "Upper Grove" keeps that name even once disabled, and its real owner has to add something to it. The alternative is to let her rename an account.
 
 ## Rules that must always hold
 

@@ -2,7 +2,7 @@
 
 A cooperative's weekly lottery for pressing times. Growers estimate their kilos and rank their days, and small harvests agree to share a batch. When the manager closes entries, olives come out of a painted jar one by one, and each entry takes its best remaining day. Whoever misses the best day that the jar could have given them gets an extra olive next time. Everyone then sees when to pick, and can replay the draw to see why.
 
-NOTES.md has the rules, and the questions that the brief left open.
+NOTES.md has the rules, and the questions that are still open.
 
 ## Trying it
 
@@ -29,7 +29,7 @@ Nobody can take a name that another account has, ignoring capitals and spaces. *
 **Proved in the same way, except for loading the sample.** That's any change in which a manager draws in a mill that has no weeks. It's checked, when it runs, to have only made-up growers.
 - A draw is of the open week, has its plan, and closes it.
 - A draw has everyone who was still entered and nobody else, each with the kilos, ranking and olives that were saved for them.
-- While a week is open, a harvest only goes if its grower withdraws it, or if a removal is saved with its kilos and the manager who did it. That stays until the grower enters again, and no longer. A draw lists each such removal once.
+- While a week is open, a harvest only goes if its grower withdraws it, or if a removal is saved with its kilos and the manager who did it. That stays until the grower enters again, and no longer. A draw lists each such removal once. So everyone who entered and didn't withdraw is on its record exactly once.
 - Partners are in a draw as one entry, with nobody else, so they're placed together or wait together.
 - A grower who gets their entry's best possible day goes back to one olive, and one who misses it gains exactly one. Nothing else changes anyone's olives. So an olive is only gained by losing, to an entry that came out earlier, a ranked day that could have held the batch.
 - Nobody enters or changes kilos or days for someone else, though a manager can remove a harvest. A newcomer can't enter.
