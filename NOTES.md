@@ -3,16 +3,16 @@
 ## Open questions
 Each says what the app does today.
 
-- **May partners see each other's order after the draw?** Yes, as every grower can, in the replay. The brief only hides rankings until then, so "never their order" is taken to be about the time before it.
-- **Should a manager be able to free a name?** She can't, except by withdrawing an invitation. So a stranger who joins as "Upper Grove" keeps that name even once disabled, and its real owner has to add something to it. The alternative is to let her rename an account.
+- **Should a hand-out pass over an entry that has since got a day in another drawn week?** It doesn't, since that may be other fruit. The reminder to withdraw only covers the open week, so a grower who ends up with two days for the same fruit has to give one back.
+- **What if a partner's account is disabled after the draw?** Nothing changes, so the spare days and the yes that they had given still count. But if they hadn't given them, their partners can't get a spare day or give theirs back until the account is enabled.
 
 ## Rules that must always hold
 
 Who may see and do what:
 - A **visitor** can only sign in or join.
 - A **newcomer** has joined, and sees nothing of the mill until the manager lets them in.
-- A **grower** enters, changes and withdraws their own harvest, and agrees to or leaves a partnership. They see who has entered, with their kilos and olives, and every finished draw.
-- A **manager** is a grower who also plans a week, cancels it or draws it, and lets people in. Only a manager sees email addresses.
+- A **grower** enters, changes and withdraws their own harvest, and agrees to or leaves a partnership. They see who has entered, with their kilos and olives, and every finished draw, with its timetable, waiting list and history. They rank their own spare days, and give back their own day.
+- A **manager** is a grower who also plans a week, cancels it or draws it, hands out its free room, and lets people in. Only a manager sees email addresses.
 - Nobody joins, is invited or is renamed under a name that another account has, ignoring capitals and spaces.
 
 The draw:
@@ -26,6 +26,14 @@ The draw:
 - An entry has one olive, and one more for each draw in a row in which it missed its *best possible day*. That's the day that it would have taken had its olive come out first. Getting it takes its growers back to one olive, and with no possible day their olives don't change. Partners have their average.
 - An olive is only earned by missing a day that the jar could have given. Only a draw changes anyone's olives, and only for those in its jar.
 - An entry is left out of the jar just when it's short of a batch.
+
+After the draw:
+- A hand-out follows the waiting list, and never passes over an entry that it could place. Only a manager makes one, and room goes out in no other way.
+- An entry's day and arrival time only change when all of its growers give them back.
+- The timetable always keeps the draw's promises: no day is overfilled, partners stay together, nobody is placed twice, and nobody is given a day that they didn't ask for or whose picking day had begun.
+- Nobody, even a manager, ranks spare days or gives back a day for someone else. Sample growers go along with their real partners.
+- Every giving back and hand-out is in the week's history, which is only ever added to.
+- None of this changes the draw's record, its replay or anyone's olives. Kilos and partners are fixed at the draw.
 
 Before the draw:
 - Nobody, even the manager, can learn the order of another grower's days. Only their partners can learn which days those are, and only while they're partners.
@@ -48,11 +56,24 @@ Before the draw:
 - Older draws counted a miss against the first choice, whatever it was. Their results and replays still say so, and the olives that they gave stand.
 - Partners with no day in common wait, and their olives don't change, since they had no day to miss.
 - A week with an empty jar, or with no pressing day left, can't be drawn. Nor can the manager draw while her screen has a change to the plan that she hasn't saved or discarded. A drawn week can't be opened again, even if it has room left.
-- After the draw, every grower can see the ranking of every entry in it.
+- After the draw, every grower can see the ranking of every entry in it, including each partner's own order.
 - Growers pick on the day before they press. A day's hours are shared out by weight, in the order of the draw, and arrival times are rounded down to a quarter of an hour.
 - Accounts that already share a name keep it, and can change its capitals and spaces. One that leaves it can't take it back.
-- A name is held by a newcomer, a disabled account, an invitation until it's withdrawn, and a sample grower. Someone who is joining only learns that it's taken once they've given their mailed code.
+- A name is held by a newcomer, a disabled account, an invitation until it's withdrawn, and a sample grower. A manager can only free one by withdrawing an invitation. Someone who is joining only learns that it's taken once they've given their mailed code.
 - A manager whom ADMIN_EMAIL adds is named "Mill manager", with a number after it if that's taken.
 - A manager can load sample growers while the mill has no weeks. They have no accounts, and say yes to any partner.
-- Disabling an account removes its harvest. Once enabled, the grower is told so on their first screen, and may enter again, which clears the removal.
+- Disabling an account removes its harvest from the open week, and changes nothing in a drawn one. Once enabled, the grower is told so on their first screen, and may enter again, which clears the removal.
 - A removal that still stands at the draw goes on its record, with the grower's name, the kilos and who removed it, but not the ranking. Both names are those at the time of the draw. The grower's result says so, and their olives don't change. Canceling the week forgets its removals.
+
+The waiting list:
+- Every drawn week has one, however old the draw. It starts with the entries that were in the jar and got no day, in the order that their olives came out.
+- A grower on it may rank, change or clear their spare days, which start empty. Each has to be on offer and big enough for the whole entry, though it may be full. One that stops being on offer is skipped, and has to be taken off at their next change. An entry that has a day can't rank any.
+- Partners' spare days combine as in the draw, so they have none until each has ranked. Sample growers don't count in that, and an entry of only sample growers never ranks or gives back.
+- Every grower sees the list, with each entry's kilos and combined spare days. Once no day that's on offer could hold an entry, its growers are told that they wait for another week.
+- A grower may give back their day, after confirming, until that pressing day begins in the server's time zone. Partners keep theirs until all have said so. Until then only they see who has, and each can change their mind. The entry joins the end of the list, with no spare days.
+- A manager may hand out any number of times, even while another week is open. Her screen says how many entries that would place, for each week that has a day on offer. It goes by the list as it is when she presses, tells her how many it placed, and is refused if that's none.
+- A hand-out goes down the list once. Each entry takes the best of its spare days that's still on offer and has a free stretch for all its fruit, and leaves the list. The others keep their places and spare days.
+- Each placed entry holds a stretch of its day, by weight and before any rounding. Free stretches that touch are one. A batch is never split, and nobody is moved. A late entry takes the start of the earliest stretch that holds it.
+- The first screen, the list of draws and the timetable show the week as it stands now. A free stretch's times are rounded down like arrivals, except for closing time.
+- A late entry's growers are told that their day is from the waiting list. Until it has passed, each of them who has entered the open week is reminded to withdraw if it's the same fruit.
+- The history names growers as the draw does, and a manager as she was named at the hand-out. Partners give back as one, at the time of their last yes.
