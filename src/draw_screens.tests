@@ -273,7 +273,7 @@ test "partners have their average, and the replay shows where it came from" {
     agree_with(loser, "cy")
 
     tab = loser.open_tab("/")
-    expect tab.is_visible("You've earned 1 extra olive by missing your first choice.")
+    expect tab.is_visible("You've earned 1 extra olive by missing your best possible day.")
     expect tab.is_visible("1.5 olives in the jar") and tab.count(css(".fruit.mine")) == 2
 
     shut = Plan { ..usual_plan(), capacities: [0, 1_000, 600, 0, 0, 0, 0] }

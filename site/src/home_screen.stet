@@ -90,7 +90,7 @@ view HowItWorks(misses: Int) {
   if misses > 0 {
     <p class="note extra-olives">
       <Icon name={icons.clover}/>
-      "You've earned {misses.with_noun("extra olive", "extra olives")} by missing your first choice."
+      "You've earned {misses.with_noun("extra olive", "extra olives")} by missing your best possible day."
     </p>
   }
   <details>
