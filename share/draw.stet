@@ -97,9 +97,15 @@ pub fn Draw.obstacle(self, entry: Entry, day: Weekday) -> Obstacle? {
 // The day's hours are shared out by weight, in the order of the draw, to the quarter of an hour.
 pub fn Draw.arrival(self, at: Int) -> TimeOfDay? {
   day = try @turns[at].day
+  @time_after(day, placing.load(@turns[..at], day))
+}
+
+// When the mill has had time to press so many kilos. Only closing time isn't rounded down.
+pub fn Draw.time_after(self, day: Weekday, kilos: Int) -> TimeOfDay {
   plan = @week.plan
+  if kilos == @capacities[Int(day)] { return plan.closes }
   opening_ms = plan.closes.ms_since_midnight() - plan.opens.ms_since_midnight()
-  queue_ms = opening_ms * placing.load(@turns[..at], day) / @capacities[Int(day)]
+  queue_ms = opening_ms * kilos / @capacities[Int(day)]
   plan.opens.plus(Duration.from_ms(queue_ms - queue_ms % 15m.ms()))
 }
 

@@ -49,3 +49,10 @@ test "partners arrive together, after the fruit that was drawn before theirs" {
   expect mixed_draw().outcome_for("di")
     == Outcome { placing, kilos: 160, partners: ["cy"], misses: 0 }
 }
+
+test "times are rounded down from when the mill opens, but the day ends when it closes" {
+  var drawn = mixed_draw()
+  drawn.week.plan.opens = at_hour(8).plus(10m)
+  expect [0, 999, 1_000].map(kilos => drawn.time_after(:monday, kilos))
+    == [at_hour(8).plus(10m), at_hour(17).plus(55m), at_hour(18)]
+}

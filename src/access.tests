@@ -22,6 +22,7 @@ test "each route keeps users apart" with scenarios {
     :shared("/_calls/draws/one"),
     :shared("/_calls/draws/list"),
     :shared("/_calls/draws/current"),
+    :shared("/_calls/timetables/one"),
     :shared("/_calls/entries/list"),
     :shared("/_calls/partners/*"),
   ])

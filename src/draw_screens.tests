@@ -144,7 +144,7 @@ test "a grower who misses out is told so, and has two olives in the next jar" {
     expect tab.texts(css("main li :is(h2, p, span)"))
       == ["Week of March 8, 2027", "1 entry placed with 600 kg, and 1 waiting", "You waited"]
     tab.click("Timetable for Week of March 8")
-    expect tab.is_visible("Waiting for another week")
+    expect tab.is_visible("Waiting list")
     expect winner.open_tab("/draws").is_visible("You: Monday, 1st choice")
   })
 }
@@ -165,9 +165,11 @@ test "the timetable gives each day's load and arrivals" {
     tab.click("Timetable")
     parts = "small, time, span, p"
     expect texts_in(tab, "Monday", parts)
-      == "800 of 1,000 kg|8:00 AM|{names[0]}|400 kg|12:00 PM|{names[1]}|400 kg"
-    expect texts_in(tab, "Tuesday", parts) == "0 of 1,000 kg|Nobody presses."
-    expect texts_in(tab, "Wednesday", parts) == "500 of 600 kg|8:00 AM|cy|500 kg"
+      == "800 of 1,000 kg|8:00 AM|{names[0]}|400 kg|12:00 PM|{names[1]}|400 kg|4:00 PM|Free until 6:00 PM|200 kg"
+    expect texts_in(tab, "Tuesday", parts)
+      == "0 of 1,000 kg|8:00 AM|Free until 6:00 PM|1,000 kg|Nobody presses."
+    expect texts_in(tab, "Wednesday", parts)
+      == "500 of 600 kg|8:00 AM|cy|500 kg|4:15 PM|Free until 6:00 PM|100 kg"
     expect texts_in(tab, "Too little for a batch", parts) == "di|9 kg"
     expect tab.count(css(".timetable section")) == 4
 

@@ -127,6 +127,10 @@ fn draw_from(
 
 export query one(user: User, db: State, monday: Date) -> Draw {
   _ = access.grower(user)
+  of_week(db, monday)
+}
+
+pub fn of_week(db: State, monday: Date) -> Draw {
   db.draws.get(monday) else fail calls.not_found("That week hasn't been drawn.")
 }
 

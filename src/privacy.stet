@@ -16,6 +16,7 @@ import ./harvests { Estimate }
 import ./partners
 import ./sample
 import ./state { State, UserName }
+import ./timetables
 import ./weeks
 
 // Two rankings that a grower might have entered.
@@ -60,6 +61,7 @@ pub type Query =
   | draw(Date)
   | all_draws
   | current_draws
+  | timetable(Date)
 
 pub fn queries_hide_rankings(
   db: State,
@@ -85,6 +87,7 @@ pub fn queries_hide_rankings(
     :draw(monday) => answers_alike(db, secret, mill => draws.one(user, mill, monday))
     :all_draws => answers_alike(db, secret, mill => draws.list(user, mill))
     :current_draws => answers_alike(db, secret, mill => draws.current(user, mill, now, zone))
+    :timetable(monday) => answers_alike(db, secret, mill => timetables.one(user, mill, monday))
   }
 }
 

@@ -12,6 +12,7 @@ import ./people
 import ./reset
 import ./sample
 import ./state { database }
+import ./timetables
 import ./weeks
 
 // To keep one user from filling the server, add `calls_per_tenant` (`stet doc OVERLOAD`).
@@ -45,6 +46,7 @@ fn add_mill_routes(edit router: backend.Router) {
   harvests.add_routes(edit router)
   partners.add_routes(edit router)
   sample.add_routes(edit router)
+  timetables.add_routes(edit router)
   weeks.add_routes(edit router)
 }
 

@@ -4,6 +4,7 @@ import time { Date }
 import widgets/tabs
 import ../../src/account
 import ../../src/draws
+import ../../src/timetables
 import ./layout { Shell }
 import ./outcome_card { OutcomeCard }
 import ./replay { Replay }
@@ -24,6 +25,7 @@ view DrawScreen(
   play: Bool = false,
 ) at "/draws/{monday}" in Shell {
   live draw = await Server.draws.one(monday)
+  live timetable = await Server.timetables.one(monday)
   live me = await Server.account.me()
 
   <title>{wording.week(monday)}</title>
@@ -59,7 +61,7 @@ view DrawScreen(
         if @draw.outcome_for(@me.id) is some(outcome) {
           <OutcomeCard week={@draw.week} outcome={outcome}/>
         }
-        <Timetable draw={@draw} my_id={@me.id}/>
+        <Timetable draw={@draw} timetable={@timetable} my_id={@me.id}/>
       }
     }
   </tabs.Panel>

@@ -8,7 +8,7 @@
 .card > * { margin-block: 0 }
 .unplaced { border-style: dashed; background: none }
 h3 { font-family: var(--font-heading); font-size: 1.15rem }
-ul { padding: .5rem 0 0; list-style: none }
+ul, ol { padding: .5rem 0 0; list-style: none }
 
 li {
   display: flex;
@@ -20,6 +20,8 @@ li {
 }
 
 time { min-width: 4.6rem; font-variant-numeric: tabular-nums; font-weight: 600 }
+.place { min-width: 2.2rem; font-weight: 600 }
+.free time { font-weight: 400 }
 time, .kilos { white-space: nowrap }
 .names { flex: 1 }
 .mine { color: var(--my-olive); font-weight: 600 }

@@ -2,44 +2,69 @@
 import locale
 import ../../share/draw { Draw }
 import ../../share/entry { Entry }
-import ../../share/placing
-import ../../share/week { Weekday }
+import ../../share/week { Week }
+import ../../src/timetables
+import ../../src/timetables { Period, PressingDay, Waiter }
 import ./wording
 
-pub view Timetable(draw: Draw, my_id: Str) {
-  live waiting = draw.turns.filter(turn => turn.day is none).map(turn => turn.entry)
-
+pub view Timetable(draw: Draw, timetable: timetables.Timetable, my_id: Str) {
   <div class="timetable">
-    for day in Weekday.all if draw.capacities[Int(day)] > 0 key day {
-      <DayCard draw={draw} day={day} my_id={my_id}/>
+    for pressing in timetable.days {
+      <DayCard week={draw.week} pressing={pressing} my_id={my_id}/>
     }
-    <Unplaced title="Waiting for another week" entries={@waiting} my_id={my_id}/>
-    <Unplaced title="Too little for a batch" entries={draw.left_out} my_id={my_id}/>
+    <WaitingList waiting={timetable.waiting} my_id={my_id}/>
+    <LeftOut entries={draw.left_out} my_id={my_id}/>
   </div>
 }
 
-view DayCard(draw: Draw, day: Weekday, my_id: Str) {
-  live load = placing.load(draw.turns, day)
+view DayCard(week: Week, pressing: PressingDay, my_id: Str) {
+  live load = pressing.periods.sum(period => period.entry?.kilos() else 0)
 
-  <section class="card" aria-label={day.label}>
-    <h3>{wording.day(draw.week, day)}</h3>
-    <small class="muted">
-      "{@load.with_commas()} of {wording.kilos(draw.capacities[Int(day)])}"
-    </small>
+  <section class="card" aria-label={pressing.day.label}>
+    <h3>{wording.day(week, pressing.day)}</h3>
+    <small class="muted">"{@load.with_commas()} of {wording.kilos(pressing.capacity)}"</small>
     <ul>
-      for at, turn in draw.turns if turn.day == day key at {
-        arrival = draw.arrival(at) else continue
-        <EntryLine entry={turn.entry} my_id={my_id}><time>{locale.time(arrival)}</time></EntryLine>
+      for at, period in pressing.periods key at {
+        if period.entry is some(entry) {
+          <EntryLine entry={entry} my_id={my_id}><time>{locale.time(period.from)}</time></EntryLine>
+        } else {
+          <FreeLine period={period}/>
+        }
       }
     </ul>
     if @load == 0 { <p class="muted">"Nobody presses."</p> }
   </section>
 }
 
-view Unplaced(title: Str, entries: List<Entry>, my_id: Str) {
+view FreeLine(period: Period) {
+  <li class="free muted">
+    <time>{locale.time(period.from)}</time>
+    <span class="names">
+      // A few kilos can begin and end in the same quarter of an hour.
+      if period.to == period.from { "Free" } else { "Free until {locale.time(period.to)}" }
+    </span>
+    <span class="kilos">{wording.kilos(period.kilos)}</span>
+  </li>
+}
+
+view WaitingList(waiting: List<Waiter>, my_id: Str) {
+  if waiting.is_empty() { return }
+  <section class="card unplaced" aria-label="Waiting list">
+    <h3>"Waiting list"</h3>
+    <ol>
+      for at, waiter in waiting key at {
+        <EntryLine entry={waiter.entry} my_id={my_id}>
+          <span class="place">{wording.ordinal(at + 1)}</span>
+        </EntryLine>
+      }
+    </ol>
+  </section>
+}
+
+view LeftOut(entries: List<Entry>, my_id: Str) {
   if entries.is_empty() { return }
-  <section class="card unplaced" aria-label={title}>
-    <h3>{title}</h3>
+  <section class="card unplaced" aria-label="Too little for a batch">
+    <h3>"Too little for a batch"</h3>
     <ul>
       for at, entry in entries key at { <EntryLine entry={entry} my_id={my_id}/> }
     </ul>

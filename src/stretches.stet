@@ -1,0 +1,19 @@
+// A day's hours are shared out by weight, so this counts them in kilos from opening time. Nothing
+// here is rounded.
+import ../share/week { Weekday }
+
+pub data Stretch { day: Weekday, start: Int, end: Int }
+
+pub fn Stretch.kilos(self) -> Int { @end - @start }
+
+// What nobody holds of a day, from the earliest stretch to the latest. Those that touch are one.
+pub fn free_on(day: Weekday, capacity: Int, held: [Stretch]) -> List<Stretch> {
+  var free = List<Stretch>(), start = 0
+  for next in held.filter(stretch => stretch.day == day).sorted_by(stretch => stretch.start) {
+    if start < next.start { free.push(Stretch { day, start, end: next.start }) }
+    start = next.end
+  }
+
+  if start < capacity { free.push(Stretch { day, start, end: capacity }) }
+  free
+}

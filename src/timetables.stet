@@ -1,0 +1,46 @@
+// What every grower sees of a drawn week as it stands now.
+import time { Date, TimeOfDay }
+import server/backend { User }
+import ../share/draw { Draw }
+import ../share/entry { Entry }
+import ../share/week { Weekday }
+import ./access
+import ./draws
+import ./lineup
+import ./lineup { Lineup }
+import ./state { State }
+import ./stretches
+
+// A stretch of a day. It's free if it has no entry.
+pub data Period { from: TimeOfDay, to: TimeOfDay, kilos: Int, entry: Entry? }
+
+pub data PressingDay { key day: Weekday, capacity: Int, periods: List<Period> }
+pub data Waiter { entry: Entry }
+pub data Timetable { days: List<PressingDay>, waiting: List<Waiter> }
+
+export query one(user: User, db: State, monday: Date) -> Timetable {
+  _ = access.grower(user)
+  drawn = draws.of_week(db, monday)
+  standing = lineup.as_drawn(drawn)
+  days = Weekday.all.filter(day => drawn.capacities[Int(day)] > 0)
+  Timetable {
+    days: days.map(day => pressing_day(drawn, standing, day)),
+    waiting: standing.waiting().map(spot => Waiter { entry: spot.entry }),
+  }
+}
+
+fn pressing_day(drawn: Draw, standing: Lineup, day: Weekday) -> PressingDay {
+  capacity = drawn.capacities[Int(day)]
+  var parts = standing.spots.filter_map(spot => (try spot.stretch, some(spot.entry)))
+  parts.retain(((stretch, _)) => stretch.day == day)
+  for free in stretches.free_on(day, capacity, standing.held()) { parts.push((free, none)) }
+
+  periods = parts.sorted_by(((stretch, _)) => stretch.start).map(((stretch, entry)) => Period {
+    from: drawn.time_after(day, stretch.start),
+    to: drawn.time_after(day, stretch.end),
+    kilos: stretch.kilos(),
+    entry,
+  })
+
+  PressingDay { day, capacity, periods }
+}
