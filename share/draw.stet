@@ -46,6 +46,11 @@ pub Draw is Json
 
 pub fn Draw.entries(self) -> List<Entry> { @turns.map(turn => turn.entry) + @left_out }
 
+// All that the mill can press on a day, or 0 if the day is no longer on offer.
+pub fn Draw.on_offer(self, day: Weekday, today: Date) -> Int {
+  if @week.is_ahead(day, today) { @capacities[Int(day)] } else { 0 }
+}
+
 // Counts from 1, and is none for an entry that waits.
 pub fn choice_taken(turn: Turn) -> Int? { try turn.entry.choices().find(try turn.day) + 1 }
 

@@ -2,18 +2,18 @@
 import calls { Seen }
 import time { Date }
 import server/backend { Now, ServerZone, Staff, User }
-import ../share/draw { Draw, Outcome, RemovedHarvest }
+import ../share/draw { Draw, RemovedHarvest }
 import ../share/entry { Entry }
 import ../share/placing
 import ../share/week { Week, Weekday }
 import ./access
-import ./access { Grower }
 import ./account
 import ./draw_rules
 import ./entries { party }
 import ./jar
 import ./roll_call
 import ./state { State }
+import ./summary { Summary, summarize }
 import ./weeks
 
 // Closing the entries, drawing and saving the result are one change. So nobody can see how a draw
@@ -134,32 +134,20 @@ pub fn of_week(db: State, monday: Date) -> Draw {
   db.draws.get(monday) else fail calls.not_found("That week hasn't been drawn.")
 }
 
-pub data Summary { week: Week, placed: Int, waiting: Int, kilos: Int, mine: Outcome? }
-
 // The latest week is first.
-export query list(user: User, db: State) -> List<Summary> {
+export query list(user: User, db: State, now: Now, zone: ServerZone) -> List<Summary> {
   grower = access.grower(user)
-  db.draws.all().reversed().map(row => summarize(row.value(), grower))
+  today = zone.to_local(now).date
+  db.draws.all().reversed().map(row => summarize(db, row.value(), grower, today))
 }
 
 // The draws whose news is still of use: the grower's day is yet to pass, or else the week is.
 export query current(user: User, db: State, now: Now, zone: ServerZone) -> List<Summary> {
   grower = access.grower(user)
   today = zone.to_local(now).date
-  summaries = db.draws.all().from(today.monday()).map(row => summarize(row.value(), grower))
+  summaries = db.draws.all().from(today.monday()).map(row => summarize(db, row.value(), grower, today))
   summaries.filter(summary => match summary.mine?.placing {
     some(:placed(slot)) => summary.week.date_of(slot.day) >= today
     else => true
   })
-}
-
-fn summarize(drawn: Draw, grower: Grower) -> Summary {
-  placed = drawn.turns.filter(turn => turn.day is not none)
-  Summary {
-    week: drawn.week,
-    placed: placed.size,
-    waiting: drawn.turns.size - placed.size,
-    kilos: placed.sum(turn => turn.entry.kilos()),
-    mine: drawn.outcome_for(grower.id),
-  }
 }

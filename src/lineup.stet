@@ -1,10 +1,31 @@
 // A drawn week as it stands now. The draw's own record never changes, so this is kept beside it.
 import ../share/draw { Draw }
-import ../share/entry { Entry }
+import ../share/entry { Entry, Ranking, Share }
+import ../share/week { Weekday }
+import ./sample { is_sample }
 import ./stretches { Stretch }
 
 // An entry that was in the jar. It's on the waiting list if it has no stretch.
-pub data Spot { entry: Entry, stretch: Stretch? = none }
+pub data Spot {
+  entry: Entry,
+  stretch: Stretch? = none,
+  spare_days: Map<Text, Ranking> = Map(),  // by grower
+}
+
+// Those who have a say, since sample growers go along with them.
+pub fn Spot.deciders(self) -> List<Share> {
+  @entry.shares.filter(share => not is_sample(share.grower_id))
+}
+
+// The entry's spare days, best first. Partners' days combine as they do in the draw.
+pub fn Spot.choices(self) -> List<Weekday> {
+  shares = @deciders().filter_map(share => {
+    Share { ..share, ranking: try @spare_days.get(share.grower_id) }
+  })
+
+  if shares.is_empty() or shares.size < @deciders().size { return [] }
+  Entry { shares }.choices()
+}
 
 // The spots that wait are in the order of the list.
 pub data Lineup { spots: List<Spot> }
@@ -28,3 +49,8 @@ pub fn as_drawn(drawn: Draw) -> Lineup {
 
 pub fn Lineup.held(self) -> List<Stretch> { @spots.filter_map(spot => spot.stretch) }
 pub fn Lineup.waiting(self) -> List<Spot> { @spots.filter(spot => spot.stretch is none) }
+
+// The position of a grower's spot. It's none if they weren't in the jar.
+pub fn Lineup.find(self, grower_id: Str) -> Int? {
+  @spots.find_where(spot => spot.entry.has_grower(grower_id))
+}

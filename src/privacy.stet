@@ -17,6 +17,8 @@ import ./partners
 import ./sample
 import ./state { State, UserName }
 import ./timetables
+import ./waiting_list
+import ./waiting_list { SpareDays }
 import ./weeks
 
 // Two rankings that a grower might have entered.
@@ -85,9 +87,9 @@ pub fn queries_hide_rankings(
     :calendar => answers_alike(db, secret, mill => weeks.calendar(staff, mill, now, zone))
     :may_load_sample => answers_alike(db, secret, mill => sample.may_load(staff, mill))
     :draw(monday) => answers_alike(db, secret, mill => draws.one(user, mill, monday))
-    :all_draws => answers_alike(db, secret, mill => draws.list(user, mill))
+    :all_draws => answers_alike(db, secret, mill => draws.list(user, mill, now, zone))
     :current_draws => answers_alike(db, secret, mill => draws.current(user, mill, now, zone))
-    :timetable(monday) => answers_alike(db, secret, mill => timetables.one(user, mill, monday))
+    :timetable(monday) => answers_alike(db, secret, mill => timetables.one(user, mill, now, zone, monday))
   }
 }
 
@@ -128,6 +130,7 @@ pub type Mutation =
   | open_week(Week)
   | change_plan(Monday, Edit<Plan>)
   | cancel(Seen<Week>)
+  | rank_spare_days(Date, Edit<SpareDays?>)
 
 // This compares replies and refusals. That no mutation copies a ranking to another table is only
 // tested, in privacy.tests.
@@ -168,6 +171,7 @@ pub fn mutations_hide_rankings(
       (edit mill) => weeks.change_plan(staff, edit mill, now, zone, monday, change),
     )
     :cancel(seen) => ends_alike(db, secret, (edit mill) => weeks.cancel(staff, edit mill, seen))
+    :rank_spare_days(monday, change) => ends_alike(db, secret, (edit mill) => waiting_list.rank(user, edit mill, now, zone, monday, change))
   }
 }
 

@@ -13,6 +13,7 @@ import ./reset
 import ./sample
 import ./state { database }
 import ./timetables
+import ./waiting_list
 import ./weeks
 
 // To keep one user from filling the server, add `calls_per_tenant` (`stet doc OVERLOAD`).
@@ -47,6 +48,7 @@ fn add_mill_routes(edit router: backend.Router) {
   partners.add_routes(edit router)
   sample.add_routes(edit router)
   timetables.add_routes(edit router)
+  waiting_list.add_routes(edit router)
   weeks.add_routes(edit router)
 }
 

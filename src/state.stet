@@ -1,5 +1,5 @@
 // What the server saves, and the rules that every change has to follow. The longer ones are spelled
-// out in rules.stet, draw_rules.stet and roll_call.stet.
+// out in rules.stet, draw_rules.stet, roll_call.stet and lineup_rules.stet.
 import time { Date }
 import unicode
 import server/members
@@ -13,6 +13,10 @@ import ../share/placing { Turn }
 import ../share/week { Kilos, Week }
 import ./draw_rules
 import ./draw_rules { all_new_draws }
+import ./lineup
+import ./lineup { Lineup }
+import ./lineup_rules
+import ./lineup_rules { all_changed }
 import ./roll_call
 import ./roles { Role }
 import ./rules
@@ -66,6 +70,9 @@ pub type State {
   // By the week's Monday.
   pub draws: store.Table<Date, Draw> = store.Table(),
 
+  // By the week's Monday. A week has none until something happens after its draw.
+  pub lineups: store.Table<Date, Lineup> = store.Table(),
+
   // By grower. Each miss is an extra olive.
   pub misses: store.Table<Text, Misses> = store.Table(),
 }
@@ -101,6 +108,7 @@ pub State is saved_state.Stored {
       removals: _,
       proposals: _,
       draws,
+      lineups: _,
       misses: _,
     } = after
 
@@ -151,6 +159,13 @@ pub State is saved_state.Stored {
     is_current = all_new_draws(before, after, drawn => drawn.olive_rule is :best_possible_day)
     kept_olive_rule = tx.keeps_rule("a new draw goes by best possible days", is_current)
     proved require kept_olive_rule
+
+    stays_put = all_changed(before, after, (_, was, now) => lineup_rules.nobody_moves(was, now))
+    tx.guard_rule("only a giving back or a hand-out moves anyone", stays_put)
+
+    own_wishes =
+      all_changed(before, after, (_, was, now) => lineup_rules.only_own_wishes(was, now, tx.user_id))
+    tx.guard_rule("nobody ranks or gives back for someone else", own_wishes)
 
     // An unused mill has no entries, so a draw there has to be the sample's. The other rules are
     // about who did what, which nobody has done for the sample.
@@ -241,6 +256,10 @@ pub State is saved_state.Stored {
     kept_olives = tx.keeps_rule("olives only change for those in a draw's jar", only_jar)
     proved require kept_olives
   }
+}
+
+pub fn State.lineup_of(self, monday: Date, drawn: Draw) -> Lineup {
+  @lineups.get(monday) else lineup.as_drawn(drawn)
 }
 
 pub fn State.misses_of(self, grower_id: Str) -> Misses { @misses.get(grower_id) else 0 }

@@ -1,31 +1,33 @@
 // What every grower sees of a drawn week as it stands now.
 import time { Date, TimeOfDay }
-import server/backend { User }
+import server/backend { Now, ServerZone, User }
 import ../share/draw { Draw }
 import ../share/entry { Entry }
 import ../share/week { Weekday }
 import ./access
 import ./draws
-import ./lineup
 import ./lineup { Lineup }
 import ./state { State }
 import ./stretches
+import ./summary { Summary, summarize }
 
 // A stretch of a day. It's free if it has no entry.
 pub data Period { from: TimeOfDay, to: TimeOfDay, kilos: Int, entry: Entry? }
 
 pub data PressingDay { key day: Weekday, capacity: Int, periods: List<Period> }
-pub data Waiter { entry: Entry }
-pub data Timetable { days: List<PressingDay>, waiting: List<Waiter> }
+pub data Waiter { entry: Entry, spare_days: List<Weekday> }
+pub data Timetable { summary: Summary, days: List<PressingDay>, waiting: List<Waiter> }
 
-export query one(user: User, db: State, monday: Date) -> Timetable {
-  _ = access.grower(user)
+export query one(user: User, db: State, now: Now, zone: ServerZone, monday: Date) -> Timetable {
+  grower = access.grower(user)
   drawn = draws.of_week(db, monday)
-  standing = lineup.as_drawn(drawn)
+  standing = db.lineup_of(monday, drawn)
   days = Weekday.all.filter(day => drawn.capacities[Int(day)] > 0)
   Timetable {
+    summary: summarize(db, drawn, grower, zone.to_local(now).date),
     days: days.map(day => pressing_day(drawn, standing, day)),
-    waiting: standing.waiting().map(spot => Waiter { entry: spot.entry }),
+    waiting: standing.waiting()
+      .map(spot => Waiter { entry: spot.entry, spare_days: spot.choices() }),
   }
 }
 

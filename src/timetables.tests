@@ -64,8 +64,11 @@ test "the timetable shows each day's free stretches, and who waits in the order 
     expect card(cast.gus, "Monday")
       == ["8:00 AM|ann|400 kg", "12:00 PM|bo|300 kg", "3:00 PM|Free until 6:00 PM|300 kg"]
     expect card(cast.gus, "Wednesday") == ["8:00 AM|Free until 6:00 PM|500 kg"]
-    expect card(cast.gus, "Waiting list")
-      == ["1st|cy|600 kg", "2nd|di|480 kg", "3rd|ed and flo|400 kg"]
+    expect card(cast.gus, "Waiting list") == [
+      "1st|cy|600 kg|No spare days",
+      "2nd|di|480 kg|No spare days",
+      "3rd|ed and flo|400 kg|No spare days",
+    ]
     expect joined("mal").send(Server.timetables.one(march(8))) fails e and e.kind is :forbidden
   })
 }

@@ -1,6 +1,7 @@
 // Every draw so far.
 import icons { Icon }
-import ../../src/draws { Summary }
+import ../../src/draws
+import ../../src/summary { Summary }
 import ./layout { Shell }
 import ./wording
 

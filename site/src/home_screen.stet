@@ -1,10 +1,11 @@
 // The first screen, with the week that's open for entries.
 import icons { Icon }
 import ../../src/account
-import ../../src/draws { Summary }
+import ../../src/draws
 import ../../src/entries
 import ../../src/harvests
 import ../../src/partners
+import ../../src/summary { Summary }
 import ../../src/weeks
 import ./harvest_card { HarvestCard }
 import ./jar_panel { JarPanel, PartyList }

@@ -13,7 +13,8 @@ ul, ol { padding: .5rem 0 0; list-style: none }
 li {
   display: flex;
   align-items: baseline;
-  gap: .6rem;
+  flex-wrap: wrap;
+  gap: 0 .6rem;
   margin: 0;
   padding-block: .4rem;
   border-top: 1px solid var(--border);
@@ -21,6 +22,7 @@ li {
 
 time { min-width: 4.6rem; font-variant-numeric: tabular-nums; font-weight: 600 }
 .place { min-width: 2.2rem; font-weight: 600 }
+li small { flex-basis: 100%; padding-inline-start: 2.8rem; font-weight: 400 }
 .free time { font-weight: 400 }
 time, .kilos { white-space: nowrap }
 .names { flex: 1 }

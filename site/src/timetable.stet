@@ -55,6 +55,11 @@ view WaitingList(waiting: List<Waiter>, my_id: Str) {
       for at, waiter in waiting key at {
         <EntryLine entry={waiter.entry} my_id={my_id}>
           <span class="place">{wording.ordinal(at + 1)}</span>
+          view below() {
+            <small class="muted">
+              if waiter.spare_days.is_empty() { "No spare days" } else { "Spare days: {wording.days(waiter.spare_days)}" }
+            </small>
+          }
         </EntryLine>
       }
     </ol>
@@ -71,10 +76,11 @@ view LeftOut(entries: List<Entry>, my_id: Str) {
   </section>
 }
 
-view EntryLine(entry: Entry, my_id: Str, children: view()) {
+view EntryLine(entry: Entry, my_id: Str, children: view(), below: view()) {
   <li class.mine={entry.has_grower(my_id)}>
     children()
     <span class="names">{wording.entry(entry)}</span>
     <span class="muted kilos">{wording.kilos(entry.kilos())}</span>
+    below()
   </li>
 }

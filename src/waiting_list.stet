@@ -1,0 +1,63 @@
+// What happens to a week after its draw.
+import calls { Edit }
+import time { Date }
+import server/backend { Now, ServerZone, User }
+import ../share/draw { Draw }
+import ../share/entry { Entry, Ranking }
+import ../share/week { Weekday }
+import ./access
+import ./access { Grower }
+import ./draws
+import ./lineup { Lineup }
+import ./state { State }
+
+pub data SpareDays { days: Ranking }
+
+// Ranks, changes or clears the user's own spare days. They're none until the user has ranked some.
+export mutation rank(
+  user: User,
+  edit db: State,
+  now: Now,
+  zone: ServerZone,
+  monday: Date,
+  change: Edit<SpareDays?>,
+) -> SpareDays? {
+  grower = access.grower(user)
+  drawn = draws.of_week(db, monday)
+  var standing = db.lineup_of(monday, drawn)
+  at = own_spot(standing, grower)
+  edit spot = standing.spots[at]
+  if spot.stretch is not none {
+    fail calls.invalid("You have a day, so you can't ask for another.")
+  }
+
+  spare = change.over(spot.spare_days.get(grower.id).map(days => SpareDays { days }))
+  if spare is some(SpareDays { days }) {
+    check_days(drawn, zone.to_local(now).date, spot.entry, days)
+    spot.spare_days[grower.id] = days
+  } else {
+    _ = spot.spare_days.swap_remove(grower.id)
+  }
+
+  db.lineups.put(monday, standing)
+  spare
+}
+
+fn own_spot(standing: Lineup, grower: Grower) -> Int {
+  standing.find(grower.id) else fail calls.invalid("You weren't in that week's jar.")
+}
+
+fn check_days(drawn: Draw, today: Date, entry: Entry, days: [Weekday]) {
+  for day in days {
+    capacity = drawn.on_offer(day, today)
+    if capacity == 0 {
+      fail calls.invalid("{day.label} isn't on offer, so take it off your list.")
+    }
+
+    if entry.kilos() > capacity {
+      fail calls.invalid(
+        "The mill can only press {capacity.with_commas()} kg on {day.label}, so take it off your list."
+      )
+    }
+  }
+}

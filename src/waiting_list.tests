@@ -1,0 +1,74 @@
+// Ranking spare days.
+import test_tabs
+import server/scenarios { TestClient, wait }
+import ../share/week { march }
+import ./removals { removed }
+import ./timetables { after_the_draw, card }
+
+with scenarios, test_tabs
+
+pub fn rank_spare(grower: TestClient, days: Ranking?) {
+  saved = grower.send(Server.timetables.one(march(8))).summary.waiting_place?.own_days
+  change = Edit.of(saved, days.map(ranked => SpareDays { days: ranked }))
+  _ = grower.send(Server.waiting_list.rank(march(8), change))
+}
+
+// Each entry on the list with its spare days, as in "cy: Tue, Wed".
+pub fn list_seen_by(viewer: TestClient) -> List<Text> {
+  viewer.send(Server.timetables.one(march(8))).waiting.map(waiter => {
+    names = waiter.entry.shares.map(share => share.name).join(" ")
+    "{names}: {waiter.spare_days.map(day => day.label[..3]).join(", ")}".trim()
+  })
+}
+
+test "every grower sees spare days as they're ranked, changed and cleared, and nobody is placed" {
+  after_the_draw(cast => {
+    rank_spare(cast.di, [:tuesday, :wednesday])
+    rank_spare(cast.cy, [:tuesday])
+    rank_spare(cast.cy, [:monday, :tuesday])
+    expect card(cast.gus, "Waiting list") == [
+      "1st|cy|600 kg|Spare days: Mon, Tue",
+      "2nd|di|480 kg|Spare days: Tue, Wed",
+      "3rd|ed and flo|400 kg|No spare days",
+    ]
+
+    rank_spare(cast.di, none)
+    expect list_seen_by(cast.ann) == ["cy: Mon, Tue", "di:", "ed flo:"]
+  })
+}
+
+test "partners have the spare days that both have ranked, by the sum of their places" {
+  after_the_draw(cast => {
+    rank_spare(cast.ed, [:monday, :wednesday, :tuesday])
+    expect list_seen_by(cast.ed)[2] == "ed flo:"
+    rank_spare(cast.flo, [:wednesday, :tuesday, :monday])
+    expect list_seen_by(cast.ed)[2] == "ed flo: Wed, Mon, Tue"
+    rank_spare(cast.ed, [:monday, :tuesday])
+    rank_spare(cast.flo, [:tuesday, :monday])
+    expect list_seen_by(cast.ed)[2] == "ed flo: Mon, Tue"
+  })
+}
+
+test "only those on the list rank spare days, which have to be on offer and big enough" {
+  after_the_draw(cast => {
+    expect rank_spare(cast.ann, [:tuesday]) fails e and e.message.starts_with("You have a day")
+    expect rank_spare(cast.gus, [:tuesday]) fails e and e.message.starts_with("You weren't in")
+    expect rank_spare(cast.manager, [:tuesday]) fails e and e.message.starts_with("You weren't in")
+    expect rank_spare(cast.cy, [:tuesday, :wednesday]) fails e
+      and e.message == "The mill can only press 500 kg on Wednesday, so take it off your list."
+    expect rank_spare(cast.cy, [:thursday]) fails e and e.message.starts_with("Thursday isn't on")
+
+    wait(6 * 24h)
+    expect rank_spare(cast.cy, [:monday]) fails e and e.message.starts_with("Monday isn't on")
+    expect list_seen_by(cast.gus) == ["cy:", "di:", "ed flo:"]
+  })
+}
+
+test "disabling an account changes nothing in a drawn week" {
+  after_the_draw(cast => {
+    rank_spare(cast.cy, [:tuesday])
+    (ann, cy) = (removed(cast.manager, cast.ann), removed(cast.manager, cast.cy))
+    expect card(ann, "Monday")[0] == "8:00 AM|ann|400 kg"
+    expect list_seen_by(cy) == ["cy: Tue", "di:", "ed flo:"]
+  })
+}
