@@ -135,14 +135,17 @@ test "a grower who misses out is told so, and has two olives in the next jar" {
     for grower in [copy winner, copy loser] { enter(grower, 400, [:monday]) }
 
     tab = loser.open_tab("/")
-    expect tab.is_visible("You wait for another week")
+    expect tab.is_visible("You're 1st on the waiting list")
     expect tab.is_visible("That left you with 2 olives for your next draw.")
     expect tab.is_visible("You have 2 olives, in purple: a 66.7% chance of coming out first.")
     expect tab.count(css(".fruit")) == 3 and tab.count(css(".fruit.mine")) == 2
 
     tab.click("Draws")
-    expect tab.texts(css("main li :is(h2, p, span)"))
-      == ["Week of March 8, 2027", "1 entry placed with 600 kg, and 1 waiting", "You waited"]
+    expect tab.texts(css("main li :is(h2, p, span)")) == [
+      "Week of March 8, 2027",
+      "1 entry placed with 600 kg, and 1 waiting",
+      "You're on the waiting list",
+    ]
     tab.click("Timetable for Week of March 8")
     expect tab.is_visible("Waiting list")
     expect winner.open_tab("/draws").is_visible("You: Monday, 1st choice")

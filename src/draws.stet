@@ -145,7 +145,8 @@ export query list(user: User, db: State, now: Now, zone: ServerZone) -> List<Sum
 export query current(user: User, db: State, now: Now, zone: ServerZone) -> List<Summary> {
   grower = access.grower(user)
   today = zone.to_local(now).date
-  summaries = db.draws.all().from(today.monday()).map(row => summarize(db, row.value(), grower, today))
+  summaries =
+    db.draws.all().from(today.monday()).map(row => summarize(db, row.value(), grower, today))
   summaries.filter(summary => match summary.mine?.placing {
     some(:placed(slot)) => summary.week.date_of(slot.day) >= today
     else => true

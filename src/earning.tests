@@ -111,7 +111,7 @@ test "a grower whose only day was shut keeps their olives, and isn't promised an
 
     expect olives_of(cy) == 2
     expect result_of(cy) == [
-      "You wait for another week",
+      "You're 1st on the waiting list",
       "None of your days had room for your fruit when your olive came out.",
       "Wednesday was never possible, since the mill was shut.",
       "That left you with 2 olives for your next draw.",

@@ -21,7 +21,8 @@ fn usual_settings() -> List<Text> {
   ]
 }
 
-// Here the jar always gives its first ticket, so olives come out in the order that people were invited.
+// Here the jar always gives its first ticket, so olives come out in the order that people were
+// invited.
 pub fn play_in_known_order(scene: fn()) {
   scenarios.run(main_with_first_tickets, settings: usual_settings(), scene)
 }
@@ -35,5 +36,7 @@ type FirstTicket {}
 FirstTicket is Random {
   forward bytes
 
-  fn below(self, n: Int) -> Int { if n % one_olive == 0 { 0 } else { Random.below(n) } }
+  fn below(self, n: Int) -> Int {
+    if n % one_olive == 0 { 0 } else { Random.below(n) }
+  }
 }

@@ -89,7 +89,8 @@ pub fn queries_hide_rankings(
     :draw(monday) => answers_alike(db, secret, mill => draws.one(user, mill, monday))
     :all_draws => answers_alike(db, secret, mill => draws.list(user, mill, now, zone))
     :current_draws => answers_alike(db, secret, mill => draws.current(user, mill, now, zone))
-    :timetable(monday) => answers_alike(db, secret, mill => timetables.one(user, mill, now, zone, monday))
+    :timetable(monday) =>
+      answers_alike(db, secret, mill => timetables.one(user, mill, now, zone, monday))
   }
 }
 
@@ -171,7 +172,11 @@ pub fn mutations_hide_rankings(
       (edit mill) => weeks.change_plan(staff, edit mill, now, zone, monday, change),
     )
     :cancel(seen) => ends_alike(db, secret, (edit mill) => weeks.cancel(staff, edit mill, seen))
-    :rank_spare_days(monday, change) => ends_alike(db, secret, (edit mill) => waiting_list.rank(user, edit mill, now, zone, monday, change))
+    :rank_spare_days(monday, change) => ends_alike(
+      db,
+      secret,
+      (edit mill) => waiting_list.rank(user, edit mill, now, zone, monday, change),
+    )
   }
 }
 

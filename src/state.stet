@@ -163,8 +163,11 @@ pub State is saved_state.Stored {
     stays_put = all_changed(before, after, (_, was, now) => lineup_rules.nobody_moves(was, now))
     tx.guard_rule("only a giving back or a hand-out moves anyone", stays_put)
 
-    own_wishes =
-      all_changed(before, after, (_, was, now) => lineup_rules.only_own_wishes(was, now, tx.user_id))
+    own_wishes = all_changed(
+      before,
+      after,
+      (_, was, now) => lineup_rules.only_own_wishes(was, now, tx.user_id),
+    )
     tx.guard_rule("nobody ranks or gives back for someone else", own_wishes)
 
     // An unused mill has no entries, so a draw there has to be the sample's. The other rules are

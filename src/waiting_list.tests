@@ -1,6 +1,6 @@
 // Ranking spare days.
-import test_tabs
-import server/scenarios { TestClient, wait }
+import test_tabs { css }
+import server/scenarios { TestClient, becomes_true, wait }
 import ../share/week { march }
 import ./removals { removed }
 import ./timetables { after_the_draw, card }
@@ -70,5 +70,47 @@ test "disabling an account changes nothing in a drawn week" {
     (ann, cy) = (removed(cast.manager, cast.ann), removed(cast.manager, cast.cy))
     expect card(ann, "Monday")[0] == "8:00 AM|ann|400 kg"
     expect list_seen_by(cy) == ["cy: Tue", "di:", "ed flo:"]
+  })
+}
+
+test "a grower ranks, changes and clears spare days on the first screen" {
+  after_the_draw(cast => {
+    expect not cast.ann.open_tab("/").is_visible("Rank spare days")
+    tab = cast.cy.open_tab("/")
+    expect tab.is_visible("You're 1st on the waiting list")
+    tab.click("Rank spare days")
+    expect not tab.is_visible("Add Wednesday")
+    for button in ["Add Tuesday", "Add Monday", "Save spare days"] { tab.click(button) }
+    expect tab.texts(css(".ranked li")) == ["1st Tuesday, Mar 9", "2nd Monday, Mar 8"]
+    expect list_seen_by(cast.gus)[0] == "cy: Tue, Mon"
+
+    for button in ["Change spare days", "Remove Tuesday", "Save spare days"] { tab.click(button) }
+    expect list_seen_by(cast.gus)[0] == "cy: Mon"
+    tab.click("Clear spare days")
+    expect list_seen_by(cast.gus)[0] == "cy:" and tab.is_visible("Rank spare days")
+  })
+}
+
+test "a partner is told who has yet to rank, and which days they have together" {
+  after_the_draw(cast => {
+    rank_spare(cast.ed, [:monday, :tuesday])
+    tab = cast.ed.open_tab("/")
+    expect tab.is_visible("You're 3rd on the waiting list")
+    expect tab.has_text(css(".alert"), "Waiting for flo to rank too.")
+    rank_spare(cast.flo, [:wednesday])
+    expect becomes_true(15s, () => tab.has_text(css(".alert"), "no spare day in common"))
+    rank_spare(cast.flo, [:tuesday])
+    expect becomes_true(15s, () => tab.is_visible("Together, your spare days are Tue."))
+  })
+}
+
+test "once no day that could hold an entry is on offer, it waits for another week" {
+  after_the_draw(cast => {
+    rank_spare(cast.di, [:tuesday, :wednesday])
+    wait(7 * 24h)
+    expect cast.di.open_tab("/").is_visible("It's too late to pick for Tuesday.")
+    tab = cast.cy.open_tab("/")
+    expect tab.is_visible("You wait for another week") and not tab.is_visible("Rank spare days")
+    expect cast.cy.open_tab("/draws").is_visible("You waited")
   })
 }

@@ -4,12 +4,11 @@ import icons { Icon }
 import extra/sortable { Sortable }
 import ../../share/entry { Ranking }
 import ../../share/week { Week, Weekday }
-import ../../src/weeks { OpenWeek }
 import ./wording
 
-pub view DayPicker(open: OpenWeek, edit days: Draft<Ranking>) {
+pub view DayPicker(week: Week, offered: List<Weekday>, edit days: Draft<Ranking>) {
   live chosen = @days.filter_map(day => day.value())
-  live others = open.days_ahead.filter(day => not @chosen.has(day))
+  live others = offered.filter(day => not @chosen.has(day))
 
   <fieldset class="stack" form-part={edit @days}>
     <legend>"Days you could bring freshly picked fruit, best first"</legend>
@@ -31,8 +30,8 @@ pub view DayPicker(open: OpenWeek, edit days: Draft<Ranking>) {
       view row(day) {
         <div class="chosen">
           <span class="place">{wording.ordinal((@chosen.find(day) else 0) + 1)}</span>
-          <span>{wording.day(open.week, day)}</span>
-          if not open.days_ahead.has(day) {
+          <span>{wording.day(week, day)}</span>
+          if not offered.has(day) {
             <span class="badge warning">"No longer on offer"</span>
           }
           <button
@@ -49,10 +48,8 @@ pub view DayPicker(open: OpenWeek, edit days: Draft<Ranking>) {
     <div class="offers">
       for day in @others key day {
         <button type="button" aria-label="Add {day.label}" on.click={@days.push(Draft.of(day))}>
-          <span><Icon name={icons.plus}/>{wording.day(open.week, day)}</span>
-          <small class="muted">
-            "The mill takes {wording.kilos(open.week.plan.capacity(day))}"
-          </small>
+          <span><Icon name={icons.plus}/>{wording.day(week, day)}</span>
+          <small class="muted">"The mill takes {wording.kilos(week.plan.capacity(day))}"</small>
         </button>
       }
     </div>

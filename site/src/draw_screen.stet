@@ -58,9 +58,7 @@ view DrawScreen(
       :replay => <Replay draw={@draw} my_id={@me.id} starts_playing={play}/>
       :order => <TurnsTable draw={@draw}/>
       :timetable => {
-        if @draw.outcome_for(@me.id) is some(outcome) {
-          <OutcomeCard week={@draw.week} outcome={outcome}/>
-        }
+        <OutcomeCard summary={@timetable.summary}/>
         <Timetable draw={@draw} timetable={@timetable} my_id={@me.id}/>
       }
     }

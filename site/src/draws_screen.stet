@@ -34,6 +34,9 @@ view DrawCard(summary: Summary) {
       </span>
       some(:too_small) => <span class="badge warning">"You had too little for a batch"</span>
       some(:removed(_)) => <span class="badge warning">"Your harvest was removed"</span>
+      some(_) if summary.waiting_place is not none => <span class="badge warning">
+        "You're on the waiting list"
+      </span>
       some(_) => <span class="badge warning">"You waited"</span>
       none => <span class="badge">"You didn't enter"</span>
     }

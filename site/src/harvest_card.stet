@@ -78,7 +78,7 @@ view HarvestForm(open: OpenWeek, saved: Estimate?, on.close) {
         "The smallest batch is {wording.kilos(@week.plan.smallest_batch)}. With less, enter anyway and then find partners."
       </small>
     </div>
-    <DayPicker open={open} days={edit @draft.days}/>
+    <DayPicker week={@week} offered={open.days_ahead} days={edit @draft.days}/>
     <PrivacyNote/>
     <footer>
       if saved is not none {

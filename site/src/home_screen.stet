@@ -13,6 +13,7 @@ import ./layout { Shell }
 import ./outcome_card { OutcomeCard }
 import ./painted_jar { PaintedJar }
 import ./partners_card { PartnersCard }
+import ./spare_days_card { SpareDaysCard }
 import ./wording
 
 view HomeScreen() at "/" in Shell {
@@ -62,11 +63,21 @@ view DrawNews(summary: Summary) {
   live monday = summary.week.monday
 
   if summary.mine is some(outcome) {
-    <OutcomeCard week={summary.week} outcome={outcome}>
-      <a class="button primary" href="/draws/{@monday}?play=true">
-        <Icon name={icons.play}/>"Watch the draw"
-      </a>
+    <OutcomeCard summary={summary}>
+      <div class="row">
+        <a class="button" href="/draws/{@monday}?show=timetable">"Timetable and waiting list"</a>
+        <a class="button primary" href="/draws/{@monday}?play=true">
+          <Icon name={icons.play}/>"Watch the draw"
+        </a>
+      </div>
     </OutcomeCard>
+    if summary.waiting_place is some(place) {
+      <SpareDaysCard
+        week={summary.week}
+        place={place}
+        has_partners={not outcome.partners.is_empty()}
+      />
+    }
   } else {
     <p class="notice">
       <Icon name={icons.play}/>

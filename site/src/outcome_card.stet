@@ -3,13 +3,17 @@ import icons { Icon }
 import locale
 import ../../share/draw { Outcome, Slot }
 import ../../share/week { Week }
+import ../../src/summary { Summary }
 import ./wording
 
-pub view OutcomeCard(week: Week, outcome: Outcome, children: view()) {
+pub view OutcomeCard(summary: Summary, children: view()) {
+  week = summary.week
+  outcome = summary.mine else return
+
   <section class="outcome" class.placed={outcome.placing is :placed(_)} aria-label="Your result">
     <hgroup>
       <p>{wording.week(week.monday)}</p>
-      <h2>{headline(week, outcome)}</h2>
+      <h2>{headline(summary, outcome)}</h2>
     </hgroup>
     match outcome.placing {
       :placed(slot) => <Instructions week={week} slot={slot} outcome={outcome}/>
@@ -32,10 +36,14 @@ pub view OutcomeCard(week: Week, outcome: Outcome, children: view()) {
   </section>
 }
 
-fn headline(week: Week, outcome: Outcome) -> Text {
+fn headline(summary: Summary, outcome: Outcome) -> Text {
   if outcome.placing is :removed(_) { return "Your harvest was removed" }
+  if summary.waiting_place is some(place) {
+    return "You're {wording.ordinal(place.number)} on the waiting list"
+  }
+
   :placed(slot) = outcome.placing else return "You wait for another week"
-  "You press on {wording.day(week, slot.day)}, your {wording.ordinal(slot.choice)} choice"
+  "You press on {wording.day(summary.week, slot.day)}, your {wording.ordinal(slot.choice)} choice"
 }
 
 view Instructions(week: Week, slot: Slot, outcome: Outcome) {

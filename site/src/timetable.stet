@@ -57,7 +57,11 @@ view WaitingList(waiting: List<Waiter>, my_id: Str) {
           <span class="place">{wording.ordinal(at + 1)}</span>
           view below() {
             <small class="muted">
-              if waiter.spare_days.is_empty() { "No spare days" } else { "Spare days: {wording.days(waiter.spare_days)}" }
+              if waiter.spare_days.is_empty() {
+                "No spare days"
+              } else {
+                "Spare days: {wording.days(waiter.spare_days)}"
+              }
             </small>
           }
         </EntryLine>
