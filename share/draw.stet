@@ -46,9 +46,9 @@ pub Draw is Json
 
 pub fn Draw.entries(self) -> List<Entry> { @turns.map(turn => turn.entry) + @left_out }
 
-// All that the mill can press on a day, or 0 if the day is no longer on offer.
-pub fn Draw.on_offer(self, day: Weekday, today: Date) -> Int {
-  if @week.is_ahead(day, today) { @capacities[Int(day)] } else { 0 }
+// All that the mill can press on each day, or 0 for one that's no longer on offer.
+pub fn Draw.on_offer(self, today: Date) -> Capacities {
+  Weekday.all.map(day => if @week.is_ahead(day, today) { @capacities[Int(day)] } else { 0 })
 }
 
 // Counts from 1, and is none for an entry that waits.

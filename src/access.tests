@@ -52,6 +52,8 @@ const only_for_managers: List<Text> = [
   "/_calls/people/*",
   "/_calls/draws/make",
   "/_calls/sample/*",
+  "/_calls/waiting_list/prospects",
+  "/_calls/waiting_list/hand_out",
   "/_calls/weeks/calendar",
   "/_calls/weeks/open",
   "/_calls/weeks/change_plan",

@@ -1,8 +1,10 @@
 // A drawn week as it stands now. The draw's own record never changes, so this is kept beside it.
 import ../share/draw { Draw }
 import ../share/entry { Entry, Ranking, Share }
-import ../share/week { Weekday }
+import ../share/history { Event, Move }
+import ../share/week { Capacities, Weekday }
 import ./sample { is_sample }
+import ./stretches
 import ./stretches { Stretch }
 
 // An entry that was in the jar. It's on the waiting list if it has no stretch.
@@ -28,7 +30,7 @@ pub fn Spot.choices(self) -> List<Weekday> {
 }
 
 // The spots that wait are in the order of the list.
-pub data Lineup { spots: List<Spot> }
+pub data Lineup { spots: List<Spot>, history: List<Event> = [] }
 
 // Each day is shared out in the order of the draw, with no gaps.
 pub fn as_drawn(drawn: Draw) -> Lineup {
@@ -53,4 +55,34 @@ pub fn Lineup.waiting(self) -> List<Spot> { @spots.filter(spot => spot.stretch i
 // The position of a grower's spot. It's none if they weren't in the jar.
 pub fn Lineup.find(self, grower_id: Str) -> Int? {
   @spots.find_where(spot => spot.entry.has_grower(grower_id))
+}
+
+// Goes down the list once, and returns the spots as that leaves them.
+pub fn Lineup.after_hand_out(self, capacities: Capacities) -> List<Spot> {
+  var held = @held(), spots = List<Spot>()
+  for spot in @spots {
+    if spot.stretch is none
+        and stretches.best(capacities, held, spot.entry.kilos(), spot.choices()) is some(stretch) {
+      held.push(stretch)
+      spots.push(Spot { entry: spot.entry, stretch })
+    } else {
+      spots.push(spot)
+    }
+  }
+
+  spots
+}
+
+// The entries that wait here and have a day in `later`, in the order of the list.
+pub fn Lineup.placed_in(self, later: [Spot]) -> List<Move> {
+  require later.size == @spots.size
+
+  var placed = List<Move>()
+  for at, spot in @spots {
+    if spot.stretch is none and later[at].stretch is some(stretch) {
+      placed.push(Move { entry: spot.entry, day: stretch.day })
+    }
+  }
+
+  placed
 }

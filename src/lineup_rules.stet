@@ -1,6 +1,8 @@
 // The rules about how a week may change after its draw, which `State.rules` tests after every
 // change.
+import time
 import ../share/draw { Draw }
+import ../share/history { Event }
 import ./lineup { Lineup, Spot }
 import ./state { State }
 
@@ -12,15 +14,38 @@ pub fn all_changed(before: State, after: State, rule: fn(Draw, Lineup, Lineup) -
   })
 }
 
+// ## The history
+
+pub fn keeps_history(was: Lineup, now: Lineup, at: Moment) -> Bool {
+  event = new_event(was, now) else return now.history == was.history
+  now.history == was.history + [event] and event.at == at
+}
+
+// A time zone's date is never more than a day from UTC's.
+pub fn is_dated_today_somewhere(was: Lineup, now: Lineup) -> Bool {
+  event = new_event(was, now) else return true
+  -1 <= time.days_between(time.date(event.at), event.on) <= 1
+}
+
+fn new_event(was: Lineup, now: Lineup) -> Event? { now.history.get(was.history.size) }
+
+// ## A change that adds nothing to the history
+
 pub fn nobody_moves(was: Lineup, now: Lineup) -> Bool {
-  all_spots(was, now, (spot, later) => later.entry == spot.entry and later.stretch == spot.stretch)
+  new_event(was, now) is not none
+    or all_spots(
+      was,
+      now,
+      (spot, later) => later.entry == spot.entry and later.stretch == spot.stretch,
+    )
 }
 
 pub fn only_own_wishes(was: Lineup, now: Lineup, user_id: Str) -> Bool {
-  all_spots(was, now, (spot, later) => spot.entry.shares.all(share => {
-    id = share.grower_id
-    id == user_id or later.spare_days.get(id) == spot.spare_days.get(id)
-  }))
+  new_event(was, now) is not none
+    or all_spots(was, now, (spot, later) => spot.entry.shares.all(share => {
+      id = share.grower_id
+      id == user_id or later.spare_days.get(id) == spot.spare_days.get(id)
+    }))
 }
 
 fn all_spots(was: Lineup, now: Lineup, rule: fn(Spot, Spot) -> Bool) -> Bool {
@@ -30,4 +55,19 @@ fn all_spots(was: Lineup, now: Lineup, rule: fn(Spot, Spot) -> Bool) -> Bool {
   }
 
   true
+}
+
+// ## A hand-out
+
+pub fn is_hand_out(was: Lineup, now: Lineup) -> Bool {
+  new_event(was, now)?.deed is some(:handed_out(_))
+}
+
+// This shares `after_hand_out` with the mutation, since its claims pin it down.
+pub fn follows_the_list(drawn: Draw, was: Lineup, now: Lineup) -> Bool {
+  event = new_event(was, now) else return true
+  :handed_out(hand_out) = event.deed
+  now.spots == was.after_hand_out(drawn.on_offer(event.on))
+    and hand_out.placed == was.placed_in(now.spots)
+    and not hand_out.placed.is_empty()
 }

@@ -1,7 +1,8 @@
 // These tests break each rule on purpose, as rules.tests does.
 import ../share/draw { draw_of }
 import ../share/entry { Entry, alone, share }
-import ../share/week { march }
+import ../share/history { Deed, HandOut, Move }
+import ../share/week { Weekday, march, test_time }
 import ./rules { broken_rule }
 import ./stretches { Stretch }
 
@@ -59,4 +60,61 @@ test "nobody ranks spare days for someone else" {
   other = each("flo", "di", "boss")
   expect rule_against(as_drawn(), other, now => now = copy ranked) == own_wishes
   expect rule_against(ranked, other, now => now = as_drawn()) == own_wishes
+}
+
+// Tuesday can hold Di or the partners, and they all want it.
+fn with_tuesday_ranked() -> Lineup {
+  var was = as_drawn()
+  for (at, id) in [(2, "di"), (3, "ed"), (3, "flo")] { was.spots[at].spare_days[id] = [:tuesday] }
+  was
+}
+
+fn add_event(edit now: Lineup, deed: Deed) {
+  now.history.push(Event { at: test_time(), on: march(1), deed })
+}
+
+// Gives one spot a stretch, and says so in the history.
+fn place(edit now: Lineup, at: Int, day: Weekday = :tuesday, start: Int = 0) {
+  entry = copy now.spots[at].entry
+  now.spots[at] = Spot { entry, stretch: Stretch { day, start, end: start + entry.kilos() } }
+  add_event(edit now, :handed_out(HandOut { by: "Boss", placed: [Move { entry, day }] }))
+}
+
+test "only a manager hands out" {
+  expect rule_against(with_tuesday_ranked(), "boss", now => place(edit now, 2)) == ""
+  expect rule_against(with_tuesday_ranked(), "di", now => place(edit now, 2))
+    == "only a manager hands out"
+}
+
+test "a hand-out follows the list" {
+  (was, rule) = (with_tuesday_ranked(), "a hand-out follows the list")
+  expect rule_against(was, "boss", now => place(edit now, 3)) == rule
+  expect rule_against(was, "boss", now => place(edit now, 2, start: 1)) == rule
+  expect rule_against(was, "boss", now => place(edit now, 2, day: :monday)) == rule
+  expect rule_against(as_drawn(), "boss", now => place(edit now, 2)) == rule
+
+  nobody: Deed = :handed_out(HandOut { by: "Boss", placed: [] })
+  expect rule_against(as_drawn(), "boss", now => add_event(edit now, nobody)) == rule
+  expect rule_against(was, "boss", now => {
+    place(edit now, 2)
+    now.history[0].deed = :handed_out(HandOut {
+      by: "Boss",
+      placed: [Move { entry: was.spots[3].entry, day: :tuesday }],
+    })
+  }) == rule
+}
+
+test "a week's history is only added to, and each event has its own time and date" {
+  var placed = with_tuesday_ranked()
+  place(edit placed, 2)
+  rule = "a week's history is only added to, as things happen"
+  expect rule_against(placed, "boss", now => now.history.clear()) == rule
+  expect rule_against(placed, "boss", now => now.history[0].on = march(2)) == rule
+
+  var backdated = copy placed, misdated = copy placed
+  backdated.history[0].at -= 1s
+  misdated.history[0].on = march(3)
+  expect rule_against(with_tuesday_ranked(), "boss", now => now = copy backdated) == rule
+  expect rule_against(with_tuesday_ranked(), "boss", now => now = copy misdated)
+    == "an event has the date that it happened"
 }

@@ -64,6 +64,7 @@ pub type Query =
   | all_draws
   | current_draws
   | timetable(Date)
+  | prospects
 
 pub fn queries_hide_rankings(
   db: State,
@@ -89,6 +90,7 @@ pub fn queries_hide_rankings(
     :draw(monday) => answers_alike(db, secret, mill => draws.one(user, mill, monday))
     :all_draws => answers_alike(db, secret, mill => draws.list(user, mill, now, zone))
     :current_draws => answers_alike(db, secret, mill => draws.current(user, mill, now, zone))
+    :prospects => answers_alike(db, secret, mill => waiting_list.prospects(staff, mill, now, zone))
     :timetable(monday) =>
       answers_alike(db, secret, mill => timetables.one(user, mill, now, zone, monday))
   }
@@ -131,6 +133,7 @@ pub type Mutation =
   | open_week(Week)
   | change_plan(Monday, Edit<Plan>)
   | cancel(Seen<Week>)
+  | hand_out(Date)
   | rank_spare_days(Date, Edit<SpareDays?>)
 
 // This compares replies and refusals. That no mutation copies a ranking to another table is only
@@ -172,6 +175,11 @@ pub fn mutations_hide_rankings(
       (edit mill) => weeks.change_plan(staff, edit mill, now, zone, monday, change),
     )
     :cancel(seen) => ends_alike(db, secret, (edit mill) => weeks.cancel(staff, edit mill, seen))
+    :hand_out(monday) => ends_alike(
+      db,
+      secret,
+      (edit mill) => waiting_list.hand_out(staff, edit mill, now, zone, monday),
+    )
     :rank_spare_days(monday, change) => ends_alike(
       db,
       secret,

@@ -160,6 +160,14 @@ pub State is saved_state.Stored {
     kept_olive_rule = tx.keeps_rule("a new draw goes by best possible days", is_current)
     proved require kept_olive_rule
 
+    is_added =
+      all_changed(before, after, (_, was, now) => lineup_rules.keeps_history(was, now, tx.now))
+    tx.guard_rule("a week's history is only added to, as things happen", is_added)
+
+    is_dated =
+      all_changed(before, after, (_, was, now) => lineup_rules.is_dated_today_somewhere(was, now))
+    tx.guard_rule("an event has the date that it happened", is_dated)
+
     stays_put = all_changed(before, after, (_, was, now) => lineup_rules.nobody_moves(was, now))
     tx.guard_rule("only a giving back or a hand-out moves anyone", stays_put)
 
@@ -169,6 +177,16 @@ pub State is saved_state.Stored {
       (_, was, now) => lineup_rules.only_own_wishes(was, now, tx.user_id),
     )
     tx.guard_rule("nobody ranks or gives back for someone else", own_wishes)
+
+    may_hand_out = all_changed(
+      before,
+      after,
+      (_, was, now) => is_manager or not lineup_rules.is_hand_out(was, now),
+    )
+    tx.guard_rule("only a manager hands out", may_hand_out)
+
+    is_in_turn = all_changed(before, after, lineup_rules.follows_the_list)
+    tx.guard_rule("a hand-out follows the list", is_in_turn)
 
     // An unused mill has no entries, so a draw there has to be the sample's. The other rules are
     // about who did what, which nobody has done for the sample.

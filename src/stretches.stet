@@ -1,6 +1,6 @@
 // A day's hours are shared out by weight, so this counts them in kilos from opening time. Nothing
 // here is rounded.
-import ../share/week { Weekday }
+import ../share/week { Capacities, Weekday }
 
 pub data Stretch { day: Weekday, start: Int, end: Int }
 
@@ -16,4 +16,15 @@ pub fn free_on(day: Weekday, capacity: Int, held: [Stretch]) -> List<Stretch> {
 
   if start < capacity { free.push(Stretch { day, start, end: capacity }) }
   free
+}
+
+// The start of the earliest free stretch that holds the fruit, on the first of `days` that has one.
+pub fn best(capacities: Capacities, held: [Stretch], kilos: Int, days: [Weekday]) -> Stretch? {
+  for day in days {
+    free =
+      free_on(day, capacities[Int(day)], held).first_where(it => kilos <= it.kilos()) else continue
+    return Stretch { day, start: free.start, end: free.start + kilos }
+  }
+
+  none
 }

@@ -41,7 +41,7 @@ pub fn summarize(db: State, drawn: Draw, grower: Grower, today: Date) -> Summary
 fn waiting_place(drawn: Draw, standing: Lineup, grower: Grower, today: Date) -> WaitingPlace? {
   at = try standing.find(grower.id)
   spot = standing.spots[at]
-  offered = Weekday.all.filter(day => spot.entry.kilos() <= drawn.on_offer(day, today))
+  offered = Weekday.all.filter(day => spot.entry.kilos() <= drawn.on_offer(today)[Int(day)])
   if spot.stretch is not none or offered.is_empty() { return none }
 
   silent = spot.deciders().filter(share => {

@@ -3,6 +3,7 @@ import time { Date, TimeOfDay }
 import server/backend { Now, ServerZone, User }
 import ../share/draw { Draw }
 import ../share/entry { Entry }
+import ../share/history { Event }
 import ../share/week { Weekday }
 import ./access
 import ./draws
@@ -16,7 +17,13 @@ pub data Period { from: TimeOfDay, to: TimeOfDay, kilos: Int, entry: Entry? }
 
 pub data PressingDay { key day: Weekday, capacity: Int, periods: List<Period> }
 pub data Waiter { entry: Entry, spare_days: List<Weekday> }
-pub data Timetable { summary: Summary, days: List<PressingDay>, waiting: List<Waiter> }
+
+pub data Timetable {
+  summary: Summary,
+  days: List<PressingDay>,
+  waiting: List<Waiter>,
+  history: List<Event>,
+}
 
 export query one(user: User, db: State, now: Now, zone: ServerZone, monday: Date) -> Timetable {
   grower = access.grower(user)
@@ -28,6 +35,7 @@ export query one(user: User, db: State, now: Now, zone: ServerZone, monday: Date
     days: days.map(day => pressing_day(drawn, standing, day)),
     waiting: standing.waiting()
       .map(spot => Waiter { entry: spot.entry, spare_days: spot.choices() }),
+    history: standing.history,
   }
 }
 

@@ -1,12 +1,14 @@
 // What happens to a week after its draw.
 import calls { Edit }
 import time { Date }
-import server/backend { Now, ServerZone, User }
+import server/backend { Now, ServerZone, Staff, User }
 import ../share/draw { Draw }
 import ../share/entry { Entry, Ranking }
+import ../share/history { Event, HandOut }
 import ../share/week { Weekday }
 import ./access
 import ./access { Grower }
+import ./account
 import ./draws
 import ./lineup { Lineup }
 import ./state { State }
@@ -49,7 +51,7 @@ fn own_spot(standing: Lineup, grower: Grower) -> Int {
 
 fn check_days(drawn: Draw, today: Date, entry: Entry, days: [Weekday]) {
   for day in days {
-    capacity = drawn.on_offer(day, today)
+    capacity = drawn.on_offer(today)[Int(day)]
     if capacity == 0 {
       fail calls.invalid("{day.label} isn't on offer, so take it off your list.")
     }
@@ -60,4 +62,41 @@ fn check_days(drawn: Draw, today: Date, entry: Entry, days: [Weekday]) {
       )
     }
   }
+}
+
+// ## Handing out
+
+pub data Prospect { key monday: Date, waiting: Int, would_place: Int }
+
+// What a hand-out would do now, in each drawn week that still has a day on offer.
+export query prospects(_: Staff, db: State, now: Now, zone: ServerZone) -> List<Prospect> {
+  today = zone.to_local(now).date
+  db.draws.all().from(today.monday()).values().filter_map(drawn => {
+    (monday, capacities) = (drawn.week.monday, drawn.on_offer(today))
+    if capacities.all(kilos => kilos == 0) { return none }
+    standing = db.lineup_of(monday, drawn)
+    would_place = standing.placed_in(standing.after_hand_out(capacities)).size
+    Prospect { monday, waiting: standing.waiting().size, would_place }
+  })
+}
+
+// The manager only chooses when, so this goes by the list as it is now, whatever her screen showed.
+// It returns how many entries it placed.
+export mutation hand_out(
+  manager: Staff,
+  edit db: State,
+  now: Now,
+  zone: ServerZone,
+  monday: Date,
+) -> Int {
+  (drawn, today) = (draws.of_week(db, monday), zone.to_local(now).date)
+  standing = db.lineup_of(monday, drawn)
+  spots = standing.after_hand_out(drawn.on_offer(today))
+  placed = standing.placed_in(spots)
+  if placed.is_empty() { fail calls.invalid("A hand-out would place nobody now.") }
+
+  by = account.name_of(db, manager.id)
+  event = Event { at: now, on: today, deed: :handed_out(HandOut { by, placed }) }
+  db.lineups.put(monday, Lineup { spots, history: standing.history + [event] })
+  placed.size
 }

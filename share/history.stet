@@ -1,0 +1,11 @@
+// What has happened to a week since its draw. Every grower may see all of it.
+import time { Date }
+import ./entry { Entry }
+import ./week { Weekday }
+
+pub data Move { entry: Entry, day: Weekday }
+pub data HandOut { by: Text, placed: List<Move> }
+pub type Deed = handed_out(HandOut)
+
+// `on` is the date at the mill, since the rules can't read its time zone.
+pub data Event { at: Moment, on: Date, deed: Deed }
