@@ -114,7 +114,9 @@ pub fn Draw.time_after(self, day: Weekday, kilos: Int) -> TimeOfDay {
   plan.opens.plus(Duration.from_ms(queue_ms - queue_ms % 15m.ms()))
 }
 
-pub data Slot { day: Weekday, arrival: TimeOfDay, choice: Int }
+// `choice` is none for a day that came from the waiting list.
+pub data Slot { day: Weekday, arrival: TimeOfDay, choice: Int? }
+
 pub type Placing = placed(Slot) | waiting | no_shared_day | too_small | removed(by: Text)
 
 pub data ImpossibleDay { day: Weekday, obstacle: Obstacle }

@@ -7,5 +7,11 @@ pub data Move { entry: Entry, day: Weekday }
 pub data HandOut { by: Text, placed: List<Move> }
 pub type Deed = handed_out(HandOut)
 
+pub fn Deed.moves(self) -> List<Move> {
+  match self {
+    :handed_out(hand_out) => hand_out.placed
+  }
+}
+
 // `on` is the date at the mill, since the rules can't read its time zone.
 pub data Event { at: Moment, on: Date, deed: Deed }

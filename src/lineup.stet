@@ -57,6 +57,13 @@ pub fn Lineup.find(self, grower_id: Str) -> Int? {
   @spots.find_where(spot => spot.entry.has_grower(grower_id))
 }
 
+// This is none for a grower who is still where the draw left them.
+pub fn Lineup.last_move(self, grower_id: Str) -> Move? {
+  @history
+    .flat_map(event => event.deed.moves())
+    .last_where(move => move.entry.has_grower(grower_id))
+}
+
 // Goes down the list once, and returns the spots as that leaves them.
 pub fn Lineup.after_hand_out(self, capacities: Capacities) -> List<Spot> {
   var held = @held(), spots = List<Spot>()

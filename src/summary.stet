@@ -1,6 +1,6 @@
 // A drawn week as it stands now, in brief, with the reader's own part in it.
 import time { Date }
-import ../share/draw { Draw, Outcome }
+import ../share/draw { Draw, Outcome, Slot }
 import ../share/week { Week, Weekday }
 import ./access { Grower }
 import ./lineup { Lineup }
@@ -14,6 +14,9 @@ pub data Summary {
   kilos: Int,
   mine: Outcome?,
   waiting_place: WaitingPlace?,
+
+  // The reader has a day to come from the waiting list, and has entered the open week too.
+  may_be_same_fruit: Bool,
 }
 
 pub data WaitingPlace {
@@ -27,14 +30,30 @@ pub data WaitingPlace {
 pub fn summarize(db: State, drawn: Draw, grower: Grower, today: Date) -> Summary {
   standing = db.lineup_of(drawn.week.monday, drawn)
   held = standing.held()
+  mine = outcome(drawn, standing, grower)
+  has_late_day = mine?.placing is some(:placed(slot))
+    and slot.choice is none
+    and drawn.week.date_of(slot.day) >= today
   Summary {
     week: drawn.week,
     placed: held.size,
     waiting: standing.spots.size - held.size,
     kilos: held.sum(stretch => stretch.kilos()),
-    mine: drawn.outcome_for(grower.id),
+    mine,
     waiting_place: waiting_place(drawn, standing, grower, today),
+    may_be_same_fruit: has_late_day and db.harvests.has(grower.id),
   }
+}
+
+// What the draw meant for the grower, with their day as it is now.
+pub fn outcome(drawn: Draw, standing: Lineup, grower: Grower) -> Outcome? {
+  as_drawn = try drawn.outcome_for(grower.id)
+  if standing.last_move(grower.id) is none { return as_drawn }
+
+  at = standing.find(grower.id) else panic("only those in the jar are moved")
+  stretch = standing.spots[at].stretch else return as_drawn
+  arrival = drawn.time_after(stretch.day, stretch.start)
+  Outcome { ..as_drawn, placing: :placed(Slot { day: stretch.day, arrival, choice: none }) }
 }
 
 // This is none unless the grower waits, and a day that could hold their entry is still on offer.

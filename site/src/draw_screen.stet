@@ -10,6 +10,7 @@ import ./outcome_card { OutcomeCard }
 import ./replay { Replay }
 import ./timetable { Timetable }
 import ./turns_table { TurnsTable }
+import ./week_history { WeekHistory }
 import ./wording
 
 table Part  | label: Str {
@@ -60,6 +61,7 @@ view DrawScreen(
       :timetable => {
         <OutcomeCard summary={@timetable.summary}/>
         <Timetable draw={@draw} timetable={@timetable} my_id={@me.id}/>
+        <WeekHistory week={@draw.week} history={@timetable.history}/>
       }
     }
   </tabs.Panel>

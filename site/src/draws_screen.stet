@@ -30,7 +30,7 @@ view DrawCard(summary: Summary) {
     </p>
     match summary.mine?.placing {
       some(:placed(slot)) => <span class="badge primary">
-        "You: {slot.day.label}, {wording.ordinal(slot.choice)} choice"
+        "You: {slot.day.label}, {wording.how_got(slot)}"
       </span>
       some(:too_small) => <span class="badge warning">"You had too little for a batch"</span>
       some(:removed(_)) => <span class="badge warning">"Your harvest was removed"</span>

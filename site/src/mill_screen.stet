@@ -9,7 +9,9 @@ import ../../src/account
 import ../../src/draws
 import ../../src/entries
 import ../../src/sample
+import ../../src/waiting_list
 import ../../src/weeks { OpenWeek }
+import ./hand_out_card { HandOutCard }
 import ./jar_panel { JarPanel }
 import ./layout { Shell }
 import ./plan_forms { NewWeekForm, PlanEditor }
@@ -21,8 +23,10 @@ view MillScreen() at "/mill" in Shell {
   live me = await Server.account.me()
   live parties = await Server.entries.list()
   live may_load_sample = await Server.sample.may_load()
+  live prospects = await Server.waiting_list.prospects()
 
   <title>"Run the mill"</title>
+  for prospect in @prospects { <HandOutCard prospect={prospect}/> }
   if @current is some(open) {
     <OpenWeekPanel open={open} parties={@parties} my_id={@me.id} key={open.week.monday}/>
   } else {

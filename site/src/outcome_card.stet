@@ -24,16 +24,28 @@ pub view OutcomeCard(summary: Summary, children: view()) {
         "{manager} removed your {wording.kilos(outcome.kilos)} before the draw, so you weren't in the jar."
       </p>
     }
+    if summary.may_be_same_fruit {
+      <p class="alert warning">
+        "You've also entered the week that's open. If that's the same fruit, withdraw it there."
+      </p>
+    }
     for choice in outcome.impossible_days key choice.day {
       <p>"{choice.day.label} {wording.never_possible(choice.obstacle, "your")}."</p>
     }
     <footer class="row">
       <p>
-        "That left you with {(outcome.misses + 1).with_noun("olive", "olives")} for your next draw."
+        "{if is_as_drawn(outcome) { "That" } else { "The draw" }} left you with {(outcome.misses + 1).with_noun("olive", "olives")} for your next draw."
       </p>
       children()
     </footer>
   </section>
+}
+
+fn is_as_drawn(outcome: Outcome) -> Bool {
+  match outcome.placing {
+    :placed(slot) => slot.choice is not none
+    else => true
+  }
 }
 
 fn headline(summary: Summary, outcome: Outcome) -> Text {
@@ -43,7 +55,8 @@ fn headline(summary: Summary, outcome: Outcome) -> Text {
   }
 
   :placed(slot) = outcome.placing else return "You wait for another week"
-  "You press on {wording.day(summary.week, slot.day)}, your {wording.ordinal(slot.choice)} choice"
+  whose = if slot.choice is none { "" } else { "your " }
+  "You press on {wording.day(summary.week, slot.day)}, {whose}{wording.how_got(slot)}"
 }
 
 view Instructions(week: Week, slot: Slot, outcome: Outcome) {

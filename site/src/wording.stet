@@ -1,7 +1,7 @@
 // How weights and dates are written, so that every screen says them alike.
 import locale
 import time { Date }
-import ../../share/draw { Obstacle }
+import ../../share/draw { Obstacle, Slot }
 import ../../share/entrant { Party }
 import ../../share/entry { Entry }
 import ../../share/olives { one_olive }
@@ -53,6 +53,11 @@ pub fn never_possible(obstacle: Obstacle, whose: Str) -> Text {
     :too_late => "was never possible, since the draw came too late to pick for it"
     :too_small => "could never have held {whose} batch"
   }
+}
+
+pub fn how_got(slot: Slot) -> Text {
+  choice = slot.choice else return "from the waiting list"
+  "{ordinal(choice)} choice"
 }
 
 pub fn ordinal(number: Int) -> Text {
