@@ -117,7 +117,13 @@ pub fn Draw.time_after(self, day: Weekday, kilos: Int) -> TimeOfDay {
 // `choice` is none for a day that came from the waiting list.
 pub data Slot { day: Weekday, arrival: TimeOfDay, choice: Int? }
 
-pub type Placing = placed(Slot) | waiting | no_shared_day | too_small | removed(by: Text)
+pub type Placing =
+  | placed(Slot)
+  | waiting
+  | no_shared_day
+  | too_small
+  | removed(by: Text)
+  | gave_back(Weekday)
 
 pub data ImpossibleDay { day: Weekday, obstacle: Obstacle }
 

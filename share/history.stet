@@ -5,10 +5,11 @@ import ./week { Weekday }
 
 pub data Move { entry: Entry, day: Weekday }
 pub data HandOut { by: Text, placed: List<Move> }
-pub type Deed = handed_out(HandOut)
+pub type Deed = gave_back(Move) | handed_out(HandOut)
 
 pub fn Deed.moves(self) -> List<Move> {
   match self {
+    :gave_back(move) => [move]
     :handed_out(hand_out) => hand_out.placed
   }
 }

@@ -62,6 +62,8 @@ pub fn Week.picking_date(self, day: Weekday) -> Date {
 // A day is only on offer until its picking day begins.
 pub fn Week.is_ahead(self, day: Weekday, today: Date) -> Bool { @picking_date(day) > today }
 
+pub fn Week.has_begun(self, day: Weekday, today: Date) -> Bool { @date_of(day) <= today }
+
 // The days that a draw made today could give out.
 pub fn Week.days_ahead(self, today: Date) -> List<Weekday> {
   @plan.pressing_days().filter(day => @is_ahead(day, today))

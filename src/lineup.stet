@@ -12,6 +12,7 @@ pub data Spot {
   entry: Entry,
   stretch: Stretch? = none,
   spare_days: Map<Text, Ranking> = Map(),  // by grower
+  giving_back: Set<Text> = Set(),          // the partners who have said so
 }
 
 // Those who have a say, since sample growers go along with them.

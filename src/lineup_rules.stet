@@ -2,8 +2,9 @@
 // change.
 import time
 import ../share/draw { Draw }
-import ../share/history { Event }
+import ../share/history { Event, Move }
 import ./lineup { Lineup, Spot }
+import ./sample { is_sample }
 import ./state { State }
 
 // The rule is given the week's draw, and its lineup before and after. None is ever removed.
@@ -44,7 +45,9 @@ pub fn only_own_wishes(was: Lineup, now: Lineup, user_id: Str) -> Bool {
   new_event(was, now) is not none
     or all_spots(was, now, (spot, later) => spot.entry.shares.all(share => {
       id = share.grower_id
-      id == user_id or later.spare_days.get(id) == spot.spare_days.get(id)
+      id == user_id
+        or (later.spare_days.get(id) == spot.spare_days.get(id)
+          and later.giving_back.has(id) == spot.giving_back.has(id))
     }))
 }
 
@@ -57,6 +60,27 @@ fn all_spots(was: Lineup, now: Lineup, rule: fn(Spot, Spot) -> Bool) -> Bool {
   true
 }
 
+// ## A giving back
+
+// The user is the last of the entry's growers to say so.
+pub fn is_given_freely(drawn: Draw, was: Lineup, now: Lineup, user_id: Str) -> Bool {
+  event = new_event(was, now) else return true
+  :gave_back(move) = event.deed else return true
+  at = was.find(user_id) else return false
+  spot = was.spots[at]
+  have_all_said = spot.entry.shares.all(share => {
+    share.grower_id == user_id
+      or spot.giving_back.has(share.grower_id)
+      or is_sample(share.grower_id)
+  })
+
+  have_all_said
+    and move.entry == spot.entry
+    and spot.stretch?.day == move.day
+    and time.days_between(event.on, drawn.week.monday) + Int(move.day) > 0
+    and now.spots == was.spots[..at] + was.spots[at + 1..] + [Spot { entry: spot.entry }]
+}
+
 // ## A hand-out
 
 pub fn is_hand_out(was: Lineup, now: Lineup) -> Bool {
@@ -66,7 +90,7 @@ pub fn is_hand_out(was: Lineup, now: Lineup) -> Bool {
 // This shares `after_hand_out` with the mutation, since its claims pin it down.
 pub fn follows_the_list(drawn: Draw, was: Lineup, now: Lineup) -> Bool {
   event = new_event(was, now) else return true
-  :handed_out(hand_out) = event.deed
+  :handed_out(hand_out) = event.deed else return true
   now.spots == was.after_hand_out(drawn.on_offer(event.on))
     and hand_out.placed == was.placed_in(now.spots)
     and not hand_out.placed.is_empty()

@@ -118,3 +118,54 @@ test "a week's history is only added to, and each event has its own time and dat
   expect rule_against(with_tuesday_ranked(), "boss", now => now = copy misdated)
     == "an event has the date that it happened"
 }
+
+test "nobody says yes to giving back for someone else, or takes their yes away" {
+  var said = as_drawn()
+  said.spots[1].giving_back.add("bo")
+  expect rule_against(as_drawn(), "bo", now => now = copy said) == ""
+
+  other = each("cy", "ann", "boss")
+  expect rule_against(as_drawn(), other, now => now = copy said) == own_wishes
+  expect rule_against(said, other, now => now = as_drawn()) == own_wishes
+}
+
+fn release(edit now: Lineup, at: Int, day: Weekday = :monday) {
+  entry = now.spots.remove(at).entry
+  now.spots.push(Spot { entry })
+  add_event(edit now, :gave_back(Move { entry, day }))
+}
+
+const given_freely =
+  "all of its growers give back a day, before it begins, and go to the end of the list"
+
+test "a day is only given back by all of its growers" {
+  var bo_said = as_drawn()
+  bo_said.spots[1].giving_back.add("bo")
+  expect rule_against(as_drawn(), "ann", now => release(edit now, 0)) == ""
+  expect rule_against(bo_said, "cy", now => release(edit now, 1)) == ""
+  expect rule_against(as_drawn(), each("bo", "boss"), now => release(edit now, 0)) == given_freely
+  expect rule_against(bo_said, each("bo", "boss"), now => release(edit now, 1)) == given_freely
+}
+
+test "a giving back is of the entry's own day, and changes nothing but its place" {
+  was = as_drawn()
+  expect rule_against(was, "di", now => release(edit now, 2)) == given_freely
+  expect rule_against(was, "ann", now => release(edit now, 0, day: :tuesday)) == given_freely
+  expect rule_against(was, "ann", now => {
+    release(edit now, 0)
+    match each(0, 1, 2) {
+      0 => now.spots.swap(2, 3)
+      1 => now.spots[3].spare_days["ann"] = [:tuesday]
+      else => now.spots[0].stretch = Stretch { day: :monday, start: 0, end: 400 }
+    }
+  }) == given_freely
+}
+
+test "a day that has begun isn't given back" {
+  var now = as_drawn()
+  release(edit now, 0)
+  for day in [7, 8] {
+    now.history[0].on = march(day)
+    expect is_given_freely(drawn(), as_drawn(), now, "ann") == (day == 7)
+  }
+}

@@ -4,6 +4,7 @@ import calls { Edit, Seen }
 import time { Date }
 import server/backend { Now, ServerZone, Staff, Tx, User }
 import server/private_rows { Private }
+import ../share/draw { Slot }
 import ../share/entrant { Party }
 import ../share/entry { Ranking }
 import ../share/week { Monday, Plan, Week, Weekday }
@@ -134,6 +135,8 @@ pub type Mutation =
   | change_plan(Monday, Edit<Plan>)
   | cancel(Seen<Week>)
   | hand_out(Date)
+  | give_back(Date, Seen<Slot>)
+  | keep_day(Date)
   | rank_spare_days(Date, Edit<SpareDays?>)
 
 // This compares replies and refusals. That no mutation copies a ranking to another table is only
@@ -180,6 +183,13 @@ pub fn mutations_hide_rankings(
       secret,
       (edit mill) => waiting_list.hand_out(staff, edit mill, now, zone, monday),
     )
+    :give_back(monday, seen) => ends_alike(
+      db,
+      secret,
+      (edit mill) => waiting_list.give_back(user, edit mill, now, zone, monday, seen),
+    )
+    :keep_day(monday) =>
+      ends_alike(db, secret, (edit mill) => waiting_list.keep_day(user, edit mill, monday))
     :rank_spare_days(monday, change) => ends_alike(
       db,
       secret,

@@ -178,6 +178,16 @@ pub State is saved_state.Stored {
     )
     tx.guard_rule("nobody ranks or gives back for someone else", own_wishes)
 
+    is_given = all_changed(
+      before,
+      after,
+      (drawn, was, now) => lineup_rules.is_given_freely(drawn, was, now, tx.user_id),
+    )
+    tx.guard_rule(
+      "all of its growers give back a day, before it begins, and go to the end of the list",
+      is_given,
+    )
+
     may_hand_out = all_changed(
       before,
       after,

@@ -48,10 +48,10 @@ pub fn summarize(db: State, drawn: Draw, grower: Grower, today: Date) -> Summary
 // What the draw meant for the grower, with their day as it is now.
 pub fn outcome(drawn: Draw, standing: Lineup, grower: Grower) -> Outcome? {
   as_drawn = try drawn.outcome_for(grower.id)
-  if standing.last_move(grower.id) is none { return as_drawn }
-
+  last_move = standing.last_move(grower.id) else return as_drawn
   at = standing.find(grower.id) else panic("only those in the jar are moved")
-  stretch = standing.spots[at].stretch else return as_drawn
+  stretch = standing.spots[at].stretch
+    else return Outcome { ..as_drawn, placing: :gave_back(last_move.day) }
   arrival = drawn.time_after(stretch.day, stretch.start)
   Outcome { ..as_drawn, placing: :placed(Slot { day: stretch.day, arrival, choice: none }) }
 }

@@ -1,17 +1,18 @@
 // What happens to a week after its draw.
-import calls { Edit }
+import calls { Edit, Seen }
 import time { Date }
 import server/backend { Now, ServerZone, Staff, User }
-import ../share/draw { Draw }
+import ../share/draw { Draw, Slot }
 import ../share/entry { Entry, Ranking }
-import ../share/history { Event, HandOut }
+import ../share/history { Event, HandOut, Move }
 import ../share/week { Weekday }
 import ./access
 import ./access { Grower }
 import ./account
 import ./draws
-import ./lineup { Lineup }
+import ./lineup { Lineup, Spot }
 import ./state { State }
+import ./summary
 
 pub data SpareDays { days: Ranking }
 
@@ -62,6 +63,54 @@ fn check_days(drawn: Draw, today: Date, entry: Entry, days: [Weekday]) {
       )
     }
   }
+}
+
+// ## Giving back
+
+// Says that the user wants to give back their day. It goes once all of their partners have said so.
+export mutation give_back(
+  user: User,
+  edit db: State,
+  now: Now,
+  zone: ServerZone,
+  monday: Date,
+  seen: Seen<Slot>,
+) {
+  grower = access.grower(user)
+  (drawn, today) = (draws.of_week(db, monday), zone.to_local(now).date)
+  var standing = db.lineup_of(monday, drawn)
+  at = own_spot(standing, grower)
+  day = day_of(standing.spots[at])
+  some(:placed(slot)) =
+    summary.outcome(drawn, standing, grower)?.placing else panic("they have a day")
+  seen.check_unchanged(slot)
+  if drawn.week.has_begun(day, today) {
+    fail calls.invalid("{day.label} has begun, so it's too late to give it back.")
+  }
+
+  edit spot = standing.spots[at]
+  spot.giving_back.add(grower.id)
+  if spot.deciders().all(share => spot.giving_back.has(share.grower_id)) {
+    entry = standing.spots.remove(at).entry
+    standing.spots.push(Spot { entry })
+    standing.history.push(Event { at: now, on: today, deed: :gave_back(Move { entry, day }) })
+  }
+
+  db.lineups.put(monday, standing)
+}
+
+// For a partner who changes their mind.
+export mutation keep_day(user: User, edit db: State, monday: Date) {
+  grower = access.grower(user)
+  var standing = db.lineup_of(monday, draws.of_week(db, monday))
+  at = own_spot(standing, grower)
+  _ = day_of(standing.spots[at])
+  _ = standing.spots[at].giving_back.swap_remove(grower.id)
+  db.lineups.put(monday, standing)
+}
+
+fn day_of(spot: Spot) -> Weekday {
+  spot.stretch?.day else fail calls.invalid("You have no day in that week now.")
 }
 
 // ## Handing out

@@ -37,6 +37,7 @@ view DrawCard(summary: Summary) {
       some(_) if summary.waiting_place is not none => <span class="badge warning">
         "You're on the waiting list"
       </span>
+      some(:gave_back(day)) => <span class="badge warning">"You gave back {day.label}"</span>
       some(_) => <span class="badge warning">"You waited"</span>
       none => <span class="badge">"You didn't enter"</span>
     }

@@ -19,6 +19,7 @@ pub view OutcomeCard(summary: Summary, children: view()) {
       :placed(slot) => <Instructions week={week} slot={slot} outcome={outcome}/>
       :waiting => <p>"None of your days had room for your fruit when your olive came out."</p>
       :no_shared_day => <p>"You and your partners had no day in common."</p>
+      :gave_back(day) => <p>"You gave back {wording.day(week, day)}."</p>
       :too_small => <p>"You had too little for a batch, so you weren't in the jar."</p>
       :removed(manager) => <p>
         "{manager} removed your {wording.kilos(outcome.kilos)} before the draw, so you weren't in the jar."
@@ -44,6 +45,7 @@ pub view OutcomeCard(summary: Summary, children: view()) {
 fn is_as_drawn(outcome: Outcome) -> Bool {
   match outcome.placing {
     :placed(slot) => slot.choice is not none
+    :gave_back(_) => false
     else => true
   }
 }

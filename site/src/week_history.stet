@@ -15,6 +15,9 @@ pub view WeekHistory(week: Week, history: List<Event>) {
         <li>
           <time class="muted">{locale.date_time(happening.at)}</time>
           match happening.deed {
+            :gave_back(move) => <b>
+              "{wording.entry(move.entry)} gave back {wording.day(week, move.day)}."
+            </b>
             :handed_out(hand_out) => {
               <b>"{hand_out.by} handed out free room."</b>
               for place, move in hand_out.placed key place {
