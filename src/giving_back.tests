@@ -1,12 +1,18 @@
 // Giving back a day, and what then becomes of its room.
 import calls { ExportCall, Seen }
-import test_tabs
-import server/scenarios { TestClient, kill, start, wait }
-import ../share/week { march }
-import ./earning { olives_of }
+import test_tabs { css }
+import server/scenarios { TestClient, becomes_true, kill, start, wait }
+import ../share/week { Week, march }
+import ./earning { olives_of, result_of }
+import ./partners { agree_with, entered }
+import ./main { play }
+import ./account { signed_in }
 import ./hand_outs { hand_out, history_seen_by, place_cy_and_di }
 import ./timetables { Cast, after_the_draw, card }
 import ./waiting_list { list_seen_by, rank_spare }
+import ./sample
+import ./weeks
+import ./draws
 
 with scenarios, test_tabs
 
@@ -139,5 +145,86 @@ test "an old screen doesn't give back a day that it never showed" {
     rank_spare(cast.ann, [:tuesday])
     _ = hand_out(cast)
     expect cast.ann.send(old_call) fails e and e.code == "changed_elsewhere"
+  })
+}
+
+test "a grower gives back their day after confirming, and every screen then shows them waiting" {
+  after_the_draw(cast => {
+    tab = cast.bo.open_tab("/")
+    for button in ["Give back Monday, Mar 8", "Not now"] { tab.click(button) }
+    expect list_seen_by(cast.gus).size == 3
+    for button in ["Give back Monday, Mar 8", "Give it back"] { tab.click(button) }
+    expect tab.is_visible("Rank spare days") and not tab.is_visible("Give back Monday, Mar 8")
+    expect result_of(cast.bo) == [
+      "You're 4th on the waiting list",
+      "You gave back Monday, Mar 8.",
+      "The draw left you with 1 olive for your next draw.",
+    ]
+    tab.click("Draws")
+    expect tab.texts(css("main li :is(p, span)"))
+      == ["1 entry placed with 400 kg, and 4 waiting", "You're on the waiting list"]
+  })
+}
+
+test "a day that has begun has no button, and a week that's over says who gave theirs back" {
+  after_the_draw(cast => {
+    give_back(cast.bo)
+    wait(7 * 24h)
+    tab = cast.ann.open_tab("/")
+    expect tab.is_visible("Watch the draw") and not tab.is_visible("Give back Monday, Mar 8")
+    tab.close()
+    wait(24h)
+    expect cast.bo.open_tab("/draws").is_visible("You gave back Monday")
+  })
+}
+
+test "partners see who wants to give their day back, and nobody else does" {
+  after_the_draw(cast => {
+    place_the_partners(cast)
+    (eds, flos) = (cast.ed.open_tab("/"), cast.flo.open_tab("/"))
+    seen_by_gus = cast.gus.send(Server.timetables.one(march(8)))
+    eds.click("Give back Tuesday, Mar 9")
+    expect eds.has_text(css("dialog"), "as soon as there's a yes from flo too")
+    eds.click("Give it back")
+    expect eds.is_visible("You want to give this day back. It stays yours without a yes from flo.")
+    eds_wish = "ed wants to give this day back. It stays yours without a yes from you."
+    expect becomes_true(15s, () => flos.is_visible(eds_wish))
+    expect cast.gus.send(Server.timetables.one(march(8))) == seen_by_gus
+
+    eds.click("Keep Tuesday, Mar 9")
+    expect becomes_true(15s, () => not flos.is_visible(eds_wish))
+    give_back(cast.ed)
+    expect becomes_true(15s, () => flos.is_visible(eds_wish))
+    for button in ["Give back Tuesday, Mar 9", "Give it back"] { flos.click(button) }
+    expect history_seen_by(cast.gus).last() == "ed and flo gave back Tuesday, Mar 9."
+    flos.click("Timetable and waiting list")
+    expect flos.is_visible("600 of 1,000 kg") and flos.is_visible("No spare days")
+  })
+}
+
+test "sample growers go along with a real partner who gives back a day and ranks another" {
+  play(() => {
+    manager = signed_in("manager")
+    manager.send(Server.sample.load())
+    ann = entered("ann", 100, [:saturday])
+    agree_with(ann, "Ugo Pellegrini")
+    week = manager.send(Server.weeks.current())?.week else panic("the sample opens a week")
+    manager.send(Server.draws.make(Seen.of(week)))
+
+    // No sample grower ranks Saturday for the draw, so she and Ugo wait, and it stays free.
+    rank_spare(ann, [:saturday])
+    expect manager.send(Server.waiting_list.hand_out(march(8))) == 1
+    give_back(ann)
+    expect list_seen_by(manager).last() == "ann Ugo Pellegrini:"
+  })
+}
+
+test "the first screen explains the waiting list" {
+  after_the_draw(cast => {
+    tab = cast.gus.open_tab("/")
+    tab.click("How the draw works")
+    for words in ["joins the waiting list", "rank spare days", "give it back", "hands it out"] {
+      expect tab.has_text(css("details"), words)
+    }
   })
 }

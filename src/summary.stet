@@ -14,6 +14,7 @@ pub data Summary {
   kilos: Int,
   mine: Outcome?,
   waiting_place: WaitingPlace?,
+  giving_back: GivingBack?,
 
   // The reader has a day to come from the waiting list, and has entered the open week too.
   may_be_same_fruit: Bool,
@@ -26,6 +27,9 @@ pub data WaitingPlace {
   entry_days: List<Weekday>,
   yet_to_rank: List<Text>,  // partners' names
 }
+
+// Who has said yes to giving back the reader's day. The names are those of their partners.
+pub data GivingBack { has_said: Bool, agreed: List<Text>, undecided: List<Text> }
 
 pub fn summarize(db: State, drawn: Draw, grower: Grower, today: Date) -> Summary {
   standing = db.lineup_of(drawn.week.monday, drawn)
@@ -41,6 +45,7 @@ pub fn summarize(db: State, drawn: Draw, grower: Grower, today: Date) -> Summary
     kilos: held.sum(stretch => stretch.kilos()),
     mine,
     waiting_place: waiting_place(drawn, standing, grower, today),
+    giving_back: giving_back(drawn, standing, grower, today),
     may_be_same_fruit: has_late_day and db.harvests.has(grower.id),
   }
 }
@@ -73,5 +78,18 @@ fn waiting_place(drawn: Draw, standing: Lineup, grower: Grower, today: Date) -> 
     own_days: spot.spare_days.get(grower.id).map(days => SpareDays { days }),
     entry_days: spot.choices(),
     yet_to_rank: silent.map(share => share.name),
+  }
+}
+
+// This is none unless the grower has a day that's yet to begin.
+fn giving_back(drawn: Draw, standing: Lineup, grower: Grower, today: Date) -> GivingBack? {
+  spot = standing.spots[try standing.find(grower.id)]
+  if drawn.week.has_begun(try spot.stretch?.day, today) { return none }
+
+  partners = spot.deciders().filter(share => share.grower_id != grower.id)
+  GivingBack {
+    has_said: spot.giving_back.has(grower.id),
+    agreed: partners.filter(it => spot.giving_back.has(it.grower_id)).map(it => it.name),
+    undecided: partners.filter(it => not spot.giving_back.has(it.grower_id)).map(it => it.name),
   }
 }

@@ -11,7 +11,10 @@ view DrawsScreen() at "/draws" in Shell {
   <title>"Draws"</title>
   <header>
     <hgroup>
-      <h1>"Draws"</h1><p>"Each is kept just as it came out, for anyone to replay."</p>
+      <h1>"Draws"</h1>
+      <p>
+        "Each week is shown as it stands now. Its draw is kept just as it came out, for anyone to replay."
+      </p>
     </hgroup>
   </header>
   if @summaries.is_empty() { <p class="empty">"No week has been drawn yet."</p> }

@@ -64,12 +64,10 @@ view DrawNews(summary: Summary) {
 
   if summary.mine is some(outcome) {
     <OutcomeCard summary={summary}>
-      <div class="row">
-        <a class="button" href="/draws/{@monday}?show=timetable">"Timetable and waiting list"</a>
-        <a class="button primary" href="/draws/{@monday}?play=true">
-          <Icon name={icons.play}/>"Watch the draw"
-        </a>
-      </div>
+      <a class="button" href="/draws/{@monday}?show=timetable">"Timetable and waiting list"</a>
+      <a class="button primary" href="/draws/{@monday}?play=true">
+        <Icon name={icons.play}/>"Watch the draw"
+      </a>
     </OutcomeCard>
     if summary.waiting_place is some(place) {
       <SpareDaysCard
@@ -113,12 +111,21 @@ view HowItWorks(misses: Int) {
       </li>
       <li>"When the manager closes entries, the olives come out one by one, at random."</li>
       <li>
-        "Each entry takes the best of its days that still has room for all its fruit. If none has, it waits for another week."
+        "Each entry takes the best of its days that still has room for all its fruit. If none has, it joins the waiting list, in the order that it came out."
       </li>
       <li>
         "An entry's best possible day is the one that it would have taken had its olive come out first. So it's never a day that's too small for the batch, shut, or too late to pick for. Getting that day takes its growers back to one olive, and missing it adds one. With no possible day, their olives don't change."
       </li>
       <li>"A week is drawn once. Nobody can rerun it, and everybody can replay it."</li>
+      <li>
+        "On the waiting list, you can rank spare days, even ones that are full. Partners' days combine as they do in the draw."
+      </li>
+      <li>
+        "If you can't use your day, you can give it back until it begins, and join the end of the list. Partners all have to say so."
+      </li>
+      <li>
+        "Free room only goes out when the manager hands it out, so nobody gains by clicking first. She goes down the list, and each entry takes the best of its spare days that's still on offer and has a free stretch for all its fruit. Nobody is moved to make room, and nobody's olives change."
+      </li>
     </ol>
   </details>
 }

@@ -4,6 +4,7 @@ import locale
 import ../../share/draw { Outcome, Slot }
 import ../../share/week { Week }
 import ../../src/summary { Summary }
+import ./give_back { GiveBackButton, WhoHasSaid }
 import ./wording
 
 pub view OutcomeCard(summary: Summary, children: view()) {
@@ -25,6 +26,7 @@ pub view OutcomeCard(summary: Summary, children: view()) {
         "{manager} removed your {wording.kilos(outcome.kilos)} before the draw, so you weren't in the jar."
       </p>
     }
+    if summary.giving_back is some(giving_back) { <WhoHasSaid giving_back={giving_back}/> }
     if summary.may_be_same_fruit {
       <p class="alert warning">
         "You've also entered the week that's open. If that's the same fruit, withdraw it there."
@@ -37,7 +39,12 @@ pub view OutcomeCard(summary: Summary, children: view()) {
       <p>
         "{if is_as_drawn(outcome) { "That" } else { "The draw" }} left you with {(outcome.misses + 1).with_noun("olive", "olives")} for your next draw."
       </p>
-      children()
+      <div class="row">
+        if outcome.placing is :placed(slot) and summary.giving_back is some(giving_back) {
+          <GiveBackButton week={week} slot={slot} giving_back={giving_back}/>
+        }
+        children()
+      </div>
     </footer>
   </section>
 }
