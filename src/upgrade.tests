@@ -4,13 +4,17 @@
 // Cy and Di were both named Upper Grove.
 import test_tabs
 import server/scenarios { wait }
-import ../share/week { week_of }
+import ../share/week { march, week_of }
 import ./account { signed_in }
 import ./draws { draw_week }
 import ./earning { olives_of, replay_of, result_of }
+import ./giving_back { give_back }
+import ./hand_outs { place_cy_and_di }
 import ./harvests { enter }
 import ./main { play_on }
 import ./names { is_taken, rename }
+import ./timetables { Cast, card }
+import ./waiting_list { list_seen_by, rank_spare }
 import ./weeks
 
 with scenarios, test_tabs
@@ -59,5 +63,38 @@ test "accounts that already share a name keep working, but can't take it back on
     expect draw_week(manager, 29).turns.size == 2
     rename(di, "Lower Grove")
     expect rename(di, "Upper Grove") fails e and is_taken(e)
+  })
+}
+
+test "a day from a draw that went by first choices can be given back, and had again" {
+  play_on_old_data(() => {
+    (ann, bo) = (signed_in("ann"), signed_in("bo"))
+    for grower in [copy ann, copy bo] { give_back(grower) }
+    for grower in [copy ann, copy bo] { rank_spare(grower, [:tuesday]) }
+    expect signed_in("manager").send(Server.waiting_list.hand_out(march(8))) == 1
+    expect card(ann, "Tuesday")[0] == "8:00 AM|ann and bo|400 kg" and olives_of(ann) == 4
+  })
+}
+
+// The last version that had no waiting lists saved this, by playing `after_the_draw`.
+const drawn_before_lists = embed "../test/drawn_before_lists/"
+
+test "a week that was drawn before there were waiting lists has one" {
+  paths = drawn_before_lists.map(((name, _)) => "data/{name}")
+  play_on(List.filled_by(paths.size, at => (paths[at][..], drawn_before_lists[at].1)), () => {
+    wait(48h)
+    cast = Cast {
+      manager: signed_in("manager"),
+      ann: signed_in("ann"),
+      bo: signed_in("bo"),
+      cy: signed_in("cy"),
+      di: signed_in("di"),
+      ed: signed_in("ed"),
+      flo: signed_in("flo"),
+      gus: signed_in("gus"),
+    }
+
+    expect list_seen_by(cast.gus) == ["cy:", "di:", "ed flo:"]
+    place_cy_and_di(cast)
   })
 }

@@ -1,0 +1,2 @@
+
+3474362729 34123 60 2 5409
