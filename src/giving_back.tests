@@ -7,7 +7,7 @@ import ./earning { olives_of, result_of }
 import ./partners { agree_with, entered }
 import ./main { play }
 import ./account { signed_in }
-import ./hand_outs { hand_out, history_seen_by, place_cy_and_di }
+import ./hand_outs { hand_out, history_seen_by, nobody_to_place, place_cy_and_di }
 import ./timetables { Cast, after_the_draw, card }
 import ./waiting_list { list_seen_by, rank_spare }
 import ./sample
@@ -26,7 +26,7 @@ pub fn giving_back(owner: TestClient) -> ExportCall<()> {
 pub fn give_back(grower: TestClient) { grower.send(giving_back(grower)) }
 
 // Ed and Flo get Tuesday at 14:00, after Cy.
-fn place_the_partners(cast: Cast) {
+pub fn place_the_partners(cast: Cast) {
   place_cy_and_di(cast)
   rank_spare(cast.ed, [:monday, :tuesday])
   rank_spare(cast.flo, [:tuesday])
@@ -110,6 +110,15 @@ test "a day that was given back is handed out until its picking day begins at th
     (delay, day, arrival) = each((0m, "Monday", "12:00 PM"), (20m, "Tuesday", "8:00 AM"))
     wait(delay)
     expect hand_out(cast) == 1 and card(cast.gus, day).has("{arrival}|cy|600 kg")
+  })
+}
+
+test "room before someone else's stretch isn't handed out once its picking day has begun" {
+  after_the_draw(cast => {
+    give_back(cast.ann)
+    for grower in [copy cast.ed, copy cast.flo] { rank_spare(grower, [:monday]) }
+    wait(6 * 24h)
+    expect hand_out(cast) fails e and e.message == nobody_to_place
   })
 }
 

@@ -7,10 +7,12 @@ pub data Stretch { day: Weekday, start: Int, end: Int }
 pub fn Stretch.kilos(self) -> Int { @end - @start }
 
 // What nobody holds of a day, from the earliest stretch to the latest. Those that touch are one.
+// A day that's no longer on offer has a capacity of 0, though some of it may be held.
 pub fn free_on(day: Weekday, capacity: Int, held: [Stretch]) -> List<Stretch> {
   var free = List<Stretch>(), start = 0
   for next in held.filter(stretch => stretch.day == day).sorted_by(stretch => stretch.start) {
-    if start < next.start { free.push(Stretch { day, start, end: next.start }) }
+    end = min(next.start, capacity)
+    if start < end { free.push(Stretch { day, start, end }) }
     start = next.end
   }
 
