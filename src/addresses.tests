@@ -7,12 +7,15 @@ import server/two_worlds
 import ../share/week { march }
 import ./account { mailed_code, signed_in }
 import ./draws { draw_week }
+import ./giving_back { give_back }
 import ./harvests { Estimate, enter }
 import ./main { play }
 import ./partners { agree_with, entered }
+import ./waiting_list { rank_spare }
 import ./weeks { open_usual_week }
 import ./people
 import ./reset
+import ./timetables
 
 with scenarios
 
@@ -73,5 +76,30 @@ test "nothing that a grower is sent depends on another's email address" {
     enter(bo, 400, [:monday])
     manager.send(Server.people.set_disabled(shown.id(), true))
     expect draw_week(manager).removed.size == 1
+  })
+}
+
+test "nothing that a grower is sent after the draw depends on his partner's email address" {
+  set_time_limit(5m)
+  two_worlds.run(play, except: ["POST /_calls/account/sign_in"], worlds => {
+    (manager, bo) = (open_usual_week(), entered("bo", 200))
+    login = worlds.secretly_either(
+      owner: manager,
+      outsiders: [bo],
+      () => ann_at("ann"),
+      () => ann_at("amy"),
+    )
+    ann = as_user("Ann").with_login(login)
+    enter(ann, 200, [:monday])
+    agree_with(ann, "bo")
+    agree_with(bo, "Ann")
+    _ = draw_week(manager)
+
+    give_back(ann)
+    bo.send(Server.waiting_list.keep_day(march(8)))
+    give_back(bo)
+    for grower in [copy bo, copy ann] { rank_spare(grower, [:tuesday]) }
+    expect manager.send(Server.waiting_list.hand_out(march(8))) == 1
+    expect bo.send(Server.timetables.one(march(8))).history.size == 2
   })
 }

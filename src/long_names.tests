@@ -1,11 +1,14 @@
 // These need a layout, so they run in Chromium.
 import test_tabs { BrowserTab, css }
 import server/scenarios
+import ../share/week { march }
 import ./draws { draw_week }
+import ./giving_back { give_back }
 import ./main { play }
 import ./names { rename }
 import ./partners { agree_with, entered }
 import ./removals { removed }
+import ./waiting_list { rank_spare }
 import ./weeks { open_usual_week }
 
 with scenarios, test_tabs
@@ -67,5 +70,34 @@ test "every screen fits a phone and a desktop when everyone has the longest name
       tab.click("Next olive")
       expect_to_fit(tab)
     }
+  })
+}
+
+test "the waiting list and the history fit too" {
+  set_time_limit(5m)
+  play(() => {
+    manager = open_usual_week()
+    (ann, bo) = (entered("ann", 200), entered("bo", 200))
+    for at, user in [copy manager, copy ann, copy bo] { rename(user, longest("MWA"[at..at + 1])) }
+    agree_with(ann, longest("A"))
+    agree_with(bo, longest("W"))
+    _ = draw_week(manager)
+
+    give_back(ann)
+    tab = bo.open_tab("/")
+    tab.click("Give back Monday, Mar 8")
+    expect_to_fit(tab)
+    tab.click("Give it back")
+    rank_spare(bo, [:monday, :tuesday, :wednesday])
+    for path in ["/", "/draws/2027-03-08?show=timetable"] {
+      tab.visit(path)
+      expect_to_fit(tab)
+    }
+
+    rank_spare(ann, [:tuesday])
+    expect_to_fit(manager.open_tab("/mill"))
+    expect manager.send(Server.waiting_list.hand_out(march(8))) == 1
+    tab.reload()
+    expect_to_fit(tab)
   })
 }
