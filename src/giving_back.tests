@@ -195,8 +195,10 @@ test "partners see who wants to give their day back, and nobody else does" {
     eds.click("Give back Tuesday, Mar 9")
     expect eds.has_text(css("dialog"), "as soon as there's a yes from flo too")
     eds.click("Give it back")
-    expect eds.is_visible("You want to give this day back. It stays yours without a yes from flo.")
-    eds_wish = "ed wants to give this day back. It stays yours without a yes from you."
+    expect eds.is_visible(
+      "You want to give this day back. It only goes once there's a yes from flo."
+    )
+    eds_wish = "ed wants to give this day back. It only goes once there's a yes from you."
     expect becomes_true(15s, () => flos.is_visible(eds_wish))
     expect cast.gus.send(Server.timetables.one(march(8))) == seen_by_gus
 

@@ -21,7 +21,7 @@ pub view WhoHasSaid(giving_back: GivingBack) {
   }
 
   <p class="alert warning">
-    "{locale.list(names)} {verb} to give this day back. It stays yours without a yes from {locale.list(awaited)}."
+    "{locale.list(names)} {verb} to give this day back. It only goes once there's a yes from {locale.list(awaited)}."
   </p>
 }
 

@@ -1,1 +1,2 @@
 form { max-width: none }
+section.card { margin-block: 1rem 2rem }

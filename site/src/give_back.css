@@ -1,0 +1,1 @@
+.alert { margin-block: 0 }

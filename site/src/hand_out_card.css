@@ -1,0 +1,1 @@
+section.card { margin-block: 0 2rem }
