@@ -1,5 +1,6 @@
 // The record of a draw. It never changes, and every grower may see all of it.
 import json { Json }
+import time
 import time { Date, TimeOfDay }
 import ./entry { Entry, Share }
 import ./olives { Misses }
@@ -48,6 +49,11 @@ pub fn Draw.entries(self) -> List<Entry> { @turns.map(turn => turn.entry) + @lef
 
 // All that the mill can press on each day, or 0 for one that's no longer on offer.
 pub fn Draw.on_offer(self, today: Date) -> Capacities {
+  claim every day: Weekday {
+    is_ahead = time.days_between(today, @week.monday) + Int(day) > 1
+    result[Int(day)] == if is_ahead { @capacities[Int(day)] } else { 0 }
+  }
+
   Weekday.all.map(day => if @week.is_ahead(day, today) { @capacities[Int(day)] } else { 0 })
 }
 

@@ -3,7 +3,7 @@ import time { Date }
 import ../share/draw { Draw, Outcome, Slot }
 import ../share/week { Week, Weekday }
 import ./access { Grower }
-import ./lineup { Lineup }
+import ./lineup { Lineup, held_by }
 import ./state { State }
 import ./waiting_list { SpareDays }
 
@@ -33,7 +33,7 @@ pub data GivingBack { has_said: Bool, agreed: List<Text>, undecided: List<Text> 
 
 pub fn summarize(db: State, drawn: Draw, grower: Grower, today: Date) -> Summary {
   standing = db.lineup_of(drawn.week.monday, drawn)
-  held = standing.held()
+  held = held_by(standing.spots)
   mine = outcome(drawn, standing, grower)
   has_late_day = mine?.placing is some(:placed(slot))
     and slot.choice is none

@@ -7,7 +7,7 @@ import ../share/history { Event }
 import ../share/week { Weekday }
 import ./access
 import ./draws
-import ./lineup { Lineup }
+import ./lineup { Lineup, held_by }
 import ./state { State }
 import ./stretches
 import ./summary { Summary, summarize }
@@ -43,7 +43,7 @@ fn pressing_day(drawn: Draw, standing: Lineup, day: Weekday) -> PressingDay {
   capacity = drawn.capacities[Int(day)]
   var parts = standing.spots.filter_map(spot => (try spot.stretch, some(spot.entry)))
   parts.retain(((stretch, _)) => stretch.day == day)
-  for free in stretches.free_on(day, capacity, standing.held()) { parts.push((free, none)) }
+  for free in stretches.free_on(day, capacity, held_by(standing.spots)) { parts.push((free, none)) }
 
   periods = parts.sorted_by(((stretch, _)) => stretch.start).map(((stretch, entry)) => Period {
     from: drawn.time_after(day, stretch.start),
