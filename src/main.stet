@@ -17,6 +17,7 @@ import ./draws
 import ./partners
 import ./people
 import ./privacy
+import ./promises
 import ./routes
 import ./sample
 import ./state { database }
