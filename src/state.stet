@@ -160,43 +160,50 @@ pub State is saved_state.Stored {
     kept_olive_rule = tx.keeps_rule("a new draw goes by best possible days", is_current)
     proved require kept_olive_rule
 
+    // These are about a week after its draw. promises.stet proves what they add up to.
     is_added =
       all_changed(before, after, (_, was, now) => lineup_rules.keeps_history(was, now, tx.now))
-    tx.guard_rule("a week's history is only added to, as things happen", is_added)
+    kept_history = tx.keeps_rule("a week's history is only added to, as things happen", is_added)
+    proved require kept_history
 
     is_dated =
       all_changed(before, after, (_, was, now) => lineup_rules.is_dated_today_somewhere(was, now))
     tx.guard_rule("an event has the date that it happened", is_dated)
 
     stays_put = all_changed(before, after, (_, was, now) => lineup_rules.nobody_moves(was, now))
-    tx.guard_rule("only a giving back or a hand-out moves anyone", stays_put)
+    kept_places = tx.keeps_rule("only a giving back or a hand-out moves anyone", stays_put)
+    proved require kept_places
 
     own_wishes = all_changed(
       before,
       after,
       (_, was, now) => lineup_rules.only_own_wishes(was, now, tx.user_id),
     )
-    tx.guard_rule("nobody ranks or gives back for someone else", own_wishes)
+    kept_wishes = tx.keeps_rule("nobody ranks or gives back for someone else", own_wishes)
+    proved require kept_wishes
 
     is_given = all_changed(
       before,
       after,
       (drawn, was, now) => lineup_rules.is_given_freely(drawn, was, now, tx.user_id),
     )
-    tx.guard_rule(
+    kept_giving = tx.keeps_rule(
       "all of its growers give back a day, before it begins, and go to the end of the list",
       is_given,
     )
+    proved require kept_giving
 
     may_hand_out = all_changed(
       before,
       after,
       (_, was, now) => is_manager or not lineup_rules.is_hand_out(was, now),
     )
-    tx.guard_rule("only a manager hands out", may_hand_out)
+    kept_hand_outs = tx.keeps_rule("only a manager hands out", may_hand_out)
+    proved require kept_hand_outs
 
     is_in_turn = all_changed(before, after, lineup_rules.follows_the_list)
-    tx.guard_rule("a hand-out follows the list", is_in_turn)
+    kept_list = tx.keeps_rule("a hand-out follows the list", is_in_turn)
+    proved require kept_list
 
     // An unused mill has no entries, so a draw there has to be the sample's. The other rules are
     // about who did what, which nobody has done for the sample.

@@ -76,6 +76,8 @@ export mutation give_back(
   monday: Date,
   seen: Seen<Slot>,
 ) {
+  claim if succeeds { is_dated(old db, db, monday, zone.to_local(now).date) }
+
   grower = access.grower(user)
   (drawn, today) = (draws.of_week(db, monday), zone.to_local(now).date)
   var standing = db.lineup_of(monday, drawn)
@@ -138,6 +140,8 @@ export mutation hand_out(
   zone: ServerZone,
   monday: Date,
 ) -> Int {
+  claim if succeeds { is_dated(old db, db, monday, zone.to_local(now).date) }
+
   (drawn, today) = (draws.of_week(db, monday), zone.to_local(now).date)
   standing = db.lineup_of(monday, drawn)
   spots = standing.after_hand_out(drawn.on_offer(today))
@@ -148,4 +152,11 @@ export mutation hand_out(
   event = Event { at: now, on: today, deed: :handed_out(HandOut { by, placed }) }
   db.lineups.put(monday, Lineup { spots, history: standing.history + [event] })
   placed.size
+}
+
+// The rules go by a new event's date, but can only tell that it's today somewhere.
+spec fn is_dated(before: State, after: State, monday: Date, today: Date) -> Bool {
+  earlier = before.lineups.row(monday)?.history.size else 0
+  after.lineups.row(monday) is some(saved)
+    and saved.history[earlier..].all(event => event.on == today)
 }
