@@ -2,13 +2,15 @@
 
 A cooperative's weekly lottery for pressing times. Growers estimate their kilos and rank their days, and small harvests agree to share a batch. When the manager closes entries, olives come out of a painted jar one by one, and each entry takes its best remaining day. Whoever misses the best day that the jar could have given them gets an extra olive next time. Everyone then sees when to pick, and can replay the draw to see why.
 
+Entries that got no day go on a waiting list, where they rank spare days. A grower who can't use their day gives it back, and the manager hands out the free room in the order of the list. The timetable shows each week as it stands now, with all that has happened since its draw.
+
 NOTES.md has the rules, and the questions that are still open.
 
 ## Trying it
 
     ADMIN_EMAIL=you@example.com ADMIN_PASSWORD=a-long-password stet run --watch
 
-Open http://127.0.0.1:8081 and sign in with those, as the manager. Under **Run the mill**, open a week, or press **Try it with sample growers**. Draws can never be removed, so keep the sample out of a real mill's data.
+Open http://127.0.0.1:8081 and sign in with those, as the manager. Under **Run the mill**, open a week, hand out free room, or press **Try it with sample growers**. Draws can never be removed, so keep the sample out of a real mill's data.
 
 Anyone else joins with a code that's mailed to them, which `stet run` prints, and then waits to be let in under **People**. Managers can invite people too, and can demote or disable each other.
 
@@ -36,6 +38,14 @@ Nobody can take a name that another account has, ignoring capitals and spaces. *
 - No account gets a name that counts as the same as another's. Which spellings count as the same is only tested.
 - Nobody's yes to a partner is saved by someone else, apart from the sample's growers'.
 
+**Proved for every mutation after a draw,** and checked on every change. src/promises.stet has the claims about what the rules add up to.
+- Only a manager hands out. A hand-out goes down the list in order, and each entry takes the earliest free room for all its fruit, on the first of its spare days that's on offer and has any. An entry is only left waiting if none had room at its turn. The others keep their places and spare days, and a hand-out that places nobody isn't saved.
+- An entry keeps its day and its stretch of that day until all of its growers, apart from the sample's, have said to give it back. That can't happen once the day has begun. It then goes to the end of the list, with no spare days. Turning a stretch into an arrival time is only tested.
+- Each of the jar's entries is in the week once, with the draw's partners and kilos. No two share any of a day's hours, and no day has more fruit than the draw offered. That takes it that the draw itself overfilled no day, which is proved for this version's draws.
+- A late entry only gets a day that all of its real growers ranked as a spare one, and whose picking day hadn't begun by the hand-out's date. Today's hand-out and giving back are dated by the server's time zone.
+- Nobody saves spare days or a yes to giving back for someone else. They're only cleared when the entry is placed or gives back its day.
+- The history is only added to. Each giving back and hand-out is in it, with its time, its entries and their days. The manager's name there is only tested.
+
 **Proved for the functions that make a draw:**
 - A lone grower's choices are their ranking, in its order. Partners' are the days that all of them ranked, by the sum of their places, with a tie going to the earlier day. So a day is never tried after one that they all like less.
 - An entry's olives are the exact average of its growers'. When the next olive is chosen, each entry holds as many of the tickets as it has parts of an olive. That the draw's order follows those tickets is only tested.
@@ -53,10 +63,12 @@ Nobody can take a name that another account has, ignoring capitals and spaces. *
 - Nobody gets a partner without agreeing. The proofs above take the saved partners as they find them.
 - Only small harvests have partners, and no more than ten share a batch.
 - Each harvest has a ranking, and entries go when their week closes.
-- A draw's date is within a day of UTC's. That's all that the rules can tell, since they can't read the time zone.
+- The date of a draw, a giving back or a hand-out is within a day of UTC's. That's all that the rules can tell, since they can't read the time zone.
 
 **Only tested:**
 - That fair requests are accepted and saved as they were sent, that a grower is shown every request to be partners that still stands, that saying no ends a request, and that leaving a batch ends the partnership. Generated seasons are played on the server and on a plain model.
+- That fair spare days, givings back and hand-outs are accepted, that a spare day has to be on offer and big enough when it's ranked, that partners' spare days are put in order as in the draw, and that the manager's count is what a hand-out then places. Generated weeks are played on the server and on a plain model, which notes who holds each kilo of each day.
+- That a week which an earlier version drew has its waiting list. A scene runs on such data, in test/drawn_before_lists.
 - That a day can't be ranked once its picking day has begun, and that the manager is told which days a late draw loses.
 - That a draw follows the plan that's on the manager's screen. The proofs are about the saved one.
 - The odds, by counting thousands of draws.
@@ -70,10 +82,10 @@ The draw's random numbers come from the server, and the replay shows its record.
 
 ## Finding your way
 - share/ has the lottery's own logic, which both sides use. Start with placing.stet and olives.stet.
-- src/ is the server. state.stet has the data and its rules, access.stet says who may see what, draws.stet makes the draw, and privacy.stet proves that rankings stay hidden.
+- src/ is the server. state.stet has the data and its rules, access.stet says who may see what, draws.stet makes the draw, waiting_list.stet and lineup.stet have what comes after it, and privacy.stet proves that rankings stay hidden.
 - site/ is the page, which starts in site/src/app.stet.
 
-The page uses Stet's look, data tables, sortable list, tabs, dialogs, toasts, tooltips and icons. It leaves out the combobox, since choosing a partner means comparing a few harvests' kilos and olives side by side, and menus, since no row has more than two buttons. The timetable's days are short lists on cards, laid out for printing, and not a data table.
+The page uses Stet's look, data tables, sortable list, tabs, dialogs, toasts, tooltips and icons. It leaves out the combobox, since choosing a partner means comparing a few harvests' kilos and olives side by side, and menus, since no row has more than two buttons. The timetable's days, its waiting list and its history are plain lists, and not data tables, since they're laid out for printing and their order is the point. The history gives dates, since a relative time would be wrong on paper.
 
 ## Putting it online
 Stet's pages are experimental, and `stet doc KNOWN.pages` lists their known bugs.
