@@ -1,13 +1,15 @@
-import calls { Seen }
+import calls { Edit, Seen }
 import server/access_test { Customer }
 import server/scenarios { anonymous }
 import server/two_worlds
-import ../share/week { week_of }
+import ../share/week { Weekday, march, week_of }
 import ./account { joined, signed_in }
+import ./giving_back { giving_back }
 import ./harvests { enter }
 import ./main { play }
 import ./partners { agree_with, entered }
 import ./people { invited }
+import ./waiting_list { SpareDays }
 import ./weeks { open_usual_week }
 import ./draws
 
@@ -15,7 +17,7 @@ import ./draws
 // finds each export by itself. The list has what the cooperative is meant to share.
 test "each route keeps users apart" with scenarios {
   set_time_limit(5m)
-  access_test.run(play_with_open_week, set_up_users, [
+  access_test.run(play_after_two_draws, set_up_users, [
     :shared("/_calls/account/join"),
     :shared("/_calls/reset/*"),
     :shared("/_calls/weeks/current"),
@@ -73,15 +75,43 @@ pub fn play_with_open_week(scene: fn()) {
   })
 }
 
+// Each of the two users has a partner in two draws. They have a day in the week of March 15, and
+// wait in that of March 22, where they had no day in common.
+fn play_after_two_draws(scene: fn()) {
+  play(() => {
+    manager = signed_in("manager")
+    pairs = access_test.names.map(name => (name, invited(name).0, invited("kin-{name}").0))
+    for (monday, partners_day) in [(15, Weekday.monday), (22, Weekday.tuesday)] {
+      manager.send(Server.weeks.open(week_of(monday)))
+      for (name, grower, partner) in pairs {
+        enter(grower, 200, [:monday])
+        enter(partner, 200, [partners_day])
+        agree_with(grower, "kin-{name}")
+        agree_with(partner, name)
+      }
+
+      manager.send(Server.draws.make(Seen.of(week_of(monday))))
+    }
+
+    _ = open_usual_week()
+    scene()
+  })
+}
+
 // This is called for each of two users, on one server.
 fn set_up_users(name: Str) -> Customer {
-  ((grower, _), newcomer, manager) = (invited(name), joined("new-{name}"), signed_in("manager"))
+  (grower, newcomer, manager) = (signed_in(name), joined("new-{name}"), signed_in("manager"))
   signed_out = joined("old-{name}")
   expect signed_out.post("/_calls/sign_out", "").status() == 204
   (leaver, leaver_id) = invited("left-{name}", :manager)
   manager.send(Server.people.invite("late-{name}", "late-{name}@example.com", :grower))
-  enter(grower, 200, [:monday])
   _ = entered("mate-{name}", 100)
+  grower.send(giving_back(grower, monday: 15))
+  grower.send(Server.waiting_list.keep_day(march(15)))
+  _ = grower.send(
+    Server.waiting_list.rank(march(22), Edit.of(none, some(SpareDays { days: [:tuesday] })))
+  )
+  enter(grower, 200, [:monday])
   agree_with(grower, "mate-{name}")
   Customer {
     people: [grower],

@@ -17,10 +17,10 @@ import ./draws
 with scenarios, test_tabs
 
 // The call that gives back the day which `owner` has now.
-pub fn giving_back(owner: TestClient) -> ExportCall<()> {
-  placing = owner.send(Server.timetables.one(march(8))).summary.mine?.placing
+pub fn giving_back(owner: TestClient, monday: Int = 8) -> ExportCall<()> {
+  placing = owner.send(Server.timetables.one(march(monday))).summary.mine?.placing
   some(:placed(slot)) = placing else panic("they have no day")
-  Server.waiting_list.give_back(march(8), Seen.of(slot))
+  Server.waiting_list.give_back(march(monday), Seen.of(slot))
 }
 
 pub fn give_back(grower: TestClient) { grower.send(giving_back(grower)) }
