@@ -3,8 +3,7 @@
 ## Open questions
 Each says what the app does today.
 
-- **Should a hand-out pass over an entry that has since got a day in another drawn week?** It doesn't, since that may be other fruit. The reminder to withdraw only covers the open week, so a grower who ends up with two days for the same fruit has to give one back.
-- **What if a partner's account is disabled after the draw?** Nothing changes, so the spare days and the yes that they had given still count. But if they hadn't given them, their partners can't get a spare day or give theirs back until the account is enabled.
+- **May partners see each other's email addresses in a hand-out's mail?** They're meant to see who else it went to, but only a manager sees addresses, and that rule comes first. So each gets their own copy, addressed to them alone, and its text names everyone that it goes to.
 
 ## Rules that must always hold
 
@@ -34,6 +33,8 @@ After the draw:
 - Nobody, even a manager, ranks spare days or gives back a day for someone else. Sample growers go along with their real partners.
 - Every giving back and hand-out is in the week's history, which is only ever added to.
 - None of this changes the draw's record, its replay or anyone's olives. Kilos and partners are fixed at the draw.
+- Nobody is mailed a day or a time that a hand-out didn't give them.
+- Trouble with mail never delays or changes a hand-out.
 
 Before the draw:
 - Nobody, even the manager, can learn the order of another grower's days. Only their partners can learn which days those are, and only while they're partners.
@@ -68,12 +69,22 @@ Before the draw:
 The waiting list:
 - Every drawn week has one, however old the draw. It starts with the entries that were in the jar and got no day, in the order that their olives came out.
 - A grower on it may rank, change or clear their spare days, which start empty. Each has to be on offer and big enough for the whole entry, though it may be full. One that stops being on offer is skipped, and has to be taken off at their next change. An entry that has a day can't rank any.
+- While they rank, each day that they can add gives the kilos of its largest free stretch, or says that it's full.
 - Partners' spare days combine as in the draw, so they have none until each has ranked. Sample growers don't count in that, and an entry of only sample growers never ranks or gives back.
 - Every grower sees the list, with each entry's kilos and combined spare days. Once no day that's on offer could hold an entry, its growers are told that they wait for another week.
 - A grower may give back their day, after confirming, until that pressing day begins in the server's time zone. Partners keep theirs until all have said so. Until then only they see who has, and each can change their mind. The entry joins the end of the list, with no spare days.
+- Nobody answers for a disabled partner. The spare days and the yes that they had given still count, and without those their partners wait until the account is enabled.
 - A manager may hand out any number of times, even while another week is open. Her screen says how many entries that would place, for each week that has a day on offer. It goes by the list as it is when she presses, tells her how many it placed, and is refused if that's none.
-- A hand-out goes down the list once. Each entry takes the best of its spare days that's still on offer and has a free stretch for all its fruit, and leaves the list. The others keep their places and spare days.
+- A hand-out goes down the list once. Each entry takes the best of its spare days that's still on offer and has a free stretch for all its fruit, and leaves the list. The others keep their places and spare days. A day in another drawn week makes no difference, since it may be for other fruit.
 - Each placed entry holds a stretch of its day, by weight and before any rounding. Free stretches that touch are one. A batch is never split, and nobody is moved. A late entry takes the start of the earliest stretch that holds it.
 - The first screen, the list of draws and the timetable show the week as it stands now. A free stretch's times are rounded down like arrivals, except for closing time.
 - A late entry's growers are told that their day is from the waiting list. Until it has passed, each of them who has entered the open week is reminded to withdraw if it's the same fruit.
 - The history names growers as the draw does, and a manager as she was named at the hand-out. Partners give back as one, at the time of their last yes.
+
+Mail about a late day:
+- A hand-out mails the growers of each entry that it places, straight away. Draws, givings back and hand-outs that an earlier version made send nothing.
+- The subject has the pressing day and its date. The text says that the day is from the waiting list, and gives the picking day, the arrival time, the whole entry's kilos and a link to the first screen. Dates and times are as the page writes them in American English, since the server doesn't know a reader's browser.
+- Partners get the same subject and text, which names those that it goes to as the draw does. It can't say whether their mailboxes took it.
+- Sample growers aren't mailed, and nor is anyone whose account is disabled at the hand-out. Enabling or disabling an account afterwards changes nothing.
+- A mail that can't go out, or that a mailbox refuses, is tried again about every ten minutes, also after a restart. That ends when the day is given back, or begins in the server's time zone. If the entry is then placed again, only that hand-out's mail goes. One mailbox that refuses holds up no other, not even a partner's.
+- If mail isn't set up, or is only printed to the log, the manager's screen says beside each waiting list that she has to tell people herself. Mail that couldn't go for want of settings goes once they're there, if its day still stands and hasn't begun.
