@@ -5,6 +5,7 @@ import ../share/week { Week, Weekday }
 import ./access { Grower }
 import ./lineup { Lineup, held_by }
 import ./state { State }
+import ./stretches
 import ./waiting_list { SpareDays }
 
 pub data Summary {
@@ -23,6 +24,7 @@ pub data Summary {
 pub data WaitingPlace {
   number: Int,  // counting from 1
   offered: List<Weekday>,
+  largest_free: List<Int>,  // the kilos of each day's largest free stretch, starting on Monday
   own_days: SpareDays?,
   entry_days: List<Weekday>,
   yet_to_rank: List<Text>,  // partners' names
@@ -72,9 +74,14 @@ fn waiting_place(drawn: Draw, standing: Lineup, grower: Grower, today: Date) -> 
     share.grower_id != grower.id and not spot.spare_days.has(share.grower_id)
   })
 
+  held = held_by(standing.spots)
   WaitingPlace {
     number: standing.spots[..at].count(ahead => ahead.stretch is none) + 1,
     offered,
+    largest_free: Weekday.all.map(day => {
+      free = stretches.free_on(day, drawn.capacities[Int(day)], held)
+      free.map(stretch => stretch.kilos()).max() else 0
+    }),
     own_days: spot.spare_days.get(grower.id).map(days => SpareDays { days }),
     entry_days: spot.choices(),
     yet_to_rank: silent.map(share => share.name),

@@ -1,9 +1,12 @@
 // Ranking spare days.
 import test_tabs { css }
 import server/scenarios { TestClient, becomes_true, wait }
-import ../share/week { march }
+import ../share/week { march, week_of }
+import ./giving_back { give_back }
+import ./hand_outs { hand_out }
 import ./removals { removed }
 import ./timetables { after_the_draw, card }
+import ./weeks
 
 with scenarios, test_tabs
 
@@ -88,6 +91,42 @@ test "a grower ranks, changes and clears spare days on the first screen" {
     expect list_seen_by(cast.gus)[0] == "cy: Mon"
     tab.click("Clear spare days")
     expect list_seen_by(cast.gus)[0] == "cy:" and tab.is_visible("Rank spare days")
+  })
+}
+
+const room = ".offers small"
+
+test "while ranking, each day gives its largest free stretch, and not all that's free" {
+  after_the_draw(cast => {
+    give_back(cast.ann)
+    tab = cast.di.open_tab("/")
+    tab.click("Rank spare days")
+    expect tab.texts(css(room)) == [
+      "Largest free stretch: 400 kg",
+      "Largest free stretch: 1,000 kg",
+      "Largest free stretch: 500 kg",
+    ]
+  })
+}
+
+test "a day that's full says so, and can still be ranked" {
+  after_the_draw(cast => {
+    give_back(cast.bo)
+    rank_spare(cast.cy, [:monday])
+    expect hand_out(cast) == 1
+    tab = cast.di.open_tab("/")
+    tab.click("Rank spare days")
+    expect tab.texts(css(room))[0] == "Full"
+    for button in ["Add Monday", "Save spare days"] { tab.click(button) }
+    expect list_seen_by(cast.gus)[0] == "di: Mon"
+  })
+}
+
+test "the open week's days still say what the mill takes" {
+  after_the_draw(cast => {
+    cast.manager.send(Server.weeks.open(week_of(15)))
+    expect cast.di.open_tab("/").texts(css(room))
+      == ["The mill takes 1,000 kg", "The mill takes 1,000 kg", "The mill takes 600 kg"]
   })
 }
 

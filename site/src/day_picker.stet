@@ -6,7 +6,13 @@ import ../../share/entry { Ranking }
 import ../../share/week { Week, Weekday }
 import ./wording
 
-pub view DayPicker(week: Week, offered: List<Weekday>, edit days: Draft<Ranking>) {
+// `room` says how much fruit a day could take.
+pub view DayPicker(
+  week: Week,
+  offered: List<Weekday>,
+  edit days: Draft<Ranking>,
+  room: view(Weekday),
+) {
   live chosen = @days.filter_map(day => day.value())
   live others = offered.filter(day => not @chosen.has(day))
 
@@ -49,7 +55,7 @@ pub view DayPicker(week: Week, offered: List<Weekday>, edit days: Draft<Ranking>
       for day in @others key day {
         <button type="button" aria-label="Add {day.label}" on.click={@days.push(Draft.of(day))}>
           <span><Icon name={icons.plus}/>{wording.day(week, day)}</span>
-          <small class="muted">"The mill takes {wording.kilos(week.plan.capacity(day))}"</small>
+          <small class="muted">room(day)</small>
         </button>
       }
     </div>

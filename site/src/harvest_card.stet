@@ -78,7 +78,9 @@ view HarvestForm(open: OpenWeek, saved: Estimate?, on.close) {
         "The smallest batch is {wording.kilos(@week.plan.smallest_batch)}. With less, enter anyway and then find partners."
       </small>
     </div>
-    <DayPicker week={@week} offered={open.days_ahead} days={edit @draft.days}/>
+    <DayPicker week={@week} offered={open.days_ahead} days={edit @draft.days}>
+      view room(day) { "The mill takes {wording.kilos(@week.plan.capacity(day))}" }
+    </DayPicker>
     <PrivacyNote/>
     <footer>
       if saved is not none {

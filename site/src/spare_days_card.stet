@@ -76,7 +76,12 @@ view SpareDaysForm(week: Week, place: WaitingPlace, on.close) {
       on.close()
     }
   >
-    <DayPicker week={week} offered={place.offered} days={edit @draft.days}/>
+    <DayPicker week={week} offered={place.offered} days={edit @draft.days}>
+      view room(day) {
+        kilos = place.largest_free[Int(day)]
+        if kilos == 0 { "Full" } else { "Largest free stretch: {wording.kilos(kilos)}" }
+      }
+    </DayPicker>
     <p class="muted">
       "A day that's full now may be given back. Every grower can see your entry's spare days."
     </p>
