@@ -2,7 +2,7 @@
 import ../../share/draw { Draw }
 import ../../share/placing
 import ../../share/week { Weekday }
-import ./wording
+import ../../share/wording
 
 pub view DayLoads(draw: Draw, shown: Int, my_id: Str) {
   live turns = draw.turns[..shown].map(turn => turn)

@@ -4,7 +4,7 @@ import icons { Icon }
 import extra/sortable { Sortable }
 import ../../share/entry { Ranking }
 import ../../share/week { Week, Weekday }
-import ./wording
+import ../../share/wording
 
 // `room` says how much fruit a day could take.
 pub view DayPicker(

@@ -2,6 +2,7 @@
 import locale
 import time { Date }
 import widgets/tabs
+import ../../share/wording
 import ../../src/account
 import ../../src/draws
 import ../../src/timetables
@@ -11,7 +12,6 @@ import ./replay { Replay }
 import ./timetable { Timetable }
 import ./turns_table { TurnsTable }
 import ./week_history { WeekHistory }
-import ./wording
 
 table Part  | label: Str {
   replay    | "Replay"

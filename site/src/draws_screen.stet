@@ -1,9 +1,9 @@
 // Every draw so far.
 import icons { Icon }
+import ../../share/wording
 import ../../src/draws
 import ../../src/summary { Summary }
 import ./layout { Shell }
-import ./wording
 
 view DrawsScreen() at "/draws" in Shell {
   live summaries = await Server.draws.list()

@@ -4,9 +4,9 @@ import locale
 import widgets/dialog
 import ../../share/draw { Slot }
 import ../../share/week { Week }
+import ../../share/wording
 import ../../src/summary { GivingBack }
 import ../../src/waiting_list
-import ./wording
 
 pub view WhoHasSaid(giving_back: GivingBack) {
   names = if giving_back.has_said { ["You"] + giving_back.agreed } else { giving_back.agreed }

@@ -1,7 +1,7 @@
 // Where the manager hands a drawn week's free room to those who wait.
 import widgets/toasts
+import ../../share/wording
 import ../../src/waiting_list { Prospect }
-import ./wording
 
 pub view HandOutCard(prospect: Prospect) {
   live title = wording.week(prospect.monday)

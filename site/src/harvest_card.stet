@@ -3,10 +3,10 @@ import calls
 import editing { Draft }
 import icons { Icon }
 import widgets/dialog
+import ../../share/wording
 import ../../src/harvests { Estimate }
 import ../../src/weeks { OpenWeek }
 import ./day_picker { DayPicker, RankedDays }
-import ./wording
 
 pub view HarvestCard(open: OpenWeek, saved: Estimate?) {
   var is_editing = false

@@ -1,5 +1,6 @@
 // The first screen, with the week that's open for entries.
 import icons { Icon }
+import ../../share/wording
 import ../../src/account
 import ../../src/draws
 import ../../src/entries
@@ -14,7 +15,6 @@ import ./outcome_card { OutcomeCard }
 import ./painted_jar { PaintedJar }
 import ./partners_card { PartnersCard }
 import ./spare_days_card { SpareDaysCard }
-import ./wording
 
 view HomeScreen() at "/" in Shell {
   live me = await Server.account.me()

@@ -1,9 +1,9 @@
 // The open week's jar, and who is in it.
 import ../../share/entrant { Party }
+import ../../share/wording
 import ../../src/weeks { OpenWeek }
 import ./olive_heap { Holding }
 import ./painted_jar { PaintedJar }
-import ./wording
 
 pub view JarPanel(open: OpenWeek, parties: List<Party>, my_id: Str) {
   live plan = open.week.plan

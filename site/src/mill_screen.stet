@@ -5,6 +5,7 @@ import router
 import widgets/dialog
 import ../../share/entrant { Party }
 import ../../share/week { Week, Weekday }
+import ../../share/wording
 import ../../src/account
 import ../../src/draws
 import ../../src/entries
@@ -15,7 +16,6 @@ import ./hand_out_card { HandOutCard }
 import ./jar_panel { JarPanel }
 import ./layout { Shell }
 import ./plan_forms { NewWeekForm, PlanEditor }
-import ./wording
 
 view MillScreen() at "/mill" in Shell {
   live calendar = await Server.weeks.calendar()

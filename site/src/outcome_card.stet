@@ -3,9 +3,9 @@ import icons { Icon }
 import locale
 import ../../share/draw { Outcome, Slot }
 import ../../share/week { Week }
+import ../../share/wording
 import ../../src/summary { Summary }
 import ./give_back { GiveBackButton, WhoHasSaid }
-import ./wording
 
 pub view OutcomeCard(summary: Summary, children: view()) {
   week = summary.week

@@ -5,8 +5,8 @@ import locale
 import widgets/dialog
 import ../../share/entrant { Party }
 import ../../share/week { Week }
+import ../../share/wording
 import ../../src/partners { Candidate, Partnership }
-import ./wording
 
 pub view PartnersCard(week: Week, partnership: Partnership, my_id: Str) {
   live party = partnership.party

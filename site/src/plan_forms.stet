@@ -4,9 +4,9 @@ import form_state
 import time { Date }
 import widgets/toasts
 import ../../share/week { Plan, Week, Weekday }
+import ../../share/wording
 import ../../src/weeks
 import ./layout { Field }
-import ./wording
 
 pub view NewWeekForm(mondays: List<Date>, suggestion: Week) {
   var draft = Draft<Week>.blank().preset((edit new) => new.set(suggestion))

@@ -1,11 +1,11 @@
 // Plays a draw again from its record, an olive at a time. There's no chance in this.
 import icons { Icon }
 import ../../share/draw { Draw }
+import ../../share/wording
 import ./day_loads { DayLoads }
 import ./olive_heap { Holding }
 import ./painted_jar { PaintedJar }
 import ./turn_story { TurnStory }
-import ./wording
 
 const pause = 2.5s
 

@@ -3,10 +3,10 @@ import calls { Edit }
 import editing { Draft }
 import locale
 import ../../share/week { Week }
+import ../../share/wording
 import ../../src/summary { WaitingPlace }
 import ../../src/waiting_list { SpareDays }
 import ./day_picker { DayPicker, RankedDays }
-import ./wording
 
 pub view SpareDaysCard(week: Week, place: WaitingPlace, has_partners: Bool) {
   var is_editing = false

@@ -3,9 +3,9 @@ import locale
 import ../../share/draw { Draw }
 import ../../share/entry { Entry }
 import ../../share/week { Week }
+import ../../share/wording
 import ../../src/timetables
 import ../../src/timetables { Period, PressingDay, Waiter }
-import ./wording
 
 pub view Timetable(draw: Draw, timetable: timetables.Timetable, my_id: Str) {
   <div class="timetable">

@@ -5,7 +5,7 @@ import ../../share/draw { Draw, choice_taken, choices_tried }
 import ../../share/entry { Entry }
 import ../../share/placing
 import ../../share/week { Weekday }
-import ./wording
+import ../../share/wording
 
 pub view TurnStory(draw: Draw, at: Int, my_id: Str) {
   live turn = draw.turns[at]

@@ -2,7 +2,7 @@
 import fields { Fields }
 import extra/data_table { DataTable }
 import ../../share/draw { Draw, choice_taken }
-import ./wording
+import ../../share/wording
 
 data Line { order: Int, growers: Text, kilos: Int, olives: Int, choices: Text, result: Text }
 

@@ -2,7 +2,7 @@
 import locale
 import ../../share/history { Event }
 import ../../share/week { Week }
-import ./wording
+import ../../share/wording
 
 pub view WeekHistory(week: Week, history: List<Event>) {
   <section aria-label="History">

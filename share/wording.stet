@@ -1,11 +1,11 @@
-// How weights and dates are written, so that every screen says them alike.
+// How weights and dates are written, so that every screen and mail says them alike.
 import locale
 import time { Date }
-import ../../share/draw { Obstacle, Slot }
-import ../../share/entrant { Party }
-import ../../share/entry { Entry }
-import ../../share/olives { one_olive }
-import ../../share/week { Week, Weekday }
+import ./draw { Obstacle, Slot }
+import ./entrant { Party }
+import ./entry { Entry }
+import ./olives { one_olive }
+import ./week { Week, Weekday }
 
 pub fn kilos(amount: Int) -> Text { "{amount.with_commas()} kg" }
 
