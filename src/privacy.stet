@@ -181,7 +181,7 @@ pub fn mutations_hide_rankings(
     :hand_out(monday) => ends_alike(
       db,
       secret,
-      (edit mill) => waiting_list.hand_out(staff, edit mill, now, zone, monday),
+      (edit mill) => waiting_list.hand_out(staff, edit mill, edit tx, now, zone, monday),
     )
     :give_back(monday, seen) => ends_alike(
       db,

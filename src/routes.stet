@@ -7,6 +7,7 @@ import ./account_mail
 import ./draws
 import ./entries
 import ./harvests
+import ./late_mail
 import ./partners
 import ./people
 import ./reset
@@ -32,12 +33,13 @@ pub fn add(edit router: backend.Router) {
   backend.add_sign_out(edit router, database)
   router.background(() => account_mail.send_codes(database))
   router.background(() => account_mail.send_links(database))
+  router.background(() => late_mail.send_letters())
 }
 
 // Email addresses are kept with the accounts. None of these exports can look one up, so none can
-// put one in a reply or a refusal, or save a copy.
+// put one in a reply or a refusal, or save a copy. A hand-out only learns whether one is enabled.
 fn add_mill_routes(edit router: backend.Router) {
-  claim never uses members.Members.get
+  claim never uses members.Members.get except [late_mail.has_enabled_account]
   claim never uses members.Members.list
   claim never uses members.Members.by_name
   claim never uses members.Members.any_by_name

@@ -1,7 +1,7 @@
 // What happens to a week after its draw.
 import calls { Edit, Seen }
 import time { Date }
-import server/backend { Now, ServerZone, Staff, User }
+import server/backend { Now, ServerZone, Staff, Tx, User }
 import ../share/draw { Draw, Slot }
 import ../share/entry { Entry, Ranking }
 import ../share/history { Event, HandOut, Move }
@@ -10,6 +10,7 @@ import ./access
 import ./access { Grower }
 import ./account
 import ./draws
+import ./late_mail
 import ./lineup { Lineup, Spot }
 import ./state { State }
 import ./summary
@@ -136,6 +137,7 @@ export query prospects(_: Staff, db: State, now: Now, zone: ServerZone) -> List<
 export mutation hand_out(
   manager: Staff,
   edit db: State,
+  edit tx: Tx,
   now: Now,
   zone: ServerZone,
   monday: Date,
@@ -148,6 +150,7 @@ export mutation hand_out(
   placed = standing.placed_in(spots)
   if placed.is_empty() { fail calls.invalid("A hand-out would place nobody now.") }
 
+  late_mail.queue(edit tx, monday, event_at: standing.history.size, placed)
   by = account.name_of(db, manager.id)
   event = Event { at: now, on: today, deed: :handed_out(HandOut { by, placed }) }
   db.lineups.put(monday, Lineup { spots, history: standing.history + [event] })

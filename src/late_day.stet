@@ -1,0 +1,56 @@
+// What the growers of an entry are told when a hand-out gives it a day.
+import locale
+import time { TimeOfDay }
+import unicode
+import ../share/draw { Draw }
+import ../share/entry { Entry }
+import ../share/week { Week, Weekday }
+import ../share/wording
+import ./lineup { Lineup }
+
+pub data LateDay { week: Week, entry: Entry, day: Weekday, arrival: TimeOfDay }
+
+// What the hand-out at `event_at` in the history gave the grower. It's none once they've given that
+// back, even if a later one has placed them again.
+pub fn given(drawn: Draw, standing: Lineup, event_at: Int, grower_id: Str) -> LateDay? {
+  last_move_at = standing.history
+    .find_last_where(event => event.deed.moves().any(move => move.entry.has_grower(grower_id)))
+  if last_move_at != event_at { return none }
+
+  spot = standing.spots[standing.find(grower_id) else panic("only those in the jar are moved")]
+  stretch = try spot.stretch
+  arrival = drawn.time_after(stretch.day, stretch.start)
+  LateDay { week: drawn.week, entry: spot.entry, day: stretch.day, arrival }
+}
+
+pub fn LateDay.subject(self) -> Text { "You press on {wording.day(@week, @day)}" }
+
+// `mailed` has the ids of the growers that it goes to.
+pub fn LateDay.text(self, mailed: [Text], first_screen: Href) -> Text {
+  has_partners = @entry.shares.size > 1
+  lines: List<Text> = [
+    "{@subject()}. This day is from the waiting list.",
+    "",
+    "Pick on: {wording.long_date(@week.picking_date(@day))}",
+    "Be at the mill: {@day.label} at {locale.time(@arrival)}",
+    "Bring up to: {wording.kilos(@entry.kilos())}{if has_partners { " between you" } else { "" }}",
+    "",
+    "To see your day, or to give it back: {first_screen}",
+  ]
+
+  closing = if has_partners { "\nThis message goes to {names(@entry, mailed)}.\n" } else { "" }
+  "{lines.join("\n")}\n{closing}"
+}
+
+fn names(entry: Entry, mailed: [Text]) -> Text {
+  shares = entry.shares.filter(share => mailed.has(share.grower_id))
+  locale.list(shares.map(share => on_one_line(share.name)))
+}
+
+// Growers choose their own names. A line break in one could add a line that reads as the mill's, and
+// some mailboxes refuse other control characters.
+fn on_one_line(name: Str) -> Text {
+  var plain = ""
+  for c in name.chars { plain.push_char(if "{c}".has_controls() { ' ' } else { c }) }
+  unicode.words(plain).join(" ")
+}

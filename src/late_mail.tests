@@ -1,0 +1,172 @@
+// Who is mailed after a hand-out, and what they're told.
+import calls { Seen }
+import test_tabs
+import server/scenarios { Checkpoint, checkpoint, kill, start, wait }
+import ../share/week { march }
+import ./account { signed_in }
+import ./giving_back { give_back }
+import ./hand_outs { hand_out, nobody_to_place }
+import ./main { play }
+import ./names { rename }
+import ./partners { agree_with, entered }
+import ./timetables { Cast, after_the_draw }
+import ./waiting_list { rank_spare }
+import ./draws { draw_week }
+import ./people
+import ./sample
+import ./weeks { open_usual_week }
+
+with scenarios, test_tabs
+
+// Each mail that has arrived, as in "cy: Tuesday, Mar 9 at 8:00 AM", in the order of the names.
+pub fn mails(since: Checkpoint) -> List<Text> {
+  wait(2s)
+  since.outgoing_calls("MAIL").sorted_by(call => call.header("to")).map(call => {
+    day = call.header("subject").replace("You press on ", "")
+    arrival = call.body.lines()[3].cut_text(" at ").1?.cut_text(" at ").1 else panic("no time")
+    "{call.header("to").cut('@').0}: {day} at {arrival}"
+  })
+}
+
+// The subject of the one mail that they have, and then its lines.
+fn mail_to(name: Str, since: Checkpoint) -> List<Text> {
+  wait(2s)
+  [call] = since.outgoing_calls("MAIL {name}@example.com") else panic("not just one mail")
+  [call.header("subject")] + call.body.lines().map(line => Text(line))
+}
+
+pub fn set_disabled(cast: Cast, name: Str, is_disabled: Bool) {
+  everyone = cast.manager.send(Server.people.list())
+  person = everyone.first_where(it => it.name == name) else panic("not listed")
+  cast.manager.send(Server.people.set_disabled(person.id, is_disabled))
+}
+
+const link = "To see your day, or to give it back: https://app.example/"
+
+test "a hand-out mails those that it places, once, and nobody else" {
+  after_the_draw(cast => {
+    since = checkpoint()
+    rank_spare(cast.cy, [:tuesday])
+    rank_spare(cast.di, [:tuesday, :wednesday])
+    expect mails(since).is_empty() and hand_out(cast) == 2
+    expect mail_to("cy", since) == [
+      "You press on Tuesday, Mar 9",
+      "You press on Tuesday, Mar 9. This day is from the waiting list.",
+      "",
+      "Pick on: Monday, Mar 8",
+      "Be at the mill: Tuesday at 8:00 AM",
+      "Bring up to: 600 kg",
+      "",
+      link,
+    ]
+    expect mail_to("di", since)[3..6]
+      == ["Pick on: Tuesday, Mar 9", "Be at the mill: Wednesday at 8:00 AM", "Bring up to: 480 kg"]
+
+    expect hand_out(cast) fails e and e.message == nobody_to_place
+    if each(false, true) { kill() }
+    start([])
+    wait(1h)
+    expect mails(since) == ["cy: Tuesday, Mar 9 at 8:00 AM", "di: Wednesday, Mar 10 at 8:00 AM"]
+  })
+}
+
+test "giving back mails nobody, and a grower who is placed again has a second mail" {
+  after_the_draw(cast => {
+    since = checkpoint()
+    give_back(cast.bo)
+    rank_spare(cast.cy, [:monday])
+    expect mails(since).is_empty() and hand_out(cast) == 1
+    expect mail_to("cy", since)[3] == "Pick on: Sunday, Mar 7"
+
+    give_back(cast.cy)
+    rank_spare(cast.cy, [:tuesday])
+    expect hand_out(cast) == 1
+    expect mails(since) == ["cy: Monday, Mar 8 at 12:00 PM", "cy: Tuesday, Mar 9 at 8:00 AM"]
+  })
+}
+
+pub fn rank_for_partners(cast: Cast) {
+  for partner in [copy cast.ed, copy cast.flo] { rank_spare(partner, [:tuesday]) }
+}
+
+test "partners get the same message, which names them but doesn't show the other's address" {
+  after_the_draw(cast => {
+    rank_spare(cast.di, [:tuesday])
+    rank_for_partners(cast)
+    since = checkpoint()
+    expect hand_out(cast) == 2
+    expect mail_to("ed", since)[4..] == [
+      "Be at the mill: Tuesday at 12:45 PM",
+      "Bring up to: 400 kg between you",
+      "",
+      link,
+      "",
+      "This message goes to ed and flo.",
+    ]
+    expect mail_to("flo", since) == mail_to("ed", since)
+    for name in ["ed", "flo"] {
+      expect since.places_reached("{name}@example.com") == [:mail("{name}@example.com")]
+    }
+  })
+}
+
+test "someone who is disabled at the hand-out isn't mailed, even once they're enabled" {
+  after_the_draw(cast => {
+    rank_spare(cast.cy, [:tuesday])
+    rank_spare(cast.di, [:wednesday])
+    set_disabled(cast, "cy", true)
+    since = checkpoint()
+    expect hand_out(cast) == 2
+    set_disabled(cast, "cy", false)
+    wait(1h)
+    expect mails(since) == ["di: Wednesday, Mar 10 at 8:00 AM"]
+  })
+}
+
+test "a partner can tell that a disabled one wasn't mailed" {
+  after_the_draw(cast => {
+    rank_for_partners(cast)
+    set_disabled(cast, "flo", true)
+    since = checkpoint()
+    expect hand_out(cast) == 1 and mails(since) == ["ed: Tuesday, Mar 9 at 8:00 AM"]
+    expect mail_to("ed", since).last() == "This message goes to ed."
+  })
+}
+
+test "a sample grower isn't mailed, though their kilos count" {
+  play(() => {
+    manager = signed_in("manager")
+    manager.send(Server.sample.load())
+    ann = entered("ann", 100, [:saturday])
+    agree_with(ann, "Ugo Pellegrini")
+    week = manager.send(Server.weeks.current())?.week else panic("the sample opens a week")
+    since = checkpoint()
+    manager.send(Server.draws.make(Seen.of(week)))
+    rank_spare(ann, [:saturday])
+    expect manager.send(Server.waiting_list.hand_out(march(8))) == 1
+    expect mails(since) == ["ann: Saturday, Mar 13 at 8:00 AM"]
+    expect mail_to("ann", since)[5..]
+      == ["Bring up to: 320 kg between you", "", link, "", "This message goes to ann."]
+  })
+}
+
+test "a partner's name can't add a line to the mail, or stop it" {
+  (name, shown) = each(
+    ("bo\r\n.\r\nPick on: Friday", "bo . Pick on: Friday"),
+    ("bo\u{2028}Inês", "bo Inês"),
+    ("bo\u{0}\u{1b}\u{7f}x", "bo x"),
+  )
+
+  play(() => {
+    manager = open_usual_week()
+    (ann, bo) = (entered("ann", 200, [:monday]), entered("bo", 200, [:tuesday]))
+    agree_with(ann, "bo")
+    agree_with(bo, "ann")
+    rename(bo, name)
+    _ = draw_week(manager)
+    for grower in [copy ann, copy bo] { rank_spare(grower, [:tuesday]) }
+    since = checkpoint()
+    expect manager.send(Server.waiting_list.hand_out(march(8))) == 1
+    expect mail_to("ann", since)[8..] == ["", "This message goes to ann and {shown}."]
+  })
+}
