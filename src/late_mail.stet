@@ -5,6 +5,7 @@ import json { Json }
 import messages
 import smtp
 import time { Date }
+import server/backend
 import server/backend { Tx }
 import server/jobs
 import server/mail
@@ -55,7 +56,10 @@ pub fn has_enabled_account(tx: Tx, grower_id: Str) -> Bool {
 // settings.
 pub fn send_letters() {
   (mailer, site_url) = mail_settings.read_all() catch _ { return }
-  Letters {}.run_calls(database, :one_peer, job => send(mailer, site_url, job))
+
+  // Even a refusal may pass, so a letter is tried for as long as it's due.
+  options = jobs.Options { give_up: :not_ever }
+  Letters {}.run_calls(database, :one_peer, job => send(mailer, site_url, job), options)
 }
 
 fn send(mailer: Mailer, site_url: Href, job: jobs.Job<Letter>) {
@@ -70,13 +74,18 @@ fn send(mailer: Mailer, site_url: Href, job: jobs.Job<Letter>) {
     }
   }
 
-  jobs.require_sent(mail.try_send_smtp(mailer.relay, job.idempotency_key, message))
+  // A relay can be slow, so this asks again just before the mail is complete.
+  jobs.require_sent(mail.try_send_smtp_if(mailer.relay, job.idempotency_key, message, confirm: () => still_due(letter) is not none))
 }
 
+// A letter is due until its day is given back or begins.
 fn still_due(letter: Letter) -> LateDay? {
+  today = backend.server_zone().to_local(Clock.now()).date
   db = database.state()
   drawn = db.draws.get(letter.monday) else panic("a draw is never removed")
-  late_day.given(drawn, db.lineup_of(letter.monday, drawn), letter.event_at, letter.grower_id)
+  standing = db.lineup_of(letter.monday, drawn)
+  news = try late_day.given(drawn, standing, letter.event_at, letter.grower_id)
+  if drawn.week.has_begun(news.day, today) { none } else { news }
 }
 
 fn address_of(grower_id: Str) -> smtp.Address {
