@@ -55,6 +55,7 @@ const only_for_managers: List<Text> = [
   "/_calls/draws/make",
   "/_calls/sample/*",
   "/_calls/waiting_list/prospects",
+  "/_calls/waiting_list/is_mail_set_up",
   "/_calls/waiting_list/hand_out",
   "/_calls/weeks/calendar",
   "/_calls/weeks/open",

@@ -41,6 +41,13 @@ pub fn site_url() -> Href {
 
 pub fn read_all() -> (Mailer, Href) { (mailer(), site_url()) }
 
+// Mail that's only printed reaches nobody, so it doesn't count.
+pub fn is_set_up() -> Bool {
+  if prints_mail() { return false }
+  _ = read_all() catch _ { return false }
+  true
+}
+
 fn prints_mail() -> Bool { has_no_settings() or Env.get("SMTP") == "log" }
 
 fn has_no_settings() -> Bool {

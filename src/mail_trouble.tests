@@ -4,13 +4,15 @@ import server/scenarios {
   Behavior, PeerResponse, checkpoint, kill, set_peer, set_peer_behavior, start, wait, listen_at,
   write_bytes,
 }
-import ../share/week { Weekday, march }
+import ../share/week { Weekday, march, week_of }
+import ./draws { draw_week }
 import ./giving_back { give_back }
 import ./hand_outs { hand_out }
+import ./harvests { enter }
 import ./late_mail { mails, rank_for_partners, set_disabled }
-import ./main { usual_settings }
 import ./timetables { Cast, after_the_draw, card }
 import ./waiting_list { rank_spare }
+import ./weeks
 
 with scenarios, test_tabs
 
@@ -62,7 +64,7 @@ test "a mail is dropped once its day begins, and the day still stands" {
 test "mail is tried for over a week, until the day begins in the mill's time zone" {
   zone = each("JST-9", "EST5")
   after_the_draw(cast => {
-    start(usual_settings() + ["TZ={zone}"])
+    start(["TZ={zone}"])
     set_peer("smtp", :down)
     rank_for_cy_and_di(cast)
     since = checkpoint()
@@ -155,7 +157,7 @@ test "a hand-out doesn't wait for a relay that hangs" {
 test "a day that's given back while the relay is slow to greet isn't mailed" {
   after_the_draw(cast => {
     listen_at("relay", 2525)
-    start(usual_settings().filter(it => not it.starts_with("SMTP=")) + ["SMTP=127.0.0.1:2525"])
+    start(["SMTP=127.0.0.1:2525"])
     rank_spare(cast.di, [:wednesday])
     expect hand_out(cast) == 1
     wait(5s)
@@ -184,5 +186,39 @@ test "each grower is mailed their own day, even if the server crashes or its dis
 
     // A crash just as the relay takes a mail repeats it, under an id that lets a mailbox hide that.
     expect Set.of(since.outgoing_calls("MAIL").map(call => call.header("message-id"))).size == 2
+  })
+}
+
+const tell_them = "The mill has no mail set up, so you have to tell people yourself when a hand-out gives them a day."
+
+test "without mail the manager is told to tell people herself, and her hand-out stands" {
+  settings = each("SMTP= MAIL_FROM= SITE_URL=", "SMTP=log", "SMTP=", "MAIL_FROM=", "SITE_URL=")
+  after_the_draw(cast => {
+    start(settings.words().list().map(setting => Text(setting)))
+    rank_for_cy_and_di(cast)
+    (since, office) = (checkpoint(), cast.manager.open_tab("/mill"))
+    expect office.is_visible(tell_them)
+    office.click("Hand out free room: Week of March 8")
+    expect office.is_visible("The hand-out placed 2 entries.") and office.is_visible(tell_them)
+    expect mails(since).is_empty() and card(cast.gus, "Tuesday")[0] == "8:00 AM|cy|600 kg"
+  })
+}
+
+test "once mail is set up, the warning goes, and so does the mail that's still due" {
+  after_the_draw(cast => {
+    start(["SMTP="])
+    rank_for_cy_and_di(cast)
+    since = checkpoint()
+    expect hand_out(cast) == 2
+    wait_until(9, 10m)
+    start(["SMTP={scenarios.mail_relay_address("smtp")}"])
+    expect mails(since) == [dis_mail]
+
+    // Only a week with a day on offer has a card for the warning to be on.
+    cast.manager.send(Server.weeks.open(week_of(15)))
+    enter(cast.ann, 400, [:monday])
+    _ = draw_week(cast.manager, 15)
+    office = cast.manager.open_tab("/mill")
+    expect office.is_visible("Nobody is waiting.") and not office.is_visible(tell_them)
   })
 }

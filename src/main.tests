@@ -11,7 +11,7 @@ pub fn play_on(files: [(Str, [u8])], scene: fn()) {
   scenarios.run(main, settings: usual_settings(), files: files, scene)
 }
 
-pub fn usual_settings() -> List<Text> {
+fn usual_settings() -> List<Text> {
   [
     "ADMIN_EMAIL=manager@example.com",
     "ADMIN_PASSWORD=a-password",

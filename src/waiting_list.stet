@@ -12,6 +12,7 @@ import ./account
 import ./draws
 import ./late_mail
 import ./lineup { Lineup, Spot }
+import ./mail_settings
 import ./state { State }
 import ./summary
 
@@ -131,6 +132,8 @@ export query prospects(_: Staff, db: State, now: Now, zone: ServerZone) -> List<
     Prospect { monday, waiting: standing.waiting().size, would_place }
   })
 }
+
+export query is_mail_set_up(_: Staff) -> Bool { mail_settings.is_set_up() }
 
 // The manager only chooses when, so this goes by the list as it is now, whatever her screen showed.
 // It returns how many entries it placed.

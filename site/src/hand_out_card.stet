@@ -3,7 +3,7 @@ import widgets/toasts
 import ../../share/wording
 import ../../src/waiting_list { Prospect }
 
-pub view HandOutCard(prospect: Prospect) {
+pub view HandOutCard(prospect: Prospect, is_mail_set_up: Bool) {
   live title = wording.week(prospect.monday)
 
   <section class="card stack" aria-label="Waiting list: {@title}">
@@ -13,6 +13,11 @@ pub view HandOutCard(prospect: Prospect) {
     } else {
       <p>
         "{prospect.waiting.with_noun("entry is", "entries are")} waiting. A hand-out would place {entries(prospect.would_place)}."
+      </p>
+    }
+    if not is_mail_set_up {
+      <p class="alert warning">
+        "The mill has no mail set up, so you have to tell people yourself when a hand-out gives them a day."
       </p>
     }
     <div class="row">

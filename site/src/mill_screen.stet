@@ -24,9 +24,10 @@ view MillScreen() at "/mill" in Shell {
   live parties = await Server.entries.list()
   live may_load_sample = await Server.sample.may_load()
   live prospects = await Server.waiting_list.prospects()
+  live is_mail_set_up = await Server.waiting_list.is_mail_set_up()
 
   <title>"Run the mill"</title>
-  for prospect in @prospects { <HandOutCard prospect={prospect}/> }
+  for prospect in @prospects { <HandOutCard prospect={prospect} is_mail_set_up={@is_mail_set_up}/> }
   if @current is some(open) {
     <OpenWeekPanel open={open} parties={@parties} my_id={@me.id} key={open.week.monday}/>
   } else {
