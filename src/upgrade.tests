@@ -3,7 +3,7 @@
 // and then Monday. They were the only entry in three draws, and the last was for March 8's week.
 // Cy and Di were both named Upper Grove.
 import test_tabs
-import server/scenarios { wait }
+import server/scenarios { checkpoint, wait }
 import ../share/week { march, week_of }
 import ./account { signed_in }
 import ./draws { draw_week }
@@ -11,6 +11,7 @@ import ./earning { olives_of, replay_of, result_of }
 import ./giving_back { give_back }
 import ./hand_outs { place_cy_and_di }
 import ./harvests { enter }
+import ./late_mail { mails }
 import ./main { play_on }
 import ./names { is_taken, rename }
 import ./timetables { Cast, card }
@@ -76,12 +77,17 @@ test "a day from a draw that went by first choices can be given back, and had ag
   })
 }
 
+// `folder` has the files that were in data/.
+fn play_on_folder(folder: [(Str, [u8])], scene: fn()) {
+  paths = folder.map(((name, _)) => "data/{name}")
+  play_on(List.filled_by(paths.size, at => (paths[at][..], folder[at].1)), scene)
+}
+
 // The last version that had no waiting lists saved this, by playing `after_the_draw`.
 const drawn_before_lists = embed "../test/drawn_before_lists/"
 
 test "a week that was drawn before there were waiting lists has one" {
-  paths = drawn_before_lists.map(((name, _)) => "data/{name}")
-  play_on(List.filled_by(paths.size, at => (paths[at][..], drawn_before_lists[at].1)), () => {
+  play_on_folder(drawn_before_lists, () => {
     wait(48h)
     cast = Cast {
       manager: signed_in("manager"),
@@ -96,5 +102,21 @@ test "a week that was drawn before there were waiting lists has one" {
 
     expect list_seen_by(cast.gus) == ["cy:", "di:", "ed flo:"]
     place_cy_and_di(cast)
+  })
+}
+
+// The last version that mailed no days saved this, by handing Cy Tuesday in `after_the_draw`.
+const handed_out_before_mail = embed "../test/handed_out_before_mail/"
+
+test "a hand-out that an earlier version made mails nobody, even at the next one" {
+  play_on_folder(handed_out_before_mail, () => {
+    since = checkpoint()
+    wait(48h)
+    di = signed_in("di")
+    expect card(di, "Tuesday")[0] == "8:00 AM|cy|600 kg"
+    rank_spare(di, [:wednesday])
+    expect mails(since).is_empty()
+    expect signed_in("manager").send(Server.waiting_list.hand_out(march(8))) == 1
+    expect mails(since) == ["di: Wednesday, Mar 10 at 8:00 AM"]
   })
 }
