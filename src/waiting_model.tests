@@ -2,11 +2,12 @@
 // shares no code with it. The model notes who holds each kilo of each day.
 import calls { Edit, Seen }
 import time { TimeOfDay }
-import server/scenarios { TestClient, kill, start, wait }
+import server/scenarios { TestClient, checkpoint, kill, set_peer, start, wait }
 import ../share/draw { Slot }
 import ../share/entry { Entry, Ranking }
 import ../share/week { Weekday, at_hour, march }
 import ./earning { olives_of }
+import ./late_mail { mails }
 import ./model { is_accepted }
 import ./removals { removed }
 import ./timetables { after_the_draw }
@@ -47,6 +48,7 @@ type Step =
   | next_day
   | disable_and_enable(Who)
   | restart
+  | break_or_mend_mail
 
 type Steps = List<Step> where it.size <= 3
 
@@ -59,6 +61,9 @@ type Model {
   yeses: List<Who> = [],
   history: List<Text> = [],
   today: Int = 6,  // of March
+  is_mail_down: Bool = false,
+  unsent: List<(Who, Weekday, Text)> = [],
+  sent: List<Text> = [],
 }
 
 fn new_model() -> Model {
@@ -114,6 +119,7 @@ fn Model.give_back(edit self, who: Who) -> Bool {
 
   @yeses.retain(other => other.party != who.party)
   @spare_days.retain((other, _) => other.party != who.party)
+  @unsent.retain(((other, _, _)) => other.party != who.party)
   @list.push(who.party)
   @history.push("{who.party} gave {day.name}")
   true
@@ -135,11 +141,27 @@ fn Model.place(edit self, party: Str) -> Bool {
       if run < kilos { continue }
       for taken in kilo + 1 - kilos..=kilo { @holders[Int(day)][taken] = party }
       @history.push("{party} got {day.name}")
+      @write_to(party, day, @time_of(day, kilo + 1 - kilos))
       return true
     }
   }
 
   false
+}
+
+fn Model.write_to(edit self, party: Str, day: Weekday, at: TimeOfDay) {
+  clock =
+    "{(at.hour + 11) % 12 + 1}:{at.minute.zero_pad(2)} {if at.hour < 12 { "AM" } else { "PM" }}"
+  for who in growers_in(party) {
+    @unsent.push((who, day, "{who.name}: {day.label}, Mar {8 + Int(day)} at {clock}"))
+  }
+}
+
+fn Model.send_mail(edit self) {
+  if @is_mail_down { return }
+  for (_, day, text) in replace(edit @unsent, []) {
+    if @today < 8 + Int(day) { @sent.push(text) }
+  }
 }
 
 // Each run of kilos that has one holder, with when it begins and how long it is.
@@ -204,6 +226,11 @@ fn take_step(edit model: Model, edit mill: Mill, step: Step) {
       kill()
       start([])
     }
+    :break_or_mend_mail => {
+      model.is_mail_down = not model.is_mail_down
+      set_peer("smtp", if model.is_mail_down { :down } else { :ok }, optional: true)
+      wait(15m)
+    }
   }
 }
 
@@ -220,7 +247,13 @@ fn compare(model: Model, growers: [TestClient]) {
     "{party_in(move.entry)} {if event.deed is :gave_back(_) { "gave" } else { "got" }} {move.day.name}"
   }))
 
+  largest_free = Weekday.all.map(day => {
+    model.runs(day).filter(run => run.0 == "").map(run => run.2).max() else 0
+  })
+
   for who in Who.all {
+    place = growers[Int(who)].send(Server.timetables.one(march(8))).summary.waiting_place
+    expect place is none or place?.largest_free == largest_free
     expected = model.day_of(who.party).map(day => {
       (day, model.time_of(day, model.holders[Int(day)].find(who.party) else panic("it's theirs")))
     })
@@ -238,12 +271,15 @@ test "a week after its draw agrees with a plain model" (rounds: [(Who, Liking, S
     }
 
     var model = new_model()
+    since = checkpoint()
     drawn = cast.gus.send(Server.draws.one(march(8)))
     wait(5 * 24h, jumps: 1)
     for (who, liking, steps) in rounds {
       for step in [Step.give_back(who), :all_rank(liking)] + steps + [Step.hand_out] {
         take_step(edit model, edit mill, step)
         compare(model, mill.growers)
+        model.send_mail()
+        expect mails(since) == model.sent.sorted_by(text => text.cut(':').0)
       }
     }
 
