@@ -4,17 +4,27 @@ import time { TimeOfDay }
 import unicode
 import ../share/draw { Draw }
 import ../share/entry { Entry }
+import ../share/history { Event }
 import ../share/week { Week, Weekday }
 import ../share/wording
-import ./lineup { Lineup }
+import ./lineup { Lineup, Spot }
 
 pub data LateDay { week: Week, entry: Entry, day: Weekday, arrival: TimeOfDay }
 
 // What the hand-out at `event_at` in the history gave the grower. It's none once they've given that
 // back, even if a later one has placed them again.
 pub fn given(drawn: Draw, standing: Lineup, event_at: Int, grower_id: Str) -> LateDay? {
-  last_move_at = standing.history
-    .find_last_where(event => event.deed.moves().any(move => move.entry.has_grower(grower_id)))
+  claim (result is not none)
+    == (is_last_move(standing, event_at, grower_id)
+      and standing.find(grower_id) is some(at)
+      and standing.spots[at].stretch is not none)
+  claim if result is some(news) {
+    standing.find(grower_id) is some(at) and is_about(news, drawn, standing.spots[at])
+  }
+
+  last_move_at = standing.history.find_last_where(
+    event => event.deed.moves().any(move => move.entry.has_grower(grower_id))
+  )
   if last_move_at != event_at { return none }
 
   spot = standing.spots[standing.find(grower_id) else panic("only those in the jar are moved")]
@@ -47,10 +57,39 @@ fn names(entry: Entry, mailed: [Text]) -> Text {
   locale.list(shares.map(share => on_one_line(share.name)))
 }
 
-// Growers choose their own names. A line break in one could add a line that reads as the mill's, and
-// some mailboxes refuse other control characters.
+// Growers choose their own names. A line break in one could add a line that reads as the mill's,
+// and some mailboxes refuse other control characters.
 fn on_one_line(name: Str) -> Text {
   var plain = ""
-  for c in name.chars { plain.push_char(if "{c}".has_controls() { ' ' } else { c }) }
+  for c in name.chars {
+    plain.push_char(if "{c}".has_controls() { ' ' } else { c })
+  }
+
   unicode.words(plain).join(" ")
+}
+
+// ## What the claims mean
+
+pub spec fn moves_grower(event: Event, grower_id: Str) -> Bool {
+  match event.deed {
+    :gave_back(move) => move.entry.has_grower(grower_id)
+    :handed_out(hand_out) => hand_out.placed.any(move => move.entry.has_grower(grower_id))
+  }
+}
+
+pub spec fn is_last_move(standing: Lineup, event_at: Int, grower_id: Str) -> Bool {
+  0 <= event_at < standing.history.size
+    and moves_grower(standing.history[event_at], grower_id)
+    and every later in event_at + 1..standing.history.size {
+      not moves_grower(standing.history[later], grower_id)
+    }
+}
+
+// It has the spot's entry, its day and the time at which its stretch starts.
+pub spec fn is_about(news: LateDay, drawn: Draw, spot: Spot) -> Bool {
+  spot.stretch is some(stretch)
+    and news.week == drawn.week
+    and news.entry == spot.entry
+    and news.day == stretch.day
+    and news.arrival == drawn.time_after(stretch.day, stretch.start)
 }

@@ -63,6 +63,11 @@ pub fn send_letters() {
 }
 
 fn send(mailer: Mailer, site_url: Href, job: jobs.Job<Letter>) {
+  // With a second recipient, a grower would see their partner's address.
+  claim before mail.try_send_smtp_if(_, _, sent, _, _, _) {
+    sent.to.size == 1 and sent.cc.is_empty() and last still_due(job.value) returned some(_)
+  }
+
   letter = job.value
   news = still_due(letter) else return
   message = with Intl = messages.English {} {
@@ -75,7 +80,14 @@ fn send(mailer: Mailer, site_url: Href, job: jobs.Job<Letter>) {
   }
 
   // A relay can be slow, so this asks again just before the mail is complete.
-  jobs.require_sent(mail.try_send_smtp_if(mailer.relay, job.idempotency_key, message, confirm: () => still_due(letter) is not none))
+  jobs.require_sent(
+    mail.try_send_smtp_if(
+      mailer.relay,
+      job.idempotency_key,
+      message,
+      confirm: () => still_due(letter) is not none,
+    )
+  )
 }
 
 // A letter is due until its day is given back or begins.

@@ -2,8 +2,11 @@
 // changes follow a draw. Nothing runs this code.
 import time
 import ../share/draw { Draw }
+import ../share/history { Move }
 import ../share/placing { Turn, fruit_of, fruit_on }
 import ../share/week { Capacities, Weekday }
+import ./late_day
+import ./late_day { is_about, is_last_move, moves_grower }
 import ./lineup
 import ./lineup { Lineup, Spot, has_asked_for }
 import ./lineup_rules
@@ -154,7 +157,107 @@ pub proof fn nobody_is_passed_over(drawn: Draw, was: Lineup, now: Lineup) {
   }
 }
 
+// ## Mail
+
+// Straight after a change, a grower only has news of it if it was a hand-out, and the news is of
+// the day and time that it gave their entry, which had none.
+pub proof fn news_is_from_a_hand_out(
+  drawn: Draw,
+  was: Lineup,
+  now: Lineup,
+  user_id: Str,
+  grower_id: Str,
+) {
+  require is_allowed(drawn, was, now, user_id) and has_one_spot(was.spots, grower_id)
+  claim if late_day.given(drawn, now, was.history.size, grower_id) is some(news) {
+    lineup_rules.is_hand_out(was, now) and any at in 0..was.spots.size {
+      was.spots[at].entry.has_grower(grower_id)
+        and was.spots[at].stretch is none
+        and is_about(news, drawn, now.spots[at])
+    }
+  }
+}
+
+// However late a mail goes out, no change in between can alter its news. It can only end it.
+pub proof fn news_never_changes(
+  drawn: Draw,
+  was: Lineup,
+  now: Lineup,
+  user_id: Str,
+  at: Moment,
+  event_at: Int,
+  grower_id: Str,
+) {
+  require is_allowed(drawn, was, now, user_id) and lineup_rules.keeps_history(was, now, at)
+  require event_at < was.history.size
+  claim if late_day.given(drawn, now, event_at, grower_id) is some(news) {
+    late_day.given(drawn, was, event_at, grower_id) == news
+  }
+
+  if is_last_move(now, event_at, grower_id) {
+    prove every i in 0..was.history.size {
+      moves_grower(now.history[i], grower_id) == moves_grower(was.history[i], grower_id)
+    }
+
+    prove is_last_move(was, event_at, grower_id)
+    prove if now.history.get(was.history.size) is some(event) { not moves_grower(event, grower_id) }
+    others_leave_a_spot_alone(drawn, was, now, user_id, grower_id)
+  }
+}
+
+// The rules see to it that nobody is in a draw twice.
+spec fn has_one_spot(spots: [Spot], grower_id: Str) -> Bool {
+  every later in 0..spots.size {
+    every at in 0..later {
+      not (spots[at].entry.has_grower(grower_id) and spots[later].entry.has_grower(grower_id))
+    }
+  }
+}
+
 // ## Lemmas
+
+proof fn others_leave_a_spot_alone(
+  drawn: Draw,
+  was: Lineup,
+  now: Lineup,
+  user_id: Str,
+  grower_id: Str,
+) {
+  require is_allowed(drawn, was, now, user_id)
+  require if now.history.get(was.history.size) is some(event) { not moves_grower(event, grower_id) }
+  claim if now.find(grower_id) is some(later) {
+    was.find(grower_id) is some(at)
+      and was.spots[at].entry == now.spots[later].entry
+      and was.spots[at].stretch == now.spots[later].stretch
+  }
+
+  later = now.find(grower_id) else return
+  if now.history.get(was.history.size)?.deed is some(:gave_back(_)) {
+    gone = was.find(user_id) else return
+    prove not was.spots[gone].entry.has_grower(grower_id)
+    prove later < was.spots.size - 1
+    prove every i in 0..was.spots.size - 1 {
+      now.spots[i] == was.spots[if i < gone { i } else { i + 1 }]
+    }
+
+    prove every i in gone + 1..was.spots.size { now.spots[i - 1] == was.spots[i] }
+    prove was.find(grower_id) == if later < gone { later } else { later + 1 }
+  } else {
+    prove now.spots.size == was.spots.size
+      and every i, spot in was.spots { now.spots[i].entry == spot.entry }
+    prove was.find(grower_id) == later
+    event = now.history.get(was.history.size) else return
+    :handed_out(hand_out) = event.deed else return
+    planned = was.after_hand_out(drawn.on_offer(event.on))
+    prove planned[later].stretch == now.spots[later].stretch
+    if was.spots[later].stretch is none and now.spots[later].stretch is some(stretch) {
+      move = Move { entry: was.spots[later].entry, day: stretch.day }
+      prove was.placed_in(now.spots).has(move)
+      prove hand_out.placed.has(move)
+      prove moves_grower(event, grower_id)
+    }
+  }
+}
 
 proof fn days_only_fill(turns: [Turn], at: Int, later: Int) {
   require 0 <= at < later <= turns.size

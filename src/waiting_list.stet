@@ -147,6 +147,10 @@ export mutation hand_out(
 ) -> Int {
   claim if succeeds { is_dated(old db, db, monday, zone.to_local(now).date) }
 
+  // Its mail is only queued, so it can't wait for the relay, or tell whether there is one.
+  claim never uses network
+  claim never uses settings
+
   (drawn, today) = (draws.of_week(db, monday), zone.to_local(now).date)
   standing = db.lineup_of(monday, drawn)
   spots = standing.after_hand_out(drawn.on_offer(today))

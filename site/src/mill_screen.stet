@@ -27,7 +27,9 @@ view MillScreen() at "/mill" in Shell {
   live is_mail_set_up = await Server.waiting_list.is_mail_set_up()
 
   <title>"Run the mill"</title>
-  for prospect in @prospects { <HandOutCard prospect={prospect} is_mail_set_up={@is_mail_set_up}/> }
+  for prospect in @prospects {
+    <HandOutCard prospect={prospect} is_mail_set_up={@is_mail_set_up}/>
+  }
   if @current is some(open) {
     <OpenWeekPanel open={open} parties={@parties} my_id={@me.id} key={open.week.monday}/>
   } else {
