@@ -14,7 +14,7 @@
 
 .offers {
   display: grid;
-  grid-template-columns: repeat(auto-fill, minmax(11.5rem, 1fr));
+  grid-template-columns: repeat(auto-fill, minmax(var(--offer-width, 11.5rem), 1fr));
   gap: .5rem;
 }
 
