@@ -82,7 +82,7 @@ test "a mailbox that refuses holds up nobody, not even a partner, and is tried a
   after_the_draw(cast => {
     rank_for_cy_and_di(cast)
     rank_for_partners(cast)
-    refusal: PeerResponse = :status(each(550, 552, 450))
+    refusal: PeerResponse = :status(each(421, 450, 451, 452, 550, 552, 553, 554))
     for name in ["cy", "ed"] {
       set_peer_behavior("smtp", Behavior { response: refusal, path: "{name}@example.com" })
     }
