@@ -2,7 +2,7 @@
 
 A cooperative's weekly lottery for pressing times. Growers estimate their kilos and rank their days, and small harvests agree to share a batch. When the manager closes entries, olives come out of a painted jar one by one, and each entry takes its best remaining day. Whoever misses the best day that the jar could have given them gets an extra olive next time. Everyone then sees when to pick, and can replay the draw to see why.
 
-Entries that got no day go on a waiting list, where they rank spare days. A grower who can't use their day gives it back, and the manager hands out the free room in the order of the list. The timetable shows each week as it stands now, with all that has happened since its draw.
+Entries that got no day go on a waiting list, where they rank spare days. A grower who can't use their day gives it back, and the manager hands out the free room in the order of the list. Growers who get a day that way are mailed it. The timetable shows each week as it stands now, with all that has happened since its draw.
 
 NOTES.md has the rules, and the questions that are still open.
 
@@ -46,6 +46,11 @@ Nobody can take a name that another account has, ignoring capitals and spaces. *
 - Nobody saves spare days or a yes to giving back for someone else. They're only cleared when the entry is placed or gives back its day.
 - The history is only added to. Each giving back and hand-out is in it, with its time, its entries and their days. The manager's name there is only tested.
 
+**Proved about the mail after a hand-out:**
+- The day and arrival time that are looked up for a mail are those that its hand-out gave the grower's entry. No later change can alter them, and none are found once the day has been given back. That takes it that the draw has nobody twice. Queuing a mail for the right growers and hand-out, and putting it into words, are only tested.
+- A mail is only begun if that lookup has just found a day, and it's addressed to one person.
+- A hand-out can't use the network or read the mail settings, which the compiler checks. So it never waits for a mail.
+
 **Proved for the functions that make a draw:**
 - A lone grower's choices are their ranking, in its order. Partners' are the days that all of them ranked, by the sum of their places, with a tie going to the earlier day. So a day is never tried after one that they all like less.
 - An entry's olives are the exact average of its growers'. When the next olive is chosen, each entry holds as many of the tickets as it has parts of an olive. That the draw's order follows those tickets is only tested.
@@ -57,7 +62,7 @@ Nobody can take a name that another account has, ignoring capitals and spaces. *
 - These proofs take one call at a time, and cover the exports that the file lists. That's all of them but those for signing in, passwords, managing people and loading the sample. They don't cover how long a reply takes, or a panic.
 - The compiler checks that any other export, even a new one, can only read its caller's own ranking. Loading the sample is let off, since it makes draws. It can't stop one from testing an exact guess at another's.
 
-**Checked by the compiler about email addresses:** no export about weeks, harvests, partners or draws can look up an account, so none can put an address in a reply or a refusal. That includes one that's added to those files later. The exports for accounts and people are only tested.
+**Checked by the compiler about email addresses:** no export about weeks, harvests, partners or draws can learn more of an account than whether it's enabled, so none can put an address in a reply or a refusal. That includes one that's added to those files later. The exports for accounts and people are only tested, and so is that a mail's text has nobody's address.
 
 **Checked on every change,** which is refused if it breaks one, and tested, but not proved:
 - Nobody gets a partner without agreeing. The proofs above take the saved partners as they find them.
@@ -68,6 +73,8 @@ Nobody can take a name that another account has, ignoring capitals and spaces. *
 **Only tested:**
 - That fair requests are accepted and saved as they were sent, that a grower is shown every request to be partners that still stands, that saying no ends a request, and that leaving a batch ends the partnership. Generated seasons are played on the server and on a plain model.
 - That fair spare days, givings back and hand-outs are accepted, that a spare day has to be on offer and big enough when it's ranked, that partners' spare days are put in order as in the draw, and that the manager's count is what a hand-out then places. Generated weeks are played on the server and on a plain model, which notes who holds each kilo of each day.
+- That each placed grower is mailed, apart from sample and disabled ones, and that mail is kept through outages, refusals, restarts and crashes until its day begins. The same model says who is mailed what. **A mail can arrive twice,** if the server stops or the relay hangs just as it's taken. Both copies have the same id, so many mailboxes show one.
+- That an earlier version's hand-outs mail nobody. A scene runs on such data, in test/handed_out_before_mail.
 - That a week which an earlier version drew has its waiting list. A scene runs on such data, in test/drawn_before_lists.
 - That a day can't be ranked once its picking day has begun, and that the manager is told which days a late draw loses.
 - That a draw follows the plan that's on the manager's screen. The proofs are about the saved one.
@@ -82,7 +89,7 @@ The draw's random numbers come from the server, and the replay shows its record.
 
 ## Finding your way
 - share/ has the lottery's own logic, which both sides use. Start with placing.stet and olives.stet.
-- src/ is the server. state.stet has the data and its rules, access.stet says who may see what, draws.stet makes the draw, waiting_list.stet and lineup.stet have what comes after it, and privacy.stet proves that rankings stay hidden.
+- src/ is the server. state.stet has the data and its rules, access.stet says who may see what, draws.stet makes the draw, waiting_list.stet and lineup.stet have what comes after it, late_mail.stet mails a hand-out's days, and privacy.stet proves that rankings stay hidden.
 - site/ is the page, which starts in site/src/app.stet.
 
 The page uses Stet's look, data tables, sortable list, tabs, dialogs, toasts, tooltips and icons. It leaves out the combobox, since choosing a partner means comparing a few harvests' kilos and olives side by side, and menus, since no row has more than two buttons. The timetable's days, its waiting list and its history are plain lists, and not data tables, since they're laid out for printing and their order is the point. The history gives dates, since a relative time would be wrong on paper.
@@ -96,4 +103,4 @@ For a hosting service, run `stet release --verify --target x86_64-linux-gnu` and
 - DATA is the folder that it saves in, which has to be on a disk that lasts. After the first start, set DATA_THERE=1, so that it won't start empty if that disk is missing. Back it up with `out/backup --from FOLDER --to NEW_FOLDER`, and never with cp.
 - ADMIN_EMAIL and ADMIN_PASSWORD add a manager. Use an address that's yours, since its mail can reset the password. If no manager can sign in, a new address adds another.
 - TZ is the mill's time zone, such as Europe/Rome, which decides when a day has begun.
-- SMTP is the mail relay's HOST:PORT, and SMTP_LOGIN is user:password@HOST if it needs a login. MAIL_FROM is the sender's address, and SITE_URL is where a mail's links lead.
+- SMTP is the mail relay's HOST:PORT, and SMTP_LOGIN is user:password@HOST if it needs a login. MAIL_FROM is the sender's address, and SITE_URL is where a mail's links lead. Without them, nobody can join, and the manager's screen says that she has to tell people of a hand-out herself.
