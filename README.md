@@ -20,7 +20,9 @@ Nobody can take a name that another account has, ignoring capitals and spaces. *
 
 ## How sure the rules are
 
-**Proved for every mutation,** including any that's added later. The server also checks each of these on every change. They're about the changes that this version makes, so draws that were saved earlier aren't checked again.
+The proofs cover the changes that this version makes, so draws that were saved earlier aren't checked again. **The names on a draw or in its history, the clock time that a grower is told to arrive, and all that the page shows are only tested.**
+
+**Proved for every change that anyone can make,** including kinds that are added later. The server also checks these each time.
 - A saved draw is never changed, rerun or removed. Only a manager plans a week or draws one.
 - No day in a draw has more fruit than its plan allows, and nobody is in a draw twice.
 - Each entry took the first of its choices that still had room for all its fruit, and waited only if none had. Nobody has a day that they didn't rank.
@@ -28,27 +30,28 @@ Nobody can take a name that another account has, ignoring capitals and spaces. *
 - The entries that were left out of the jar are exactly those that were short of a batch.
 - Only a manager can change someone else's name.
 
-**Proved in the same way, except for loading the sample.** That's any change in which a manager draws in a mill that has no weeks. It's checked, when it runs, to have only made-up growers.
+**Proved in the same way, except for loading the sample.** A manager can only load it in a mill that has no weeks, and the server then checks that all of its growers are made up.
 - A draw is of the open week, has its plan, and closes it.
 - A draw has everyone who was still entered and nobody else, each with the kilos, ranking and olives that were saved for them.
-- While a week is open, a harvest only goes if its grower withdraws it, or if a removal is saved with its kilos and the manager who did it. That stays until the grower enters again, and no longer. A draw lists each such removal once. So everyone who entered and didn't withdraw is on its record exactly once.
+- Everyone who entered and didn't withdraw is on the draw's record exactly once. If a manager removed their harvest and they didn't enter again, it says so, with the kilos and who did it. **Canceling a week throws its entries away with no trace,** even if the same week is then opened again and drawn.
 - Partners are in a draw as one entry, with nobody else, so they're placed together or wait together.
-- A grower who gets their entry's best possible day goes back to one olive, and one who misses it gains exactly one. Nothing else changes anyone's olives. So an olive is only gained by losing, to an entry that came out earlier, a ranked day that could have held the batch.
+- A grower who gets their entry's best possible day goes back to one olive, and one who misses it gains exactly one. Nothing else changes anyone's olives. So an olive is only gained when an earlier entry has taken room that this one wanted and could have had. Nothing checks that the fruit is real.
 - Nobody enters or changes kilos or days for someone else, though a manager can remove a harvest. A newcomer can't enter.
 - No account gets a name that counts as the same as another's. Which spellings count as the same is only tested.
 - Nobody's yes to a partner is saved by someone else, apart from the sample's growers'.
 
-**Proved for every mutation after a draw,** and checked on every change. src/promises.stet has the claims about what the rules add up to.
-- Only a manager hands out. A hand-out goes down the list in order, and each entry takes the earliest free room for all its fruit, on the first of its spare days that's on offer and has any. An entry is only left waiting if none had room at its turn. The others keep their places and spare days, and a hand-out that places nobody isn't saved.
-- An entry keeps its day and its stretch of that day until all of its growers, apart from the sample's, have said to give it back. That can't happen once the day has begun. It then goes to the end of the list, with no spare days. Turning a stretch into an arrival time is only tested.
-- Each of the jar's entries is in the week once, with the draw's partners and kilos. No two share any of a day's hours, and no day has more fruit than the draw offered. That takes it that the draw itself overfilled no day, which is proved for this version's draws.
-- A late entry only gets a day that all of its real growers ranked as a spare one, and whose picking day hadn't begun by the hand-out's date. Today's hand-out and giving back are dated by the server's time zone.
-- Nobody saves spare days or a yes to giving back for someone else. They're only cleared when the entry is placed or gives back its day.
-- The history is only added to. Each giving back and hand-out is in it, with its time, its entries and their days. The manager's name there is only tested.
+**Proved for every change after a draw,** and checked each time. The claims are in src/state.stet and src/promises.stet.
+- Only a manager hands out. A hand-out goes down the list in order, and each entry takes the earliest free room for all its fruit, on the first of its spare days that's on offer and has any. An entry is only left waiting if none had room at its turn. The others keep their places and spare days, and a hand-out that places nobody isn't saved. The order of partners' combined spare days is only tested.
+- An entry keeps its day, and its part of that day, until all of its real growers have said to give it back. It then goes to the end of the list, with no spare days. A day that has begun can't be given back.
+- Each of the jar's entries is in the week once, with the draw's partners and kilos. No two hold the same part of a day, and no day has more fruit than the draw offered. For an earlier version's draw, this assumes that the draw itself overfilled no day.
+- A late entry only gets a day that all of its real growers ranked as a spare one, and whose picking day hadn't begun by the hand-out's date. Hand-outs and givings back are dated by the server's time zone.
+- Only a grower can change their own spare days, or their own yes to giving back. Both are cleared when the entry is placed or gives back its day.
+- The history is only added to. Each giving back and hand-out is in it, with its time, its entries and their days.
 
 **Proved about the mail after a hand-out:**
-- The day and arrival time that are looked up for a mail are those that its hand-out gave the grower's entry. No later change can alter them, and none are found once the day has been given back. That takes it that the draw has nobody twice. Queuing a mail for the right growers and hand-out, and putting it into words, are only tested.
-- A mail is only begun if that lookup has just found a day, and it's addressed to one person.
+- Looking up what a hand-out gave a grower can only find the day and time that it gave their entry, whatever has happened since. It finds nothing once that day has been given back. For an earlier version's draw, this assumes that nobody is in it twice.
+- **That a mail says what that lookup found, goes to the right grower, and stops once its day is given back or begins, is only tested.**
+- Each mail is addressed to one person, with nobody in Cc.
 - A hand-out can't use the network or read the mail settings, which the compiler checks. So it never waits for a mail.
 
 **Proved for the functions that make a draw:**
@@ -59,8 +62,8 @@ Nobody can take a name that another account has, ignoring capitals and spaces. *
 **Proved about rankings before the draw,** in src/privacy.stet:
 - To anyone but its grower and their partners, a ranking makes no difference to any reply or refusal. That includes the manager, someone who has asked to be a partner, and someone who has left the batch.
 - To a partner, its order makes no difference. **A partner can find out which days are in it,** by ranking every day themselves. If it has one day, that's all of it. They also keep what they learned if they leave.
-- These proofs take one call at a time, and cover the exports that the file lists. That's all of them but those for signing in, passwords, managing people and loading the sample. They don't cover how long a reply takes, or a panic.
-- The compiler checks that any other export, even a new one, can only read its caller's own ranking. Loading the sample is let off, since it makes draws. It can't stop one from testing an exact guess at another's.
+- These proofs take one call at a time, so it's only tested that no call saves a copy of a ranking where others can see it. They don't cover how long a reply takes, or a panic.
+- They leave out the calls for signing in, passwords, managing people, the mail warning and loading the sample. The compiler checks that those, and any new call, can only read the caller's own ranking, though one could still test an exact guess at another's. Loading the sample is exempt, since it makes draws.
 
 **Checked by the compiler about email addresses:** no export about weeks, harvests, partners or draws can learn more of an account than whether it's enabled, so none can put an address in a reply or a refusal. That includes one that's added to those files later. The exports for accounts and people are only tested, and so is that a mail's text has nobody's address.
 
@@ -83,7 +86,7 @@ Nobody can take a name that another account has, ignoring capitals and spaces. *
 - That an older draw's result and replay still say what they did. A scene runs on data that such a version saved, in test/old_data.
 - That nothing sent to a grower depends on another's email address. A scene of their calls and refusals is played twice, with different addresses.
 - That the page fits a phone and a desktop with the longest names.
-- Who may use each route, arrival times, accounts, and all that the page shows, including how a draw's record becomes a grower's result.
+- Who may use each route, accounts, and how a draw's record becomes a grower's result.
 
 The draw's random numbers come from the server, and the replay shows its record. Whoever runs the server has to be trusted not to tamper with either, or to restore an old backup.
 
