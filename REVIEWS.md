@@ -1,5 +1,34 @@
 # Reviews
 
+## 2027-01-09, again, at 7d1c85f
+Two small bugs, both in what the page shows. I found no wrong draw, no leak and no lost data. No code has changed since the review below, so its bugs still stand. This one looked mostly at accounts, partners, the replay and a real browser.
+
+### Bugs, worst first
+1. **A name that runs right to left scrambles the text after it, in the replay and the history.**
+   - Input: "حسن منصور" enters 400 kg. Bo enters 350 kg, under a name that ends in the invisible U+202E. Draw, and look at the replay in Chromium. A scene's text doesn't show it, but its screenshot does.
+   - Right answer: each name, and then its kilos, with nobody else's name changed. SPEC.md has growers "replay the draw to understand their result", and any member may choose these names.
+   - What it did: the first heading had "400" to the left of the Arabic name and "kg" to its right. Bo's kilos read "gk 053". When Bo, gus and hal all waited, the replay listed them as "Bolah ;sug ;". When Bo had Monday and gave it back, the history read ".8 raM ,yadnoM kcab evag". Renaming him afterwards doesn't help, since a draw keeps its names.
+2. **Searching a table for what it shows can find nothing.**
+   - Input: with one newcomer and one disabled account, search People for "waiting" or "disabled". Or search Order of the draw for "3rd".
+   - Right answer: the row that shows that word, as with "grower" or "waits".
+   - What it did: found no rows, so People said "No results" while someone was waiting. "newcomer" finds them, but that word isn't on the screen.
+
+### For the owner to decide
+I saw each of these. They follow the written rules, but could hurt someone.
+- **A second click on "Let in" can make a stranger a manager.** If their row stays put, "Make manager" takes that button's place, and it asks for no confirmation. Two clicks 0.7 s apart did it, though a quick double click didn't. Any manager can disable the others, read every address and draw.
+- **A disabled manager's invitations still work.** Max invited Rosa as a manager, and was then disabled. Rosa's link still let her in, and she disabled the first manager. People lists the invitation, but not who sent it.
+- **A partner who leaves just before the draw costs the other their week.** Flo left Ed, so both were out of the jar, and neither could join the waiting list, though the day that they wanted stayed empty. Ed wasn't mailed, and his result only says that he had too little. It says the same if a manager disabled Flo.
+- **Nothing can be shut or freed after a draw.** If the press breaks down, the plan can't be changed, so that day stays on offer for hand-outs. A grower who was disabled after the draw also kept her 400 kg of Monday, while Di waited for that room.
+- **A late draw tells nobody.** One at 23:00 on Saturday gave Ann Monday, with picking on Sunday, and mailed nothing. The ticket asks for that, but it's the same short notice that it mends for hand-outs.
+- **Partners aren't told when their only shared day is lost.** Ed ranked Monday and Tuesday, and Flo Monday and Wednesday. On Sunday their card still gave Monday as the day that they share, and said that the draw would try it. Ed's only warning was about his own Monday, which left him Tuesday. They waited, with Tuesday and Wednesday empty.
+
+### What I tried
+- **Accounts:** inviting a member, a newcomer and someone who was already invited; joining while invited; withdrawn and expired links; a reset link across a disabling; and restarts with ADMIN_EMAIL naming a demoted manager, a disabled one or a newcomer. In 30 races between two managers who demoted or disabled each other, one was always left. In 30 between entering and being disabled, no harvest stayed.
+- **Data, on the built server:** malformed arguments, one idempotency key from two people, a second server on the same folder, and a file cut short, altered or missing. It refused to start on damaged data, except for a killed server's file that was cut short. That lost its last changes, with a line in the log.
+- **Seven draws of 500 growers, against a model of my own:** every day, arrival time and olive agreed, and the order fitted the odds. In Chromium, each screen that I timed for that mill opened in under a second.
+- **In Chromium:** double clicks, a half-typed time, Back after signing out, and saving a form once someone else has signed in on that browser.
+- **In scenes:** reordering days by mouse and by keyboard; a harvest and spare days open at once; reloading in the middle of a form; two managers editing the plan; the form for a new week left open for 13 days; a third partner; eight languages and two far time zones; and narrow and dark screens.
+
 ## 2027-01-09, at e8e6d7f
 Two small bugs. I found no wrong draw, hand-out or mailed day, no leak and no lost data.
 
