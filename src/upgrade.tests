@@ -2,7 +2,7 @@
 // went by first choices. Ann and Bo were partners with 200 kg each, and ranked a 300 kg Saturday
 // and then Monday. They were the only entry in three draws, and the last was for March 8's week.
 // Cy and Di were both named Upper Grove.
-import test_tabs
+import test_tabs { css }
 import server/scenarios { checkpoint, wait }
 import ../share/week { march, week_of }
 import ./account { signed_in }
@@ -11,9 +11,11 @@ import ./earning { olives_of, replay_of, result_of }
 import ./giving_back { give_back }
 import ./hand_outs { place_cy_and_di }
 import ./harvests { enter }
+import ./invitations { accept, asked_to_disable, put_out }
 import ./late_mail { mails }
 import ./main { play_on }
 import ./names { is_taken, rename }
+import ./people { id_of }
 import ./timetables { Cast, card }
 import ./waiting_list { list_seen_by, rank_spare }
 import ./weeks
@@ -118,5 +120,45 @@ test "a hand-out that an earlier version made mails nobody, even at the next one
     expect mails(since).is_empty()
     expect signed_in("manager").send(Server.waiting_list.hand_out(march(8))) == 1
     expect mails(since) == ["di: Wednesday, Mar 10 at 8:00 AM"]
+  })
+}
+
+// The last version that didn't note who sent an invitation saved this. Max is a second manager, and
+// Rosa has been invited as a third. Cy is named "Elif Aydın", and Di "ELIF AYDIN". Ann, named
+// "حسن منصور", and Bo, whose name ends in U+202E, got March 8 in a draw, and Bo gave it back.
+const invited_before_senders = embed "../test/invited_before_senders/"
+const rosas_code = "e4d7220e7fce462552717c636365878n"
+
+fn play_before_senders(scene: fn()) {
+  play_on_folder(invited_before_senders, () => {
+    wait(48h)
+    scene()
+  })
+}
+
+test "an invitation with no known sender still works, even once a grower is disabled" {
+  play_before_senders(() => {
+    manager = signed_in("manager")
+    expect not asked_to_disable("cy").has_text(css("dialog"), "invitation")
+    put_out(manager, id_of(manager, "cy"), each(:disable, :demote))
+    expect accept(rosas_code) and signed_in("rosa").send(Server.account.me()).role is :manager
+  })
+}
+
+test "an invitation with no known sender goes when any manager is put out" {
+  play_before_senders(() => {
+    manager = signed_in("manager")
+    expect asked_to_disable("max").has_text(css("dialog"), "1 invitation will be withdrawn")
+    put_out(manager, id_of(manager, "max"), each(:disable, :demote))
+    expect not accept(rosas_code)
+  })
+}
+
+test "an invitation with no known sender belongs to whoever sends it again" {
+  play_before_senders(() => {
+    manager = signed_in("manager")
+    manager.send(Server.people.invite("rosa", "rosa@example.com", :manager))
+    put_out(manager, id_of(manager, "max"), :disable)
+    expect manager.send(Server.people.list()).any(person => person.name == "rosa")
   })
 }
