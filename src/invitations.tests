@@ -1,4 +1,5 @@
 // What becomes of a manager's invitations when they stop being one.
+import tasks
 import test_tabs { BrowserTab, css }
 import server/scenarios { TestClient, anonymous, checkpoint, kill, start }
 import ./account { mailed_code, signed_in }
@@ -82,5 +83,115 @@ test "the question before disabling a manager counts their invitations, if they 
     expect office.has_text(css("dialog"), "2 invitations will be withdrawn")
     office.click(css("dialog button", text: "Disable"))
     expect office.texts(css("tbody td:first-child")) == ["cy", "di", "max", "Mill manager"]
+  })
+}
+
+test "an invitation that's sent as its sender is put out doesn't outlast them" {
+  play(() => {
+    (manager, (max, max_id), how) =
+      (signed_in("manager"), invited("max", :manager), each(Removal.disable, :demote))
+    inviting = Server.people.invite("rosa", "rosa@example.com", :manager)
+    simulate(only: [], () => {
+      _ = tasks.all(() => max.post_call(inviting), () => put_out(manager, max_id, how))
+      expect names_in_people() == ["Mill manager", "max"]
+    })
+  })
+}
+
+// ## A plain model
+
+// A guest who accepts as a manager goes on to invite people and put them out, like the others.
+type Guest = ann | bo | cy
+
+// Each number picks one of those who could take that part.
+type Step =
+  | invite(by: u8, Guest, as_manager: Bool)
+  | accept(link: u8)
+  | put_out(by: u8, whom: u8, Removal)
+  | bring_back(by: u8, whom: u8)
+
+// It has a sender until it's accepted, and only the latest link works.
+data Account { name: Text, role: Role, is_disabled: Bool = false, sender: Text?, link: Text = "" }
+
+data Model { accounts: List<Account>, links: List<Text> = [] }
+
+fn Model.members(self) -> List<Text> {
+  @accounts.filter(it => it.sender is none).map(it => it.name)
+}
+
+fn Model.managers(self) -> List<Text> {
+  @accounts
+    .filter(it => it.sender is none and it.role is :manager and not it.is_disabled)
+    .map(it => it.name)
+}
+
+fn pick(choices: [Text], number: u8) -> Text? { choices.get(Int(number) % max(1, choices.size)) }
+
+fn try_link(edit model: Model, link: Str) {
+  at = model.accounts.find_where(it => it.sender is not none and it.link == link)
+  expect accept(link) == (at is not none)
+  if at is some(found) { model.accounts[found].sender = none }
+}
+
+fn take_step(edit model: Model, step: Step) {
+  match step {
+    :invite(by, guest, as_manager) => {
+      if model.members().has(guest.name) { return }
+      sender = pick(model.managers(), by) else panic("a manager is always left")
+      role = if as_manager { Role.manager } else { Role.grower }
+      link = invite(signed_in(sender), guest.name, role)
+      model.accounts.retain(it => it.name != guest.name)
+      model.accounts.push(Account { name: guest.name, role, sender, link })
+      model.links.push(link)
+    }
+    :accept(number) => try_link(edit model, pick(model.links, number) else return)
+    :put_out(by, whom, _) | :bring_back(by, whom) => {
+      actor = pick(model.managers(), by) else panic("a manager is always left")
+      name = pick(model.members().filter(other => other != actor), whom) else return
+      at = model.accounts.find_where(it => it.name == name) else panic("that's a member")
+      manager = signed_in(actor)
+      id = id_of(manager, name)
+      if step is :put_out(_, _, how) {
+        put_out(manager, id, how)
+        match how {
+          :disable => model.accounts[at].is_disabled = true
+          :demote => model.accounts[at].role = :grower
+        }
+      } else {
+        manager.send(Server.people.set_disabled(id, false))
+        manager.send(Server.people.set_role(id, :manager))
+        model.accounts[at] = Account { name, role: :manager, sender: none }
+      }
+    }
+  }
+}
+
+type Steps = List<Step> where it.size <= 4
+
+test "an invitation lasts just as long as whoever sent it last is an enabled manager" (
+  rounds: [(u8, Guest, Steps); 3],
+) {
+  set_time_limit(3m)
+  play(() => {
+    _ = invited("max", :manager)
+    var model = Model {
+      accounts: ["manager", "max"].map(name => Account { name, role: :manager, sender: none }),
+    }
+
+    for (by, guest, steps) in rounds {
+      for step in [Step.invite(by, guest, true)] + steps {
+        take_step(edit model, step)
+        managers = model.managers()
+        model.accounts.retain(it => it.sender is none or managers.any(name => it.sender == name))
+
+        listed = signed_in(managers[0]).send(Server.people.list())
+        expect listed.map(it => (it.email, it.is_invited, it.is_disabled)).sorted()
+          == model.accounts
+            .map(it => ("{it.name}@example.com", it.sender is not none, it.is_disabled))
+            .sorted()
+      }
+    }
+
+    for link in copy model.links { try_link(edit model, link) }
   })
 }
