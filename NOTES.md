@@ -12,6 +12,7 @@ Who may see and do what:
 - A **newcomer** has joined, and sees nothing of the mill until the manager lets them in.
 - A **grower** enters, changes and withdraws their own harvest, and agrees to or leaves a partnership. They see who has entered, with their kilos and olives, and every finished draw, with its timetable, waiting list and history. They rank their own spare days, and give back their own day.
 - A **manager** is a grower who also plans a week, cancels it or draws it, hands out its free room, and lets people in. Only a manager sees email addresses.
+- No invitation works once its sender has stopped being an enabled manager.
 - Nobody joins, is invited or is renamed under a name that another account has, ignoring capitals and spaces.
 
 The draw:
@@ -61,6 +62,8 @@ Before the draw:
 - Growers pick on the day before they press. A day's hours are shared out by weight, in the order of the draw, and arrival times are rounded down to a quarter of an hour.
 - Accounts that already share a name keep it, and can change its capitals and spaces. One that leaves it can't take it back.
 - A name is held by a newcomer, a disabled account, an invitation until it's withdrawn, and a sample grower. A manager can only free one by withdrawing an invitation. Someone who is joining only learns that it's taken once they've given their mailed code.
+- An invitation belongs to whoever sent it last. Disabling a manager, or making them a grower, withdraws all of theirs that haven't been accepted, whatever the role and even if they've expired. The confirmation says how many, and any that they send while it's open go too. Enabling or promoting them again brings none back.
+- An invitation from before senders were noted goes when any manager is next disabled or demoted. Until then it works, even if its sender had been put out already.
 - A manager whom ADMIN_EMAIL adds is named "Mill manager", with a number after it if that's taken.
 - A manager can load sample growers while the mill has no weeks. They have no accounts, and say yes to any partner.
 - Disabling an account removes its harvest from the open week, and changes nothing in a drawn one. Once enabled, the grower is told so on their first screen, and may enter again, which clears the removal.

@@ -189,6 +189,10 @@ test "an invitation lasts just as long as whoever sent it last is an enabled man
           == model.accounts
             .map(it => ("{it.name}@example.com", it.sender is not none, it.is_disabled))
             .sorted()
+        for person in listed {
+          name = person.email.cut('@').0
+          expect person.invitation_count == model.accounts.count(it => it.sender == name)
+        }
       }
     }
 

@@ -7,6 +7,7 @@ import calls
 import fields { Fields }
 import server/backend { After, Staff, Tx }
 import server/members
+import server/members { Member }
 import server/password_reset
 import ./account
 import ./account { UserName }
@@ -46,12 +47,16 @@ pub data Person {
   is_invited: Bool,
   is_disabled: Bool,
   may_change: Bool,
+
+  // How many would be withdrawn if they were disabled or made a grower.
+  invitation_count: Int,
 }
 
 pub Person is Fields
 
 export query list(staff: Staff) -> List<Person> {
-  database.members().list().items.map(member => Person {
+  everyone = database.members().list().items
+  everyone.map(member => Person {
     id: member.id,
     name: account.name_of(database.state(), member.id),
     email: member.name,
@@ -59,6 +64,7 @@ export query list(staff: Staff) -> List<Person> {
     is_invited: member.invited,
     is_disabled: member.disabled,
     may_change: member.id != staff.id,
+    invitation_count: invitations_of(database.state(), everyone, member).size,
   })
 }
 
@@ -82,6 +88,7 @@ Invitation is backend.Change {
     member = password_reset.invite(edit tx, @email, members.as_staff(staff), database)
     members.set_role(edit tx, member.id, @role.rank(), members.as_staff(staff), database)
     account.set_name(edit db, member.id, @name)
+    db.inviters.put(member.id, tx.user_id)
   }
 }
 
@@ -89,6 +96,25 @@ Invitation is backend.Change {
 export mutation withdraw(staff: Staff, edit db: State, edit tx: Tx, id: Text) {
   members.withdraw_invitation(edit tx, id, members.as_staff(staff), database)
   db.names.remove(id)
+  db.inviters.remove(id)
+}
+
+// The ids of those whom a manager was the last to invite, and who haven't accepted. An invitation
+// with no known sender could be any manager's, so it counts for each.
+fn invitations_of(db: State, everyone: [Member], sender: Member) -> List<Text> {
+  if sender.invited or roles.with_rank(sender.role) is not :manager { return [] }
+  everyone
+    .filter(guest => guest.invited and (db.inviters.get(guest.id) else sender.id) == sender.id)
+    .map(guest => guest.id)
+}
+
+// Otherwise someone who has been put out could still bring in a manager. It goes by their role, so
+// call it before lowering that.
+fn withdraw_invitations_of(staff: Staff, edit db: State, edit tx: Tx, id: Str) {
+  sender = tx.members.get(id) else fail calls.not_found()
+  for guest_id in invitations_of(db, tx.members.list().items, sender) {
+    withdraw(staff, edit db, edit tx, guest_id)
+  }
 }
 
 // This only raises a newcomer, so a press from an old screen can't demote anyone.
@@ -99,11 +125,12 @@ export mutation let_in(staff: Staff, edit _db: State, edit tx: Tx, id: Text) {
   }
 }
 
-export mutation set_role(staff: Staff, edit _db: State, edit tx: Tx, id: Text, role: Role) {
+export mutation set_role(staff: Staff, edit db: State, edit tx: Tx, id: Text, role: Role) {
   if role is :newcomer {
     fail calls.invalid("To keep someone out, disable their account.")
   }
 
+  if role is not :manager { withdraw_invitations_of(staff, edit db, edit tx, id) }
   members.set_role(edit tx, id, role.rank(), members.as_staff(staff), database)
 }
 
@@ -117,6 +144,7 @@ export mutation set_disabled(
   is_disabled: Bool,
 ) {
   if is_disabled {
+    withdraw_invitations_of(staff, edit db, edit tx, id)
     members.disable(edit tx, id, members.as_staff(staff), database)
     harvest = db.harvests.get(id) else return
     db.remove_harvest(id)

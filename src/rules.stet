@@ -19,6 +19,12 @@ pub fn new_names_are_free(before: State, after: State) -> Bool {
   })
 }
 
+pub fn only_own_invitations(before: State, after: State, tx: Tx) -> Bool {
+  after.inviters.all_changes(before.inviters, (_, _, now) => {
+    is_manager(tx) and (now is none or now == tx.user_id)
+  })
+}
+
 // Loading the sample enters and draws for made-up growers, and touches no real one.
 pub fn is_all_sample(after: State) -> Bool {
   after.proposals.size() + after.removals.size() == 0

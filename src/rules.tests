@@ -35,6 +35,18 @@ test "nobody takes another's name" {
     == "nobody takes another's name"
 }
 
+test "nobody invites in another's name" {
+  var before = State {}
+  before.inviters.put("cy", "max")
+  expect broken_rule(before, "boss", db => db.inviters.put("cy", "boss")) == ""
+  expect broken_rule(before, "boss", db => db.inviters.remove("cy")) == ""
+
+  rule = "nobody invites in another's name"
+  expect broken_rule(before, "boss", db => db.inviters.put("di", "max")) == rule
+  expect broken_rule(before, "ann", db => db.inviters.put("di", "ann")) == rule
+  expect broken_rule(before, "ann", db => db.inviters.remove("cy")) == rule
+}
+
 test "only a manager plans a week" {
   expect broken_rule(State {}, "boss", db => db.open_week = week_of(8)) == ""
   expect broken_rule(State {}, "ann", db => db.open_week = week_of(8)).contains("plans a week")

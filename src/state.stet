@@ -56,6 +56,9 @@ pub type State {
   // By user id. Show these to others, and not email addresses.
   pub names: store.Table<Text, UserName, store.InMemory, NameIndexes> = store.Table(),
 
+  // By user id, the manager who last invited them. Older invitations have no row.
+  pub inviters: store.Table<Text, Text> = store.Table(),
+
   // The week that's taking entries.
   pub open_week: Week? = none,
 
@@ -102,6 +105,7 @@ pub State is saved_state.Stored {
     // A new table won't compile until it's listed here, as a reminder to give it a rule.
     State {
       names: _,
+      inviters: _,
       open_week,
       harvests: _,
       rankings: _,
@@ -115,6 +119,10 @@ pub State is saved_state.Stored {
     own_name = rules.only_own_name(before, after, tx)
     kept_names = tx.keeps_rule("only a manager names someone else", own_name)
     proved require kept_names
+
+    own_invitations = rules.only_own_invitations(before, after, tx)
+    kept_inviters = tx.keeps_rule("nobody invites in another's name", own_invitations)
+    proved require kept_inviters
 
     is_manager = rules.is_manager(tx)
     kept_plans =

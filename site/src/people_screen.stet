@@ -75,7 +75,7 @@ view PersonButtons(person: Person) {
         class="small ghost"
         aria-label="Disable {person.email}"
         on.click={
-          detail = "They'll be signed out, and any harvest that they've entered will be removed. The draw's record will say that you removed it."
+          detail = "They'll be signed out, and any harvest that they've entered will be removed. The draw's record will say that you removed it.{withdrawals(person)}"
           if await dialog.confirm(
             "Disable {person.name}?",
             detail,
@@ -90,6 +90,12 @@ view PersonButtons(person: Person) {
       </button>
     }
   </div>
+}
+
+// A sentence to add to the question before someone stops being a manager.
+fn withdrawals(person: Person) -> Text {
+  if person.invitation_count == 0 { return "" }
+  " {person.invitation_count.with_noun("invitation", "invitations")} will be withdrawn."
 }
 
 view RoleButton(person: Person) {
