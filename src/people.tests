@@ -74,3 +74,29 @@ test "only a manager lets someone in, and doing it late demotes nobody" with sce
     expect bo.send(Server.account.me()).role is :manager
   })
 }
+
+fn role_of(user: TestClient) -> Role { user.send(Server.account.me()).role }
+
+test "letting someone in takes a click, but making them a manager or a grower asks first"
+    with scenarios, test_tabs {
+  play(() => {
+    (abe, office) = (joined("abe"), signed_in("manager").open_tab("/people"))
+    office.click("Let abe@example.com in")
+    expect role_of(abe) is :grower
+
+    for (was, role, detail) in [
+      (Role.grower, Role.manager, "read every address, draw, and disable the other managers"),
+      (Role.manager, Role.grower, "no longer"),
+    ] {
+      office.click("Make abe@example.com a {role.name}")
+      expect role_of(abe) == was and office.is_visible("Make abe a {role.name}?")
+      expect office.has_text(css("dialog"), detail)
+      if each(true, false) { office.click("Cancel") } else { office.press("escape") }
+      expect role_of(abe) == was and office.count(css("dialog")) == 0
+
+      office.click("Make abe@example.com a {role.name}")
+      office.click(css("dialog button", text: "Make {role.name}"))
+      expect role_of(abe) == role
+    }
+  })
+}
