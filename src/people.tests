@@ -1,5 +1,5 @@
 import test_tabs { css, open_tab }
-import server/scenarios { TestClient, anonymous, becomes_true, checkpoint }
+import server/scenarios { TestClient, anonymous, becomes_true, checkpoint, wait }
 import ./account { join_by_form, joined, mailed_code, signed_in }
 import ./main { play }
 import ./people
@@ -98,5 +98,42 @@ test "letting someone in takes a click, but making them a manager or a grower as
       office.click(css("dialog button", text: "Make {role.name}"))
       expect role_of(abe) == role
     }
+  })
+}
+
+// This finds a row's buttons by itself, so it covers any that are added later.
+test "no clicks on someone's row change who is a manager, until a question is answered"
+    with scenarios, test_tabs {
+  play(() => {
+    (manager, _) = (signed_in("manager"), joined("abe"))
+    (id, role) = (id_of(manager, "abe"), each(Role.newcomer, :grower, :manager))
+    if role is not :newcomer { manager.send(Server.people.set_role(id, role)) }
+    manager.send(Server.people.set_disabled(id, each(false, true)))
+
+    office = manager.open_tab("/people")
+    for _ in 0..3 {
+      buttons = "button[aria-label*='abe@example.com']"
+      office.click(css("{buttons}:nth-child({each(1..=office.count(css(buttons)))})"))
+      everyone = manager.send(Server.people.list())
+      expect everyone.any(it => it.id == id and it.role is :manager) == (role is :manager)
+      if office.count(css("dialog")) > 0 { return }
+    }
+  })
+}
+
+test "a yes is to the person and the role that were asked about, whatever has changed since"
+    with scenarios, test_tabs {
+  play(() => {
+    (was, role) = each((Role.grower, Role.manager), (Role.manager, Role.grower))
+    ((abe, abe_id), (bo, _), (max, _)) =
+      (invited("abe", was), invited("bo", was), invited("max", :manager))
+    office = signed_in("manager").open_tab("/people")
+    office.click("Make abe@example.com a {role.name}")
+
+    // That moves Abe's row, and turns his button into its opposite.
+    max.send(Server.people.set_role(abe_id, role))
+    wait(5s)
+    office.click(css("dialog button", text: "Make {role.name}"))
+    expect role_of(abe) == role and role_of(bo) == was
   })
 }
