@@ -62,6 +62,7 @@ Before the draw:
 - Growers pick on the day before they press. A day's hours are shared out by weight, in the order of the draw, and arrival times are rounded down to a quarter of an hour.
 - Accounts that already share a name keep it, and can change its capitals and spaces. One that leaves it can't take it back.
 - A name is held by a newcomer, a disabled account, an invitation until it's withdrawn, and a sample grower. A manager can only free one by withdrawing an invitation. Someone who is joining only learns that it's taken once they've given their mailed code.
+- "Make manager" and "Make grower" ask first, by name, and the first says what a manager can do. A yes gives the role that was asked about, even if someone else has changed it meanwhile. "Let in" takes one click.
 - An invitation belongs to whoever sent it last. Disabling a manager, or making them a grower, withdraws all of theirs that haven't been accepted, whatever the role and even if they've expired. The confirmation says how many, and any that they send while it's open go too. Enabling or promoting them again brings none back.
 - An invitation from before senders were noted goes when any manager is next disabled or demoted. Until then it works, even if its sender had been put out already.
 - A manager whom ADMIN_EMAIL adds is named "Mill manager", with a number after it if that's taken.

@@ -41,9 +41,13 @@ fn names_in_people() -> List<Text> {
 }
 
 // Returns the manager's screen, with the question open.
-pub fn asked_to_disable(name: Str) -> BrowserTab {
+pub fn asked_to(how: Removal, name: Str) -> BrowserTab {
   office = signed_in("manager").open_tab("/people")
-  office.click("Disable {name}@example.com")
+  office.click(match how {
+    :disable => "Disable {name}@example.com"
+    :demote => "Make {name}@example.com a grower"
+  })
+
   office
 }
 
@@ -69,20 +73,21 @@ test "a manager's invitations go when they're put out, and don't come back with 
   })
 }
 
-test "the question before disabling a manager counts their invitations, if they have any" {
+test "the question before putting a manager out counts their invitations, if they have any" {
   play(() => {
     (manager, (max, _)) = (signed_in("manager"), invited("max", :manager))
+    (how, yes) = each((Removal.disable, "Disable"), (Removal.demote, "Make grower"))
     expect accept(invite(max, "cy"))
     for sender in [copy max, copy manager] { _ = invite(sender, "di") }
-    expect not asked_to_disable("max").has_text(css("dialog"), "invitation")
+    expect not asked_to(how, "max").has_text(css("dialog"), "invitation")
 
     _ = invite(max, "ann", :manager)
-    expect asked_to_disable("max").has_text(css("dialog"), "1 invitation will be withdrawn")
+    expect asked_to(how, "max").has_text(css("dialog"), "1 invitation will be withdrawn")
     _ = invite(max, "bo")
-    office = asked_to_disable("max")
+    office = asked_to(how, "max")
     expect office.has_text(css("dialog"), "2 invitations will be withdrawn")
-    office.click(css("dialog button", text: "Disable"))
-    expect office.texts(css("tbody td:first-child")) == ["cy", "di", "max", "Mill manager"]
+    office.click(css("dialog button", text: yes))
+    expect office.texts(css("tbody td:first-child")).sorted() == ["Mill manager", "cy", "di", "max"]
   })
 }
 

@@ -32,6 +32,7 @@ test "a manager invites another, demotes them, and disables them" with scenarios
     ann = signed_in("ann")
     expect ann.send(Server.people.list()).size == 2
     office.click("Make ann@example.com a grower")
+    office.click(css("dialog button", text: "Make grower"))
     expect ann.send(Server.people.list()) fails e and e.kind is :forbidden
     office.click("Disable ann@example.com")
     office.click(css("dialog button", text: "Disable"))
@@ -90,7 +91,7 @@ test "letting someone in takes a click, but making them a manager or a grower as
     ] {
       office.click("Make abe@example.com a {role.name}")
       expect role_of(abe) == was and office.is_visible("Make abe a {role.name}?")
-      expect office.has_text(css("dialog"), detail)
+      expect office.has_text(css("dialog"), detail) and office.is_focused("Cancel")
       if each(true, false) { office.click("Cancel") } else { office.press("escape") }
       expect role_of(abe) == was and office.count(css("dialog")) == 0
 

@@ -11,7 +11,7 @@ import ./earning { olives_of, replay_of, result_of }
 import ./giving_back { give_back }
 import ./hand_outs { place_cy_and_di }
 import ./harvests { enter }
-import ./invitations { accept, asked_to_disable, put_out }
+import ./invitations { Removal, accept, asked_to, put_out }
 import ./late_mail { mails }
 import ./main { play_on }
 import ./names { is_taken, rename }
@@ -139,7 +139,7 @@ fn play_before_senders(scene: fn()) {
 test "an invitation with no known sender still works, even once a grower is disabled" {
   play_before_senders(() => {
     manager = signed_in("manager")
-    expect not asked_to_disable("cy").has_text(css("dialog"), "invitation")
+    expect not asked_to(:disable, "cy").has_text(css("dialog"), "invitation")
     put_out(manager, id_of(manager, "cy"), each(:disable, :demote))
     expect accept(rosas_code) and signed_in("rosa").send(Server.account.me()).role is :manager
   })
@@ -147,9 +147,9 @@ test "an invitation with no known sender still works, even once a grower is disa
 
 test "an invitation with no known sender goes when any manager is put out" {
   play_before_senders(() => {
-    manager = signed_in("manager")
-    expect asked_to_disable("max").has_text(css("dialog"), "1 invitation will be withdrawn")
-    put_out(manager, id_of(manager, "max"), each(:disable, :demote))
+    (manager, how) = (signed_in("manager"), each(Removal.disable, :demote))
+    expect asked_to(how, "max").has_text(css("dialog"), "1 invitation will be withdrawn")
+    put_out(manager, id_of(manager, "max"), how)
     expect not accept(rosas_code)
   })
 }

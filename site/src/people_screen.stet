@@ -112,10 +112,24 @@ view RoleButton(person: Person) {
     <button
       class="small ghost"
       aria-label="Make {person.email} a {role.name}"
-      on.click={await Server.people.set_role(person.id, role)}
+      on.click={await ask_and_set_role(person, role)}
     >
       "Make {role.name}"
     </button>
+  }
+}
+
+// The row may change while the question is open, so this goes by the arguments that it was given.
+fn ask_and_set_role(person: Person, role: Role) {
+  detail = if role is :manager {
+    "A manager can read every address, draw, and disable the other managers, including you."
+  } else {
+    "They'll no longer be able to run the mill or manage people.{withdrawals(person)}"
+  }
+
+  question = "Make {person.name} a {role.name}?"
+  if await dialog.confirm(question, detail, "Make {role.name}", is_destructive: true) {
+    await Server.people.set_role(person.id, role)
   }
 }
 
