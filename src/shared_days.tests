@@ -1,10 +1,10 @@
 // What partners are told about the days that they have in common.
-import calls { Edit }
+import calls { Edit, Seen }
 import test_tabs { BrowserTab, css }
 import server/scenarios { TestClient, wait }
-import ../share/week { Capacities, Plan, Weekday, march, usual_plan }
+import ../share/week { Capacities, Capacity, Plan, Weekday, march, usual_plan }
 import ./account { signed_in }
-import ./draws { draw_week }
+import ./draws { day_of, draw_week }
 import ./earning { result_of }
 import ./harvests { enter }
 import ./main { play }
@@ -89,5 +89,62 @@ test "partners on the waiting list aren't promised a spare day that's lost" {
       "It's too late to pick for Monday or Tuesday.",
       "You and your partners have no spare day in common that's still on offer, so you can't be given one.",
     ]
+  })
+}
+
+// What the manager leaves of a day, for a batch of 400 kg.
+table Room | kilos: Capacity {
+  shut     | 0
+  short    | 399
+  exact    | 400
+  ample    | 1_000
+}
+
+// Ed ranks Monday to Wednesday, and Flo leaves out one of them at most. Nobody else enters.
+test "the card gives just the shared days that the draw can, and says why not the rest" (
+  rooms: [Room; 3],
+  left_out: Weekday,
+  days_later: u8,
+) {
+  set_time_limit(3m)
+  play(() => {
+    eds_days: List<Weekday> = [:wednesday, :monday, :tuesday]
+    (ed, _) = partners(eds_days, eds_days.filter(day => day != left_out))
+    change_capacities(rooms.map(room => room.kilos) + [0, 0, 0, 1_000])
+    today = 6 + Int(days_later) % 4
+    wait((today - 1) * 24h, jumps: 1)
+
+    tab = ed.open_tab("/")
+    (listed, warnings) = (days_on(tab), warnings_on(tab))
+    for at, room in rooms {
+      day = Weekday.all[at]
+      reason = match room {
+        _ if day == left_out => none
+        :shut => some("shut")
+        _ if 8 + at - 1 <= today => some("too late")
+        :short => some("won't fit")
+        else => none
+      }
+
+      told = warnings.filter(text => text.contains(day.label))
+      expect if reason is some(why) {
+        told.size == 1 and told[0].contains(why)
+      } else {
+        told.is_empty()
+      }
+
+      expect listed.has("{day.label}, Mar {8 + at}") == (day != left_out and reason is none)
+    }
+
+    manager = signed_in("manager")
+    open = manager.send(Server.weeks.current()) else panic("it's open")
+    manager.send(Server.draws.make(Seen.of(open.week), open.lost_days))
+    given = day_of(manager.send(Server.draws.one(march(8))), "ed")
+    expect warnings.any(text => text.contains("can't be placed")) == (given is none)
+    expect if given is some(day) {
+      listed.any(text => text.starts_with(day.label))
+    } else {
+      listed.is_empty()
+    }
   })
 }
