@@ -50,6 +50,7 @@ Before the draw:
 - Two parties become one when every grower in both has said yes. Anyone can say no, or leave later. A request lapses when one of its growers leaves, withdraws, joins other partners or gets enough for a batch. Until then they all see it and can say no, even while they have too much fruit to say yes.
 - Up to ten growers share a batch, with no more than the week's largest day can hold. If the plan shrinks under them they stay partners, and each can bring less but not more. Partnerships last for one draw.
 - Partners enter as one, so they see the days that they have in common, from Monday to Sunday. One who ranks every day can find out all of another's days, and if there's only one, that's the whole ranking. The page says so where a grower asks or agrees.
+- Their card lists the shared days that a draw could give them today, and says why each of the others is out: it's shut, its picking day has begun, or it's too small for their batch, whichever comes first in that list. If none is left, it warns that they can't be placed and should add a day.
 - Each partner ranks for themselves. Their entry has the days that all of them ranked, ordered by the sum of their places, with a tie going to the earlier day.
 - Partners' average isn't rounded. With one olive and two they have an olive and a half, and exactly those odds.
 - A small harvest that finds no partners stays out of the jar, which isn't a miss.
@@ -74,7 +75,7 @@ The waiting list:
 - Every drawn week has one, however old the draw. It starts with the entries that were in the jar and got no day, in the order that their olives came out.
 - A grower on it may rank, change or clear their spare days, which start empty. Each has to be on offer and big enough for the whole entry, though it may be full. One that stops being on offer is skipped, and has to be taken off at their next change. An entry that has a day can't rank any.
 - While they rank, each day that they can add gives the kilos of its largest free stretch, or says that it's full.
-- Partners' spare days combine as in the draw, so they have none until each has ranked. Sample growers don't count in that, and an entry of only sample growers never ranks or gives back.
+- Partners' spare days combine as in the draw, so they have none until each has ranked. Their card only gives those that are still on offer, and warns if that's none. Sample growers don't count in that, and an entry of only sample growers never ranks or gives back.
 - Every grower sees the list, with each entry's kilos and combined spare days. Once no day that's on offer could hold an entry, its growers are told that they wait for another week.
 - A grower may give back their day, after confirming, until that pressing day begins in the server's time zone. Partners keep theirs until all have said so. Until then only they see who has, and each can change their mind. The entry joins the end of the list, with no spare days.
 - Nobody answers for a disabled partner. The spare days and the yes that they had given still count, and without those their partners wait until the account is enabled.

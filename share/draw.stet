@@ -6,7 +6,7 @@ import ./entry { Entry, Share }
 import ./olives { Misses }
 import ./placing
 import ./placing { Turn }
-import ./week { Capacities, Kilos, Week, Weekday }
+import ./week { Capacities, Kilos, Plan, Week, Weekday }
 
 // The day that an entry has to get, or else it gains an olive.
 pub type OliveRule = first_choice | best_possible_day
@@ -97,12 +97,17 @@ pub fn Draw.misses_after(self, turn: Turn, share: Share) -> Misses {
 // Why an entry couldn't have had a day even if it had come out first.
 pub type Obstacle = shut | too_late | too_small
 
+// `offered` is the plan's capacity, or 0 once the day is no longer on offer.
+pub fn obstacle_to(kilos: Int, day: Weekday, plan: Plan, offered: Int) -> Obstacle? {
+  if kilos <= offered { return none }
+  if plan.capacity(day) == 0 { return :shut }
+  if offered == 0 { :too_late } else { :too_small }
+}
+
 // This is none for a day that was possible, and in older draws, where it made no difference.
 pub fn Draw.obstacle(self, entry: Entry, day: Weekday) -> Obstacle? {
-  offered = @capacities[Int(day)]
-  if @olive_rule is :first_choice or entry.kilos() <= offered { return none }
-  if @week.plan.capacity(day) == 0 { return :shut }
-  if offered == 0 { :too_late } else { :too_small }
+  if @olive_rule is :first_choice { return none }
+  obstacle_to(entry.kilos(), day, @week.plan, @capacities[Int(day)])
 }
 
 // The day's hours are shared out by weight, in the order of the draw, to the quarter of an hour.

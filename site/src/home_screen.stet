@@ -46,7 +46,7 @@ view HomeScreen() at "/" in Shell {
         }
         <HarvestCard open={open} saved={@estimate} key={open.week.monday}/>
         if @partnership is some(partnership) {
-          <PartnersCard week={open.week} partnership={partnership} my_id={@me.id}/>
+          <PartnersCard open={open} partnership={partnership} my_id={@me.id}/>
         }
         <HowItWorks misses={@misses}/>
       </div>

@@ -3,15 +3,18 @@ import calls
 import icons { Icon }
 import locale
 import widgets/dialog
+import ../../share/draw { Obstacle, obstacle_to }
 import ../../share/entrant { Party }
-import ../../share/week { Week }
+import ../../share/week { Week, Weekday }
 import ../../share/wording
 import ../../src/partners { Candidate, Partnership }
+import ../../src/weeks { OpenWeek }
 
-pub view PartnersCard(week: Week, partnership: Partnership, my_id: Str) {
+pub view PartnersCard(open: OpenWeek, partnership: Partnership, my_id: Str) {
+  live week = open.week
   live party = partnership.party
   live partners = @party.growers.filter(grower => grower.id != my_id)
-  live shortfall = week.plan.smallest_batch - @party.kilos()
+  live shortfall = @week.plan.smallest_batch - @party.kilos()
 
   <section class="card stack" aria-label="Partners">
     <header class="row">
@@ -19,7 +22,7 @@ pub view PartnersCard(week: Week, partnership: Partnership, my_id: Str) {
         <h2>"Find partners"</h2>
       } else {
         <h2>"Pressing with {locale.list(@partners.map(grower => grower.name))}"</h2>
-        <LeaveButton week={week}/>
+        <LeaveButton week={@week}/>
       }
     </header>
     if @shortfall > 0 {
@@ -31,8 +34,8 @@ pub view PartnersCard(week: Week, partnership: Partnership, my_id: Str) {
         "Together you have {wording.kilos(@party.kilos())} and {wording.olives(@party.olives())}. You'll be placed together or wait together."
       </p>
     }
-    if not @partners.is_empty() { <SharedDays week={week} partnership={partnership}/> }
-    <Candidates week={week} partnership={partnership} my_id={my_id} is_short={@shortfall > 0}/>
+    if not @partners.is_empty() { <SharedDays open={open} partnership={partnership}/> }
+    <Candidates week={@week} partnership={partnership} my_id={my_id} is_short={@shortfall > 0}/>
   </section>
 }
 
@@ -50,25 +53,44 @@ view LeaveButton(week: Week) {
   </button>
 }
 
-view SharedDays(week: Week, partnership: Partnership) {
-  live days = partnership.shared_days
-  live too_small = @days.filter(day => week.plan.capacity(day) < partnership.party.kilos())
+view SharedDays(open: OpenWeek, partnership: Partnership) {
+  live possible = days_with(none, open, partnership)
 
-  if @days.is_empty() {
-    <p class="alert danger">
-      "You have no day in common, so you can't be placed. Talk it over, and add a day that suits you all."
-    </p>
-  } else {
+  if not @possible.is_empty() {
     <h3>"The days you share"</h3>
     <ul class="shared-days" aria-label="Shared days">
-      for day in @days key day { <li class="badge">{wording.day(week, day)}</li> }
+      for day in @possible key day { <li class="badge">{wording.day(open.week, day)}</li> }
     </ul>
     <p class="muted">
       "The draw tries the day that you like best between you first. Nobody sees that order until then."
     </p>
   }
-  if not @too_small.is_empty() {
-    <p class="alert warning">"Your batch won't fit on {wording.any_of(@too_small)}."</p>
+  for obstacle in [Obstacle.too_late, :shut, :too_small] key obstacle {
+    lost = days_with(obstacle, open, partnership)
+    if not lost.is_empty() { <p class="alert warning">{why_out(obstacle, lost)}</p> }
+  }
+  if @possible.is_empty() {
+    which = if partnership.shared_days.is_empty() { "day" } else { "other day" }
+    <p class="alert danger">
+      "You have no {which} in common, so you can't be placed. Talk it over, and add a day that suits you all."
+    </p>
+  }
+}
+
+// The shared days that would have this obstacle in a draw made today.
+fn days_with(obstacle: Obstacle?, open: OpenWeek, partnership: Partnership) -> List<Weekday> {
+  plan = open.week.plan
+  partnership.shared_days.filter(day => {
+    offered = if open.days_ahead.has(day) { plan.capacity(day) } else { 0 }
+    obstacle_to(partnership.party.kilos(), day, plan, offered) == obstacle
+  })
+}
+
+fn why_out(obstacle: Obstacle, days: [Weekday]) -> Text {
+  match obstacle {
+    :too_late => "It's too late to pick for {wording.any_of(days)}."
+    :shut => "The mill is shut on {locale.list(days.map(day => Text(day.label)))}."
+    :too_small => "Your batch won't fit on {wording.any_of(days)}."
   }
 }
 

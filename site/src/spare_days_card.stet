@@ -52,16 +52,19 @@ view Ranked(week: Week, place: WaitingPlace, own: SpareDays, has_partners: Bool,
 }
 
 view Together(place: WaitingPlace) {
+  live possible = place.entry_days.filter(day => place.offered.has(day))
+
   if not place.yet_to_rank.is_empty() {
     <p class="alert warning">
       "Waiting for {locale.list(place.yet_to_rank)} to rank too. You can only be given a day that you've all ranked."
     </p>
-  } else if place.entry_days.is_empty() {
+  } else if @possible.is_empty() {
+    on_offer = if place.entry_days.is_empty() { "" } else { " that's still on offer" }
     <p class="alert danger">
-      "You and your partners have no spare day in common, so you can't be given one."
+      "You and your partners have no spare day in common{on_offer}, so you can't be given one."
     </p>
   } else {
-    <p>"Together, your spare days are {wording.days(place.entry_days)}."</p>
+    <p>"Together, your spare days are {wording.days(@possible)}."</p>
   }
 }
 
