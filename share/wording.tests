@@ -17,3 +17,30 @@ test "every chance takes the article that goes with how it's said" {
     expect article == if first_word(whole).starts_with("e") { "an" } else { "a" }
   }
 }
+
+// ## Names
+
+// A browser or a mailbox lays out what's between an isolate's two marks by itself, and takes it for
+// one neutral sign in the text around it (Unicode's UAX #9). This puts those parts in brackets.
+// The end of a paragraph ends them too.
+pub fn bracketed(text: Str) -> Text {
+  var shown = "", depth = 0
+  for c in text.chars {
+    if c is '\u{2066}'..='\u{2068}' {
+      shown.push_char(if depth == 0 { '⟦' } else { c })
+      depth += 1
+    } else if c == '\u{2069}' and depth > 0 {
+      depth -= 1
+      shown.push_char(if depth == 0 { '⟧' } else { c })
+    } else {
+      if depth > 0 and c is '\n' | '\r' | '\u{1c}'..='\u{1e}' | '\u{85}' | '\u{2029}' {
+        shown.add("⟧")
+        depth = 0
+      }
+
+      shown.push_char(c)
+    }
+  }
+
+  shown
+}

@@ -29,7 +29,7 @@ pub fn mails(since: Checkpoint) -> List<Text> {
 }
 
 // The subject of the one mail that they have, and then its lines.
-fn mail_to(name: Str, since: Checkpoint) -> List<Text> {
+pub fn mail_to(name: Str, since: Checkpoint) -> List<Text> {
   wait(2s)
   [call] = since.outgoing_calls("MAIL {name}@example.com") else panic("not just one mail")
   [call.header("subject")] + call.body.lines().map(line => Text(line))

@@ -6,6 +6,7 @@ import test_tabs { css }
 import server/scenarios { checkpoint, wait }
 import ../share/week { march, week_of }
 import ./account { signed_in }
+import ./directions { expect_a_readable_record }
 import ./draws { draw_week }
 import ./earning { olives_of, replay_of, result_of }
 import ./giving_back { give_back }
@@ -160,5 +161,13 @@ test "an invitation with no known sender belongs to whoever sends it again" {
     manager.send(Server.people.invite("rosa", "rosa@example.com", :manager))
     put_out(manager, id_of(manager, "max"), :disable)
     expect manager.send(Server.people.list()).any(person => person.name == "rosa")
+  })
+}
+
+test "a draw that was saved earlier reads in order beside its names, and keeps them as they were" {
+  play_before_senders(() => {
+    cy = signed_in("cy")
+    expect_a_readable_record(cy)
+    expect cy.send(Server.draws.one(march(8))).turns[1].entry.shares[0].name == "Bo\u{202e}"
   })
 }

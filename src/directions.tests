@@ -1,0 +1,77 @@
+// Names that run right to left, or that have Unicode's marks for changing direction. A scene can't
+// tell where a letter is drawn, so these read which parts of a text are set apart.
+import test_tabs { css }
+import server/scenarios { TestClient, checkpoint, wait }
+import ../share/week { march }
+import ../share/wording { bracketed }
+import ./draws { draw_week }
+import ./giving_back { give_back }
+import ./late_mail { mail_to }
+import ./main { play, play_in_known_order }
+import ./names { rename }
+import ./partners { agree_with, entered }
+import ./waiting_list { rank_spare }
+import ./weeks { open_usual_week }
+
+with scenarios, test_tabs
+
+const hassan = "حسن منصور"
+
+// In the draw for March 8, Hassan came out before Bo, who has since given back his day.
+pub fn expect_a_readable_record(viewer: TestClient) {
+  tab = viewer.open_tab("/draws/2027-03-08")
+  for heading in ["⟦{hassan}⟧, 400 kg", "Bo, 350 kg"] {
+    tab.click("Next olive")
+    expect tab.texts(css(".story h2")).map(text => bracketed(text)) == [heading]
+  }
+
+  tab.click("Timetable")
+  expect tab.texts(css(`[aria-label="History"] b`)) == ["Bo gave back Monday, Mar 8."]
+}
+
+test "the replay and the history read in order beside any name, which a search still finds" {
+  play_in_known_order(() => {
+    manager = open_usual_week()
+    (ann, bo) = (entered("ann", 400), entered("bo", 350))
+    bos_name = each("Bo\u{202e}", "Bo\u{2069}\u{202e}")
+    rename(ann, hassan)
+    rename(bo, bos_name)
+    drawn = draw_week(manager)
+    give_back(bo)
+    expect_a_readable_record(ann)
+    expect drawn.turns.map(turn => turn.entry.shares[0].name) == [hassan, bos_name]
+
+    for path in ["/people", "/draws/2027-03-08?show=order"] {
+      tab = manager.open_tab(path)
+      for (typed, found) in [
+        (hassan, "⟦{hassan}⟧"),
+        ("\u{2068}{hassan}\u{2069}", "⟦{hassan}⟧"),
+        ("Bo", "Bo"),
+        (bos_name, "Bo"),
+      ] {
+        tab.type(css("input[type=search]"), typed)
+        wait(1s)
+        expect tab.texts(css("tbody td:first-child")).map(text => bracketed(text)) == [found]
+      }
+    }
+  })
+}
+
+test "a partner's name reads forwards beside any other, on the page and in the mail" {
+  (name, shown) = each(("Bo\u{202e}", "Bo"), ("Bo\u{2069}\u{202e}", "Bo"), (hassan, "⟦حسن منصور⟧"))
+  play(() => {
+    manager = open_usual_week()
+    (bo, cy) = (entered("bo", 200, [:monday]), entered("cy", 200, [:tuesday]))
+    agree_with(bo, "cy")
+    agree_with(cy, "bo")
+    rename(bo, name)
+    expect cy.open_tab("/").texts(css(".parties b")).map(text => bracketed(text))
+      == ["{shown} and cy"]
+
+    _ = draw_week(manager)
+    for grower in [copy bo, copy cy] { rank_spare(grower, [:tuesday]) }
+    since = checkpoint()
+    expect manager.send(Server.waiting_list.hand_out(march(8))) == 1
+    expect bracketed(mail_to("cy", since)[9]) == "This message goes to {shown} and cy."
+  })
+}
