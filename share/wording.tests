@@ -1,4 +1,6 @@
 import messages
+import unicode
+import ./entry { Share }
 
 with Intl = messages.English {}
 
@@ -43,4 +45,63 @@ pub fn bracketed(text: Str) -> Text {
   }
 
   shown
+}
+
+const right_to_left_scripts = """
+  Adlm Arab Armi Avst Chrs Cprt Elym Gara Hatr Hebr Hung Khar Lydi Mand Mani Mend Merc Mero Narb Nbat
+  Nkoo Orkh Ougr Palm Phli Phlp Phnx Prti Rohg Samr Sarb Sidt Sogd Sogo Syrc Thaa Yezi
+  """
+
+fn is_direction_mark(c: Char) -> Bool {
+  c is '\u{61c}' | '\u{200f}' | '\u{202a}'..='\u{202e}' | '\u{2066}'..='\u{2069}'
+}
+
+// It has to close each isolate, and have nothing outside them that could reorder other text.
+pub fn keeps_its_order(text: Str) -> Bool {
+  shown = bracketed(text)
+  var is_apart = false
+  for c in shown.chars {
+    if c is '⟦' | '⟧' { is_apart = c == '⟦' }
+    can_reorder = is_direction_mark(c) or right_to_left_scripts.contains(unicode.script(c).label)
+    if can_reorder and not is_apart { return false }
+  }
+
+  not is_apart
+}
+
+expect keeps_its_order("\u{2068}ח\u{202e}\u{2069}, 5")
+
+expect ["ח", "a\u{202e}", "\u{2068}a", "\u{2068}\u{2067}a\u{2069}", "\u{2068}a\nח\u{2069}"].all(
+  text => not keeps_its_order(text)
+)
+
+fn beside_flo(name: Str) -> Text {
+  shares = [Text(name), "Flo"].map(it => {
+    Share { grower_id: it, name: it, kilos: 200, misses: 0, ranking: [:monday] }
+  })
+
+  "By {entry(Entry { shares })}, 400 kg"
+}
+
+fn letters_of(text: Str) -> Text {
+  unicode.split_where(text, c => not unicode.is_letter(c)).join("")
+}
+
+const odd_chars = "Boحד7٧ (\n\t\u{1c}\u{85}\u{2029}\u{61c}\u{200e}\u{200f}\u{202a}\u{202b}\u{202c}\u{202d}\u{202e}\u{2066}\u{2067}\u{2068}\u{2069}"
+
+test "no name reorders the text around it, or loses a letter" (picks: List<u8>) {
+  choices = unicode.char_indices(odd_chars).list()
+  name = picks.map(pick => "{choices[Int(pick) % choices.size].1}").join("")
+  line = beside_flo(name)
+  expect keeps_its_order(line) and line.ends_with(" and Flo, 400 kg")
+  expect letters_of(line) == "By{letters_of(name)}andFlokg"
+
+  // A name that's in two parts would have them from left to right, whatever its own direction.
+  expect bracketed(line).split_text("⟦").list().size <= 2
+}
+
+test "nor does any one character" {
+  for code in 0..0x2_0000 {
+    expect keeps_its_order(beside_flo("{Char.of(code) else continue}"))
+  }
 }

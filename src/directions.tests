@@ -1,15 +1,16 @@
 // Names that run right to left, or that have Unicode's marks for changing direction. A scene can't
 // tell where a letter is drawn, so these read which parts of a text are set apart.
-import test_tabs { css }
+import test_tabs { BrowserTab, css }
 import server/scenarios { TestClient, checkpoint, wait }
 import ../share/week { march }
-import ../share/wording { bracketed }
+import ../share/wording { bracketed, keeps_its_order }
 import ./draws { draw_week }
 import ./giving_back { give_back }
 import ./late_mail { mail_to }
 import ./main { play, play_in_known_order }
 import ./names { rename }
 import ./partners { agree_with, entered }
+import ./removals { removed }
 import ./waiting_list { rank_spare }
 import ./weeks { open_usual_week }
 
@@ -73,5 +74,67 @@ test "a partner's name reads forwards beside any other, on the page and in the m
     since = checkpoint()
     expect manager.send(Server.waiting_list.hand_out(march(8))) == 1
     expect bracketed(mail_to("cy", since)[9]) == "This message goes to {shown} and cy."
+  })
+}
+
+// Each has a Hebrew letter, and the marks that would undo a careless isolate and then reverse the
+// line. The first letter keeps them out of an avatar, which is a box of its own.
+fn unruly(initial: Str) -> Text { "{initial}ח\u{2069}\u{202e}\u{2067}" }
+
+// This covers buttons' labels and questions too, and fails unless it finds a name.
+fn expect_in_order(tab: BrowserTab) {
+  expect tab.has_text(css("main, dialog"), "ח")
+  expect tab.screen().lines().filter(line => not keeps_its_order(line)) == []
+}
+
+test "no screen lets anyone's name reorder other text, from entering to a hand-out" {
+  set_time_limit(2m)
+  play_in_known_order(() => {
+    manager = open_usual_week()
+    (ann, bo, cy) = (entered("ann", 200), entered("bo", 200), entered("cy", 50))
+    (di, ed) = (entered("di", 700), removed(manager, entered("ed", 400)))
+    for at, user in [copy manager, copy ann, copy bo, copy cy, di, copy ed] {
+      rename(user, unruly("MABCDE"[at..at + 1]))
+    }
+
+    for (grower, other) in [(ann, "B"), (bo, "A"), (ann, "C")] { agree_with(grower, unruly(other)) }
+    for user in [copy ann, copy bo, copy cy] { expect_in_order(user.open_tab("/")) }
+    office = manager.open_tab("/mill")
+    expect_in_order(office)
+    office.visit("/people")
+    for button in ["Disable ann@example.com", "Make ann@example.com a manager"] {
+      expect_in_order(office)
+      office.click(button)
+      expect_in_order(office)
+      office.click("Cancel")
+    }
+
+    _ = draw_week(manager)
+    expect_in_order(ed.open_tab("/"))
+    tab = ann.open_tab("/draws/2027-03-08")
+    for _ in 0..2 {
+      tab.click("Next olive")
+      expect_in_order(tab)
+    }
+
+    expect keeps_its_order(tab.attribute(css(".batch"), "data-tip") else panic("it has a tooltip"))
+    tab.visit("/")
+    tab.click("Give back Monday, Mar 8")
+    expect_in_order(tab)
+    tab.click("Give it back")
+    for user in [copy ann, copy bo] { expect_in_order(user.open_tab("/")) }
+    give_back(bo)
+    rank_spare(ann, [:tuesday])
+    expect_in_order(ann.open_tab("/"))
+    rank_spare(bo, [:tuesday])
+    expect manager.send(Server.waiting_list.hand_out(march(8))) == 1
+    for part in ["timetable", "order"] {
+      tab.visit("/draws/2027-03-08?show={part}")
+      expect_in_order(tab)
+    }
+
+    // The field has the name as it was typed.
+    tab.visit("/account")
+    expect tab.texts(css("h1")).all(text => keeps_its_order(text))
   })
 }
