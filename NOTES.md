@@ -14,6 +14,7 @@ Who may see and do what:
 - A **manager** is a grower who also plans a week, cancels it or draws it, hands out its free room, and lets people in. Only a manager sees email addresses.
 - No invitation works once its sender has stopped being an enabled manager.
 - Nobody joins, is invited or is renamed under a name that another account has, ignoring capitals and spaces.
+- No name changes how any other text reads, on a screen or in a mail.
 
 The draw:
 - No day is given more fruit than the mill can press.
@@ -62,6 +63,7 @@ Before the draw:
 - After the draw, every grower can see the ranking of every entry in it, including each partner's own order.
 - Growers pick on the day before they press. A day's hours are shared out by weight, in the order of the draw, and arrival times are rounded down to a quarter of an hour.
 - Accounts that already share a name keep it, and can change its capitals and spaces. One that leaves it can't take it back.
+- A name is saved as it was typed, and is shown in the direction of its first letter, in older draws too. Its own marks for overriding or isolating a direction, such as U+202E, are left out, and a line break is shown as a space.
 - A name is held by a newcomer, a disabled account, an invitation until it's withdrawn, and a sample grower. A manager can only free one by withdrawing an invitation. Someone who is joining only learns that it's taken once they've given their mailed code.
 - "Make manager" and "Make grower" ask first, by name, and the first says what a manager can do. A yes gives the role that was asked about, even if someone else has changed it meanwhile. "Let in" takes one click.
 - An invitation belongs to whoever sent it last. Disabling a manager, or making them a grower, withdraws all of theirs that haven't been accepted, whatever the role and even if they've expired. The confirmation says how many, and any that they send while it's open go too. Enabling or promoting them again brings none back.

@@ -1,4 +1,4 @@
-// How weights and dates are written, so that every screen and mail says them alike.
+// How names, weights and dates are written, so that every screen and mail says them alike.
 import locale
 import time { Date }
 import ./draw { Obstacle, Slot }
@@ -28,9 +28,35 @@ pub fn chance(parts: Int, total: Int) -> Text {
   "{article} {percent} chance"
 }
 
-pub fn party(entered: Party) -> Text { locale.list(entered.growers.map(grower => grower.name)) }
+// A name as it's shown, which reads in its own direction and can't reorder the text around it. One
+// that may run right to left goes between Unicode's marks for an isolate, which also work in a
+// mail, a tooltip or a question. Its own marks and line breaks could end that early, so they go.
+pub fn name(typed: Str) -> Text {
+  var shown = "", needs_isolate = false
+  for c in typed.chars {
+    match c {
+      '\u{202a}'..='\u{202e}' | '\u{2066}'..='\u{2069}' => continue
+      '\u{0}'..='\u{1f}' | '\u{85}' | '\u{2028}' | '\u{2029}' => shown.push(' ')
+      else => shown.push_char(c)
+    }
 
-pub fn entry(drawn: Entry) -> Text { locale.list(drawn.shares.map(share => share.name)) }
+    if may_run_right_to_left(c) { needs_isolate = true }
+  }
+
+  if needs_isolate { "\u{2068}{shown}\u{2069}" } else { shown }
+}
+
+// These are the right-to-left mark, and the blocks that Unicode keeps for such scripts.
+fn may_run_right_to_left(c: Char) -> Bool {
+  c is '\u{200f}' | '\u{590}'..='\u{8ff}' | '\u{fb1d}'..='\u{fdff}' | '\u{fe70}'..='\u{fefe}'
+    or c is '\u{10800}'..='\u{10fff}' | '\u{1e800}'..='\u{1efff}'
+}
+
+pub fn names(typed: [Text]) -> Text { locale.list(typed.map(one => name(one))) }
+
+pub fn party(entered: Party) -> Text { names(entered.growers.map(grower => grower.name)) }
+
+pub fn entry(drawn: Entry) -> Text { names(drawn.shares.map(share => share.name)) }
 
 pub fn week(monday: Date) -> Text { "Week of {locale.month_name(monday.month)} {monday.day}" }
 

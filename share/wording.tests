@@ -58,7 +58,8 @@ fn is_direction_mark(c: Char) -> Bool {
 
 // It has to close each isolate, and have nothing outside them that could reorder other text.
 pub fn keeps_its_order(text: Str) -> Bool {
-  shown = bracketed(text)
+  // The text's own brackets mustn't pass for an isolate's.
+  shown = bracketed(text.replace("⟦", "[").replace("⟧", "]"))
   var is_apart = false
   for c in shown.chars {
     if c is '⟦' | '⟧' { is_apart = c == '⟦' }

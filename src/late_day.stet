@@ -54,7 +54,7 @@ pub fn LateDay.text(self, mailed: [Text], first_screen: Href) -> Text {
 
 fn names(entry: Entry, mailed: [Text]) -> Text {
   shares = entry.shares.filter(share => mailed.has(share.grower_id))
-  locale.list(shares.map(share => on_one_line(share.name)))
+  wording.names(shares.map(share => on_one_line(share.name)))
 }
 
 // Growers choose their own names. A line break in one could add a line that reads as the mill's,

@@ -1,6 +1,7 @@
 // A user's own account.
 import editing { Draft }
 import widgets/toasts
+import ../../share/wording
 import ../../src/account
 import ./layout { Field, Shell }
 
@@ -10,7 +11,7 @@ view AccountScreen() at "/account" in Shell {
 
   <title>"Your account"</title>
   <header>
-    <hgroup><h1>{@me.name}</h1><p>"Your account"</p></hgroup>
+    <hgroup><h1>{wording.name(@me.name)}</h1><p>"Your account"</p></hgroup>
     // This waits for unfinished saves itself, and holds even if the tab is closed meanwhile.
     <button on.click={Server.sign_out("/")}>"Sign out"</button>
   </header>
@@ -59,6 +60,7 @@ view NameForm(name: account.UserName) {
   >
     <Field
       label="The name that other growers see"
+      dir="auto"
       required
       autocomplete="name"
       value={edit @draft}

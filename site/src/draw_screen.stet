@@ -33,14 +33,14 @@ view DrawScreen(
   <header>
     <hgroup>
       <h1>{wording.week(monday)}</h1>
-      <p>"Drawn by {@draw.drawn_by} on {locale.date_time(@draw.drawn_at)}"</p>
+      <p>"Drawn by {wording.name(@draw.drawn_by)} on {locale.date_time(@draw.drawn_at)}"</p>
     </hgroup>
   </header>
   if not @draw.removed.is_empty() {
     <ul class="alert warning removed" aria-label="Removed harvests">
       for harvest in @draw.removed {
         <li>
-          "{harvest.name}'s {wording.kilos(harvest.kilos)} were removed by {harvest.removed_by}."
+          "{wording.name(harvest.name)}'s {wording.kilos(harvest.kilos)} were removed by {wording.name(harvest.removed_by)}."
         </li>
       }
     </ul>

@@ -1,6 +1,5 @@
 // Giving back a day, which partners only do together.
 import calls
-import locale
 import widgets/dialog
 import ../../share/draw { Slot }
 import ../../share/week { Week }
@@ -21,7 +20,7 @@ pub view WhoHasSaid(giving_back: GivingBack) {
   }
 
   <p class="alert warning">
-    "{locale.list(names)} {verb} to give this day back. It only goes once there's a yes from {locale.list(awaited)}."
+    "{wording.names(names)} {verb} to give this day back. It only goes once there's a yes from {wording.names(awaited)}."
   </p>
 }
 
@@ -54,5 +53,5 @@ pub view GiveBackButton(week: Week, slot: Slot, giving_back: GivingBack) {
 fn warning(undecided: [Text]) -> Text {
   after = "You'll join the end of the waiting list, and your olives won't change."
   if undecided.is_empty() { return "This can't be undone. {after}" }
-  "It goes as soon as there's a yes from {locale.list(undecided)} too, and until then you can change your mind. {after}"
+  "It goes as soon as there's a yes from {wording.names(undecided)} too, and until then you can change your mind. {after}"
 }

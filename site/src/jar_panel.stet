@@ -42,7 +42,7 @@ view Demand(asked: Int, room: Int) {
 
 pub view PartyList(open: OpenWeek, parties: List<Party>, my_id: Str) {
   live by_olives = parties.sorted_by(party => {
-    (not party.is_in_jar(open.week.plan), -party.olives(), wording.party(party))
+    (not party.is_in_jar(open.week.plan), -party.olives(), party.growers.map(grower => grower.name))
   })
 
   <section>

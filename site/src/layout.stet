@@ -5,6 +5,7 @@ import router
 import widgets/dialog
 import widgets/toasts
 import widgets/tooltips
+import ../../share/wording
 import ../../src/account
 import ../../src/people
 import ./sign_in { SignInAgain }
@@ -53,7 +54,7 @@ pub view Shell(children: view()) in Layout {
       </nav>
       <a class="row account-link" href="/account" aria-label="Your account">
         <Avatar name={@me.name}/>
-        <span class="wide-only">{@me.name}</span>
+        <span class="wide-only">{wording.name(@me.name)}</span>
       </a>
     </header>
     <main class="flow">children()</main>

@@ -23,7 +23,7 @@ pub view OutcomeCard(summary: Summary, children: view()) {
       :gave_back(day) => <p>"You gave back {wording.day(week, day)}."</p>
       :too_small => <p>"You had too little for a batch, so you weren't in the jar."</p>
       :removed(manager) => <p>
-        "{manager} removed your {wording.kilos(outcome.kilos)} before the draw, so you weren't in the jar."
+        "{wording.name(manager)} removed your {wording.kilos(outcome.kilos)} before the draw, so you weren't in the jar."
       </p>
     }
     if summary.giving_back is some(giving_back) { <WhoHasSaid giving_back={giving_back}/> }
@@ -85,7 +85,7 @@ view Instructions(week: Week, slot: Slot, outcome: Outcome) {
     if not outcome.partners.is_empty() {
       <div>
         <dt><Icon name={icons.users}/>"Pressing with"</dt>
-        <dd>{locale.list(outcome.partners)}</dd>
+        <dd>{wording.names(outcome.partners)}</dd>
       </div>
     }
   </dl>

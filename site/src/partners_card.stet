@@ -21,7 +21,7 @@ pub view PartnersCard(open: OpenWeek, partnership: Partnership, my_id: Str) {
       if @partners.is_empty() {
         <h2>"Find partners"</h2>
       } else {
-        <h2>"Pressing with {locale.list(@partners.map(grower => grower.name))}"</h2>
+        <h2>"Pressing with {wording.names(@partners.map(grower => grower.name))}"</h2>
         <LeaveButton week={@week}/>
       }
     </header>
@@ -97,7 +97,7 @@ fn why_out(obstacle: Obstacle, days: [Weekday]) -> Text {
 view Candidates(week: Week, partnership: Partnership, my_id: Str, is_short: Bool) {
   // Those with a request under way come first.
   live candidates = partnership.candidates.sorted_by(other => {
-    (other.agreed.is_empty(), wording.party(other.party))
+    (other.agreed.is_empty(), other.party.growers.map(grower => grower.name))
   })
 
   if not @candidates.is_empty() {
@@ -139,7 +139,7 @@ view CandidateRow(week: Week, own: Party, other: Candidate, my_id: Str) {
     </div>
     if other.agreed.has(my_id) {
       <span class="status warning">
-        "Waiting for {locale.list(@undecided.map(grower => grower.name))}"
+        "Waiting for {wording.names(@undecided.map(grower => grower.name))}"
       </span>
     } else {
       <button

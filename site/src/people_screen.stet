@@ -3,6 +3,7 @@
 import extra/data_table { DataTable }
 import widgets/dialog
 import widgets/toasts
+import ../../share/wording
 import ../../src/people { Person }
 import ../../src/roles { Role }
 import ./layout { Field, Shell }
@@ -29,6 +30,7 @@ view PeopleScreen() at "/people" in Shell {
   <DataTable table={@table} label="People">
     view cell(person, field) {
       match field {
+        "name" => "{wording.name(person.name)}"
         "role" => <Standing person={person}/>
         "actions" => if person.may_change { <PersonButtons person={person}/> }
         else => "{@table.cell_text(person, field)}"
@@ -77,7 +79,7 @@ view PersonButtons(person: Person) {
         on.click={
           detail = "They'll be signed out, and any harvest that they've entered will be removed. The draw's record will say that you removed it.{withdrawals(person)}"
           if await dialog.confirm(
-            "Disable {person.name}?",
+            "Disable {wording.name(person.name)}?",
             detail,
             "Disable",
             is_destructive: true,
@@ -127,7 +129,7 @@ fn ask_and_set_role(person: Person, role: Role) {
     "They'll no longer be able to run the mill or manage people.{withdrawals(person)}"
   }
 
-  question = "Make {person.name} a {role.name}?"
+  question = "Make {wording.name(person.name)} a {role.name}?"
   if await dialog.confirm(question, detail, "Make {role.name}", is_destructive: true) {
     await Server.people.set_role(person.id, role)
   }
@@ -142,7 +144,7 @@ view InviteForm() {
       toasts.show("The invitation is on its way.", kind: :success)
     }
   >
-    <Field label="Their name" name="name" required autocomplete="off"/>
+    <Field label="Their name" name="name" dir="auto" required autocomplete="off"/>
     <Field label="Their email" name="email" type="email" required autocomplete="off"/>
     <label>
       "Their role"

@@ -1,7 +1,6 @@
 // For a grower on the waiting list: their spare days, or the form for ranking them.
 import calls { Edit }
 import editing { Draft }
-import locale
 import ../../share/week { Week }
 import ../../share/wording
 import ../../src/summary { WaitingPlace }
@@ -56,7 +55,7 @@ view Together(place: WaitingPlace) {
 
   if not place.yet_to_rank.is_empty() {
     <p class="alert warning">
-      "Waiting for {locale.list(place.yet_to_rank)} to rank too. You can only be given a day that you've all ranked."
+      "Waiting for {wording.names(place.yet_to_rank)} to rank too. You can only be given a day that you've all ranked."
     </p>
   } else if @possible.is_empty() {
     on_offer = if place.entry_days.is_empty() { "" } else { " that's still on offer" }

@@ -64,7 +64,7 @@ view Partners(entry: Entry) {
   <ul class="partners muted">
     for share in entry.shares key share.grower_id {
       <li>
-        "{share.name} had {(share.misses + 1).with_noun("olive", "olives")}, and ranked {wording.days(share.ranking)}."
+        "{wording.name(share.name)} had {(share.misses + 1).with_noun("olive", "olives")}, and ranked {wording.days(share.ranking)}."
       </li>
     }
   </ul>

@@ -19,7 +19,7 @@ pub view WeekHistory(week: Week, history: List<Event>) {
               "{wording.entry(move.entry)} gave back {wording.day(week, move.day)}."
             </b>
             :handed_out(hand_out) => {
-              <b>"{hand_out.by} handed out free room."</b>
+              <b>"{wording.name(hand_out.by)} handed out free room."</b>
               for place, move in hand_out.placed key place {
                 <span>"{wording.entry(move.entry)} got {wording.day(week, move.day)}."</span>
               }
