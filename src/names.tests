@@ -44,6 +44,22 @@ test "nobody can change to, join under or be invited under another's name" {
   })
 }
 
+test "a Turkish name can't be taken again in capitals, or with other dots" {
+  play(() => {
+    ((ann, _), (bo, _)) = (invited("ann"), invited("bo"))
+    rename(ann, "Işık Yılmaz")
+    invite("İpek Kaya", "ipek")
+    name = each("IŞIK YILMAZ", "ışık yılmaz", "işik yilmaz", "ipek kaya", "IPEK KAYA")
+    expect rename(bo, name) fails e and is_taken(e)
+    expect join(name, "cy") fails e and is_taken(e)
+    expect invite(name, "di") fails e and is_taken(e)
+
+    rename(bo, "Isik Yilmaz")
+    rename(ann, "IŞIK YILMAZ")
+    expect [ann, bo].map(user => name_of(user)) == ["IŞIK YILMAZ", "Isik Yilmaz"]
+  })
+}
+
 // These are all different names, and no spelling below turns one into another.
 table Name   | text: Str {
   grove      | "Upper Grove"

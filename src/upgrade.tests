@@ -171,3 +171,17 @@ test "a draw that was saved earlier reads in order beside its names, and keeps t
     expect cy.send(Server.draws.one(march(8))).turns[1].entry.shares[0].name == "Bo\u{202e}"
   })
 }
+
+test "accounts whose names now count as the same keep them, until one leaves hers" {
+  play_before_senders(() => {
+    (manager, cy, di) = (signed_in("manager"), signed_in("cy"), signed_in("di"))
+    manager.send(Server.weeks.open(week_of(15)))
+    for grower in [copy cy, copy di] { enter(grower, 400, [:monday]) }
+    expect draw_week(manager, 15).turns.map(turn => turn.entry.shares[0].name).sorted()
+      == ["ELIF AYDIN", "Elif Aydın"]
+
+    rename(di, "ELIF AYDIN")
+    rename(di, "Elif B")
+    expect rename(di, "ELIF AYDIN") fails e and is_taken(e)
+  })
+}
