@@ -13,7 +13,7 @@ Who may see and do what:
 - A **grower** enters, changes and withdraws their own harvest, and agrees to or leaves a partnership. They see who has entered, with their kilos and olives, and every finished draw, with its timetable, waiting list and history. They rank their own spare days, and give back their own day.
 - A **manager** is a grower who also plans a week, cancels it or draws it, hands out its free room, and lets people in. Only a manager sees email addresses.
 - No invitation works once its sender has stopped being an enabled manager.
-- Nobody joins, is invited or is renamed under a name that another account has, ignoring capitals and spaces.
+- Nobody joins, is invited or is renamed under a name that another account has, ignoring capitals and spaces. For that, i, I, ı and İ are one letter.
 - No name changes how any other text reads, on a screen or in a mail.
 
 The draw:
@@ -62,7 +62,7 @@ Before the draw:
 - A week with an empty jar, or with no pressing day left, can't be drawn. Nor can the manager draw while her screen has a change to the plan that she hasn't saved or discarded. A drawn week can't be opened again, even if it has room left.
 - After the draw, every grower can see the ranking of every entry in it, including each partner's own order.
 - Growers pick on the day before they press. A day's hours are shared out by weight, in the order of the draw, and arrival times are rounded down to a quarter of an hour.
-- Accounts that already share a name keep it, and can change its capitals and spaces. One that leaves it can't take it back.
+- Accounts that already share a name keep it, including those that only differ in an i's dot, and can change its capitals and spaces. One that leaves it can't take it back.
 - A name is saved as it was typed, and is shown in the direction of its first letter, in older draws too. Its own marks for overriding or isolating a direction, such as U+202E, are left out, and a line break is shown as a space.
 - A name is held by a newcomer, a disabled account, an invitation until it's withdrawn, and a sample grower. A manager can only free one by withdrawing an invitation. Someone who is joining only learns that it's taken once they've given their mailed code.
 - "Make manager" and "Make grower" ask first, by name, and the first says what a manager can do. A yes gives the role that was asked about, even if someone else has changed it meanwhile. "Let in" takes one click.

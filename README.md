@@ -14,7 +14,7 @@ Open http://127.0.0.1:8081 and sign in with those, as the manager. Under **Run t
 
 Anyone else joins with a code that's mailed to them, which `stet run` prints, and then waits to be let in under **People**. Managers can invite people too, and can demote or disable each other.
 
-Nobody can take a name that another account has, ignoring capitals and spaces. **Look-alike spellings still pass,** such as a zero for an O, a letter from another alphabet, or an added accent or invisible character. So check with a would-be partner before you agree.
+Nobody can take a name that another account has, ignoring capitals and spaces. A name doesn't tell its language, so i, I, ı and İ count as one letter. Any other accent makes a different name, so "Isik" is accepted beside "Işık". **Look-alike spellings still pass,** such as a zero for an O, a letter from another alphabet, or an added accent or invisible character. So check with a would-be partner before you agree.
 
 `stet test` runs the tests, and `stet prove` the proofs. The tests and `stet run --watch` need Node 22.15 or later.
 

@@ -25,8 +25,22 @@ import ./sample
 pub type UserName = Text
   where not it.is_blank() and it.char_count() <= 100, "Enter a name of up to 100 characters."
 
-// Two names count as the same if they only differ in capitals and spaces.
-pub fn name_key(name: Str) -> Text { unicode.name_key(unicode.words(name).join("")) }
+const dot_above = '\u{307}'
+
+// Two names count as the same if they only differ in capitals and spaces. Turkish pairs I with ı
+// and İ with i, and a name doesn't tell its language, so those four are one letter.
+pub fn name_key(name: Str) -> Text {
+  folded = unicode.name_key(unicode.words(name).join(""))
+
+  // By now an İ is an i and a dot, which may have other accents between them.
+  var key = "", is_on_i = false
+  for c in unicode.nfd(folded.replace("ı", "i")).chars {
+    if unicode.mark_category(c) is none { is_on_i = c == 'i' }
+    if not (is_on_i and c == dot_above) { key.push_char(c) }
+  }
+
+  key
+}
 
 // This isn't a unique index, since some accounts shared a name before that was refused.
 pub data NameIndexes { name_key: store.Index<Text> }
