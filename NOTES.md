@@ -1,9 +1,7 @@
 # Notes
 
 ## Open questions
-Each says what the app does today.
-
-- **May partners see each other's email addresses in a hand-out's mail?** They're meant to see who else it went to, but only a manager sees addresses, and that rule comes first. So each gets their own copy, addressed to them alone, and its text names everyone that it goes to.
+None.
 
 ## Rules that must always hold
 
@@ -91,7 +89,7 @@ The waiting list:
 Mail about a late day:
 - A hand-out mails the growers of each entry that it places, straight away. Draws, givings back and hand-outs that an earlier version made send nothing.
 - The subject has the pressing day and its date. The text says that the day is from the waiting list, and gives the picking day, the arrival time, the whole entry's kilos and a link to the first screen. Dates and times are as the page writes them in American English, since the server doesn't know a reader's browser.
-- Partners get the same subject and text, which names those that it goes to as the draw does. It can't say whether their mailboxes took it.
+- Partners see each other's names, and never their addresses. Each gets their own copy, with the same subject and text, which names those that it goes to as the draw does. It can't say whether their mailboxes took it.
 - Sample growers aren't mailed, and nor is anyone whose account is disabled at the hand-out. Enabling or disabling an account afterwards changes nothing.
 - A mail that can't go out, or that a mailbox refuses, is tried again about every ten minutes, also after a restart. That ends when the day is given back, or begins in the server's time zone. If the entry is then placed again, only that hand-out's mail goes. One mailbox that refuses holds up no other, not even a partner's.
 - If mail isn't set up, or is only printed to the log, the manager's screen says beside each waiting list that she has to tell people herself. Mail that couldn't go for want of settings goes once they're there, if its day still stands and hasn't begun.

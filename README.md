@@ -12,7 +12,7 @@ NOTES.md has the rules, and the questions that are still open.
 
 Open http://127.0.0.1:8081 and sign in with those, as the manager. Under **Run the mill**, open a week, hand out free room, or press **Try it with sample growers**. Draws can never be removed, so keep the sample out of a real mill's data.
 
-Anyone else joins with a code that's mailed to them, which `stet run` prints, and then waits to be let in under **People**. Managers can invite people too, and can demote or disable each other.
+Anyone else joins with a code that's mailed to them, which `stet run` prints, and then waits to be let in under **People**. Managers can invite people too, and can demote or disable each other, which withdraws that manager's unused invitations.
 
 Nobody can take a name that another account has, ignoring capitals and spaces. A name doesn't tell its language, so i, I, ı and İ count as one letter. Any other accent makes a different name, so "Isik" is accepted beside "Işık". **Look-alike spellings still pass,** such as a zero for an O, a letter from another alphabet, or an added accent or invisible character. So check with a would-be partner before you agree.
 
@@ -29,6 +29,7 @@ The proofs cover the changes that this version makes, so draws that were saved e
 - Nobody has a day whose picking day had begun by the draw's date, and every later day was offered in full.
 - The entries that were left out of the jar are exactly those that were short of a batch.
 - Only a manager can change someone else's name.
+- Only a manager can change who is noted as an invitation's sender, and can't note anyone but themselves. **That an invitation is withdrawn when its sender is put out is only tested.**
 
 **Proved in the same way, except for loading the sample.** A manager can only load it in a mill that has no weeks, and the server then checks that all of its growers are made up.
 - A draw is of the open week, has its plan, and closes it.
@@ -79,6 +80,10 @@ The proofs cover the changes that this version makes, so draws that were saved e
 - That each placed grower is mailed, apart from sample and disabled ones, and that mail is kept through outages, refusals, restarts and crashes until its day begins. The same model says who is mailed what. **A mail can arrive twice,** if the server stops or the relay hangs just as it's taken. Both copies have the same id, so many mailboxes show one.
 - That an earlier version's hand-outs mail nobody. A scene runs on such data, in test/handed_out_before_mail.
 - That a week which an earlier version drew has its waiting list. A scene runs on such data, in test/drawn_before_lists.
+- That an invitation lasts just as long as whoever sent it last is an enabled manager, and that the confirmation counts those that will go. Generated runs are played on the server and on a plain model, and test/invited_before_senders has an invitation with no known sender.
+- That no click on a person's row changes their role to or from manager until a question is answered.
+- That partners' card gives just the shared days that a draw could give them, and warns when there's none. Generated plans and dates are compared with the real draw.
+- That no name reorders the text around it. The tests check that each screen and mail sets such names apart with Unicode's marks for that, but not how a browser or a mailbox then draws them. A mail program that doesn't know those marks may still misplace a right-to-left name.
 - That a day can't be ranked once its picking day has begun, and that the manager is told which days a late draw loses.
 - That a draw follows the plan that's on the manager's screen. The proofs are about the saved one.
 - The odds, by counting thousands of draws.
