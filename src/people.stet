@@ -111,6 +111,12 @@ fn invitations_of(db: State, everyone: [Member], sender: Member) -> List<Text> {
 // Otherwise someone who has been put out could still bring in a manager. It goes by their role, so
 // call it before lowering that.
 fn withdraw_invitations_of(staff: Staff, edit db: State, edit tx: Tx, id: Str) {
+  // It only removes rows.
+  claim every key: Text {
+    (db.inviters.row(key) is none or db.inviters.row(key) == (old db).inviters.row(key))
+      and (db.names.row(key) is none or db.names.row(key) == (old db).names.row(key))
+  }
+
   sender = tx.members.get(id) else fail calls.not_found()
   for guest_id in invitations_of(db, tx.members.list().items, sender) {
     withdraw(staff, edit db, edit tx, guest_id)
