@@ -3,15 +3,15 @@ import server/access_test { Customer }
 import server/scenarios { anonymous }
 import server/two_worlds
 import ../share/week { Weekday, march, week_of }
-import ./account { joined, signed_in }
+import ./draws
 import ./giving_back { giving_back }
 import ./harvests { enter }
+import ./helpers/accounts { invited, joined, signed_in }
 import ./main { play }
 import ./partners { agree_with, entered }
-import ./people { invited }
+import ./people
 import ./waiting_list { SpareDays }
 import ./weeks { open_usual_week }
-import ./draws
 
 // This fails if a user can see or change what's another's, or use what's only for a manager. It
 // finds each export by itself. The list has what the cooperative is meant to share.

@@ -2,28 +2,25 @@
 // different. He makes every call about harvests and partners, and is refused for things that she
 // has done.
 import calls { Seen }
-import server/scenarios { Reply, anonymous, as_user, checkpoint }
+import server/scenarios { Reply, as_user }
 import server/two_worlds
 import ../share/week { march }
-import ./account { mailed_code, signed_in }
 import ./draws { draw_week }
 import ./giving_back { give_back }
 import ./harvests { Estimate, enter }
+import ./helpers/accounts { accept, disable, invite, post_sign_in, signed_in }
 import ./main { play }
 import ./partners { agree_with, entered }
+import ./timetables
 import ./waiting_list { rank_spare }
 import ./weeks { open_usual_week }
-import ./people
-import ./reset
-import ./timetables
 
 with scenarios
 
-fn ann_at(address: Str) -> Reply {
-  (manager, since, email) = (signed_in("manager"), checkpoint(), "{address}@example.com")
-  manager.send(Server.people.invite("Ann", email, :grower))
-  anonymous().send(Server.reset.set_password(mailed_code(address, since), "a-password"))
-  anonymous().post_call(Server.account.sign_in(email, "a-password"))
+// Returns the reply with which she signs in.
+fn ann_at(mailbox: Str) -> Reply {
+  expect accept(invite(signed_in("manager"), "Ann", mailbox: mailbox))
+  post_sign_in(mailbox)
 }
 
 test "nothing that a grower is sent depends on another's email address" {
@@ -74,7 +71,7 @@ test "nothing that a grower is sent depends on another's email address" {
     expect bo.send(asking) fails e and e.message.starts_with("Enter your own harvest first.")
 
     enter(bo, 400, [:monday])
-    manager.send(Server.people.set_disabled(shown.id(), true))
+    disable(manager, shown.id())
     expect draw_week(manager).removed.size == 1
   })
 }

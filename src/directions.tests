@@ -6,11 +6,10 @@ import ../share/week { march }
 import ../share/wording { bracketed, keeps_its_order }
 import ./draws { draw_week }
 import ./giving_back { give_back }
+import ./helpers/accounts { disabled_and_enabled, rename }
 import ./late_mail { mail_to }
 import ./main { play, play_in_known_order }
-import ./names { rename }
 import ./partners { agree_with, entered }
-import ./removals { removed }
 import ./waiting_list { rank_spare }
 import ./weeks { open_usual_week }
 
@@ -92,7 +91,7 @@ test "no screen lets anyone's name reorder other text, from entering to a hand-o
   play_in_known_order(() => {
     manager = open_usual_week()
     (ann, bo, cy) = (entered("ann", 200), entered("bo", 200), entered("cy", 50))
-    (di, ed) = (entered("di", 700), removed(manager, entered("ed", 400)))
+    (di, ed) = (entered("di", 700), disabled_and_enabled(manager, entered("ed", 400)))
     for at, user in [copy manager, copy ann, copy bo, copy cy, di, copy ed] {
       rename(user, unruly("MABCDE"[at..at + 1]))
     }

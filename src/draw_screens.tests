@@ -4,9 +4,9 @@ import calls { Edit, Seen }
 import test_tabs { BrowserTab, css }
 import server/scenarios { TestClient, becomes_true, wait }
 import ../share/week { Plan, Week, Weekday, march, usual_plan, week_of }
-import ./account
 import ./draws { day_of, draw_week }
 import ./harvests { enter }
+import ./helpers/accounts { name_of }
 import ./main { play }
 import ./partners { agree_with, entered }
 import ./weeks { open_usual_week }
@@ -263,7 +263,7 @@ test "the replay plays by itself, pauses, and stops at the end" {
     wait(10s)
     expect tab.is_visible("Waits, and gets an extra olive next time.")
       and tab.is_visible("Play again")
-    expect tab.texts(css(".waiting span")) == [loser.send(Server.account.me()).name]
+    expect tab.texts(css(".waiting span")) == [name_of(loser)]
   })
 }
 
@@ -271,7 +271,7 @@ test "partners have their average, and the replay shows where it came from" {
   play(() => {
     manager = open_usual_week()
     (_, loser) = rivals_after_draw(manager)
-    name = loser.send(Server.account.me()).name
+    name = name_of(loser)
     manager.send(Server.weeks.open(week_of(15)))
     enter(loser, 200, [:monday, :tuesday])
     agree_with(entered("cy", 150, [:monday, :wednesday, :tuesday]), name)

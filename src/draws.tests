@@ -3,15 +3,14 @@ import tasks
 import server/scenarios { TestClient, anonymous, kill, start, wait }
 import ../share/olives { one_olive }
 import ../share/week { Plan, Weekday, march, usual_plan, week_of }
-import ./account { joined, signed_in }
 import ./earning { olives_of, with_olives }
+import ./entries
 import ./harvests { enter, entering }
+import ./helpers/accounts { invited, joined, signed_in }
 import ./main { play }
 import ./partners { agree_with, entered }
-import ./people { invited }
 import ./rules { put_harvest }
 import ./weeks { open_usual_week }
-import ./entries
 
 with scenarios
 

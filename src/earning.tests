@@ -4,14 +4,13 @@ import test_tabs { css }
 import server/scenarios { TestClient }
 import ../share/entry { Ranking }
 import ../share/week { long_week, march, week_of }
-import ./account { signed_in }
 import ./draw_screens { texts_in }
 import ./draws { day_of, draw_week }
+import ./entries
 import ./harvests { enter }
+import ./helpers/accounts { invited, name_of, signed_in }
 import ./main { play }
 import ./partners { agree_with, entered }
-import ./people { invited }
-import ./entries
 import ./weeks
 
 with scenarios, test_tabs
@@ -33,8 +32,6 @@ pub fn with_olives(olives: Int, count: Int = 1) -> List<TestClient> {
   expect growers.size == count
   growers
 }
-
-pub fn name_of(grower: TestClient) -> Text { grower.send(Server.account.me()).name }
 
 fn enter_together(one: TestClient, other: TestClient, days: Ranking) {
   for grower in [copy one, copy other] { enter(grower, 200, days) }

@@ -1,8 +1,8 @@
 import test_tabs { css }
 import server/scenarios { becomes_true }
 import ./harvests { enter }
+import ./helpers/accounts { invited }
 import ./main { play }
-import ./people { invited }
 import ./weeks { open_usual_week }
 
 with scenarios, test_tabs

@@ -2,9 +2,8 @@ import calls { ExportCall }
 import test_tabs { css }
 import server/scenarios { TestClient, kill, start, wait }
 import ../share/week { Plan, march, usual_plan, week_of }
-import ./account { joined, signed_in }
+import ./helpers/accounts { disabled_and_enabled, invited, joined }
 import ./main { play }
-import ./people { invited }
 import ./weeks { open_usual_week }
 
 with scenarios
@@ -70,14 +69,10 @@ test "an entry from a screen that's behind doesn't overwrite a newer one" {
 
 test "canceling a week, or disabling a grower, removes their harvest" {
   play(() => {
-    (manager, (ann, ann_id), (bo, _)) = (open_usual_week(), invited("ann"), invited("bo"))
+    (manager, (ann, _), (bo, _)) = (open_usual_week(), invited("ann"), invited("bo"))
     enter(ann, 400, [:monday])
     enter(bo, 400, [:monday])
-    for is_disabled in [true, false] {
-      manager.send(Server.people.set_disabled(ann_id, is_disabled))
-    }
-
-    expect signed_in("ann").send(Server.harvests.mine()) is none
+    expect disabled_and_enabled(manager, ann).send(Server.harvests.mine()) is none
 
     manager.send(Server.weeks.cancel(Seen.of(week_of(8))))
     manager.send(Server.weeks.open(week_of(8)))

@@ -1,54 +1,19 @@
 // What becomes of a manager's invitations when they stop being one.
 import tasks
-import test_tabs { BrowserTab, css }
-import server/scenarios { TestClient, anonymous, checkpoint, kill, start }
-import ./account { mailed_code, signed_in }
+import test_tabs { css }
+import server/scenarios { kill, start }
+import ./account
+import ./helpers/accounts {
+  Dismissal, accept, asked_to, enable, id_of, invite, invited, put_out, signed_in,
+}
 import ./main { play }
-import ./people { id_of, invited }
-import ./reset
+import ./people
 import ./roles { Role }
 
 with scenarios, test_tabs
 
-// Returns the code in the link.
-fn invite(sender: TestClient, name: Str, role: Role = :grower) -> Text {
-  since = checkpoint()
-  sender.send(Server.people.invite(name, "{name}@example.com", role))
-  mailed_code(name, since)
-}
-
-// Returns whether the link worked.
-pub fn accept(code: Str) -> Bool {
-  anonymous().send(Server.reset.set_password(code, "a-password")) catch error {
-    expect error.code == "bad-link"
-    return false
-  }
-
-  true
-}
-
-pub type Removal = disable | demote
-
-pub fn put_out(manager: TestClient, id: Str, how: Removal) {
-  match how {
-    :disable => manager.send(Server.people.set_disabled(id, true))
-    :demote => manager.send(Server.people.set_role(id, :grower))
-  }
-}
-
 fn names_in_people() -> List<Text> {
   signed_in("manager").send(Server.people.list()).map(person => person.name).sorted()
-}
-
-// Returns the manager's screen, with the question open.
-pub fn asked_to(how: Removal, name: Str) -> BrowserTab {
-  office = signed_in("manager").open_tab("/people")
-  office.click(match how {
-    :disable => "Disable {name}@example.com"
-    :demote => "Make {name}@example.com a grower"
-  })
-
-  office
 }
 
 test "a manager's invitations go when they're put out, and don't come back with them" {
@@ -66,7 +31,7 @@ test "a manager's invitations go when they're put out, and don't come back with 
     expect names_in_people() == ["Mill manager", "cy", "di", "max"]
     expect signed_in("cy").send(Server.account.me()).role is :grower and accept(to_di)
 
-    manager.send(Server.people.set_disabled(max_id, false))
+    enable(manager, max_id)
     manager.send(Server.people.set_role(max_id, :manager))
     expect not accept(to_ann) and not accept(to_bo)
     expect accept(invite(manager, "ann", :manager)) and accept(invite(manager, "bo"))
@@ -76,7 +41,7 @@ test "a manager's invitations go when they're put out, and don't come back with 
 test "the question before putting a manager out counts their invitations, if they have any" {
   play(() => {
     (manager, (max, _)) = (signed_in("manager"), invited("max", :manager))
-    (how, yes) = each((Removal.disable, "Disable"), (Removal.demote, "Make grower"))
+    (how, yes) = each((Dismissal.disable, "Disable"), (Dismissal.demote, "Make grower"))
     expect accept(invite(max, "cy"))
     for sender in [copy max, copy manager] { _ = invite(sender, "di") }
     expect not asked_to(how, "max").has_text(css("dialog"), "invitation")
@@ -94,7 +59,7 @@ test "the question before putting a manager out counts their invitations, if the
 test "an invitation that's sent as its sender is put out doesn't outlast them" {
   play(() => {
     (manager, (max, max_id), how) =
-      (signed_in("manager"), invited("max", :manager), each(Removal.disable, :demote))
+      (signed_in("manager"), invited("max", :manager), each(Dismissal.disable, :demote))
     inviting = Server.people.invite("rosa", "rosa@example.com", :manager)
     simulate(only: [], () => {
       _ = tasks.all(() => max.post_call(inviting), () => put_out(manager, max_id, how))
@@ -112,7 +77,7 @@ type Guest = ann | bo | cy
 type Step =
   | invite(by: u8, Guest, as_manager: Bool)
   | accept(link: u8)
-  | put_out(by: u8, whom: u8, Removal)
+  | put_out(by: u8, whom: u8, Dismissal)
   | bring_back(by: u8, whom: u8)
 
 // It has a sender until it's accepted, and only the latest link works.
@@ -163,7 +128,7 @@ fn take_step(edit model: Model, step: Step) {
           :demote => model.accounts[at].role = :grower
         }
       } else {
-        manager.send(Server.people.set_disabled(id, false))
+        enable(manager, id)
         manager.send(Server.people.set_role(id, :manager))
         model.accounts[at] = Account { name, role: :manager, sender: none }
       }

@@ -1,15 +1,14 @@
 // What happens as the week draws near, and its days stop being on offer.
-import calls { Seen }
+import calls
 import test_tabs { BrowserTab, css }
 import server/scenarios { TestClient, wait }
 import ../share/week { long_week, march }
-import ./account { signed_in }
 import ./draws { day_of }
 import ./earning { olives_of, replay_of, result_of }
 import ./harvests { entering }
+import ./helpers/accounts { invited, signed_in }
 import ./main { play }
 import ./partners { entered }
-import ./people { invited }
 import ./weeks
 
 with scenarios, test_tabs

@@ -3,17 +3,15 @@ import calls { Seen }
 import test_tabs
 import server/scenarios { Checkpoint, checkpoint, kill, start, wait }
 import ../share/week { march }
-import ./account { signed_in }
+import ./draws { draw_week }
 import ./giving_back { give_back }
 import ./hand_outs { hand_out, nobody_to_place }
+import ./helpers/accounts { disable, enable, id_of, rename, signed_in }
 import ./main { play }
-import ./names { rename }
 import ./partners { agree_with, entered }
+import ./sample
 import ./timetables { Cast, after_the_draw }
 import ./waiting_list { rank_spare }
-import ./draws { draw_week }
-import ./people
-import ./sample
 import ./weeks { open_usual_week }
 
 with scenarios, test_tabs
@@ -33,12 +31,6 @@ pub fn mail_to(name: Str, since: Checkpoint) -> List<Text> {
   wait(2s)
   [call] = since.outgoing_calls("MAIL {name}@example.com") else panic("not just one mail")
   [call.header("subject")] + call.body.lines().map(line => Text(line))
-}
-
-pub fn set_disabled(cast: Cast, name: Str, is_disabled: Bool) {
-  everyone = cast.manager.send(Server.people.list())
-  person = everyone.first_where(it => it.name == name) else panic("not listed")
-  cast.manager.send(Server.people.set_disabled(person.id, is_disabled))
 }
 
 const link = "To see your day, or to give it back: https://app.example/"
@@ -114,10 +106,10 @@ test "someone who is disabled at the hand-out isn't mailed, even once they're en
   after_the_draw(cast => {
     rank_spare(cast.cy, [:tuesday])
     rank_spare(cast.di, [:wednesday])
-    set_disabled(cast, "cy", true)
+    disable(cast.manager, id_of(cast.manager, "cy"))
     since = checkpoint()
     expect hand_out(cast) == 2
-    set_disabled(cast, "cy", false)
+    enable(cast.manager, id_of(cast.manager, "cy"))
     wait(1h)
     expect mails(since) == ["di: Wednesday, Mar 10 at 8:00 AM"]
   })
@@ -126,7 +118,7 @@ test "someone who is disabled at the hand-out isn't mailed, even once they're en
 test "a partner can tell that a disabled one wasn't mailed" {
   after_the_draw(cast => {
     rank_for_partners(cast)
-    set_disabled(cast, "flo", true)
+    disable(cast.manager, id_of(cast.manager, "flo"))
     since = checkpoint()
     expect hand_out(cast) == 1 and mails(since) == ["ed: Tuesday, Mar 9 at 8:00 AM"]
     expect mail_to("ed", since).last() == "This message goes to ed."

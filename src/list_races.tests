@@ -5,7 +5,7 @@ import test_tabs
 import server/scenarios
 import ../share/week { march }
 import ./giving_back { give_back, giving_back, place_the_partners }
-import ./people { invited }
+import ./helpers/accounts { invited }
 import ./timetables { Cast, after_the_draw }
 import ./waiting_list { SpareDays, list_seen_by, rank_spare }
 

@@ -4,10 +4,9 @@ import server/scenarios
 import ../share/week { march }
 import ./draws { draw_week }
 import ./giving_back { give_back }
+import ./helpers/accounts { disabled_and_enabled, rename }
 import ./main { play }
-import ./names { rename }
 import ./partners { agree_with, entered }
-import ./removals { removed }
 import ./waiting_list { rank_spare }
 import ./weeks { open_usual_week }
 
@@ -41,7 +40,7 @@ test "every screen fits a phone and a desktop when everyone has the longest name
     manager = open_usual_week()
     (ann, bo, cy, di) =
       (entered("ann", 200), entered("bo", 200), entered("cy", 50), entered("di", 50))
-    (ed, flo) = (entered("ed", 700), removed(manager, entered("flo", 400)))
+    (ed, flo) = (entered("ed", 700), disabled_and_enabled(manager, entered("flo", 400)))
     for at, user in [copy manager, copy ann, copy bo, copy cy, di, ed, copy flo] {
       rename(user, longest("MWABCDE"[at..at + 1]))
     }

@@ -9,7 +9,8 @@ import ./draws { draw_week }
 import ./giving_back { give_back }
 import ./hand_outs { hand_out }
 import ./harvests { enter }
-import ./late_mail { mails, rank_for_partners, set_disabled }
+import ./helpers/accounts { disable, id_of }
+import ./late_mail { mails, rank_for_partners }
 import ./timetables { Cast, after_the_draw, card }
 import ./waiting_list { rank_spare }
 import ./weeks
@@ -134,7 +135,7 @@ test "a mail that's waiting still goes if only one partner gives back, or its ac
     since = checkpoint()
     expect hand_out(cast) == 1
     give_back(cast.ed)
-    set_disabled(cast, "flo", true)
+    disable(cast.manager, id_of(cast.manager, "flo"))
     set_peer("smtp", :ok)
     wait(15m)
     expect mails(since) == ["ed: Tuesday, Mar 9 at 8:00 AM", "flo: Tuesday, Mar 9 at 8:00 AM"]

@@ -5,14 +5,13 @@ import calls { Edit, Seen }
 import server/scenarios { TestClient, kill, start, wait }
 import ../share/entry { Entry }
 import ../share/week { Monday, Plan, Week, Weekday, march, usual_plan }
-import ./account { signed_in }
-import ./harvests { enter }
-import ./main { play }
-import ./partners { agree_with }
-import ./people { invited }
-import ./removals { removed }
+import ./account
 import ./draws
 import ./entries
+import ./harvests { enter }
+import ./helpers/accounts { disabled_and_enabled, invited, signed_in }
+import ./main { play }
+import ./partners { agree_with }
 import ./weeks
 
 with scenarios
@@ -221,7 +220,7 @@ fn take_step(edit model: Model, edit mill: Mill, monday: Monday, step: Step) {
       model.lapse(who)
     }
     :disable_and_enable(who) => {
-      mill.growers[Int(who)] = removed(mill.manager, growers[Int(who)])
+      mill.growers[Int(who)] = disabled_and_enabled(mill.manager, growers[Int(who)])
       if model.harvests.swap_remove(who) is some(harvest) {
         model.removed_kilos[who] = harvest.kilos
       }

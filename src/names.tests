@@ -1,42 +1,34 @@
-import calls { CallError, Edit }
+import calls { Edit }
 import tasks
 import test_tabs { open_tab }
 import unicode
-import server/scenarios { TestClient, anonymous, checkpoint, kill, start }
-import ./account { mailed_code, signed_in }
-import ./earning { name_of }
+import server/scenarios { anonymous, checkpoint, kill, start }
+import ./account
+import ./helpers/accounts {
+  disable, invite, invited, is_taken, joining, mailed_code, name_is_taken, name_of, rename,
+  signed_in,
+}
 import ./main { play }
-import ./people { invited }
+import ./people
 
 with scenarios
 
-const refusal = "Someone else has that name, so add something to tell you apart."
-
-pub fn is_taken(error: CallError) -> Bool { error.message == refusal }
-
-pub fn rename(user: TestClient, name: Str) {
-  _ = user.send(Server.account.rename(Edit.of(name_of(user), name)))
-}
-
-fn invite(name: Str, address: Str) {
-  signed_in("manager").send(Server.people.invite(name, "{address}@example.com", :grower))
-}
-
-fn join(name: Str, address: Str) {
-  (email, since) = ("{address}@example.com", checkpoint())
-  anonymous().send(Server.account.join(name, email, "a-password", none))
-  anonymous().send(Server.account.join(name, email, "a-password", mailed_code(address, since)))
+// Unlike `joined`, this fails if they're refused.
+fn join(name: Str, mailbox: Str) {
+  since = checkpoint()
+  anonymous().send(joining(name, none, mailbox))
+  anonymous().send(joining(name, mailed_code(mailbox, since), mailbox))
 }
 
 test "nobody can change to, join under or be invited under another's name" {
   play(() => {
-    ((ann, _), (bo, _)) = (invited("ann"), invited("bo"))
+    (manager, (ann, _), (bo, _)) = (signed_in("manager"), invited("ann"), invited("bo"))
     rename(ann, "Upper Grove")
     name = each(" upper  GROVE", "UpperGrove", "Upper\u{a0}Grove\t")
     expect rename(bo, name) fails e and is_taken(e)
     expect join(name, "cy") fails e and is_taken(e)
-    expect invite(name, "di") fails e and is_taken(e)
-    expect signed_in("manager").send(Server.people.list()).size == 3
+    expect invite(manager, name, mailbox: "di") fails e and is_taken(e)
+    expect manager.send(Server.people.list()).size == 3
 
     rename(bo, "Upper Grove East")
     rename(ann, "UPPER GROVE")
@@ -46,13 +38,13 @@ test "nobody can change to, join under or be invited under another's name" {
 
 test "a Turkish name can't be taken again in capitals, or with other dots" {
   play(() => {
-    ((ann, _), (bo, _)) = (invited("ann"), invited("bo"))
+    (manager, (ann, _), (bo, _)) = (signed_in("manager"), invited("ann"), invited("bo"))
     rename(ann, "Işık Yılmaz")
-    invite("İpek Kaya", "ipek")
+    _ = invite(manager, "İpek Kaya", mailbox: "ipek")
     name = each("IŞIK YILMAZ", "ışık yılmaz", "işik yilmaz", "ipek kaya", "IPEK KAYA")
     expect rename(bo, name) fails e and is_taken(e)
     expect join(name, "cy") fails e and is_taken(e)
-    expect invite(name, "di") fails e and is_taken(e)
+    expect invite(manager, name, mailbox: "di") fails e and is_taken(e)
 
     rename(bo, "Isik Yilmaz")
     rename(ann, "IŞIK YILMAZ")
@@ -86,7 +78,7 @@ type Namings = List<(Way, Name, Spelling)> where it.size <= 6
 test "a name is refused just when another account has it, however it's spelled" (namings: Namings) {
   set_time_limit(2m)
   play(() => {
-    (ann, bo) = (invited("ann").0, invited("bo").0)
+    (manager, ann, bo) = (signed_in("manager"), invited("ann").0, invited("bo").0)
     var held = Map<Text, Name>()
     for at, (way, name, spelling) in namings {
       account: Text = if way is :join | :invite { "new{at}" } else { way.name }
@@ -98,7 +90,7 @@ test "a name is refused just when another account has it, however it's spelled" 
           :ann_renames => rename(ann, text)
           :bo_renames => rename(bo, text)
           :join => join(text, account)
-          :invite => invite(text, account)
+          :invite => _ = invite(manager, text, mailbox: account)
         }
       } catch error {
         expect is_taken(error)
@@ -125,7 +117,7 @@ test "someone who joins under a name that's taken can choose another, with the s
     tab.click("Join")
     tab.type("Code", mailed_code("bo", since))
     tab.click("Join")
-    expect tab.is_visible(refusal)
+    expect tab.is_visible(name_is_taken)
     tab.type("Name", "Ann B")
     tab.click("Join")
     expect tab.is_visible("You're on the list")
@@ -138,20 +130,20 @@ test "the forms for inviting and renaming say when a name is taken" with test_ta
     tab.type("Their name", "Ann")
     tab.type("Their email", "bo@example.com")
     tab.click("Invite")
-    expect tab.is_visible(refusal)
+    expect tab.is_visible(name_is_taken)
 
     tab.visit("/account")
     tab.type("The name that other growers see", "Ann")
     tab.click("Change name")
-    expect tab.is_visible(refusal)
+    expect tab.is_visible(name_is_taken)
   })
 }
 
 test "a disabled account keeps its name, and so does an invitation until it's withdrawn" {
   play(() => {
     (manager, (_, ann_id), (bo, _)) = (signed_in("manager"), invited("ann"), invited("bo"))
-    manager.send(Server.people.set_disabled(ann_id, true))
-    for _ in 0..2 { invite("Cy", "cy") }
+    disable(manager, ann_id)
+    for _ in 0..2 { _ = invite(manager, "Cy", mailbox: "cy") }
     for name in ["Ann", "Cy"] { expect rename(bo, name) fails e and is_taken(e) }
 
     cy = manager.send(Server.people.list()).first_where(it => it.is_invited) else panic("invited")

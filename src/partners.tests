@@ -4,10 +4,9 @@ import test_tabs { css }
 import server/scenarios { TestClient, becomes_true }
 import ../share/entrant { Entrant }
 import ../share/week { march, usual_plan, week_of }
-import ./account { signed_in }
 import ./harvests { Estimate, enter }
+import ./helpers/accounts { invited, signed_in }
 import ./main { play }
-import ./people { invited }
 import ./weeks { open_usual_week }
 
 with scenarios

@@ -1,23 +1,9 @@
-import test_tabs { css, open_tab }
-import server/scenarios { TestClient, anonymous, becomes_true, checkpoint, wait }
-import ./account { join_by_form, joined, mailed_code, signed_in }
+import test_tabs { BrowserTab, css, open_tab }
+import server/scenarios { TestClient, becomes_true, checkpoint, wait }
+import ./helpers/accounts { accept, disable, id_of, invited, joined, mailed_code, signed_in }
 import ./main { play }
 import ./people
-import ./reset
 import ./roles { Role }
-
-// Returns someone whom the manager has invited, and their account's id.
-pub fn invited(name: Str, role: Role = :grower) -> (TestClient, Text) {
-  (manager, since) = (signed_in("manager"), checkpoint())
-  manager.send(Server.people.invite(name, "{name}@example.com", role))
-  anonymous().send(Server.reset.set_password(mailed_code(name, since), "a-password"))
-  (signed_in(name), id_of(manager, name))
-}
-
-pub fn id_of(manager: TestClient, name: Str) -> Text {
-  everyone = manager.send(Server.people.list())
-  copy (everyone.first_where(it => it.email == "{name}@example.com") else panic("not listed")).id
-}
 
 test "a manager invites another, demotes them, and disables them" with scenarios, test_tabs {
   play(() => {
@@ -27,7 +13,7 @@ test "a manager invites another, demotes them, and disables them" with scenarios
     office.type("Their email", "ann@example.com")
     office.type("Their role", "manager")
     office.click("Invite")
-    anonymous().send(Server.reset.set_password(mailed_code("ann", since), "a-password"))
+    expect accept(mailed_code("ann", since))
 
     ann = signed_in("ann")
     expect ann.send(Server.people.list()).size == 2
@@ -43,10 +29,21 @@ test "a manager invites another, demotes them, and disables them" with scenarios
 test "a manager can disable another, even the first, but not themselves" with scenarios {
   play(() => {
     ((ann, ann_id), first) = (invited("ann", :manager), signed_in("manager"))
-    ann.send(Server.people.set_disabled(id_of(ann, "manager"), true))
+    disable(ann, id_of(ann, "manager"))
     expect first.send(Server.people.list()) fails e and e.kind is :signed_out
-    expect ann.send(Server.people.set_disabled(ann_id, true)) fails e and e.kind is :forbidden
+    expect disable(ann, ann_id) fails e and e.kind is :forbidden
   })
+}
+
+fn join_by_form(tab: BrowserTab, name: Str) {
+  tab.click("Create an account")
+  tab.type("Email", "{name}@example.com")
+  tab.type("Name", name)
+  tab.type("Password", "a-password")
+  since = checkpoint()
+  tab.click("Join")
+  tab.type("Code", mailed_code(name, since))
+  tab.click("Join")
 }
 
 test "a newcomer waits, and sees the mill once the manager lets them in" with scenarios, test_tabs {

@@ -6,11 +6,10 @@ import server/scenarios { TestClient }
 import server/two_worlds
 import ../share/week { march, usual_plan }
 import ./access { play_with_open_week }
-import ./account { signed_in }
-import ./harvests { enter, entering }
-import ./partners { agree_with, entered }
 import ./draws { draw_week }
-import ./people { invited }
+import ./harvests { enter, entering }
+import ./helpers/accounts { disable, invited, signed_in }
+import ./partners { agree_with, entered }
 
 with scenarios
 
@@ -88,7 +87,7 @@ test "the draw doesn't give away the ranking of a harvest that was removed" {
     )
 
     expect ann.send(Server.harvests.mine())?.kilos == 600
-    manager.send(Server.people.set_disabled(ann_id, true))
+    disable(manager, ann_id)
     expect draw_week(manager).removed.size == 1
   })
 }

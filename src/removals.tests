@@ -3,23 +3,15 @@ import calls { Seen }
 import test_tabs { css }
 import server/scenarios { TestClient, kill, start }
 import ../share/week { march, week_of }
-import ./account { signed_in }
 import ./draws { draw_week }
-import ./earning { name_of, olives_of, result_of, with_olives }
+import ./earning { olives_of, result_of, with_olives }
 import ./harvests { Estimate, enter }
+import ./helpers/accounts { disable, disabled_and_enabled, id_of, name_of }
 import ./main { play }
 import ./partners { entered }
 import ./weeks { open_usual_week }
-import ./people
 
 with scenarios, test_tabs
-
-// Disables a grower and enables them again. That signs them out, so this returns a new client.
-pub fn removed(manager: TestClient, grower: TestClient) -> TestClient {
-  me = grower.send(Server.account.me())
-  for is_disabled in [true, false] { manager.send(Server.people.set_disabled(me.id, is_disabled)) }
-  signed_in(me.name)
-}
 
 const notice = "A manager removed your harvest of 600 kg. You can enter again until the draw."
 
@@ -32,7 +24,7 @@ test "a removed harvest is on its grower's screen and the draw's record, and cos
     grower = with_olives(2)[0]
     (name, manager, cy) = (name_of(grower), open_usual_week(), entered("cy", 500))
     enter(grower, 600, [:wednesday, :tuesday])
-    ann = removed(manager, grower)
+    ann = disabled_and_enabled(manager, grower)
     kill()
     start([])
     expect ann.open_tab("/").is_visible(notice) and not cy.open_tab("/").is_visible(notice)
@@ -56,9 +48,8 @@ test "a removed harvest is on its grower's screen and the draw's record, and cos
 test "a grower who is still disabled is on the record once, however often they were disabled" {
   play(() => {
     (manager, ann, cy) = (open_usual_week(), entered("ann", 600), entered("cy", 500))
-    disabling = Server.people.set_disabled(ann.send(Server.account.me()).id, true)
-    _ = removed(manager, ann)
-    manager.send(disabling)
+    _ = disabled_and_enabled(manager, ann)
+    disable(manager, id_of(manager, "ann"))
     _ = draw_week(manager)
     expect removals_seen_by(cy) == ["ann's 600 kg were removed by Mill manager."]
   })
@@ -67,7 +58,7 @@ test "a grower who is still disabled is on the record once, however often they w
 test "a grower who enters again isn't listed as removed, even if they then withdraw" {
   play(() => {
     (manager, cy) = (open_usual_week(), entered("cy", 500))
-    ann = removed(manager, entered("ann", 600))
+    ann = disabled_and_enabled(manager, entered("ann", 600))
     tab = ann.open_tab("/")
     expect tab.is_visible(notice)
     tab.type("Kilos you expect to pick", "400")
@@ -90,7 +81,7 @@ test "a grower who enters again isn't listed as removed, even if they then withd
 test "canceling a week forgets its removals" {
   play(() => {
     manager = open_usual_week()
-    ann = removed(manager, entered("ann", 600))
+    ann = disabled_and_enabled(manager, entered("ann", 600))
     manager.send(Server.weeks.cancel(Seen.of(week_of(8))))
     manager.send(Server.weeks.open(week_of(8)))
     expect not ann.open_tab("/").is_visible(notice)

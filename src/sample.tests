@@ -1,10 +1,10 @@
 import test_tabs { css }
 import server/scenarios
-import ./account { signed_in }
+import ./entries
+import ./helpers/accounts { signed_in }
 import ./main { play }
 import ./partners { agree_with, entered }
 import ./weeks { open_usual_week }
-import ./entries
 
 with scenarios
 

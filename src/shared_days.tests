@@ -3,10 +3,10 @@ import calls { Edit, Seen }
 import test_tabs { BrowserTab, css }
 import server/scenarios { TestClient, wait }
 import ../share/week { Capacities, Capacity, Plan, Weekday, march, usual_plan }
-import ./account { signed_in }
 import ./draws { day_of, draw_week }
 import ./earning { result_of }
 import ./harvests { enter }
+import ./helpers/accounts { signed_in }
 import ./main { play }
 import ./partners { agree_with, entered }
 import ./timetables { after_the_draw }

@@ -1,7 +1,7 @@
 import sim
 import unicode
-import ./rules { put_harvest }
 import ../share/week { week_of }
+import ./rules { put_harvest }
 
 // The later half of the growers have each asked the next one to press with them.
 fn with_requests(growers: Int) -> State {

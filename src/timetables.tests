@@ -3,7 +3,7 @@ import calls { Seen }
 import test_tabs { css }
 import server/scenarios { TestClient }
 import ../share/week { Plan, Week, march, usual_plan }
-import ./account { joined, signed_in }
+import ./helpers/accounts { joined, signed_in }
 import ./main { play_in_known_order }
 import ./partners { agree_with, entered }
 import ./weeks

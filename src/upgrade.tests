@@ -5,18 +5,19 @@
 import test_tabs { css }
 import server/scenarios { checkpoint, wait }
 import ../share/week { march, week_of }
-import ./account { signed_in }
+import ./account
 import ./directions { expect_a_readable_record }
 import ./draws { draw_week }
 import ./earning { olives_of, replay_of, result_of }
 import ./giving_back { give_back }
 import ./hand_outs { place_cy_and_di }
 import ./harvests { enter }
-import ./invitations { Removal, accept, asked_to, put_out }
+import ./helpers/accounts {
+  Dismissal, accept, asked_to, id_of, is_taken, put_out, rename, signed_in,
+}
 import ./late_mail { mails }
 import ./main { play_on }
-import ./names { is_taken, rename }
-import ./people { id_of }
+import ./people
 import ./timetables { Cast, card }
 import ./waiting_list { list_seen_by, rank_spare }
 import ./weeks
@@ -148,7 +149,7 @@ test "an invitation with no known sender still works, even once a grower is disa
 
 test "an invitation with no known sender goes when any manager is put out" {
   play_before_senders(() => {
-    (manager, how) = (signed_in("manager"), each(Removal.disable, :demote))
+    (manager, how) = (signed_in("manager"), each(Dismissal.disable, :demote))
     expect asked_to(how, "max").has_text(css("dialog"), "1 invitation will be withdrawn")
     put_out(manager, id_of(manager, "max"), how)
     expect not accept(rosas_code)

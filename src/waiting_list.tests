@@ -4,7 +4,7 @@ import server/scenarios { TestClient, becomes_true, wait }
 import ../share/week { march, week_of }
 import ./giving_back { give_back }
 import ./hand_outs { hand_out }
-import ./removals { removed }
+import ./helpers/accounts { disabled_and_enabled }
 import ./timetables { after_the_draw, card }
 import ./weeks
 
@@ -70,7 +70,8 @@ test "only those on the list rank spare days, which have to be on offer and big 
 test "disabling an account changes nothing in a drawn week" {
   after_the_draw(cast => {
     rank_spare(cast.cy, [:tuesday])
-    (ann, cy) = (removed(cast.manager, cast.ann), removed(cast.manager, cast.cy))
+    (ann, cy) =
+      (disabled_and_enabled(cast.manager, cast.ann), disabled_and_enabled(cast.manager, cast.cy))
     expect card(ann, "Monday")[0] == "8:00 AM|ann|400 kg"
     expect list_seen_by(cy) == ["cy: Tue", "di:", "ed flo:"]
   })

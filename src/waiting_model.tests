@@ -6,13 +6,13 @@ import server/scenarios { TestClient, checkpoint, kill, set_peer, start, wait }
 import ../share/draw { Slot }
 import ../share/entry { Entry, Ranking }
 import ../share/week { Weekday, at_hour, march }
+import ./draws
 import ./earning { olives_of }
+import ./helpers/accounts { disabled_and_enabled }
 import ./late_mail { mails }
 import ./model { is_accepted }
-import ./removals { removed }
 import ./timetables { after_the_draw }
 import ./waiting_list { SpareDays }
-import ./draws
 
 with scenarios
 
@@ -221,7 +221,8 @@ fn take_step(edit model: Model, edit mill: Mill, step: Step) {
       wait(24h, jumps: 1)
       model.today += 1
     }
-    :disable_and_enable(who) => mill.growers[Int(who)] = removed(manager, growers[Int(who)])
+    :disable_and_enable(who) =>
+      mill.growers[Int(who)] = disabled_and_enabled(manager, growers[Int(who)])
     :restart => {
       kill()
       start([])

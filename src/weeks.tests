@@ -1,9 +1,8 @@
 import test_tabs { css }
 import server/scenarios { TestClient, anonymous }
 import ../share/week { Plan, at_hour, march, usual_plan, week_of }
-import ./account { joined, signed_in }
+import ./helpers/accounts { invited, joined, signed_in }
 import ./main { play }
-import ./people { invited }
 
 with scenarios
 
