@@ -5,13 +5,12 @@ import server/two_worlds
 import ../share/week { Weekday, march, week_of }
 import ./draws
 import ./giving_back { giving_back }
-import ./harvests { enter }
 import ./helpers/accounts { invited, joined, signed_in }
+import ./helpers/entering { agree_with, enter, entered, open_usual_week, team_up }
 import ./main { play }
-import ./partners { agree_with, entered }
 import ./people
 import ./waiting_list { SpareDays }
-import ./weeks { open_usual_week }
+import ./weeks
 
 // This fails if a user can see or change what's another's, or use what's only for a manager. It
 // finds each export by itself. The list has what the cooperative is meant to share.
@@ -81,14 +80,13 @@ pub fn play_with_open_week(scene: fn()) {
 fn play_after_two_draws(scene: fn()) {
   play(() => {
     manager = signed_in("manager")
-    pairs = access_test.names.map(name => (name, invited(name).0, invited("kin-{name}").0))
+    pairs = access_test.names.map(name => (invited(name).0, invited("kin-{name}").0))
     for (monday, partners_day) in [(15, Weekday.monday), (22, Weekday.tuesday)] {
       manager.send(Server.weeks.open(week_of(monday)))
-      for (name, grower, partner) in pairs {
+      for (grower, partner) in pairs {
         enter(grower, 200, [:monday])
         enter(partner, 200, [partners_day])
-        agree_with(grower, "kin-{name}")
-        agree_with(partner, name)
+        team_up(grower, partner)
       }
 
       manager.send(Server.draws.make(Seen.of(week_of(monday))))

@@ -5,15 +5,14 @@ import calls { Seen }
 import server/scenarios { Reply, as_user }
 import server/two_worlds
 import ../share/week { march }
-import ./draws { draw_week }
 import ./giving_back { give_back }
-import ./harvests { Estimate, enter }
+import ./harvests { Estimate }
 import ./helpers/accounts { accept, disable, invite, post_sign_in, signed_in }
+import ./helpers/entering { agree_with, draw_week, enter, entered, open_usual_week, team_up }
 import ./main { play }
-import ./partners { agree_with, entered }
+import ./partners
 import ./timetables
 import ./waiting_list { rank_spare }
-import ./weeks { open_usual_week }
 
 with scenarios
 
@@ -88,8 +87,7 @@ test "nothing that a grower is sent after the draw depends on his partner's emai
     )
     ann = as_user("Ann").with_login(login)
     enter(ann, 200, [:monday])
-    agree_with(ann, "bo")
-    agree_with(bo, "Ann")
+    team_up(ann, bo)
     _ = draw_week(manager)
 
     give_back(ann)

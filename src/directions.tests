@@ -4,14 +4,12 @@ import test_tabs { BrowserTab, css }
 import server/scenarios { TestClient, checkpoint, wait }
 import ../share/week { march }
 import ../share/wording { bracketed, keeps_its_order }
-import ./draws { draw_week }
 import ./giving_back { give_back }
-import ./helpers/accounts { disabled_and_enabled, rename }
+import ./helpers/accounts { disabled_and_enabled, name_of, rename }
+import ./helpers/entering { agree_with, draw_week, entered, new_partners, open_usual_week, team_up }
 import ./late_mail { mail_to }
 import ./main { play, play_in_known_order }
-import ./partners { agree_with, entered }
 import ./waiting_list { rank_spare }
-import ./weeks { open_usual_week }
 
 with scenarios, test_tabs
 
@@ -61,9 +59,7 @@ test "a partner's name reads forwards beside any other, on the page and in the m
   (name, shown) = each(("Bo\u{202e}", "Bo"), ("Bo\u{2069}\u{202e}", "Bo"), (hassan, "⟦حسن منصور⟧"))
   play(() => {
     manager = open_usual_week()
-    (bo, cy) = (entered("bo", 200, [:monday]), entered("cy", 200, [:tuesday]))
-    agree_with(bo, "cy")
-    agree_with(cy, "bo")
+    (bo, cy) = new_partners("bo", [:monday], "cy", [:tuesday])
     rename(bo, name)
     expect cy.open_tab("/").texts(css(".parties b")).map(text => bracketed(text))
       == ["{shown} and cy"]
@@ -96,7 +92,8 @@ test "no screen lets anyone's name reorder other text, from entering to a hand-o
       rename(user, unruly("MABCDE"[at..at + 1]))
     }
 
-    for (grower, other) in [(ann, "B"), (bo, "A"), (ann, "C")] { agree_with(grower, unruly(other)) }
+    team_up(ann, bo)
+    agree_with(ann, name_of(cy))
     for user in [copy ann, copy bo, copy cy] { expect_in_order(user.open_tab("/")) }
     office = manager.open_tab("/mill")
     expect_in_order(office)

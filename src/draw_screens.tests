@@ -4,12 +4,11 @@ import calls { Edit, Seen }
 import test_tabs { BrowserTab, css }
 import server/scenarios { TestClient, becomes_true, wait }
 import ../share/week { Plan, Week, Weekday, march, usual_plan, week_of }
-import ./draws { day_of, draw_week }
-import ./harvests { enter }
+import ./draws
 import ./helpers/accounts { name_of }
+import ./helpers/entering { day_of, draw_week, enter, entered, open_usual_week, team_up }
 import ./main { play }
-import ./partners { agree_with, entered }
-import ./weeks { open_usual_week }
+import ./weeks
 
 with scenarios, test_tabs
 
@@ -29,8 +28,7 @@ test "the manager draws, and a partner's open page says when to pick" {
     office = open_usual_week().open_tab("/mill")
     expect office.is_disabled("Close entries and draw")
     (ann, bo) = (entered("ann", 200, [:tuesday]), entered("bo", 150, [:monday, :tuesday]))
-    agree_with(ann, "bo")
-    agree_with(bo, "ann")
+    team_up(ann, bo)
     (tab, cy) = (ann.open_tab("/"), entered("cy", 50))
 
     expect becomes_true(
@@ -274,8 +272,7 @@ test "partners have their average, and the replay shows where it came from" {
     name = name_of(loser)
     manager.send(Server.weeks.open(week_of(15)))
     enter(loser, 200, [:monday, :tuesday])
-    agree_with(entered("cy", 150, [:monday, :wednesday, :tuesday]), name)
-    agree_with(loser, "cy")
+    team_up(entered("cy", 150, [:monday, :wednesday, :tuesday]), loser)
 
     tab = loser.open_tab("/")
     expect tab.is_visible("You've earned 1 extra olive by missing your best possible day.")

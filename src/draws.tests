@@ -1,35 +1,24 @@
 import calls { Edit }
 import tasks
-import server/scenarios { TestClient, anonymous, kill, start, wait }
+import server/scenarios { anonymous, kill, start, wait }
 import ../share/olives { one_olive }
 import ../share/week { Plan, Weekday, march, usual_plan, week_of }
-import ./earning { olives_of, with_olives }
 import ./entries
-import ./harvests { enter, entering }
 import ./helpers/accounts { invited, joined, signed_in }
+import ./helpers/entering {
+  day_of, draw_week, enter, entered, entering, olives_of, open_usual_week, team_up, with_olives,
+}
 import ./main { play }
-import ./partners { agree_with, entered }
 import ./rules { put_harvest }
-import ./weeks { open_usual_week }
+import ./weeks
 
 with scenarios
-
-pub fn draw_week(manager: TestClient, day: Int = 8) -> Draw {
-  lost = manager.send(Server.weeks.current())?.lost_days else []
-  manager.send(Server.draws.make(Seen.of(week_of(day)), lost))
-  manager.send(Server.draws.one(march(day)))
-}
-
-pub fn day_of(drawn: Draw, name: Str) -> Weekday? {
-  try drawn.turns.first_where(turn => turn.entry.shares.any(share => share.name == name))?.day
-}
 
 test "a draw places partners as one, and leaves out a harvest that found none" {
   play(() => {
     manager = open_usual_week()
     (ann, bo) = (entered("ann", 200, [:monday, :tuesday]), entered("bo", 100, [:tuesday]))
-    agree_with(ann, "bo")
-    agree_with(bo, "ann")
+    team_up(ann, bo)
     _ = (entered("cy", 1_000, [:monday]), entered("di", 299, [:wednesday]))
 
     drawn = draw_week(manager)

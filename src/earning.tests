@@ -3,41 +3,15 @@ import calls { Edit, Seen }
 import test_tabs { css }
 import server/scenarios { TestClient }
 import ../share/entry { Ranking }
-import ../share/week { long_week, march, week_of }
+import ../share/week { long_week, march }
 import ./draw_screens { texts_in }
-import ./draws { day_of, draw_week }
-import ./entries
-import ./harvests { enter }
+import ./draws
 import ./helpers/accounts { invited, name_of, signed_in }
+import ./helpers/entering { day_of, enter, entered, new_partners, olives_of, team_up, with_olives }
 import ./main { play }
-import ./partners { agree_with, entered }
 import ./weeks
 
 with scenarios, test_tabs
-
-pub fn olives_of(grower: TestClient) -> Int { grower.send(Server.entries.my_misses()) + 1 }
-
-// Returns growers who have earned that many olives each, in draws for the weeks after March 8's.
-// Only chance gives out an olive, so spare growers compete for Monday, and each winner drops out.
-pub fn with_olives(olives: Int, count: Int = 1) -> List<TestClient> {
-  manager = signed_in("manager")
-  var growers = List.filled_by(count + olives - 1, number => invited("grower{number}").0)
-  for round in 1..olives {
-    manager.send(Server.weeks.open(week_of(8 + 7 * round)))
-    for grower in growers { enter(grower, 600, [:monday]) }
-    _ = draw_week(manager, 8 + 7 * round)
-    growers.retain(grower => olives_of(grower) == round + 1)
-  }
-
-  expect growers.size == count
-  growers
-}
-
-fn enter_together(one: TestClient, other: TestClient, days: Ranking) {
-  for grower in [copy one, copy other] { enter(grower, 200, days) }
-  agree_with(one, name_of(other))
-  agree_with(other, name_of(one))
-}
 
 // What the draw for the week of March 8 tells a grower.
 pub fn result_of(grower: TestClient) -> List<Text> {
@@ -56,7 +30,8 @@ test "partners earn nothing by putting first a day that's too small for them" {
   play(() => {
     (manager, growers) = (signed_in("manager"), with_olives(3, count: 2))
     manager.send(Server.weeks.open(long_week()))
-    enter_together(growers[0], growers[1], [:saturday, :monday])
+    for grower in growers { enter(grower, 200, [:saturday, :monday]) }
+    team_up(growers[0], growers[1])
     manager.send(Server.draws.make(Seen.of(long_week())))
 
     expect growers.map(grower => olives_of(grower)) == [1, 1]
@@ -82,9 +57,10 @@ test "of two entries with the same best possible day, only the one that misses i
     simulate(only: [], () => {
       var week = long_week()
       week.plan.capacities[0] = 400
-      (manager, ann, bo) = (signed_in("manager"), invited("ann").0, invited("bo").0)
+      manager = signed_in("manager")
       manager.send(Server.weeks.open(week))
-      enter_together(ann, bo, [:saturday, :monday, :tuesday])
+      days: Ranking = [:saturday, :monday, :tuesday]
+      (ann, bo) = new_partners("ann", days, "bo", days)
       cy = entered("cy", 400, [:monday, :tuesday])
       manager.send(Server.draws.make(Seen.of(week)))
 

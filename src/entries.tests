@@ -1,9 +1,8 @@
 import test_tabs { css }
 import server/scenarios { becomes_true }
-import ./harvests { enter }
 import ./helpers/accounts { invited }
+import ./helpers/entering { enter, open_usual_week }
 import ./main { play }
-import ./weeks { open_usual_week }
 
 with scenarios, test_tabs
 

@@ -4,11 +4,11 @@ import test_tabs { css }
 import server/scenarios { TestClient, becomes_true, kill, start, wait }
 import ../share/week { march }
 import ./draws
-import ./earning { olives_of, result_of }
+import ./earning { result_of }
 import ./hand_outs { hand_out, history_seen_by, nobody_to_place, place_cy_and_di }
 import ./helpers/accounts { signed_in }
+import ./helpers/entering { agree_with, entered, olives_of }
 import ./main { play }
-import ./partners { agree_with, entered }
 import ./sample
 import ./timetables { Cast, after_the_draw, card }
 import ./waiting_list { list_seen_by, rank_spare }

@@ -3,8 +3,9 @@ import test_tabs { css }
 import server/scenarios { TestClient, becomes_true, wait }
 import ../share/week { march, week_of }
 import ./draws
-import ./earning { olives_of, replay_of, result_of }
-import ./harvests { enter }
+import ./earning { replay_of, result_of }
+import ./harvests
+import ./helpers/entering { enter, olives_of }
 import ./timetables { Cast, after_the_draw, card }
 import ./waiting_list { list_seen_by, rank_spare }
 import ./weeks

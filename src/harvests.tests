@@ -1,24 +1,13 @@
-import calls { ExportCall }
+import calls
 import test_tabs { css }
-import server/scenarios { TestClient, kill, start, wait }
+import server/scenarios { kill, start, wait }
 import ../share/week { Plan, march, usual_plan, week_of }
 import ./helpers/accounts { disabled_and_enabled, invited, joined }
+import ./helpers/entering { enter, entering, open_usual_week }
 import ./main { play }
-import ./weeks { open_usual_week }
+import ./weeks
 
 with scenarios
-
-// The call with which someone enters the week of March 8 for the first time.
-pub fn entering(kilos: Kilos, days: Ranking) -> ExportCall<Estimate?> {
-  Server.harvests.save(march(8), Edit.of(none, some(Estimate { kilos, days })))
-}
-
-// Enters or changes someone's harvest, in whichever week is open.
-pub fn enter(grower: TestClient, kilos: Kilos, days: Ranking) {
-  monday = grower.send(Server.weeks.current())?.week.monday else panic("no week is open")
-  change = Edit.of(grower.send(Server.harvests.mine()), some(Estimate { kilos, days }))
-  _ = grower.send(Server.harvests.save(monday, change))
-}
 
 test "a harvest is saved, changed and withdrawn, and lasts through a restart" {
   play(() => {

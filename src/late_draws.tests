@@ -3,12 +3,11 @@ import calls
 import test_tabs { BrowserTab, css }
 import server/scenarios { TestClient, wait }
 import ../share/week { long_week, march }
-import ./draws { day_of }
-import ./earning { olives_of, replay_of, result_of }
-import ./harvests { entering }
+import ./draws
+import ./earning { replay_of, result_of }
 import ./helpers/accounts { invited, signed_in }
+import ./helpers/entering { day_of, entered, entering, olives_of }
 import ./main { play }
-import ./partners { entered }
 import ./weeks
 
 with scenarios, test_tabs

@@ -3,16 +3,16 @@ import calls { Seen }
 import test_tabs
 import server/scenarios { Checkpoint, checkpoint, kill, start, wait }
 import ../share/week { march }
-import ./draws { draw_week }
+import ./draws
 import ./giving_back { give_back }
 import ./hand_outs { hand_out, nobody_to_place }
 import ./helpers/accounts { disable, enable, id_of, rename, signed_in }
+import ./helpers/entering { agree_with, draw_week, entered, new_partners, open_usual_week }
 import ./main { play }
-import ./partners { agree_with, entered }
 import ./sample
 import ./timetables { Cast, after_the_draw }
 import ./waiting_list { rank_spare }
-import ./weeks { open_usual_week }
+import ./weeks
 
 with scenarios, test_tabs
 
@@ -151,9 +151,7 @@ test "a partner's name can't add a line to the mail, or stop it" {
 
   play(() => {
     manager = open_usual_week()
-    (ann, bo) = (entered("ann", 200, [:monday]), entered("bo", 200, [:tuesday]))
-    agree_with(ann, "bo")
-    agree_with(bo, "ann")
+    (ann, bo) = new_partners("ann", [:monday], "bo", [:tuesday])
     rename(bo, name)
     _ = draw_week(manager)
     for grower in [copy ann, copy bo] { rank_spare(grower, [:tuesday]) }

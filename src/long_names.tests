@@ -2,13 +2,11 @@
 import test_tabs { BrowserTab, css }
 import server/scenarios
 import ../share/week { march }
-import ./draws { draw_week }
 import ./giving_back { give_back }
-import ./helpers/accounts { disabled_and_enabled, rename }
+import ./helpers/accounts { disabled_and_enabled, name_of, rename }
+import ./helpers/entering { agree_with, draw_week, entered, open_usual_week, team_up }
 import ./main { play }
-import ./partners { agree_with, entered }
 import ./waiting_list { rank_spare }
-import ./weeks { open_usual_week }
 
 with scenarios, test_tabs
 
@@ -45,9 +43,8 @@ test "every screen fits a phone and a desktop when everyone has the longest name
       rename(user, longest("MWABCDE"[at..at + 1]))
     }
 
-    for (grower, other) in [(ann, "A"), (bo, "W"), (ann, "B")] {
-      agree_with(grower, longest(other))
-    }
+    team_up(ann, bo)
+    agree_with(ann, name_of(cy))
 
     (office, tab) = (manager.open_tab("/mill"), ann.open_tab("/"))
     for open in [copy office, copy tab, cy.open_tab("/")] { expect_to_fit(open) }
@@ -78,8 +75,7 @@ test "the waiting list and the history fit too" {
     manager = open_usual_week()
     (ann, bo) = (entered("ann", 200), entered("bo", 200))
     for at, user in [copy manager, copy ann, copy bo] { rename(user, longest("MWA"[at..at + 1])) }
-    agree_with(ann, longest("A"))
-    agree_with(bo, longest("W"))
+    team_up(ann, bo)
     _ = draw_week(manager)
 
     give_back(ann)

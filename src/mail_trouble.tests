@@ -5,11 +5,10 @@ import server/scenarios {
   write_bytes,
 }
 import ../share/week { Weekday, march, week_of }
-import ./draws { draw_week }
 import ./giving_back { give_back }
 import ./hand_outs { hand_out }
-import ./harvests { enter }
 import ./helpers/accounts { disable, id_of }
+import ./helpers/entering { draw_week, enter }
 import ./late_mail { mails, rank_for_partners }
 import ./timetables { Cast, after_the_draw, card }
 import ./waiting_list { rank_spare }

@@ -8,10 +8,11 @@ import ../share/week { Monday, Plan, Week, Weekday, march, usual_plan }
 import ./account
 import ./draws
 import ./entries
-import ./harvests { enter }
+import ./harvests
 import ./helpers/accounts { disabled_and_enabled, invited, signed_in }
+import ./helpers/entering { agree_with, enter, team_up }
 import ./main { play }
-import ./partners { agree_with }
+import ./partners
 import ./weeks
 
 with scenarios

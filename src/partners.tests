@@ -1,33 +1,24 @@
-import calls { Edit, ExportCall }
+import calls { Edit }
 import tasks
 import test_tabs { css }
 import server/scenarios { TestClient, becomes_true }
 import ../share/entrant { Entrant }
 import ../share/week { march, usual_plan, week_of }
-import ./harvests { Estimate, enter }
-import ./helpers/accounts { invited, signed_in }
+import ./harvests { Estimate }
+import ./helpers/accounts { invited, name_of, signed_in }
+import ./helpers/entering {
+  agree_with, agreeing, enter, entered, open_usual_week, party_of, team_up,
+}
 import ./main { play }
-import ./weeks { open_usual_week }
+import ./weeks
 
 with scenarios
 
-pub fn entered(name: Str, kilos: Int, days: List<Weekday> = [:monday]) -> TestClient {
-  (grower, _) = invited(name)
-  enter(grower, kilos, days)
-  grower
+fn team_up_three(one: TestClient, other: TestClient, third: TestClient) {
+  team_up(one, other)
+  agree_with(one, name_of(third))
+  team_up(other, third)
 }
-
-fn party_of(viewer: TestClient, name: Str) -> Party {
-  parties = viewer.send(Server.entries.list())
-  parties.first_where(party => party.growers.any(it => it.name == name)) else panic("not entered")
-}
-
-fn agreeing(grower: TestClient, name: Str) -> ExportCall<()> {
-  monday = grower.send(Server.weeks.current())?.week.monday else panic("no week is open")
-  Server.partners.agree(monday, Seen.of(party_of(grower, name)))
-}
-
-pub fn agree_with(grower: TestClient, name: Str) { grower.send(agreeing(grower, name)) }
 
 // Gives the parties' names, as in ["ann bo", "cy"].
 fn parties(viewer: TestClient) -> List<Text> {
@@ -68,8 +59,7 @@ test "a yes doesn't count after a no, or for a party that has changed" {
 
     // Bo joins Cy and leaves again, and his old yes to Ann has lapsed.
     as_ann_saw_it = agreeing(ann, "bo")
-    agree_with(bo, "cy")
-    agree_with(cy, "bo")
+    team_up(bo, cy)
     expect ann.send(as_ann_saw_it) fails e and e.code == "changed_elsewhere"
     bo.send(Server.partners.leave(march(8)))
     agree_with(ann, "bo")
@@ -124,8 +114,7 @@ test "a whole batch can't have partners, and a partner can't grow into one" {
     expect agree_with(invited("di").0, "ann") fails e
       and e.message == "Enter your own harvest first."
 
-    agree_with(ann, "bo")
-    agree_with(bo, "ann")
+    team_up(ann, bo)
     expect enter(ann, 300, [:monday]) fails e and e.message.contains("leave your partners first")
     enter(ann, 250, [:tuesday])
     expect parties(ann) == ["ann bo", "cy"]
@@ -138,8 +127,7 @@ test "partners can't add up to more than the largest day" {
     week.plan.capacities = [500, 400, 0, 0, 0, 0, 0]
     signed_in("manager").send(Server.weeks.open(week))
     (ann, bo, cy) = (entered("ann", 250), entered("bo", 250), entered("cy", 1))
-    agree_with(ann, "bo")
-    agree_with(bo, "ann")
+    team_up(ann, bo)
     expect agree_with(cy, "ann") fails e and e.message.starts_with("Together you'd have more")
     expect enter(bo, 251, [:monday]) fails e and e.message.starts_with("With your partners")
   })
@@ -149,10 +137,7 @@ test "partners can bring less, one at a time, after the plan has become too smal
   play(() => {
     manager = open_usual_week()
     (ann, bo, cy) = (entered("ann", 290), entered("bo", 290), entered("cy", 290))
-    for (grower, other) in [(ann, "bo"), (bo, "ann"), (ann, "cy"), (bo, "cy"), (cy, "ann")] {
-      agree_with(grower, other)
-    }
-
+    team_up_three(ann, bo, cy)
     smaller = Plan { ..usual_plan(), capacities: [500, 500, 500, 0, 0, 0, 0] }
     _ = manager.send(Server.weeks.change_plan(march(8), Edit.of(usual_plan(), smaller)))
     expect enter(ann, 291, [:monday]) fails e and e.message.starts_with("With your partners")
@@ -246,10 +231,7 @@ test "partners are warned when they have no day in common, or one that's too sma
     _ = open_usual_week()
     (ann, bo) = (entered("ann", 290, [:wednesday]), entered("bo", 290, [:wednesday]))
     cy = entered("cy", 50, [:monday])
-    for (grower, other) in [(ann, "bo"), (bo, "ann"), (ann, "cy"), (bo, "cy"), (cy, "ann")] {
-      agree_with(grower, other)
-    }
-
+    team_up_three(ann, bo, cy)
     tab = ann.open_tab("/")
     expect tab.has_text(css(".alert"), "You have no day in common")
     enter(cy, 50, [:wednesday])

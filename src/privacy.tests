@@ -6,10 +6,11 @@ import server/scenarios { TestClient }
 import server/two_worlds
 import ../share/week { march, usual_plan }
 import ./access { play_with_open_week }
-import ./draws { draw_week }
-import ./harvests { enter, entering }
+import ./draws
+import ./harvests
 import ./helpers/accounts { disable, invited, signed_in }
-import ./partners { agree_with, entered }
+import ./helpers/entering { agree_with, draw_week, enter, entered, entering, new_partners, team_up }
+import ./partners
 
 with scenarios
 
@@ -43,8 +44,7 @@ test "a partner can't tell the order of someone's days, however he ranks his own
       () => ann.post_call(entering(200, [:wednesday, :monday, :tuesday])),
     )
 
-    agree_with(bo, "ann")
-    agree_with(ann, "bo")
+    team_up(bo, ann)
     try_other_days(bo)
   })
 }
@@ -53,9 +53,7 @@ test "someone who has left a batch can't tell how his old partner ranks her days
   set_time_limit(5m)
   withdraws = each(false, true)
   two_worlds.run(play_with_open_week, worlds => {
-    (ann, bo) = (entered("ann", 200), entered("bo", 200))
-    agree_with(bo, "ann")
-    agree_with(ann, "bo")
+    (ann, bo) = new_partners("ann", [:monday], "bo", [:monday])
     estimate = Estimate { kilos: 200, days: [:monday] }
     if withdraws {
       bo.send(Server.harvests.withdraw(march(8), Seen.of(estimate)))

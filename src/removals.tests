@@ -3,13 +3,13 @@ import calls { Seen }
 import test_tabs { css }
 import server/scenarios { TestClient, kill, start }
 import ../share/week { march, week_of }
-import ./draws { draw_week }
-import ./earning { olives_of, result_of, with_olives }
-import ./harvests { Estimate, enter }
+import ./draws
+import ./earning { result_of }
+import ./harvests { Estimate }
 import ./helpers/accounts { disable, disabled_and_enabled, id_of, name_of }
+import ./helpers/entering { draw_week, enter, entered, olives_of, open_usual_week, with_olives }
 import ./main { play }
-import ./partners { entered }
-import ./weeks { open_usual_week }
+import ./weeks
 
 with scenarios, test_tabs
 

@@ -2,9 +2,9 @@ import test_tabs { css }
 import server/scenarios
 import ./entries
 import ./helpers/accounts { signed_in }
+import ./helpers/entering { agree_with, entered, open_usual_week }
 import ./main { play }
-import ./partners { agree_with, entered }
-import ./weeks { open_usual_week }
+import ./partners
 
 with scenarios
 

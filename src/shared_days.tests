@@ -1,28 +1,18 @@
 // What partners are told about the days that they have in common.
 import calls { Edit, Seen }
 import test_tabs { BrowserTab, css }
-import server/scenarios { TestClient, wait }
+import server/scenarios { wait }
 import ../share/week { Capacities, Capacity, Plan, Weekday, march, usual_plan }
-import ./draws { day_of, draw_week }
+import ./draws
 import ./earning { result_of }
-import ./harvests { enter }
 import ./helpers/accounts { signed_in }
+import ./helpers/entering { day_of, draw_week, enter, new_partners, open_usual_week }
 import ./main { play }
-import ./partners { agree_with, entered }
 import ./timetables { after_the_draw }
 import ./waiting_list { rank_spare }
-import ./weeks { open_usual_week }
+import ./weeks
 
 with scenarios, test_tabs
-
-// Ed and Flo have 200 kg each in the usual week.
-fn partners(eds_days: List<Weekday>, flos_days: List<Weekday>) -> (TestClient, TestClient) {
-  _ = open_usual_week()
-  (ed, flo) = (entered("ed", 200, eds_days), entered("flo", 200, flos_days))
-  agree_with(ed, "flo")
-  agree_with(flo, "ed")
-  (ed, flo)
-}
 
 fn change_capacities(capacities: Capacities) {
   change = Edit.of(usual_plan(), Plan { ..usual_plan(), capacities })
@@ -37,7 +27,8 @@ const none_is_left = "You have no other day in common, so you can't be placed. T
 
 test "partners are warned once their only shared day is lost, and can add another" {
   play(() => {
-    (ed, flo) = partners([:monday, :tuesday], [:monday, :wednesday])
+    _ = open_usual_week()
+    (ed, flo) = new_partners("ed", [:monday, :tuesday], "flo", [:monday, :wednesday])
     wait(5 * 24h + 14h + 59m)
     tabs = [ed.open_tab("/"), flo.open_tab("/")]
     for tab in tabs {
@@ -63,7 +54,8 @@ test "partners are warned once their only shared day is lost, and can add anothe
 
 test "partners are told why each shared day is out, and only warned when none is left" {
   play(() => {
-    (ed, _) = partners([:monday, :tuesday], [:monday, :tuesday])
+    _ = open_usual_week()
+    (ed, _) = new_partners("ed", [:monday, :tuesday], "flo", [:monday, :tuesday])
     wait(6 * 24h)
     tab = ed.open_tab("/")
     expect days_on(tab) == ["Tuesday, Mar 9"] and warnings_on(tab) == [monday_is_lost]
@@ -109,7 +101,8 @@ test "the card gives just the shared days that the draw can, and says why not th
   set_time_limit(3m)
   play(() => {
     eds_days: List<Weekday> = [:wednesday, :monday, :tuesday]
-    (ed, _) = partners(eds_days, eds_days.filter(day => day != left_out))
+    _ = open_usual_week()
+    (ed, _) = new_partners("ed", eds_days, "flo", eds_days.filter(day => day != left_out))
     change_capacities(rooms.map(room => room.kilos) + [0, 0, 0, 1_000])
     today = 6 + Int(days_later) % 4
     wait((today - 1) * 24h, jumps: 1)

@@ -4,8 +4,8 @@ import test_tabs { css }
 import server/scenarios { TestClient }
 import ../share/week { Plan, Week, march, usual_plan }
 import ./helpers/accounts { joined, signed_in }
+import ./helpers/entering { entered, team_up }
 import ./main { play_in_known_order }
-import ./partners { agree_with, entered }
 import ./weeks
 
 with scenarios, test_tabs
@@ -40,8 +40,7 @@ pub fn after_the_draw(scene: fn(Cast)) {
       gus: entered("gus", 100),
     }
 
-    agree_with(cast.ed, "flo")
-    agree_with(cast.flo, "ed")
+    team_up(cast.ed, cast.flo)
     manager.send(Server.draws.make(Seen.of(week)))
     scene(cast)
   })

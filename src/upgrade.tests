@@ -7,14 +7,14 @@ import server/scenarios { checkpoint, wait }
 import ../share/week { march, week_of }
 import ./account
 import ./directions { expect_a_readable_record }
-import ./draws { draw_week }
-import ./earning { olives_of, replay_of, result_of }
+import ./draws
+import ./earning { replay_of, result_of }
 import ./giving_back { give_back }
 import ./hand_outs { place_cy_and_di }
-import ./harvests { enter }
 import ./helpers/accounts {
   Dismissal, accept, asked_to, id_of, is_taken, put_out, rename, signed_in,
 }
+import ./helpers/entering { draw_week, enter, olives_of }
 import ./late_mail { mails }
 import ./main { play_on }
 import ./people

@@ -7,8 +7,8 @@ import ../share/draw { Slot }
 import ../share/entry { Entry, Ranking }
 import ../share/week { Weekday, at_hour, march }
 import ./draws
-import ./earning { olives_of }
 import ./helpers/accounts { disabled_and_enabled }
+import ./helpers/entering { day_of, olives_of }
 import ./late_mail { mails }
 import ./model { is_accepted }
 import ./timetables { after_the_draw }

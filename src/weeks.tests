@@ -1,17 +1,11 @@
 import test_tabs { css }
-import server/scenarios { TestClient, anonymous }
+import server/scenarios { anonymous }
 import ../share/week { Plan, at_hour, march, usual_plan, week_of }
 import ./helpers/accounts { invited, joined, signed_in }
+import ./helpers/entering { open_usual_week }
 import ./main { play }
 
 with scenarios
-
-// Opens the week of March 8, and returns the manager.
-pub fn open_usual_week() -> TestClient {
-  manager = signed_in("manager")
-  manager.send(Server.weeks.open(week_of(8)))
-  manager
-}
 
 test "growers see the open week, and nobody else does" {
   play(() => {
