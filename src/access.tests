@@ -4,8 +4,8 @@ import server/scenarios { anonymous }
 import server/two_worlds
 import ../share/week { Weekday, march, week_of }
 import ./draws
-import ./giving_back { giving_back }
 import ./helpers/accounts { invited, joined, signed_in }
+import ./helpers/drawn_week { giving_back }
 import ./helpers/entering { agree_with, enter, entered, open_usual_week, team_up }
 import ./main { play }
 import ./people
@@ -61,19 +61,6 @@ const only_for_managers: List<Text> = [
   "/_calls/weeks/change_plan",
   "/_calls/weeks/cancel",
 ]
-
-pub fn play_with_open_week(scene: fn()) {
-  play(() => {
-    // One week has been drawn already.
-    manager = signed_in("manager")
-    manager.send(Server.weeks.open(week_of(15)))
-    _ = entered("early", 400)
-    manager.send(Server.draws.make(Seen.of(week_of(15))))
-
-    _ = open_usual_week()
-    scene()
-  })
-}
 
 // Each of the two users has a partner in two draws. They have a day in the week of March 15, and
 // wait in that of March 22, where they had no day in common.

@@ -5,14 +5,14 @@ import calls { Seen }
 import server/scenarios { Reply, as_user }
 import server/two_worlds
 import ../share/week { march }
-import ./giving_back { give_back }
 import ./harvests { Estimate }
 import ./helpers/accounts { accept, disable, invite, post_sign_in, signed_in }
+import ./helpers/drawn_week { give_back, hand_out, rank_spare }
 import ./helpers/entering { agree_with, draw_week, enter, entered, open_usual_week, team_up }
 import ./main { play }
 import ./partners
 import ./timetables
-import ./waiting_list { rank_spare }
+import ./waiting_list
 
 with scenarios
 
@@ -94,7 +94,7 @@ test "nothing that a grower is sent after the draw depends on his partner's emai
     bo.send(Server.waiting_list.keep_day(march(8)))
     give_back(bo)
     for grower in [copy bo, copy ann] { rank_spare(grower, [:tuesday]) }
-    expect manager.send(Server.waiting_list.hand_out(march(8))) == 1
+    expect hand_out(manager) == 1
     expect bo.send(Server.timetables.one(march(8))).history.size == 2
   })
 }

@@ -1,31 +1,16 @@
 // Names that run right to left, or that have Unicode's marks for changing direction. A scene can't
 // tell where a letter is drawn, so these read which parts of a text are set apart.
 import test_tabs { BrowserTab, css }
-import server/scenarios { TestClient, checkpoint, wait }
-import ../share/week { march }
+import server/scenarios { checkpoint, wait }
 import ../share/wording { bracketed, keeps_its_order }
-import ./giving_back { give_back }
 import ./helpers/accounts { disabled_and_enabled, name_of, rename }
+import ./helpers/drawn_week { give_back, hand_out, rank_spare }
 import ./helpers/entering { agree_with, draw_week, entered, new_partners, open_usual_week, team_up }
-import ./late_mail { mail_to }
+import ./helpers/mailboxes { mail_to }
+import ./helpers/screens { expect_a_readable_record, hassan }
 import ./main { play, play_in_known_order }
-import ./waiting_list { rank_spare }
 
 with scenarios, test_tabs
-
-const hassan = "حسن منصور"
-
-// In the draw for March 8, Hassan came out before Bo, who has since given back his day.
-pub fn expect_a_readable_record(viewer: TestClient) {
-  tab = viewer.open_tab("/draws/2027-03-08")
-  for heading in ["⟦{hassan}⟧, 400 kg", "Bo, 350 kg"] {
-    tab.click("Next olive")
-    expect tab.texts(css(".story h2")).map(text => bracketed(text)) == [heading]
-  }
-
-  tab.click("Timetable")
-  expect tab.texts(css(`[aria-label="History"] b`)) == ["Bo gave back Monday, Mar 8."]
-}
 
 test "the replay and the history read in order beside any name, which a search still finds" {
   play_in_known_order(() => {
@@ -67,7 +52,7 @@ test "a partner's name reads forwards beside any other, on the page and in the m
     _ = draw_week(manager)
     for grower in [copy bo, copy cy] { rank_spare(grower, [:tuesday]) }
     since = checkpoint()
-    expect manager.send(Server.waiting_list.hand_out(march(8))) == 1
+    expect hand_out(manager) == 1
     expect bracketed(mail_to("cy", since)[9]) == "This message goes to {shown} and cy."
   })
 }
@@ -123,7 +108,7 @@ test "no screen lets anyone's name reorder other text, from entering to a hand-o
     rank_spare(ann, [:tuesday])
     expect_in_order(ann.open_tab("/"))
     rank_spare(bo, [:tuesday])
-    expect manager.send(Server.waiting_list.hand_out(march(8))) == 1
+    expect hand_out(manager) == 1
     for part in ["timetable", "order"] {
       tab.visit("/draws/2027-03-08?show={part}")
       expect_in_order(tab)

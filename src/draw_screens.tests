@@ -1,12 +1,13 @@
 // What the page shows of a draw. The order is random, so each test reads it from the record, and
 // works out the rest by hand.
 import calls { Edit, Seen }
-import test_tabs { BrowserTab, css }
+import test_tabs { css }
 import server/scenarios { TestClient, becomes_true, wait }
 import ../share/week { Plan, Week, Weekday, march, usual_plan, week_of }
 import ./draws
 import ./helpers/accounts { name_of }
 import ./helpers/entering { day_of, draw_week, enter, entered, open_usual_week, team_up }
+import ./helpers/screens { texts_in }
 import ./main { play }
 import ./weeks
 
@@ -17,10 +18,6 @@ with scenarios, test_tabs
 fn rivals_after_draw(manager: TestClient) -> (TestClient, TestClient) {
   (ann, bo) = (entered("ann", 600), entered("bo", 600))
   if day_of(draw_week(manager), "ann") is none { (bo, ann) } else { (ann, bo) }
-}
-
-pub fn texts_in(tab: BrowserTab, label: Str, parts: Str) -> Text {
-  tab.texts(css("section[aria-label='{label}'] :is({parts})")).join("|").replace("\u{202f}", " ")
 }
 
 test "the manager draws, and a partner's open page says when to pick" {

@@ -1,30 +1,17 @@
 // Who earns an olive, and what they're told about it.
 import calls { Edit, Seen }
 import test_tabs { css }
-import server/scenarios { TestClient }
+import server/scenarios
 import ../share/entry { Ranking }
 import ../share/week { long_week, march }
-import ./draw_screens { texts_in }
 import ./draws
 import ./helpers/accounts { invited, name_of, signed_in }
 import ./helpers/entering { day_of, enter, entered, new_partners, olives_of, team_up, with_olives }
+import ./helpers/screens { replay_of, result_of }
 import ./main { play }
 import ./weeks
 
 with scenarios, test_tabs
-
-// What the draw for the week of March 8 tells a grower.
-pub fn result_of(grower: TestClient) -> List<Text> {
-  tab = grower.open_tab("/draws/2027-03-08?show=timetable")
-  texts_in(tab, "Your result", "h2, p, dd").split('|').list()[1..].map(line => Text(line))
-}
-
-// What its replay says about their choices.
-pub fn replay_of(grower: TestClient) -> List<Text> {
-  tab = grower.open_tab("/draws/2027-03-08")
-  tab.click("Go to my olive")
-  tab.texts(css(".story :is(ol li, .verdict)"))
-}
 
 test "partners earn nothing by putting first a day that's too small for them" {
   play(() => {

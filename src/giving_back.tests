@@ -1,37 +1,23 @@
 // Giving back a day, and what then becomes of its room.
-import calls { ExportCall, Seen }
+import calls { Seen }
 import test_tabs { css }
-import server/scenarios { TestClient, becomes_true, kill, start, wait }
+import server/scenarios { becomes_true, kill, start, wait }
 import ../share/week { march }
 import ./draws
-import ./earning { result_of }
-import ./hand_outs { hand_out, history_seen_by, nobody_to_place, place_cy_and_di }
 import ./helpers/accounts { signed_in }
+import ./helpers/cast { Cast, after_the_draw, place_the_partners }
+import ./helpers/drawn_week {
+  give_back, giving_back, hand_out, list_seen_by, nobody_to_place, rank_spare,
+}
 import ./helpers/entering { agree_with, entered, olives_of }
+import ./helpers/screens { card, history_seen_by, result_of }
 import ./main { play }
 import ./sample
-import ./timetables { Cast, after_the_draw, card }
-import ./waiting_list { list_seen_by, rank_spare }
+import ./timetables
+import ./waiting_list
 import ./weeks
 
 with scenarios, test_tabs
-
-// The call that gives back the day which `owner` has now.
-pub fn giving_back(owner: TestClient, monday: Int = 8) -> ExportCall<()> {
-  placing = owner.send(Server.timetables.one(march(monday))).summary.mine?.placing
-  some(:placed(slot)) = placing else panic("they have no day")
-  Server.waiting_list.give_back(march(monday), Seen.of(slot))
-}
-
-pub fn give_back(grower: TestClient) { grower.send(giving_back(grower)) }
-
-// Ed and Flo get Tuesday at 14:00, after Cy.
-pub fn place_the_partners(cast: Cast) {
-  place_cy_and_di(cast)
-  rank_spare(cast.ed, [:monday, :tuesday])
-  rank_spare(cast.flo, [:tuesday])
-  _ = hand_out(cast)
-}
 
 test "partners keep their day until both have said so, and either can change their mind" {
   after_the_draw(cast => {
@@ -49,7 +35,7 @@ test "partners keep their day until both have said so, and either can change the
 
     // Flo's yes was for the day that has gone, and doesn't count for the next.
     for grower in [copy cast.ed, copy cast.flo] { rank_spare(grower, [:tuesday]) }
-    _ = hand_out(cast)
+    _ = hand_out(cast.manager)
     give_back(cast.ed)
     expect list_seen_by(cast.gus).is_empty()
   })
@@ -67,7 +53,7 @@ test "a batch isn't split between two free stretches, and nobody is moved to mak
       rank_spare(grower, [:monday])
     }
 
-    expect hand_out(cast) == 1
+    expect hand_out(cast.manager) == 1
     expect card(cast.gus, "Monday")[..2] == ["8:00 AM|ed and flo|400 kg", "12:00 PM|bo|300 kg"]
     expect list_seen_by(cast.gus) == ["cy: Mon", "di: Mon", "ann:"]
   })
@@ -78,7 +64,7 @@ test "free stretches that touch are one, and the history lasts through a restart
     give_back(cast.bo)
     rank_spare(cast.bo, [:monday])
     rank_spare(cast.cy, [:monday])
-    expect hand_out(cast) == 1
+    expect hand_out(cast.manager) == 1
     if each(false, true) {
       kill()
       start([])
@@ -109,7 +95,7 @@ test "a day that was given back is handed out until its picking day begins at th
     until_saturday_night(cast)
     (delay, day, arrival) = each((0m, "Monday", "12:00 PM"), (20m, "Tuesday", "8:00 AM"))
     wait(delay)
-    expect hand_out(cast) == 1 and card(cast.gus, day).has("{arrival}|cy|600 kg")
+    expect hand_out(cast.manager) == 1 and card(cast.gus, day).has("{arrival}|cy|600 kg")
   })
 }
 
@@ -118,7 +104,7 @@ test "room before someone else's stretch isn't handed out once its picking day h
     give_back(cast.ann)
     for grower in [copy cast.ed, copy cast.flo] { rank_spare(grower, [:monday]) }
     wait(6 * 24h)
-    expect hand_out(cast) fails e and e.message == nobody_to_place
+    expect hand_out(cast.manager) fails e and e.message == nobody_to_place
   })
 }
 
@@ -152,7 +138,7 @@ test "an old screen doesn't give back a day that it never showed" {
     old_call = giving_back(cast.ann)
     give_back(cast.ann)
     rank_spare(cast.ann, [:tuesday])
-    _ = hand_out(cast)
+    _ = hand_out(cast.manager)
     expect cast.ann.send(old_call) fails e and e.code == "changed_elsewhere"
   })
 }
@@ -224,7 +210,7 @@ test "sample growers go along with a real partner who gives back a day and ranks
 
     // No sample grower ranks Saturday for the draw, so she and Ugo wait, and it stays free.
     rank_spare(ann, [:saturday])
-    expect manager.send(Server.waiting_list.hand_out(march(8))) == 1
+    expect hand_out(manager) == 1
     give_back(ann)
     expect list_seen_by(manager).last() == "ann Ugo Pellegrini:"
   })

@@ -1,43 +1,17 @@
 // Handing free room to those who wait.
 import test_tabs { css }
-import server/scenarios { TestClient, becomes_true, wait }
+import server/scenarios { becomes_true, wait }
 import ../share/week { march, week_of }
 import ./draws
-import ./earning { replay_of, result_of }
 import ./harvests
-import ./helpers/entering { enter, olives_of }
-import ./timetables { Cast, after_the_draw, card }
-import ./waiting_list { list_seen_by, rank_spare }
+import ./helpers/cast { after_the_draw, place_cy_and_di }
+import ./helpers/drawn_week { hand_out, list_seen_by, nobody_to_place, rank_spare, would_place }
+import ./helpers/entering { enter }
+import ./helpers/screens { card, history_seen_by, replay_of, result_of }
+import ./waiting_list
 import ./weeks
 
 with scenarios, test_tabs
-
-pub fn hand_out(cast: Cast) -> Int { cast.manager.send(Server.waiting_list.hand_out(march(8))) }
-
-fn would_place(cast: Cast) -> List<Int> {
-  cast.manager.send(Server.waiting_list.prospects()).map(prospect => prospect.would_place)
-}
-
-pub const nobody_to_place = "A hand-out would place nobody now."
-
-// The ticket's first case, which other scenes go on from.
-pub fn place_cy_and_di(cast: Cast) {
-  drawn = cast.gus.send(Server.draws.one(march(8)))
-  rank_spare(cast.di, [:tuesday, :wednesday])
-  rank_spare(cast.cy, [:tuesday])
-  expect would_place(cast) == [2] and list_seen_by(cast.gus).size == 3
-
-  expect hand_out(cast) == 2
-  expect card(cast.gus, "Tuesday") == ["8:00 AM|cy|600 kg", "2:00 PM|Free until 6:00 PM|400 kg"]
-  expect card(cast.gus, "Wednesday") == ["8:00 AM|di|480 kg", "5:30 PM|Free until 6:00 PM|20 kg"]
-  expect list_seen_by(cast.gus) == ["ed flo:"]
-  expect olives_of(cast.cy) == 2 and olives_of(cast.di) == 2
-  expect cast.gus.send(Server.draws.one(march(8))) == drawn
-
-  expect would_place(cast) == [0]
-  expect hand_out(cast) fails e and e.message == nobody_to_place
-  expect cast.gus.send(Server.timetables.one(march(8))).history.size == 1
-}
 
 test "a hand-out goes by the list, and not by who ranked first" {
   after_the_draw(cast => {
@@ -50,9 +24,9 @@ test "partners are only placed on a day that both have ranked" {
   after_the_draw(cast => {
     place_cy_and_di(cast)
     rank_spare(cast.ed, [:monday, :tuesday])
-    expect hand_out(cast) fails e and e.message == nobody_to_place
+    expect hand_out(cast.manager) fails e and e.message == nobody_to_place
     rank_spare(cast.flo, [:tuesday])
-    expect hand_out(cast) == 1
+    expect hand_out(cast.manager) == 1
     expect card(cast.gus, "Tuesday") == ["8:00 AM|cy|600 kg", "2:00 PM|ed and flo|400 kg"]
   })
 }
@@ -60,7 +34,7 @@ test "partners are only placed on a day that both have ranked" {
 test "only a manager hands out, and only for a week that has been drawn" {
   after_the_draw(cast => {
     rank_spare(cast.cy, [:tuesday])
-    expect cast.cy.send(Server.waiting_list.hand_out(march(8))) fails e and e.kind is :forbidden
+    expect hand_out(cast.cy) fails e and e.kind is :forbidden
     expect cast.manager.send(Server.waiting_list.hand_out(march(15))) fails e
       and e.kind is :not_found
     expect list_seen_by(cast.gus)[0] == "cy: Tue"
@@ -72,19 +46,11 @@ test "a hand-out skips a day whose picking day has begun, and ends with the last
     rank_spare(cast.cy, [:tuesday])
     rank_spare(cast.di, [:tuesday, :wednesday])
     wait(7 * 24h)
-    expect hand_out(cast) == 1 and card(cast.gus, "Wednesday")[0] == "8:00 AM|di|480 kg"
+    expect hand_out(cast.manager) == 1 and card(cast.gus, "Wednesday")[0] == "8:00 AM|di|480 kg"
     expect list_seen_by(cast.gus) == ["cy: Tue", "ed flo:"]
     wait(24h)
-    expect would_place(cast).is_empty()
+    expect would_place(cast.manager).is_empty()
   })
-}
-
-// The timetable's history, without its times.
-pub fn history_seen_by(viewer: TestClient) -> List<Text> {
-  tab = viewer.open_tab("/draws/2027-03-08?show=timetable")
-  lines = tab.texts(css("section[aria-label='History'] :is(b, span)"))
-  tab.close()
-  lines
 }
 
 const button = "Hand out free room: Week of March 8"
@@ -152,7 +118,7 @@ test "a late day is news until it has passed, and so is its reminder" {
     cast.manager.send(Server.weeks.open(week_of(15)))
     enter(cast.di, 480, [:monday])
     rank_spare(cast.di, [:tuesday])
-    _ = hand_out(cast)
+    _ = hand_out(cast.manager)
     wait(8 * 24h)
     expect cast.di.send(Server.draws.current()).map(it => it.may_be_same_fruit) == [true]
     wait(24h)

@@ -4,9 +4,9 @@ import test_tabs { BrowserTab, css }
 import server/scenarios { TestClient, wait }
 import ../share/week { long_week, march }
 import ./draws
-import ./earning { replay_of, result_of }
 import ./helpers/accounts { invited, signed_in }
 import ./helpers/entering { day_of, entered, entering, olives_of }
+import ./helpers/screens { replay_of, result_of }
 import ./main { play }
 import ./weeks
 

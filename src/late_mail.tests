@@ -1,37 +1,18 @@
 // Who is mailed after a hand-out, and what they're told.
 import calls { Seen }
 import test_tabs
-import server/scenarios { Checkpoint, checkpoint, kill, start, wait }
-import ../share/week { march }
+import server/scenarios { checkpoint, kill, start, wait }
 import ./draws
-import ./giving_back { give_back }
-import ./hand_outs { hand_out, nobody_to_place }
 import ./helpers/accounts { disable, enable, id_of, rename, signed_in }
+import ./helpers/cast { after_the_draw, rank_for_partners }
+import ./helpers/drawn_week { give_back, hand_out, nobody_to_place, rank_spare }
 import ./helpers/entering { agree_with, draw_week, entered, new_partners, open_usual_week }
+import ./helpers/mailboxes { mail_to, mails }
 import ./main { play }
 import ./sample
-import ./timetables { Cast, after_the_draw }
-import ./waiting_list { rank_spare }
 import ./weeks
 
 with scenarios, test_tabs
-
-// Each mail that has arrived, as in "cy: Tuesday, Mar 9 at 8:00 AM", in the order of the names.
-pub fn mails(since: Checkpoint) -> List<Text> {
-  wait(2s)
-  since.outgoing_calls("MAIL").sorted_by(call => call.header("to")).map(call => {
-    day = call.header("subject").replace("You press on ", "")
-    arrival = call.body.lines()[3].cut_text(" at ").1?.cut_text(" at ").1 else panic("no time")
-    "{call.header("to").cut('@').0}: {day} at {arrival}"
-  })
-}
-
-// The subject of the one mail that they have, and then its lines.
-pub fn mail_to(name: Str, since: Checkpoint) -> List<Text> {
-  wait(2s)
-  [call] = since.outgoing_calls("MAIL {name}@example.com") else panic("not just one mail")
-  [call.header("subject")] + call.body.lines().map(line => Text(line))
-}
 
 const link = "To see your day, or to give it back: https://app.example/"
 
@@ -40,7 +21,7 @@ test "a hand-out mails those that it places, once, and nobody else" {
     since = checkpoint()
     rank_spare(cast.cy, [:tuesday])
     rank_spare(cast.di, [:tuesday, :wednesday])
-    expect mails(since).is_empty() and hand_out(cast) == 2
+    expect mails(since).is_empty() and hand_out(cast.manager) == 2
     expect mail_to("cy", since) == [
       "You press on Tuesday, Mar 9",
       "You press on Tuesday, Mar 9. This day is from the waiting list.",
@@ -54,7 +35,7 @@ test "a hand-out mails those that it places, once, and nobody else" {
     expect mail_to("di", since)[3..6]
       == ["Pick on: Tuesday, Mar 9", "Be at the mill: Wednesday at 8:00 AM", "Bring up to: 480 kg"]
 
-    expect hand_out(cast) fails e and e.message == nobody_to_place
+    expect hand_out(cast.manager) fails e and e.message == nobody_to_place
     if each(false, true) { kill() }
     start([])
     wait(1h)
@@ -67,18 +48,14 @@ test "giving back mails nobody, and a grower who is placed again has a second ma
     since = checkpoint()
     give_back(cast.bo)
     rank_spare(cast.cy, [:monday])
-    expect mails(since).is_empty() and hand_out(cast) == 1
+    expect mails(since).is_empty() and hand_out(cast.manager) == 1
     expect mail_to("cy", since)[3] == "Pick on: Sunday, Mar 7"
 
     give_back(cast.cy)
     rank_spare(cast.cy, [:tuesday])
-    expect hand_out(cast) == 1
+    expect hand_out(cast.manager) == 1
     expect mails(since) == ["cy: Monday, Mar 8 at 12:00 PM", "cy: Tuesday, Mar 9 at 8:00 AM"]
   })
-}
-
-pub fn rank_for_partners(cast: Cast) {
-  for partner in [copy cast.ed, copy cast.flo] { rank_spare(partner, [:tuesday]) }
 }
 
 test "partners get the same message, which names them but doesn't show the other's address" {
@@ -86,7 +63,7 @@ test "partners get the same message, which names them but doesn't show the other
     rank_spare(cast.di, [:tuesday])
     rank_for_partners(cast)
     since = checkpoint()
-    expect hand_out(cast) == 2
+    expect hand_out(cast.manager) == 2
     expect mail_to("ed", since)[4..] == [
       "Be at the mill: Tuesday at 12:45 PM",
       "Bring up to: 400 kg between you",
@@ -108,7 +85,7 @@ test "someone who is disabled at the hand-out isn't mailed, even once they're en
     rank_spare(cast.di, [:wednesday])
     disable(cast.manager, id_of(cast.manager, "cy"))
     since = checkpoint()
-    expect hand_out(cast) == 2
+    expect hand_out(cast.manager) == 2
     enable(cast.manager, id_of(cast.manager, "cy"))
     wait(1h)
     expect mails(since) == ["di: Wednesday, Mar 10 at 8:00 AM"]
@@ -120,7 +97,7 @@ test "a partner can tell that a disabled one wasn't mailed" {
     rank_for_partners(cast)
     disable(cast.manager, id_of(cast.manager, "flo"))
     since = checkpoint()
-    expect hand_out(cast) == 1 and mails(since) == ["ed: Tuesday, Mar 9 at 8:00 AM"]
+    expect hand_out(cast.manager) == 1 and mails(since) == ["ed: Tuesday, Mar 9 at 8:00 AM"]
     expect mail_to("ed", since).last() == "This message goes to ed."
   })
 }
@@ -135,7 +112,7 @@ test "a sample grower isn't mailed, though their kilos count" {
     since = checkpoint()
     manager.send(Server.draws.make(Seen.of(week)))
     rank_spare(ann, [:saturday])
-    expect manager.send(Server.waiting_list.hand_out(march(8))) == 1
+    expect hand_out(manager) == 1
     expect mails(since) == ["ann: Saturday, Mar 13 at 8:00 AM"]
     expect mail_to("ann", since)[5..]
       == ["Bring up to: 320 kg between you", "", link, "", "This message goes to ann."]
@@ -156,7 +133,7 @@ test "a partner's name can't add a line to the mail, or stop it" {
     _ = draw_week(manager)
     for grower in [copy ann, copy bo] { rank_spare(grower, [:tuesday]) }
     since = checkpoint()
-    expect manager.send(Server.waiting_list.hand_out(march(8))) == 1
+    expect hand_out(manager) == 1
     expect mail_to("ann", since)[8..] == ["", "This message goes to ann and {shown}."]
   })
 }

@@ -4,10 +4,11 @@ import tasks
 import test_tabs
 import server/scenarios
 import ../share/week { march }
-import ./giving_back { give_back, giving_back, place_the_partners }
 import ./helpers/accounts { invited }
-import ./timetables { Cast, after_the_draw }
-import ./waiting_list { SpareDays, list_seen_by, rank_spare }
+import ./helpers/cast { Cast, after_the_draw, place_the_partners }
+import ./helpers/drawn_week { give_back, giving_back, hand_out, list_seen_by, rank_spare }
+import ./timetables
+import ./waiting_list { SpareDays }
 
 with scenarios, test_tabs
 
@@ -60,7 +61,7 @@ test "a hand-out is saved whole and once, even if the server crashes or its disk
     rank_spare(cast.di, [:wednesday])
     same_call = cast.manager.with_header("idempotency-key", "the-hand-out")
     _ = simulate(() => same_call.post_call(Server.waiting_list.hand_out(march(8))))
-    expect same_call.send(Server.waiting_list.hand_out(march(8))) == 2
+    expect hand_out(same_call) == 2
     expect list_seen_by(cast.gus) == ["ed flo:"] and events(cast) == 1
   })
 }

@@ -1,12 +1,10 @@
 // These need a layout, so they run in Chromium.
 import test_tabs { BrowserTab, css }
 import server/scenarios
-import ../share/week { march }
-import ./giving_back { give_back }
 import ./helpers/accounts { disabled_and_enabled, name_of, rename }
+import ./helpers/drawn_week { give_back, hand_out, rank_spare }
 import ./helpers/entering { agree_with, draw_week, entered, open_usual_week, team_up }
 import ./main { play }
-import ./waiting_list { rank_spare }
 
 with scenarios, test_tabs
 
@@ -91,7 +89,7 @@ test "the waiting list and the history fit too" {
 
     rank_spare(ann, [:tuesday])
     expect_to_fit(manager.open_tab("/mill"))
-    expect manager.send(Server.waiting_list.hand_out(march(8))) == 1
+    expect hand_out(manager) == 1
     tab.reload()
     expect_to_fit(tab)
   })

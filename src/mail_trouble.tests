@@ -5,13 +5,13 @@ import server/scenarios {
   write_bytes,
 }
 import ../share/week { Weekday, march, week_of }
-import ./giving_back { give_back }
-import ./hand_outs { hand_out }
 import ./helpers/accounts { disable, id_of }
+import ./helpers/cast { Cast, after_the_draw, rank_for_partners }
+import ./helpers/drawn_week { give_back, hand_out, rank_spare }
 import ./helpers/entering { draw_week, enter }
-import ./late_mail { mails, rank_for_partners }
-import ./timetables { Cast, after_the_draw, card }
-import ./waiting_list { rank_spare }
+import ./helpers/mailboxes { mails }
+import ./helpers/screens { card }
+import ./waiting_list
 import ./weeks
 
 with scenarios, test_tabs
@@ -32,7 +32,7 @@ test "a hand-out doesn't wait for mail, which goes after a restart unless its da
     rank_for_cy_and_di(cast)
     set_peer("smtp", each(PeerResponse.down, :status(451), :status(550)))
     (since, began) = (checkpoint(), Clock.now())
-    expect hand_out(cast) == 2 and Clock.now() - began < 100ms
+    expect hand_out(cast.manager) == 2 and Clock.now() - began < 100ms
     give_back(cast.di)
     kill()
     start([])
@@ -51,7 +51,7 @@ test "a mail is dropped once its day begins, and the day still stands" {
     set_peer("smtp", :down)
     rank_for_cy_and_di(cast)
     since = checkpoint()
-    expect hand_out(cast) == 2
+    expect hand_out(cast.manager) == 2
     wait_until(9, 10m)
     set_peer("smtp", :ok)
     wait(15m)
@@ -68,7 +68,7 @@ test "mail is tried for over a week, until the day begins in the mill's time zon
     set_peer("smtp", :down)
     rank_for_cy_and_di(cast)
     since = checkpoint()
-    expect hand_out(cast) == 2
+    expect hand_out(cast.manager) == 2
 
     // It's then 00:10 on Tuesday in the east, or 23:30 on Monday in the west.
     if zone == "JST-9" { wait_until(8, 15h + 10m) } else { wait_until(9, 4h + 30m) }
@@ -88,7 +88,7 @@ test "a mailbox that refuses holds up nobody, not even a partner, and is tried a
     }
 
     since = checkpoint()
-    expect hand_out(cast) == 3
+    expect hand_out(cast.manager) == 3
     flos_mail: Text = "flo: Tuesday, Mar 9 at 2:00 PM"
     expect mails(since) == [dis_mail, flos_mail]
 
@@ -96,7 +96,7 @@ test "a mailbox that refuses holds up nobody, not even a partner, and is tried a
     wait(96h)
     give_back(cast.bo)
     rank_spare(cast.bo, [:monday])
-    expect hand_out(cast) == 1
+    expect hand_out(cast.manager) == 1
     bos_mail: Text = "bo: Monday, Mar 8 at 12:00 PM"
     expect mails(since) == [bos_mail, dis_mail, flos_mail]
 
@@ -111,14 +111,14 @@ test "an entry that's placed twice in an outage only hears of the second time" {
     set_peer("smtp", :down)
     since = checkpoint()
     rank_spare(cast.di, [:tuesday])
-    expect hand_out(cast) == 1
+    expect hand_out(cast.manager) == 1
     give_back(cast.di)
 
     // Di has Tuesday again, either at the same time or after the partners.
     is_later = each(false, true)
     if is_later { rank_for_partners(cast) }
     rank_spare(cast.di, [:tuesday])
-    _ = hand_out(cast)
+    _ = hand_out(cast.manager)
     wait(1m)
     set_peer("smtp", :ok)
     wait(15m)
@@ -132,7 +132,7 @@ test "a mail that's waiting still goes if only one partner gives back, or its ac
     set_peer("smtp", :down)
     rank_for_partners(cast)
     since = checkpoint()
-    expect hand_out(cast) == 1
+    expect hand_out(cast.manager) == 1
     give_back(cast.ed)
     disable(cast.manager, id_of(cast.manager, "flo"))
     set_peer("smtp", :ok)
@@ -147,7 +147,7 @@ test "a hand-out doesn't wait for a relay that hangs" {
     for (grower, day) in [(copy cast.cy, Weekday.tuesday), (copy cast.di, Weekday.wednesday)] {
       rank_spare(grower, [day])
       began = Clock.now()
-      expect hand_out(cast) == 1 and Clock.now() - began < 100ms
+      expect hand_out(cast.manager) == 1 and Clock.now() - began < 100ms
       wait(1s)
     }
   })
@@ -159,7 +159,7 @@ test "a day that's given back while the relay is slow to greet isn't mailed" {
     listen_at("relay", 2525)
     start(["SMTP=127.0.0.1:2525"])
     rank_spare(cast.di, [:wednesday])
-    expect hand_out(cast) == 1
+    expect hand_out(cast.manager) == 1
     wait(5s)
     is_given_back = each(false, true)
     if is_given_back { give_back(cast.di) }
@@ -180,7 +180,7 @@ test "each grower is mailed their own day, even if the server crashes or its dis
       wait(1s)
     })
 
-    expect same_call.send(Server.waiting_list.hand_out(march(8))) == 2
+    expect hand_out(same_call) == 2
     wait(15m)
     expect Set.of(mails(since)) == Set.of([cys_mail, dis_mail])
 
@@ -209,7 +209,7 @@ test "once mail is set up, the warning goes, and so does the mail that's still d
     start(["SMTP="])
     rank_for_cy_and_di(cast)
     since = checkpoint()
-    expect hand_out(cast) == 2
+    expect hand_out(cast.manager) == 2
     wait_until(9, 10m)
     start(["SMTP={scenarios.mail_relay_address("smtp")}"])
     expect mails(since) == [dis_mail]

@@ -11,6 +11,7 @@ import ./entries
 import ./harvests
 import ./helpers/accounts { disabled_and_enabled, invited, signed_in }
 import ./helpers/entering { agree_with, enter, team_up }
+import ./helpers/refusals { is_accepted }
 import ./main { play }
 import ./partners
 import ./weeks
@@ -190,15 +191,6 @@ fn Model.draw(edit self, order: [List<Who>]) -> List<Weekday?> {
 }
 
 // ## Playing both
-
-pub fn is_accepted(call: fn() fails calls.CallError) -> Bool {
-  call() catch refusal {
-    expect refusal.kind is :invalid
-    return false
-  }
-
-  true
-}
 
 // The people in a season. `growers` is in the order of Who.
 data Mill { manager: TestClient, growers: List<TestClient> }

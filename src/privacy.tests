@@ -4,15 +4,31 @@
 import calls { ExportCall }
 import server/scenarios { TestClient }
 import server/two_worlds
-import ../share/week { march, usual_plan }
-import ./access { play_with_open_week }
+import ../share/week { march, usual_plan, week_of }
+import ./draws
 import ./draws
 import ./harvests
 import ./helpers/accounts { disable, invited, signed_in }
-import ./helpers/entering { agree_with, draw_week, enter, entered, entering, new_partners, team_up }
+import ./helpers/entering {
+  agree_with, draw_week, enter, entered, entering, new_partners, open_usual_week, team_up,
+}
+import ./main { play }
 import ./partners
 
 with scenarios
+
+fn play_with_open_week(scene: fn()) {
+  play(() => {
+    // One week has been drawn already.
+    manager = signed_in("manager")
+    manager.send(Server.weeks.open(week_of(15)))
+    _ = entered("early", 400)
+    manager.send(Server.draws.make(Seen.of(week_of(15))))
+
+    _ = open_usual_week()
+    scene()
+  })
+}
 
 test "neither a grower nor the manager can tell how someone has ranked the days" {
   set_time_limit(5m)

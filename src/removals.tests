@@ -4,10 +4,10 @@ import test_tabs { css }
 import server/scenarios { TestClient, kill, start }
 import ../share/week { march, week_of }
 import ./draws
-import ./earning { result_of }
 import ./harvests { Estimate }
 import ./helpers/accounts { disable, disabled_and_enabled, id_of, name_of }
 import ./helpers/entering { draw_week, enter, entered, olives_of, open_usual_week, with_olives }
+import ./helpers/screens { result_of }
 import ./main { play }
 import ./weeks
 

@@ -4,12 +4,12 @@ import test_tabs { BrowserTab, css }
 import server/scenarios { wait }
 import ../share/week { Capacities, Capacity, Plan, Weekday, march, usual_plan }
 import ./draws
-import ./earning { result_of }
 import ./helpers/accounts { signed_in }
+import ./helpers/cast { after_the_draw }
+import ./helpers/drawn_week { rank_spare }
 import ./helpers/entering { day_of, draw_week, enter, new_partners, open_usual_week }
+import ./helpers/screens { result_of }
 import ./main { play }
-import ./timetables { after_the_draw }
-import ./waiting_list { rank_spare }
 import ./weeks
 
 with scenarios, test_tabs

@@ -1,43 +1,40 @@
-// Runs this version on the data in test/old_data, which a scene saved with the last version that
-// went by first choices. Ann and Bo were partners with 200 kg each, and ranked a 300 kg Saturday
-// and then Monday. They were the only entry in three draws, and the last was for March 8's week.
-// Cy and Di were both named Upper Grove.
+// Runs this version on data that earlier versions saved. Each folder in test/ has the files that
+// were in data/ at the end of a scene.
 import test_tabs { css }
-import server/scenarios { checkpoint, wait }
+import server/scenarios { Checkpoint, wait }
 import ../share/week { march, week_of }
 import ./account
-import ./directions { expect_a_readable_record }
 import ./draws
-import ./earning { replay_of, result_of }
-import ./giving_back { give_back }
-import ./hand_outs { place_cy_and_di }
 import ./helpers/accounts {
   Dismissal, accept, asked_to, id_of, is_taken, put_out, rename, signed_in,
 }
+import ./helpers/cast { Cast, place_cy_and_di }
+import ./helpers/drawn_week { give_back, hand_out, list_seen_by, rank_spare }
 import ./helpers/entering { draw_week, enter, olives_of }
-import ./late_mail { mails }
+import ./helpers/mailboxes { mails }
+import ./helpers/screens { card, expect_a_readable_record, replay_of, result_of }
 import ./main { play_on }
 import ./people
-import ./timetables { Cast, card }
-import ./waiting_list { list_seen_by, rank_spare }
 import ./weeks
 
 with scenarios, test_tabs
 
-const header: [u8] = embed "../test/old_data/state.0"
-const log: [u8] = embed "../test/old_data/state.1"
-const end: [u8] = embed "../test/old_data/state.end"
-
-fn play_on_old_data(scene: fn()) {
-  play_on([("data/state.0", header), ("data/state.1", log), ("data/state.end", end)], () => {
+fn play_on_folder(folder: [(Str, [u8])], scene: fn()) {
+  paths = folder.map(((name, _)) => "data/{name}")
+  play_on(List.filled_by(paths.size, at => (paths[at][..], folder[at].1)), () => {
     // Every scene numbers its requests alike, so the server has to forget the old scene's first.
     wait(48h)
     scene()
   })
 }
 
+// The last version that went by first choices saved this. Ann and Bo were partners with 200 kg
+// each, and ranked a 300 kg Saturday and then Monday. They were the only entry in three draws, and
+// the last was for March 8's week. Cy and Di were both named Upper Grove.
+const old_data = embed "../test/old_data/"
+
 test "an older draw still says what it did, and everyone keeps their olives" {
-  play_on_old_data(() => {
+  play_on_folder(old_data, () => {
     (ann, bo) = (signed_in("ann"), signed_in("bo"))
     expect olives_of(ann) == 4 and olives_of(bo) == 4
     expect result_of(ann) == [
@@ -57,7 +54,7 @@ test "an older draw still says what it did, and everyone keeps their olives" {
 }
 
 test "accounts that already share a name keep working, but can't take it back once they've left it" {
-  play_on_old_data(() => {
+  play_on_folder(old_data, () => {
     (manager, cy, di) = (signed_in("manager"), signed_in("cy"), signed_in("di"))
     manager.send(Server.weeks.open(week_of(29)))
     for grower in [copy cy, copy di] {
@@ -72,19 +69,13 @@ test "accounts that already share a name keep working, but can't take it back on
 }
 
 test "a day from a draw that went by first choices can be given back, and had again" {
-  play_on_old_data(() => {
+  play_on_folder(old_data, () => {
     (ann, bo) = (signed_in("ann"), signed_in("bo"))
     for grower in [copy ann, copy bo] { give_back(grower) }
     for grower in [copy ann, copy bo] { rank_spare(grower, [:tuesday]) }
-    expect signed_in("manager").send(Server.waiting_list.hand_out(march(8))) == 1
+    expect hand_out(signed_in("manager")) == 1
     expect card(ann, "Tuesday")[0] == "8:00 AM|ann and bo|400 kg" and olives_of(ann) == 4
   })
-}
-
-// `folder` has the files that were in data/.
-fn play_on_folder(folder: [(Str, [u8])], scene: fn()) {
-  paths = folder.map(((name, _)) => "data/{name}")
-  play_on(List.filled_by(paths.size, at => (paths[at][..], folder[at].1)), scene)
 }
 
 // The last version that had no waiting lists saved this, by playing `after_the_draw`.
@@ -92,7 +83,6 @@ const drawn_before_lists = embed "../test/drawn_before_lists/"
 
 test "a week that was drawn before there were waiting lists has one" {
   play_on_folder(drawn_before_lists, () => {
-    wait(48h)
     cast = Cast {
       manager: signed_in("manager"),
       ann: signed_in("ann"),
@@ -114,13 +104,12 @@ const handed_out_before_mail = embed "../test/handed_out_before_mail/"
 
 test "a hand-out that an earlier version made mails nobody, even at the next one" {
   play_on_folder(handed_out_before_mail, () => {
-    since = checkpoint()
-    wait(48h)
+    since = Checkpoint {}  // the scene's start, which is before `play_on_folder` waited
     di = signed_in("di")
     expect card(di, "Tuesday")[0] == "8:00 AM|cy|600 kg"
     rank_spare(di, [:wednesday])
     expect mails(since).is_empty()
-    expect signed_in("manager").send(Server.waiting_list.hand_out(march(8))) == 1
+    expect hand_out(signed_in("manager")) == 1
     expect mails(since) == ["di: Wednesday, Mar 10 at 8:00 AM"]
   })
 }
@@ -131,15 +120,8 @@ test "a hand-out that an earlier version made mails nobody, even at the next one
 const invited_before_senders = embed "../test/invited_before_senders/"
 const rosas_code = "e4d7220e7fce462552717c636365878n"
 
-fn play_before_senders(scene: fn()) {
-  play_on_folder(invited_before_senders, () => {
-    wait(48h)
-    scene()
-  })
-}
-
 test "an invitation with no known sender still works, even once a grower is disabled" {
-  play_before_senders(() => {
+  play_on_folder(invited_before_senders, () => {
     manager = signed_in("manager")
     expect not asked_to(:disable, "cy").has_text(css("dialog"), "invitation")
     put_out(manager, id_of(manager, "cy"), each(:disable, :demote))
@@ -148,7 +130,7 @@ test "an invitation with no known sender still works, even once a grower is disa
 }
 
 test "an invitation with no known sender goes when any manager is put out" {
-  play_before_senders(() => {
+  play_on_folder(invited_before_senders, () => {
     (manager, how) = (signed_in("manager"), each(Dismissal.disable, :demote))
     expect asked_to(how, "max").has_text(css("dialog"), "1 invitation will be withdrawn")
     put_out(manager, id_of(manager, "max"), how)
@@ -157,7 +139,7 @@ test "an invitation with no known sender goes when any manager is put out" {
 }
 
 test "an invitation with no known sender belongs to whoever sends it again" {
-  play_before_senders(() => {
+  play_on_folder(invited_before_senders, () => {
     manager = signed_in("manager")
     manager.send(Server.people.invite("rosa", "rosa@example.com", :manager))
     put_out(manager, id_of(manager, "max"), :disable)
@@ -166,7 +148,7 @@ test "an invitation with no known sender belongs to whoever sends it again" {
 }
 
 test "a draw that was saved earlier reads in order beside its names, and keeps them as they were" {
-  play_before_senders(() => {
+  play_on_folder(invited_before_senders, () => {
     cy = signed_in("cy")
     expect_a_readable_record(cy)
     expect cy.send(Server.draws.one(march(8))).turns[1].entry.shares[0].name == "Bo\u{202e}"
@@ -174,7 +156,7 @@ test "a draw that was saved earlier reads in order beside its names, and keeps t
 }
 
 test "accounts whose names now count as the same keep them, until one leaves hers" {
-  play_before_senders(() => {
+  play_on_folder(invited_before_senders, () => {
     (manager, cy, di) = (signed_in("manager"), signed_in("cy"), signed_in("di"))
     manager.send(Server.weeks.open(week_of(15)))
     for grower in [copy cy, copy di] { enter(grower, 400, [:monday]) }

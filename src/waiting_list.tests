@@ -1,28 +1,14 @@
 // Ranking spare days.
 import test_tabs { css }
-import server/scenarios { TestClient, becomes_true, wait }
-import ../share/week { march, week_of }
-import ./giving_back { give_back }
-import ./hand_outs { hand_out }
+import server/scenarios { becomes_true, wait }
+import ../share/week { week_of }
 import ./helpers/accounts { disabled_and_enabled }
-import ./timetables { after_the_draw, card }
+import ./helpers/cast { after_the_draw }
+import ./helpers/drawn_week { give_back, hand_out, list_seen_by, rank_spare }
+import ./helpers/screens { card }
 import ./weeks
 
 with scenarios, test_tabs
-
-pub fn rank_spare(grower: TestClient, days: Ranking?) {
-  saved = grower.send(Server.timetables.one(march(8))).summary.waiting_place?.own_days
-  change = Edit.of(saved, days.map(ranked => SpareDays { days: ranked }))
-  _ = grower.send(Server.waiting_list.rank(march(8), change))
-}
-
-// Each entry on the list with its spare days, as in "cy: Tue, Wed".
-pub fn list_seen_by(viewer: TestClient) -> List<Text> {
-  viewer.send(Server.timetables.one(march(8))).waiting.map(waiter => {
-    names = waiter.entry.shares.map(share => share.name).join(" ")
-    "{names}: {waiter.spare_days.map(day => day.label[..3]).join(", ")}".trim()
-  })
-}
 
 test "every grower sees spare days as they're ranked, changed and cleared, and nobody is placed" {
   after_the_draw(cast => {
@@ -114,7 +100,7 @@ test "a day that's full says so, and can still be ranked" {
   after_the_draw(cast => {
     give_back(cast.bo)
     rank_spare(cast.cy, [:monday])
-    expect hand_out(cast) == 1
+    expect hand_out(cast.manager) == 1
     tab = cast.di.open_tab("/")
     tab.click("Rank spare days")
     expect tab.texts(css(room))[0] == "Full"

@@ -8,10 +8,12 @@ import ../share/entry { Entry, Ranking }
 import ../share/week { Weekday, at_hour, march }
 import ./draws
 import ./helpers/accounts { disabled_and_enabled }
+import ./helpers/cast { after_the_draw }
+import ./helpers/drawn_week { give_back, hand_out, slot_of }
 import ./helpers/entering { day_of, olives_of }
-import ./late_mail { mails }
-import ./model { is_accepted }
-import ./timetables { after_the_draw }
+import ./helpers/mailboxes { mails }
+import ./helpers/refusals { is_accepted }
+import ./timetables
 import ./waiting_list { SpareDays }
 
 with scenarios
@@ -180,11 +182,6 @@ fn Model.runs(self, day: Weekday) -> List<(Text, TimeOfDay, Int)> {
 // `growers` is in the order of Who.
 data Mill { manager: TestClient, growers: List<TestClient> }
 
-fn slot_of(grower: TestClient) -> Slot? {
-  placing = grower.send(Server.timetables.one(march(8))).summary.mine?.placing
-  if placing is some(:placed(slot)) { slot } else { none }
-}
-
 fn as_sent(days: List<Weekday>) -> SpareDays? { SpareDays { days: try Ranking.of(days) } }
 
 fn take_step(edit model: Model, edit mill: Mill, step: Step) {
@@ -213,7 +210,7 @@ fn take_step(edit model: Model, edit mill: Mill, step: Step) {
       placed = model.hand_out()
       expect manager.send(Server.waiting_list.prospects()).sum(it => it.would_place) == placed
       expect is_accepted(() => {
-        count = manager.send(Server.waiting_list.hand_out(march(8)))
+        count = hand_out(manager)
         expect count == placed
       }) == (placed > 0)
     }
