@@ -124,6 +124,7 @@ test "a partner's name can't add a line to the mail, or stop it" {
     ("bo\r\n.\r\nPick on: Friday", "bo . Pick on: Friday"),
     ("bo\u{2028}Inês", "bo Inês"),
     ("bo\u{0}\u{1b}\u{7f}x", "bo x"),
+    ("حسن \n\tمنصور", "\u{2068}حسن منصور\u{2069}"),
   )
 
   play(() => {

@@ -1,6 +1,8 @@
 import test_tabs { BrowserTab, css, open_tab }
 import server/scenarios { TestClient, becomes_true, checkpoint, wait }
-import ./helpers/accounts { accept, disable, id_of, invited, joined, mailed_code, signed_in }
+import ./helpers/accounts {
+  accept, disable, id_of, invite, invited, joined, mailed_code, signed_in,
+}
 import ./main { play }
 import ./people
 import ./roles { Role }
@@ -133,5 +135,21 @@ test "a yes is to the person and the role that were asked about, whatever has ch
     wait(5s)
     office.click(css("dialog button", text: "Make {role.name}"))
     expect role_of(abe) == role and role_of(bo) == was
+  })
+}
+
+test "one click withdraws an invitation, and one enables an account" with scenarios, test_tabs {
+  play(() => {
+    (manager, (_, ann_id)) = (signed_in("manager"), invited("ann"))
+    disable(manager, ann_id)
+    _ = invite(manager, "bo")
+    office = manager.open_tab("/people")
+    roles = css("tbody td:nth-child(3)")
+    expect office.texts(roles) == ["Disabled", "Grower, invited", "Manager"]
+
+    office.click("Withdraw the invitation to bo@example.com")
+    expect office.texts(roles) == ["Disabled", "Manager"]
+    office.click("Enable ann@example.com")
+    expect office.texts(roles) == ["Grower", "Manager"] and role_of(signed_in("ann")) is :grower
   })
 }

@@ -1,4 +1,5 @@
-// How a scene reads what the page shows of the draw for the week of March 8.
+// How a scene reads what the page shows of the draw for the week of March 8. Those that open a
+// tab close it again, or it would keep asking the server for changes while the scene waits.
 import test_tabs { BrowserTab, css }
 import server/scenarios { TestClient }
 import ../../share/wording { bracketed }
@@ -11,14 +12,18 @@ pub fn texts_in(tab: BrowserTab, label: Str, parts: Str) -> Text {
 // The lines of a grower's result.
 pub fn result_of(grower: TestClient) -> List<Text> {
   tab = grower.open_tab("/draws/2027-03-08?show=timetable")
-  texts_in(tab, "Your result", "h2, p, dd").split('|').list()[1..].map(line => Text(line))
+  lines = texts_in(tab, "Your result", "h2, p, dd").split('|').list()[1..].map(line => Text(line))
+  tab.close()
+  lines
 }
 
 // What the replay says about their choices.
 pub fn replay_of(grower: TestClient) -> List<Text> {
   tab = grower.open_tab("/draws/2027-03-08")
   tab.click("Go to my olive")
-  tab.texts(css(".story :is(ol li, .verdict)"))
+  lines = tab.texts(css(".story :is(ol li, .verdict)"))
+  tab.close()
+  lines
 }
 
 // The lines on one of the timetable's cards, with a bar between each line's parts.
@@ -54,4 +59,5 @@ pub fn expect_a_readable_record(viewer: TestClient) {
 
   tab.click("Timetable")
   expect tab.texts(css(`[aria-label="History"] b`)) == ["Bo gave back Monday, Mar 8."]
+  tab.close()
 }
