@@ -3,10 +3,12 @@ import json { Json }
 import time
 import time { Date, TimeOfDay }
 import ./entry { Entry, Share }
+import ./offer
+import ./offer { Obstacle, Offer }
 import ./olives { Misses }
 import ./placing
 import ./placing { Turn }
-import ./week { Capacities, Kilos, Plan, Week, Weekday }
+import ./week { Capacities, Kilos, Week, Weekday }
 
 // The day that an entry has to get, or else it gains an olive.
 pub type OliveRule = first_choice | best_possible_day
@@ -47,14 +49,19 @@ pub Draw is Json
 
 pub fn Draw.entries(self) -> List<Entry> { @turns.map(turn => turn.entry) + @left_out }
 
-// All that the mill can press on each day, or 0 for one that's no longer on offer.
-pub fn Draw.on_offer(self, today: Date) -> Capacities {
+// What the draw had to give out.
+pub fn Draw.offered(self) -> Offer {
+  Offer { planned: @week.plan.capacities, capacities: @capacities }
+}
+
+// What's still on offer of that, to those who wait.
+pub fn Draw.on_offer(self, today: Date) -> Offer {
   claim every day: Weekday {
     is_ahead = time.days_between(today, @week.monday) + Int(day) > 1
-    result[Int(day)] == if is_ahead { @capacities[Int(day)] } else { 0 }
+    result.capacities[Int(day)] == if is_ahead { @capacities[Int(day)] } else { 0 }
   }
 
-  Weekday.all.map(day => if @week.is_ahead(day, today) { @capacities[Int(day)] } else { 0 })
+  offer.as_of(today, @week, @capacities)
 }
 
 // Counts from 1, and is none for an entry that waits.
@@ -94,20 +101,10 @@ pub fn Draw.misses_after(self, turn: Turn, share: Share) -> Misses {
   }
 }
 
-// Why an entry couldn't have had a day even if it had come out first.
-pub type Obstacle = shut | too_late | too_small
-
-// `offered` is the plan's capacity, or 0 once the day is no longer on offer.
-pub fn obstacle_to(kilos: Int, day: Weekday, plan: Plan, offered: Int) -> Obstacle? {
-  if kilos <= offered { return none }
-  if plan.capacity(day) == 0 { return :shut }
-  if offered == 0 { :too_late } else { :too_small }
-}
-
 // This is none for a day that was possible, and in older draws, where it made no difference.
 pub fn Draw.obstacle(self, entry: Entry, day: Weekday) -> Obstacle? {
   if @olive_rule is :first_choice { return none }
-  obstacle_to(entry.kilos(), day, @week.plan, @capacities[Int(day)])
+  @offered().obstacle(entry.kilos(), day)
 }
 
 // The day's hours are shared out by weight, in the order of the draw, to the quarter of an hour.

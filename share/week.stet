@@ -2,6 +2,8 @@
 import json { Json }
 import time
 import time { Date, TimeOfDay }
+import ./offer
+import ./offer { Offer }
 
 pub table Weekday | label: Str {
   monday          | "Monday"
@@ -64,26 +66,17 @@ pub fn Week.is_ahead(self, day: Weekday, today: Date) -> Bool { @picking_date(da
 
 pub fn Week.has_begun(self, day: Weekday, today: Date) -> Bool { @date_of(day) <= today }
 
-// The days that a draw made today could give out.
-pub fn Week.days_ahead(self, today: Date) -> List<Weekday> {
-  @plan.pressing_days().filter(day => @is_ahead(day, today))
-}
-
-// The pressing days that it's too late to give out.
-pub fn Week.lost_days(self, today: Date) -> List<Weekday> {
-  @plan.pressing_days().filter(day => not @is_ahead(day, today))
-}
-
 // The last date on which a draw can give out every pressing day.
 pub fn Week.last_date_to_draw(self) -> Date? {
   @picking_date(try @plan.pressing_days().first()).plus_days(-1)
 }
 
-pub fn Week.capacities_after(self, today: Date) -> Capacities {
+// What a draw made today could give out.
+pub fn Week.on_offer(self, today: Date) -> Offer {
   claim every day: Weekday {
     is_ahead = time.days_between(today, @monday) + Int(day) > 1
-    result[Int(day)] == if is_ahead { @plan.capacities[Int(day)] } else { 0 }
+    result.capacities[Int(day)] == if is_ahead { @plan.capacities[Int(day)] } else { 0 }
   }
 
-  Weekday.all.map(day => if @is_ahead(day, today) { @plan.capacity(day) } else { 0 })
+  offer.as_of(today, self, @plan.capacities)
 }

@@ -22,19 +22,3 @@ pub fn long_week() -> Week {
   capacities: Capacities = [2_400, 2_400, 2_400, 2_400, 2_400, 300, 0]
   Week { monday: march(8), plan: Plan { ..usual_plan(), capacities } }
 }
-
-test "the days ahead leave out tomorrow, earlier days and those when the mill is shut" {
-  expect week_of(8).days_ahead(march(6)) == [:monday, :tuesday, :wednesday]
-  expect week_of(8).days_ahead(march(8)) == [:wednesday]
-  expect week_of(8).days_ahead(march(9)).is_empty()
-  expect week_of(8).lost_days(march(20)) == [:monday, :tuesday, :wednesday]
-}
-
-test "no pressing day is lost until the last date to draw has passed" (is_open: [Bool; 7]) {
-  var week = week_of(8)
-  week.plan.capacities = List.filled_by(7, day => if is_open[day] { 500 } else { 0 })
-  for day in 1..=20 {
-    is_late = week.last_date_to_draw() is some(last) and march(day) > last
-    expect week.lost_days(march(day)).is_empty() == not is_late
-  }
-}

@@ -1,9 +1,10 @@
 // How names, weights and dates are written, so that every screen and mail says them alike.
 import locale
 import time { Date }
-import ./draw { Obstacle, Slot }
+import ./draw { Slot }
 import ./entrant { Party }
 import ./entry { Entry }
+import ./offer { Obstacle }
 import ./olives { one_olive }
 import ./week { Week, Weekday }
 

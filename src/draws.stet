@@ -43,7 +43,8 @@ export mutation make(
 pub fn week_to_draw(db: State, seen: Seen<Week>, known_lost: [Weekday], today: Date) -> Week {
   week = weeks.still_open(db, seen.value.monday)
   seen.check_unchanged(week)
-  if week.days_ahead(today).is_empty() {
+  offer = week.on_offer(today)
+  if offer.days().is_empty() {
     fail calls.invalid("This week has no pressing days left, so it can only be canceled.")
   }
 
@@ -52,7 +53,7 @@ pub fn week_to_draw(db: State, seen: Seen<Week>, known_lost: [Weekday], today: D
   }
 
   // Midnight may have passed while she was being asked.
-  if week.lost_days(today).first_where(day => not known_lost.has(day)) is some(day) {
+  if offer.lost_days().first_where(day => not known_lost.has(day)) is some(day) {
     fail calls.invalid(
       "It's now too late to pick for {day.label}, so nothing was drawn. Draw again to go ahead without it."
     )
@@ -111,7 +112,7 @@ fn draw_from(
   claim draw_rules.has_best_days(result) and draw_rules.jar_has_the_batches(result)
 
   in_jar = entries.filter(entry => week.plan.is_a_batch(entry.kilos()))
-  capacities = week.capacities_after(today)
+  capacities = week.on_offer(today).capacities
   Draw {
     week,
     drawn_at,

@@ -3,7 +3,7 @@ import calls { Edit, Seen }
 import server/backend { Now, ServerZone, Tx, User }
 import server/private_rows { Private }
 import ../share/entry { Ranking }
-import ../share/week { Kilos, Monday, Plan, Week, Weekday }
+import ../share/week { Kilos, Monday, Plan }
 import ./access
 import ./access { Grower }
 import ./state { Harvest, State }
@@ -39,7 +39,8 @@ export mutation save(
   week = weeks.still_open(db, monday)
   estimate = change.over(estimate_of(db, grower))
     else fail calls.invalid("Estimate your kilos, and choose at least one day.")
-  check_days(week, week.days_ahead(zone.to_local(now).date), estimate)
+  offer = week.on_offer(zone.to_local(now).date)
+  offer.check_days(estimate.kilos, estimate.days, may_bring_less: true)
   check_still_partners(db, week.plan, grower, estimate.kilos)
   if week.plan.is_a_batch(estimate.kilos) {
     db.end_proposals(proposal => proposal.growers.has(grower.id))
@@ -50,21 +51,6 @@ export mutation save(
   db.rankings.put(grower.id, Private(grower.id, estimate.days))
   db.removals.remove(grower.id)
   estimate
-}
-
-fn check_days(week: Week, days_ahead: [Weekday], estimate: Estimate) {
-  for day in estimate.days {
-    if not days_ahead.has(day) {
-      fail calls.invalid("{day.label} isn't on offer, so take it off your list.")
-    }
-
-    capacity = week.plan.capacity(day)
-    if estimate.kilos > capacity {
-      fail calls.invalid(
-        "The mill can only press {capacity.with_commas()} kg on {day.label}. Bring less, or take that day off your list."
-      )
-    }
-  }
 }
 
 fn check_still_partners(db: State, plan: Plan, grower: Grower, kilos: Kilos) {

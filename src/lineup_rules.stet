@@ -2,7 +2,7 @@
 // change.
 import time
 import ../share/draw { Draw }
-import ../share/history { Event, Move }
+import ../share/history { Event }
 import ./lineup { Lineup, Spot }
 import ./sample { is_sample }
 import ./state { State }
@@ -91,7 +91,7 @@ pub fn is_hand_out(was: Lineup, now: Lineup) -> Bool {
 pub fn follows_the_list(drawn: Draw, was: Lineup, now: Lineup) -> Bool {
   event = new_event(was, now) else return true
   :handed_out(hand_out) = event.deed else return true
-  now.spots == was.after_hand_out(drawn.on_offer(event.on))
+  now.spots == was.after_hand_out(drawn.on_offer(event.on).capacities)
     and hand_out.placed == was.placed_in(now.spots)
     and not hand_out.placed.is_empty()
 }

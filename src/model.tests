@@ -299,7 +299,7 @@ fn close_week(edit model: Model, manager: TestClient, monday: Monday) {
   in_jar = model.parties().filter(party => model.kilos(party) >= smallest_batch)
   may_draw = in_jar.size > 0 and model.on_offer().sum() > 0
   lost = Weekday.all.filter(day => model.on_offer()[Int(day)] < week.plan.capacities[Int(day)])
-  expect manager.send(Server.weeks.current())?.lost_days == lost
+  expect manager.send(Server.weeks.current())?.offer.lost_days() == lost
   expect is_accepted(() => manager.send(Server.draws.make(Seen.of(week), lost))) == may_draw
   if not may_draw {
     manager.send(Server.weeks.cancel(Seen.of(week)))

@@ -82,8 +82,8 @@ pub proof fn stays_sound(drawn: Draw, was: Lineup, now: Lineup, user_id: Str) {
         now.spots,
       )
     } else {
-      hand_out_is_sound(drawn, was, drawn.on_offer(event.on))
-      same_places(drawn, was.after_hand_out(drawn.on_offer(event.on)), now.spots)
+      hand_out_is_sound(drawn, was, drawn.on_offer(event.on).capacities)
+      same_places(drawn, was.after_hand_out(drawn.on_offer(event.on).capacities), now.spots)
     }
   }
 }
@@ -136,7 +136,7 @@ pub proof fn nobody_loses_a_day(drawn: Draw, was: Lineup, now: Lineup, user_id: 
 pub proof fn nobody_is_passed_over(drawn: Draw, was: Lineup, now: Lineup) {
   require lineup_rules.is_hand_out(was, now) and lineup_rules.follows_the_list(drawn, was, now)
   claim every at, spot in was.spots {
-    spec offered = drawn.on_offer(now.history[was.history.size].on)
+    spec offered = drawn.on_offer(now.history[was.history.size].on).capacities
     spec held = (now.spots[..at] + was.spots[at..]).filter_map(it => it.stretch)
     if now.spots[at].stretch is none {
       every day: Weekday {
@@ -146,7 +146,7 @@ pub proof fn nobody_is_passed_over(drawn: Draw, was: Lineup, now: Lineup) {
     }
   }
 
-  planned = was.after_hand_out(drawn.on_offer(now.history[was.history.size].on))
+  planned = was.after_hand_out(drawn.on_offer(now.history[was.history.size].on).capacities)
   prove every at in 0..planned.size {
     identical(
       (now.spots[..at] + was.spots[at..]).filter_map(it => it.stretch),
@@ -248,7 +248,7 @@ proof fn others_leave_a_spot_alone(
     prove was.find(grower_id) == later
     event = now.history.get(was.history.size) else return
     :handed_out(hand_out) = event.deed else return
-    planned = was.after_hand_out(drawn.on_offer(event.on))
+    planned = was.after_hand_out(drawn.on_offer(event.on).capacities)
     prove planned[later].stretch == now.spots[later].stretch
     if was.spots[later].stretch is none and now.spots[later].stretch is some(stretch) {
       move = Move { entry: was.spots[later].entry, day: stretch.day }

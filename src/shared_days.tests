@@ -131,7 +131,7 @@ test "the card gives just the shared days that the draw can, and says why not th
 
     manager = signed_in("manager")
     open = manager.send(Server.weeks.current()) else panic("it's open")
-    manager.send(Server.draws.make(Seen.of(open.week), open.lost_days))
+    manager.send(Server.draws.make(Seen.of(open.week), open.offer.lost_days()))
     given = day_of(manager.send(Server.draws.one(march(8))), "ed")
     expect warnings.any(text => text.contains("can't be placed")) == (given is none)
     expect if given is some(day) {

@@ -67,7 +67,8 @@ pub fn outcome(drawn: Draw, standing: Lineup, grower: Grower) -> Outcome? {
 fn waiting_place(drawn: Draw, standing: Lineup, grower: Grower, today: Date) -> WaitingPlace? {
   at = try standing.find(grower.id)
   spot = standing.spots[at]
-  offered = Weekday.all.filter(day => spot.entry.kilos() <= drawn.on_offer(today)[Int(day)])
+  offer = drawn.on_offer(today)
+  offered = Weekday.all.filter(day => offer.can_take(spot.entry.kilos(), day))
   if spot.stretch is not none or offered.is_empty() { return none }
 
   silent = spot.deciders().filter(share => {

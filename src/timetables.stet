@@ -29,10 +29,9 @@ export query one(user: User, db: State, now: Now, zone: ServerZone, monday: Date
   grower = access.grower(user)
   drawn = draws.of_week(db, monday)
   standing = db.lineup_of(monday, drawn)
-  days = Weekday.all.filter(day => drawn.capacities[Int(day)] > 0)
   Timetable {
     summary: summarize(db, drawn, grower, zone.to_local(now).date),
-    days: days.map(day => pressing_day(drawn, standing, day)),
+    days: drawn.offered().days().map(day => pressing_day(drawn, standing, day)),
     waiting: standing.waiting()
       .map(spot => Waiter { entry: spot.entry, spare_days: spot.choices() }),
     history: standing.history,

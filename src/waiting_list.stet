@@ -2,8 +2,8 @@
 import calls { Edit, Seen }
 import time { Date }
 import server/backend { Now, ServerZone, Staff, Tx, User }
-import ../share/draw { Draw, Slot }
-import ../share/entry { Entry, Ranking }
+import ../share/draw { Slot }
+import ../share/entry { Ranking }
 import ../share/history { Event, HandOut, Move }
 import ../share/week { Weekday }
 import ./access
@@ -38,7 +38,8 @@ export mutation rank(
 
   spare = change.over(spot.spare_days.get(grower.id).map(days => SpareDays { days }))
   if spare is some(SpareDays { days }) {
-    check_days(drawn, zone.to_local(now).date, spot.entry, days)
+    offer = drawn.on_offer(zone.to_local(now).date)
+    offer.check_days(spot.entry.kilos(), days, may_bring_less: false)
     spot.spare_days[grower.id] = days
   } else {
     _ = spot.spare_days.swap_remove(grower.id)
@@ -50,21 +51,6 @@ export mutation rank(
 
 fn own_spot(standing: Lineup, grower: Grower) -> Int {
   standing.find(grower.id) else fail calls.invalid("You weren't in that week's jar.")
-}
-
-fn check_days(drawn: Draw, today: Date, entry: Entry, days: [Weekday]) {
-  for day in days {
-    capacity = drawn.on_offer(today)[Int(day)]
-    if capacity == 0 {
-      fail calls.invalid("{day.label} isn't on offer, so take it off your list.")
-    }
-
-    if entry.kilos() > capacity {
-      fail calls.invalid(
-        "The mill can only press {capacity.with_commas()} kg on {day.label}, so take it off your list."
-      )
-    }
-  }
 }
 
 // ## Giving back
@@ -125,10 +111,10 @@ pub data Prospect { key monday: Date, waiting: Int, would_place: Int }
 export query prospects(_: Staff, db: State, now: Now, zone: ServerZone) -> List<Prospect> {
   today = zone.to_local(now).date
   db.draws.all().from(today.monday()).values().filter_map(drawn => {
-    (monday, capacities) = (drawn.week.monday, drawn.on_offer(today))
-    if capacities.all(kilos => kilos == 0) { return none }
+    (monday, offer) = (drawn.week.monday, drawn.on_offer(today))
+    if offer.days().is_empty() { return none }
     standing = db.lineup_of(monday, drawn)
-    would_place = standing.placed_in(standing.after_hand_out(capacities)).size
+    would_place = standing.placed_in(standing.after_hand_out(offer.capacities)).size
     Prospect { monday, waiting: standing.waiting().size, would_place }
   })
 }
@@ -153,7 +139,7 @@ export mutation hand_out(
 
   (drawn, today) = (draws.of_week(db, monday), zone.to_local(now).date)
   standing = db.lineup_of(monday, drawn)
-  spots = standing.after_hand_out(drawn.on_offer(today))
+  spots = standing.after_hand_out(drawn.on_offer(today).capacities)
   placed = standing.placed_in(spots)
   if placed.is_empty() { fail calls.invalid("A hand-out would place nobody now.") }
 

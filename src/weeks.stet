@@ -2,17 +2,17 @@
 import calls { Edit, Seen }
 import time { Date, TimeOfDay }
 import server/backend { Now, ServerZone, Staff, User }
-import ../share/week { Monday, Plan, Week, Weekday }
+import ../share/offer { Offer }
+import ../share/week { Monday, Plan, Week }
 import ./access
 import ./state { State }
 
-pub data OpenWeek { week: Week, days_ahead: List<Weekday>, lost_days: List<Weekday> }
+pub data OpenWeek { week: Week, offer: Offer }
 
 export query current(user: User, db: State, now: Now, zone: ServerZone) -> OpenWeek? {
   _ = access.grower(user)
   week = try db.open_week
-  today = zone.to_local(now).date
-  OpenWeek { week, days_ahead: week.days_ahead(today), lost_days: week.lost_days(today) }
+  OpenWeek { week, offer: week.on_offer(zone.to_local(now).date) }
 }
 
 // `suggestion` is what the form for a new week starts with.
@@ -101,12 +101,13 @@ fn check_plan(week: Week, today: Date) {
   plan = week.plan
   if plan.closes <= plan.opens { fail calls.invalid("The mill has to close after it opens.") }
 
-  days = week.days_ahead(today)
+  offer = week.on_offer(today)
+  days = offer.days()
   if days.is_empty() {
     fail calls.invalid("The mill has to press on at least one day after tomorrow.")
   }
 
-  if days.first_where(day => plan.capacity(day) < plan.smallest_batch) is some(day) {
+  if days.first_where(day => not offer.can_take(plan.smallest_batch, day)) is some(day) {
     fail calls.invalid("{day.label} can't hold even the smallest batch. To shut it, enter 0.")
   }
 }

@@ -1,7 +1,6 @@
 // A bar for each day, which fills as the replay goes on.
 import ../../share/draw { Draw }
 import ../../share/placing
-import ../../share/week { Weekday }
 import ../../share/wording
 
 pub view DayLoads(draw: Draw, shown: Int, my_id: Str) {
@@ -9,7 +8,7 @@ pub view DayLoads(draw: Draw, shown: Int, my_id: Str) {
   live waiting = @turns.filter(turn => turn.day is none).map(turn => wording.entry(turn.entry))
 
   <div class="days">
-    for day in Weekday.all if draw.capacities[Int(day)] > 0 key day {
+    for day in draw.offered().days() key day {
       capacity = draw.capacities[Int(day)]
       <div class="day" role="group" aria-label={day.label}>
         <b>{day.label}</b>

@@ -24,17 +24,15 @@ view Summary(open: OpenWeek, estimate: Estimate, on.change) {
   live week = open.week
 
   // Time may have passed since they entered, or the manager may have changed the plan.
-  live lost_days = estimate.days.filter(day => {
-    not open.days_ahead.has(day) or @week.plan.capacity(day) < estimate.kilos
-  })
+  live impossible = estimate.days.filter(day => not open.offer.can_take(estimate.kilos, day))
 
   live decision = calls.deciding_on(estimate)
 
   <h2>"You're bringing {wording.kilos(estimate.kilos)}"</h2>
   <RankedDays week={@week} days={estimate.days} label="Your days"/>
-  if not @lost_days.is_empty() {
+  if not @impossible.is_empty() {
     <p class="alert warning">
-      "The mill can no longer take your fruit on {wording.any_of(@lost_days)}, so check your days."
+      "The mill can no longer take your fruit on {wording.any_of(@impossible)}, so check your days."
     </p>
   }
   <PrivacyNote/>
@@ -78,8 +76,8 @@ view HarvestForm(open: OpenWeek, saved: Estimate?, on.close) {
         "The smallest batch is {wording.kilos(@week.plan.smallest_batch)}. With less, enter anyway and then find partners."
       </small>
     </div>
-    <DayPicker week={@week} offered={open.days_ahead} days={edit @draft.days}>
-      view room(day) { "The mill takes {wording.kilos(@week.plan.capacity(day))}" }
+    <DayPicker week={@week} offered={open.offer.days()} days={edit @draft.days}>
+      view room(day) { "The mill takes {wording.kilos(open.offer.capacity(day))}" }
     </DayPicker>
     <PrivacyNote/>
     <footer>

@@ -24,10 +24,7 @@ pub view JarPanel(open: OpenWeek, parties: List<Party>, my_id: Str) {
         "You have {wording.olives(party.olives())}, in purple: {wording.chance(party.olives(), @total)} of coming out first."
       </p>
     }
-    <Demand
-      asked={@in_jar.sum(party => party.kilos())}
-      room={open.days_ahead.sum(day => Int(@plan.capacity(day)))}
-    />
+    <Demand asked={@in_jar.sum(party => party.kilos())} room={open.offer.kilos()}/>
   </section>
 }
 

@@ -100,7 +100,7 @@ view DrawCard(open: OpenWeek, parties: List<Party>) {
         disabled={@in_jar == 0 or @is_plan_unsaved}
         on.click={
           // The screen may have been open since before midnight, so this asks again.
-          lost = (await Server.weeks.current())?.lost_days else []
+          lost = (await Server.weeks.current())?.offer.lost_days() else []
           if await dialog.confirm("Close entries and draw?", warning(lost), "Draw now", "Not yet") {
             await Server.draws.make(@decision.seen, lost)
             router.push("/draws/{open.week.monday}?play=true")
@@ -110,7 +110,7 @@ view DrawCard(open: OpenWeek, parties: List<Party>) {
         "Close entries and draw"
       </button>
       if open.week.last_date_to_draw() is some(last) {
-        verb = if open.lost_days.is_empty() { "is" } else { "was" }
+        verb = if open.offer.lost_days().is_empty() { "is" } else { "was" }
         <small class="muted">
           "{wording.long_date(last)} {verb} the last date for giving out every pressing day."
         </small>

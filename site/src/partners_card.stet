@@ -3,8 +3,8 @@ import calls
 import icons { Icon }
 import locale
 import widgets/dialog
-import ../../share/draw { Obstacle, obstacle_to }
 import ../../share/entrant { Party }
+import ../../share/offer { Obstacle }
 import ../../share/week { Week, Weekday }
 import ../../share/wording
 import ../../src/partners { Candidate, Partnership }
@@ -66,8 +66,8 @@ view SharedDays(open: OpenWeek, partnership: Partnership) {
     </p>
   }
   for obstacle in [Obstacle.too_late, :shut, :too_small] key obstacle {
-    lost = days_with(obstacle, open, partnership)
-    if not lost.is_empty() { <p class="alert warning">{why_out(obstacle, lost)}</p> }
+    days = days_with(obstacle, open, partnership)
+    if not days.is_empty() { <p class="alert warning">{why_out(obstacle, days)}</p> }
   }
   if @possible.is_empty() {
     which = if partnership.shared_days.is_empty() { "day" } else { "other day" }
@@ -79,11 +79,8 @@ view SharedDays(open: OpenWeek, partnership: Partnership) {
 
 // The shared days that would have this obstacle in a draw made today.
 fn days_with(obstacle: Obstacle?, open: OpenWeek, partnership: Partnership) -> List<Weekday> {
-  plan = open.week.plan
-  partnership.shared_days.filter(day => {
-    offered = if open.days_ahead.has(day) { plan.capacity(day) } else { 0 }
-    obstacle_to(partnership.party.kilos(), day, plan, offered) == obstacle
-  })
+  kilos = partnership.party.kilos()
+  partnership.shared_days.filter(day => open.offer.obstacle(kilos, day) == obstacle)
 }
 
 fn why_out(obstacle: Obstacle, days: [Weekday]) -> Text {

@@ -76,7 +76,7 @@ pub fn new_partners(
 
 // `day` is the date in March of the week's Monday. The week has to have the usual plan.
 pub fn draw_week(manager: TestClient, day: Int = 8) -> Draw {
-  lost = manager.send(Server.weeks.current())?.lost_days else []
+  lost = manager.send(Server.weeks.current())?.offer.lost_days() else []
   manager.send(Server.draws.make(Seen.of(week_of(day)), lost))
   manager.send(Server.draws.one(march(day)))
 }
