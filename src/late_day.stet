@@ -13,21 +13,21 @@ pub data LateDay { week: Week, entry: Entry, day: Weekday, arrival: TimeOfDay }
 
 // What the hand-out at `event_at` in the history gave the grower. It's none once they've given that
 // back, even if a later one has placed them again.
-pub fn given(drawn: Draw, standing: Lineup, event_at: Int, grower_id: Str) -> LateDay? {
+pub fn given(drawn: Draw, lineup: Lineup, event_at: Int, grower_id: Str) -> LateDay? {
   claim (result is not none)
-    == (is_last_move(standing, event_at, grower_id)
-      and standing.find(grower_id) is some(at)
-      and standing.spots[at].stretch is not none)
+    == (is_last_move(lineup, event_at, grower_id)
+      and lineup.find(grower_id) is some(at)
+      and lineup.spots[at].stretch is not none)
   claim if result is some(news) {
-    standing.find(grower_id) is some(at) and is_about(news, drawn, standing.spots[at])
+    lineup.find(grower_id) is some(at) and is_about(news, drawn, lineup.spots[at])
   }
 
-  last_move_at = standing.history.find_last_where(
+  last_move_at = lineup.history.find_last_where(
     event => event.deed.moves().any(move => move.entry.has_grower(grower_id))
   )
   if last_move_at != event_at { return none }
 
-  spot = standing.spots[standing.find(grower_id) else panic("only those in the jar are moved")]
+  spot = lineup.spots[lineup.find(grower_id) else panic("only those in the jar are moved")]
   stretch = try spot.stretch
   arrival = drawn.time_after(stretch.day, stretch.start)
   LateDay { week: drawn.week, entry: spot.entry, day: stretch.day, arrival }
@@ -77,11 +77,11 @@ pub spec fn moves_grower(event: Event, grower_id: Str) -> Bool {
   }
 }
 
-pub spec fn is_last_move(standing: Lineup, event_at: Int, grower_id: Str) -> Bool {
-  0 <= event_at < standing.history.size
-    and moves_grower(standing.history[event_at], grower_id)
-    and every later in event_at + 1..standing.history.size {
-      not moves_grower(standing.history[later], grower_id)
+pub spec fn is_last_move(lineup: Lineup, event_at: Int, grower_id: Str) -> Bool {
+  0 <= event_at < lineup.history.size
+    and moves_grower(lineup.history[event_at], grower_id)
+    and every later in event_at + 1..lineup.history.size {
+      not moves_grower(lineup.history[later], grower_id)
     }
 }
 

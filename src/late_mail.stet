@@ -95,8 +95,8 @@ fn still_due(letter: Letter) -> LateDay? {
   today = backend.server_zone().to_local(Clock.now()).date
   db = database.state()
   drawn = db.draws.get(letter.monday) else panic("a draw is never removed")
-  standing = db.lineup_of(letter.monday, drawn)
-  news = try late_day.given(drawn, standing, letter.event_at, letter.grower_id)
+  lineup = db.lineup_of(letter.monday, drawn)
+  news = try late_day.given(drawn, lineup, letter.event_at, letter.grower_id)
   if drawn.week.has_begun(news.day, today) { none } else { news }
 }
 

@@ -33,9 +33,9 @@ fn two_mills(db: State, secret: Secret) -> (State, State) {
 }
 
 // A refusal could give a ranking away too, so it's compared like a reply.
-type Outcome<T, E> = replied(T) | refused(E)
+type Answer<T, E> = replied(T) | refused(E)
 
-fn outcome<T, E>(call: fn() -> T fails E) -> Outcome<T, E> {
+fn answer_to<T, E>(call: fn() -> T fails E) -> Answer<T, E> {
   :replied(call() catch refusal { return :refused(refusal) })
 }
 
@@ -45,7 +45,7 @@ fn answers_alike<T, E>(
   query: fn(State) -> T fails E,
 ) -> ProofOnly<Bool> {
   (one, other) = two_mills(db, secret)
-  (first, second) = (outcome(() => query(one)), outcome(() => query(other)))
+  (first, second) = (answer_to(() => query(one)), answer_to(() => query(other)))
   proof_only(identical(first, second))
 }
 
@@ -106,8 +106,8 @@ pub fn partners_only_learn_the_days(db: State, secret: Secret, user: User) -> Pr
   spec is_hidden = not db.are_partners(user.id, secret.owner)
     or every day: Weekday { secret.one.has(day) == secret.other.has(day) }
   (one, other) = two_mills(db, secret)
-  first = outcome(() => partners.mine(user, one))
-  second = outcome(() => partners.mine(user, other))
+  first = answer_to(() => partners.mine(user, one))
+  second = answer_to(() => partners.mine(user, other))
   prove if is_hidden {
     every day: Weekday {
       access.suits_batch(one, user.id, day) == access.suits_batch(other, user.id, day)
@@ -205,7 +205,7 @@ fn ends_alike<T, E>(
   mutation: fn(edit State) -> T fails E,
 ) -> ProofOnly<Bool> {
   var (one, other) = two_mills(db, secret)
-  (first, second) = (outcome(() => mutation(edit one)), outcome(() => mutation(edit other)))
+  (first, second) = (answer_to(() => mutation(edit one)), answer_to(() => mutation(edit other)))
   proof_only(identical(first, second))
 }
 

@@ -34,39 +34,39 @@ pub data WaitingPlace {
 pub data GivingBack { has_said: Bool, agreed: List<Text>, undecided: List<Text> }
 
 pub fn summarize(db: State, drawn: Draw, grower: Grower, today: Date) -> Summary {
-  standing = db.lineup_of(drawn.week.monday, drawn)
-  held = held_by(standing.spots)
-  mine = outcome(drawn, standing, grower)
+  lineup = db.lineup_of(drawn.week.monday, drawn)
+  held = held_by(lineup.spots)
+  mine = outcome(drawn, lineup, grower)
   has_late_day = mine?.placing is some(:placed(slot))
     and slot.choice is none
     and drawn.week.date_of(slot.day) >= today
   Summary {
     week: drawn.week,
     placed: held.size,
-    waiting: standing.spots.size - held.size,
+    waiting: lineup.spots.size - held.size,
     kilos: held.sum(stretch => stretch.kilos()),
     mine,
-    waiting_place: waiting_place(drawn, standing, grower, today),
-    giving_back: giving_back(drawn, standing, grower, today),
+    waiting_place: waiting_place(drawn, lineup, grower, today),
+    giving_back: giving_back(drawn, lineup, grower, today),
     may_be_same_fruit: has_late_day and db.harvests.has(grower.id),
   }
 }
 
 // What the draw meant for the grower, with their day as it is now.
-pub fn outcome(drawn: Draw, standing: Lineup, grower: Grower) -> Outcome? {
+pub fn outcome(drawn: Draw, lineup: Lineup, grower: Grower) -> Outcome? {
   as_drawn = try drawn.outcome_for(grower.id)
-  last_move = standing.last_move(grower.id) else return as_drawn
-  at = standing.find(grower.id) else panic("only those in the jar are moved")
-  stretch = standing.spots[at].stretch
+  last_move = lineup.last_move(grower.id) else return as_drawn
+  at = lineup.find(grower.id) else panic("only those in the jar are moved")
+  stretch = lineup.spots[at].stretch
     else return Outcome { ..as_drawn, placing: :gave_back(last_move.day) }
   arrival = drawn.time_after(stretch.day, stretch.start)
   Outcome { ..as_drawn, placing: :placed(Slot { day: stretch.day, arrival, choice: none }) }
 }
 
 // This is none unless the grower waits, and a day that could hold their entry is still on offer.
-fn waiting_place(drawn: Draw, standing: Lineup, grower: Grower, today: Date) -> WaitingPlace? {
-  at = try standing.find(grower.id)
-  spot = standing.spots[at]
+fn waiting_place(drawn: Draw, lineup: Lineup, grower: Grower, today: Date) -> WaitingPlace? {
+  at = try lineup.find(grower.id)
+  spot = lineup.spots[at]
   offer = drawn.on_offer(today)
   offered = Weekday.all.filter(day => offer.can_take(spot.entry.kilos(), day))
   if spot.stretch is not none or offered.is_empty() { return none }
@@ -75,9 +75,9 @@ fn waiting_place(drawn: Draw, standing: Lineup, grower: Grower, today: Date) -> 
     share.grower_id != grower.id and not spot.spare_days.has(share.grower_id)
   })
 
-  held = held_by(standing.spots)
+  held = held_by(lineup.spots)
   WaitingPlace {
-    number: standing.spots[..at].count(ahead => ahead.stretch is none) + 1,
+    number: lineup.spots[..at].count(ahead => ahead.stretch is none) + 1,
     offered,
     largest_free: Weekday.all.map(day => {
       free = stretches.free_on(day, drawn.capacities[Int(day)], held)
@@ -90,8 +90,8 @@ fn waiting_place(drawn: Draw, standing: Lineup, grower: Grower, today: Date) -> 
 }
 
 // This is none unless the grower has a day that's yet to begin.
-fn giving_back(drawn: Draw, standing: Lineup, grower: Grower, today: Date) -> GivingBack? {
-  spot = standing.spots[try standing.find(grower.id)]
+fn giving_back(drawn: Draw, lineup: Lineup, grower: Grower, today: Date) -> GivingBack? {
+  spot = lineup.spots[try lineup.find(grower.id)]
   if drawn.week.has_begun(try spot.stretch?.day, today) { return none }
 
   partners = spot.deciders().filter(share => share.grower_id != grower.id)

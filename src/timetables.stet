@@ -28,21 +28,20 @@ pub data Timetable {
 export query one(user: User, db: State, now: Now, zone: ServerZone, monday: Date) -> Timetable {
   grower = access.grower(user)
   drawn = draws.of_week(db, monday)
-  standing = db.lineup_of(monday, drawn)
+  lineup = db.lineup_of(monday, drawn)
   Timetable {
     summary: summarize(db, drawn, grower, zone.to_local(now).date),
-    days: drawn.offered().days().map(day => pressing_day(drawn, standing, day)),
-    waiting: standing.waiting()
-      .map(spot => Waiter { entry: spot.entry, spare_days: spot.choices() }),
-    history: standing.history,
+    days: drawn.offered().days().map(day => pressing_day(drawn, lineup, day)),
+    waiting: lineup.waiting().map(spot => Waiter { entry: spot.entry, spare_days: spot.choices() }),
+    history: lineup.history,
   }
 }
 
-fn pressing_day(drawn: Draw, standing: Lineup, day: Weekday) -> PressingDay {
+fn pressing_day(drawn: Draw, lineup: Lineup, day: Weekday) -> PressingDay {
   capacity = drawn.capacities[Int(day)]
-  var parts = standing.spots.filter_map(spot => (try spot.stretch, some(spot.entry)))
+  var parts = lineup.spots.filter_map(spot => (try spot.stretch, some(spot.entry)))
   parts.retain(((stretch, _)) => stretch.day == day)
-  for free in stretches.free_on(day, capacity, held_by(standing.spots)) { parts.push((free, none)) }
+  for free in stretches.free_on(day, capacity, held_by(lineup.spots)) { parts.push((free, none)) }
 
   periods = parts.sorted_by(((stretch, _)) => stretch.start).map(((stretch, entry)) => Period {
     from: drawn.time_after(day, stretch.start),

@@ -29,9 +29,9 @@ export mutation rank(
 ) -> SpareDays? {
   grower = access.grower(user)
   drawn = draws.of_week(db, monday)
-  var standing = db.lineup_of(monday, drawn)
-  at = own_spot(standing, grower)
-  edit spot = standing.spots[at]
+  var lineup = db.lineup_of(monday, drawn)
+  at = own_spot(lineup, grower)
+  edit spot = lineup.spots[at]
   if spot.stretch is not none {
     fail calls.invalid("You have a day, so you can't ask for another.")
   }
@@ -45,12 +45,12 @@ export mutation rank(
     _ = spot.spare_days.swap_remove(grower.id)
   }
 
-  db.lineups.put(monday, standing)
+  db.lineups.put(monday, lineup)
   spare
 }
 
-fn own_spot(standing: Lineup, grower: Grower) -> Int {
-  standing.find(grower.id) else fail calls.invalid("You weren't in that week's jar.")
+fn own_spot(lineup: Lineup, grower: Grower) -> Int {
+  lineup.find(grower.id) else fail calls.invalid("You weren't in that week's jar.")
 }
 
 // ## Giving back
@@ -68,35 +68,35 @@ export mutation give_back(
 
   grower = access.grower(user)
   (drawn, today) = (draws.of_week(db, monday), zone.to_local(now).date)
-  var standing = db.lineup_of(monday, drawn)
-  at = own_spot(standing, grower)
-  day = day_of(standing.spots[at])
+  var lineup = db.lineup_of(monday, drawn)
+  at = own_spot(lineup, grower)
+  day = day_of(lineup.spots[at])
   some(:placed(slot)) =
-    summary.outcome(drawn, standing, grower)?.placing else panic("they have a day")
+    summary.outcome(drawn, lineup, grower)?.placing else panic("they have a day")
   seen.check_unchanged(slot)
   if drawn.week.has_begun(day, today) {
     fail calls.invalid("{day.label} has begun, so it's too late to give it back.")
   }
 
-  edit spot = standing.spots[at]
+  edit spot = lineup.spots[at]
   spot.giving_back.add(grower.id)
   if spot.deciders().all(share => spot.giving_back.has(share.grower_id)) {
-    entry = standing.spots.remove(at).entry
-    standing.spots.push(Spot { entry })
-    standing.history.push(Event { at: now, on: today, deed: :gave_back(Move { entry, day }) })
+    entry = lineup.spots.remove(at).entry
+    lineup.spots.push(Spot { entry })
+    lineup.history.push(Event { at: now, on: today, deed: :gave_back(Move { entry, day }) })
   }
 
-  db.lineups.put(monday, standing)
+  db.lineups.put(monday, lineup)
 }
 
 // For a partner who changes their mind.
 export mutation keep_day(user: User, edit db: State, monday: Date) {
   grower = access.grower(user)
-  var standing = db.lineup_of(monday, draws.of_week(db, monday))
-  at = own_spot(standing, grower)
-  _ = day_of(standing.spots[at])
-  _ = standing.spots[at].giving_back.swap_remove(grower.id)
-  db.lineups.put(monday, standing)
+  var lineup = db.lineup_of(monday, draws.of_week(db, monday))
+  at = own_spot(lineup, grower)
+  _ = day_of(lineup.spots[at])
+  _ = lineup.spots[at].giving_back.swap_remove(grower.id)
+  db.lineups.put(monday, lineup)
 }
 
 fn day_of(spot: Spot) -> Weekday {
@@ -113,9 +113,9 @@ export query prospects(_: Staff, db: State, now: Now, zone: ServerZone) -> List<
   db.draws.all().from(today.monday()).values().filter_map(drawn => {
     (monday, offer) = (drawn.week.monday, drawn.on_offer(today))
     if offer.days().is_empty() { return none }
-    standing = db.lineup_of(monday, drawn)
-    would_place = standing.placed_in(standing.after_hand_out(offer.capacities)).size
-    Prospect { monday, waiting: standing.waiting().size, would_place }
+    lineup = db.lineup_of(monday, drawn)
+    would_place = lineup.placed_in(lineup.after_hand_out(offer.capacities)).size
+    Prospect { monday, waiting: lineup.waiting().size, would_place }
   })
 }
 
@@ -138,15 +138,15 @@ export mutation hand_out(
   claim never uses settings
 
   (drawn, today) = (draws.of_week(db, monday), zone.to_local(now).date)
-  standing = db.lineup_of(monday, drawn)
-  spots = standing.after_hand_out(drawn.on_offer(today).capacities)
-  placed = standing.placed_in(spots)
+  lineup = db.lineup_of(monday, drawn)
+  spots = lineup.after_hand_out(drawn.on_offer(today).capacities)
+  placed = lineup.placed_in(spots)
   if placed.is_empty() { fail calls.invalid("A hand-out would place nobody now.") }
 
-  late_mail.queue(edit tx, monday, event_at: standing.history.size, placed)
+  late_mail.queue(edit tx, monday, event_at: lineup.history.size, placed)
   by = account.name_of(db, manager.id)
   event = Event { at: now, on: today, deed: :handed_out(HandOut { by, placed }) }
-  db.lineups.put(monday, Lineup { spots, history: standing.history + [event] })
+  db.lineups.put(monday, Lineup { spots, history: lineup.history + [event] })
   placed.size
 }
 

@@ -13,14 +13,14 @@ pub view HarvestCard(open: OpenWeek, saved: Estimate?) {
 
   <section class="card stack" aria-label="Your harvest">
     if saved is some(estimate) and not @is_editing {
-      <Summary open={open} estimate={estimate} on.change={@is_editing = true}/>
+      <SavedHarvest open={open} estimate={estimate} on.change={@is_editing = true}/>
     } else {
       <HarvestForm open={open} saved={saved} on.close={@is_editing = false}/>
     }
   </section>
 }
 
-view Summary(open: OpenWeek, estimate: Estimate, on.change) {
+view SavedHarvest(open: OpenWeek, estimate: Estimate, on.change) {
   live week = open.week
 
   // Time may have passed since they entered, or the manager may have changed the plan.

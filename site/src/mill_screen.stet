@@ -69,14 +69,14 @@ view OpenWeekPanel(open: OpenWeek, parties: List<Party>, my_id: Str) {
   </header>
   <div class="two-columns">
     <div class="stack">
-      <DrawCard open={open} parties={parties}/>
+      <CloseEntriesCard open={open} parties={parties}/>
       <PlanEditor week={open.week}/>
     </div>
     <JarPanel open={open} parties={parties} my_id={my_id}/>
   </div>
 }
 
-view DrawCard(open: OpenWeek, parties: List<Party>) {
+view CloseEntriesCard(open: OpenWeek, parties: List<Party>) {
   live decision = calls.deciding_on(open.week)
   live in_jar = parties.count(party => party.is_in_jar(open.week.plan))
   live short = parties.filter(party => not party.is_in_jar(open.week.plan))

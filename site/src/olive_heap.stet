@@ -8,10 +8,10 @@ pub data Holding { id: Text, parts: Int, is_mine: Bool }
 // `fraction` is below 1 for the part of an olive that an average leaves over.
 pub data Olive { key id: Text, holder: Text, fraction: F64, is_mine: Bool, shade: Int, tilt: Int }
 
-pub data Spot { x: F64, y: F64 }
+pub data Point { x: F64, y: F64 }
 
 // The window in the jar's belly is a circle.
-pub const window = Spot { x: 160.0, y: 268.0 }
+pub const window = Point { x: 160.0, y: 268.0 }
 pub const window_radius = 92.0
 
 // Mixes the olives by a fixed seed, so they don't jump about each time that they're drawn.
@@ -37,25 +37,25 @@ pub fn mixed(holdings: [Holding]) -> List<Olive> {
 // Returns the largest size at which this many olives fit in the window.
 pub fn radius_for(count: Int) -> F64 {
   var radius = 17.0
-  while spots(radius).size < count { radius *= 0.94 }
+  while points(radius).size < count { radius *= 0.94 }
   radius
 }
 
 // The places for olives of this size, from the bottom up and from the middle out.
-pub fn spots(radius: F64) -> List<Spot> {
+pub fn points(radius: F64) -> List<Point> {
   reach = window_radius - radius
-  var found = List<Spot>(), depth = reach * 0.93
+  var found = List<Point>(), depth = reach * 0.93
   while depth > -reach {
     half_width = (reach * reach - depth * depth).sqrt()
     count = (half_width / radius).floor().to_int_clamped(0, 1_000) + 1
     for column in 0..count {
-      found.push(Spot { x: window.x + F64(2 * column + 1 - count) * radius, y: window.y + depth })
+      found.push(Point { x: window.x + F64(2 * column + 1 - count) * radius, y: window.y + depth })
     }
 
     depth -= radius * 1.75
   }
 
-  found.sorted_by(spot => (-spot.y, (spot.x - window.x).abs()))
+  found.sorted_by(point => (-point.y, (point.x - window.x).abs()))
 }
 
 test "an average's remainder is a smaller olive" {
@@ -66,8 +66,8 @@ test "an average's remainder is a smaller olive" {
 test "any number of olives fit in the window" {
   count = each(0, 1, 30, 2_000)
   radius = radius_for(count)
-  expect spots(radius).size >= count
-  expect spots(radius).all(spot => {
-    (spot.x - window.x).hypot(spot.y - window.y) + radius < window_radius + 0.01
+  expect points(radius).size >= count
+  expect points(radius).all(point => {
+    (point.x - window.x).hypot(point.y - window.y) + radius < window_radius + 0.01
   })
 }

@@ -6,7 +6,7 @@ import ./olive_heap { Holding, Olive, window, window_radius }
 pub view PaintedJar(holdings: List<Holding>, out: List<Text> = [], label: Str) {
   live all = olive_heap.mixed(holdings)
   live radius = olive_heap.radius_for(@all.size)
-  live spots = olive_heap.spots(@radius)
+  live points = olive_heap.points(@radius)
   live inside = @all.filter(olive => not out.has(olive.holder))
   live held = @all.first_where(olive => olive.holder == out.last())
 
@@ -17,8 +17,8 @@ pub view PaintedJar(holdings: List<Holding>, out: List<Text> = [], label: Str) {
     }
     <Pottery/>
     for at, olive in @inside {
-      spot = @spots.get(at) else continue
-      <g class="inside" style.transform="translate({spot.x}px, {spot.y}px)">
+      point = @points.get(at) else continue
+      <g class="inside" style.transform="translate({point.x}px, {point.y}px)">
         <Fruit olive={olive} radius={@radius * olive.fraction.sqrt()}/>
       </g>
     }

@@ -31,7 +31,7 @@ view PeopleScreen() at "/people" in Shell {
     view cell(person, field) {
       match field {
         "name" => "{wording.name(person.name)}"
-        "role" => <Standing person={person}/>
+        "role" => <RoleLabel person={person}/>
         "actions" => if person.may_change { <PersonButtons person={person}/> }
         else => "{@table.cell_text(person, field)}"
       }
@@ -43,7 +43,7 @@ view PeopleScreen() at "/people" in Shell {
   </section>
 }
 
-view Standing(person: Person) {
+view RoleLabel(person: Person) {
   match person.role {
     _ if person.is_disabled => <span class="badge">"Disabled"</span>
     :newcomer => <span class="badge warning">"Waiting"</span>
