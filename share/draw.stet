@@ -49,6 +49,14 @@ pub Draw is Json
 
 pub fn Draw.entries(self) -> List<Entry> { @turns.map(turn => turn.entry) + @left_out }
 
+pub fn Draw.turn_of(self, grower_id: Str) -> read Turn? {
+  @turns.first_where(turn => turn.entry.has_grower(grower_id))
+}
+
+pub fn Draw.removal_of(self, grower_id: Str) -> read RemovedHarvest? {
+  @removed.first_where(harvest => harvest.grower_id == grower_id)
+}
+
 // What the draw had to give out.
 pub fn Draw.offered(self) -> Offer {
   Offer { planned: @week.plan.capacities, capacities: @capacities }
@@ -107,13 +115,8 @@ pub fn Draw.obstacle(self, entry: Entry, day: Weekday) -> Obstacle? {
   @offered().obstacle(entry.kilos(), day)
 }
 
-// The day's hours are shared out by weight, in the order of the draw, to the quarter of an hour.
-pub fn Draw.arrival(self, at: Int) -> TimeOfDay? {
-  day = try @turns[at].day
-  @time_after(day, placing.load(@turns[..at], day))
-}
-
-// When the mill has had time to press so many kilos. Only closing time isn't rounded down.
+// When the mill has had time to press so many kilos. A day's hours are shared out by weight, and
+// each time but closing time is rounded down to a quarter of an hour.
 pub fn Draw.time_after(self, day: Weekday, kilos: Int) -> TimeOfDay {
   plan = @week.plan
   if kilos == @capacities[Int(day)] { return plan.closes }
@@ -122,22 +125,10 @@ pub fn Draw.time_after(self, day: Weekday, kilos: Int) -> TimeOfDay {
   plan.opens.plus(Duration.from_ms(queue_ms - queue_ms % 15m.ms()))
 }
 
-// `choice` is none for a day that came from the waiting list.
-pub data Slot { day: Weekday, arrival: TimeOfDay, choice: Int? }
-
-pub type Placing =
-  | placed(Slot)
-  | waiting
-  | no_shared_day
-  | too_small
-  | removed(by: Text)
-  | gave_back(Weekday)
-
 pub data ImpossibleDay { day: Weekday, obstacle: Obstacle }
 
-// What a draw meant for one grower.
+// What a draw meant for one grower, whatever has become of their day since.
 pub data Outcome {
-  placing: Placing,
   kilos: Int,
   partners: List<Text>,
   misses: Misses,
@@ -148,33 +139,17 @@ pub data Outcome {
 
 // This is none for a grower who didn't enter.
 pub fn Draw.outcome_for(self, grower_id: Str) -> Outcome? {
-  if @removed.first_where(harvest => harvest.grower_id == grower_id) is some(harvest) {
-    return Outcome {
-      placing: :removed(harvest.removed_by),
-      kilos: harvest.kilos,
-      partners: [],
-      misses: harvest.misses,
-    }
+  if @removal_of(grower_id) is some(harvest) {
+    return Outcome { kilos: harvest.kilos, partners: [], misses: harvest.misses }
   }
 
   entry = try @entries().first_where(entry => entry.has_grower(grower_id))
   share = try entry.shares.first_where(share => share.grower_id == grower_id)
   partners = entry.shares.filter(other => other.grower_id != grower_id).map(other => other.name)
 
-  at = @turns.find_where(turn => turn.entry.has_grower(grower_id))
-    else return Outcome { placing: :too_small, kilos: share.kilos, partners, misses: share.misses }
-  misses = @misses_after(@turns[at], share)
-  impossible_days = choices_tried(@turns[at])
+  turn = @turn_of(grower_id)
+    else return Outcome { kilos: share.kilos, partners, misses: share.misses }
+  impossible_days = choices_tried(turn)
     .filter_map(day => { ImpossibleDay { day, obstacle: try @obstacle(entry, day) } })
-
-  Outcome { placing: @placing_at(at), kilos: share.kilos, partners, misses, impossible_days }
-}
-
-fn Draw.placing_at(self, at: Int) -> Placing {
-  turn = @turns[at]
-  match (turn.day, @arrival(at), choice_taken(turn)) {
-    (some(day), some(arrival), some(choice)) => :placed(Slot { day, arrival, choice })
-    _ if turn.entry.choices().is_empty() => :no_shared_day
-    else => :waiting
-  }
+  Outcome { kilos: share.kilos, partners, misses: @misses_after(turn, share), impossible_days }
 }

@@ -17,7 +17,7 @@ pub fn draw_of(order: [Entry], left_out: List<Entry> = []) -> Draw {
 }
 
 // Monday and Tuesday hold 1,000 kg each.
-fn mixed_draw() -> Draw {
+pub fn mixed_draw() -> Draw {
   draw_of(
     [
       alone("ann", 640, [:monday], misses: 2),
@@ -35,19 +35,9 @@ test "a first choice clears a grower's misses, a miss adds one, and no chance le
   expect ids.filter_map(id => mixed_draw().outcome_for(id)?.misses) == [0, 2, 0, 0, 1, 1, 0, 4]
 }
 
-test "each grower is told what became of their entry" {
-  placing_of = Map.of(["bo", "ed", "flo", "hal"], id => (id, mixed_draw().outcome_for(id)?.placing))
-  expect placing_of["bo"] == some(:placed(Slot { day: :tuesday, arrival: at_hour(8), choice: 2 }))
-  expect placing_of["ed"] == some(:waiting) and placing_of["flo"] == some(:no_shared_day)
-  expect placing_of["hal"] == some(:too_small) and mixed_draw().outcome_for("ivy") is none
-}
-
-test "partners arrive together, after the fruit that was drawn before theirs" {
-  // Ann's 640 kg take 6 hours and 24 minutes of Monday's ten.
-  arrival = at_hour(14).plus(15m)
-  placing: Placing = :placed(Slot { day: :monday, arrival, choice: 1 })
-  expect mixed_draw().outcome_for("di")
-    == Outcome { placing, kilos: 160, partners: ["cy"], misses: 0 }
+test "a partner's outcome has their own kilos, and the other's name" {
+  expect mixed_draw().outcome_for("di") == Outcome { kilos: 160, partners: ["cy"], misses: 0 }
+  expect mixed_draw().outcome_for("ivy") is none
 }
 
 test "times are rounded down from when the mill opens, but the day ends when it closes" {

@@ -1,11 +1,11 @@
 // How names, weights and dates are written, so that every screen and mail says them alike.
 import locale
 import time { Date }
-import ./draw { Slot }
 import ./entrant { Party }
 import ./entry { Entry }
 import ./offer { Obstacle }
 import ./olives { one_olive }
+import ./slot { Origin }
 import ./week { Week, Weekday }
 
 pub fn kilos(amount: Int) -> Text { "{amount.with_commas()} kg" }
@@ -82,9 +82,11 @@ pub fn never_possible(obstacle: Obstacle, whose: Str) -> Text {
   }
 }
 
-pub fn how_got(slot: Slot) -> Text {
-  choice = slot.choice else return "from the waiting list"
-  "{ordinal(choice)} choice"
+pub fn how_got(origin: Origin) -> Text {
+  match origin {
+    :draw(choice) => "{ordinal(choice)} choice"
+    :waiting_list => "from the waiting list"
+  }
 }
 
 pub fn ordinal(number: Int) -> Text {

@@ -148,8 +148,8 @@ export query current(user: User, db: State, now: Now, zone: ServerZone) -> List<
   today = zone.to_local(now).date
   summaries =
     db.draws.all().from(today.monday()).map(row => summarize(db, row.value(), grower, today))
-  summaries.filter(summary => match summary.mine?.placing {
-    some(:placed(slot)) => summary.week.date_of(slot.day) >= today
+  summaries.filter(summary => match summary.mine?.standing {
+    some(:pressing(slot, _)) => summary.week.date_of(slot.day) >= today
     else => true
   })
 }

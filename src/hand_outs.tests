@@ -120,7 +120,8 @@ test "a late day is news until it has passed, and so is its reminder" {
     rank_spare(cast.di, [:tuesday])
     _ = hand_out(cast.manager)
     wait(8 * 24h)
-    expect cast.di.send(Server.draws.current()).map(it => it.may_be_same_fruit) == [true]
+    expect cast.di.send(Server.draws.current()).map(it => it.mine?.may_be_same_fruit)
+      == [some(true)]
     wait(24h)
     expect cast.di.send(Server.draws.current()).is_empty() and not result_of(cast.di).has(reminder)
   })

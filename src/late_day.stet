@@ -22,15 +22,10 @@ pub fn given(drawn: Draw, lineup: Lineup, event_at: Int, grower_id: Str) -> Late
     lineup.find(grower_id) is some(at) and is_about(news, drawn, lineup.spots[at])
   }
 
-  last_move_at = lineup.history.find_last_where(
-    event => event.deed.moves().any(move => move.entry.has_grower(grower_id))
-  )
-  if last_move_at != event_at { return none }
-
+  if lineup.last_move_at(grower_id) != event_at { return none }
   spot = lineup.spots[lineup.find(grower_id) else panic("only those in the jar are moved")]
   stretch = try spot.stretch
-  arrival = drawn.time_after(stretch.day, stretch.start)
-  LateDay { week: drawn.week, entry: spot.entry, day: stretch.day, arrival }
+  LateDay { week: drawn.week, entry: spot.entry, day: stretch.day, arrival: stretch.arrival(drawn) }
 }
 
 pub fn LateDay.subject(self) -> Text { "You press on {wording.day(@week, @day)}" }

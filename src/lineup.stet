@@ -81,11 +81,12 @@ pub fn Lineup.find(self, grower_id: Str) -> Int? {
   @spots.find_where(spot => spot.entry.has_grower(grower_id))
 }
 
-// This is none for a grower who is still where the draw left them.
-pub fn Lineup.last_move(self, grower_id: Str) -> Move? {
-  @history
-    .flat_map(event => event.deed.moves())
-    .last_where(move => move.entry.has_grower(grower_id))
+// The position in the history of the last event that moved a grower. It's none if they're still
+// where the draw left them.
+pub fn Lineup.last_move_at(self, grower_id: Str) -> Int? {
+  @history.find_last_where(
+    event => event.deed.moves().any(move => move.entry.has_grower(grower_id))
+  )
 }
 
 // Goes down the list once, and returns the spots as that leaves them.

@@ -4,9 +4,9 @@ import calls { Edit, Seen }
 import time { Date }
 import server/backend { Now, ServerZone, Staff, Tx, User }
 import server/private_rows { Private }
-import ../share/draw { Slot }
 import ../share/entrant { Party }
 import ../share/entry { Ranking }
+import ../share/slot { Slot }
 import ../share/week { Monday, Plan, Week, Weekday }
 import ./access
 import ./account

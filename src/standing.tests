@@ -1,6 +1,8 @@
 // Where a grower stands after the draw, which changes while the draw's record doesn't.
 import test_tabs { css }
 import server/scenarios { TestClient, checkpoint, wait }
+import ../share/draw { mixed_draw }
+import ../share/week { at_hour, march }
 import ./helpers/drawn_week { give_back, giving_back, hand_out, rank_spare }
 import ./helpers/entering { draw_week, entered, new_partners, olives_of, open_usual_week }
 import ./helpers/mailboxes { mails }
@@ -8,6 +10,26 @@ import ./helpers/screens { card, replay_of, result_of }
 import ./main { play, play_in_known_order }
 
 with scenarios, test_tabs
+
+fn as_drawn(grower_id: Str) -> Standing? {
+  of_grower(mixed_draw(), lineup.as_drawn(mixed_draw()), grower_id, march(1))
+}
+
+test "each grower is told what became of their entry" {
+  tuesday = Slot { day: :tuesday, arrival: at_hour(8), origin: :draw(2) }
+  expect as_drawn("bo") is some(:pressing(slot, _)) and slot == tuesday
+  expect as_drawn("ed") is some(:on_the_list(:no_room, _))
+  expect as_drawn("flo") is some(:on_the_list(:no_shared_day, _))
+  expect as_drawn("hal") is some(:too_small) and as_drawn("ivy") is none
+}
+
+test "partners arrive together, after the fruit that was drawn before theirs" {
+  // Ann's 640 kg take 6 hours and 24 minutes of Monday's ten.
+  monday = Slot { day: :monday, arrival: at_hour(14).plus(15m), origin: :draw(1) }
+  expect as_drawn(each("cy", "di")) is some(:pressing(slot, _)) and slot == monday
+}
+
+// ## Through the page
 
 fn badge_of(grower: TestClient) -> List<Text> {
   grower.open_tab("/draws").texts(css("main .badge"))

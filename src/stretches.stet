@@ -1,10 +1,15 @@
-// A day's hours are shared out by weight, so this counts them in kilos from opening time. Nothing
-// here is rounded.
+// A day's hours are shared out by weight, so this counts them in kilos from opening time. Only
+// the time of an arrival is rounded.
+import time { TimeOfDay }
+import ../share/draw { Draw }
 import ../share/week { Capacities, Weekday }
 
 pub data Stretch { day: Weekday, start: Int, end: Int } where 0 <= start < end
 
 pub fn Stretch.kilos(self) -> Int { @end - @start }
+
+// When its holder is told to be at the mill.
+pub fn Stretch.arrival(self, drawn: Draw) -> TimeOfDay { drawn.time_after(@day, @start) }
 
 // What nobody holds of a day, from the earliest stretch to the latest. Those that touch are one.
 // A day that's no longer on offer has a capacity of 0, though some of it may be held.

@@ -44,7 +44,7 @@ fn pressing_day(drawn: Draw, lineup: Lineup, day: Weekday) -> PressingDay {
   for free in stretches.free_on(day, capacity, held_by(lineup.spots)) { parts.push((free, none)) }
 
   periods = parts.sorted_by(((stretch, _)) => stretch.start).map(((stretch, entry)) => Period {
-    from: drawn.time_after(day, stretch.start),
+    from: stretch.arrival(drawn),
     to: drawn.time_after(day, stretch.end),
     kilos: stretch.kilos(),
     entry,

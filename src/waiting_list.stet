@@ -2,9 +2,9 @@
 import calls { Edit, Seen }
 import time { Date }
 import server/backend { Now, ServerZone, Staff, Tx, User }
-import ../share/draw { Slot }
 import ../share/entry { Ranking }
 import ../share/history { Event, HandOut, Move }
+import ../share/slot { Slot }
 import ../share/week { Weekday }
 import ./access
 import ./access { Grower }
@@ -13,8 +13,8 @@ import ./draws
 import ./late_mail
 import ./lineup { Lineup, Spot }
 import ./mail_settings
+import ./standing
 import ./state { State }
-import ./summary
 
 pub data SpareDays { days: Ranking }
 
@@ -71,9 +71,7 @@ export mutation give_back(
   var lineup = db.lineup_of(monday, drawn)
   at = own_spot(lineup, grower)
   day = day_of(lineup.spots[at])
-  some(:placed(slot)) =
-    summary.outcome(drawn, lineup, grower)?.placing else panic("they have a day")
-  seen.check_unchanged(slot)
+  seen.check_unchanged(standing.slot_at(drawn, lineup, at, grower.id) else panic("they have a day"))
   if drawn.week.has_begun(day, today) {
     fail calls.invalid("{day.label} has begun, so it's too late to give it back.")
   }

@@ -3,13 +3,13 @@
 import calls { Edit, Seen }
 import time { TimeOfDay }
 import server/scenarios { TestClient, checkpoint, kill, set_peer, start, wait }
-import ../share/draw { Slot }
 import ../share/entry { Entry, Ranking }
+import ../share/slot { Slot }
 import ../share/week { Weekday, at_hour, march }
 import ./draws
 import ./helpers/accounts { disabled_and_enabled }
 import ./helpers/cast { after_the_draw }
-import ./helpers/drawn_week { give_back, hand_out, slot_of }
+import ./helpers/drawn_week { give_back, hand_out, slot_of, waiting_place_of }
 import ./helpers/entering { day_of, olives_of }
 import ./helpers/mailboxes { mails }
 import ./helpers/refusals { is_accepted }
@@ -195,7 +195,8 @@ fn take_step(edit model: Model, edit mill: Mill, step: Step) {
     }
     :all_rank(liking) => for who in Who.all { take_step(edit model, edit mill, :rank(who, liking)) }
     :give_back(who) => {
-      slot = slot_of(growers[Int(who)]) else Slot { day: :monday, arrival: at_hour(8), choice: 1 }
+      slot = slot_of(growers[Int(who)])
+        else Slot { day: :monday, arrival: at_hour(8), origin: :draw(1) }
       call = Server.waiting_list.give_back(march(8), Seen.of(slot))
       expect is_accepted(() => growers[Int(who)].send(call)) == model.give_back(who)
     }
@@ -250,7 +251,7 @@ fn compare(model: Model, growers: [TestClient]) {
   })
 
   for who in Who.all {
-    place = growers[Int(who)].send(Server.timetables.one(march(8))).summary.waiting_place
+    place = waiting_place_of(growers[Int(who)])
     expect place is none or place?.largest_free == largest_free
     expected = model.day_of(who.party).map(day => {
       (day, model.time_of(day, model.holders[Int(day)].find(who.party) else panic("it's theirs")))

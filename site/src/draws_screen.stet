@@ -31,17 +31,17 @@ view DrawCard(summary: Summary) {
     <p class="muted">
       "{summary.placed.with_noun("entry", "entries")} placed with {wording.kilos(summary.kilos)}, and {summary.waiting} waiting"
     </p>
-    match summary.mine?.placing {
-      some(:placed(slot)) => <span class="badge primary">
-        "You: {slot.day.label}, {wording.how_got(slot)}"
+    match summary.mine?.standing {
+      some(:pressing(slot, _)) => <span class="badge primary">
+        "You: {slot.day.label}, {wording.how_got(slot.origin)}"
       </span>
+      some(:on_the_list(_, _)) => <span class="badge warning">"You're on the waiting list"</span>
+      some(:waits_for_another_week(:gave_back(day))) => <span class="badge warning">
+        "You gave back {day.label}"
+      </span>
+      some(:waits_for_another_week(_)) => <span class="badge warning">"You waited"</span>
       some(:too_small) => <span class="badge warning">"You had too little for a batch"</span>
       some(:removed(_)) => <span class="badge warning">"Your harvest was removed"</span>
-      some(_) if summary.waiting_place is not none => <span class="badge warning">
-        "You're on the waiting list"
-      </span>
-      some(:gave_back(day)) => <span class="badge warning">"You gave back {day.label}"</span>
-      some(_) => <span class="badge warning">"You waited"</span>
       none => <span class="badge">"You didn't enter"</span>
     }
     <div class="row">

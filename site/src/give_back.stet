@@ -1,10 +1,10 @@
 // Giving back a day, which partners only do together.
 import calls
 import widgets/dialog
-import ../../share/draw { Slot }
+import ../../share/slot { Slot }
 import ../../share/week { Week }
 import ../../share/wording
-import ../../src/summary { GivingBack }
+import ../../src/standing { GivingBack }
 import ../../src/waiting_list
 
 pub view WhoHasSaid(giving_back: GivingBack) {

@@ -62,18 +62,18 @@ view HomeScreen() at "/" in Shell {
 view DrawNews(summary: Summary) {
   live monday = summary.week.monday
 
-  if summary.mine is some(outcome) {
+  if summary.mine is some(mine) {
     <OutcomeCard summary={summary}>
       <a class="button" href="/draws/{@monday}?show=timetable">"Timetable and waiting list"</a>
       <a class="button primary" href="/draws/{@monday}?play=true">
         <Icon name={icons.play}/>"Watch the draw"
       </a>
     </OutcomeCard>
-    if summary.waiting_place is some(place) {
+    if mine.standing is :on_the_list(_, place) {
       <SpareDaysCard
         week={summary.week}
         place={place}
-        has_partners={not outcome.partners.is_empty()}
+        has_partners={not mine.outcome.partners.is_empty()}
       />
     }
   } else {

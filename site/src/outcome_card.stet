@@ -1,33 +1,38 @@
 // What a draw meant for the reader: when to pick and when to come, or why they wait.
 import icons { Icon }
 import locale
-import ../../share/draw { Outcome, Slot }
+import ../../share/draw { Outcome }
+import ../../share/slot { Slot }
 import ../../share/week { Week }
 import ../../share/wording
+import ../../src/standing { Setback, Standing }
 import ../../src/summary { Summary }
 import ./give_back { GiveBackButton, WhoHasSaid }
 
 pub view OutcomeCard(summary: Summary, children: view()) {
   week = summary.week
-  outcome = summary.mine else return
+  mine = summary.mine else return
+  (outcome, standing) = (mine.outcome, mine.standing)
 
-  <section class="outcome" class.placed={outcome.placing is :placed(_)} aria-label="Your result">
+  <section class="outcome" class.placed={standing is :pressing(_, _)} aria-label="Your result">
     <hgroup>
       <p>{wording.week(week.monday)}</p>
-      <h2>{headline(summary, outcome)}</h2>
+      <h2>{headline(week, standing)}</h2>
     </hgroup>
-    match outcome.placing {
-      :placed(slot) => <Instructions week={week} slot={slot} outcome={outcome}/>
-      :waiting => <p>"None of your days had room for your fruit when your olive came out."</p>
-      :no_shared_day => <p>"You and your partners had no day in common."</p>
-      :gave_back(day) => <p>"You gave back {wording.day(week, day)}."</p>
+    match standing {
+      :pressing(slot, giving_back) => {
+        <Instructions week={week} slot={slot} outcome={outcome}/>
+        if giving_back is some(answers) { <WhoHasSaid giving_back={answers}/> }
+      }
+      :on_the_list(setback, _) | :waits_for_another_week(setback) => <p>
+        {why_no_day(week, setback)}
+      </p>
       :too_small => <p>"You had too little for a batch, so you weren't in the jar."</p>
       :removed(manager) => <p>
         "{wording.name(manager)} removed your {wording.kilos(outcome.kilos)} before the draw, so you weren't in the jar."
       </p>
     }
-    if summary.giving_back is some(giving_back) { <WhoHasSaid giving_back={giving_back}/> }
-    if summary.may_be_same_fruit {
+    if mine.may_be_same_fruit {
       <p class="alert warning">
         "You've also entered the week that's open. If that's the same fruit, withdraw it there."
       </p>
@@ -37,10 +42,10 @@ pub view OutcomeCard(summary: Summary, children: view()) {
     }
     <footer class="row">
       <p>
-        "{if is_as_drawn(outcome) { "That" } else { "The draw" }} left you with {(outcome.misses + 1).with_noun("olive", "olives")} for your next draw."
+        "{if has_moved(standing) { "The draw" } else { "That" }} left you with {(outcome.misses + 1).with_noun("olive", "olives")} for your next draw."
       </p>
       <div class="row">
-        if outcome.placing is :placed(slot) and summary.giving_back is some(giving_back) {
+        if standing is :pressing(slot, some(giving_back)) {
           <GiveBackButton week={week} slot={slot} giving_back={giving_back}/>
         }
         children()
@@ -49,23 +54,33 @@ pub view OutcomeCard(summary: Summary, children: view()) {
   </section>
 }
 
-fn is_as_drawn(outcome: Outcome) -> Bool {
-  match outcome.placing {
-    :placed(slot) => slot.choice is not none
-    :gave_back(_) => false
-    else => true
+fn headline(week: Week, standing: Standing) -> Text {
+  match standing {
+    :pressing(slot, _) => {
+      whose = if slot.origin is :draw(_) { "your " } else { "" }
+      "You press on {wording.day(week, slot.day)}, {whose}{wording.how_got(slot.origin)}"
+    }
+    :on_the_list(_, place) => "You're {wording.ordinal(place.number)} on the waiting list"
+    :waits_for_another_week(_) | :too_small => "You wait for another week"
+    :removed(_) => "Your harvest was removed"
   }
 }
 
-fn headline(summary: Summary, outcome: Outcome) -> Text {
-  if outcome.placing is :removed(_) { return "Your harvest was removed" }
-  if summary.waiting_place is some(place) {
-    return "You're {wording.ordinal(place.number)} on the waiting list"
+fn why_no_day(week: Week, setback: Setback) -> Text {
+  match setback {
+    :no_room => "None of your days had room for your fruit when your olive came out."
+    :no_shared_day => "You and your partners had no day in common."
+    :gave_back(day) => "You gave back {wording.day(week, day)}."
   }
+}
 
-  :placed(slot) = outcome.placing else return "You wait for another week"
-  whose = if slot.choice is none { "" } else { "your " }
-  "You press on {wording.day(summary.week, slot.day)}, {whose}{wording.how_got(slot)}"
+// Whether a giving back or a hand-out has moved them since the draw.
+fn has_moved(standing: Standing) -> Bool {
+  match standing {
+    :pressing(slot, _) => slot.origin is :waiting_list
+    :on_the_list(setback, _) | :waits_for_another_week(setback) => setback is :gave_back(_)
+    :too_small | :removed(_) => false
+  }
 }
 
 view Instructions(week: Week, slot: Slot, outcome: Outcome) {

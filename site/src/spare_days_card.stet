@@ -3,7 +3,7 @@ import calls { Edit }
 import editing { Draft }
 import ../../share/week { Week }
 import ../../share/wording
-import ../../src/summary { WaitingPlace }
+import ../../src/standing { WaitingPlace }
 import ../../src/waiting_list { SpareDays }
 import ./day_picker { DayPicker, RankedDays }
 

@@ -1,15 +1,23 @@
 // How a scene gives back days, ranks spare ones and hands them out, in the week of March 8.
 import calls { Edit, ExportCall, Seen }
 import server/scenarios { TestClient }
-import ../../share/draw { Slot }
 import ../../share/entry { Ranking }
+import ../../share/slot { Slot }
 import ../../share/week { march }
+import ../standing { Standing, WaitingPlace }
 import ../timetables
 import ../waiting_list { SpareDays }
 
+fn standing_of(grower: TestClient, monday: Int) -> Standing? {
+  grower.send(Server.timetables.one(march(monday))).summary.mine?.standing
+}
+
 pub fn slot_of(grower: TestClient, monday: Int = 8) -> Slot? {
-  placing = grower.send(Server.timetables.one(march(monday))).summary.mine?.placing
-  if placing is some(:placed(slot)) { slot } else { none }
+  if standing_of(grower, monday) is some(:pressing(slot, _)) { slot } else { none }
+}
+
+pub fn waiting_place_of(grower: TestClient) -> WaitingPlace? {
+  if standing_of(grower, 8) is some(:on_the_list(_, place)) { place } else { none }
 }
 
 // The call that gives back the day which `owner` has now.
@@ -21,7 +29,7 @@ pub fn giving_back(owner: TestClient, monday: Int = 8) -> ExportCall<()> {
 pub fn give_back(grower: TestClient) { grower.send(giving_back(grower)) }
 
 pub fn rank_spare(grower: TestClient, days: Ranking?) {
-  saved = grower.send(Server.timetables.one(march(8))).summary.waiting_place?.own_days
+  saved = waiting_place_of(grower)?.own_days
   change = Edit.of(saved, days.map(ranked => SpareDays { days: ranked }))
   _ = grower.send(Server.waiting_list.rank(march(8), change))
 }
