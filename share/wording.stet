@@ -1,6 +1,7 @@
 // How names, weights and dates are written, so that every screen and mail says them alike.
 import locale
 import time { Date }
+import unicode
 import ./entrant { Party }
 import ./entry { Entry }
 import ./offer { Obstacle }
@@ -32,6 +33,7 @@ pub fn chance(parts: Int, total: Int) -> Text {
 // A name as it's shown, which reads in its own direction and can't reorder the text around it. One
 // that may run right to left goes between Unicode's marks for an isolate, which also work in a
 // mail, a tooltip or a question. Its own marks and line breaks could end that early, so they go.
+// That also keeps a name from adding a line that reads as the mill's.
 pub fn name(typed: Str) -> Text {
   var shown = "", needs_isolate = false
   for c in typed.chars {
@@ -54,6 +56,19 @@ fn may_run_right_to_left(c: Char) -> Bool {
 }
 
 pub fn names(typed: [Text]) -> Text { locale.list(typed.map(one => name(one))) }
+
+// A mail is plain text, so it needs two things that `name` leaves to a browser. Runs of spaces are
+// closed up, and no control character is left, since some mailboxes refuse those.
+pub fn names_in_mail(typed: [Text]) -> Text { names(typed.map(one => single_spaced(one))) }
+
+fn single_spaced(typed: Str) -> Text {
+  var plain = ""
+  for c in typed.chars {
+    plain.push_char(if "{c}".has_controls() { ' ' } else { c })
+  }
+
+  unicode.words(plain).join(" ")
+}
 
 pub fn party(entered: Party) -> Text { names(entered.growers.map(grower => grower.name)) }
 

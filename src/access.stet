@@ -7,7 +7,7 @@ import server/private_rows { Private }
 import ../share/entry
 import ../share/entry { Entry, Ranking, Share }
 import ../share/week { Weekday }
-import ./account
+import ./names
 import ./roll_call
 import ./roles { Role }
 import ./state { State }
@@ -79,7 +79,7 @@ fn unsealed_share(db: State, id: Str) -> Share {
   row = db.rankings.get(id) else panic("a harvest is saved with its ranking")
   Share {
     grower_id: id,
-    name: account.name_of(db, id),
+    name: db.name_of(id),
     kilos: harvest.kilos,
     misses: db.misses_of(id),
     ranking: row.read(private_rows.read_as(id)) else panic("a ranking is under its owner's id"),

@@ -1,34 +1,11 @@
 // Joining, signing in, and a user's own account.
 import calls { Edit }
-import error
 import server/backend { Password, Session, User }
 import ./account_mail
+import ./names { UserName, set_name }
 import ./roles
 import ./roles { Role }
-import ./state { database, State, name_key }
-
-pub type UserName = state.UserName
-
-pub fn name_of(db: State, user_id: Str) -> Text { db.names.get(user_id) else "" }
-
-// Growers only know each other by name, so nobody may take another's. Accounts that already share
-// one can keep it.
-pub fn may_be_named(db: State, user_id: Str, name: Str) -> Bool {
-  holders = db.names.all_with_key(it => it.name_key, name_key(name)).keys()
-  holders.is_empty() or holders.has(user_id)
-}
-
-pub fn set_name(edit db: State, user_id: Str, name: UserName) {
-  // Joining can't fail with a CallError, and this becomes one.
-  if not may_be_named(db, user_id, name) {
-    fail error.with_sentence(
-      error.bad_request(),
-      "Someone else has that name, so add something to tell you apart.",
-    )
-  }
-
-  db.names.put(user_id, name)
-}
+import ./state { database, State }
 
 pub data Me { id: Text, name: UserName, role: Role }
 

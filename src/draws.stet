@@ -7,10 +7,10 @@ import ../share/entry { Entry }
 import ../share/placing
 import ../share/week { Week, Weekday }
 import ./access
-import ./account
 import ./draw_rules
 import ./entries { party }
 import ./jar
+import ./names
 import ./roll_call
 import ./state { State }
 import ./summary { Summary, summarize }
@@ -37,7 +37,7 @@ export mutation make(
 
   today = zone.to_local(now).date
   week = week_to_draw(db, seen, known_lost, today)
-  hold(edit db, week, today, now, account.name_of(db, manager.id))
+  hold(edit db, week, today, now, db.name_of(manager.id))
 }
 
 pub fn week_to_draw(db: State, seen: Seen<Week>, known_lost: [Weekday], today: Date) -> Week {
@@ -87,10 +87,10 @@ fn removed_harvests(db: State) -> List<RemovedHarvest> {
     removal = db.removals.get(id) else panic("that's one of its keys")
     RemovedHarvest {
       grower_id: id,
-      name: account.name_of(db, id),
+      name: db.name_of(id),
       kilos: removal.kilos,
       misses: db.misses_of(id),
-      removed_by: account.name_of(db, removal.manager_id),
+      removed_by: db.name_of(removal.manager_id),
     }
   })
 }

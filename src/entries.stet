@@ -2,7 +2,7 @@
 import server/backend { User }
 import ../share/entrant { Entrant, Party }
 import ./access
-import ./account
+import ./names
 import ./state { State }
 
 export query list(user: User, db: State) -> List<Party> {
@@ -18,5 +18,5 @@ pub fn party(db: State, grower_ids: [Text]) -> Party {
 
 fn entrant(db: State, id: Str) -> Entrant {
   harvest = db.harvests.get(id) else panic("a party only has growers who have entered")
-  Entrant { id, name: account.name_of(db, id), kilos: harvest.kilos, misses: db.misses_of(id) }
+  Entrant { id, name: db.name_of(id), kilos: harvest.kilos, misses: db.misses_of(id) }
 }

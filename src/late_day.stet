@@ -1,7 +1,6 @@
 // What the growers of an entry are told when a hand-out gives it a day.
 import locale
 import time { TimeOfDay }
-import unicode
 import ../share/draw { Draw }
 import ../share/entry { Entry }
 import ../share/history { Event }
@@ -49,18 +48,7 @@ pub fn LateDay.text(self, mailed: [Text], first_screen: Href) -> Text {
 
 fn names(entry: Entry, mailed: [Text]) -> Text {
   shares = entry.shares.filter(share => mailed.has(share.grower_id))
-  wording.names(shares.map(share => on_one_line(share.name)))
-}
-
-// Growers choose their own names. A line break in one could add a line that reads as the mill's,
-// and some mailboxes refuse other control characters.
-fn on_one_line(name: Str) -> Text {
-  var plain = ""
-  for c in name.chars {
-    plain.push_char(if "{c}".has_controls() { ' ' } else { c })
-  }
-
-  unicode.words(plain).join(" ")
+  wording.names_in_mail(shares.map(share => share.name))
 }
 
 // ## What the claims mean

@@ -9,9 +9,8 @@ import server/backend { After, Staff, Tx }
 import server/members
 import server/members { Member }
 import server/password_reset
-import ./account
-import ./account { UserName }
 import ./account_mail
+import ./names { UserName }
 import ./roles
 import ./roles { Role }
 import ./state { database, Removal, State }
@@ -31,7 +30,7 @@ pub fn add_first_manager() {
 // She may be the only way back in, so she gets a number if the name is taken, and isn't refused.
 fn name_manager(edit db: State, id: Str) {
   var name: UserName = "Mill manager", number = 1
-  while not account.may_be_named(db, id, name) {
+  while not names.may_be_named(db, id, name) {
     number += 1
     name = "Mill manager {number}"
   }
@@ -58,7 +57,7 @@ export query list(staff: Staff) -> List<Person> {
   everyone = database.members().list().items
   everyone.map(member => Person {
     id: member.id,
-    name: account.name_of(database.state(), member.id),
+    name: database.state().name_of(member.id),
     email: member.name,
     role: roles.with_rank(member.role),
     is_invited: member.invited,
@@ -87,7 +86,7 @@ Invitation is backend.Change {
   fn save(self, staff: Staff, edit db: State, edit tx: Tx) {
     member = password_reset.invite(edit tx, @email, members.as_staff(staff), database)
     members.set_role(edit tx, member.id, @role.rank(), members.as_staff(staff), database)
-    account.set_name(edit db, member.id, @name)
+    names.set_name(edit db, member.id, @name)
     db.inviters.put(member.id, tx.user_id)
   }
 }

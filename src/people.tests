@@ -1,5 +1,6 @@
 import test_tabs { BrowserTab, css, open_tab }
 import server/scenarios { TestClient, becomes_true, checkpoint, wait }
+import ./account
 import ./helpers/accounts {
   accept, disable, id_of, invite, invited, joined, mailed_code, signed_in,
 }

@@ -14,9 +14,10 @@ import ./draws
 import ./entries
 import ./harvests
 import ./harvests { Estimate }
+import ./names { UserName }
 import ./partners
 import ./sample
-import ./state { State, UserName }
+import ./state { State }
 import ./timetables
 import ./waiting_list
 import ./waiting_list { SpareDays }

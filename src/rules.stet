@@ -1,9 +1,10 @@
 // The rules about entering, which `State.rules` tests after every change.
 import server/saved_state { Tx }
 import ../share/olives { max_partners }
+import ./names { name_key }
 import ./roles { Role }
 import ./sample { is_sample }
-import ./state { State, name_key, proposal_key }
+import ./state { State, proposal_key }
 
 pub fn is_manager(tx: Tx) -> Bool { tx.role >= Role.manager.rank() }
 

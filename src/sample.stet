@@ -6,7 +6,8 @@ import server/private_rows { Private }
 import ../share/entry { Ranking }
 import ../share/week { Kilos, Plan, Week }
 import ./draws
-import ./state { Harvest, State, UserName }
+import ./names { UserName }
+import ./state { Harvest, State }
 import ./weeks
 
 // Sample growers have no accounts, and no account's id looks like theirs. They say yes to anyone

@@ -1,7 +1,6 @@
 // What the server saves, and the rules that every change has to follow. The longer ones are spelled
 // out in rules.stet, draw_rules.stet, roll_call.stet and lineup_rules.stet.
 import time { Date }
-import unicode
 import server/members
 import server/private_rows { Private }
 import server/saved_state
@@ -17,37 +16,11 @@ import ./lineup
 import ./lineup { Lineup }
 import ./lineup_rules
 import ./lineup_rules { all_changed }
+import ./names { NameIndexes, UserName }
 import ./roll_call
 import ./roles { Role }
 import ./rules
 import ./sample
-
-pub type UserName = Text
-  where not it.is_blank() and it.char_count() <= 100, "Enter a name of up to 100 characters."
-
-const dot_above = '\u{307}'
-
-// Two names count as the same if they only differ in capitals and spaces. Turkish pairs I with ı
-// and İ with i, and a name doesn't tell its language, so those four are one letter.
-pub fn name_key(name: Str) -> Text {
-  folded = unicode.name_key(unicode.words(name).join(""))
-
-  // By now an İ is an i and a dot, which may have other accents between them.
-  var key = "", is_on_i = false
-  for c in unicode.nfd(folded.replace("ı", "i")).chars {
-    if unicode.mark_category(c) is none { is_on_i = c == 'i' }
-    if not (is_on_i and c == dot_above) { key.push_char(c) }
-  }
-
-  key
-}
-
-// This isn't a unique index, since some accounts shared a name before that was refused.
-pub data NameIndexes { name_key: store.Index<Text> }
-
-pub NameIndexes is store.Indexes<Text, UserName> {
-  fn add_keys(edit self, _user_id: Text, name: UserName) { @name_key.add(name_key(name)) }
-}
 
 // What a grower has entered in the open week. Harvests that have the same `batch` are partners.
 pub data Harvest { kilos: Kilos, batch: Text }
@@ -321,6 +294,8 @@ pub State is saved_state.Stored {
 pub fn State.lineup_of(self, monday: Date, drawn: Draw) -> Lineup {
   @lineups.get(monday) else lineup.as_drawn(drawn)
 }
+
+pub fn State.name_of(self, user_id: Str) -> Text { @names.get(user_id) else "" }
 
 pub fn State.misses_of(self, grower_id: Str) -> Misses { @misses.get(grower_id) else 0 }
 

@@ -8,11 +8,11 @@ import ../share/slot { Slot }
 import ../share/week { Weekday }
 import ./access
 import ./access { Grower }
-import ./account
 import ./draws
 import ./late_mail
 import ./lineup { Lineup, Spot }
 import ./mail_settings
+import ./names
 import ./standing
 import ./state { State }
 
@@ -142,7 +142,7 @@ export mutation hand_out(
   if placed.is_empty() { fail calls.invalid("A hand-out would place nobody now.") }
 
   late_mail.queue(edit tx, monday, event_at: lineup.history.size, placed)
-  by = account.name_of(db, manager.id)
+  by = db.name_of(manager.id)
   event = Event { at: now, on: today, deed: :handed_out(HandOut { by, placed }) }
   db.lineups.put(monday, Lineup { spots, history: lineup.history + [event] })
   placed.size

@@ -3,6 +3,7 @@ import editing { Draft }
 import widgets/toasts
 import ../../share/wording
 import ../../src/account
+import ../../src/names { UserName }
 import ./layout { Field, Shell }
 
 view AccountScreen() at "/account" in Shell {
@@ -46,7 +47,7 @@ view AccountScreen() at "/account" in Shell {
   </form>
 }
 
-view NameForm(name: account.UserName) {
+view NameForm(name: UserName) {
   var draft = Draft.of(name)
 
   <form
