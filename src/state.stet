@@ -6,12 +6,12 @@ import server/private_rows { Private }
 import server/saved_state
 import server/store
 import ../share/draw { Draw }
-import ../share/entry { Ranking, Share }
+import ../share/entry { Ranking }
 import ../share/olives { Misses }
-import ../share/placing { Turn }
 import ../share/week { Kilos, Week }
 import ./draw_rules
 import ./draw_rules { all_new_draws }
+import ./earning
 import ./lineup
 import ./lineup { Lineup }
 import ./lineup_rules
@@ -386,56 +386,15 @@ pub fn State.close_week(edit self) {
   @open_week = none
 }
 
+// Saves a draw, and the olives that it leaves everyone.
 pub fn State.record(edit self, take drawn: Draw) {
   claim identical(@draws.row((old drawn).week.monday), some(old drawn))
   claim if roll_call.is_nobody_twice((old drawn).entries()) {
     every turn in (old drawn).turns {
-      has_misses_after(@misses, old drawn, turn, turn.entry.shares)
+      earning.has_misses_after(@misses, old drawn, turn, turn.entry.shares)
     }
   }
 
-  update_misses(edit @misses, drawn)
+  earning.update_misses(edit @misses, drawn)
   @draws.insert(drawn.week.monday, drawn)
-}
-
-fn update_misses(edit misses: store.Table<Text, Misses>, drawn: Draw) {
-  spec entries = drawn.turns.map(turn => turn.entry)
-  claim if roll_call.is_nobody_twice(entries) {
-    every turn in drawn.turns { has_misses_after(misses, drawn, turn, turn.entry.shares) }
-  }
-
-  claim every id: Text {
-    drawn.turns.any(turn => turn.entry.has_grower(id)) or misses.row(id) == (old misses).row(id)
-  }
-
-  for at, turn in drawn.turns {
-    invariant if roll_call.is_nobody_twice(entries) {
-      every done in drawn.turns[..at] { has_misses_after(misses, drawn, done, done.entry.shares) }
-    }
-
-    for place, share in turn.entry.shares {
-      invariant if roll_call.is_nobody_twice(entries) {
-        has_misses_after(misses, drawn, turn, turn.entry.shares[..place])
-          and every done in drawn.turns[..at] {
-            has_misses_after(misses, drawn, done, done.entry.shares)
-          }
-      }
-
-      misses.put(share.grower_id, drawn.misses_after(turn, share))
-    }
-  }
-}
-
-spec fn has_misses_after(
-  misses: store.Table<Text, Misses>,
-  drawn: Draw,
-  turn: Turn,
-  shares: [Share],
-) -> Bool {
-  every share in shares {
-    misses.row(share.grower_id) is some(count)
-      and if drawn.olive_rule is :best_possible_day {
-        count == draw_rules.misses_earned(drawn.capacities, turn, share.misses)
-      }
-  }
 }
