@@ -1,4 +1,4 @@
-// The rules about draws, which `State.rules` tests after every change. They work out their own
+// The rules about draws, which rules.stet tests after every change. They work out their own
 // answers, so that a bug in the draw can't be here too. All that they share with it is an entry's
 // kilos and choices, which claims pin down.
 import time

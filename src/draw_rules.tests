@@ -1,9 +1,9 @@
-// These tests break each rule on purpose, as rules.tests does.
+// These tests break each rule on purpose, as rules.tests explains.
 import ../share/draw { RemovedHarvest, draw_of }
 import ../share/entry { Entry, alone, share }
 import ../share/week { march, test_time, week_of }
 import ./draws
-import ./rules { broken_rule, put_harvest }
+import ./helpers/states { broken_rule, put_harvest }
 import ./state { Harvest, Removal }
 
 // Ann presses alone, and Bo and Cy are partners. Monday can't hold them all.

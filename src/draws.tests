@@ -8,8 +8,8 @@ import ./helpers/accounts { invited, joined, signed_in }
 import ./helpers/entering {
   day_of, draw_week, enter, entered, entering, olives_of, open_usual_week, team_up, with_olives,
 }
+import ./helpers/states { put_harvest }
 import ./main { play }
-import ./rules { put_harvest }
 import ./weeks
 
 with scenarios

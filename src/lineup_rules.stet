@@ -1,5 +1,4 @@
-// The rules about how a week may change after its draw, which `State.rules` tests after every
-// change.
+// The rules about how a week may change after its draw, which rules.stet tests after every change.
 import time
 import ../share/draw { Draw }
 import ../share/history { Event }

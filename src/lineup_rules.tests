@@ -1,9 +1,9 @@
-// These tests break each rule on purpose, as rules.tests does.
+// These tests break each rule on purpose, as rules.tests explains.
 import ../share/draw { draw_of }
 import ../share/entry { Entry, alone, share }
 import ../share/history { Deed, HandOut, Move }
 import ../share/week { Weekday, march, test_time }
-import ./rules { broken_rule }
+import ./helpers/states { broken_rule }
 import ./stretches { Stretch }
 
 fn partners(one: Str, other: Str) -> Entry {

@@ -1,6 +1,6 @@
 import sim
 import ../share/week { week_of }
-import ./rules { put_harvest }
+import ./helpers/states { put_harvest }
 
 // The later half of the growers have each asked the next one to press with them.
 fn with_requests(growers: Int) -> State {
