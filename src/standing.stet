@@ -37,7 +37,13 @@ pub fn of_grower(drawn: Draw, lineup: Lineup, grower_id: Str, today: Date) -> St
 
   at = try lineup.find(grower_id)
   spot = lineup.spots[at]
-  if slot_at(drawn, lineup, at, grower_id) is some(slot) {
+  if spot.stretch is some(stretch) {
+    slot = Slot {
+      day: stretch.day,
+      arrival: stretch.arrival(drawn),
+      origin: origin(drawn, lineup, grower_id),
+    }
+
     if drawn.week.has_begun(slot.day, today) { return :pressing(slot, none) }
     return :pressing(slot, who_has_said(spot, grower_id))
   }
@@ -46,16 +52,6 @@ pub fn of_grower(drawn: Draw, lineup: Lineup, grower_id: Str, today: Date) -> St
   place =
     waiting_place(drawn, lineup, at, grower_id, today) else return :waits_for_another_week(why)
   :on_the_list(why, place)
-}
-
-// `at` is the position of the grower's spot. This is none while they wait.
-pub fn slot_at(drawn: Draw, lineup: Lineup, at: Int, grower_id: Str) -> Slot? {
-  stretch = try lineup.spots[at].stretch
-  Slot {
-    day: stretch.day,
-    arrival: stretch.arrival(drawn),
-    origin: origin(drawn, lineup, grower_id),
-  }
 }
 
 fn origin(drawn: Draw, lineup: Lineup, grower_id: Str) -> Origin {

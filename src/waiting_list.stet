@@ -11,6 +11,7 @@ import ./access { Grower }
 import ./draws
 import ./late_mail
 import ./lineup { Lineup, Spot }
+import ./lineup_rules
 import ./mail_settings
 import ./names
 import ./standing
@@ -66,12 +67,21 @@ export mutation give_back(
 ) {
   claim if succeeds { is_dated(old db, db, monday, zone.to_local(now).date) }
 
+  // The proof of the rule about giving back rests on this.
+  claim if succeeds {
+    (old db).draws.row(monday) is some(record)
+      and db.lineups.row(monday) is some(saved)
+      and lineup_rules.is_given_freely(record, (old db).lineup_of(monday, record), saved, user.id)
+  }
+
   grower = access.grower(user)
   (drawn, today) = (draws.of_week(db, monday), zone.to_local(now).date)
   var lineup = db.lineup_of(monday, drawn)
   at = own_spot(lineup, grower)
   day = day_of(lineup.spots[at])
-  seen.check_unchanged(standing.slot_at(drawn, lineup, at, grower.id) else panic("they have a day"))
+  some(:pressing(slot, _)) =
+    standing.of_grower(drawn, lineup, grower.id, today) else panic("they have a day")
+  seen.check_unchanged(slot)
   if drawn.week.has_begun(day, today) {
     fail calls.invalid("{day.label} has begun, so it's too late to give it back.")
   }
