@@ -30,7 +30,7 @@ pub fn mixed_draw() -> Draw {
   )
 }
 
-test "a first choice clears a grower's misses, a miss adds one, and no chance leaves them" {
+test "the best possible day clears a grower's misses, a miss adds one, and no chance leaves them" {
   ids = ["ann", "bo", "cy", "di", "ed", "flo", "gus", "hal"]
   expect ids.filter_map(id => mixed_draw().outcome_for(id)?.misses) == [0, 2, 0, 0, 1, 1, 0, 4]
 }

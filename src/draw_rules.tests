@@ -170,8 +170,8 @@ test "a draw is of the open week, and closes it" {
   expect broken_rule(before_draw(), "boss", db => db.record(fair_draw())) == rule
 }
 
-// Ann gets her first choice, Bo and Cy miss theirs, and Di has too little for the jar. Each had two
-// extra olives. Then someone's count is changed, in the same change as the draw.
+// Ann gets her best possible day, Bo and Cy miss theirs, and Di has too little for the jar. Each
+// had two extra olives. Then someone's count is changed, in the same change as the draw.
 fn rule_against_misses(id: Str, misses: Misses) -> Text {
   var before = before_draw(), drawn = fair_draw()
   put_harvest(edit before, "di", 50)

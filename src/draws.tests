@@ -31,7 +31,7 @@ test "a draw places partners as one, and leaves out a harvest that found none" {
   })
 }
 
-test "misses add up from draw to draw, last through a week off, and end at a first choice" {
+test "misses add up from draw to draw, last through a week off, and end at a best possible day" {
   play(() => {
     (manager, ann, (bo, _)) = (signed_in("manager"), with_olives(3)[0], invited("bo"))
     expect olives_of(ann) == 3

@@ -4,10 +4,9 @@
 //   set it to log. `stet run` does that by itself if none of these is set.
 // - SMTP_LOGIN: user:password@HOST, if the relay needs a login.
 // - MAIL_FROM: the sender's address.
-// - SITE_URL: where links lead, if a mail has any, such as https://app.example.com. To use it in
-//   place of HOSTS as well, pass it as `public_url` in `http.Config`.
+// - SITE_URL: where a mail's links lead, such as https://mill.example.com.
 //
-// To have the server refuse to start without them, call `mailer` in main too.
+// The server starts without them, but then it sends no mail.
 import error
 import settings
 import smtp
@@ -17,7 +16,7 @@ import server/mail
 pub type Mailer { pub readonly relay: mail.Relay, pub readonly sender: smtp.Address }
 
 // Fails if a setting is missing or wrong, with a message that names it.
-pub fn mailer() -> Mailer {
+fn mailer() -> Mailer {
   relay = relay_from_settings()
   sender = Env.get("MAIL_FROM") else if prints_mail() { "app@example.com" } else { "" }
   address = smtp.Address.parse(sender)
@@ -26,8 +25,8 @@ pub fn mailer() -> Mailer {
   Mailer { relay, sender: address }
 }
 
-// Start a link with this, as in "{site_url}/items/{id}", which escapes the values.
-pub fn site_url() -> Href {
+// Every link in a mail starts with this.
+fn site_url() -> Href {
   url = settings.url("SITE_URL") catch invalid { fail error.other("mail: {invalid}") }
   if url is some(public_url) { return "{public_url}" }
   if not prints_mail() {
@@ -39,6 +38,7 @@ pub fn site_url() -> Href {
   web.join_url(base, "/")
 }
 
+// The mailer, and the address that links start with. This fails as they do.
 pub fn read_all() -> (Mailer, Href) { (mailer(), site_url()) }
 
 // Mail that's only printed reaches nobody, so it doesn't count.

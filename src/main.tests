@@ -3,7 +3,7 @@ import server/scenarios
 import ../share/olives { one_olive }
 import ./helpers/accounts { joined }  // so that stet eval has it
 
-// Starts the server and runs a scene. Put any settings that the server needs here, as in "LIMIT=5".
+// Starts the server on an empty disk, with a manager and a mail relay, and runs a scene.
 pub fn play(scene: fn()) { play_on([], scene) }
 
 // `files` are what the disk starts with.

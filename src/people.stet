@@ -139,8 +139,9 @@ export mutation set_role(staff: Staff, edit db: State, edit tx: Tx, id: Text, ro
   members.set_role(edit tx, id, role.rank(), members.as_staff(staff), database)
 }
 
-// For someone who has left. They're signed out and can't sign in, and no day is kept for them.
-// The draw's record will say who removed their harvest.
+// For someone who has left. They're signed out and can't sign in. Their harvest leaves the open
+// week, whose draw will say who removed it. In a week that's already drawn, they keep their day or
+// their place on the list.
 export mutation set_disabled(
   staff: Staff,
   edit db: State,
