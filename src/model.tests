@@ -1,6 +1,6 @@
-// Plays generated seasons on the server and on a plain model of NOTES.md, which shares no code with
-// it. The rules only say what mustn't be saved, so this also shows that a fair request is accepted.
-// waiting_model.tests goes on from the draw.
+// Plays generated seasons on the server and on a plain model of SPEC.md and NOTES.md, which shares
+// no code with it. The rules only say what mustn't be saved, so this also shows that a fair request
+// is accepted. waiting_model.tests goes on from the draw.
 import calls { Edit, Seen }
 import server/scenarios { TestClient, kill, start, wait }
 import ../share/entry { Entry }
