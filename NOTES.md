@@ -8,9 +8,9 @@ Who may see and do what:
 - A **manager** is a grower who also plans, cancels and draws a week, hands out its free room, and lets people in. Only a manager sees email addresses.
 - Nobody, even a manager, enters or changes a harvest, agrees to a partner, ranks spare days or gives back a day for someone else. Sample growers have no accounts, and go along with their real partners.
 - Before the draw, nobody can learn the order of another grower's days. Only their partners can learn which days those are, and only while they're partners. The page says so where a grower asks or agrees.
-- An invitation belongs to whoever sent it last, and never works once they've stopped being an enabled manager.
-- Nobody joins, is invited or is renamed under a name that another account has, ignoring capitals and spaces. For that, i, I, ı and İ are one letter, and any other accent makes a different name.
-- No name changes how any other text reads, on a screen or in a mail.
+- An invitation belongs to whoever sent it last, and lasts only while they're an enabled manager. Disabling or demoting them withdraws all of theirs that haven't been accepted, even expired ones, for good, and the confirmation says how many. One from before senders were noted goes when any manager is next disabled or demoted.
+- Nobody joins, is invited or is renamed under a name that's held by another account, even a newcomer's or a disabled one, or by an invitation or a sample grower. Capitals and spaces make no difference, and i, I, ı and İ are one letter. Accounts that already share a name keep it, and can change its capitals and spaces, but one that leaves it can't take it back.
+- No name changes how any other text reads, on a screen or in a mail. It's saved as it was typed, and shown in the direction of its first letter, without its own marks for overriding or isolating a direction, and with a space for a line break. A mail also closes up its spaces and control characters.
 
 In the draw and ever after:
 - No day is given more fruit than the mill can press, and nobody is placed twice.
@@ -55,7 +55,7 @@ Results:
 
 The waiting list:
 - It starts with the entries that were in the jar and got no day, in the order that their olives came out. Every grower sees it, with each entry's kilos and spare days. Once no day that's on offer could hold an entry, its growers are told that they wait for another week.
-- A grower on it may rank, change or clear their spare days, which start empty. Each has to be on offer and big enough for the whole entry, though it may be full. While they rank, each gives the kilos of its largest free stretch. One that stops being on offer is skipped, and has to be taken off at their next change.
+- A grower on it may rank, change or clear their spare days, which start empty. Each has to be on offer and big enough for the whole entry, though it may be full. While they rank, each gives the kilos of its largest free stretch, or says that it's full. One that stops being on offer is skipped, and has to be taken off at their next change.
 - Partners' spare days combine as in the draw, so they have none until each real grower has ranked. Their card only gives those that are still on offer, and warns if that's none. An entry of only sample growers never ranks or gives back.
 - A grower may give back their day, after confirming, until that pressing day begins. Until all of their partners have said so too, only they see who has, and each can change their mind. The entry then joins the end of the list, with no spare days.
 - A manager may hand out any number of times, even while another week is open. Her screen says how many entries that would place, for each week that has a day on offer. It goes by the list as it is when she presses, tells her how many it placed, and is refused if that's none.
@@ -71,10 +71,8 @@ Mail about a day from the waiting list:
 - If mail isn't set up, or is only printed to the log, the manager's screen says beside each waiting list that she has to tell people herself. Mail that couldn't go for want of settings goes once they're there, if it's still due.
 
 People:
-- A name is held by a newcomer, a disabled account, an invitation until it's withdrawn, and a sample grower. Someone who is joining only learns that it's taken once they've given their mailed code. Accounts that already share a name keep it, and can change its capitals and spaces, but one that leaves it can't take it back. A manager whom ADMIN_EMAIL adds is "Mill manager", with a number after it if that's taken.
-- A name is saved as it was typed, and shown in the direction of its first letter. Its own marks for overriding or isolating a direction are left out, and a line break is shown as a space. A mail also closes up its spaces and control characters.
+- Someone who is joining only learns that a name is taken once they've given their mailed code. A manager whom ADMIN_EMAIL adds is "Mill manager", with a number after it if that's taken.
 - A drawn week, with its history and its mail, names growers as they were named at the draw. It names a manager as she was when she drew or handed out.
 - Managers can demote or disable each other, but not themselves. "Make manager" and "Make grower" ask first, by name, and the first says what a manager can do. A yes gives the role that was asked about, even if someone else has changed it meanwhile.
-- Disabling or demoting a manager withdraws all of their invitations that haven't been accepted, even expired ones, and nothing brings those back. The confirmation says how many. An invitation from before senders were noted works until any manager is next disabled or demoted.
-- Disabling an account removes its harvest from the open week. Once enabled, the grower is told so on their first screen, and may enter again, which clears the removal. Otherwise the draw's record and the grower's result have their name, the kilos and who removed it, but not the ranking.
+- Disabling an account removes its harvest from the open week. Once enabled, the grower is told so on their first screen, and may enter again, which clears the removal, as canceling the week does. Otherwise the draw's record and the grower's result have their name, the kilos and who removed it, but not the ranking.
 - In a drawn week, a disabled grower keeps their day or their place. The spare days and the yes that they had given still count, and without those their partners wait until the account is enabled.

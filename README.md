@@ -35,8 +35,8 @@ In a real mill, leave the sample out, and open a week under **Run the mill** ins
 - **Olives are earned.** Getting the best possible day takes a grower back to one olive, missing it adds one, and nothing else changes them. An entry has its growers' exact average, and that share of the tickets when the next olive is chosen.
 - **The waiting list is followed.** Only a manager hands out. A hand-out goes down the list, gives only days that an entry asked for and can still pick for, and passes over nobody who would fit. No day is overfilled afterwards.
 - **A day stays yours.** An entry keeps its day, and its part of that day, until all of its real growers give it back. Each giving back and hand-out goes in a history that's only added to.
-- **Nobody acts for you.** Nobody else can enter or change your harvest, say yes to a partner, rank your spare days or give back your day. A manager can only remove a harvest. Nobody gets a name that counts as the same as another's.
-- **Rankings stay hidden.** Until the draw, your ranking makes no difference to any reply about weeks, harvests, partners or draws that another person gets, even the manager. Your partners can learn which days are in it, but not their order.
+- **Nobody acts for you.** Nobody else can enter or change your harvest, though a manager can remove it. Nor can they save your yes to a partner, rank your spare days or give back your day. No account gets a new name that counts as the same as another's.
+- **Rankings stay hidden.** Until the draw, your partners can learn which days are in your ranking, but not their order. To anyone else, even the manager, it makes no difference to the reply to any call about weeks, harvests, partners or draws.
 - **Addresses stay hidden.** None of those calls can look up an email address, and each mail about a hand-out is addressed to one person. A hand-out never waits for its mail.
 
 ### Checked on every change, but not proved
@@ -77,8 +77,8 @@ The server refuses any change that would break one of these rules.
 
 **Of the proofs**
 - They cover the changes that this version makes. Draws that were saved earlier are taken to be sound, and aren't checked again.
-- Loading the sample is excused from the rules about names, entering, who is in a draw and olives. The server checks instead that all of its growers are made up, and they say yes to any partner.
-- The proofs about rankings take one call at a time, and don't cover a panic or how long a reply takes. Of the other calls, such as those about accounts, the compiler only checks that they can't read another's ranking. One could still test an exact guess.
+- Loading the sample is excused from the rules about names, entering, rankings, dates, who is in a draw and olives. The server checks instead that all of its growers are made up, and they say yes to any partner.
+- The proofs about rankings take one call at a time, and don't cover a panic or how long a reply takes. For the calls about accounts, people and the mail warning, the compiler only checks that they can't read another's ranking. One could still test an exact guess.
 - They assume that Stet's own libraries work, such as the one that saves the data. Stet's pages are experimental, and `stet doc KNOWN.pages` lists their known bugs.
 
 ## Putting it online
